@@ -1,0 +1,37 @@
+# Notes
+
+## Open questions
+The brief leaves these open. Each says what the app does until the owner decides otherwise.
+
+- **What does a sari with no features cost?** The cooperative sets materials and days for a plain sari, and every commission starts from that. Without it, a sari with no features would take no days, and have no daily pay.
+- **May a buyer post an offer that falls short?** Yes. Weavers see what it would pay, but can't take it.
+- **Which rates apply to an offer that's still open?** Today's. A rise can leave an offer short, and its buyer is then shown how to mend it.
+- **What if a weaver can't finish?** They can't hand the commission back, since only one weaver may ever take it. A coordinator cancels it, and the buyer can order the design again. What's owed for the days already woven is settled outside the app, as all payments are.
+
+## Rules that must always hold
+1. No weaver can take a commission that pays less than the daily minimum after materials, at the rates in force when they take it.
+2. Only one weaver ever takes a commission.
+3. Once it's taken, a commission's price, features, materials and days never change, whatever happens to the rates.
+4. A buyer whose offer falls short sees the lowest price that would do, and every single feature whose removal would be enough.
+5. Daily pay is never shown as more than it is.
+6. A weaver is never bound to terms that they didn't see.
+7. Only a weaver takes a commission, in their own name, and never one that they ordered.
+8. Only its buyer posts, changes or withdraws an offer. Only its weaver records the work. Only a coordinator cancels a commission or changes the price list.
+9. A commission that has been finished, withdrawn or canceled stays as it is, and none is ever erased.
+10. Nobody sees a commission that the table below doesn't give them.
+
+| Who | Sees | May |
+|-|-|-|
+| A visitor | The sign-in page | Join, as a buyer |
+| Anyone signed in | The price list, and their own orders | Post an offer, and change or withdraw it until it's taken |
+| A weaver | Also every open offer, and the commissions that they took | Also take an offer, record days at the loom, and finish |
+| A coordinator | Every commission, and everyone's email address | Also set the rates and features, cancel a commission, and invite, appoint or disable buyers and weavers |
+| An admin | What a coordinator sees | Also appoint or disable coordinators and admins |
+
+## Other rules
+- Amounts are whole rupees, and weaving time is whole days. Daily pay is rounded down. Exactly the minimum is enough.
+- A sari has up to 20 features, each at most once. Colors cost nothing.
+- Nobody can post an offer until a coordinator has set the rates.
+- A feature is retired, and never deleted. It can't be added to an offer after that, but an offer that already has it keeps it, and can still be taken.
+- A buyer can have up to 10 open offers.
+- An offer may say when the sari is needed, which can't be in the past. Once that day has ended in India, the offer leaves the board until its buyer changes the date. A weaver is warned if the weaving would run past it, but may still take it.
