@@ -1,0 +1,27 @@
+// Amounts are whole rupees, and weaving time is whole days. A form shows the message that follows
+// each `where`.
+
+pub type Materials = Int where 0 <= it <= 1_000_000, "Enter whole rupees, from 0 to 10,00,000."
+pub type ExtraDays = Int where 0 <= it <= 365, "Enter whole days, from 0 to 365."
+
+// Groups the digits in lakhs and crores, as in ₹1,25,000, whatever the device's language is.
+pub fn rupees(amount: Int) -> Text {
+  digits: Text = "{i128(amount).abs()}"
+  var text: Text = if amount < 0 { "−₹" } else { "₹" }
+  for at, digit in digits.bytes {
+    left = digits.size - at
+    if at > 0 and left >= 3 and left % 2 == 1 { text.push(',') }
+    text.push_char(Char(digit))
+  }
+
+  text
+}
+
+pub fn days(count: Int) -> Text { count.with_noun("day", "days") }
+
+expect rupees(0) == "₹0"
+expect rupees(999) == "₹999"
+expect rupees(1_000) == "₹1,000"
+expect rupees(125_000) == "₹1,25,000"
+expect rupees(12_345_678) == "₹1,23,45,678"
+expect rupees(-4_500) == "−₹4,500"
