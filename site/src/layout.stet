@@ -1,20 +1,75 @@
-// What the screens share.
+// What goes around the screens.
+import avatar { Avatar }
+import icons { Icon }
+import router
+import widgets/dialog
+import widgets/menus
+import widgets/toasts
+import ../../src/account
 import ./sign_in { SignInAgain }
 
-// Goes around every screen.
+// Goes around every screen, including the sign-in form.
 pub view Layout(children: view()) {
   <title>"Days at the Loom"</title>
   if Server.session_ended { <SignInAgain/> }
 
-  // Put any header in here too. An invisible screen keeps its typing and its scroll position.
-  <div class.signed-out={Server.session_ended}>
-    <main class="flow narrow">children()</main>
-  </div>
+  // An invisible screen keeps its typing and its scroll position.
+  <div class.signed-out={Server.session_ended}>children()</div>
+  <dialog.ConfirmDialog/>
+  <toasts.ToastList/>
 
   // The last title wins, and the screen's may be private.
   if Server.session_ended { <title>"Sign in again"</title> }
 }
 
+// Goes around the short forms and messages that need no account.
+pub view Leaflet(children: view()) in Layout { <main class="flow narrow">children()</main> }
+
+// Goes around the screens that need an account.
+pub view Shell(children: view()) in Layout {
+  live me = await Server.account.me()
+  live section = Text(router.segments().first() else "")
+
+  // Keeps each screen up to date with what other people do.
+  task live { await Server.follow_changes() }
+
+  fn current(name: Str) -> Literal? {
+    if @section == name { "page" } else { none }
+  }
+
+  <div class="shell">
+    <header>
+      <a class="brand" href="/"><Icon name={icons.spool}/>"Days at the Loom"</a>
+      <nav>
+        <a href="/" aria-current={current("")}><Icon name={icons.indian_rupee}/>"Price list"</a>
+        if @me.abilities.has(:manage) {
+          <a href="/people" aria-current={current("people")}><Icon name={icons.users}/>"People"</a>
+        }
+      </nav>
+      <AccountMenu me={@me}/>
+    </header>
+    <main class="flow">children()</main>
+  </div>
+}
+
+view AccountMenu(me: account.Me) {
+  <div class="row">
+    <menus.Menu class="ghost" aria-label="Your account">
+      view label() {
+        <Avatar name={me.name}/>
+        <span class="wide-only own-name">{me.name}</span>
+      }
+      <menus.MenuLink href="/account">"Change password"</menus.MenuLink>
+      <menus.MenuItem on.click={Server.sign_out("/")}>"Sign out"</menus.MenuItem>
+    </menus.Menu>
+  </div>
+}
+
 // An input and its label. If what's typed is refused, Stet puts the reason after the label, inside
 // the div.
-pub view Field(label: Str, ...input) {<div><label>{label} <input .../></label></div>}
+pub view Field(label: Str, hint: Str = "", ...input) {
+  <div>
+    <label>{label} <input .../></label>
+    if not hint.is_empty() { <small class="muted">{hint}</small> }
+  </div>
+}

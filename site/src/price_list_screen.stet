@@ -1,15 +1,12 @@
 // The cooperative's features.
 import ../../share/amounts { days, rupees }
 import ../../src/price_list
-import ./layout { Layout }
+import ./layout { Shell }
 
-view PriceListScreen() at "/" in Layout {
+view PriceListScreen() at "/" in Shell {
   live features = await Server.price_list.get()
 
-  <header>
-    <h1>"Price list"</h1>
-    <button on.click={Server.sign_out("/")}>"Sign out"</button>
-  </header>
+  <h1>"Price list"</h1>
   if @features.is_empty() { <p class="empty">"No features are listed yet."</p> }
   <ul class="list">
     for feature in @features {
