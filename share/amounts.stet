@@ -4,6 +4,14 @@
 pub type Materials = Int where 0 <= it <= 1_000_000, "Enter whole rupees, from 0 to 10,00,000."
 pub type ExtraDays = Int where 0 <= it <= 365, "Enter whole days, from 0 to 365."
 
+// A sari takes at least a day, so there's always a daily pay.
+pub type BaseDays = Int where 1 <= it <= 365, "Enter whole days, from 1 to 365."
+pub type Wage = Int where 1 <= it <= 100_000, "Enter whole rupees, from 1 to 1,00,000."
+
+// The limit is high enough that the lowest fair price of any sari can be offered.
+pub const max_price = 1_000_000_000
+pub type Price = Int where 1 <= it <= max_price, "Enter a price in whole rupees, up to 100 crore."
+
 // Groups the digits in lakhs and crores, as in ₹1,25,000, whatever the device's language is.
 pub fn rupees(amount: Int) -> Text {
   digits: Text = "{i128(amount).abs()}"

@@ -1,5 +1,7 @@
 // What the cooperative can weave, and what each part of it costs.
-import ./amounts { ExtraDays, Materials }
+import ./amounts { BaseDays, ExtraDays, Materials, Wage }
+
+pub data Rates { daily_minimum: Wage, plain_materials: Materials, plain_days: BaseDays }
 
 pub table Section | label: Str {
   body            | "Body"
