@@ -1,7 +1,11 @@
 // What the cooperative can weave, and what each part of it costs.
+import json { Json }
 import ./amounts { BaseDays, ExtraDays, Materials, Wage }
 
 pub data Rates { daily_minimum: Wage, plain_materials: Materials, plain_days: BaseDays }
+
+// Everyone may read all of the rates, and a coordinator sets them all at once.
+pub Rates is Json
 
 pub table Section | label: Str {
   body            | "Body"
@@ -39,3 +43,6 @@ pub data FeatureDetails {
 }
 
 pub data Feature { key id: Text, details: FeatureDetails, is_retired: Bool = false }
+
+// `rates` is none until a coordinator has set them.
+pub data PriceList { rates: Rates?, features: List<Feature> }

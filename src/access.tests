@@ -31,6 +31,8 @@ test "only staff can tell what a member's email address is" with scenarios {
   })
 }
 
+const only_for_coordinators = "/_calls/people/* /_calls/price_list/* except /_calls/price_list/get"
+
 // This is called for each of two users, on one server. If the test can't make an export work, it
 // prints a line to add here, and a release waits for that.
 fn set_up_users(name: Str) -> Customer {
@@ -42,8 +44,8 @@ fn set_up_users(name: Str) -> Customer {
   Customer {
     people: [user],
     staff: [copy admin, clerk, copy weaver],  // They may see what buyers have posted.
-    staff_only: ["/_calls/people/*"],
-    refused: [(signed_out, "/_calls/account/me"), (weaver, "/_calls/people/*")],
+    staff_only: [only_for_coordinators],
+    refused: [(signed_out, "/_calls/account/me"), (weaver, only_for_coordinators)],
     leavers: [(leaver, admin.new_call(Server.people.set_disabled(leaver_id, true)))],
   }
 }

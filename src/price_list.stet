@@ -1,13 +1,75 @@
-// The cooperative's features, which everyone who is signed in may read.
-import server/backend { User }
-import ../share/catalog { Feature }
+// The cooperative's rates and features. Everyone who is signed in may read them, and coordinators
+// change them.
+import calls { Edit }
+import unicode
+import server/backend { Staff, Tx, User }
+import ../share/catalog { Feature, FeatureDetails, PriceList, Rates }
+import ./starter_list
 import ./state { SavedFeature, State }
 
-export query get(_user: User, db: State) -> List<Feature> {
+export query get(_user: User, db: State) -> PriceList {
   features = db.features.all().map(row => listed(row.key(), row.value()))
-  features.sorted_by(feature => Int(feature.details.motif.section))
+  by_section = features.sorted_by(feature => Int(feature.details.motif.section))
+  PriceList { rates: db.rates, features: by_section }
 }
 
 fn listed(id: Str, saved: SavedFeature) -> Feature {
   Feature { id, details: saved.details, is_retired: saved.is_retired }
+}
+
+// allow(mass-assignment): a coordinator sets every one of the rates.
+export mutation set_rates(_: Staff, edit db: State, change: Edit<Rates?>) -> Rates? {
+  rates = change.over(db.rates) else fail calls.invalid("Enter the rates.")
+  db.rates = rates
+  rates
+}
+
+export mutation add_feature(
+  _: Staff,
+  edit db: State,
+  edit tx: Tx,
+  details: FeatureDetails,
+) -> Text {
+  id = tx.new_id()
+  check_name_is_free(db, id, details.name)
+  db.features.insert(id, SavedFeature { details })
+  id
+}
+
+export mutation update_feature(
+  _: Staff,
+  edit db: State,
+  id: Text,
+  change: Edit<FeatureDetails>,
+) -> FeatureDetails {
+  saved = find_feature(db, id)
+  details = change.over(saved.details)
+  check_name_is_free(db, id, details.name)
+  db.features.put(id, SavedFeature { ..saved, details })
+  details
+}
+
+export mutation set_retired(_: Staff, edit db: State, id: Text, is_retired: Bool) {
+  db.features.put(id, SavedFeature { ..find_feature(db, id), is_retired })
+}
+
+// Gives a new cooperative something to edit. It never replaces what a coordinator has entered.
+export mutation load_starter_list(_: Staff, edit db: State, edit tx: Tx) {
+  if db.features.size() > 0 { fail calls.invalid("The price list already has features.") }
+  if db.rates is none { db.rates = starter_list.rates }
+  for details in starter_list.features { db.features.insert(tx.new_id(), SavedFeature { details }) }
+}
+
+fn find_feature(db: State, id: Str) -> SavedFeature {
+  db.features.get(id) else fail calls.not_found("That feature isn't on the price list.")
+}
+
+// A buyer who is told to leave out a feature has to know which one is meant.
+fn check_name_is_free(db: State, id: Str, name: Str) {
+  wanted = unicode.name_key(name)
+  for row in db.features.all() {
+    if row.key() != id and unicode.name_key(row.value().details.name) == wanted {
+      fail calls.invalid("Another feature already has that name.", field: "name")
+    }
+  }
 }

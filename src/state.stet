@@ -3,7 +3,7 @@
 import server/members
 import server/saved_state
 import server/store
-import ../share/catalog { FeatureDetails }
+import ../share/catalog { FeatureDetails, Rates }
 import ./roles { Role }
 
 // A form shows the message that follows each `where`.
@@ -15,6 +15,7 @@ pub data SavedFeature { details: FeatureDetails, is_retired: Bool = false }
 pub type State {
   // By user id. Show these to others, and not email addresses.
   pub names: store.Table<Text, UserName> = store.Table(),
+  pub rates: Rates? = none,
   pub features: store.Table<Text, SavedFeature> = store.Table(),  // by id
 }
 
@@ -41,7 +42,7 @@ pub State is saved_state.Stored {
   // This runs after every change, whichever mutation, job or sign-up made it. If a rule is broken,
   // nothing is saved.
   fn rules(before: State, after: State, edit tx: saved_state.Tx) {
-    State { names, features } = after
+    State { names, rates, features } = after
 
     only_own_name = names.all_changes(before.names, (member_id, _, _) => member_id == tx.user_id)
     tx.guard_rule(
@@ -50,9 +51,18 @@ pub State is saved_state.Stored {
     )
 
     same_features = features.all_changes(before.features, (_, _, _) => false)
-    tx.guard_rule(
+    kept_price_list = tx.keeps_rule(
       "only a coordinator changes the price list",
-      same_features or tx.role >= Role.coordinator.rank,
+      (same_features and rates == before.rates) or tx.role >= Role.coordinator.rank,
     )
+    proved require kept_price_list
+
+    // Open offers are priced from these.
+    kept_listed = tx.keeps_rule(
+      "a feature is never deleted, and the rates are never cleared",
+      features.all_changes(before.features, (_, _, feature) => feature is not none)
+        and (rates is not none or before.rates is none),
+    )
+    proved require kept_listed
   }
 }

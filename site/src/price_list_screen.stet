@@ -4,7 +4,8 @@ import ../../src/price_list
 import ./layout { Shell }
 
 view PriceListScreen() at "/" in Shell {
-  live features = await Server.price_list.get()
+  live list = await Server.price_list.get()
+  live features = @list.features
 
   <h1>"Price list"</h1>
   if @features.is_empty() { <p class="empty">"No features are listed yet."</p> }
