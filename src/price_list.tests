@@ -1,4 +1,5 @@
-import server/scenarios { TestClient, anonymous }
+import test_tabs { css }
+import server/scenarios { TestClient, anonymous, becomes_true }
 import ./account { joined, signed_in }
 import ./main { play }
 import ./people { invited }
@@ -93,5 +94,47 @@ test "two features can't share a name, however it's typed" {
     dearer = FeatureDetails { ..stripes, materials: 450 }
     _ = admin.send(Server.price_list.update_feature(id, Edit.of(stripes, dearer)))
     expect feature_named(admin, "Stripes").details == dearer
+  })
+}
+
+// ## Through the page
+
+test "a coordinator sets the first rates, and a weaver sees them arrive" with test_tabs {
+  play(() => {
+    (office, loom) = (signed_in("admin").open_tab("/"), invited("wasim", :weaver).0.open_tab("/"))
+    expect loom.is_visible("The rates haven't been set yet, so nobody can post an offer.")
+    expect not loom.is_visible("Set the rates")
+      and not loom.is_visible("Start from an example list")
+
+    office.click("Set the rates")
+    office.type("Daily minimum (₹)", "650")
+    office.type("Materials for a plain sari (₹)", "4800")
+    office.type("Days to weave a plain sari", "0")
+    office.click("Save")
+    expect office.is_visible("Enter whole days, from 1 to 365.")
+    office.type("Days to weave a plain sari", "5")
+    office.click("Save")
+    expect becomes_true(15s, () => loom.texts(css(".stats dd")) == ["₹650", "₹4,800", "5 days"])
+  })
+}
+
+test "a coordinator adds a feature, corrects it and retires it" with test_tabs {
+  play(() => {
+    office = signed_in("admin").open_tab("/")
+    office.click("Add a feature")
+    office.type("Name", "Spires")
+    office.type("Extra materials (₹)", "1250")
+    office.type("Extra days", "2")
+    office.type("How it's drawn", "Border: Temple spires")
+    office.click("Add")
+    expect office.texts(css("td")) == ["Spires", "Border", "₹1,250", "2", ""]
+
+    office.click("Change Spires")
+    office.click("Edit")
+    office.type("Extra days", "3")
+    office.click("Save")
+    office.click("Change Spires")
+    office.click("Retire")
+    expect office.texts(css("td")) == ["Spires Retired", "Border", "₹1,250", "3", ""]
   })
 }

@@ -6,7 +6,7 @@ import widgets/menus
 import widgets/toasts
 import ../../src/people { Person }
 import ../../src/roles { Role }
-import ./layout { Field, Shell }
+import ./layout { DialogButtons, Field, Shell }
 
 view PeopleScreen() at "/people" in Shell {
   live everyone = await Server.people.list()
@@ -88,10 +88,7 @@ view InviteDialog(givable: List<Role>, on.close) {
       if givable.has(:admin) {
         <p class="muted">"An admin can demote or disable any other admin, including you."</p>
       }
-      <footer>
-        <button type="button" on.click={on.close()}>"Cancel"</button>
-        <button class="primary">"Invite"</button>
-      </footer>
+      <DialogButtons accept="Invite" on.cancel={on.close()}/>
     </form>
   </dialog.Dialog>
 }
