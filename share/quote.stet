@@ -1,7 +1,7 @@
 // Turns a price into a weaver's daily pay. The page and the server both use this, so a buyer sees
 // the very sums that decide whether a weaver may take the work.
 import ./amounts { ExtraDays, Materials, Price, max_price }
-import ./catalog { FeatureName, Motif, Rates }
+import ./catalog { FeatureDetails, FeatureName, Motif, Rates }
 
 pub const max_features = 20
 
@@ -12,6 +12,11 @@ pub data Line {
   motif: Motif,
   materials: Materials,
   days: ExtraDays,
+}
+
+pub fn Line.new(id: Str, details: FeatureDetails) -> Line {
+  FeatureDetails { name, motif, materials, days, .. } = details
+  Line { id, name, motif, materials, days }
 }
 
 pub type Lines = List<Line> where it.size <= max_features

@@ -1,7 +1,23 @@
-// Who may see and do what. Queries and mutations ask here, and don't test the user themselves.
+// Who may see and do what. Queries and mutations get their commissions from here, and don't test
+// the user themselves.
+import calls
+import server/backend { Tx, User }
+import server/private_rows { Private }
+import ./commission { Commission, Stage }
 import ./roles { Role }
+import ./state { State }
 
-// What a role allows, beyond ordering a sari. The page draws its links and buttons from these.
+// Who is asking. Only this module can make one, so a query can't ask as someone else.
+pub check Viewer { pub readonly id: Text, role: Role }
+
+pub fn viewer(user: User) -> Viewer { Viewer { id: user.id, role: roles.with_rank(user.role) } }
+
+// A mutation goes by its transaction's user, as `State.rules` does.
+pub fn actor(tx: Tx) -> Viewer { Viewer { id: tx.user_id, role: roles.with_rank(tx.role) } }
+
+// ## Roles
+
+// What a role allows, beyond ordering a sari. The page draws its links from these.
 pub type Ability = see_board | weave | manage
 
 table can(role: Role, ability: Ability) -> Bool {
@@ -10,4 +26,66 @@ table can(role: Role, ability: Ability) -> Bool {
   _                      | _                     => false
 }
 
-pub fn abilities(role: Role) -> List<Ability> { Ability.all.filter(ability => can(role, ability)) }
+pub fn Viewer.abilities(self) -> List<Ability> { Ability.all.filter(it => can(@role, it)) }
+
+// ## Seeing commissions
+
+// A commission that someone has been allowed to see.
+pub data Found { id: Text, buyer_id: Text, commission: Commission }
+
+pub fn Viewer.read(self, id: Str, stored: Private<Commission>) -> Found? {
+  claim if result is some(found) {
+    stored.owner == @id
+      or @role is :coordinator | :admin
+      or (@role is :weaver and found.commission.stage is :open)
+  }
+
+  commission = try stored.read(private_rows.read_as(stored.owner))
+  is_on_board = commission.stage is :open and can(@role, :see_board)
+  if stored.owner == @id or is_on_board or can(@role, :manage) {
+    Found { id, buyer_id: stored.owner, commission }
+  } else {
+    none
+  }
+}
+
+// The answer is the same whether a commission is hidden or doesn't exist.
+pub fn Viewer.find(self, db: State, id: Str) -> Found {
+  if db.commissions.get(id) is some(stored) and @read(id, stored) is some(found) { return found }
+  fail calls.not_found("There's no such commission.")
+}
+
+pub fn Viewer.orders(self, db: State) -> List<Found> {
+  @read_all(db, db.commissions.all_with_key(it => it.buyer, @id).keys())
+}
+
+fn Viewer.read_all(self, db: State, ids: [Text]) -> List<Found> {
+  ids.filter_map(id => @read(id, try db.commissions.get(id)))
+}
+
+// ## Changing commissions
+
+pub type Action = revise | withdraw
+
+// Returns the commission if the viewer may do `action` to it. Otherwise the page shows why not.
+pub fn Viewer.find_to(self, action: Action, db: State, id: Str) -> Found {
+  found = @find(db, id)
+  if @refusal(action, found) is some(reason) { fail calls.forbidden(reason) }
+  found
+}
+
+// The page offers just these, so it shows no button that the server would refuse.
+pub fn Viewer.actions(self, found: Found) -> List<Action> {
+  Action.all.filter(action => @refusal(action, found) is none)
+}
+
+fn Viewer.refusal(self, action: Action, found: Found) -> Str? {
+  if found.buyer_id != @id { return "Only its buyer can change or withdraw an offer." }
+  stage_refusal(action, found.commission.stage)
+}
+
+// The first row that matches wins.
+table stage_refusal(action: Action, stage: Stage) -> Str? {
+  _ | :open      => none
+  _ | :withdrawn => "This offer has been withdrawn."
+}

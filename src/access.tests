@@ -3,13 +3,15 @@ import server/scenarios { anonymous }
 import server/two_worlds
 import ./account { joined, signed_in }
 import ./main { play }
+import ./orders { posted }
 import ./people { invited }
+import ./price_list { stocked }
 
 // This fails if a user can see or change what's another's, or use what's only for staff. It finds
 // each export by itself. What the app is meant to share is listed here.
 test "each route keeps users apart" with scenarios {
   set_time_limit(5m)
-  access_test.run(play, set_up_users, [
+  access_test.run(play_stocked, set_up_users, [
     :shared("/_calls/account/join"),
     :shared("/_calls/reset/*"),
     :shared("/_calls/price_list/get"),
@@ -31,6 +33,13 @@ test "only staff can tell what a member's email address is" with scenarios {
   })
 }
 
+fn play_stocked(scene: fn()) {
+  play(() => {
+    _ = stocked()
+    scene()
+  })
+}
+
 const only_for_coordinators = "/_calls/people/* /_calls/price_list/* except /_calls/price_list/get"
 
 // This is called for each of two users, on one server. If the test can't make an export work, it
@@ -41,6 +50,7 @@ fn set_up_users(name: Str) -> Customer {
   ((clerk, _), (leaver, leaver_id)) =
     (invited("clerk-{name}", :coordinator), invited("left-{name}", :coordinator))
   (weaver, _) = invited("weaver-{name}", :weaver)
+  _ = posted(user, 21_000, "{name}'s sari")
   Customer {
     people: [user],
     staff: [copy admin, clerk, copy weaver],  // They may see what buyers have posted.

@@ -4,7 +4,6 @@ import server/backend { Password, Session, User }
 import ../share/joining { anyone_may_join }
 import ./access { Ability }
 import ./account_mail
-import ./roles
 import ./state { database, State }
 
 pub type UserName = state.UserName
@@ -14,7 +13,7 @@ pub fn name_of(db: State, user_id: Str) -> Text { db.names.get(user_id) else "" 
 pub data Me { name: Text, abilities: List<Ability> }
 
 export query me(user: User, db: State) -> Me {
-  Me { name: name_of(db, user.id), abilities: access.abilities(roles.with_rank(user.role)) }
+  Me { name: name_of(db, user.id), abilities: access.viewer(user).abilities() }
 }
 
 // The page calls this twice: the first call mails a code, and the second brings it. Without that, a

@@ -1,9 +1,14 @@
 // What the server saves, and the rules that it follows. Rows are held in memory, and each change is
 // synced to a log on disk before the reply is sent.
 import server/members
+import server/private_rows { Private }
 import server/saved_state
 import server/store
 import ../share/catalog { FeatureDetails, Rates }
+import ../share/offer { Offer }
+import ../share/quote { Costing, Line, Quote }
+import ./commission { Commission, CommissionIndexes }
+import ./commission_rules
 import ./roles { Role }
 
 // A form shows the message that follows each `where`.
@@ -17,9 +22,28 @@ pub type State {
   pub names: store.Table<Text, UserName> = store.Table(),
   pub rates: Rates? = none,
   pub features: store.Table<Text, SavedFeature> = store.Table(),  // by id
+  pub commissions: store.Table<Text, Private<Commission>, store.InMemory, CommissionIndexes> =
+    store.Table(),
 }
 
 pub State is store.Tables
+
+// Prices an offer at today's rates.
+pub fn State.quote_for(self, offer: Offer) -> Quote {
+  rates = @rates else panic("an offer is only posted once there are rates")
+  lines = offer.feature_ids.map(id => {
+    Line(id, @features.get(id)?.details else panic("a feature is never deleted"))
+  })
+
+  Quote { price: offer.price, costing: Costing { rates, lines } }
+}
+
+// This keeps one buyer from filling the board.
+pub const max_open_offers = 10
+
+pub fn State.open_offer_count(self, buyer_id: Str) -> Int {
+  @commissions.count_by(it => it.open, buyer_id)
+}
 
 pub const database = saved_state.Database<State>.new()
 
@@ -42,7 +66,7 @@ pub State is saved_state.Stored {
   // This runs after every change, whichever mutation, job or sign-up made it. If a rule is broken,
   // nothing is saved.
   fn rules(before: State, after: State, edit tx: saved_state.Tx) {
-    State { names, rates, features } = after
+    State { names, rates, features, commissions } = after
 
     only_own_name = names.all_changes(before.names, (member_id, _, _) => member_id == tx.user_id)
     tx.guard_rule(
@@ -64,5 +88,24 @@ pub State is saved_state.Stored {
         and (rates is not none or before.rates is none),
     )
     proved require kept_listed
+
+    within_limit = commissions.all_new_values(
+      before.commissions,
+      stored => stored.owner,
+      buyer_id => after.open_offer_count(buyer_id) <= max_open_offers,
+    )
+    tx.guard_rule("a buyer has at most ten open offers", within_limit)
+
+    kept_buyers = tx.keeps_rule(
+      "only its buyer posts, changes or withdraws an offer",
+      commission_rules.only_buyers_offer(before, after, tx.user_id),
+    )
+    proved require kept_buyers
+
+    kept_closed = tx.keeps_rule(
+      "a commission is never erased, and one that's closed stays as it is",
+      commission_rules.closed_ones_stay(before, after),
+    )
+    proved require kept_closed
   }
 }

@@ -1,0 +1,29 @@
+// What a buyer asks for.
+import time
+import ./amounts { Price }
+import ./colors { Colors }
+import ./quote { max_features }
+
+pub type Title = Text
+  where not it.is_blank() and it.char_count() <= 80, "Name your sari, in up to 80 characters."
+
+pub type Note = Text where it.char_count() <= 500, "Keep the note to 500 characters."
+
+pub type FeatureIds = List<Text>
+  where it.size <= max_features and has_no_repeats(it), "Choose up to 20 different features."
+
+fn has_no_repeats(ids: [Text]) -> Bool { ids.all(id => ids.count(other => other == id) == 1) }
+
+pub data Offer {
+  title: Title,
+  colors: Colors = Colors {},
+  feature_ids: FeatureIds = [],
+  price: Price,
+  needed_by: time.Date? = none,
+  note: Note = "",
+}
+
+pub fn Offer.has_lapsed(self, now: Moment) -> Bool { @needed_by is some(day) and day < today(now) }
+
+// The cooperative's date. India is five and a half hours ahead of UTC all year.
+pub fn today(now: Moment) -> time.Date { time.date(now + 330m) }

@@ -1,0 +1,44 @@
+// How a commission may change. `State.rules` holds every mutation to each of these.
+import server/private_rows { Private }
+import ./commission { Commission }
+import ./state { State }
+
+// One commission that a change has added or edited. `before` is none for a new one.
+data Change { buyer_id: Text, before: Commission?, after: Commission }
+
+// This is false if a commission was erased or given to another buyer, which no rule allows.
+fn every_change(before: State, after: State, is_allowed: fn(Change) -> Bool) -> Bool {
+  after.commissions.all_changes(before.commissions, (_, old_row, new_row) => {
+    row = new_row else return false
+    previous = old_row
+      else return is_allowed(Change { buyer_id: row.owner, before: none, after: contents(row) })
+
+    previous.owner == row.owner and is_allowed(Change {
+      buyer_id: row.owner,
+      before: contents(previous),
+      after: contents(row),
+    })
+  })
+}
+
+fn contents(stored: Private<Commission>) -> Commission {
+  stored.read(private_rows.read_as(stored.owner)) else never
+}
+
+pub fn closed_ones_stay(before: State, after: State) -> Bool {
+  every_change(before, after, change => {
+    previous = change.before else return true
+    previous.stage is :open or change.after == previous
+  })
+}
+
+pub fn only_buyers_offer(before: State, after: State, user_id: Str) -> Bool {
+  every_change(before, after, change => {
+    is_withdrawing = change.after.stage is :withdrawn and change.before?.stage != :withdrawn
+    if is_withdrawing or change.before?.offer != change.after.offer {
+      change.buyer_id == user_id
+    } else {
+      true
+    }
+  })
+}

@@ -1,0 +1,43 @@
+// A commission as the page is told about it.
+import ../share/offer { Offer }
+import ../share/quote { Quote }
+import ./access { Action, Found, Viewer }
+import ./account
+import ./state { State }
+
+// An open offer is `fair`, `short` or `lapsed`, which depends on today's rates and date.
+pub type Status = fair | short | lapsed | withdrawn
+
+// All that someone's decision about a commission depends on. The page sends it back with the
+// decision, which is refused if any of it has changed since.
+pub data Terms { key id: Text, offer: Offer, quote: Quote, status: Status }
+
+pub data Listing {
+  terms: Terms,
+  buyer: Text,
+  posted_at: Moment,
+  closed_at: Moment?,
+  actions: List<Action>,
+}
+
+pub fn terms(db: State, found: Found, now: Moment) -> Terms {
+  offer = found.commission.offer
+  quote = db.quote_for(offer)
+  status: Status = match found.commission.stage {
+    :open if offer.has_lapsed(now) => :lapsed
+    :open => if quote.is_fair() { :fair } else { :short }
+    :withdrawn => :withdrawn
+  }
+
+  Terms { id: found.id, offer, quote, status }
+}
+
+pub fn describe(db: State, viewer: Viewer, found: Found, now: Moment) -> Listing {
+  Listing {
+    terms: terms(db, found, now),
+    buyer: account.name_of(db, found.buyer_id),
+    posted_at: found.commission.posted_at,
+    closed_at: found.commission.closed_at,
+    actions: viewer.actions(found),
+  }
+}

@@ -1,0 +1,68 @@
+// What a buyer does: posts an offer, and changes or withdraws it until a weaver takes it.
+import calls { Edit, Seen }
+import server/backend { Now, Tx, User }
+import server/private_rows { Private }
+import ../share/offer { Offer }
+import ./access
+import ./commission { Commission }
+import ./listing { Listing, Terms }
+import ./state { State, max_open_offers }
+
+// The newest come first.
+export query mine(user: User, db: State, now: Now) -> List<Listing> {
+  viewer = access.viewer(user)
+  viewer.orders(db).reversed().map(found => listing.describe(db, viewer, found, now))
+}
+
+export query one(user: User, db: State, now: Now, id: Text) -> Listing {
+  viewer = access.viewer(user)
+  listing.describe(db, viewer, viewer.find(db, id), now)
+}
+
+export mutation post(edit db: State, edit tx: Tx, offer: Offer) -> Text {
+  check_offer(db, offer, tx.now, [])
+  if db.open_offer_count(tx.user_id) >= max_open_offers {
+    fail calls.invalid(
+      "You have {max_open_offers} open offers. Withdraw one before you post another."
+    )
+  }
+
+  id = tx.new_id()
+  db.commissions.insert(id, Private(tx.user_id, Commission { offer, posted_at: tx.now }))
+  id
+}
+
+export mutation revise(edit db: State, edit tx: Tx, id: Text, change: Edit<Offer>) -> Offer {
+  found = access.actor(tx).find_to(:revise, db, id)
+  offer = change.over(found.commission.offer)
+  check_offer(db, offer, tx.now, found.commission.offer.feature_ids)
+  db.commissions.put(id, Private(found.buyer_id, Commission { ..found.commission, offer }))
+  offer
+}
+
+// allow(mass-assignment): what was seen is only compared.
+export mutation withdraw(edit db: State, edit tx: Tx, seen: Seen<Terms>) {
+  found = access.actor(tx).find_to(:withdraw, db, seen.value.id)
+  seen.check_unchanged(listing.terms(db, found, tx.now))
+  withdrawn = Commission { ..found.commission, stage: :withdrawn, closed_at: tx.now }
+  db.commissions.put(found.id, Private(found.buyer_id, withdrawn))
+}
+
+// `earlier_ids` are the features that the offer already had, which it may keep once they're
+// retired.
+fn check_offer(db: State, offer: Offer, now: Moment, earlier_ids: [Text]) {
+  if db.rates is none {
+    fail calls.invalid("The cooperative hasn't set its rates yet.")
+  }
+
+  if offer.has_lapsed(now) {
+    fail calls.invalid("That date has passed.", field: "needed_by")
+  }
+
+  for id in offer.feature_ids {
+    feature = db.features.get(id) else fail calls.invalid("That feature isn't on the price list.")
+    if feature.is_retired and not earlier_ids.has(id) {
+      fail calls.invalid("The cooperative no longer offers “{feature.details.name}”.")
+    }
+  }
+}
