@@ -38,11 +38,13 @@ pub fn Viewer.read(self, id: Str, stored: Private<Commission>) -> Found? {
     stored.owner == @id
       or @role is :coordinator | :admin
       or (@role is :weaver and found.commission.stage is :open)
+      or found.commission.agreement?.weaver_id == @id
   }
 
   commission = try stored.read(private_rows.read_as(stored.owner))
   is_on_board = commission.stage is :open and can(@role, :see_board)
-  if stored.owner == @id or is_on_board or can(@role, :manage) {
+  is_own = stored.owner == @id or commission.agreement?.weaver_id == @id
+  if is_own or is_on_board or can(@role, :manage) {
     Found { id, buyer_id: stored.owner, commission }
   } else {
     none
@@ -52,11 +54,22 @@ pub fn Viewer.read(self, id: Str, stored: Private<Commission>) -> Found? {
 // The answer is the same whether a commission is hidden or doesn't exist.
 pub fn Viewer.find(self, db: State, id: Str) -> Found {
   if db.commissions.get(id) is some(stored) and @read(id, stored) is some(found) { return found }
-  fail calls.not_found("There's no such commission.")
+  if not can(@role, :weave) { fail calls.not_found("There's no such commission.") }
+  fail calls.not_found(
+    "That isn't on the board now. Another weaver has taken it, or it was withdrawn."
+  )
 }
 
 pub fn Viewer.orders(self, db: State) -> List<Found> {
   @read_all(db, db.commissions.all_with_key(it => it.buyer, @id).keys())
+}
+
+pub fn Viewer.open_offers(self, db: State) -> List<Found> {
+  if not can(@role, :see_board) {
+    fail calls.forbidden("The board is for the cooperative's weavers.")
+  }
+
+  @read_all(db, db.commissions.all_by(it => it.open).keys())
 }
 
 fn Viewer.read_all(self, db: State, ids: [Text]) -> List<Found> {
@@ -65,7 +78,7 @@ fn Viewer.read_all(self, db: State, ids: [Text]) -> List<Found> {
 
 // ## Changing commissions
 
-pub type Action = revise | withdraw
+pub type Action = revise | withdraw | take_on
 
 // Returns the commission if the viewer may do `action` to it. Otherwise the page shows why not.
 pub fn Viewer.find_to(self, action: Action, db: State, id: Str) -> Found {
@@ -80,12 +93,22 @@ pub fn Viewer.actions(self, found: Found) -> List<Action> {
 }
 
 fn Viewer.refusal(self, action: Action, found: Found) -> Str? {
-  if found.buyer_id != @id { return "Only its buyer can change or withdraw an offer." }
-  stage_refusal(action, found.commission.stage)
+  @person_refusal(action, found) else stage_refusal(action, found.commission.stage)
+}
+
+fn Viewer.person_refusal(self, action: Action, found: Found) -> Str? {
+  is_buyer = found.buyer_id == @id
+  match action {
+    :revise | :withdraw if not is_buyer => "Only its buyer can change or withdraw an offer."
+    :take_on if not can(@role, :weave) => "Only a weaver can take a commission."
+    :take_on if is_buyer => "You can't take your own order."
+    else => none
+  }
 }
 
 // The first row that matches wins.
 table stage_refusal(action: Action, stage: Stage) -> Str? {
   _ | :open      => none
+  _ | :weaving   => "A weaver has already taken this commission, so its terms are fixed."
   _ | :withdrawn => "This offer has been withdrawn."
 }

@@ -54,7 +54,7 @@ fn set_up_users(name: Str) -> Customer {
   Customer {
     people: [user],
     staff: [copy admin, clerk, copy weaver],  // They may see what buyers have posted.
-    staff_only: [only_for_coordinators],
+    staff_only: [only_for_coordinators, "/_calls/weaving/*"],
     refused: [(signed_out, "/_calls/account/me"), (weaver, only_for_coordinators)],
     leavers: [(leaver, admin.new_call(Server.people.set_disabled(leaver_id, true)))],
   }

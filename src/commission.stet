@@ -2,15 +2,20 @@
 import server/private_rows { Private }
 import server/store
 import ../share/offer { Offer }
+import ../share/quote { Quote }
 
-pub type Stage = open | withdrawn
+pub type Stage = open | weaving | withdrawn
+
+// The quote is a copy of the price list as it stood, so no later change can reach it.
+pub data Agreement { weaver_id: Text, taken_at: Moment, quote: Quote } where quote.is_fair()
 
 pub data Commission {
   offer: Offer,
   posted_at: Moment,
   stage: Stage = :open,
+  agreement: Agreement? = none,
   closed_at: Moment? = none,
-}
+} where (agreement is not none) == (stage is :weaving)
 
 // `buyer` has every commission, and `open` has just the open ones. Both are by the buyer's id.
 pub data CommissionIndexes { buyer: store.Index<Text>, open: store.Index<Text> }

@@ -1,10 +1,16 @@
 // How a commission may change. `State.rules` holds every mutation to each of these.
 import server/private_rows { Private }
-import ./commission { Commission }
+import ./commission { Agreement, Commission }
+import ./roles { Role }
 import ./state { State }
 
 // One commission that a change has added or edited. `before` is none for a new one.
 data Change { buyer_id: Text, before: Commission?, after: Commission }
+
+// The agreement, if this change is the one that makes it.
+fn Change.new_agreement(self) -> Agreement? {
+  if @before?.agreement is none { @after.agreement } else { none }
+}
 
 // This is false if a commission was erased or given to another buyer, which no rule allows.
 fn every_change(before: State, after: State, is_allowed: fn(Change) -> Bool) -> Bool {
@@ -28,7 +34,7 @@ fn contents(stored: Private<Commission>) -> Commission {
 pub fn closed_ones_stay(before: State, after: State) -> Bool {
   every_change(before, after, change => {
     previous = change.before else return true
-    previous.stage is :open or change.after == previous
+    previous.stage is :open | :weaving or change.after == previous
   })
 }
 
@@ -40,5 +46,31 @@ pub fn only_buyers_offer(before: State, after: State, user_id: Str) -> Bool {
     } else {
       true
     }
+  })
+}
+
+// What's agreed is the buyer's own offer, at the rates that were in force.
+pub fn taken_at_a_fair_price(before: State, after: State) -> Bool {
+  every_change(before, after, change => {
+    agreement = change.new_agreement() else return true
+    change.before?.offer == change.after.offer
+      and agreement.quote == before.quote_for(change.after.offer)
+      and agreement.quote.is_fair()
+  })
+}
+
+// The agreement names the weaver, so this also keeps a second one from taking the commission.
+pub fn agreements_stay(before: State, after: State) -> Bool {
+  every_change(before, after, change => {
+    previous = change.before else return true
+    previous.agreement is none
+      or (change.after.agreement == previous.agreement and change.after.offer == previous.offer)
+  })
+}
+
+pub fn only_weavers_take(before: State, after: State, user_id: Str, role: Role) -> Bool {
+  every_change(before, after, change => {
+    agreement = change.new_agreement() else return true
+    role is :weaver and agreement.weaver_id == user_id and change.buyer_id != user_id
   })
 }

@@ -3,10 +3,11 @@ import ../share/offer { Offer }
 import ../share/quote { Quote }
 import ./access { Action, Found, Viewer }
 import ./account
+import ./commission { Commission }
 import ./state { State }
 
 // An open offer is `fair`, `short` or `lapsed`, which depends on today's rates and date.
-pub type Status = fair | short | lapsed | withdrawn
+pub type Status = fair | short | lapsed | weaving | withdrawn
 
 // All that someone's decision about a commission depends on. The page sends it back with the
 // decision, which is refused if any of it has changed since.
@@ -15,17 +16,23 @@ pub data Terms { key id: Text, offer: Offer, quote: Quote, status: Status }
 pub data Listing {
   terms: Terms,
   buyer: Text,
+  weaver: Text?,
   posted_at: Moment,
+  taken_at: Moment?,
   closed_at: Moment?,
   actions: List<Action>,
 }
 
 pub fn terms(db: State, found: Found, now: Moment) -> Terms {
+  // People are shown what was agreed, whatever the price list says now.
+  claim if found.commission.agreement is some(agreement) { result.quote == agreement.quote }
+
   offer = found.commission.offer
-  quote = db.quote_for(offer)
+  quote = found.commission.agreement?.quote else db.quote_for(offer)
   status: Status = match found.commission.stage {
     :open if offer.has_lapsed(now) => :lapsed
     :open => if quote.is_fair() { :fair } else { :short }
+    :weaving => :weaving
     :withdrawn => :withdrawn
   }
 
@@ -33,11 +40,14 @@ pub fn terms(db: State, found: Found, now: Moment) -> Terms {
 }
 
 pub fn describe(db: State, viewer: Viewer, found: Found, now: Moment) -> Listing {
+  Commission { agreement, posted_at, closed_at, .. } = found.commission
   Listing {
     terms: terms(db, found, now),
     buyer: account.name_of(db, found.buyer_id),
-    posted_at: found.commission.posted_at,
-    closed_at: found.commission.closed_at,
+    weaver: agreement.map(it => account.name_of(db, it.weaver_id)),
+    posted_at,
+    taken_at: agreement?.taken_at,
+    closed_at,
     actions: viewer.actions(found),
   }
 }

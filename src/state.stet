@@ -30,6 +30,16 @@ pub State is store.Tables
 
 // Prices an offer at today's rates.
 pub fn State.quote_for(self, offer: Offer) -> Quote {
+  // The rules and the mutations both call this, so only these claims would notice a slip in it.
+  claim result.price == offer.price and some(result.costing.rates) == @rates
+  claim result.costing.lines.size == offer.feature_ids.size
+  claim every i, line in result.costing.lines {
+    line.id == offer.feature_ids[i]
+      and @features.row(line.id) is some(feature)
+      and line.materials == feature.details.materials
+      and line.days == feature.details.days
+  }
+
   rates = @rates else panic("an offer is only posted once there are rates")
   lines = offer.feature_ids.map(id => {
     Line(id, @features.get(id)?.details else panic("a feature is never deleted"))
@@ -107,5 +117,23 @@ pub State is saved_state.Stored {
       commission_rules.closed_ones_stay(before, after),
     )
     proved require kept_closed
+
+    kept_minimum = tx.keeps_rule(
+      "nobody takes a commission that pays less than the daily minimum",
+      commission_rules.taken_at_a_fair_price(before, after),
+    )
+    proved require kept_minimum
+
+    kept_agreements = tx.keeps_rule(
+      "once it's taken, a commission's weaver, price and features never change",
+      commission_rules.agreements_stay(before, after),
+    )
+    proved require kept_agreements
+
+    kept_weavers = tx.keeps_rule(
+      "only a weaver takes a commission, in their own name, and not their own order",
+      commission_rules.only_weavers_take(before, after, tx.user_id, roles.with_rank(tx.role)),
+    )
+    proved require kept_weavers
   }
 }

@@ -10,12 +10,20 @@ const checks = SavedFeature {
 const sari = Offer { title: "Checked sari", feature_ids: ["checks"], price: 10_400 }
 const open = Commission { offer: sari, posted_at: Moment.epoch() }
 const withdrawn = Commission { ..open, stage: :withdrawn }
+const lines: quote.Lines = [Line("checks", checks.details)]
+const fair_quote = Quote { price: 10_400, costing: Costing { rates, lines } }
+const weaving = taken_by("wasim", fair_quote)
+
+fn taken_by(weaver_id: Str, quote: Quote) -> Commission {
+  agreement = commission.Agreement { weaver_id, taken_at: Moment.epoch(), quote }
+  Commission { ..open, stage: :weaving, agreement }
+}
 
 // Bina has a commission at each stage, under that stage's name.
 fn sample_state() -> State {
   var sample = State { rates }
   sample.features.insert("checks", checks)
-  for row in [open, withdrawn] {
+  for row in [open, weaving, withdrawn] {
     sample.commissions.insert(row.stage.name, Private("bina", row))
   }
 
@@ -77,4 +85,34 @@ test "a buyer has at most ten open offers" {
   })
 
   expect is_saved == (more == 9)
+}
+
+test "nobody takes a commission that pays less than the daily minimum" {
+  expect may_save("wasim", :weaver, "open", weaving)
+
+  // Each of these is fair by its own figures, which aren't the buyer's and the cooperative's.
+  var doctored = copy fair_quote
+  match each("minimum", "features", "price") {
+    "minimum" => doctored.costing.rates.daily_minimum = 1
+    "features" => doctored.costing.lines = []
+    else => doctored.price = 50_000
+  }
+
+  expect not may_save("wasim", :weaver, "open", taken_by("wasim", doctored))
+}
+
+test "once it's taken, a commission's weaver, price and features never change" {
+  expect not may_save("valli", :weaver, "weaving", taken_by("valli", fair_quote))
+  expect not may_save("wasim", :weaver, "weaving", open)
+  dearer = taken_by("wasim", Quote { ..fair_quote, price: 50_000 })
+  expect not may_save("wasim", :weaver, "weaving", dearer)
+  for offer in [Offer { ..sari, price: 1 }, Offer { ..sari, feature_ids: [] }] {
+    expect not may_save("bina", :buyer, "weaving", Commission { ..weaving, offer })
+  }
+}
+
+test "only a weaver takes a commission, in their own name, and not their own order" {
+  expect not may_save("wasim", each(Role.buyer, Role.coordinator, Role.admin), "open", weaving)
+  expect not may_save("valli", :weaver, "open", weaving)
+  expect not may_save("bina", :weaver, "open", taken_by("bina", fair_quote))
 }

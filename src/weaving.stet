@@ -1,0 +1,48 @@
+// What a weaver does: reads the board, and takes a commission from it.
+import calls { Seen }
+import server/backend { Now, Tx, User }
+import server/private_rows { Private }
+import ../share/amounts { rupees }
+import ../share/offer { Offer }
+import ../share/quote { Quote }
+import ./access
+import ./commission { Agreement, Commission }
+import ./listing { Listing, Terms }
+import ./state { State }
+
+// The best paid come first, and among equals the one that has waited longest.
+export query board(user: User, db: State, now: Now) -> List<Listing> {
+  viewer = access.viewer(user)
+  offers = viewer.open_offers(db).filter(found => not found.commission.offer.has_lapsed(now))
+  listings = offers.map(found => listing.describe(db, viewer, found, now))
+  listings.sorted_by(it => (-it.terms.quote.daily_pay(), it.posted_at))
+}
+
+// allow(mass-assignment): what was seen is only compared.
+export mutation take_on(edit db: State, edit tx: Tx, seen: Seen<Terms>) {
+  found = access.actor(tx).find_to(:take_on, db, seen.value.id)
+  quote = db.quote_for(found.commission.offer)
+  check_can_be_taken(found.commission.offer, quote, tx.now)
+  seen.check_unchanged(
+    listing.terms(db, found, tx.now),
+    message: "The offer or the rates have changed since you saw them. Read the new terms first.",
+  )
+
+  agreement = Agreement { weaver_id: tx.user_id, taken_at: tx.now, quote }
+  taken = Commission { ..found.commission, stage: :weaving, agreement }
+  db.commissions.put(found.id, Private(found.buyer_id, taken))
+}
+
+fn check_can_be_taken(offer: Offer, quote: Quote, now: Moment) {
+  // The rules would all hold if every offer were refused, so this claims just when one isn't.
+  claim succeeds == (quote.is_fair() and not offer.has_lapsed(now))
+
+  if offer.has_lapsed(now) {
+    fail calls.invalid("The day that this was needed by has passed.")
+  }
+
+  if not quote.is_fair() {
+    (pay, minimum) = (rupees(quote.daily_pay()), rupees(quote.costing.rates.daily_minimum))
+    fail calls.invalid("This pays {pay} a day, which is below the minimum of {minimum}.")
+  }
+}

@@ -1,0 +1,149 @@
+import calls { Edit, ExportCall }
+import tasks
+import server/scenarios { TestClient, anonymous, kill, start, wait }
+import ../share/catalog { FeatureDetails }
+import ./account { joined }
+import ./main { play }
+import ./orders { march, posted, set_price, terms_of, wedding_sari }
+import ./people { invited }
+import ./price_list { feature_named, set_minimum, stocked }
+
+with scenarios
+
+pub fn weaver(name: Str) -> TestClient { invited(name, :weaver).0 }
+
+pub fn take_as_shown(user: TestClient, id: Str) { user.send(taking(terms_of(user, id))) }
+
+fn taking(seen: Terms) -> ExportCall<()> { Server.weaving.take_on(Seen.of(seen)) }
+
+test "a weaver can take exactly the minimum, but not a rupee less" {
+  play(() => {
+    (_, bina, wasim) = (stocked(), joined("bina"), weaver("wasim"))
+    id = posted(bina, 20_849)
+    expect take_as_shown(wasim, id) fails e
+      and e.message == "This pays ₹699 a day, which is below the minimum of ₹700."
+    set_price(bina, id, 20_850)
+    take_as_shown(wasim, id)
+    expect bina.send(Server.orders.one(id)).weaver == "wasim"
+  })
+}
+
+test "a weaver can't get a short offer through by sending figures of their own" {
+  play(() => {
+    (_, bina, wasim) = (stocked(), joined("bina"), weaver("wasim"))
+    var forged = terms_of(wasim, posted(bina, 15_000))
+    forged.quote.costing.rates.daily_minimum = 1
+    forged.status = :fair
+    expect wasim.send(taking(forged)) fails e and e.message.starts_with("This pays ₹310 a day")
+  })
+}
+
+test "a weaver isn't bound to a price or rates that changed after they looked" {
+  play(() => {
+    (admin, bina, wasim) = (stocked(), joined("bina"), weaver("wasim"))
+    id = posted(bina, 30_000)
+    seen = terms_of(wasim, id)
+    if each(true, false) { set_price(bina, id, 25_000) } else { set_tassel_days(admin, 4) }
+    expect wasim.send(taking(seen)) fails e and e.message.contains("Read the new terms first.")
+    take_as_shown(wasim, id)
+  })
+}
+
+fn set_tassel_days(coordinator: TestClient, days: amounts.ExtraDays) {
+  tassels = feature_named(coordinator, "Hand-tied tassels")
+  change = Edit.of(tassels.details, FeatureDetails { ..tassels.details, name: "Kuchu", days })
+  _ = coordinator.send(Server.price_list.update_feature(tassels.id, change))
+}
+
+test "a commission keeps its terms through new rates, its buyer's edits and a restart" {
+  play(() => {
+    (admin, bina, wasim) = (stocked(), joined("bina"), weaver("wasim"))
+    id = posted(bina, 21_000)
+    take_as_shown(wasim, id)
+    agreed = terms_of(wasim, id)
+
+    set_minimum(admin, 2_000)
+    set_tassel_days(admin, 9)
+    expect set_price(bina, id, 100) fails e and e.message.starts_with("A weaver has already taken")
+    expect bina.send(Server.orders.withdraw(Seen.of(agreed))) fails e and e.kind is :forbidden
+    kill()
+    start([])
+    expect terms_of(bina, id) == agreed and agreed.quote.daily_pay() == 710
+  })
+}
+
+test "of four weavers who race for a commission, exactly one gets it" {
+  play(() => {
+    (_, bina) = (stocked(), joined("bina"))
+    names = ["wasim", "valli", "uma", "tara"]
+    weavers = names.map(name => weaver(name))
+    id = posted(bina, 21_000)
+    seen = terms_of(bina, id)
+    simulate(only: [], () => {
+      replies = tasks.map_index(4, i => weavers[i].post_call(taking(seen)))
+      winner = replies.find_where(reply => reply.status() == 200) else panic("nobody got it")
+      expect replies.count(reply => reply.contains("Another weaver has taken it")) == 3
+      expect bina.send(Server.orders.one(id)).weaver == names[winner]
+    })
+  })
+}
+
+test "if a buyer cuts the price as a weaver takes it, just one of them succeeds" {
+  play(() => {
+    (_, bina, wasim) = (stocked(), joined("bina"), weaver("wasim"))
+    seen = terms_of(bina, posted(bina, 30_000))
+    cut = Server.orders.revise(seen.id, Edit.of(seen.offer, Offer { ..seen.offer, price: 21_000 }))
+    simulate(only: [], () => {
+      replies = tasks.map_index(2, i => {
+        if i == 0 { wasim.post_call(taking(seen)) } else { bina.post_call(cut) }
+      })
+
+      expect replies.count(reply => reply.status() == 200) == 1
+      now = terms_of(bina, seen.id)
+      expect (now.status, now.quote.price) is (:weaving, 30_000) | (:fair, 21_000)
+    })
+  })
+}
+
+test "a weaver who tries again after a crash is told that the commission is theirs" {
+  play(() => {
+    (_, bina, wasim) = (stocked(), joined("bina"), weaver("wasim"))
+    seen = terms_of(wasim, posted(bina, 21_000))
+    same_call = wasim.with_header("idempotency-key", "first-try")
+    _ = simulate(() => same_call.post_call(taking(seen)))
+    same_call.send(taking(seen))
+    expect bina.send(Server.orders.one(seen.id)).weaver == "wasim"
+  })
+}
+
+test "only a weaver takes a commission, and not one that they ordered" {
+  play(() => {
+    (admin, bina, wasim) = (stocked(), joined("bina"), weaver("wasim"))
+    (id, own) = (posted(bina, 21_000), posted(wasim, 21_000))
+    for user in [admin, copy bina] {
+      expect take_as_shown(user, id) fails e and e.message == "Only a weaver can take a commission."
+    }
+
+    expect anonymous().send(taking(terms_of(bina, id))) fails e and e.kind is :signed_out
+    expect take_as_shown(wasim, own) fails e and e.message == "You can't take your own order."
+  })
+}
+
+test "the board has the open offers, best paid first, and isn't for buyers" {
+  play(() => {
+    (_, bina, wasim) = (stocked(), joined("bina"), weaver("wasim"))
+    _ = (posted(bina, 15_000, "Short"), posted(bina, 24_000, "Good"), posted(bina, 24_000, "Later"))
+    _ = bina.send(Server.orders.post(Offer { title: "Plain", price: 12_000 }))
+    take_as_shown(wasim, posted(bina, 40_000, "Taken"))
+    bina.send(Server.orders.withdraw(Seen.of(terms_of(bina, posted(bina, 40_000)))))
+    lapsed =
+      bina.send(Server.orders.post(Offer { ..wedding_sari(bina, 40_000), needed_by: march(1) }))
+    wait(24h)
+
+    titles = wasim.send(Server.weaving.board()).map(it => Text(it.terms.offer.title))
+    expect titles == ["Plain", "Good", "Later", "Short"]
+    expect take_as_shown(wasim, lapsed) fails e
+      and e.message == "The day that this was needed by has passed."
+    expect bina.send(Server.weaving.board()) fails e and e.kind is :forbidden
+  })
+}
