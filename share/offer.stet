@@ -23,6 +23,10 @@ pub data Offer {
   note: Note = "",
 }
 
+pub fn Offer.without(self, feature_id: Str) -> Offer {
+  Offer { ..self, feature_ids: @feature_ids.filter(id => id != feature_id) }
+}
+
 pub fn Offer.has_lapsed(self, now: Moment) -> Bool { @needed_by is some(day) and day < today(now) }
 
 // The cooperative's date. India is five and a half hours ahead of UTC all year.

@@ -30,14 +30,17 @@ pub fn Costing.materials(self) -> Int {
 
 pub fn Costing.days(self) -> Int { @rates.plain_days + @lines.sum(line => line.days) }
 
-pub fn Costing.lowest_price(self) -> Int {
+pub fn Costing.motifs(self) -> List<Motif> { @lines.map(line => line.motif) }
+
+pub fn Costing.lowest_price(self) -> Price {
   claim every price: Price {
     Quote { price, costing: self }.is_fair() == (price >= result)
   }
 
-  claim 1 <= result <= max_price
 
-  @materials() + @rates.daily_minimum * @days()
+  lowest = @materials() + @rates.daily_minimum * @days()
+  prove 1 <= lowest <= max_price  // So a buyer can always offer it.
+  lowest
 }
 
 // A price, set against the work that it's offered for.

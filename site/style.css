@@ -22,6 +22,26 @@
 .feature small { display: block; color: var(--muted-foreground); font-weight: normal }
 .feature.retired > svg { filter: grayscale(1); opacity: 0.5 }
 
+/* A list of labels, each with its value at the end of the line. */
+.facts { display: grid; gap: 0.375rem; margin: 0 }
+.facts > div { display: flex; justify-content: space-between; gap: 1rem }
+.facts dt { min-width: 0; color: var(--muted-foreground); font-weight: inherit; overflow-wrap: anywhere }
+.facts dd { flex: none; margin: 0; font-variant-numeric: tabular-nums }
+
+/* A sari and its details, with the pay beside them. On a phone the three are stacked. */
+.workbench { display: grid; grid-template-columns: minmax(0, 1fr); gap: 1.5rem 2.5rem; align-items: start }
+.workbench > .details { --gap: 1.5rem }
+@media (min-width: 56rem) {
+  .workbench { grid-template: auto 1fr / minmax(0, 1fr) 24rem }
+  .workbench > aside { grid-area: 1 / 2 / span 2 }
+}
+
+h1 { overflow-wrap: anywhere }
+.note { margin: 0; white-space: pre-line; overflow-wrap: anywhere }
+.decisions { display: flex; flex-wrap: wrap; gap: 0.5rem }
+.decisions > * { flex: auto }
+.decisions:empty { display: none }
+
 .sign-in { width: 100%; max-width: 24rem; margin-inline: auto }
 .signed-out { visibility: hidden }
 .sign-in-again { width: 26rem; border: 0; background: none; box-shadow: none }

@@ -4,6 +4,7 @@ import calls { CallError }
 import site
 import ./layout { Layout }
 import ./account_screen
+import ./commission_screen
 import ./people_screen
 import ./price_list_screen
 import ./reset_screens

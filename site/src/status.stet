@@ -1,0 +1,20 @@
+// The words and the color for each state that a commission can be in.
+import ../../src/listing { Status }
+
+pub view StatusBadge(status: Status) { <span class="badge {tone(status)}">{label(status)}</span> }
+
+pub table label(status: Status) -> Str {
+  :fair => "Open"
+  :short => "Below the minimum"
+  :lapsed => "Date has passed"
+  :weaving => "On the loom"
+  :withdrawn => "Withdrawn"
+}
+
+table tone(status: Status) -> Literal {
+  :fair => "success"
+  :short => "danger"
+  :lapsed => "warning"
+  :weaving => "hue-1"
+  :withdrawn => "closed"
+}

@@ -1,0 +1,115 @@
+// What a commission's screen shows and offers. The figures were worked out by hand.
+import test_tabs { BrowserTab, css }
+import server/scenarios { becomes_true, wait }
+import ./account { joined }
+import ./main { play }
+import ./orders { posted, set_price, terms_of }
+import ./price_list { set_minimum, stocked }
+import ./weaving { take_as_shown, weaver }
+
+with scenarios, test_tabs
+
+pub fn daily_pay(tab: BrowserTab) -> List<Text> { tab.texts(css(".daily-pay strong")) }
+
+test "a commission shows its sums, its bill and the motifs that were chosen" {
+  play(() => {
+    (_, bina) = (stocked(), joined("bina"))
+    tab = bina.open_tab("/commissions/{posted(bina, 26_100)}")
+    expect daily_pay(tab) == ["₹1,050"] and tab.is_visible("Minimum ₹700")
+    expect tab.attribute(css(".filled"), "style") == "width: 90%;"
+    expect tab.texts(css(".sums dd")) == ["₹26,100", "₹10,350", "₹15,750", "15 days"]
+    expect tab.texts(css(".bill td")).chunks(3).map(row => row.join(" ")) == [
+      "Plain silk sari ₹5,500 6",
+      "Temple border ₹400 2",
+      "Brocade end panel ₹4,200 6",
+      "Hand-tied tassels ₹250 1",
+      "In all ₹10,350 15",
+    ]
+
+    expect tab.count(css("[data-motif]")) == 3
+    for motif in ["temple_border", "brocade_panel", "tassels"] {
+      expect tab.count(css("[data-motif={motif}]")) == 1
+    }
+  })
+}
+
+test "when a rise leaves an offer short, its buyer can mend it with one press" {
+  play(() => {
+    (admin, bina) = (stocked(), joined("bina"))
+    tab = bina.open_tab("/commissions/{posted(bina, 21_000)}")
+    set_minimum(admin, 800)
+    expect becomes_true(15s, () => tab.is_visible("Below the minimum"))
+
+    // It's ₹1,350 short, and leaving out the tassels saves only ₹1,050.
+    expect tab.has_text(css(".lowest"), "₹22,350") and tab.is_visible("That's ₹1,350 more.")
+    expect tab.count(css(".removal")) == 2
+    expect tab.texts(css(".removal small"))
+      == ["The weaver would earn ₹850 a day.", "The weaver would earn ₹1,650 a day."]
+
+    (button, pay) = each(("Offer ₹22,350", "₹800"), ("Leave out Temple border", "₹850"))
+    tab.click(button)
+    expect tab.is_visible("Open") and daily_pay(tab) == [pay]
+  })
+}
+
+test "a weaver sees what a short offer would pay, and has no way to take it" {
+  play(() => {
+    (_, bina) = (stocked(), joined("bina"))
+    tab = weaver("wasim").open_tab("/commissions/{posted(bina, 15_000)}")
+    expect daily_pay(tab) == ["₹310"]
+    expect tab.is_visible("No weaver can take this. It would need a price of ₹20,850.")
+    expect tab.count(css("main button")) == 0
+  })
+}
+
+test "a weaver takes a commission once, whatever the network does" {
+  play(() => {
+    (_, bina) = (stocked(), joined("bina"))
+    tab = weaver("wasim").open_tab("/commissions/{posted(bina, 21_000)}")
+    tab.click("Take this commission")
+    expect tab.has_text(css("dialog"), "You'll earn ₹10,650 for 15 days.")
+    tab.set_network(each(:ok, :lost_request(1), :lost_reply(1), :repeat(5s)))
+    tab.click("Take it")
+    wait(45s)
+    expect tab.is_visible("On the loom") and tab.is_visible("Taken by wasim")
+    expect not tab.has_text(css("body"), "already taken")
+  })
+}
+
+test "a weaver who is beaten to a commission is told so" {
+  play(() => {
+    (_, bina, valli) = (stocked(), joined("bina"), weaver("valli"))
+    id = posted(bina, 21_000)
+    tab = weaver("wasim").open_tab("/commissions/{id}")
+    tab.click("Take this commission")
+    tab.set_network(:late_request(2s))
+    tab.click("Take it")
+    take_as_shown(valli, id)
+    expect becomes_true(15s, () => tab.has_text(css("body"), "Another weaver has taken it"))
+  })
+}
+
+test "a price that's cut while the weaver is confirming isn't taken" {
+  play(() => {
+    (_, bina) = (stocked(), joined("bina"))
+    id = posted(bina, 30_000)
+    tab = weaver("wasim").open_tab("/commissions/{id}")
+    tab.click("Take this commission")
+    set_price(bina, id, 21_000)
+    wait(15s)
+    tab.click("Take it")
+    expect terms_of(bina, id).status is :fair
+    expect tab.has_text(css("body"), "changed since") and daily_pay(tab) == ["₹710"]
+  })
+}
+
+test "a buyer withdraws an offer" {
+  play(() => {
+    (_, bina) = (stocked(), joined("bina"))
+    tab = bina.open_tab("/commissions/{posted(bina, 21_000)}")
+    expect not tab.is_visible("Take this commission")
+    tab.click("Withdraw")
+    tab.click("Withdraw it")
+    expect tab.texts(css(".badge")) == ["Withdrawn"] and not tab.is_visible("Withdraw")
+  })
+}
