@@ -46,3 +46,7 @@ pub data Feature { key id: Text, details: FeatureDetails, is_retired: Bool = fal
 
 // `rates` is none until a coordinator has set them.
 pub data PriceList { rates: Rates?, features: List<Feature> }
+
+pub fn PriceList.offers(self, feature_id: Str) -> Bool {
+  @features.any(feature => feature.id == feature_id and not feature.is_retired)
+}

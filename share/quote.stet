@@ -1,7 +1,7 @@
 // Turns a price into a weaver's daily pay. The page and the server both use this, so a buyer sees
 // the very sums that decide whether a weaver may take the work.
 import ./amounts { ExtraDays, Materials, Price, max_price }
-import ./catalog { FeatureDetails, FeatureName, Motif, Rates }
+import ./catalog { FeatureDetails, FeatureName, Motif, PriceList, Rates }
 
 pub const max_features = 20
 
@@ -24,6 +24,13 @@ pub type Lines = List<Line> where it.size <= max_features
 // What it takes to weave one sari, at one set of rates.
 pub data Costing { rates: Rates, lines: Lines }
 
+// Returns none if the rates aren't set, or there are too many features.
+pub fn Costing.of(list: PriceList, feature_ids: [Text]) -> Costing? {
+  chosen = list.features.filter(feature => feature_ids.has(feature.id))
+  lines = try Lines.of(chosen.map(feature => Line(feature.id, feature.details)))
+  Costing { rates: try list.rates, lines }
+}
+
 pub fn Costing.materials(self) -> Int {
   @rates.plain_materials + @lines.sum(line => line.materials)
 }
@@ -36,7 +43,6 @@ pub fn Costing.lowest_price(self) -> Price {
   claim every price: Price {
     Quote { price, costing: self }.is_fair() == (price >= result)
   }
-
 
   lowest = @materials() + @rates.daily_minimum * @days()
   prove 1 <= lowest <= max_price  // So a buyer can always offer it.

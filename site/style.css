@@ -24,12 +24,13 @@
 
 /* A list of labels, each with its value at the end of the line. */
 .facts { display: grid; gap: 0.375rem; margin: 0 }
-.facts > div { display: flex; justify-content: space-between; gap: 1rem }
+.facts > div { display: flex; align-items: baseline; justify-content: space-between; gap: 1rem }
 .facts dt { min-width: 0; color: var(--muted-foreground); font-weight: inherit; overflow-wrap: anywhere }
 .facts dd { flex: none; margin: 0; font-variant-numeric: tabular-nums }
 
 /* A sari and its details, with the pay beside them. On a phone the three are stacked. */
 .workbench { display: grid; grid-template-columns: minmax(0, 1fr); gap: 1.5rem 2.5rem; align-items: start }
+form:has(> .workbench) { max-width: none }
 .workbench > .details { --gap: 1.5rem }
 @media (min-width: 56rem) {
   .workbench { grid-template: auto 1fr / minmax(0, 1fr) 24rem }
@@ -37,7 +38,7 @@
 }
 
 h1 { overflow-wrap: anywhere }
-.note { margin: 0; white-space: pre-line; overflow-wrap: anywhere }
+.note { margin: 0; border-inline-start: 3px solid var(--zari); color: inherit; white-space: pre-line; overflow-wrap: anywhere }
 .decisions { display: flex; flex-wrap: wrap; gap: 0.5rem }
 .decisions > * { flex: auto }
 .decisions:empty { display: none }

@@ -20,6 +20,7 @@ pub data Listing {
   posted_at: Moment,
   taken_at: Moment?,
   closed_at: Moment?,
+  is_own_order: Bool,
   actions: List<Action>,
 }
 
@@ -48,6 +49,7 @@ pub fn describe(db: State, viewer: Viewer, found: Found, now: Moment) -> Listing
     posted_at,
     taken_at: agreement?.taken_at,
     closed_at,
+    is_own_order: found.buyer_id == viewer.id,
     actions: viewer.actions(found),
   }
 }

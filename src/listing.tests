@@ -41,10 +41,10 @@ test "when a rise leaves an offer short, its buyer can mend it with one press" {
     expect becomes_true(15s, () => tab.is_visible("Below the minimum"))
 
     // It's ₹1,350 short, and leaving out the tassels saves only ₹1,050.
-    expect tab.has_text(css(".lowest"), "₹22,350") and tab.is_visible("That's ₹1,350 more.")
+    expect tab.has_text(css(".lowest"), "₹22,350 (₹1,350 more)")
     expect tab.count(css(".removal")) == 2
     expect tab.texts(css(".removal small"))
-      == ["The weaver would earn ₹850 a day.", "The weaver would earn ₹1,650 a day."]
+      == ["Without it: ₹850 a day", "Without it: ₹1,650 a day"]
 
     (button, pay) = each(("Offer ₹22,350", "₹800"), ("Leave out Temple border", "₹850"))
     tab.click(button)

@@ -5,6 +5,7 @@ import site
 import ./layout { Layout }
 import ./account_screen
 import ./commission_screen
+import ./design_screens
 import ./people_screen
 import ./price_list_screen
 import ./reset_screens

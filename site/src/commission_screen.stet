@@ -22,7 +22,9 @@ view CommissionScreen(id: Text) at "/commissions/{id}" in Shell {
   <header>
     <hgroup>
       <h1>{@offer.title}</h1>
-      <p>"{@offer.colors.body.label} silk with {@offer.colors.accent.label.lower_ascii()} accents"</p>
+      <p>
+        "{@offer.colors.body.label} silk with {@offer.colors.accent.label.lower_ascii()} accents"
+      </p>
     </hgroup>
   </header>
   <div class="workbench">
@@ -49,7 +51,9 @@ view History(listing: Listing) {
       <div><dt>"Taken by {weaver}"</dt><dd>{locale.moment_date(taken_at)}</dd></div>
     }
     if listing.closed_at is some(closed_at) {
-      <div><dt>{status.label(listing.terms.status)}</dt><dd>{locale.moment_date(closed_at)}</dd></div>
+      <div>
+        <dt>{status.label(listing.terms.status)}</dt><dd>{locale.moment_date(closed_at)}</dd>
+      </div>
     }
     if listing.terms.offer.needed_by is some(day) {
       <div><dt>"Needed by"</dt><dd>{locale.date(day)}</dd></div>
@@ -68,10 +72,14 @@ view NextStep(listing: Listing) {
       <p class="alert danger">"No weaver can take this. It would need a price of {lowest}."</p>
     }
     :fair if listing.actions.has(:revise) => {
-      <p class="muted">"This is on the weavers' board. You can change it until one of them takes it."</p>
+      <p class="muted">
+        "This is on the weavers' board. You can change it until one of them takes it."
+      </p>
     }
     :lapsed => <p class="alert warning">"This has left the board, until its date is changed."</p>
-    :weaving => <p class="muted">"These terms are fixed, even if the cooperative's rates change."</p>
+    :weaving => <p class="muted">
+      "These terms are fixed, even if the cooperative's rates change."
+    </p>
     :fair | :withdrawn => {}
   }
 }
@@ -79,7 +87,9 @@ view NextStep(listing: Listing) {
 view Mending(listing: Listing) {
   live offer = listing.terms.offer
 
-  fn revise(mended: Offer) { _ = await Server.orders.revise(listing.terms.id, Edit.of(@offer, mended)) }
+  fn revise(mended: Offer) {
+    _ = await Server.orders.revise(listing.terms.id, Edit.of(@offer, mended))
+  }
 
   <Advice
     quote={listing.terms.quote}
@@ -110,6 +120,11 @@ view Decisions(listing: Listing) {
   <div class="decisions">
     if listing.actions.has(:take_on) and listing.terms.status is :fair {
       <button class="primary" on.click={await take_on()}>"Take this commission"</button>
+    }
+    if listing.actions.has(:revise) {
+      <a class="button" href="/commissions/{listing.terms.id}/change">"Change"</a>
+    } else if listing.is_own_order {
+      <a class="button" href="/design/from/{listing.terms.id}">"Order this design again"</a>
     }
     if listing.actions.has(:withdraw) { <button on.click={await withdraw()}>"Withdraw"</button> }
   </div>

@@ -41,6 +41,7 @@ pub view Shell(children: view()) in Layout {
     <header>
       <a class="brand" href="/"><Icon name={icons.spool}/>"Days at the Loom"</a>
       <nav>
+        <a href="/design" aria-current={current("design")}><Icon name={icons.palette}/>"Design"</a>
         <a href="/" aria-current={current("")}><Icon name={icons.indian_rupee}/>"Price list"</a>
         if @me.abilities.has(:manage) {
           <a href="/people" aria-current={current("people")}><Icon name={icons.users}/>"People"</a>

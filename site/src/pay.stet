@@ -38,15 +38,15 @@ pub view Advice(quote: Quote, on.raise: Price, on.remove: Text) {
     <p><strong>"No weaver can take this yet."</strong></p>
     <div class="option lowest">
       <div>
-        "The lowest acceptable price is {rupees(@lowest)}"
-        <small>"That's {rupees(@lowest - quote.price)} more."</small>
+        <small>"The lowest acceptable price is"</small>
+        "{rupees(@lowest)} ({rupees(@lowest - quote.price)} more)"
       </div>
       <button type="button" aria-label="Offer {rupees(@lowest)}" on.click={on.raise(@lowest)}>
         "Offer it"
       </button>
     </div>
     if not @removals.is_empty() {
-      <p>"Or keep your price, and leave out any one of these."</p>
+      <p>"Or leave out any one of these."</p>
     } else if not quote.costing.lines.is_empty() {
       <p>"Leaving out a single feature wouldn't be enough."</p>
     }
@@ -54,7 +54,7 @@ pub view Advice(quote: Quote, on.raise: Price, on.remove: Text) {
       <div class="option removal">
         <div>
           {line.name}
-          <small>"The weaver would earn {rupees(quote.without(line.id).daily_pay())} a day."</small>
+          <small>"Without it: {rupees(quote.without(line.id).daily_pay())} a day"</small>
         </div>
         <button type="button" aria-label="Leave out {line.name}" on.click={on.remove(line.id)}>
           "Leave out"
@@ -77,7 +77,9 @@ pub view Bill(costing: Costing) {
         <BillRow name={line.name} materials={line.materials} day_count={line.days}/>
       }
     </tbody>
-    <tfoot><BillRow name="In all" materials={costing.materials()} day_count={costing.days()}/></tfoot>
+    <tfoot>
+      <BillRow name="In all" materials={costing.materials()} day_count={costing.days()}/>
+    </tfoot>
   </table>
 }
 

@@ -4,17 +4,17 @@ import ../../src/listing { Status }
 pub view StatusBadge(status: Status) { <span class="badge {tone(status)}">{label(status)}</span> }
 
 pub table label(status: Status) -> Str {
-  :fair => "Open"
-  :short => "Below the minimum"
-  :lapsed => "Date has passed"
-  :weaving => "On the loom"
+  :fair      => "Open"
+  :short     => "Below the minimum"
+  :lapsed    => "Date has passed"
+  :weaving   => "On the loom"
   :withdrawn => "Withdrawn"
 }
 
 table tone(status: Status) -> Literal {
-  :fair => "success"
-  :short => "danger"
-  :lapsed => "warning"
-  :weaving => "hue-1"
+  :fair      => "success"
+  :short     => "danger"
+  :lapsed    => "warning"
+  :weaving   => "hue-1"
   :withdrawn => "closed"
 }

@@ -1,0 +1,125 @@
+// A buyer designs a sari. The figures were worked out by hand, from the starter list.
+import test_tabs { BrowserTab, css }
+import server/scenarios { becomes_true, wait }
+import ./account { joined }
+import ./listing { daily_pay }
+import ./main { play }
+import ./orders { posted, terms_of }
+import ./price_list { feature_named, set_minimum, stocked }
+import ./weaving { take_as_shown, weaver }
+
+with scenarios, test_tabs
+
+// This takes ₹10,350 of materials and 15 days, so its lowest price is ₹20,850.
+fn design_wedding_sari(tab: BrowserTab, price: Str) {
+  for name in ["Temple border", "Brocade end panel", "Hand-tied tassels"] { tab.click(name) }
+  tab.type("Name your sari", "Wedding sari")
+  tab.type("Your price (₹)", price)
+}
+
+fn suggested(tab: BrowserTab) -> List<Text> {
+  names = ["Zari buttas", "Temple border", "Brocade end panel", "Hand-tied tassels"]
+  names.filter(name => tab.is_visible("Leave out {name}")).map(name => Text(name))
+}
+
+test "the lowest price and the suggestions follow what the buyer types" {
+  play(() => {
+    _ = stocked()
+    tab = joined("bina").open_tab("/design")
+    expect tab.texts(css(".starting-price strong")) == ["₹9,700"]
+
+    design_wedding_sari(tab, "20850")
+    expect daily_pay(tab) == ["₹700"] and tab.count(css(".advice")) == 0
+    tab.type("Your price (₹)", "19900")
+    expect daily_pay(tab) == ["₹636"] and tab.is_visible("Offer ₹20,850")
+    expect suggested(tab) == ["Temple border", "Brocade end panel", "Hand-tied tassels"]
+    tab.type("Your price (₹)", "19899")
+    expect suggested(tab) == ["Temple border", "Brocade end panel"]
+    tab.type("Your price (₹)", "9000")
+    expect daily_pay(tab) == ["−₹90"] and suggested(tab).is_empty()
+    expect tab.is_visible("Leaving out a single feature wouldn't be enough.")
+  })
+}
+
+test "a buyer follows a suggestion, and posts just what they were shown" {
+  play(() => {
+    (_, bina) = (stocked(), joined("bina"))
+    tab = bina.open_tab("/design")
+    design_wedding_sari(tab, "15000")
+    tab.click("Body: Indigo")
+    tab.click("Leave out Brocade end panel")
+    expect not tab.is_checked("Brocade end panel") and daily_pay(tab) == ["₹983"]
+    expect tab.count(css(".sari [data-motif]")) == 2
+
+    tab.set_network(each(:ok, :lost_reply(1)))
+    tab.click("Post this offer")
+    expect becomes_true(45s, () => tab.is_visible("Indigo silk with peacock accents"))
+    expect daily_pay(tab) == ["₹983"] and bina.send(Server.orders.mine()).size == 1
+  })
+}
+
+test "a buyer's mistakes are explained, and their design stays" {
+  play(() => {
+    (admin, bina) = (stocked(), joined("bina"))
+    tab = bina.open_tab("/design")
+    design_wedding_sari(tab, "0")
+    tab.click("Post this offer")
+    expect tab.is_visible("Enter a price in whole rupees, up to 100 crore.")
+
+    tab.type("Your price (₹)", "21000")
+    tab.type("Needed by (optional)", "2027-02-28")
+    tab.click("Post this offer")
+    expect tab.is_visible("That date has passed.")
+
+    tab.type("Needed by (optional)", "")
+    admin.send(Server.price_list.set_retired(feature_named(admin, "Temple border").id, true))
+    wait(15s)
+    tab.click("Post this offer")
+    expect tab.is_visible("The cooperative no longer offers “Temple border”.")
+    tab.click("Temple border")
+    tab.click("Post this offer")
+    expect tab.is_visible("Open") and daily_pay(tab) == ["₹850"]
+  })
+}
+
+test "the designer follows a change of rates while it's open" {
+  play(() => {
+    admin = stocked()
+    tab = joined("bina").open_tab("/design")
+    design_wedding_sari(tab, "21000")
+    set_minimum(admin, 800)
+    expect becomes_true(15s, () => tab.is_visible("Offer ₹22,350"))
+    tab.click("Offer ₹22,350")
+    expect tab.value("Your price (₹)") == "22350" and daily_pay(tab) == ["₹800"]
+  })
+}
+
+test "a buyer changes an offer, until a weaver takes it" {
+  play(() => {
+    (_, bina) = (stocked(), joined("bina"))
+    id = posted(bina, 30_000)
+    tab = bina.open_tab("/commissions/{id}")
+    tab.click("Change")
+    tab.click("Zari buttas")
+    tab.click("Save changes")
+    expect tab.address() == "/commissions/{id}" and daily_pay(tab) == ["₹991"]
+
+    tab.click("Change")
+    take_as_shown(weaver("wasim"), id)
+    expect becomes_true(15s, () => tab.is_visible("See where it stands"))
+  })
+}
+
+test "ordering again copies the design, without what has been retired" {
+  play(() => {
+    (admin, bina) = (stocked(), joined("bina"))
+    id = posted(bina, 21_000)
+    take_as_shown(weaver("wasim"), id)
+    admin.send(Server.price_list.set_retired(feature_named(admin, "Temple border").id, true))
+
+    tab = bina.open_tab("/commissions/{id}")
+    tab.click("Order this design again")
+    expect tab.value("Name your sari") == "Wedding sari" and not tab.is_visible("Temple border")
+    expect tab.texts(css(".starting-price strong")) == ["₹19,050"]
+  })
+}
