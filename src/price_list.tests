@@ -101,7 +101,8 @@ test "two features can't share a name, however it's typed" {
 
 test "a coordinator sets the first rates, and a weaver sees them arrive" with test_tabs {
   play(() => {
-    (office, loom) = (signed_in("admin").open_tab("/"), invited("wasim", :weaver).0.open_tab("/"))
+    (office, loom) =
+      (signed_in("admin").open_tab("/"), invited("wasim", :weaver).0.open_tab("/prices"))
     expect loom.is_visible("The rates haven't been set yet, so nobody can post an offer.")
     expect not loom.is_visible("Set the rates")
       and not loom.is_visible("Start from an example list")

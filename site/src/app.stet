@@ -1,11 +1,16 @@
 // The page. Each screen is a view with an address. To add one, write it in a file of its own and
 // import that file here.
 import calls { CallError }
+import router
 import site
-import ./layout { Layout }
+import ../../src/account
+import ../../src/price_list
+import ./layout { Layout, Shell }
 import ./account_screen
+import ./board_screen
 import ./commission_screen
 import ./design_screens
+import ./orders_screen
 import ./people_screen
 import ./price_list_screen
 import ./reset_screens
@@ -13,6 +18,22 @@ import ./sign_in { SignInForm }
 
 // The page's settings, which an ordinary app leaves as they are.
 const config = site.Config {}
+
+// Sends each person to the screen that they most likely came for.
+view Home() at "/" in Shell {
+  live me = await Server.account.me()
+  live list = await Server.price_list.get()
+
+  task move_on {
+    if @me.abilities.has(:manage) and @list.rates is none {
+      router.replace("/prices")
+    } else if @me.abilities.has(:see_board) {
+      router.replace("/board")
+    } else {
+      router.replace("/design")
+    }
+  }
+}
 
 // This takes a screen's place if there's no such address, or if a query that the screen awaits is
 // refused.

@@ -5,6 +5,7 @@ import router
 import widgets/dialog
 import widgets/menus
 import widgets/toasts
+import ../../src/access { Ability }
 import ../../src/account
 import ./sign_in { SignInAgain }
 
@@ -28,29 +29,38 @@ pub view Leaflet(children: view()) in Layout { <main class="flow narrow">childre
 // Goes around the screens that need an account.
 pub view Shell(children: view()) in Layout {
   live me = await Server.account.me()
-  live section = Text(router.segments().first() else "")
 
   // Keeps each screen up to date with what other people do.
   task live { await Server.follow_changes() }
 
-  fn current(name: Str) -> Literal? {
-    if @section == name { "page" } else { none }
-  }
-
   <div class="shell">
     <header>
       <a class="brand" href="/"><Icon name={icons.spool}/>"Days at the Loom"</a>
-      <nav>
-        <a href="/design" aria-current={current("design")}><Icon name={icons.palette}/>"Design"</a>
-        <a href="/" aria-current={current("")}><Icon name={icons.indian_rupee}/>"Price list"</a>
-        if @me.abilities.has(:manage) {
-          <a href="/people" aria-current={current("people")}><Icon name={icons.users}/>"People"</a>
-        }
-      </nav>
+      <Navigation abilities={@me.abilities}/>
       <AccountMenu me={@me}/>
     </header>
     <main class="flow">children()</main>
   </div>
+}
+
+view Navigation(abilities: List<Ability>) {
+  <nav>
+    if abilities.has(:see_board) {
+      <Link to="board" label="Board" icon={icons.layout_grid}/>
+    } else {
+      <Link to="design" label="Design" icon={icons.palette}/>
+    }
+    <Link to="orders" label="My orders" icon={icons.shopping_bag}/>
+    <Link to="prices" label="Price list" icon={icons.indian_rupee}/>
+    if abilities.has(:manage) { <Link to="people" label="People" icon={icons.users}/> }
+  </nav>
+}
+
+view Link(to: Str, label: Str, icon: icons.Drawing) {
+  <a href="/{to}" aria-current={if router.segments().first() == to { "page" }}>
+    <Icon name={icon}/>
+    {label}
+  </a>
 }
 
 view AccountMenu(me: account.Me) {

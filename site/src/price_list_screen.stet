@@ -11,7 +11,7 @@ import ./layout { Shell }
 import ./price_list_forms { EditFeatureDialog, NewFeatureDialog, RatesDialog }
 import ./sari { Swatch }
 
-view PriceListScreen() at "/" in Shell {
+view PriceListScreen() at "/prices" in Shell {
   live list = await Server.price_list.get()
   live me = await Server.account.me()
   live may_edit = @me.abilities.has(:manage)

@@ -1,0 +1,68 @@
+// Commissions as a grid of cards, each of which opens its own screen.
+import locale
+import ../../share/amounts { days, rupees }
+import ../../src/listing { Listing }
+import ./sari { Sari }
+import ./status { StatusBadge }
+
+// A weaver looks first at the daily pay, and a buyer at their price.
+pub type Audience = weavers | buyer
+
+pub view Cards(label: Str, listings: List<Listing>, audience: Audience) {
+  <ul class="cards" aria-label={label}>
+    for listing in listings key listing.terms.id { <Card listing={listing} audience={audience}/> }
+  </ul>
+}
+
+view Card(listing: Listing, audience: Audience) {
+  live terms = listing.terms
+  live costing = @terms.quote.costing
+
+  <li class="card" data-status={@terms.status.name}>
+    <Sari colors={@terms.offer.colors} motifs={@costing.motifs()}/>
+    <div>
+      <h3><a href="/commissions/{@terms.id}">{@terms.offer.title}</a></h3>
+      <p class="muted features">
+        if @costing.lines.is_empty() { "Plain silk" }
+        {@costing.lines.map(line => Text(line.name)).join(", ")}
+      </p>
+    </div>
+    <footer>
+      match audience {
+        :weavers => <ForWeavers listing={listing}/>
+        :buyer => <ForBuyer listing={listing}/>
+      }
+    </footer>
+  </li>
+}
+
+view ForWeavers(listing: Listing) {
+  live quote = listing.terms.quote
+
+  <div class="headline">
+    <p><strong class="pay">{rupees(@quote.daily_pay())}</strong> " a day"</p>
+    <p class="work">"{rupees(@quote.earnings())} for {days(@quote.costing.days())}"</p>
+  </div>
+  <small>
+    "For {listing.buyer}"
+    if listing.terms.offer.needed_by is some(day) { ", by {locale.date(day)}" }
+  </small>
+}
+
+view ForBuyer(listing: Listing) {
+  live quote = listing.terms.quote
+
+  <div class="headline">
+    <p><strong>{rupees(@quote.price)}</strong></p>
+    <StatusBadge status={listing.terms.status}/>
+  </div>
+  <small>
+    if listing.terms.status is :short {
+      "Needs {rupees(@quote.costing.lowest_price())}, or a simpler design"
+    } else if listing.weaver is some(weaver) {
+      "Taken by {weaver}, at {rupees(@quote.daily_pay())} a day"
+    } else {
+      "Posted on {locale.moment_date(listing.posted_at)}"
+    }
+  </small>
+}

@@ -1,0 +1,67 @@
+// The board and a buyer's orders. The figures were worked out by hand, from the starter list.
+import calls { Seen }
+import test_tabs { BrowserTab, css }
+import server/scenarios { becomes_true }
+import ./account { joined }
+import ./main { play }
+import ./orders { posted, terms_of }
+import ./price_list { set_minimum, stocked }
+import ./weaving { take_as_shown, weaver }
+
+with scenarios, test_tabs
+
+// Returns the text of one part of each card in a list.
+pub fn in_cards(tab: BrowserTab, list: Str, part: Str) -> List<Text> {
+  tab.texts(css("[aria-label='{list}'] {part}"))
+}
+
+test "a weaver starts at the board, which follows new offers and new rates" {
+  play(() => {
+    (admin, bina) = (stocked(), joined("bina"))
+    tab = weaver("wasim").open_tab("/")
+    expect tab.address() == "/board" and tab.has_text(css(".empty"), "nothing to take")
+
+    _ = (
+      posted(bina, 21_000, "Modest"),
+      posted(bina, 15_000, "Mean"),
+      posted(bina, 30_000, "Ample"),
+    )
+    expect becomes_true(15s, () => in_cards(tab, "Ready to take", "h3") == ["Ample", "Modest"])
+    expect in_cards(tab, "Ready to take", ".pay") == ["₹1,310", "₹710"]
+    expect in_cards(tab, "Ready to take", ".work") == ["₹19,650 for 15 days", "₹10,650 for 15 days"]
+    expect in_cards(tab, "Below the minimum", ".pay") == ["₹310"]
+
+    set_minimum(admin, 711)
+    expect becomes_true(15s, () => in_cards(tab, "Below the minimum", "h3") == ["Modest", "Mean"])
+    tab.click("Ample")
+    expect tab.is_visible("Take this commission")
+  })
+}
+
+test "a buyer starts at the designer, and has no way to the board" {
+  play(() => {
+    tab = joined("bina").open_tab("/")
+    expect tab.address() == "/design" and tab.has_text(css(".empty"), "hasn't set its rates")
+    expect tab.texts(css("nav a")) == ["Design", "My orders", "Price list"]
+    tab.click("My orders")
+    expect tab.is_visible("You haven't ordered a sari yet.")
+    tab.visit("/board")
+    expect tab.is_visible("The board is for the cooperative's weavers.")
+  })
+}
+
+test "a buyer's orders are grouped by what they're waiting for" {
+  play(() => {
+    (_, bina) = (stocked(), joined("bina"))
+    take_as_shown(weaver("wasim"), posted(bina, 30_000, "Taken"))
+    bina.send(Server.orders.withdraw(Seen.of(terms_of(bina, posted(bina, 22_000, "Dropped")))))
+    _ = (posted(bina, 15_000, "Mean"), posted(bina, 21_000, "Modest"), posted(joined("charu"), 9))
+
+    tab = bina.open_tab("/orders")
+    expect tab.texts(css("h3")) == ["Mean", "Modest", "Taken", "Dropped"]
+    expect tab.texts(css(".headline strong")) == ["₹15,000", "₹21,000", "₹30,000", "₹22,000"]
+    expect in_cards(tab, "Waiting for you", "small") == ["Needs ₹20,850, or a simpler design"]
+    expect in_cards(tab, "Under way", ".badge") == ["Open", "On the loom"]
+    expect tab.is_visible("Taken by wasim, at ₹1,310 a day")
+  })
+}
