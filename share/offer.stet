@@ -29,5 +29,10 @@ pub fn Offer.without(self, feature_id: Str) -> Offer {
 
 pub fn Offer.has_lapsed(self, now: Moment) -> Bool { @needed_by is some(day) and day < today(now) }
 
+// Whether weaving that began today, and went on every day, would end after the sari is needed.
+pub fn Offer.would_be_late(self, weaving_days: Int, now: Moment) -> Bool {
+  @needed_by is some(day) and day.day_number() - today(now).day_number() + 1 < weaving_days
+}
+
 // The cooperative's date. India is five and a half hours ahead of UTC all year.
 pub fn today(now: Moment) -> time.Date { time.date(now + 330m) }

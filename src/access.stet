@@ -72,13 +72,18 @@ pub fn Viewer.open_offers(self, db: State) -> List<Found> {
   @read_all(db, db.commissions.all_by(it => it.open).keys())
 }
 
+pub fn Viewer.work(self, db: State) -> List<Found> {
+  if not can(@role, :weave) { fail calls.forbidden("Only a weaver has a loom here.") }
+  @read_all(db, db.commissions.all_with_key(it => it.weaver, @id).keys())
+}
+
 fn Viewer.read_all(self, db: State, ids: [Text]) -> List<Found> {
   ids.filter_map(id => @read(id, try db.commissions.get(id)))
 }
 
 // ## Changing commissions
 
-pub type Action = revise | withdraw | take_on
+pub type Action = revise | withdraw | take_on | work
 
 // Returns the commission if the viewer may do `action` to it. Otherwise the page shows why not.
 pub fn Viewer.find_to(self, action: Action, db: State, id: Str) -> Found {
@@ -98,17 +103,21 @@ fn Viewer.refusal(self, action: Action, found: Found) -> Str? {
 
 fn Viewer.person_refusal(self, action: Action, found: Found) -> Str? {
   is_buyer = found.buyer_id == @id
+  is_its_weaver = found.commission.agreement?.weaver_id == @id
   match action {
     :revise | :withdraw if not is_buyer => "Only its buyer can change or withdraw an offer."
     :take_on if not can(@role, :weave) => "Only a weaver can take a commission."
     :take_on if is_buyer => "You can't take your own order."
+    :work if not is_its_weaver => "Only its weaver can record the work."
     else => none
   }
 }
 
 // The first row that matches wins.
 table stage_refusal(action: Action, stage: Stage) -> Str? {
-  _ | :open      => none
-  _ | :weaving   => "A weaver has already taken this commission, so its terms are fixed."
-  _ | :withdrawn => "This offer has been withdrawn."
+  _     | :open      => none
+  :work | :weaving   => none
+  _     | :finished  => "This sari has been finished."
+  _     | :weaving   => "A weaver has already taken this commission, so its terms are fixed."
+  _     | :withdrawn => "This offer has been withdrawn."
 }

@@ -6,6 +6,7 @@ import ./main { play }
 import ./orders { posted }
 import ./people { invited }
 import ./price_list { stocked }
+import ./weaving { take_as_shown }
 
 // This fails if a user can see or change what's another's, or use what's only for staff. It finds
 // each export by itself. What the app is meant to share is listed here.
@@ -51,6 +52,7 @@ fn set_up_users(name: Str) -> Customer {
     (invited("clerk-{name}", :coordinator), invited("left-{name}", :coordinator))
   (weaver, _) = invited("weaver-{name}", :weaver)
   _ = posted(user, 21_000, "{name}'s sari")
+  take_as_shown(weaver, posted(user, 22_000, "{name}'s second sari"))
   Customer {
     people: [user],
     staff: [copy admin, clerk, copy weaver],  // They may see what buyers have posted.

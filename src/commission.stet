@@ -1,10 +1,11 @@
 // A commission as it's saved. Its buyer is the owner of the `Private` that holds it.
 import server/private_rows { Private }
 import server/store
+import ../share/amounts { DaysWoven }
 import ../share/offer { Offer }
 import ../share/quote { Quote }
 
-pub type Stage = open | weaving | withdrawn
+pub type Stage = open | weaving | finished | withdrawn
 
 // The quote is a copy of the price list as it stood, so no later change can reach it.
 pub data Agreement { weaver_id: Text, taken_at: Moment, quote: Quote } where quote.is_fair()
@@ -14,15 +15,20 @@ pub data Commission {
   posted_at: Moment,
   stage: Stage = :open,
   agreement: Agreement? = none,
+  days_woven: DaysWoven = 0,
   closed_at: Moment? = none,
-} where (agreement is not none) == (stage is :weaving)
+} where (agreement is not none) == (stage is :weaving | :finished)
 
-// `buyer` has every commission, and `open` has just the open ones. Both are by the buyer's id.
-pub data CommissionIndexes { buyer: store.Index<Text>, open: store.Index<Text> }
+pub data CommissionIndexes {
+  buyer: store.Index<Text>,
+  open: store.Index<Text>,  // by buyer
+  weaver: store.Index<Text>,
+}
 
 pub CommissionIndexes is store.Indexes<Text, Private<Commission>> {
   fn add_keys(edit self, _id: Text, stored: Private<Commission>) {
     @buyer.add(stored.owner)
     if stored.read_for_index(@open).stage is :open { @open.add(stored.owner) }
+    if stored.read_for_index(@weaver).agreement is some(agreed) { @weaver.add(agreed.weaver_id) }
   }
 }

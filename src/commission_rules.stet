@@ -1,6 +1,6 @@
 // How a commission may change. `State.rules` holds every mutation to each of these.
 import server/private_rows { Private }
-import ./commission { Agreement, Commission }
+import ./commission { Agreement, Commission, Stage }
 import ./roles { Role }
 import ./state { State }
 
@@ -11,6 +11,8 @@ data Change { buyer_id: Text, before: Commission?, after: Commission }
 fn Change.new_agreement(self) -> Agreement? {
   if @before?.agreement is none { @after.agreement } else { none }
 }
+
+fn Change.moves_to(self, stage: Stage) -> Bool { @after.stage == stage and @before?.stage != stage }
 
 // This is false if a commission was erased or given to another buyer, which no rule allows.
 fn every_change(before: State, after: State, is_allowed: fn(Change) -> Bool) -> Bool {
@@ -40,12 +42,8 @@ pub fn closed_ones_stay(before: State, after: State) -> Bool {
 
 pub fn only_buyers_offer(before: State, after: State, user_id: Str) -> Bool {
   every_change(before, after, change => {
-    is_withdrawing = change.after.stage is :withdrawn and change.before?.stage != :withdrawn
-    if is_withdrawing or change.before?.offer != change.after.offer {
-      change.buyer_id == user_id
-    } else {
-      true
-    }
+    is_buyers_change = change.moves_to(:withdrawn) or change.before?.offer != change.after.offer
+    not is_buyers_change or change.buyer_id == user_id
   })
 }
 
@@ -72,5 +70,13 @@ pub fn only_weavers_take(before: State, after: State, user_id: Str, role: Role) 
   every_change(before, after, change => {
     agreement = change.new_agreement() else return true
     role is :weaver and agreement.weaver_id == user_id and change.buyer_id != user_id
+  })
+}
+
+pub fn only_its_weaver_works(before: State, after: State, user_id: Str) -> Bool {
+  every_change(before, after, change => {
+    days_before = change.before?.days_woven else 0
+    is_work = change.moves_to(:finished) or change.after.days_woven != days_before
+    not is_work or change.after.agreement?.weaver_id == user_id
   })
 }

@@ -1,4 +1,5 @@
 // A commission as the page is told about it.
+import ../share/amounts { DaysWoven }
 import ../share/offer { Offer }
 import ../share/quote { Quote }
 import ./access { Action, Found, Viewer }
@@ -7,7 +8,7 @@ import ./commission { Commission }
 import ./state { State }
 
 // An open offer is `fair`, `short` or `lapsed`, which depends on today's rates and date.
-pub type Status = fair | short | lapsed | weaving | withdrawn
+pub type Status = fair | short | lapsed | weaving | finished | withdrawn
 
 // All that someone's decision about a commission depends on. The page sends it back with the
 // decision, which is refused if any of it has changed since.
@@ -20,6 +21,8 @@ pub data Listing {
   posted_at: Moment,
   taken_at: Moment?,
   closed_at: Moment?,
+  days_woven: DaysWoven,
+  would_be_late: Bool,
   is_own_order: Bool,
   actions: List<Action>,
 }
@@ -34,6 +37,7 @@ pub fn terms(db: State, found: Found, now: Moment) -> Terms {
     :open if offer.has_lapsed(now) => :lapsed
     :open => if quote.is_fair() { :fair } else { :short }
     :weaving => :weaving
+    :finished => :finished
     :withdrawn => :withdrawn
   }
 
@@ -41,14 +45,18 @@ pub fn terms(db: State, found: Found, now: Moment) -> Terms {
 }
 
 pub fn describe(db: State, viewer: Viewer, found: Found, now: Moment) -> Listing {
-  Commission { agreement, posted_at, closed_at, .. } = found.commission
+  Commission { agreement, posted_at, closed_at, days_woven, .. } = found.commission
+  shown = terms(db, found, now)
   Listing {
-    terms: terms(db, found, now),
+    terms: shown,
     buyer: account.name_of(db, found.buyer_id),
     weaver: agreement.map(it => account.name_of(db, it.weaver_id)),
     posted_at,
     taken_at: agreement?.taken_at,
     closed_at,
+    days_woven,
+    would_be_late: shown.status is :fair
+      and shown.offer.would_be_late(shown.quote.costing.days(), now),
     is_own_order: found.buyer_id == viewer.id,
     actions: viewer.actions(found),
   }

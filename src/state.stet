@@ -135,5 +135,11 @@ pub State is saved_state.Stored {
       commission_rules.only_weavers_take(before, after, tx.user_id, roles.with_rank(tx.role)),
     )
     proved require kept_weavers
+
+    kept_work = tx.keeps_rule(
+      "only its weaver records the work on a commission",
+      commission_rules.only_its_weaver_works(before, after, tx.user_id),
+    )
+    proved require kept_work
   }
 }

@@ -116,3 +116,10 @@ test "only a weaver takes a commission, in their own name, and not their own ord
   expect not may_save("valli", :weaver, "open", weaving)
   expect not may_save("bina", :weaver, "open", taken_by("bina", fair_quote))
 }
+
+test "only its weaver records the work on a commission" {
+  for row in [Commission { ..weaving, days_woven: 1 }, Commission { ..weaving, stage: :finished }] {
+    expect may_save("wasim", :weaver, "weaving", row)
+    expect not may_save(each("valli", "bina"), :weaver, "weaving", row)
+  }
+}

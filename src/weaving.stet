@@ -1,8 +1,8 @@
-// What a weaver does: reads the board, and takes a commission from it.
-import calls { Seen }
+// What a weaver does: takes a commission from the board, records the days, and finishes it.
+import calls { Edit, Seen }
 import server/backend { Now, Tx, User }
 import server/private_rows { Private }
-import ../share/amounts { rupees }
+import ../share/amounts { DaysWoven, rupees }
 import ../share/offer { Offer }
 import ../share/quote { Quote }
 import ./access
@@ -45,4 +45,32 @@ fn check_can_be_taken(offer: Offer, quote: Quote, now: Moment) {
     (pay, minimum) = (rupees(quote.daily_pay()), rupees(quote.costing.rates.daily_minimum))
     fail calls.invalid("This pays {pay} a day, which is below the minimum of {minimum}.")
   }
+}
+
+// The one that was taken last comes first.
+export query mine(user: User, db: State, now: Now) -> List<Listing> {
+  viewer = access.viewer(user)
+  listings = viewer.work(db).map(found => listing.describe(db, viewer, found, now))
+  listings.sorted_by(it => it.taken_at else it.posted_at).reversed()
+}
+
+// This may go past the agreed days, which tells the cooperative that its estimate was too low.
+export mutation record_days(
+  edit db: State,
+  edit tx: Tx,
+  id: Text,
+  change: Edit<DaysWoven>,
+) -> DaysWoven {
+  found = access.actor(tx).find_to(:work, db, id)
+  days_woven = change.over(found.commission.days_woven)
+  db.commissions.put(id, Private(found.buyer_id, Commission { ..found.commission, days_woven }))
+  days_woven
+}
+
+// allow(mass-assignment): what was seen is only compared.
+export mutation finish(edit db: State, edit tx: Tx, seen: Seen<Terms>) {
+  found = access.actor(tx).find_to(:work, db, seen.value.id)
+  seen.check_unchanged(listing.terms(db, found, tx.now))
+  finished = Commission { ..found.commission, stage: :finished, closed_at: tx.now }
+  db.commissions.put(found.id, Private(found.buyer_id, finished))
 }

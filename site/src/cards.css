@@ -6,7 +6,7 @@
   list-style: none;
 }
 
-.card { position: relative; display: grid; grid-template: auto 1fr auto / minmax(0, 1fr); gap: 0.75rem; margin: 0; padding: 1rem }
+.card { position: relative; display: grid; grid-template: auto 1fr / minmax(0, 1fr); gap: 0.75rem; margin: 0; padding: 1rem }
 .card:hover, .card:focus-within { border-color: var(--primary) }
 
 h3 { margin: 0; font: 700 1.125rem / 1.3 var(--font-heading); overflow-wrap: anywhere }

@@ -2,6 +2,7 @@
 import locale
 import ../../share/amounts { days, rupees }
 import ../../src/listing { Listing }
+import ./progress { Progress, percent_woven }
 import ./sari { Sari }
 import ./status { StatusBadge }
 
@@ -19,7 +20,11 @@ view Card(listing: Listing, audience: Audience) {
   live costing = @terms.quote.costing
 
   <li class="card" data-status={@terms.status.name}>
-    <Sari colors={@terms.offer.colors} motifs={@costing.motifs()}/>
+    <Sari
+      colors={@terms.offer.colors}
+      motifs={@costing.motifs()}
+      percent_woven={percent_woven(listing)}
+    />
     <div>
       <h3><a href="/commissions/{@terms.id}">{@terms.offer.title}</a></h3>
       <p class="muted features">
@@ -33,6 +38,7 @@ view Card(listing: Listing, audience: Audience) {
         :buyer => <ForBuyer listing={listing}/>
       }
     </footer>
+    if @terms.status is :weaving { <Progress listing={listing}/> }
   </li>
 }
 

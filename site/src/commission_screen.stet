@@ -10,6 +10,7 @@ import ../../src/orders
 import ../../src/weaving
 import ./layout { Shell }
 import ./pay { Advice, Bill, DailyPay, Sums }
+import ./progress { Progress, percent_woven }
 import ./sari { Sari }
 import ./status { StatusBadge }
 
@@ -28,7 +29,13 @@ view CommissionScreen(id: Text) at "/commissions/{id}" in Shell {
     </hgroup>
   </header>
   <div class="workbench">
-    <div class="picture"><Sari colors={@offer.colors} motifs={@quote.costing.motifs()}/></div>
+    <div class="picture">
+      <Sari
+        colors={@offer.colors}
+        motifs={@quote.costing.motifs()}
+        percent_woven={percent_woven(@listing)}
+      />
+    </div>
     <aside class="card stack">
       <div><StatusBadge status={@listing.terms.status}/></div>
       <DailyPay quote={@quote}/>
@@ -77,10 +84,16 @@ view NextStep(listing: Listing) {
       </p>
     }
     :lapsed => <p class="alert warning">"This has left the board, until its date is changed."</p>
-    :weaving => <p class="muted">
-      "These terms are fixed, even if the cooperative's rates change."
+    :weaving => {
+      <p class="muted">"These terms are fixed, even if the cooperative's rates change."</p>
+      <Progress listing={listing}/>
+    }
+    :fair | :finished | :withdrawn => {}
+  }
+  if listing.would_be_late {
+    <p class="alert warning">
+      "Even if it were begun today, this wouldn't be ready by the day it's needed."
     </p>
-    :fair | :withdrawn => {}
   }
 }
 
@@ -111,6 +124,13 @@ view Decisions(listing: Listing) {
     }
   }
 
+  fn finish() {
+    detail = "Its buyer will see that it's ready, and you can't record any more days."
+    if await dialog.confirm("Is the sari finished?", detail: detail, accept: "It's finished") {
+      await Server.weaving.finish(@decision.seen)
+    }
+  }
+
   fn withdraw() {
     if await dialog.confirm("Withdraw this offer?", accept: "Withdraw it", is_destructive: true) {
       await Server.orders.withdraw(@decision.seen)
@@ -120,6 +140,9 @@ view Decisions(listing: Listing) {
   <div class="decisions">
     if listing.actions.has(:take_on) and listing.terms.status is :fair {
       <button class="primary" on.click={await take_on()}>"Take this commission"</button>
+    }
+    if listing.actions.has(:work) {
+      <button class="primary" on.click={await finish()}>"Mark as finished"</button>
     }
     if listing.actions.has(:revise) {
       <a class="button" href="/commissions/{listing.terms.id}/change">"Change"</a>

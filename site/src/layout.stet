@@ -50,6 +50,7 @@ view Navigation(abilities: List<Ability>) {
     } else {
       <Link to="design" label="Design" icon={icons.palette}/>
     }
+    if abilities.has(:weave) { <Link to="loom" label="My loom" icon={icons.spool}/> }
     <Link to="orders" label="My orders" icon={icons.shopping_bag}/>
     <Link to="prices" label="Price list" icon={icons.indian_rupee}/>
     if abilities.has(:manage) { <Link to="people" label="People" icon={icons.users}/> }

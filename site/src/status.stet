@@ -8,6 +8,7 @@ pub table label(status: Status) -> Str {
   :short     => "Below the minimum"
   :lapsed    => "Date has passed"
   :weaving   => "On the loom"
+  :finished  => "Finished"
   :withdrawn => "Withdrawn"
 }
 
@@ -16,5 +17,6 @@ table tone(status: Status) -> Literal {
   :short     => "danger"
   :lapsed    => "warning"
   :weaving   => "hue-1"
+  :finished  => "success"
   :withdrawn => "closed"
 }

@@ -1,0 +1,43 @@
+// A weaver's own work, and what it earns them.
+import ../../share/amounts { days, rupees }
+import ../../src/listing { Listing }
+import ../../src/weaving
+import ./cards { Cards }
+import ./layout { Shell }
+
+view LoomScreen() at "/loom" in Shell {
+  live mine = await Server.weaving.mine()
+  live current = @mine.filter(it => it.terms.status is :weaving)
+  live finished = @mine.filter(it => it.terms.status is :finished)
+
+  <title>"My loom"</title>
+  <h1>"My loom"</h1>
+  <dl class="stats">
+    <div><dt>"Still to weave"</dt><dd>{days(@current.sum(days_left))}</dd></div>
+    <div><dt>"Work in hand will earn"</dt><dd>{rupees(@current.sum(earnings))}</dd></div>
+    <div><dt>"Finished work has earned"</dt><dd>{rupees(@finished.sum(earnings))}</dd></div>
+  </dl>
+  <section>
+    <h2>"On the loom"</h2>
+    if @current.is_empty() {
+      <div class="empty">
+        <p>"Your loom is free."</p>
+        <a class="button primary" href="/board">"Find work on the board"</a>
+      </div>
+    } else {
+      <Cards label="On the loom" listings={@current} audience={:weavers}/>
+    }
+  </section>
+  if not @finished.is_empty() {
+    <section>
+      <h2>"Finished"</h2>
+      <Cards label="Finished" listings={@finished} audience={:weavers}/>
+    </section>
+  }
+}
+
+fn earnings(listing: Listing) -> Int { listing.terms.quote.earnings() }
+
+fn days_left(listing: Listing) -> Int {
+  max(0, listing.terms.quote.costing.days() - listing.days_woven)
+}

@@ -1,0 +1,110 @@
+// A weaver's work, from taking it to finishing it.
+import calls { Edit, Seen }
+import test_tabs { css }
+import server/scenarios { TestClient, becomes_true }
+import ../share/amounts { DaysWoven }
+import ../share/offer { Offer }
+import ./account { joined }
+import ./cards { in_cards }
+import ./main { play }
+import ./orders { march, posted, terms_of, wedding_sari }
+import ./price_list { set_minimum, stocked }
+import ./weaving { take_as_shown, weaver }
+
+with scenarios
+
+pub fn record_days(user: TestClient, id: Str, total: DaysWoven) {
+  so_far = user.send(Server.orders.one(id)).days_woven
+  _ = user.send(Server.weaving.record_days(id, Edit.of(so_far, total)))
+}
+
+pub fn finish(user: TestClient, id: Str) {
+  user.send(Server.weaving.finish(Seen.of(terms_of(user, id))))
+}
+
+test "only its weaver records the work, and only until it's finished" {
+  play(() => {
+    (admin, bina, wasim, valli) = (stocked(), joined("bina"), weaver("wasim"), weaver("valli"))
+    id = posted(bina, 21_000)
+    expect finish(wasim, id) fails e and e.message == "Only its weaver can record the work."
+    take_as_shown(wasim, id)
+    for other in [admin, copy bina] {
+      expect record_days(other, id, 3) fails e and e.kind is :forbidden
+      expect finish(other, id) fails e and e.kind is :forbidden
+    }
+
+    expect valli.send(Server.weaving.record_days(id, Edit<DaysWoven>.of(0, 3))) fails e
+      and e.kind is :not_found
+    expect valli.send(Server.weaving.mine()).is_empty()
+    expect bina.send(Server.weaving.mine()) fails e and e.kind is :forbidden
+
+    finish(wasim, id)
+    expect record_days(wasim, id, 3) fails e and e.message == "This sari has been finished."
+  })
+}
+
+test "a count of days from a screen that's behind doesn't undo a newer one" {
+  play(() => {
+    (_, bina, wasim) = (stocked(), joined("bina"), weaver("wasim"))
+    id = posted(bina, 21_000)
+    take_as_shown(wasim, id)
+    record_days(wasim, id, 5)
+    expect wasim.send(Server.weaving.record_days(id, Edit<DaysWoven>.of(0, 1))) fails e
+      and e.code == "changed_elsewhere"
+  })
+}
+
+test "the loom adds up a weaver's own work, at the terms that were agreed" with test_tabs {
+  play(() => {
+    (admin, bina, wasim) = (stocked(), joined("bina"), weaver("wasim"))
+    tab = wasim.open_tab("/loom")
+    expect tab.texts(css(".stats dd")) == ["0 days", "₹0", "₹0"]
+      and tab.is_visible("Your loom is free.")
+
+    ids = [posted(bina, 21_000, "Done"), posted(bina, 24_000, "Slow"), posted(bina, 30_000, "New")]
+    for id in ids { take_as_shown(wasim, id) }
+    take_as_shown(weaver("valli"), posted(bina, 50_000))
+    finish(wasim, ids[0])
+    record_days(wasim, ids[1], 17)
+    record_days(wasim, ids[2], 4)
+    set_minimum(admin, 5_000)
+
+    tab.reload()
+    expect tab.texts(css(".stats dd")) == ["11 days", "₹33,300", "₹10,650"]
+    expect in_cards(tab, "On the loom", ".woven p")
+      == ["4 of 15 days woven", "17 of 15 days woven 2 over"]
+    expect in_cards(tab, "Finished", "h3") == ["Done"]
+  })
+}
+
+test "a buyer watches their sari grow, a day at a time" with test_tabs {
+  play(() => {
+    (_, bina, wasim) = (stocked(), joined("bina"), weaver("wasim"))
+    id = posted(bina, 21_000)
+    take_as_shown(wasim, id)
+    (loom, home) = (wasim.open_tab("/commissions/{id}"), bina.open_tab("/commissions/{id}"))
+    expect loom.is_disabled("Take a day off Wedding sari")
+    for _ in 0..4 { loom.click("Add a day to Wedding sari") }
+    loom.click("Take a day off Wedding sari")
+    expect becomes_true(15s, () => home.is_visible("3 of 15 days woven"))
+    expect home.attribute(css(".unwoven"), "width") == "464"  // That's four fifths of 580.
+    expect home.count(css("main button")) == 0
+
+    loom.click("Mark as finished")
+    loom.click("It's finished")
+    expect becomes_true(15s, () => home.texts(css(".badge")) == ["Finished"])
+    expect home.count(css(".unwoven")) == 0
+  })
+}
+
+test "a weaver is warned if starting today would be too late" with test_tabs {
+  play(() => {
+    (_, bina, wasim) = (stocked(), joined("bina"), weaver("wasim"))
+    for (day, is_late) in [(14, true), (15, false)] {
+      offer = Offer { ..wedding_sari(bina, 21_000), needed_by: march(day) }
+      tab = wasim.open_tab("/commissions/{bina.send(Server.orders.post(offer))}")
+      expect tab.has_text(css("main"), "wouldn't be ready") == is_late
+      expect tab.is_visible("Take this commission")
+    }
+  })
+}
