@@ -83,7 +83,7 @@ fn Viewer.read_all(self, db: State, ids: [Text]) -> List<Found> {
 
 // ## Changing commissions
 
-pub type Action = revise | withdraw | take_on | work
+pub type Action = revise | withdraw | take_on | work | cancel
 
 // Returns the commission if the viewer may do `action` to it. Otherwise the page shows why not.
 pub fn Viewer.find_to(self, action: Action, db: State, id: Str) -> Found {
@@ -109,15 +109,17 @@ fn Viewer.person_refusal(self, action: Action, found: Found) -> Str? {
     :take_on if not can(@role, :weave) => "Only a weaver can take a commission."
     :take_on if is_buyer => "You can't take your own order."
     :work if not is_its_weaver => "Only its weaver can record the work."
+    :cancel if not can(@role, :manage) => "Only a coordinator can cancel a commission."
     else => none
   }
 }
 
 // The first row that matches wins.
 table stage_refusal(action: Action, stage: Stage) -> Str? {
-  _     | :open      => none
-  :work | :weaving   => none
-  _     | :finished  => "This sari has been finished."
-  _     | :weaving   => "A weaver has already taken this commission, so its terms are fixed."
-  _     | :withdrawn => "This offer has been withdrawn."
+  _                | :open      => none
+  :work or :cancel | :weaving   => none
+  _                | :weaving   => "A weaver has already taken this commission, so its terms are fixed."
+  _                | :finished  => "This sari has been finished."
+  _                | :withdrawn => "This offer has been withdrawn."
+  _                | :canceled  => "This commission has been canceled."
 }

@@ -5,7 +5,10 @@ import ../share/amounts { DaysWoven }
 import ../share/offer { Offer }
 import ../share/quote { Quote }
 
-pub type Stage = open | weaving | finished | withdrawn
+pub type Stage = open | weaving | finished | withdrawn | canceled
+
+pub type Reason = Text
+  where not it.is_blank() and it.char_count() <= 300, "Give a reason, in up to 300 characters."
 
 // The quote is a copy of the price list as it stood, so no later change can reach it.
 pub data Agreement { weaver_id: Text, taken_at: Moment, quote: Quote } where quote.is_fair()
@@ -17,7 +20,8 @@ pub data Commission {
   agreement: Agreement? = none,
   days_woven: DaysWoven = 0,
   closed_at: Moment? = none,
-} where (agreement is not none) == (stage is :weaving | :finished)
+  cancel_reason: Reason? = none,
+} where stage is :canceled or (agreement is not none) == (stage is :weaving | :finished)
 
 pub data CommissionIndexes {
   buyer: store.Index<Text>,

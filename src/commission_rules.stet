@@ -80,3 +80,11 @@ pub fn only_its_weaver_works(before: State, after: State, user_id: Str) -> Bool 
     not is_work or change.after.agreement?.weaver_id == user_id
   })
 }
+
+pub fn only_coordinators_cancel(before: State, after: State, role: Role) -> Bool {
+  every_change(
+    before,
+    after,
+    change => not change.moves_to(:canceled) or role is :coordinator | :admin,
+  )
+}

@@ -8,7 +8,7 @@ import ./commission { Commission }
 import ./state { State }
 
 // An open offer is `fair`, `short` or `lapsed`, which depends on today's rates and date.
-pub type Status = fair | short | lapsed | weaving | finished | withdrawn
+pub type Status = fair | short | lapsed | weaving | finished | withdrawn | canceled
 
 // All that someone's decision about a commission depends on. The page sends it back with the
 // decision, which is refused if any of it has changed since.
@@ -21,6 +21,7 @@ pub data Listing {
   posted_at: Moment,
   taken_at: Moment?,
   closed_at: Moment?,
+  cancel_reason: Text?,
   days_woven: DaysWoven,
   would_be_late: Bool,
   is_own_order: Bool,
@@ -39,6 +40,7 @@ pub fn terms(db: State, found: Found, now: Moment) -> Terms {
     :weaving => :weaving
     :finished => :finished
     :withdrawn => :withdrawn
+    :canceled => :canceled
   }
 
   Terms { id: found.id, offer, quote, status }
@@ -54,6 +56,7 @@ pub fn describe(db: State, viewer: Viewer, found: Found, now: Moment) -> Listing
     posted_at,
     taken_at: agreement?.taken_at,
     closed_at,
+    cancel_reason: found.commission.cancel_reason,
     days_woven,
     would_be_late: shown.status is :fair
       and shown.offer.would_be_late(shown.quote.costing.days(), now),

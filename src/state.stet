@@ -141,5 +141,11 @@ pub State is saved_state.Stored {
       commission_rules.only_its_weaver_works(before, after, tx.user_id),
     )
     proved require kept_work
+
+    kept_cancellations = tx.keeps_rule(
+      "only a coordinator cancels a commission",
+      commission_rules.only_coordinators_cancel(before, after, roles.with_rank(tx.role)),
+    )
+    proved require kept_cancellations
   }
 }

@@ -123,3 +123,10 @@ test "only its weaver records the work on a commission" {
     expect not may_save(each("valli", "bina"), :weaver, "weaving", row)
   }
 }
+
+test "only a coordinator cancels a commission" {
+  canceled = Commission { ..weaving, stage: :canceled }
+  expect may_save("ann", :coordinator, "weaving", canceled)
+  expect not may_save("bina", :buyer, "weaving", canceled)
+  expect not may_save("wasim", :weaver, "weaving", canceled)
+}

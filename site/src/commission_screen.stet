@@ -1,13 +1,11 @@
 // One commission, with whatever the person who is looking at it can do next.
 import calls { Edit }
 import locale
-import widgets/dialog
-import widgets/toasts
-import ../../share/amounts { days, rupees }
+import ../../share/amounts { rupees }
 import ../../share/offer { Offer }
 import ../../src/listing { Listing }
 import ../../src/orders
-import ../../src/weaving
+import ./decisions { Decisions }
 import ./layout { Shell }
 import ./pay { Advice, Bill, DailyPay, Sums }
 import ./progress { Progress, percent_woven }
@@ -88,6 +86,10 @@ view NextStep(listing: Listing) {
       <p class="muted">"These terms are fixed, even if the cooperative's rates change."</p>
       <Progress listing={listing}/>
     }
+    :canceled => {
+      <p class="alert warning">"The cooperative canceled this: {listing.cancel_reason else ""}"</p>
+      if listing.weaver is not none { <Progress listing={listing}/> }
+    }
     :fair | :finished | :withdrawn => {}
   }
   if listing.would_be_late {
@@ -109,46 +111,4 @@ view Mending(listing: Listing) {
     on.raise={await revise(Offer { ..@offer, price: value })}
     on.remove={await revise(@offer.without(value))}
   />
-}
-
-view Decisions(listing: Listing) {
-  live decision = calls.deciding_on(listing.terms)
-
-  fn take_on() {
-    quote = listing.terms.quote
-    detail = "You'll earn {rupees(quote.earnings())} for {days(quote.costing.days())}."
-      + " You can't hand it back afterward."
-    if await dialog.confirm("Take this commission?", detail: detail, accept: "Take it") {
-      await Server.weaving.take_on(@decision.seen)
-      toasts.show("It's yours, and its terms are now fixed.", kind: :success)
-    }
-  }
-
-  fn finish() {
-    detail = "Its buyer will see that it's ready, and you can't record any more days."
-    if await dialog.confirm("Is the sari finished?", detail: detail, accept: "It's finished") {
-      await Server.weaving.finish(@decision.seen)
-    }
-  }
-
-  fn withdraw() {
-    if await dialog.confirm("Withdraw this offer?", accept: "Withdraw it", is_destructive: true) {
-      await Server.orders.withdraw(@decision.seen)
-    }
-  }
-
-  <div class="decisions">
-    if listing.actions.has(:take_on) and listing.terms.status is :fair {
-      <button class="primary" on.click={await take_on()}>"Take this commission"</button>
-    }
-    if listing.actions.has(:work) {
-      <button class="primary" on.click={await finish()}>"Mark as finished"</button>
-    }
-    if listing.actions.has(:revise) {
-      <a class="button" href="/commissions/{listing.terms.id}/change">"Change"</a>
-    } else if listing.is_own_order {
-      <a class="button" href="/design/from/{listing.terms.id}">"Order this design again"</a>
-    }
-    if listing.actions.has(:withdraw) { <button on.click={await withdraw()}>"Withdraw"</button> }
-  </div>
 }

@@ -28,10 +28,15 @@ view LoomScreen() at "/loom" in Shell {
       <Cards label="On the loom" listings={@current} audience={:weavers}/>
     }
   </section>
-  if not @finished.is_empty() {
+  <PastWork heading="Finished" listings={@finished}/>
+  <PastWork heading="Canceled" listings={@mine.filter(it => it.terms.status is :canceled)}/>
+}
+
+view PastWork(heading: Str, listings: List<Listing>) {
+  if not listings.is_empty() {
     <section>
-      <h2>"Finished"</h2>
-      <Cards label="Finished" listings={@finished} audience={:weavers}/>
+      <h2>{heading}</h2>
+      <Cards label={heading} listings={listings} audience={:weavers}/>
     </section>
   }
 }

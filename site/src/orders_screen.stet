@@ -11,9 +11,9 @@ table Group | heading: Str {
 }
 
 table group_of(status: Status) -> Group {
-  :short or :lapsed       => :stuck
-  :fair or :weaving       => :current
-  :finished or :withdrawn => :past
+  :short or :lapsed                    => :stuck
+  :fair or :weaving                    => :current
+  :finished or :withdrawn or :canceled => :past
 }
 
 view OrdersScreen() at "/orders" in Shell {

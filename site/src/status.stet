@@ -10,13 +10,14 @@ pub table label(status: Status) -> Str {
   :weaving   => "On the loom"
   :finished  => "Finished"
   :withdrawn => "Withdrawn"
+  :canceled  => "Canceled"
 }
 
 table tone(status: Status) -> Literal {
-  :fair      => "success"
-  :short     => "danger"
-  :lapsed    => "warning"
-  :weaving   => "hue-1"
-  :finished  => "success"
-  :withdrawn => "closed"
+  :fair                   => "success"
+  :short                  => "danger"
+  :lapsed                 => "warning"
+  :weaving                => "hue-1"
+  :finished               => "success"
+  :withdrawn or :canceled => "closed"
 }

@@ -1,0 +1,65 @@
+// What a coordinator does with commissions.
+import calls { Seen }
+import server/backend { Staff, Tx }
+import server/private_rows { Private }
+import ./access { Found }
+import ./commission { Commission }
+import ./listing { Terms }
+import ./state { State }
+
+pub type Reason = commission.Reason
+
+// A commission that had been taken keeps its agreement, and doesn't go back on the board.
+// allow(mass-assignment): what was seen is only compared.
+export mutation cancel(_: Staff, edit db: State, edit tx: Tx, seen: Seen<Terms>, reason: Reason) {
+  found = access.actor(tx).find_to(:cancel, db, seen.value.id)
+  seen.check_unchanged(listing.terms(db, found, tx.now))
+  save_canceled(edit db, found, reason, tx.now)
+}
+
+// No weaver should spend weeks on a sari for someone who has been shut out.
+pub fn cancel_open_offers(edit db: State, tx: Tx, buyer_id: Str) {
+  claim only_cancels(old db, db)
+
+  coordinator = access.actor(tx)
+  for id in db.commissions.all_with_key(it => it.open, buyer_id).keys() {
+    invariant only_cancels(old db, db)
+
+    found = coordinator.find_to(:cancel, db, id)
+    save_canceled(edit db, found, "The buyer's account was disabled.", tx.now)
+  }
+}
+
+// Each commission is as it was, or else has just been canceled.
+spec fn only_cancels(before: State, after: State) -> Bool {
+  every id: Text {
+    match (before.commissions.row(id), after.commissions.row(id)) {
+      (some(old_row), some(row)) => identical(old_row, row) or is_cancellation(old_row, row)
+      (old_row, row) => old_row is none and row is none
+    }
+  }
+}
+
+spec fn is_cancellation(old_row: Private<Commission>, row: Private<Commission>) -> Bool {
+  reader = private_rows.read_as(old_row.owner)
+  old_row.read(reader) is some(was)
+    and row.read(reader) is some(now)
+    and was.stage is :open | :weaving
+    and identical(now, Commission {
+      ..was,
+      stage: :canceled,
+      closed_at: now.closed_at,
+      cancel_reason: now.cancel_reason,
+    })
+}
+
+fn save_canceled(edit db: State, found: Found, reason: Reason, now: Moment) {
+  canceled = Commission {
+    ..found.commission,
+    stage: :canceled,
+    closed_at: now,
+    cancel_reason: reason,
+  }
+
+  db.commissions.put(found.id, Private(found.buyer_id, canceled))
+}
