@@ -77,6 +77,14 @@ pub fn Viewer.work(self, db: State) -> List<Found> {
   @read_all(db, db.commissions.all_with_key(it => it.weaver, @id).keys())
 }
 
+pub fn Viewer.all_taken(self, db: State) -> List<Found> {
+  if not can(@role, :manage) {
+    fail calls.forbidden("The ledger is for the cooperative's coordinators.")
+  }
+
+  @read_all(db, db.commissions.all_by(it => it.weaver).keys())
+}
+
 fn Viewer.read_all(self, db: State, ids: [Text]) -> List<Found> {
   ids.filter_map(id => @read(id, try db.commissions.get(id)))
 }

@@ -10,6 +10,7 @@ import ./account_screen
 import ./board_screen
 import ./commission_screen
 import ./design_screens
+import ./ledger_screen
 import ./loom_screen
 import ./orders_screen
 import ./people_screen

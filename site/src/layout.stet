@@ -51,6 +51,7 @@ view Navigation(abilities: List<Ability>) {
       <Link to="design" label="Design" icon={icons.palette}/>
     }
     if abilities.has(:weave) { <Link to="loom" label="My loom" icon={icons.spool}/> }
+    if abilities.has(:manage) { <Link to="ledger" label="Ledger" icon={icons.book_open}/> }
     <Link to="orders" label="My orders" icon={icons.shopping_bag}/>
     <Link to="prices" label="Price list" icon={icons.indian_rupee}/>
     if abilities.has(:manage) { <Link to="people" label="People" icon={icons.users}/> }

@@ -1,0 +1,1 @@
+.ledger-title { display: grid; overflow-wrap: anywhere }

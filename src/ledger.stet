@@ -1,0 +1,48 @@
+// The coordinators' record of every commission that a weaver has taken.
+import fields
+import time
+import server/backend { Now, User }
+import ../share/offer { today }
+import ./access
+import ./listing { Listing, Status }
+import ./state { State }
+
+pub data Entry {
+  id: Text,
+  title: Text,
+  buyer: Text,
+  weaver: Text,
+  taken_on: time.Date,
+  status: Status,
+  price: Int,
+  materials: Int,
+  earnings: Int,
+  days: Int,
+  days_woven: Int,
+  daily_pay: Int,
+}
+
+pub Entry is fields.Fields
+
+export query entries(user: User, db: State, now: Now) -> List<Entry> {
+  viewer = access.viewer(user)
+  viewer.all_taken(db).filter_map(found => entry_for(listing.describe(db, viewer, found, now)))
+}
+
+fn entry_for(taken: Listing) -> Entry? {
+  quote = taken.terms.quote
+  Entry {
+    id: taken.terms.id,
+    title: taken.terms.offer.title,
+    buyer: taken.buyer,
+    weaver: try taken.weaver,
+    taken_on: today(try taken.taken_at),
+    status: taken.terms.status,
+    price: quote.price,
+    materials: quote.costing.materials(),
+    earnings: quote.earnings(),
+    days: quote.costing.days(),
+    days_woven: taken.days_woven,
+    daily_pay: quote.daily_pay(),
+  }
+}

@@ -1,0 +1,47 @@
+import test_tabs { css }
+import server/scenarios
+import ../share/offer { Offer }
+import ./account { joined }
+import ./loom { finish, record_days }
+import ./main { play }
+import ./office { cancel_as_shown }
+import ./orders { posted }
+import ./price_list { set_minimum, stocked }
+import ./weaving { take_as_shown, weaver }
+
+with scenarios
+
+test "the ledger is only for coordinators" {
+  play(() => {
+    for user in [joined("bina"), weaver("wasim")] {
+      expect user.send(Server.ledger.entries()) fails e and e.kind is :forbidden
+    }
+  })
+}
+
+test "the ledger adds up what was agreed, without open or canceled work" with test_tabs {
+  play(() => {
+    (admin, bina, wasim, valli) = (stocked(), joined("bina"), weaver("wasim"), weaver("valli"))
+    tab = admin.open_tab("/ledger")
+    expect tab.texts(css(".stats dd")) == ["₹0", "₹0", "₹0", "–"]
+
+    (done, dropped, _) = (posted(bina, 21_000), posted(bina, 40_000), posted(bina, 99_000))
+    plain = bina.send(Server.orders.post(Offer { title: "Plain", price: 12_000 }))
+    for id in [done, dropped] { take_as_shown(wasim, id) }
+    take_as_shown(valli, plain)
+    record_days(valli, plain, 2)
+    finish(wasim, done)
+    cancel_as_shown(admin, dropped)
+    set_minimum(admin, 5_000)
+
+    tab.reload()
+    expect tab.count(css("tbody .row-link")) == 3
+    expect tab.texts(css(".stats dd")) == ["₹33,000", "₹15,850", "₹17,150", "₹816"]
+
+    tab.type(css("input[type=search]"), "valli")
+    scenarios.wait(1s)
+    expect tab.texts(css(".stats dd")) == ["₹12,000", "₹5,500", "₹6,500", "₹1,083"]
+    expect tab.texts(css("tbody td"))[1..]
+      == ["valli", "On the loom", "Mar 1, 2027", "₹12,000", "₹6,500", "2 of 6", "₹1,083"]
+  })
+}
