@@ -5,6 +5,7 @@ import server/private_rows { Private }
 import ./access { Found }
 import ./commission { Commission }
 import ./listing { Terms }
+import ./notices
 import ./state { State }
 
 pub type Reason = commission.Reason
@@ -15,6 +16,10 @@ export mutation cancel(_: Staff, edit db: State, edit tx: Tx, seen: Seen<Terms>,
   found = access.actor(tx).find_to(:cancel, db, seen.value.id)
   seen.check_unchanged(listing.terms(db, found, tx.now))
   save_canceled(edit db, found, reason, tx.now)
+  notices.tell(edit tx, found.buyer_id, :canceled, found)
+  if found.commission.agreement is some(agreement) {
+    notices.tell(edit tx, agreement.weaver_id, :canceled, found)
+  }
 }
 
 // No weaver should spend weeks on a sari for someone who has been shut out.

@@ -8,6 +8,7 @@ import ../share/quote { Quote }
 import ./access
 import ./commission { Agreement, Commission }
 import ./listing { Listing, Terms }
+import ./notices
 import ./state { State }
 
 // The best paid come first, and among equals the one that has waited longest.
@@ -31,6 +32,7 @@ export mutation take_on(edit db: State, edit tx: Tx, seen: Seen<Terms>) {
   agreement = Agreement { weaver_id: tx.user_id, taken_at: tx.now, quote }
   taken = Commission { ..found.commission, stage: :weaving, agreement }
   db.commissions.put(found.id, Private(found.buyer_id, taken))
+  notices.tell(edit tx, found.buyer_id, :taken, found)
 }
 
 fn check_can_be_taken(offer: Offer, quote: Quote, now: Moment) {
@@ -73,4 +75,5 @@ export mutation finish(edit db: State, edit tx: Tx, seen: Seen<Terms>) {
   seen.check_unchanged(listing.terms(db, found, tx.now))
   finished = Commission { ..found.commission, stage: :finished, closed_at: tx.now }
   db.commissions.put(found.id, Private(found.buyer_id, finished))
+  notices.tell(edit tx, found.buyer_id, :finished, found)
 }

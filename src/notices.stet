@@ -1,0 +1,60 @@
+// Emails people when a commission of theirs moves on, since a sari takes weeks and they may not be
+// looking at the page.
+import error
+import json { Json }
+import smtp
+import server/backend { Tx }
+import server/jobs
+import server/mail
+import ./access { Found }
+import ./mail_settings { Mailer }
+import ./state { database }
+
+pub table Event | subject: Str                     | news: Str {
+  taken         | "A weaver has taken your order"  | "has been taken by a weaver. Its price and features are now fixed."
+  finished      | "Your sari is finished"          | "is off the loom."
+  canceled      | "A commission has been canceled" | "has been canceled by the cooperative."
+}
+
+data Notice { member_id: Text, commission_id: Text, title: Text, event: Event }
+
+Notice is Json { is_saved = true }
+
+data Notices {}
+
+Notices is jobs.Queue {
+  name = "notices"
+  Value = Notice
+}
+
+// The mail is queued in the same change, so it's sent only if that is saved.
+pub fn tell(edit tx: Tx, member_id: Str, event: Event, found: Found) {
+  title = found.commission.offer.title
+  Notices {}.add(edit tx, member_id, Notice { member_id, commission_id: found.id, title, event })
+}
+
+// Sends the queued mail until the server stops. account_mail logs what's wrong with the settings.
+pub fn send_all() {
+  (mailer, site_url) = (mail_settings.mailer(), mail_settings.site_url()) catch _ { return }
+  Notices {}.run_calls(database, :one_peer, job => send(mailer, site_url, job))
+}
+
+fn send(mailer: Mailer, site_url: Href, job: jobs.Job<Notice>) {
+  notice = job.value
+  member = database.members().get(notice.member_id) else return
+  if member.disabled { return }
+  address = smtp.Address.parse_international(member.name)
+    else fail jobs.give_up(error.other("a member's address can't be mailed"))
+
+  link: Href = "{site_url}/commissions/{notice.commission_id}"
+  message = smtp.Mail {
+    sender: smtp.Mailbox { name: "Days at the Loom", address: mailer.sender },
+    to: [smtp.Mailbox { name: "", address }],
+    subject: notice.event.subject,
+    text: "“{notice.title}” {notice.event.news}\n\n{link}\n",
+  }
+
+  with mail.Transport = mailer.relay {
+    jobs.require_sent(mail.try_send(job.idempotency_key, message))
+  }
+}

@@ -1,0 +1,54 @@
+import server/scenarios { Checkpoint, checkpoint, last_as_reply, wait }
+import ./account { joined }
+import ./loom { finish }
+import ./main { play }
+import ./office { cancel_as_shown }
+import ./orders { posted }
+import ./price_list { stocked }
+import ./weaving { take_as_shown, weaver }
+
+with scenarios
+
+// Returns the lines of the one mail that they've been sent, or none if there's no mail.
+fn mail_to(name: Str, since: Checkpoint) -> List<Text>? {
+  wait(20s)
+  sent = since.outgoing_calls("MAIL {name}@example.com")
+  if sent.is_empty() { return none }
+  expect sent.size == 1
+  last_as_reply(sent).body.lines().map(line => Text(line))
+}
+
+test "a buyer is mailed when their order is taken, and when it's finished" {
+  play(() => {
+    (_, bina, wasim) = (stocked(), joined("bina"), weaver("wasim"))
+    var since = checkpoint()
+    expect take_as_shown(wasim, posted(bina, 100)) fails _
+    expect mail_to("bina", since) is none
+
+    id = posted(bina, 21_000)
+    take_as_shown(wasim, id)
+    expect mail_to("bina", since) is some([news, _, link])
+      and news.starts_with("“Wedding sari” has been taken by a weaver.")
+      and link == "https://app.example/commissions/{id}"
+
+    since = checkpoint()
+    finish(wasim, id)
+    expect mail_to("bina", since) is some(["“Wedding sari” is off the loom.", ..])
+    expect mail_to("wasim", since) is none
+  })
+}
+
+test "a weaver is mailed if their commission is canceled, as its buyer is" {
+  play(() => {
+    (admin, bina, wasim) = (stocked(), joined("bina"), weaver("wasim"))
+    id = posted(bina, 21_000)
+    take_as_shown(wasim, id)
+    wait(20s)
+    since = checkpoint()
+    cancel_as_shown(admin, id)
+    for name in ["bina", "wasim"] {
+      expect mail_to(name, since)
+        is some(["“Wedding sari” has been canceled by the cooperative.", ..])
+    }
+  })
+}
