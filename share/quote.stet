@@ -82,6 +82,10 @@ pub fn Quote.without(self, feature_id: Str) -> Quote {
   Quote { price: @price, costing: Costing { rates: @costing.rates, lines } }
 }
 
+pub fn Quote.at_rates(self, rates: Rates) -> Quote {
+  Quote { price: @price, costing: Costing { rates, lines: @costing.lines } }
+}
+
 // Each feature whose removal alone would make a short price fair.
 pub fn Quote.removals(self) -> List<Line> {
   claim if @is_fair() { result.is_empty() }

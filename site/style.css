@@ -42,6 +42,8 @@ h1 { overflow-wrap: anywhere }
 .decisions { display: flex; flex-wrap: wrap; gap: 0.5rem }
 .decisions > * { flex: auto }
 .decisions:empty { display: none }
+.dead-end { padding-top: 20vh; text-align: center }
+.dead-end .button { margin-inline: auto }
 
 .sign-in { width: 100%; max-width: 24rem; margin-inline: auto }
 .signed-out { visibility: hidden }

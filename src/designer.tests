@@ -1,7 +1,7 @@
 // A buyer designs a sari. The figures were worked out by hand, from the starter list.
-import test_tabs { BrowserTab, css }
+import test_tabs { BrowserTab, css, open_tab }
 import server/scenarios { becomes_true, wait }
-import ./account { joined }
+import ./account { join_by_form, joined }
 import ./listing { daily_pay }
 import ./main { play }
 import ./orders { posted, terms_of }
@@ -20,6 +20,15 @@ fn design_wedding_sari(tab: BrowserTab, price: Str) {
 fn suggested(tab: BrowserTab) -> List<Text> {
   names = ["Zari buttas", "Temple border", "Brocade end panel", "Hand-tied tassels"]
   names.filter(name => tab.is_visible("Leave out {name}")).map(name => Text(name))
+}
+
+test "a visitor joins, and arrives at the designer" {
+  play(() => {
+    (_, tab) = (stocked(), open_tab("/"))
+    expect tab.is_visible("Name your price")
+    join_by_form(tab, "bina")
+    expect tab.address() == "/design" and tab.is_visible("Post this offer")
+  })
 }
 
 test "the lowest price and the suggestions follow what the buyer types" {

@@ -2,6 +2,7 @@ import test_tabs { css }
 import server/scenarios { TestClient, anonymous, becomes_true }
 import ./account { joined, signed_in }
 import ./main { play }
+import ./orders { posted }
 import ./people { invited }
 import ../share/amounts
 
@@ -137,5 +138,18 @@ test "a coordinator adds a feature, corrects it and retires it" with test_tabs {
     office.click("Change Spires")
     office.click("Retire")
     expect office.texts(css("td")) == ["Spires Retired", "Border", "₹1,250", "3", ""]
+  })
+}
+
+test "a coordinator sees what a rise would do to the board before saving it" with test_tabs {
+  play(() => {
+    (admin, bina) = (stocked(), joined("bina"))
+    for price in [21_000, 22_350, 30_000] { _ = posted(bina, price) }
+    office = admin.open_tab("/prices")
+    office.click("Set the rates")
+    for (minimum, short_count) in [(710, 0), (800, 1), (801, 2)] {
+      office.type("Daily minimum (₹)", "{minimum}")
+      expect office.has_text(css("dialog .alert"), "{short_count} of the 3 offers")
+    }
   })
 }

@@ -3,6 +3,7 @@ import editing { Draft }
 import widgets/dialog
 import ../../share/catalog { Feature, FeatureDetails, Motif, Rates }
 import ../../src/price_list
+import ../../src/weaving
 import ./layout { DialogButtons, Field }
 import ./sari { Swatch }
 
@@ -38,9 +39,22 @@ pub view RatesDialog(rates: Rates?, on.close) {
         value={edit @draft.plain_days}
         required
       />
+      if @draft.value() is some(typed) { <Effect rates={typed}/> }
       <DialogButtons accept="Save" on.cancel={on.close()}/>
     </form>
   </dialog.Dialog>
+}
+
+// Says what the rates that have been typed would do to the board, before they're saved.
+view Effect(rates: Rates) {
+  live board = Server.weaving.board()
+
+  if @board is some(offers) and not offers.is_empty() {
+    short_count = offers.count(offer => not offer.terms.quote.at_rates(rates).is_fair())
+    <p class="alert" class.warning={short_count > 0} role="status">
+      "At these rates, {short_count} of the {offers.size.with_noun("offer", "offers")} on the board would be below the minimum. Commissions that have been taken won't change."
+    </p>
+  }
 }
 
 pub view NewFeatureDialog(on.close) {
