@@ -12,6 +12,10 @@
 /* The top bar is edged like a sari. */
 .shell > header { border-top: 4px solid var(--primary); box-shadow: inset 0 2px var(--zari) }
 .brand { font-family: var(--font-heading) }
+h1, h2 { overflow-wrap: anywhere }
+h2 { font: 700 1.3125rem / 1.3 var(--font-heading) }
+main.flow > section { border-top-color: var(--zari) }
+.stats { margin-bottom: 2rem }
 .own-name { max-width: 10rem; overflow: hidden; text-overflow: ellipsis; white-space: nowrap }
 .short-form { max-width: 26rem }
 .field-pair { display: grid; grid-template-columns: 1fr 1fr; gap: 1rem; align-items: start }
@@ -37,15 +41,14 @@ form:has(> .workbench) { max-width: none }
   .workbench > aside { grid-area: 1 / 2 / span 2 }
 }
 
-h1 { overflow-wrap: anywhere }
 .note { margin: 0; border-inline-start: 3px solid var(--zari); color: inherit; white-space: pre-line; overflow-wrap: anywhere }
 .decisions { display: flex; flex-wrap: wrap; gap: 0.5rem }
 .decisions > * { flex: auto }
 .decisions:empty { display: none }
-.dead-end { padding-top: 20vh; text-align: center }
-.dead-end .button { margin-inline: auto }
+.dead-end { display: grid; justify-items: center; gap: 1.5rem; max-width: 40rem; margin-inline: auto; padding: 15vh 1rem; text-align: center }
 
 .sign-in { width: 100%; max-width: 24rem; margin-inline: auto }
+.sign-in button { width: 100% }
 .signed-out { visibility: hidden }
 .sign-in-again { width: 26rem; border: 0; background: none; box-shadow: none }
 .sign-in-again[open] { display: grid; gap: 1rem }

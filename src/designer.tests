@@ -132,3 +132,14 @@ test "ordering again copies the design, without what has been retired" {
     expect tab.texts(css(".starting-price strong")) == ["₹19,050"]
   })
 }
+
+test "a price can be typed with commas, as the page writes it" {
+  play(() => {
+    _ = stocked()
+    tab = joined("bina").open_tab("/design")
+    design_wedding_sari(tab, "25,350")
+    expect daily_pay(tab) == ["₹1,000"]
+    tab.type("Your price (₹)", "1,60,350")
+    expect daily_pay(tab) == ["₹10,000"]
+  })
+}

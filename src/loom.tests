@@ -88,7 +88,7 @@ test "a buyer watches their sari grow, a day at a time" with test_tabs {
     loom.click("Take a day off Wedding sari")
     expect becomes_true(15s, () => home.is_visible("3 of 15 days woven"))
     expect home.attribute(css(".unwoven"), "width") == "464"  // That's four fifths of 580.
-    expect home.count(css("main button")) == 0
+    expect home.count(css("main button")) == 0 and loom.count(css(".unwoven")) == 0
 
     loom.click("Mark as finished")
     loom.click("It's finished")

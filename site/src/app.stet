@@ -44,9 +44,9 @@ view ErrorPage(error: CallError) at else in Layout {
   if error.kind is :signed_out and not Server.session_ended {
     <Welcome/>
   } else {
-    <main class="flow narrow dead-end">
+    <div class="dead-end">
       <h1>{error.message}</h1>
       <a class="button primary" href="/">"Back to Days at the Loom"</a>
-    </main>
+    </div>
   }
 }

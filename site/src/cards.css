@@ -18,7 +18,7 @@ p { margin: 0 }
 small { color: var(--muted-foreground); overflow-wrap: anywhere }
 .features { font-size: 0.875rem; overflow-wrap: anywhere }
 
-footer { display: grid; justify-content: stretch; gap: 0.125rem; padding-top: 0.625rem; border-top: 1px solid var(--border) }
+footer { display: grid; justify-content: stretch; gap: 0.125rem; margin: 0; padding-top: 0.625rem; border-top: 1px solid var(--border) }
 .headline { display: flex; flex-wrap: wrap; align-items: baseline; justify-content: space-between; gap: 0 0.75rem }
 strong { font: 700 1.5rem / 1.2 var(--font-heading) }
 [data-status="fair"] .pay { color: var(--success) }

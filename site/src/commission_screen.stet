@@ -17,22 +17,22 @@ view CommissionScreen(id: Text) at "/commissions/{id}" in Shell {
   live offer = @listing.terms.offer
   live quote = @listing.terms.quote
 
+  // Its weaver works from the drawing, so they see all of it.
+  live percent_drawn = if @listing.actions.has(:work) { 100 } else { percent_woven(@listing) }
+
   <title>{@offer.title}</title>
   <header>
     <hgroup>
       <h1>{@offer.title}</h1>
       <p>
         "{@offer.colors.body.label} silk with {@offer.colors.accent.label.lower_ascii()} accents"
+        if @offer.needed_by is some(day) { ", needed by {locale.date(day)}" }
       </p>
     </hgroup>
   </header>
   <div class="workbench">
     <div class="picture">
-      <Sari
-        colors={@offer.colors}
-        motifs={@quote.costing.motifs()}
-        percent_woven={percent_woven(@listing)}
-      />
+      <Sari colors={@offer.colors} motifs={@quote.costing.motifs()} percent_woven={@percent_drawn}/>
     </div>
     <aside class="card stack">
       <div><StatusBadge status={@listing.terms.status}/></div>
@@ -59,9 +59,6 @@ view History(listing: Listing) {
       <div>
         <dt>{status.label(listing.terms.status)}</dt><dd>{locale.moment_date(closed_at)}</dd>
       </div>
-    }
-    if listing.terms.offer.needed_by is some(day) {
-      <div><dt>"Needed by"</dt><dd>{locale.date(day)}</dd></div>
     }
   </dl>
 }

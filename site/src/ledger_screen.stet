@@ -16,8 +16,8 @@ view LedgerScreen() at "/ledger" in Shell {
     data_table.column("taken_on", "Taken"),
     data_table.column("price", "Price"),
     data_table.column("earnings", "Weaver earns"),
-    data_table.column("days", "Days woven"),
-    data_table.column("daily_pay", "Agreed a day"),
+    data_table.column("days_woven", "Days woven"),
+    data_table.column("daily_pay", "Daily pay"),
   ]
   live table = data_table.table(@entries, entry => entry.id, @columns, default_sort: "-taken_on")
 
@@ -25,9 +25,7 @@ view LedgerScreen() at "/ledger" in Shell {
   <header>
     <hgroup>
       <h1>"Ledger"</h1>
-      <p>
-        "Every commission that a weaver has taken. The totals follow your filters, and leave out canceled work."
-      </p>
+      <p>"The agreed terms of every commission. The totals leave out canceled work."</p>
     </hgroup>
   </header>
   <Totals entries={@table.matching_rows().filter(entry => entry.status is not :canceled)}/>
@@ -51,7 +49,7 @@ view Totals(entries: List<Entry>) {
     <div><dt>"Materials"</dt><dd>{rupees(entries.sum(entry => entry.materials))}</dd></div>
     <div><dt>"Weavers earn"</dt><dd>{rupees(@earnings)}</dd></div>
     <div>
-      <dt>"For each agreed day"</dt>
+      <dt>"Average daily pay"</dt>
       <dd>
         {if @day_count > 0 { rupees(@earnings / @day_count) } else { "–" }}
       </dd>
@@ -70,7 +68,7 @@ view Cell(entry: Entry, field: Str) {
     "taken_on" => "{locale.date(entry.taken_on)}"
     "price" => "{rupees(entry.price)}"
     "earnings" => "{rupees(entry.earnings)}"
-    "days" => <span class.warning={entry.days_woven > entry.days}>
+    "days_woven" => <span class.warning={entry.days_woven > entry.days}>
       "{entry.days_woven} of {entry.days}"
     </span>
     else => "{rupees(entry.daily_pay)}"

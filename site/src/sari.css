@@ -8,5 +8,5 @@
 .paisley { stroke: var(--zari); stroke-width: 2.5; stroke-linejoin: round }
 .weave { stroke: #fff; stroke-width: 1; opacity: 0.06 }
 
-.unwoven rect { fill: #efe6d6; opacity: 0.9 }
+.unwoven rect { fill: #efe6d6; opacity: 0.75 }
 .unwoven path { stroke-width: 1; opacity: 0.55 }
