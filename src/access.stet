@@ -72,8 +72,13 @@ pub fn Viewer.open_offers(self, db: State) -> List<Found> {
   @read_all(db, db.commissions.all_by(it => it.open).keys())
 }
 
+// Someone who is no longer a weaver keeps the commissions that they took.
+pub fn Viewer.has_loom(self, db: State) -> Bool {
+  can(@role, :weave) or db.commissions.count_by(it => it.weaver, @id) > 0
+}
+
 pub fn Viewer.work(self, db: State) -> List<Found> {
-  if not can(@role, :weave) { fail calls.forbidden("Only a weaver has a loom here.") }
+  if not @has_loom(db) { fail calls.forbidden("Only a weaver has a loom here.") }
   @read_all(db, db.commissions.all_with_key(it => it.weaver, @id).keys())
 }
 

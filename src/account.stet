@@ -10,10 +10,11 @@ pub type UserName = state.UserName
 
 pub fn name_of(db: State, user_id: Str) -> Text { db.names.get(user_id) else "" }
 
-pub data Me { name: Text, abilities: List<Ability> }
+pub data Me { name: Text, abilities: List<Ability>, has_loom: Bool }
 
 export query me(user: User, db: State) -> Me {
-  Me { name: name_of(db, user.id), abilities: access.viewer(user).abilities() }
+  viewer = access.viewer(user)
+  Me { name: name_of(db, user.id), abilities: viewer.abilities(), has_loom: viewer.has_loom(db) }
 }
 
 // The page calls this twice: the first call mails a code, and the second brings it. Without that, a

@@ -4,10 +4,12 @@ import test_tabs { css }
 import server/scenarios { TestClient, becomes_true }
 import ../share/amounts { DaysWoven }
 import ../share/offer { Offer }
+import ./roles { Role }
 import ./account { joined }
 import ./cards { in_cards }
 import ./main { play }
 import ./orders { march, posted, terms_of, wedding_sari }
+import ./people { invited }
 import ./price_list { set_minimum, stocked }
 import ./weaving { take_as_shown, weaver }
 
@@ -106,5 +108,21 @@ test "a weaver is warned if starting today would be too late" with test_tabs {
       expect tab.has_text(css("main"), "wouldn't be ready") == is_late
       expect tab.is_visible("Take this commission")
     }
+  })
+}
+
+test "someone who stops being a weaver can finish their work, but take no more" with test_tabs {
+  play(() => {
+    (admin, bina, (wasim, wasim_id)) = (stocked(), joined("bina"), invited("wasim", :weaver))
+    (id, next) = (posted(bina, 21_000), terms_of(bina, posted(bina, 22_000)))
+    take_as_shown(wasim, id)
+    admin.send(Server.people.set_role(wasim_id, each(Role.buyer, Role.coordinator)))
+    expect wasim.send(Server.weaving.take_on(Seen.of(next))) fails _
+
+    tab = wasim.open_tab("/")
+    tab.click("My loom")
+    tab.click("Add a day to Wedding sari")
+    expect tab.is_visible("1 of 15 days woven")
+    finish(wasim, id)
   })
 }

@@ -5,7 +5,6 @@ import router
 import widgets/dialog
 import widgets/menus
 import widgets/toasts
-import ../../src/access { Ability }
 import ../../src/account
 import ./sign_in { SignInAgain }
 
@@ -36,25 +35,25 @@ pub view Shell(children: view()) in Layout {
   <div class="shell">
     <header>
       <a class="brand" href="/"><Icon name={icons.spool}/>"Days at the Loom"</a>
-      <Navigation abilities={@me.abilities}/>
+      <Navigation me={@me}/>
       <AccountMenu me={@me}/>
     </header>
     <main class="flow">children()</main>
   </div>
 }
 
-view Navigation(abilities: List<Ability>) {
+view Navigation(me: account.Me) {
   <nav>
-    if abilities.has(:see_board) {
+    if me.abilities.has(:see_board) {
       <Link to="board" label="Board" icon={icons.layout_grid}/>
     } else {
       <Link to="design" label="Design" icon={icons.palette}/>
     }
-    if abilities.has(:weave) { <Link to="loom" label="My loom" icon={icons.spool}/> }
-    if abilities.has(:manage) { <Link to="ledger" label="Ledger" icon={icons.book_open}/> }
+    if me.has_loom { <Link to="loom" label="My loom" icon={icons.spool}/> }
+    if me.abilities.has(:manage) { <Link to="ledger" label="Ledger" icon={icons.book_open}/> }
     <Link to="orders" label="My orders" icon={icons.shopping_bag}/>
     <Link to="prices" label="Price list" icon={icons.indian_rupee}/>
-    if abilities.has(:manage) { <Link to="people" label="People" icon={icons.users}/> }
+    if me.abilities.has(:manage) { <Link to="people" label="People" icon={icons.users}/> }
   </nav>
 }
 
