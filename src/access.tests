@@ -1,9 +1,11 @@
+import calls { Seen }
 import server/access_test { Customer }
-import server/scenarios { anonymous }
+import server/scenarios { Reply, TestClient, anonymous }
 import server/two_worlds
+import ../share/amounts { Price }
 import ./account { joined, signed_in }
 import ./main { play }
-import ./orders { posted }
+import ./orders { posted, terms_of }
 import ./people { invited }
 import ./price_list { stocked }
 import ./weaving { take_as_shown }
@@ -32,6 +34,24 @@ test "only staff can tell what a member's email address is" with scenarios {
       () => admin.post_call(Server.people.invite("Ann", "amy@example.com", :buyer)),
     )
   })
+}
+
+test "nobody else can tell what a buyer and a weaver have agreed" with scenarios {
+  set_time_limit(5m)
+  two_worlds.run(play_stocked, worlds => {
+    (bina, wasim) = (joined("bina"), invited("wasim", :weaver).0)
+    _ = worlds.secretly_either(
+      owner: bina,
+      outsiders: [joined("charu"), invited("valli", :weaver).0, anonymous()],
+      () => agree_on(21_000, bina, wasim),
+      () => agree_on(29_000, bina, wasim),
+    )
+  })
+}
+
+fn agree_on(price: Price, buyer: TestClient, weaver: TestClient) -> Reply {
+  seen = terms_of(buyer, posted(buyer, price))
+  weaver.post_call(Server.weaving.take_on(Seen.of(seen)))
 }
 
 fn play_stocked(scene: fn()) {

@@ -88,3 +88,10 @@ pub fn only_coordinators_cancel(before: State, after: State, role: Role) -> Bool
     change => not change.moves_to(:canceled) or role is :coordinator | :admin,
   )
 }
+
+// An offer that couldn't be priced would break the board for every weaver.
+pub fn offers_can_be_priced(before: State, after: State) -> Bool {
+  every_change(before, after, change => {
+    after.rates is not none and change.after.offer.feature_ids.all(id => after.features.has(id))
+  })
+}

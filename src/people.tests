@@ -50,6 +50,7 @@ test "a coordinator can't invite another, or change their equals or an admin" wi
     expect ann.send(inviting) fails e and e.kind is :forbidden
     for person in ann.send(Server.people.list()) {
       expect ann.send(Server.people.set_disabled(person.id, true)) fails e and e.kind is :forbidden
+      expect ann.send(Server.people.set_role(person.id, :buyer)) fails e and e.kind is :forbidden
     }
   })
 }

@@ -13,9 +13,9 @@ import ./reset
 import ./state { database }
 import ./weaving
 
-// To keep one user from filling the server, add `calls_per_tenant` (`stet doc OVERLOAD`).
 pub fn config() -> http.Config {
   http.Config {
+    calls_per_tenant: 64,   // Anyone can join, so no one account may tie up the server.
     logged_params: ["id"],  // The log shows each mutation's id, so it mustn't be a secret.
   }
 }

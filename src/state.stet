@@ -99,6 +99,11 @@ pub State is saved_state.Stored {
     )
     proved require kept_listed
 
+    tx.guard_rule(
+      "an offer has only features from the price list",
+      commission_rules.offers_can_be_priced(before, after),
+    )
+
     within_limit = commissions.all_new_values(
       before.commissions,
       stored => stored.owner,

@@ -130,3 +130,8 @@ test "only a coordinator cancels a commission" {
   expect not may_save("bina", :buyer, "weaving", canceled)
   expect not may_save("wasim", :weaver, "weaving", canceled)
 }
+
+test "an offer has only features from the price list" {
+  unlisted = Commission { ..open, offer: Offer { ..sari, feature_ids: ["gold"] } }
+  expect not may_save("bina", :buyer, each("new", "open"), unlisted)
+}
