@@ -78,6 +78,12 @@ pub fn Quote.is_fair(self) -> Bool {
 
 // The same price, for the same sari with one feature left out.
 pub fn Quote.without(self, feature_id: Str) -> Quote {
+  // The claims on `removals` call this too, so these say what leaving a feature out has to save.
+  spec left_out = @costing.lines.filter(line => line.id == feature_id)
+  claim result.price == @price and result.costing.rates == @costing.rates
+  claim left_over(result) == left_over(self) + left_out.sum(line => line.materials)
+  claim total_days(result.costing) == total_days(@costing) - left_out.sum(line => line.days)
+
   lines = @costing.lines.filter(line => line.id != feature_id)
   Quote { price: @price, costing: Costing { rates: @costing.rates, lines } }
 }

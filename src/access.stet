@@ -105,7 +105,7 @@ pub fn Viewer.find_to(self, action: Action, db: State, id: Str) -> Found {
   found
 }
 
-// The page offers just these, so it shows no button that the server would refuse.
+// The page draws its buttons from these. To be taken, an offer also has to be fair.
 pub fn Viewer.actions(self, found: Found) -> List<Action> {
   Action.all.filter(action => @refusal(action, found) is none)
 }
