@@ -1,10 +1,11 @@
 // The board and a buyer's orders. The figures were worked out by hand, from the starter list.
 import calls { Seen }
 import test_tabs { BrowserTab, css }
-import server/scenarios { becomes_true }
+import server/scenarios { becomes_true, wait }
+import ../share/offer { Offer }
 import ./account { joined }
 import ./main { play }
-import ./orders { posted, terms_of }
+import ./orders { march, posted, terms_of, wedding_sari }
 import ./price_list { set_minimum, stocked }
 import ./weaving { take_as_shown, weaver }
 
@@ -63,5 +64,22 @@ test "a buyer's orders are grouped by what they're waiting for" {
     expect in_cards(tab, "Waiting for you", "small") == ["Needs ₹20,850, or a simpler design"]
     expect in_cards(tab, "Under way", ".badge") == ["Open", "On the loom"]
     expect tab.is_visible("Taken by wasim, at ₹1,310 a day")
+  })
+}
+
+test "an offer whose day has passed leaves the board, until its buyer gives it another" {
+  play(() => {
+    (_, bina, wasim) = (stocked(), joined("bina"), weaver("wasim"))
+    _ = bina.send(Server.orders.post(Offer { ..wedding_sari(bina, 21_000), needed_by: march(2) }))
+    wait(48h)
+    (home, board) = (bina.open_tab("/orders"), wasim.open_tab("/board"))
+    expect in_cards(home, "Waiting for you", ".badge") == ["Date has passed"]
+    expect board.count(css(".cards")) == 0
+
+    home.click("Wedding sari")
+    home.click("Change")
+    home.type("Needed by (optional)", "2027-04-10")
+    home.click("Save changes")
+    expect becomes_true(15s, () => board.is_visible("For bina, by Apr 10, 2027"))
   })
 }

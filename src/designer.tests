@@ -143,3 +143,17 @@ test "a price can be typed with commas, as the page writes it" {
     expect daily_pay(tab) == ["₹10,000"]
   })
 }
+
+test "each feature shows what it adds, and the drawing takes the chosen colors" {
+  play(() => {
+    _ = stocked()
+    tab = joined("bina").open_tab("/design")
+    expect tab.has_text(css(".choice", showing: "Brocade"), "+ ₹4,200 materials, 6 days")
+    expect tab.has_text(css(".choice", showing: "tassels"), "+ ₹250 materials, 1 day")
+
+    tab.click("Body: Indigo")
+    tab.click("Accent: Saffron")
+    expect tab.attribute(css(".sari rect[width='430']"), "fill") == "#27337f"
+    expect tab.attribute(css(".sari rect[width='150']"), "fill") == "#cf5f14"
+  })
+}

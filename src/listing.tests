@@ -2,8 +2,9 @@
 import test_tabs { BrowserTab, css }
 import server/scenarios { becomes_true, wait }
 import ./account { joined }
+import ./loom { finish }
 import ./main { play }
-import ./orders { posted, set_price, terms_of }
+import ./orders { march, posted, set_price, terms_of, wedding_sari }
 import ./price_list { set_minimum, stocked }
 import ./weaving { take_as_shown, weaver }
 
@@ -111,5 +112,23 @@ test "a buyer withdraws an offer" {
     tab.click("Withdraw")
     tab.click("Withdraw it")
     expect tab.texts(css(".badge")) == ["Withdrawn"] and not tab.is_visible("Withdraw")
+  })
+}
+
+test "a commission's screen says who did what, and on which day" {
+  play(() => {
+    (_, bina, wasim) = (stocked(), joined("bina"), weaver("wasim"))
+    offer = Offer { ..wedding_sari(bina, 21_000), needed_by: march(30), note: "Deep red, please." }
+    id = bina.send(Server.orders.post(offer))
+    wait(24h)
+    take_as_shown(wasim, id)
+    wait(48h)
+    finish(wasim, id)
+
+    tab = bina.open_tab("/commissions/{id}")
+    expect tab.is_visible("Crimson silk with peacock accents, needed by Mar 30, 2027")
+    expect tab.is_visible("Deep red, please.")
+    expect tab.texts(css(".history dt")) == ["Ordered by bina", "Taken by wasim", "Finished"]
+    expect tab.texts(css(".history dd")) == ["Mar 1, 2027", "Mar 2, 2027", "Mar 4, 2027"]
   })
 }
