@@ -11,12 +11,18 @@
 
 /* The top bar is edged like a sari. */
 .shell > header { border-top: 4px solid var(--primary); box-shadow: inset 0 2px var(--zari) }
-.brand { font-family: var(--font-heading) }
+.brand { white-space: nowrap; font-family: var(--font-heading) }
 h1, h2 { overflow-wrap: anywhere }
 h2 { font: 700 1.3125rem / 1.3 var(--font-heading) }
 main.flow > section { border-top-color: var(--zari) }
 .stats { margin-bottom: 2rem }
 .own-name { max-width: 10rem; overflow: hidden; text-overflow: ellipsis; white-space: nowrap }
+
+/* A tablet's top bar has room for the links, but not for their icons or the user's name. */
+@media (min-width: 48rem) and (max-width: 64rem) {
+  .shell > header > nav svg, .own-name { display: none }
+}
+
 .short-form { max-width: 26rem }
 .field-pair { display: grid; grid-template-columns: 1fr 1fr; gap: 1rem; align-items: start }
 
@@ -29,11 +35,21 @@ main.flow > section { border-top-color: var(--zari) }
 /* A list of labels, each with its value at the end of the line. */
 .facts { display: grid; gap: 0.375rem; margin: 0 }
 .facts > div { display: flex; align-items: baseline; justify-content: space-between; gap: 1rem }
-.facts dt { min-width: 0; color: var(--muted-foreground); font-weight: inherit; overflow-wrap: anywhere }
+.facts dt {
+  min-width: 0;
+  color: var(--muted-foreground);
+  font-weight: inherit;
+  overflow-wrap: anywhere;
+}
 .facts dd { flex: none; margin: 0; font-variant-numeric: tabular-nums }
 
 /* A sari and its details, with the pay beside them. On a phone the three are stacked. */
-.workbench { display: grid; grid-template-columns: minmax(0, 1fr); gap: 1.5rem 2.5rem; align-items: start }
+.workbench {
+  display: grid;
+  grid-template-columns: minmax(0, 1fr);
+  gap: 1.5rem 2.5rem;
+  align-items: start;
+}
 form:has(> .workbench) { max-width: none }
 .workbench > .details { --gap: 1.5rem }
 @media (min-width: 56rem) {
@@ -41,11 +57,25 @@ form:has(> .workbench) { max-width: none }
   .workbench > aside { grid-area: 1 / 2 / span 2 }
 }
 
-.note { margin: 0; border-inline-start: 3px solid var(--zari); color: inherit; white-space: pre-line; overflow-wrap: anywhere }
+.note {
+  margin: 0;
+  border-inline-start: 3px solid var(--zari);
+  color: inherit;
+  white-space: pre-line;
+  overflow-wrap: anywhere;
+}
 .decisions { display: flex; flex-wrap: wrap; gap: 0.5rem }
 .decisions > * { flex: auto }
 .decisions:empty { display: none }
-.dead-end { display: grid; justify-items: center; gap: 1.5rem; max-width: 40rem; margin-inline: auto; padding: 15vh 1rem; text-align: center }
+.dead-end {
+  display: grid;
+  justify-items: center;
+  gap: 1.5rem;
+  max-width: 40rem;
+  margin-inline: auto;
+  padding: 15vh 1rem;
+  text-align: center;
+}
 
 .sign-in { width: 100%; max-width: 24rem; margin-inline: auto }
 .sign-in button { width: 100% }

@@ -19,7 +19,7 @@ pub view CancelDialog(weaver: Text?, on.confirm: Reason, on.close) {
           "Please settle with {name} for the days already woven."
         }
       </p>
-      <Field label="Why?" hint="Its buyer and any weaver will see this." name="reason" required/>
+      <Field label="Why?" hint="Its buyer and its weaver will see this." name="reason" required/>
       <footer>
         <button type="button" on.click={on.close()}>"Keep it"</button>
         <button class="danger">"Cancel it"</button>

@@ -6,7 +6,14 @@
   list-style: none;
 }
 
-.card { position: relative; display: grid; grid-template: auto 1fr / minmax(0, 1fr); gap: 0.75rem; margin: 0; padding: 1rem }
+.card {
+  position: relative;
+  display: grid;
+  grid-template: auto 1fr / minmax(0, 1fr);
+  gap: 0.75rem;
+  margin: 0;
+  padding: 1rem;
+}
 .card:hover, .card:focus-within { border-color: var(--primary) }
 
 h3 { margin: 0; font: 700 1.125rem / 1.3 var(--font-heading); overflow-wrap: anywhere }
@@ -18,8 +25,21 @@ p { margin: 0 }
 small { color: var(--muted-foreground); overflow-wrap: anywhere }
 .features { font-size: 0.875rem; overflow-wrap: anywhere }
 
-footer { display: grid; justify-content: stretch; gap: 0.125rem; margin: 0; padding-top: 0.625rem; border-top: 1px solid var(--border) }
-.headline { display: flex; flex-wrap: wrap; align-items: baseline; justify-content: space-between; gap: 0 0.75rem }
+footer {
+  display: grid;
+  justify-content: stretch;
+  gap: 0.125rem;
+  margin: 0;
+  padding-top: 0.625rem;
+  border-top: 1px solid var(--border);
+}
+.headline {
+  display: flex;
+  flex-wrap: wrap;
+  align-items: baseline;
+  justify-content: space-between;
+  gap: 0 0.75rem;
+}
 strong { font: 700 1.5rem / 1.2 var(--font-heading) }
 [data-status="fair"] .pay { color: var(--success) }
 [data-status="short"] .pay { color: var(--destructive) }

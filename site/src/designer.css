@@ -13,7 +13,11 @@ fieldset { min-width: 0; margin: 0; padding: 0; border: 0 }
 }
 .dye-row input:checked { box-shadow: 0 0 0 2px var(--background), 0 0 0 4px var(--foreground) }
 
-.choices { display: grid; grid-template-columns: repeat(auto-fill, minmax(min(19rem, 100%), 1fr)); gap: 0.5rem }
+.choices {
+  display: grid;
+  grid-template-columns: repeat(auto-fill, minmax(min(19rem, 100%), 1fr));
+  gap: 0.5rem;
+}
 .choice {
   padding: 0.5rem 0.75rem;
   border: 1px solid var(--border);
@@ -26,10 +30,21 @@ fieldset { min-width: 0; margin: 0; padding: 0; border: 0 }
 .choice input { flex: none; margin: 0 }
 .extra { font-size: 0.8125rem; font-weight: 500 }
 
-.starting-price { margin: 0; padding: 0.875rem; border-radius: var(--radius); background: var(--muted) }
+.starting-price {
+  margin: 0;
+  padding: 0.875rem;
+  border-radius: var(--radius);
+  background: var(--muted);
+}
 
 /* On a phone, the sari stays in view while its features are ticked. */
 @media (max-width: 40rem) and (min-height: 40rem) {
   .designer { display: flex; flex-direction: column; align-items: stretch }
-  .picture { position: sticky; top: 3.25rem; z-index: 1; padding: 0.5rem 12%; background: var(--background) }
+  .picture {
+    position: sticky;
+    top: 3.25rem;
+    z-index: 1;
+    padding: 0.5rem 12%;
+    background: var(--background);
+  }
 }

@@ -8,7 +8,7 @@ pub view DailyPay(quote: Quote) {
   live filled = (quote.daily_pay() * minimum_at / @minimum).clamp(0, 100)
 
   <div class="daily-pay" class.short={not quote.is_fair()}>
-    <p><strong>{rupees(quote.daily_pay())}</strong> " a day"</p>
+    <p><strong>{rupees(quote.daily_pay())}</strong> " a day for the weaver"</p>
     <div class="gauge" aria-hidden="true">
       <div class="filled" style.width="{@filled}%"></div>
       <div class="mark" style.width="{minimum_at}%"></div>

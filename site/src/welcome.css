@@ -11,10 +11,20 @@
 
 .pitch { display: grid; gap: 0.75rem }
 h1 { margin: 0; color: var(--primary-text); font-size: clamp(2.25rem, 6vw, 3.75rem) }
-.pitch p { max-width: 32rem; margin: 0 0 1rem; color: var(--muted-foreground); font-size: 1.1875rem }
+.pitch p {
+  max-width: 32rem;
+  margin: 0 0 1rem;
+  color: var(--muted-foreground);
+  font-size: 1.1875rem;
+}
 
 ol { display: grid; gap: 1.25rem 2.5rem; margin: 0; padding: 0; list-style: none }
-li { margin: 0; padding-top: 0.75rem; border-top: 2px solid var(--zari); color: var(--muted-foreground) }
+li {
+  margin: 0;
+  padding-top: 0.75rem;
+  border-top: 2px solid var(--zari);
+  color: var(--muted-foreground);
+}
 strong { display: block; color: var(--foreground); font: 700 1.1875rem / 1.6 var(--font-heading) }
 
 @media (min-width: 56rem) {
