@@ -34,3 +34,16 @@ expect rupees(1_000) == "₹1,000"
 expect rupees(125_000) == "₹1,25,000"
 expect rupees(12_345_678) == "₹1,23,45,678"
 expect rupees(-4_500) == "−₹4,500"
+
+test "an amount reads back the same, with a last group of three digits and the rest of two" (
+  amount: Int,
+) {
+  shown = rupees(amount)
+  expect shown.replace("−", "-").replace("₹", "").replace(",", "").to_int() == amount
+
+  groups = shown.replace("−", "").replace("₹", "").split(',').list()
+  for at, group in groups {
+    width = if at == groups.size - 1 { 3 } else { 2 }
+    expect if at == 0 { 1 <= group.size <= width } else { group.size == width }
+  }
+}

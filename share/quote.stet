@@ -32,10 +32,16 @@ pub fn Costing.of(list: PriceList, feature_ids: [Text]) -> Costing? {
 }
 
 pub fn Costing.materials(self) -> Int {
+  claim result == total_materials(self)
+
   @rates.plain_materials + @lines.sum(line => line.materials)
 }
 
-pub fn Costing.days(self) -> Int { @rates.plain_days + @lines.sum(line => line.days) }
+pub fn Costing.days(self) -> Int {
+  claim result == total_days(self) and result >= 1
+
+  @rates.plain_days + @lines.sum(line => line.days)
+}
 
 pub fn Costing.motifs(self) -> List<Motif> { @lines.map(line => line.motif) }
 
@@ -53,7 +59,11 @@ pub fn Costing.lowest_price(self) -> Price {
 pub data Quote { price: Price, costing: Costing }
 
 // What's left for the weaver. It's negative if the price doesn't cover the materials.
-pub fn Quote.earnings(self) -> Int { @price - @costing.materials() }
+pub fn Quote.earnings(self) -> Int {
+  claim result == left_over(self)
+
+  @price - @costing.materials()
+}
 
 pub fn Quote.daily_pay(self) -> Int {
   // A weaver is never promised more than the work pays, nor a whole rupee a day less.
@@ -88,7 +98,11 @@ pub fn Quote.without(self, feature_id: Str) -> Quote {
   Quote { price: @price, costing: Costing { rates: @costing.rates, lines } }
 }
 
+// The same price and features, as they would stand if the rates were changed.
 pub fn Quote.at_rates(self, rates: Rates) -> Quote {
+  claim result.price == @price and result.costing.lines == @costing.lines
+  claim result.costing.rates == rates
+
   Quote { price: @price, costing: Costing { rates, lines: @costing.lines } }
 }
 
@@ -104,13 +118,42 @@ pub fn Quote.removals(self) -> List<Line> {
   @costing.lines.filter(line => @without(line.id).is_fair())
 }
 
+// What one commission earns its weaver, and the days that were agreed for it.
+pub data Work { earnings: Int, days: Int } where days >= 1
+
+// Every day counts the same, so a long commission weighs more than a short one.
+pub fn average_daily_pay(work: [Work]) -> Int? {
+  spec earned = work.sum(it => it.earnings)
+  spec woven = work.sum(it => it.days)
+  claim (result is none) == work.is_empty()
+  claim if result is some(pay) { pay * woven <= earned < (pay + 1) * woven }
+
+  // The average never promises more than the best paid of them earns.
+  claim if result is some(pay) {
+    any it in work { pay * it.days <= it.earnings }
+  }
+
+  if work.is_empty() { return none }
+  average = work.sum(it => it.earnings).floor_div(work.sum(it => it.days))
+  proof some_work_pays(work, average)
+  average
+}
+
+// If the work as a whole pays so much a day, then so does some part of it.
+proof fn some_work_pays(work: [Work], pay: Int) {
+  require not work.is_empty(), pay * work.sum(it => it.days) <= work.sum(it => it.earnings)
+  claim any it in work { pay * it.days <= it.earnings }
+
+  if pay * work[0].days > work[0].earnings { some_work_pays(work[1..], pay) }
+}
+
 // The claims do their own sums, so that a slip in the ones above can't hide.
 spec fn total_days(costing: Costing) -> Int {
   costing.lines.sum(line => line.days) + costing.rates.plain_days
 }
 
-spec fn left_over(quote: Quote) -> Int {
-  quote.price
-    - quote.costing.rates.plain_materials
-    - quote.costing.lines.sum(line => line.materials)
+spec fn total_materials(costing: Costing) -> Int {
+  costing.lines.sum(line => line.materials) + costing.rates.plain_materials
 }
+
+spec fn left_over(quote: Quote) -> Int { quote.price - total_materials(quote.costing) }

@@ -49,6 +49,21 @@ test "the dearest sari that the limits allow can still be offered a fair price" 
   expect Quote { price: 787_500_000, costing }.daily_pay() == 100_000
 }
 
+test "new rates reprice the plain sari and the minimum, and leave the features alone" {
+  risen =
+    sari_at(19_200).at_rates(Rates { daily_minimum: 700, plain_materials: 6_000, plain_days: 7 })
+  expect risen.daily_pay() == 500 and risen.costing.lowest_price() == 22_400
+}
+
+test "the average daily pay goes by days, and is rounded down" {
+  expect average_daily_pay([]) is none
+
+  // These pay ₹1,000 and ₹700 a day, and the mean of those would be ₹850.
+  expect average_daily_pay([Work { earnings: 1_000, days: 1 }, Work { earnings: 7_000, days: 10 }])
+    == 727
+  expect average_daily_pay([Work { earnings: 1_399, days: 2 }]) == 699
+}
+
 test "the suggestions match paying for each day in turn" (costs: List<(u8, u8)>, price: u16) {
   var lines = List<Line>()
   for i, (materials, days) in costs {

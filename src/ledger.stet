@@ -3,6 +3,7 @@ import fields
 import time
 import server/backend { Now, User }
 import ../share/offer { today }
+import ../share/quote { Quote }
 import ./access
 import ./listing { Listing, Status }
 import ./state { State }
@@ -30,6 +31,9 @@ export query entries(user: User, db: State, now: Now) -> List<Entry> {
 }
 
 fn entry_for(taken: Listing) -> Entry? {
+  claim (result is none) == (taken.weaver is none or taken.taken_at is none)
+  claim if result is some(entry) { has_figures_of(entry, taken.terms.quote) }
+
   quote = taken.terms.quote
   Entry {
     id: taken.terms.id,
@@ -45,4 +49,13 @@ fn entry_for(taken: Listing) -> Entry? {
     days_woven: taken.days_woven,
     daily_pay: quote.daily_pay(),
   }
+}
+
+// The figures are the quote's, and add up as a coordinator would check them by hand.
+spec fn has_figures_of(entry: Entry, quote: Quote) -> Bool {
+  entry.price == quote.price
+    and entry.materials == quote.costing.materials()
+    and entry.days == quote.costing.days()
+    and entry.earnings == entry.price - entry.materials
+    and entry.daily_pay * entry.days <= entry.earnings < (entry.daily_pay + 1) * entry.days
 }

@@ -2,6 +2,7 @@
 import locale
 import extra/data_table { DataTable, FilterOption }
 import ../../share/amounts { rupees }
+import ../../share/quote { Work, average_daily_pay }
 import ../../src/ledger { Entry }
 import ../../src/listing { Status }
 import ./layout { Shell }
@@ -41,17 +42,17 @@ fn status_options() -> List<FilterOption> {
 }
 
 view Totals(entries: List<Entry>) {
-  live earnings = entries.sum(entry => entry.earnings)
-  live day_count = entries.sum(entry => entry.days)
+  live average =
+    average_daily_pay(entries.map(entry => Work { earnings: entry.earnings, days: entry.days }))
 
   <dl class="stats">
     <div><dt>"Buyers pay"</dt><dd>{rupees(entries.sum(entry => entry.price))}</dd></div>
     <div><dt>"Materials"</dt><dd>{rupees(entries.sum(entry => entry.materials))}</dd></div>
-    <div><dt>"Weavers earn"</dt><dd>{rupees(@earnings)}</dd></div>
+    <div><dt>"Weavers earn"</dt><dd>{rupees(entries.sum(entry => entry.earnings))}</dd></div>
     <div>
       <dt>"Average daily pay"</dt>
       <dd>
-        {if @day_count > 0 { rupees(@earnings / @day_count) } else { "–" }}
+        {if @average is some(pay) { rupees(pay) } else { "–" }}
       </dd>
     </div>
   </dl>
