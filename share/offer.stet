@@ -24,6 +24,12 @@ pub data Offer {
 }
 
 pub fn Offer.without(self, feature_id: Str) -> Offer {
+  claim every id: Text {
+    result.feature_ids.has(id) == (@feature_ids.has(id) and id != feature_id)
+  }
+
+  claim Offer { ..result, feature_ids: @feature_ids } == self
+
   Offer { ..self, feature_ids: @feature_ids.filter(id => id != feature_id) }
 }
 

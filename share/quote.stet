@@ -15,6 +15,9 @@ pub data Line {
 }
 
 pub fn Line.new(id: Str, details: FeatureDetails) -> Line {
+  claim result.id == id and result.name == details.name and result.motif == details.motif
+  claim result.materials == details.materials and result.days == details.days
+
   FeatureDetails { name, motif, materials, days, .. } = details
   Line { id, name, motif, materials, days }
 }
@@ -26,6 +29,26 @@ pub data Costing { rates: Rates, lines: Lines }
 
 // Returns none if the rates aren't set, or there are too many features.
 pub fn Costing.of(list: PriceList, feature_ids: [Text]) -> Costing? {
+  spec chosen_count = list.features.count(feature => feature_ids.has(feature.id))
+  claim (result is none) == (list.rates is none or chosen_count > max_features)
+  claim if result is some(costing) {
+    some(costing.rates) == list.rates and costing.lines.size == chosen_count
+  }
+
+  // There's a line for each chosen feature, and for no other.
+  claim if result is some(costing) {
+    every feature in list.features {
+      if feature_ids.has(feature.id) { costing.lines.has(Line(feature.id, feature.details)) }
+    }
+  }
+
+  claim if result is some(costing) {
+    every line in costing.lines {
+      feature_ids.has(line.id)
+        and any feature in list.features { line == Line(feature.id, feature.details) }
+    }
+  }
+
   chosen = list.features.filter(feature => feature_ids.has(feature.id))
   lines = try Lines.of(chosen.map(feature => Line(feature.id, feature.details)))
   Costing { rates: try list.rates, lines }

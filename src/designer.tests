@@ -119,6 +119,26 @@ test "a buyer changes an offer, until a weaver takes it" {
   })
 }
 
+test "the designer prices a kept feature that's been retired, as the server does" {
+  play(() => {
+    (admin, bina) = (stocked(), joined("bina"))
+    id = posted(bina, 19_900)
+    admin.send(Server.price_list.set_retired(feature_named(admin, "Temple border").id, true))
+
+    // The buttas come first on the price list, and last in the offer.
+    tab = bina.open_tab("/commissions/{id}/change")
+    tab.click("Zari buttas")
+    for screen in ["the designer", "the saved offer"] {
+      if screen == "the saved offer" { tab.click("Save changes") }
+      expect tab.texts(css(".sums dd")) == ["₹19,900", "₹12,150", "₹7,750", "18 days"]
+      expect daily_pay(tab) == ["₹430"] and tab.is_visible("Offer ₹24,750")
+      expect suggested(tab) == ["Brocade end panel"]
+    }
+
+    expect tab.address() == "/commissions/{id}"
+  })
+}
+
 test "ordering again copies the design, without what has been retired" {
   play(() => {
     (admin, bina) = (stocked(), joined("bina"))

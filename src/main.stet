@@ -16,6 +16,7 @@ import ./access
 import ./commission_rules
 import ./people
 import ./routes
+import ./same_price
 import ./state { database }
 
 // Only these can look inside a saved commission. The second is private to rules that answer yes or

@@ -8,9 +8,39 @@ import ./starter_list
 import ./state { SavedFeature, State }
 
 export query get(_user: User, db: State) -> PriceList {
-  features = db.features.all().map(row => listed(row.key(), row.value()))
+  claim succeeds and is_whole_list(result, db)
+
+  rows = db.features.all().to_list()
+  prove rows.all_distinct(row => row.0)
+  features = rows.map(((id, saved)) => listed(id, saved))
+  prove features.all_distinct(feature => feature.id)
+  prove every id: Text {
+    if db.features.row(id) is not none {
+      any feature in features { feature.id == id }
+    }
+  }
+
+  spec by_id = features
   by_section = features.sorted_by(feature => Int(feature.details.motif.section))
+  proof permutation_distinct(by_section, by_id, feature => feature.id)
+  proof permutation_has_same_items(by_section, by_id)
   PriceList { rates: db.rates, features: by_section }
+}
+
+// The list has today's rates, and every feature once, just as it's saved.
+pub spec fn is_whole_list(list: PriceList, db: State) -> Bool {
+  list.rates == db.rates
+    and list.features.all_distinct(feature => feature.id)
+    and every feature in list.features {
+      db.features.row(feature.id) is some(saved)
+        and feature.details == saved.details
+        and feature.is_retired == saved.is_retired
+    }
+    and every id: Text {
+      if db.features.row(id) is not none {
+        any feature in list.features { feature.id == id }
+      }
+    }
 }
 
 fn listed(id: Str, saved: SavedFeature) -> Feature {

@@ -30,15 +30,8 @@ pub State is store.Tables
 
 // Prices an offer at today's rates.
 pub fn State.quote_for(self, offer: Offer) -> Quote {
-  // The rules and the mutations both call this, so only these claims would notice a slip in it.
-  claim result.price == offer.price and some(result.costing.rates) == @rates
-  claim result.costing.lines.size == offer.feature_ids.size
-  claim every i, line in result.costing.lines {
-    line.id == offer.feature_ids[i]
-      and @features.row(line.id) is some(feature)
-      and line.materials == feature.details.materials
-      and line.days == feature.details.days
-  }
+  // The rules and the mutations both call this, so only this claim would notice a slip in it.
+  claim @is_todays_quote(result, offer)
 
   rates = @rates else panic("an offer is only posted once there are rates")
   lines = offer.feature_ids.map(id => {
@@ -46,6 +39,22 @@ pub fn State.quote_for(self, offer: Offer) -> Quote {
   })
 
   Quote { price: offer.price, costing: Costing { rates, lines } }
+}
+
+// The quote has the offer's price, today's rates, and each of its features just as it's listed.
+pub spec fn State.is_todays_quote(self, quote: Quote, offer: Offer) -> Bool {
+  quote.price == offer.price
+    and some(quote.costing.rates) == @rates
+    and quote.costing.lines.size == offer.feature_ids.size
+    and every i, line in quote.costing.lines { line.id == offer.feature_ids[i] and @lists(line) }
+}
+
+pub spec fn State.lists(self, line: Line) -> Bool {
+  @features.row(line.id) is some(feature)
+    and line.name == feature.details.name
+    and line.motif == feature.details.motif
+    and line.materials == feature.details.materials
+    and line.days == feature.details.days
 }
 
 // This keeps one buyer from filling the board.
