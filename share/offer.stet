@@ -33,7 +33,16 @@ pub fn Offer.without(self, feature_id: Str) -> Offer {
   Offer { ..self, feature_ids: @feature_ids.filter(id => id != feature_id) }
 }
 
-pub fn Offer.has_lapsed(self, now: Moment) -> Bool { @needed_by is some(day) and day < today(now) }
+pub fn Offer.has_lapsed(self, now: Moment) -> Bool {
+  // A day ends in India at 18:30 UTC. The calendar itself ends with the year 9999.
+  claim if 0 <= now.ms() < year_9999_ms {
+    result == (@needed_by is some(day) and now.ms() >= day.day_number() * 86_400_000 + 66_600_000)
+  }
+
+  @needed_by is some(day) and day < today(now)
+}
+
+const year_9999_ms = 253_370_764_800_000
 
 // Whether weaving that began today, and went on every day, would end after the sari is needed.
 pub fn Offer.would_be_late(self, weaving_days: Int, now: Moment) -> Bool {

@@ -11,7 +11,20 @@ pub type Reason = Text
   where not it.is_blank() and it.char_count() <= 300, "Give a reason, in up to 300 characters."
 
 // The quote is a copy of the price list as it stood, so no later change can reach it.
-pub data Agreement { weaver_id: Text, taken_at: Moment, quote: Quote } where quote.is_fair()
+pub type Agreement {
+  pub readonly weaver_id: Text,
+  pub readonly taken_at: Moment,
+  pub readonly quote: Quote,
+} where quote.is_fair()
+
+pub Agreement is store.Row
+
+// This is the only way to make one, and main.stet says who may call it.
+pub fn Agreement.new(weaver_id: Str, taken_at: Moment, take quote: Quote) -> Agreement {
+  require quote.is_fair()
+
+  Agreement { weaver_id, taken_at, quote }
+}
 
 pub data Commission {
   offer: Offer,

@@ -4,7 +4,7 @@ import ../share/offer { Offer }
 import ../share/quote { Quote }
 import ./access { Action, Found, Viewer }
 import ./account
-import ./commission { Commission }
+import ./commission { Commission, Stage }
 import ./state { State }
 
 // An open offer is `fair`, `short` or `lapsed`, which depends on today's rates and date.
@@ -29,8 +29,7 @@ pub data Listing {
 }
 
 pub fn terms(db: State, found: Found, now: Moment) -> Terms {
-  // People are shown what was agreed, whatever the price list says now.
-  claim if found.commission.agreement is some(agreement) { result.quote == agreement.quote }
+  claim are_terms_of(result, db, found, now)
 
   offer = found.commission.offer
   quote = found.commission.agreement?.quote else db.quote_for(offer)
@@ -46,7 +45,37 @@ pub fn terms(db: State, found: Found, now: Moment) -> Terms {
   Terms { id: found.id, offer, quote, status }
 }
 
+// People are shown what was agreed, whatever the price list says now. Until then, it's today's
+// rates.
+pub spec fn are_terms_of(shown: Terms, db: State, found: Found, now: Moment) -> Bool {
+  has_right_quote = match found.commission.agreement {
+    some(agreement) => shown.quote == agreement.quote
+    none => db.is_todays_quote(shown.quote, found.commission.offer)
+  }
+
+  shown.id == found.id
+    and shown.offer == found.commission.offer
+    and has_right_quote
+    and is_status_of(shown, found.commission.stage, now)
+}
+
+spec fn is_status_of(shown: Terms, stage: Stage, now: Moment) -> Bool {
+  is_on_board = stage is :open and not shown.offer.has_lapsed(now)
+  minimum = shown.quote.costing.rates.daily_minimum
+  match shown.status {
+    :fair => is_on_board and shown.quote.daily_pay() >= minimum
+    :short => is_on_board and shown.quote.daily_pay() < minimum
+    :lapsed => stage is :open and not is_on_board
+    :weaving => stage is :weaving
+    :finished => stage is :finished
+    :withdrawn => stage is :withdrawn
+    :canceled => stage is :canceled
+  }
+}
+
 pub fn describe(db: State, viewer: Viewer, found: Found, now: Moment) -> Listing {
+  claim are_terms_of(result.terms, db, found, now)
+
   Commission { agreement, posted_at, closed_at, days_woven, .. } = found.commission
   shown = terms(db, found, now)
   Listing {

@@ -6,7 +6,7 @@ import ./loom { finish }
 import ./main { play }
 import ./orders { march, posted, set_price, terms_of, wedding_sari }
 import ./price_list { set_minimum, stocked }
-import ./weaving { take_as_shown, weaver }
+import ./weaving { set_tassel_days, take_as_shown, weaver }
 
 with scenarios, test_tabs
 
@@ -87,6 +87,46 @@ test "a weaver who is beaten to a commission is told so" {
     tab.click("Take it")
     take_as_shown(valli, id)
     expect becomes_true(15s, () => tab.has_text(css("body"), "Another weaver has taken it"))
+  })
+}
+
+test "a weaver's question is withdrawn if the offer falls short, and doesn't come back" {
+  play(() => {
+    (_, bina) = (stocked(), joined("bina"))
+    id = posted(bina, 30_000)
+    tab = weaver("wasim").open_tab("/commissions/{id}")
+    tab.click("Take this commission")
+    for price in [15_000, 21_000] {
+      set_price(bina, id, price)
+      wait(15s)
+    }
+
+    expect not tab.is_visible("Take it") and daily_pay(tab) == ["₹710"]
+  })
+}
+
+test "each change under a weaver's question stops it, however long they take to answer" {
+  play(() => {
+    (admin, bina) = (stocked(), joined("bina"))
+    id = posted(bina, 30_000)
+    tab = weaver("wasim").open_tab("/commissions/{id}")
+    tab.click("Take this commission")
+    set_price(bina, id, 25_000)
+    wait(30m)
+    tab.click("Take it")
+    expect terms_of(bina, id).status is :fair
+
+    tab.click("Take this commission")
+    expect tab.has_text(css("dialog"), "You'll earn ₹14,650 for 15 days.")
+    set_tassel_days(admin, 4)
+    wait(15s)
+    tab.click("Take it")
+    expect terms_of(bina, id).status is :fair
+
+    tab.click("Take this commission")
+    expect tab.has_text(css("dialog"), "You'll earn ₹14,650 for 18 days.")
+    tab.click("Take it")
+    expect terms_of(bina, id).status is :weaving and daily_pay(tab) == ["₹813"]
   })
 }
 

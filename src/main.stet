@@ -13,15 +13,21 @@ import server/http
 import server/private_rows
 import server/saved_state
 import ./access
+import ./commission
 import ./commission_rules
 import ./people
 import ./routes
 import ./same_price
 import ./state { database }
+import ./weaving
 
 // Only these can look inside a saved commission. The second is private to rules that answer yes or
 // no.
 claim never uses private_rows.read_as except [access.Viewer.read, commission_rules.contents]
+
+// `State.rules` can't see what a weaver was shown. So only the mutation that's proved to compare
+// that may bind them to anything.
+claim never uses commission.Agreement.new except [weaving.take_on]
 
 fn main() {
   system.private_file_modes()  // so that this machine's other users can't read what it saves

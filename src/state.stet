@@ -57,6 +57,12 @@ pub spec fn State.lists(self, line: Line) -> Bool {
     and line.days == feature.details.days
 }
 
+// A saved commission, for claims to speak of. Code has to go through access.stet.
+pub spec fn State.commission(self, id: Text) -> Commission? {
+  row = try @commissions.row(id)
+  row.read(private_rows.read_as(row.owner))
+}
+
 // This keeps one buyer from filling the board.
 pub const max_open_offers = 10
 

@@ -15,7 +15,7 @@ const fair_quote = Quote { price: 10_400, costing: Costing { rates, lines } }
 const weaving = taken_by("wasim", fair_quote)
 
 fn taken_by(weaver_id: Str, quote: Quote) -> Commission {
-  agreement = commission.Agreement { weaver_id, taken_at: Moment.epoch(), quote }
+  agreement = commission.Agreement(weaver_id, Moment.epoch(), quote)
   Commission { ..open, stage: :weaving, agreement }
 }
 

@@ -9,6 +9,7 @@ import ./access
 import ./commission { Agreement, Commission }
 import ./listing { Listing, Terms }
 import ./notices
+import ./roles
 import ./state { State }
 
 // The best paid come first, and among equals the one that has waited longest.
@@ -21,6 +22,22 @@ export query board(user: User, db: State, now: Now) -> List<Listing> {
 
 // allow(mass-assignment): what was seen is only compared.
 export mutation take_on(edit db: State, edit tx: Tx, seen: Seen<Terms>) {
+  spec shown = seen.value
+
+  // The weaver is bound to the very offer and figures that they sent back, and to nothing else.
+  claim if succeeds {
+    db.commission(shown.id) is some(taken)
+      and taken.offer == shown.offer
+      and taken.agreement?.quote == shown.quote
+      and taken.agreement?.weaver_id == tx.user_id
+      and taken.stage is :weaving
+  }
+
+  claim db.commissions.differs_only_at(old db.commissions, shown.id)
+
+  // The rules would all hold if nobody could take anything.
+  claim if old may_take(db, tx, shown) { succeeds }
+
   found = access.actor(tx).find_to(:take_on, db, seen.value.id)
   quote = db.quote_for(found.commission.offer)
   check_can_be_taken(found.commission.offer, quote, tx.now)
@@ -29,10 +46,23 @@ export mutation take_on(edit db: State, edit tx: Tx, seen: Seen<Terms>) {
     message: "The offer or the rates have changed since you saw them. Read the new terms first.",
   )
 
-  agreement = Agreement { weaver_id: tx.user_id, taken_at: tx.now, quote }
+  agreement = Agreement(tx.user_id, tx.now, quote)
   taken = Commission { ..found.commission, stage: :weaving, agreement }
   db.commissions.put(found.id, Private(found.buyer_id, taken))
   notices.tell(edit tx, found.buyer_id, :taken, found)
+}
+
+// A weaver has sent back the current terms of someone else's offer, which is open and fair.
+spec fn may_take(db: State, tx: Tx, shown: Terms) -> Bool {
+  roles.with_rank(tx.role) is :weaver
+    and db.commissions.row(shown.id)?.owner != tx.user_id
+    and db.commission(shown.id) is some(open)
+    and open.stage is :open
+    and open.offer == shown.offer
+    and db.is_todays_quote(shown.quote, open.offer)
+    and shown.status is :fair
+    and shown.quote.is_fair()
+    and not open.offer.has_lapsed(tx.now)
 }
 
 fn check_can_be_taken(offer: Offer, quote: Quote, now: Moment) {

@@ -49,7 +49,7 @@ test "a weaver isn't bound to a price or rates that changed after they looked" {
   })
 }
 
-fn set_tassel_days(coordinator: TestClient, days: amounts.ExtraDays) {
+pub fn set_tassel_days(coordinator: TestClient, days: amounts.ExtraDays) {
   tassels = feature_named(coordinator, "Hand-tied tassels")
   change = Edit.of(tassels.details, FeatureDetails { ..tassels.details, name: "Kuchu", days })
   _ = coordinator.send(Server.price_list.update_feature(tassels.id, change))
