@@ -89,9 +89,50 @@ pub fn only_coordinators_cancel(before: State, after: State, role: Role) -> Bool
   )
 }
 
+// So a commission can't be added with a past that it never had.
+pub fn begins_open(before: State, after: State) -> Bool {
+  every_change(before, after, change => change.before is not none or change.after.stage is :open)
+}
+
+// Each date is set by the change that it records, and by no other.
+pub fn dates_are_true(before: State, after: State, now: Moment) -> Bool {
+  every_change(before, after, change => {
+    closes = change.moves_to(:finished) or change.moves_to(:withdrawn) or change.moves_to(:canceled)
+    change.after.posted_at == (change.before?.posted_at else now)
+      and (change.new_agreement()?.taken_at else now) == now
+      and change.after.closed_at == if closes { some(now) } else { change.before?.closed_at }
+  })
+}
+
+pub fn only_canceling_gives_a_reason(before: State, after: State) -> Bool {
+  every_change(before, after, change => {
+    if change.moves_to(:canceled) { return change.after.cancel_reason is not none }
+    change.after.cancel_reason == change.before?.cancel_reason
+  })
+}
+
+pub fn lapsed_offers_wait(before: State, after: State, now: Moment) -> Bool {
+  every_change(before, after, change => {
+    is_offered = change.before?.offer != change.after.offer
+    is_taken = change.new_agreement() is not none
+    not (is_offered or is_taken) or not change.after.offer.has_lapsed(now)
+  })
+}
+
 // An offer that couldn't be priced would break the board for every weaver.
 pub fn offers_can_be_priced(before: State, after: State) -> Bool {
   every_change(before, after, change => {
     after.rates is not none and change.after.offer.feature_ids.all(id => after.features.has(id))
+  })
+}
+
+// An offer may keep a feature that has been retired since.
+pub fn adds_only_current_features(before: State, after: State) -> Bool {
+  every_change(before, after, change => {
+    if change.before is none and after.rates is none { return false }
+    change.after.offer.feature_ids.all(id => {
+      is_kept = change.before is some(previous) and previous.offer.feature_ids.has(id)
+      is_kept or after.features.get(id)?.is_retired == false
+    })
   })
 }

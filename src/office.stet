@@ -24,37 +24,55 @@ export mutation cancel(_: Staff, edit db: State, edit tx: Tx, seen: Seen<Terms>,
 
 // No weaver should spend weeks on a sari for someone who has been shut out.
 pub fn cancel_open_offers(edit db: State, tx: Tx, buyer_id: Str) {
-  claim only_cancels(old db, db)
+  claim only_cancels(old db, db, buyer_id, tx.now)
+  claim if succeeds {
+    every id: Text { not is_open_offer_of(db, id, buyer_id) }
+  }
 
   coordinator = access.actor(tx)
-  for id in db.commissions.all_with_key(it => it.open, buyer_id).keys() {
-    invariant only_cancels(old db, db)
+  ids = db.commissions.all_with_key(it => it.open, buyer_id).keys()
+  for done, id in ids {
+    invariant every other: Text {
+      if is_open_offer_of(db, other, buyer_id) { ids[done..].has(other) }
+    }
+
+    invariant only_cancels(old db, db, buyer_id, tx.now)
 
     found = coordinator.find_to(:cancel, db, id)
     save_canceled(edit db, found, "The buyer's account was disabled.", tx.now)
   }
 }
 
-// Each commission is as it was, or else has just been canceled.
-spec fn only_cancels(before: State, after: State) -> Bool {
+spec fn is_open_offer_of(db: State, id: Text, buyer_id: Str) -> Bool {
+  db.commissions.row(id)?.owner == buyer_id and db.commission(id)?.stage == :open
+}
+
+// Each commission is as it was, or else was that buyer's open offer and has just been canceled.
+spec fn only_cancels(before: State, after: State, buyer_id: Str, now: Moment) -> Bool {
   every id: Text {
     match (before.commissions.row(id), after.commissions.row(id)) {
-      (some(old_row), some(row)) => identical(old_row, row) or is_cancellation(old_row, row)
+      (some(old_row), some(row)) => identical(old_row, row)
+        or (old_row.owner == buyer_id and is_cancellation(old_row, row, now))
       (old_row, row) => old_row is none and row is none
     }
   }
 }
 
-spec fn is_cancellation(old_row: Private<Commission>, row: Private<Commission>) -> Bool {
+spec fn is_cancellation(
+  old_row: Private<Commission>,
+  row: Private<Commission>,
+  now: Moment,
+) -> Bool {
   reader = private_rows.read_as(old_row.owner)
   old_row.read(reader) is some(was)
-    and row.read(reader) is some(now)
-    and was.stage is :open | :weaving
-    and identical(now, Commission {
+    and row.read(reader) is some(canceled)
+    and was.stage is :open
+    and canceled.cancel_reason is not none
+    and identical(canceled, Commission {
       ..was,
       stage: :canceled,
-      closed_at: now.closed_at,
-      cancel_reason: now.cancel_reason,
+      closed_at: now,
+      cancel_reason: canceled.cancel_reason,
     })
 }
 

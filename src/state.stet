@@ -119,12 +119,19 @@ pub State is saved_state.Stored {
       commission_rules.offers_can_be_priced(before, after),
     )
 
+    kept_current = tx.keeps_rule(
+      "an offer needs rates, and gains only features that are listed and not retired",
+      commission_rules.adds_only_current_features(before, after),
+    )
+    proved require kept_current
+
     within_limit = commissions.all_new_values(
       before.commissions,
       stored => stored.owner,
       buyer_id => after.open_offer_count(buyer_id) <= max_open_offers,
     )
-    tx.guard_rule("a buyer has at most ten open offers", within_limit)
+    kept_limit = tx.keeps_rule("a buyer has at most ten open offers", within_limit)
+    proved require kept_limit
 
     kept_buyers = tx.keeps_rule(
       "only its buyer posts, changes or withdraws an offer",
@@ -167,5 +174,29 @@ pub State is saved_state.Stored {
       commission_rules.only_coordinators_cancel(before, after, roles.with_rank(tx.role)),
     )
     proved require kept_cancellations
+
+    kept_reasons = tx.keeps_rule(
+      "canceling gives a reason, and nothing else sets or changes one",
+      commission_rules.only_canceling_gives_a_reason(before, after),
+    )
+    proved require kept_reasons
+
+    kept_beginnings = tx.keeps_rule(
+      "a commission begins as an open offer",
+      commission_rules.begins_open(before, after),
+    )
+    proved require kept_beginnings
+
+    kept_dates = tx.keeps_rule(
+      "a commission's dates are when it was posted, taken and closed",
+      commission_rules.dates_are_true(before, after, tx.now),
+    )
+    proved require kept_dates
+
+    kept_lapses = tx.keeps_rule(
+      "nobody offers or takes a sari for a day that has passed",
+      commission_rules.lapsed_offers_wait(before, after, tx.now),
+    )
+    proved require kept_lapses
   }
 }

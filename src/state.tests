@@ -1,5 +1,11 @@
 // These tests break each rule in `State.rules` on purpose. The mutations never do, so nothing else
-// would notice if a rule were weakened or removed.
+// would notice if a rule were weakened or removed. Each names the rule that has to refuse the
+// change, so that another can't stand in for it.
+import time
+
+// Every change is made at `now`, which is the morning of 3 January 1970 in India.
+const earlier = Moment.epoch()
+const now = earlier + 48h
 
 const rates = Rates { daily_minimum: 600, plain_materials: 5_000, plain_days: 6 }
 
@@ -8,130 +14,198 @@ const checks = SavedFeature {
 }
 
 const sari = Offer { title: "Checked sari", feature_ids: ["checks"], price: 10_400 }
-const open = Commission { offer: sari, posted_at: Moment.epoch() }
-const withdrawn = Commission { ..open, stage: :withdrawn }
 const lines: quote.Lines = [Line("checks", checks.details)]
 const fair_quote = Quote { price: 10_400, costing: Costing { rates, lines } }
-const weaving = taken_by("wasim", fair_quote)
 
-fn taken_by(weaver_id: Str, quote: Quote) -> Commission {
-  agreement = commission.Agreement(weaver_id, Moment.epoch(), quote)
-  Commission { ..open, stage: :weaving, agreement }
+const open = Commission { offer: sari, posted_at: earlier }
+const new = Commission { ..open, posted_at: now }
+const lapsed = Commission { ..open, offer: Offer { ..sari, needed_by: time.date(earlier + 24h) } }
+const weaving = taken_by("wasim", fair_quote)
+const finished = Commission { ..weaving, stage: :finished, closed_at: now }
+const withdrawn = Commission { ..open, stage: :withdrawn, closed_at: now }
+const canceled = Commission { ..weaving, stage: :canceled, closed_at: now, cancel_reason: "Flood" }
+
+fn taken_by(weaver_id: Str, quote: Quote, at: Moment = now) -> Commission {
+  Commission { ..open, stage: :weaving, agreement: commission.Agreement(weaver_id, at, quote) }
 }
 
-// Bina has a commission at each stage, under that stage's name.
+// Bina has a commission at each stage, under that stage's name, and an offer that has lapsed.
 fn sample_state() -> State {
   var sample = State { rates }
   sample.features.insert("checks", checks)
-  for row in [open, weaving, withdrawn] {
+  sample.features.insert("retired", SavedFeature { ..checks, is_retired: true })
+  for row in [open, weaving, finished, withdrawn, canceled] {
     sample.commissions.insert(row.stage.name, Private("bina", row))
   }
 
+  sample.commissions.insert("lapsed", Private("bina", lapsed))
   sample
 }
 
-fn is_allowed(user_id: Str, role: Role, make_edit: fn(edit State)) -> Bool {
+const allowed = "allowed"
+
+// Returns `allowed`, or else the name of the first rule that the edit breaks.
+fn verdict(user_id: Str, role: Role, make_edit: fn(edit State)) -> Text {
   before = sample_state()
-  var after = copy before, tx = saved_state.fake_tx(user_id, Moment.epoch(), role.rank)
+  var after = copy before, tx = saved_state.fake_tx(user_id, now, role.rank)
   make_edit(edit after)
   saved_state.run_rules(before, after, edit tx)
-  tx.broken_rule is none
+  if tx.broken_rule is some(broken) { "{broken.text()}" } else { allowed }
+}
+
+// The verdict on someone's saving `row` as one of Bina's commissions.
+fn saving(user_id: Str, role: Role, id: Str, row: Commission) -> Text {
+  verdict(user_id, role, current => current.commissions.put(id, Private("bina", row)))
 }
 
 test "only a coordinator can set someone else's name" {
-  expect is_allowed("ann", :buyer, current => current.names.put("ann", "Ann"))
-  expect not is_allowed("bo", :weaver, current => current.names.put("ann", "Ann"))
-  expect is_allowed("bo", :coordinator, current => current.names.put("ann", "Ann"))
+  rule = "only a coordinator can set someone else's name"
+  expect verdict("ann", :buyer, current => current.names.put("ann", "Ann")) == allowed
+  expect verdict("bo", :weaver, current => current.names.put("ann", "Ann")) == rule
+  expect verdict("bo", :coordinator, current => current.names.put("ann", "Ann")) == allowed
 }
 
 test "only a coordinator changes the price list" {
+  rule = "only a coordinator changes the price list"
   for role in Role.all {
-    may = role is :coordinator | :admin
-    expect is_allowed("ann", role, current => current.features.put("more", checks)) == may
-    expect is_allowed("ann", role, current => { current.rates = Rates { ..rates, plain_days: 1 } })
-      == may
+    expected = if role is :coordinator | :admin { allowed } else { rule }
+    expect verdict("ann", role, current => current.features.put("more", checks)) == expected
+    expect verdict("ann", role, current => { current.rates = Rates { ..rates, plain_days: 1 } })
+      == expected
   }
 }
 
 test "a feature is never deleted, and the rates are never cleared" {
-  expect not is_allowed("ann", :admin, current => current.features.remove("checks"))
-  expect not is_allowed("ann", :admin, current => { current.rates = none })
-}
-
-// Returns whether the rules let someone save `row` as one of Bina's commissions.
-fn may_save(user_id: Str, role: Role, id: Str, row: Commission) -> Bool {
-  is_allowed(user_id, role, current => current.commissions.put(id, Private("bina", row)))
+  rule = "a feature is never deleted, and the rates are never cleared"
+  expect verdict("ann", :admin, current => current.features.remove("checks")) == rule
+  expect verdict("ann", :admin, current => { current.rates = none }) == rule
 }
 
 test "only its buyer posts, changes or withdraws an offer" {
+  rule = "only its buyer posts, changes or withdraws an offer"
   dearer = Commission { ..open, offer: Offer { ..sari, price: 12_000 } }
-  for (id, row) in [("new", open), ("open", dearer), ("open", withdrawn)] {
-    expect may_save("bina", :buyer, id, row)
-    expect not may_save("ann", :admin, id, row)
+  for (id, row) in [("new", new), ("open", dearer), ("open", withdrawn)] {
+    expect saving("bina", :buyer, id, row) == allowed
+    expect saving("ann", :admin, id, row) == rule
   }
 
-  expect not is_allowed("ann", :admin, it => it.commissions.put("open", Private("ann", open)))
+  expect verdict("ann", :admin, it => it.commissions.put("open", Private("ann", open))) != allowed
 }
 
 test "a commission is never erased, and one that's closed stays as it is" {
-  expect not is_allowed("bina", :buyer, current => current.commissions.remove("open"))
-  expect not may_save("bina", :buyer, "withdrawn", open)
+  rule = "a commission is never erased, and one that's closed stays as it is"
+  expect verdict("bina", :buyer, current => current.commissions.remove("open")) != allowed
+  expect saving("bina", :buyer, "withdrawn", open) == rule
+  expect saving("wasim", :weaver, "finished", Commission { ..finished, days_woven: 9 }) == rule
+  expect saving("ann", :admin, "finished", canceled) == rule
+  expect saving("ann", :admin, "canceled", weaving) == rule
 }
 
 test "a buyer has at most ten open offers" {
-  more = each(9, 10)
-  is_saved = is_allowed("bina", :buyer, current => {
-    for i in 0..more { current.commissions.put("{i}", Private("bina", open)) }
+  // Bina starts with two.
+  (more, expected) = each((8, allowed), (9, "a buyer has at most ten open offers"))
+  expect expected == verdict("bina", :buyer, current => {
+    for i in 0..more { current.commissions.put("{i}", Private("bina", new)) }
   })
-
-  expect is_saved == (more == 9)
 }
 
 test "nobody takes a commission that pays less than the daily minimum" {
-  expect may_save("wasim", :weaver, "open", weaving)
+  expect saving("wasim", :weaver, "open", weaving) == allowed
 
   // Each of these is fair by its own figures, which aren't the buyer's and the cooperative's.
   var doctored = copy fair_quote
-  match each("minimum", "features", "price") {
+  match each("minimum", "features", "name", "price") {
     "minimum" => doctored.costing.rates.daily_minimum = 1
     "features" => doctored.costing.lines = []
+    "name" => doctored.costing.lines = [Line { ..lines[0], name: "Brocade" }]
     else => doctored.price = 50_000
   }
 
-  expect not may_save("wasim", :weaver, "open", taken_by("wasim", doctored))
+  expect saving("wasim", :weaver, "open", taken_by("wasim", doctored))
+    == "nobody takes a commission that pays less than the daily minimum"
 }
 
 test "once it's taken, a commission's weaver, price and features never change" {
-  expect not may_save("valli", :weaver, "weaving", taken_by("valli", fair_quote))
-  expect not may_save("wasim", :weaver, "weaving", open)
+  rule = "once it's taken, a commission's weaver, price and features never change"
+  expect saving("valli", :weaver, "weaving", taken_by("valli", fair_quote)) == rule
+  expect saving("wasim", :weaver, "weaving", open) == rule
+  expect saving("wasim", :weaver, "weaving", taken_by("wasim", fair_quote, at: earlier)) == rule
   dearer = taken_by("wasim", Quote { ..fair_quote, price: 50_000 })
-  expect not may_save("wasim", :weaver, "weaving", dearer)
+  expect saving("wasim", :weaver, "weaving", dearer) == rule
   for offer in [Offer { ..sari, price: 1 }, Offer { ..sari, feature_ids: [] }] {
-    expect not may_save("bina", :buyer, "weaving", Commission { ..weaving, offer })
+    expect saving("bina", :buyer, "weaving", Commission { ..weaving, offer }) == rule
   }
 }
 
 test "only a weaver takes a commission, in their own name, and not their own order" {
-  expect not may_save("wasim", each(Role.buyer, Role.coordinator, Role.admin), "open", weaving)
-  expect not may_save("valli", :weaver, "open", weaving)
-  expect not may_save("bina", :weaver, "open", taken_by("bina", fair_quote))
+  rule = "only a weaver takes a commission, in their own name, and not their own order"
+  expect saving("wasim", each(Role.buyer, Role.coordinator, Role.admin), "open", weaving) == rule
+  expect saving("valli", :weaver, "open", weaving) == rule
+  expect saving("bina", :weaver, "open", taken_by("bina", fair_quote)) == rule
 }
 
 test "only its weaver records the work on a commission" {
-  for row in [Commission { ..weaving, days_woven: 1 }, Commission { ..weaving, stage: :finished }] {
-    expect may_save("wasim", :weaver, "weaving", row)
-    expect not may_save(each("valli", "bina"), :weaver, "weaving", row)
+  for row in [Commission { ..weaving, days_woven: 1 }, finished] {
+    expect saving("wasim", :weaver, "weaving", row) == allowed
+    expect saving(each("valli", "bina"), :weaver, "weaving", row)
+      == "only its weaver records the work on a commission"
   }
 }
 
 test "only a coordinator cancels a commission" {
-  canceled = Commission { ..weaving, stage: :canceled }
-  expect may_save("ann", :coordinator, "weaving", canceled)
-  expect not may_save("bina", :buyer, "weaving", canceled)
-  expect not may_save("wasim", :weaver, "weaving", canceled)
+  rule = "only a coordinator cancels a commission"
+  expect saving("ann", :coordinator, "weaving", canceled) == allowed
+  expect saving("bina", :buyer, "weaving", canceled) == rule
+  expect saving("wasim", :weaver, "weaving", canceled) == rule
 }
 
-test "an offer has only features from the price list" {
-  unlisted = Commission { ..open, offer: Offer { ..sari, feature_ids: ["gold"] } }
-  expect not may_save("bina", :buyer, each("new", "open"), unlisted)
+test "canceling gives a reason, and nothing else sets or changes one" {
+  rule = "canceling gives a reason, and nothing else sets or changes one"
+  expect saving("ann", :admin, "weaving", Commission { ..canceled, cancel_reason: none }) == rule
+  for (id, row) in [("new", new), ("open", open), ("open", withdrawn), ("weaving", weaving)] {
+    expect saving("bina", :admin, id, Commission { ..row, cancel_reason: "Flood" }) == rule
+  }
+}
+
+test "a commission begins as an open offer" {
+  expect saving("bina", :buyer, "new", Commission { ..withdrawn, posted_at: now })
+    == "a commission begins as an open offer"
+}
+
+test "a commission's dates are when it was posted, taken and closed" {
+  (user_id, role, id, row) = each(
+    ("bina", Role.buyer, "new", open),
+    ("bina", Role.buyer, "open", Commission { ..open, posted_at: now }),
+    ("bina", Role.buyer, "open", Commission { ..open, closed_at: now }),
+    ("bina", Role.buyer, "open", Commission { ..withdrawn, closed_at: none }),
+    ("wasim", Role.weaver, "open", taken_by("wasim", fair_quote, at: earlier)),
+    ("wasim", Role.weaver, "weaving", Commission { ..weaving, posted_at: now }),
+    ("wasim", Role.weaver, "weaving", Commission { ..weaving, closed_at: now }),
+    ("wasim", Role.weaver, "weaving", Commission { ..finished, closed_at: earlier }),
+    ("ann", Role.admin, "weaving", Commission { ..canceled, closed_at: none }),
+  )
+
+  expect saving(user_id, role, id, row)
+    == "a commission's dates are when it was posted, taken and closed"
+}
+
+test "nobody offers or takes a sari for a day that has passed" {
+  rule = "nobody offers or takes a sari for a day that has passed"
+  expect saving("bina", :buyer, "new", Commission { ..lapsed, posted_at: now }) == rule
+  expect saving("bina", :buyer, "open", lapsed) == rule
+  expect saving("wasim", :weaver, "lapsed", Commission { ..weaving, offer: lapsed.offer }) == rule
+
+  for_today = Commission { ..open, offer: Offer { ..sari, needed_by: time.date(now) } }
+  for row in [for_today, Commission { ..withdrawn, offer: lapsed.offer }] {
+    expect saving("bina", :buyer, "lapsed", row) == allowed
+  }
+}
+
+test "an offer has only features from the price list, and gains none that's retired" {
+  (id, row) = each(("new", new), ("open", open))
+  unlisted = Commission { ..row, offer: Offer { ..sari, feature_ids: ["gold"] } }
+  expect saving("bina", :buyer, id, unlisted) == "an offer has only features from the price list"
+  retired = Commission { ..row, offer: Offer { ..sari, feature_ids: ["checks", "retired"] } }
+  expect saving("bina", :buyer, id, retired)
+    == "an offer needs rates, and gains only features that are listed and not retired"
 }
