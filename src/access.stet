@@ -33,12 +33,19 @@ pub fn Viewer.abilities(self) -> List<Ability> { Ability.all.filter(it => can(@r
 // A commission that someone has been allowed to see.
 pub data Found { id: Text, buyer_id: Text, commission: Commission }
 
+// The table in NOTES.md. It doesn't use `can`, so that a slip there can't hide.
+pub spec fn may_see(user_id: Str, role: Role, buyer_id: Str, commission: Commission) -> Bool {
+  buyer_id == user_id
+    or commission.agreement?.weaver_id == user_id
+    or role is :coordinator | :admin
+    or (role is :weaver and commission.stage is :open)
+}
+
 pub fn Viewer.read(self, id: Str, stored: Private<Commission>) -> Found? {
+  spec saved = stored.read(private_rows.read_as(stored.owner))
+  claim (result is not none) == (saved is some(it) and may_see(@id, @role, stored.owner, it))
   claim if result is some(found) {
-    stored.owner == @id
-      or @role is :coordinator | :admin
-      or (@role is :weaver and found.commission.stage is :open)
-      or found.commission.agreement?.weaver_id == @id
+    found.id == id and found.buyer_id == stored.owner and identical(some(found.commission), saved)
   }
 
   commission = try stored.read(private_rows.read_as(stored.owner))
@@ -61,15 +68,35 @@ pub fn Viewer.find(self, db: State, id: Str) -> Found {
 }
 
 pub fn Viewer.orders(self, db: State) -> List<Found> {
-  @read_all(db, db.commissions.all_with_key(it => it.buyer, @id).keys())
+  claim every id: Text {
+    if db.commissions.row(id)?.owner == @id { result.any(it => it.id == id) }
+  }
+
+  ids = db.commissions.all_with_key(it => it.buyer, @id).keys()
+  prove every id: Text {
+    if db.commissions.row(id)?.owner == @id { ids.has(id) }
+  }
+
+  @read_all(db, ids)
 }
 
 pub fn Viewer.open_offers(self, db: State) -> List<Found> {
+  claim if succeeds {
+    every id: Text {
+      if db.commission(id)?.stage == :open { result.any(it => it.id == id) }
+    }
+  }
+
   if not can(@role, :see_board) {
     fail calls.forbidden("The board is for the cooperative's weavers.")
   }
 
-  @read_all(db, db.commissions.all_by(it => it.open).keys())
+  ids = db.commissions.all_by(it => it.open).keys()
+  prove every id: Text {
+    if db.commission(id)?.stage == :open { ids.has(id) }
+  }
+
+  @read_all(db, ids)
 }
 
 // Someone who is no longer a weaver keeps the commissions that they took.
@@ -78,6 +105,12 @@ pub fn Viewer.has_loom(self, db: State) -> Bool {
 }
 
 pub fn Viewer.work(self, db: State) -> List<Found> {
+  claim if succeeds {
+    every id: Text {
+      if db.commission(id)?.agreement?.weaver_id == @id { result.any(it => it.id == id) }
+    }
+  }
+
   if not @has_loom(db) { fail calls.forbidden("Only a weaver has a loom here.") }
   @read_all(db, db.commissions.all_with_key(it => it.weaver, @id).keys())
 }
@@ -91,6 +124,14 @@ pub fn Viewer.all_taken(self, db: State) -> List<Found> {
 }
 
 fn Viewer.read_all(self, db: State, ids: [Text]) -> List<Found> {
+  claim every id in ids {
+    if db.commissions.row(id) is some(row)
+        and db.commission(id) is some(saved)
+        and may_see(@id, @role, row.owner, saved) {
+      result.any(it => it.id == id)
+    }
+  }
+
   ids.filter_map(id => @read(id, try db.commissions.get(id)))
 }
 
@@ -107,6 +148,14 @@ pub fn Viewer.find_to(self, action: Action, db: State, id: Str) -> Found {
 
 // The page draws its buttons from these. To be taken, an offer also has to be fair.
 pub fn Viewer.actions(self, found: Found) -> List<Action> {
+  spec is_buyer = found.buyer_id == @id
+  spec stage = found.commission.stage
+  claim result.has(:revise) == (is_buyer and stage is :open)
+  claim result.has(:withdraw) == (is_buyer and stage is :open)
+  claim result.has(:take_on) == (@role is :weaver and not is_buyer and stage is :open)
+  claim result.has(:work) == (found.commission.agreement?.weaver_id == @id and stage is :weaving)
+  claim result.has(:cancel) == (@role is :coordinator | :admin and stage is :open | :weaving)
+
   Action.all.filter(action => @refusal(action, found) is none)
 }
 

@@ -6,6 +6,7 @@ import ../share/offer { today }
 import ../share/quote { Quote }
 import ./access
 import ./listing { Listing, Status }
+import ./roles
 import ./state { State }
 
 pub data Entry {
@@ -26,13 +27,24 @@ pub data Entry {
 pub Entry is fields.Fields
 
 export query entries(user: User, db: State, now: Now) -> List<Entry> {
+  claim succeeds == (roles.with_rank(user.role) is :coordinator | :admin)
+  claim if succeeds {
+    every entry in result {
+      db.commission(entry.id)?.agreement is some(agreed) and has_figures_of(entry, agreed.quote)
+    }
+  }
+
   viewer = access.viewer(user)
-  viewer.all_taken(db).filter_map(found => entry_for(listing.describe(db, viewer, found, now)))
+  taken = viewer.all_taken(db).map(found => listing.describe(db, viewer, found, now))
+  prove every it in taken { listing.is_fit_to_send(it, db, user, now) }
+  taken.filter_map(it => entry_for(it))
 }
 
 fn entry_for(taken: Listing) -> Entry? {
   claim (result is none) == (taken.weaver is none or taken.taken_at is none)
-  claim if result is some(entry) { has_figures_of(entry, taken.terms.quote) }
+  claim if result is some(entry) {
+    entry.id == taken.terms.id and has_figures_of(entry, taken.terms.quote)
+  }
 
   quote = taken.terms.quote
   Entry {

@@ -1,10 +1,12 @@
 // A commission as the page is told about it.
+import server/backend { User }
 import ../share/amounts { DaysWoven }
 import ../share/offer { Offer }
 import ../share/quote { Quote }
 import ./access { Action, Found, Viewer }
 import ./account
 import ./commission { Commission, Stage }
+import ./roles
 import ./state { State }
 
 // An open offer is `fair`, `short` or `lapsed`, which depends on today's rates and date.
@@ -73,8 +75,18 @@ spec fn is_status_of(shown: Terms, stage: Stage, now: Moment) -> Bool {
   }
 }
 
+// The listing has the true terms of a saved commission, and it's one that the user may see.
+pub spec fn is_fit_to_send(listing: Listing, db: State, user: User, now: Moment) -> Bool {
+  id = listing.terms.id
+  db.commissions.row(id) is some(row)
+    and db.commission(id) is some(commission)
+    and are_terms_of(listing.terms, db, Found { id, buyer_id: row.owner, commission }, now)
+    and access.may_see(user.id, roles.with_rank(user.role), row.owner, commission)
+}
+
 pub fn describe(db: State, viewer: Viewer, found: Found, now: Moment) -> Listing {
   claim are_terms_of(result.terms, db, found, now)
+  claim result.taken_at == found.commission.agreement?.taken_at
 
   Commission { agreement, posted_at, closed_at, days_woven, .. } = found.commission
   shown = terms(db, found, now)

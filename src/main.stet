@@ -16,6 +16,7 @@ import ./access
 import ./commission
 import ./commission_rules
 import ./people
+import ./privacy
 import ./routes
 import ./same_price
 import ./state { database }

@@ -10,11 +10,23 @@ import ./state { State, max_open_offers }
 
 // The newest come first.
 export query mine(user: User, db: State, now: Now) -> List<Listing> {
+  claim if succeeds {
+    every it in result { listing.is_fit_to_send(it, db, user, now) }
+  }
+
+  claim succeeds and every id: Text {
+    if db.commissions.row(id)?.owner == user.id { result.any(it => it.terms.id == id) }
+  }
+
   viewer = access.viewer(user)
   viewer.orders(db).reversed().map(found => listing.describe(db, viewer, found, now))
 }
 
 export query one(user: User, db: State, now: Now, id: Text) -> Listing {
+  claim if succeeds {
+    result.terms.id == id and listing.is_fit_to_send(result, db, user, now)
+  }
+
   viewer = access.viewer(user)
   listing.describe(db, viewer, viewer.find(db, id), now)
 }

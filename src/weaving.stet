@@ -14,6 +14,21 @@ import ./state { State }
 
 // The best paid come first, and among equals the one that has waited longest.
 export query board(user: User, db: State, now: Now) -> List<Listing> {
+  claim if succeeds {
+    every it in result { listing.is_fit_to_send(it, db, user, now) }
+  }
+
+  claim succeeds == (roles.with_rank(user.role) is not :buyer)
+  claim if succeeds {
+    every id: Text {
+      if db.commission(id) is some(saved)
+          and saved.stage is :open
+          and not saved.offer.has_lapsed(now) {
+        result.any(it => it.terms.id == id)
+      }
+    }
+  }
+
   viewer = access.viewer(user)
   offers = viewer.open_offers(db).filter(found => not found.commission.offer.has_lapsed(now))
   listings = offers.map(found => listing.describe(db, viewer, found, now))
@@ -81,6 +96,16 @@ fn check_can_be_taken(offer: Offer, quote: Quote, now: Moment) {
 
 // The one that was taken last comes first.
 export query mine(user: User, db: State, now: Now) -> List<Listing> {
+  claim if succeeds {
+    every it in result { listing.is_fit_to_send(it, db, user, now) }
+  }
+
+  claim if succeeds {
+    every id: Text {
+      if db.commission(id)?.agreement?.weaver_id == user.id { result.any(it => it.terms.id == id) }
+    }
+  }
+
   viewer = access.viewer(user)
   listings = viewer.work(db).map(found => listing.describe(db, viewer, found, now))
   listings.sorted_by(it => it.taken_at else it.posted_at).reversed()
