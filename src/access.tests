@@ -3,12 +3,14 @@ import server/access_test { Customer }
 import server/scenarios { Reply, TestClient, anonymous }
 import server/two_worlds
 import ../share/amounts { Price }
+import ../share/colors { Color, Colors }
+import ../share/offer { Offer }
 import ./account { joined, signed_in }
 import ./main { play }
-import ./orders { posted, terms_of }
+import ./orders { posted, terms_of, wedding_sari }
 import ./people { invited }
 import ./price_list { stocked }
-import ./weaving { take_as_shown }
+import ./weaving { take_as_shown, weaver }
 
 // This fails if a user can see or change what's another's, or use what's only for staff. It finds
 // each export by itself. What the app is meant to share is listed here.
@@ -33,6 +35,11 @@ test "only staff can tell what a member's email address is" with scenarios {
       () => admin.post_call(Server.people.invite("Ann", "ann@example.com", :buyer)),
       () => admin.post_call(Server.people.invite("Ann", "amy@example.com", :buyer)),
     )
+
+    // This takes no arguments, so the test can't tell by itself that it has been tried.
+    for outsider in [bo, anonymous()] {
+      expect outsider.post_call(Server.price_list.load_starter_list()).status() is 401 | 403
+    }
   })
 }
 
@@ -49,9 +56,41 @@ test "nobody else can tell what a buyer and a weaver have agreed" with scenarios
   })
 }
 
-fn agree_on(price: Price, buyer: TestClient, weaver: TestClient) -> Reply {
+test "another buyer can't tell that an offer has been posted" with scenarios {
+  set_time_limit(5m)
+  two_worlds.run(play_stocked, worlds => {
+    (bina, charu) = (joined("bina"), invited("charu").0)
+    offer = wedding_sari(bina, 21_000)
+    _ = worlds.secretly(
+      owner: bina,
+      outsiders: [charu, anonymous()],
+      () => bina.post_call(Server.orders.post(offer)),
+    )
+
+    _ = charu.send(Server.orders.post(offer))  // Its id mustn't count the offers before it.
+  })
+}
+
+test "a weaver can't tell whether an offer that left the board was taken or withdrawn"
+    with scenarios {
+  set_time_limit(5m)
+  two_worlds.run(play_stocked, worlds => {
+    (bina, wasim, valli) = (joined("bina"), weaver("wasim"), weaver("valli"))
+    seen = Seen.of(terms_of(valli, posted(bina, 21_000)))
+    _ = worlds.secretly_either(
+      owner: bina,
+      outsiders: [valli],
+      () => wasim.post_call(Server.weaving.take_on(seen)),
+      () => bina.post_call(Server.orders.withdraw(seen)),
+    )
+
+    expect valli.send(Server.weaving.take_on(seen)) fails e and e.kind is :not_found
+  })
+}
+
+fn agree_on(price: Price, buyer: TestClient, taker: TestClient) -> Reply {
   seen = terms_of(buyer, posted(buyer, price))
-  weaver.post_call(Server.weaving.take_on(Seen.of(seen)))
+  taker.post_call(Server.weaving.take_on(Seen.of(seen)))
 }
 
 fn play_stocked(scene: fn()) {
@@ -73,14 +112,26 @@ fn set_up_users(name: Str) -> Customer {
   expect signed_out.post("/_calls/sign_out", "").status() == 204
   ((clerk, _), (leaver, leaver_id)) =
     (invited("clerk-{name}", :coordinator), invited("left-{name}", :coordinator))
-  (weaver, _) = invited("weaver-{name}", :weaver)
+  own_weaver = weaver("weaver-{name}")
+
+  // The test would reach the limit on open offers before it had posted every color itself.
+  for color in Color.all {
+    offer = Offer {
+      title: "{name}'s dyed sari",
+      price: 9_700,
+      colors: Colors { body: color, accent: color },
+    }
+
+    user.send(Server.orders.withdraw(Seen.of(terms_of(user, user.send(Server.orders.post(offer))))))
+  }
+
   _ = posted(user, 21_000, "{name}'s sari")
-  take_as_shown(weaver, posted(user, 22_000, "{name}'s second sari"))
+  take_as_shown(own_weaver, posted(user, 22_000, "{name}'s second sari"))
   Customer {
     people: [user],
-    staff: [copy admin, clerk, copy weaver],  // They may see what buyers have posted.
+    staff: [copy admin, clerk, copy own_weaver],  // They may see what buyers have posted.
     staff_only: [only_for_coordinators, "/_calls/weaving/*"],
-    refused: [(signed_out, "/_calls/account/me"), (weaver, only_for_coordinators)],
+    refused: [(signed_out, "/_calls/account/me"), (own_weaver, only_for_coordinators)],
     leavers: [(leaver, admin.new_call(Server.people.set_disabled(leaver_id, true)))],
   }
 }
