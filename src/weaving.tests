@@ -1,5 +1,4 @@
 import calls { Edit, ExportCall }
-import tasks
 import server/scenarios { TestClient, anonymous, kill, start, wait }
 import ../share/catalog { FeatureDetails }
 import ./account { joined }
@@ -14,7 +13,7 @@ pub fn weaver(name: Str) -> TestClient { invited(name, :weaver).0 }
 
 pub fn take_as_shown(user: TestClient, id: Str) { user.send(taking(terms_of(user, id))) }
 
-fn taking(seen: Terms) -> ExportCall<()> { Server.weaving.take_on(Seen.of(seen)) }
+pub fn taking(seen: Terms) -> ExportCall<()> { Server.weaving.take_on(Seen.of(seen)) }
 
 test "a weaver can take exactly the minimum, but not a rupee less" {
   play(() => {
@@ -69,39 +68,6 @@ test "a commission keeps its terms through new rates, its buyer's edits and a re
     kill()
     start([])
     expect terms_of(bina, id) == agreed and agreed.quote.daily_pay() == 710
-  })
-}
-
-test "of four weavers who race for a commission, exactly one gets it" {
-  play(() => {
-    (_, bina) = (stocked(), joined("bina"))
-    names = ["wasim", "valli", "uma", "tara"]
-    weavers = names.map(name => weaver(name))
-    id = posted(bina, 21_000)
-    seen = terms_of(bina, id)
-    simulate(only: [], () => {
-      replies = tasks.map_index(4, i => weavers[i].post_call(taking(seen)))
-      winner = replies.find_where(reply => reply.status() == 200) else panic("nobody got it")
-      expect replies.count(reply => reply.contains("Another weaver has taken it")) == 3
-      expect bina.send(Server.orders.one(id)).weaver == names[winner]
-    })
-  })
-}
-
-test "if a buyer cuts the price as a weaver takes it, just one of them succeeds" {
-  play(() => {
-    (_, bina, wasim) = (stocked(), joined("bina"), weaver("wasim"))
-    seen = terms_of(bina, posted(bina, 30_000))
-    cut = Server.orders.revise(seen.id, Edit.of(seen.offer, Offer { ..seen.offer, price: 21_000 }))
-    simulate(only: [], () => {
-      replies = tasks.map_index(2, i => {
-        if i == 0 { wasim.post_call(taking(seen)) } else { bina.post_call(cut) }
-      })
-
-      expect replies.count(reply => reply.status() == 200) == 1
-      now = terms_of(bina, seen.id)
-      expect (now.status, now.quote.price) is (:weaving, 30_000) | (:fair, 21_000)
-    })
   })
 }
 

@@ -1,0 +1,113 @@
+// Several people act on the same thing at once. A simulation of the whole server gets only about a
+// dozen orders, so each race is also run with every choice of who sets off first, and by how much.
+import calls { Edit, Seen }
+import tasks
+import server/scenarios { Call, Reply, wait }
+import ../share/catalog { Rates }
+import ../share/offer { Offer }
+import ./account { joined }
+import ./main { play }
+import ./office
+import ./orders { posted, terms_of, wedding_sari }
+import ./people { invited }
+import ./price_list { stocked }
+import ./starter_list
+import ./weaving { taking, weaver }
+
+with scenarios
+
+fn race(calls: [Call]) -> List<Reply> {
+  (leader, lead) = (each(0..calls.size), each(0ms, 1ms, 3ms, 10ms))
+  simulate(only: [], () => {
+    tasks.map_index(calls.size, i => {
+      if i != leader and lead > 0ms { wait(lead) }
+      calls[i].send()
+    })
+  })
+}
+
+fn statuses(replies: [Reply]) -> List<Int> { replies.map(reply => reply.status()) }
+
+test "of four weavers who race for a commission, exactly one gets it" {
+  play(() => {
+    (_, bina) = (stocked(), joined("bina"))
+    names = ["wasim", "valli", "uma", "tara"]
+    seen = terms_of(bina, posted(bina, 21_000))
+    replies = race(names.map(name => weaver(name).new_call(taking(seen))))
+    winner = replies.find_where(reply => reply.status() == 200) else panic("nobody got it")
+    expect replies.count(reply => reply.contains("Another weaver has taken it")) == 3
+    expect bina.send(Server.orders.one(seen.id)).weaver == names[winner]
+  })
+}
+
+test "if a buyer cuts the price as a weaver takes it, just one of them succeeds" {
+  play(() => {
+    (_, bina, wasim) = (stocked(), joined("bina"), weaver("wasim"))
+    seen = terms_of(bina, posted(bina, 30_000))
+    cut = Server.orders.revise(seen.id, Edit.of(seen.offer, Offer { ..seen.offer, price: 21_000 }))
+    replies = race([wasim.new_call(taking(seen)), bina.new_call(cut)])
+
+    now = terms_of(bina, seen.id)
+    if now.status is :weaving {
+      expect statuses(replies) == [200, 403] and now.quote.price == 30_000
+    } else {
+      expect statuses(replies) == [400, 200] and (now.status, now.quote.price) == (:fair, 21_000)
+    }
+  })
+}
+
+test "if the minimum rises as a weaver takes an offer, it's taken at the old rates or not at all" {
+  play(() => {
+    (admin, bina, wasim) = (stocked(), joined("bina"), weaver("wasim"))
+    seen = terms_of(bina, posted(bina, 21_000))
+    rise = Edit<Rates?>.of(starter_list.rates, Rates { ..starter_list.rates, daily_minimum: 800 })
+    replies =
+      race([wasim.new_call(taking(seen)), admin.new_call(Server.price_list.set_rates(rise))])
+
+    now = terms_of(bina, seen.id)
+    if now.status is :weaving {
+      expect statuses(replies) == [200, 200] and now.quote == seen.quote
+    } else {
+      expect replies[0].contains("below the minimum of ₹800") and now.status is :short
+    }
+  })
+}
+
+test "if an offer is taken, withdrawn and canceled at once, just one of those happens" {
+  play(() => {
+    (admin, bina, wasim) = (stocked(), joined("bina"), weaver("wasim"))
+    seen = terms_of(bina, posted(bina, 21_000))
+    replies = race([
+      wasim.new_call(taking(seen)),
+      bina.new_call(Server.orders.withdraw(Seen.of(seen))),
+      admin.new_call(Server.office.cancel(Seen.of(seen), "It's spam.")),
+    ])
+
+    expect (terms_of(bina, seen.id).status, statuses(replies)) is (:weaving, [200, 403, 400])
+      | (:withdrawn, [404, 200, 403])
+      | (:canceled, [404, 403, 200])
+  })
+}
+
+test "an offer that's posted as its buyer is disabled doesn't stay on the board" {
+  play(() => {
+    (admin, (bina, bina_id)) = (stocked(), invited("bina"))
+    replies = race([
+      bina.new_call(Server.orders.post(wedding_sari(bina, 21_000))),
+      admin.new_call(Server.people.set_disabled(bina_id, true)),
+    ])
+
+    expect statuses(replies) is [200 | 401, 200]
+    expect admin.send(Server.weaving.board()).is_empty()
+  })
+}
+
+test "of two offers that race for a buyer's tenth place, one gets it" {
+  play(() => {
+    (admin, plain) = (stocked(), Server.orders.post(Offer { title: "Plain", price: 9_700 }))
+    for _ in 0..9 { _ = admin.send(plain) }
+    replies = race([admin.new_call(plain), admin.new_call(plain)])
+    expect replies.count(reply => reply.contains("You have 10 open offers.")) == 1
+    expect admin.send(Server.orders.mine()).size == 10
+  })
+}
