@@ -49,7 +49,8 @@ test "a weaver isn't bound to a price or rates that changed after they looked" {
 }
 
 pub fn set_tassel_days(coordinator: TestClient, days: amounts.ExtraDays) {
-  tassels = feature_named(coordinator, "Hand-tied tassels")
+  features = coordinator.send(Server.price_list.get()).features
+  tassels = features.first_where(it => it.details.motif is :tassels) else panic("it isn't listed")
   change = Edit.of(tassels.details, FeatureDetails { ..tassels.details, name: "Kuchu", days })
   _ = coordinator.send(Server.price_list.update_feature(tassels.id, change))
 }
