@@ -4,7 +4,8 @@ import ./loom { finish }
 import ./main { play }
 import ./office { cancel_as_shown }
 import ./orders { posted }
-import ./price_list { stocked }
+import ./people { invited }
+import ./price_list { set_minimum, stocked }
 import ./weaving { take_as_shown, weaver }
 
 with scenarios
@@ -50,5 +51,41 @@ test "a weaver is mailed if their commission is canceled, as its buyer is" {
       expect mail_to(name, since)
         is some(["“Wedding sari” has been canceled by the cooperative.", ..])
     }
+  })
+}
+
+test "a commission's mail goes to nobody else, and a change of rates sends none" {
+  play(() => {
+    (admin, bina, wasim, _) = (stocked(), joined("bina"), weaver("wasim"), weaver("valli"))
+    since = checkpoint()
+    (id, _) = (posted(bina, 30_000, "Meera's surprise"), posted(bina, 21_000))
+    set_minimum(admin, 800)
+    wait(20s)
+    expect since.outgoing_calls("MAIL").is_empty()
+
+    take_as_shown(wasim, id)
+    cancel_as_shown(admin, id)
+    wait(20s)
+    since.check_places_reached(
+      [("the title", "Meera's surprise"), ("the reason", "The loom broke.")],
+      """
+        the title: mail to bina@example.com
+        the title: mail to wasim@example.com
+        the reason: nowhere
+        """,
+    )
+  })
+}
+
+test "a disabled buyer isn't mailed, though their weaver still is" {
+  play(() => {
+    (admin, (bina, bina_id), wasim) = (stocked(), invited("bina"), weaver("wasim"))
+    id = posted(bina, 21_000)
+    take_as_shown(wasim, id)
+    wait(20s)
+    since = checkpoint()
+    admin.send(Server.people.set_disabled(bina_id, true))
+    cancel_as_shown(admin, id)
+    expect mail_to("wasim", since) is not none and mail_to("bina", since) is none
   })
 }

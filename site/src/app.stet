@@ -3,8 +3,10 @@
 import calls { CallError }
 import router
 import site
+import widgets/dialog
 import ../../src/account
 import ../../src/price_list
+import ../../src/weaving
 import ./layout { Layout, Shell }
 import ./account_screen
 import ./board_screen
@@ -17,6 +19,9 @@ import ./people_screen
 import ./price_list_screen
 import ./reset_screens
 import ./welcome { Welcome }
+
+// Taking a commission can't be undone, so no screen does it without asking.
+claim before Server.weaving.take_on(_) { dialog.confirm returned true }
 
 // The page's settings, which an ordinary app leaves as they are.
 const config = site.Config {}
