@@ -16,9 +16,9 @@ import ./access
 import ./commission
 import ./commission_rules
 import ./people
-import ./privacy
+import ./privacy  // so that its proofs are checked
 import ./routes
-import ./same_price
+import ./same_price  // so that its proofs are checked
 import ./state { database }
 import ./weaving
 

@@ -1,13 +1,12 @@
 // Proves that a commission stays hidden from anyone who may not see it. Nothing calls this code.
-import calls { CallError, Edit, Seen }
-import server/backend { Now, Staff, Tx, User }
+import calls { Edit, Seen }
+import server/backend { Now, Tx, User }
 import server/private_rows { Private }
 import ../share/amounts { DaysWoven }
 import ../share/offer { Offer }
 import ./access { may_see }
 import ./commission { Commission }
-import ./ledger
-import ./listing { Listing, Terms }
+import ./listing { Terms }
 import ./orders
 import ./roles
 import ./state { State }

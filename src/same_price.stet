@@ -51,6 +51,7 @@ spec fn tells_the_same(a: Quote, b: Quote) -> Bool {
     and a.is_fair() == b.is_fair()
     and a.costing.lowest_price() == b.costing.lowest_price()
     and every line: Line { a.removals().has(line) == b.removals().has(line) }
+    and every id: Text { a.without(id).daily_pay() == b.without(id).daily_pay() }
 }
 
 proof fn has_just_the_offers_features(db: State, quote: Quote, offer: Offer) {
@@ -89,7 +90,10 @@ proof fn order_makes_no_difference(a: Quote, b: Quote) {
   permutation_sum(a.costing.lines, b.costing.lines, line => line.materials)
   permutation_sum(a.costing.lines, b.costing.lines, line => line.days)
   permutation_has_same_items(a.costing.lines, b.costing.lines)
-  prove every id: Text { a.without(id).is_fair() == b.without(id).is_fair() } by {
+  prove every id: Text {
+    a.without(id).is_fair() == b.without(id).is_fair()
+      and a.without(id).daily_pay() == b.without(id).daily_pay()
+  } by {
     permutation_filter(a.costing.lines, b.costing.lines, line => line.id != id)
     permutation_sum(
       a.without(id).costing.lines,

@@ -5,7 +5,7 @@ import ./account { joined }
 import ./main { play }
 import ./orders { march, posted, set_price, terms_of, wedding_sari }
 import ./people { invited }
-import ./price_list { feature_named, set_minimum, stocked }
+import ./price_list { set_minimum, stocked }
 
 with scenarios
 
