@@ -7,6 +7,8 @@ The brief leaves these open. Each says what the app does until the owner decides
 - **May a buyer post an offer that falls short?** Yes. Weavers see what it would pay, but can't take it.
 - **Which rates apply to an offer that's still open?** Today's. A rise can leave an offer short, and its buyer is then shown how to mend it.
 - **What if a weaver can't finish?** They can't hand the commission back, since only one weaver may ever take it. A coordinator cancels it, and the buyer can order the design again. What's owed for the days already woven is settled outside the app, as all payments are.
+- **Is daily pay over the days that were agreed, or the days that it took?** The agreed days, on every screen and in the ledger's average. So a weaver who runs over earns less a day than is shown, perhaps less than the minimum. The days over are shown too.
+- **Should an offer that was closed before anyone took it keep the figures that it had?** It doesn't. Its price and choice of features stay, but its materials, days and daily pay follow today's price list, since nothing was agreed.
 
 ## Rules that must always hold
 1. No weaver can take a commission that pays less than the daily minimum after materials, at the rates in force when they take it.
@@ -19,6 +21,7 @@ The brief leaves these open. Each says what the app does until the owner decides
 8. Only its buyer posts, changes or withdraws an offer. Only its weaver records the work. Only a coordinator cancels a commission or changes the price list.
 9. A commission that has been finished, withdrawn or canceled stays as it is, and none is ever erased.
 10. Nobody sees a commission that the table below doesn't give them.
+11. A commission's dates are when it was posted, taken and closed. It has a reason for canceling just if it was canceled.
 
 | Who | Sees | May |
 |-|-|-|

@@ -20,31 +20,58 @@ Open http://127.0.0.1:8081 and sign in. Set the rates, or press "Start from an e
 
 ## What's proved
 For every change that the server can make (`State.rules` in src/state.stet):
-- A commission is only taken if it pays at least the daily minimum after materials, at the buyer's price and the rates then in force.
+- A commission is only taken if it pays at least the daily minimum after materials, at the buyer's price and the rates then in force. What's agreed has each feature's name, motif, materials and days as they were then listed.
 - Once it's taken, its weaver, price, features, materials and days never change. So only one weaver ever takes it.
 - Only a weaver takes it, in their own name, and never their own order. Only that weaver records the work.
 - Only its buyer posts, changes or withdraws an offer. Only a coordinator or an admin cancels one, or changes the price list.
-- A commission is never erased, and one that's closed never changes.
+- A commission begins as an open offer and is never erased, and a closed one's saved record never changes.
+- Its dates are when it was posted, taken and closed. Canceling gives a reason, and nothing else sets or changes one.
+- No offer is posted, changed or taken for a day that has ended in India.
+- An offer gains only features that are listed and not retired, and a buyer has at most ten open offers. A feature is never deleted.
 
-For every price and design (share/quote.stet):
-- Daily pay is the price less materials, over the days, rounded down.
+For taking a commission (src/weaving.stet):
+- A weaver is bound only to the very offer and figures that they sent back, and no other code can make an agreement.
+- A weaver who sends back the current terms of someone else's fair, open offer isn't refused, unless its day has passed.
+- The page only takes a commission after a yes in a dialog (site/src/app.stet).
+
+For every price and design (share/quote.stet, src/same_price.stet):
+- Daily pay is the price less materials, over the agreed days, rounded down. The ledger's average is worked out in the same way, and is never more than the best-paid commission in it earns.
 - The lowest price is enough, no lower one is, and it's never more than a buyer can offer.
-- The features suggested for a short offer are exactly those whose removal alone is enough.
+- The features suggested for a short offer are exactly those whose removal alone is enough. Following one gives a fair offer at the pay that was promised, if the price list hasn't changed.
+- From the price list that it's sent, the designer works out the same materials, days, pay, lowest price and suggestions as the server does, for any design whose features are on that list.
+- Trying new rates on an offer changes only its rates.
 
-And the one function through which a query can open a commission gives it only to its buyer, its weaver, a coordinator or an admin, or to any weaver while it's open (src/access.stet).
+For what the server sends (src/access.stet, src/listing.stet, src/privacy.stet, and the claims on each query):
+- A commission's screen, a buyer's orders, the board and a weaver's loom have only commissions that NOTES.md lets that person see. Each comes with its true offer and status, and with the agreed figures, or today's if it was never taken.
+- Those three lists leave out none of the buyer's orders, the open offers that haven't lapsed, or the weaver's commissions.
+- Only coordinators and admins get the ledger, and its figures are the agreed ones.
+- Opening, changing, withdrawing, taking or working on a hidden commission gets just the answer that a missing one would.
+- The actions that the page offers on a commission are exactly those that the person's role and its stage allow.
+
+And the function that clears a disabled buyer's offers cancels all of their open ones, and nothing else (src/office.stet).
+
+### Where the proofs stop
+- They're about calls that return, and take the word of Stet's store and libraries. They say nothing of a panic, a full disk or how long a reply takes.
+- The rules are about this build's changes. Rows from a backup or another release aren't tested against them at a start.
+- The proof about hidden commissions covers `orders.one` and the mutations that src/privacy.stet lists. A new query needs a claim of its own.
+
+## What's checked at run time
+On every change, and not proved: that each commission which it touches can still be priced, and that only a coordinator sets someone else's name.
 
 ## What's only tested
-- All that the page shows, including which features the designer passes to those sums.
-- That what's allowed does go through, as when a weaver takes a fair offer.
-- That a weaver isn't bound to terms that changed after they looked.
-- That no other reply gives away a commission's terms or an email address.
-- Dates, mail, accounts and roles, and the totals on the loom and the ledger.
-- Races, lost replies and crashes, which the tests simulate.
-- The limit of ten open offers, and that an offer has only listed features. The server also checks both on every change.
+- All that the page shows, including which figures and features it passes to the sums, and how it writes an amount.
+- That the terms which the page sends back are those that the weaver was shown and asked about.
+- That the other things which are allowed do go through, and save what was asked for. src/model.tests compares the server with a plain model of the rules.
+- That a list has nothing which belongs on another screen, that the ledger leaves nothing out, and the order of each.
+- That no count, order, id or other reply gives away a hidden commission or an email address (src/access.tests).
+- The names, dates and days woven that are sent with a commission, and the totals on the loom and the ledger.
+- Mail, the warning that a sari would be late, accounts and roles, and that disabling a buyer does clear their offers.
+- Races (src/races.tests), lost replies and crashes, which the tests simulate.
+- That each of the rules in `State.rules` refuses a change that breaks it (src/state.tests).
 
 ## Finding your way
 - share/ has the sums and the types that the page and the server both use. Start with quote.stet.
-- src/ is the server, with its tests. state.stet has the data, commission_rules.stet how it may change, and access.stet who may see and do what.
+- src/ is the server, with its tests. state.stet has the data, commission_rules.stet how it may change, and access.stet who may see and do what. privacy.stet and same_price.stet hold only proofs.
 - site/src/ is the page, which starts in app.stet.
 
 The page uses Stet's look, data tables, dialogs, menus, toasts and icons. A commission's bill is a plain table and not extra/data_table, since it's a few fixed lines over a total, with nothing to sort or filter. The board is cards and not a data table, since each offer leads with its drawing.
