@@ -46,7 +46,7 @@ For what the server sends (src/access.stet, src/listing.stet, src/privacy.stet, 
 - Those three lists leave out none of the buyer's orders, the open offers that haven't lapsed, or the weaver's commissions.
 - Only coordinators and admins get the ledger, and its figures are the agreed ones.
 - Opening, changing, withdrawing, taking or working on a hidden commission gets just the answer that a missing one would.
-- The actions that the page offers on a commission are exactly those that the person's role and its stage allow.
+- The function that lists what a person may do to a commission gives exactly what NOTES.md allows them at its stage. Drawing the buttons from it is only tested.
 
 And the function that clears a disabled buyer's offers cancels all of their open ones, and nothing else (src/office.stet).
 
