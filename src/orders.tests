@@ -95,6 +95,21 @@ test "a buyer may have ten open offers, and withdrawing one makes room" {
   })
 }
 
+test "a buyer who keeps posting and withdrawing is stopped at thirty, until midnight in India" {
+  play(() => {
+    (_, bina) = (stocked(), joined("bina"))
+    for _ in 0..30 {
+      bina.send(Server.orders.withdraw(Seen.of(terms_of(bina, posted(bina, 21_000)))))
+    }
+
+    wait(9h + 25m)  // It's now 23:55 in India.
+    expect posted(bina, 21_000) fails e and e.message.starts_with("You've posted 30 offers today")
+    _ = posted(joined("charu"), 21_000)
+    wait(10m)
+    _ = posted(bina, 21_000)
+  })
+}
+
 test "only its buyer changes or withdraws an offer, and another buyer can't even see it" {
   play(() => {
     (admin, bina, charu) = (stocked(), joined("bina"), joined("charu"))
