@@ -1,8 +1,9 @@
 // A commission as it's saved. Its buyer is the owner of the `Private` that holds it.
+import time
 import server/private_rows { Private }
 import server/store
 import ../share/amounts { DaysWoven }
-import ../share/offer { Offer }
+import ../share/offer { Offer, today }
 import ../share/quote { Quote }
 
 pub type Stage = open | weaving | finished | withdrawn | canceled
@@ -40,6 +41,7 @@ pub data CommissionIndexes {
   buyer: store.Index<Text>,
   open: store.Index<Text>,  // by buyer
   weaver: store.Index<Text>,
+  untaken: store.Index<(Text, time.Date)>,  // by buyer, and the day that it was posted
 }
 
 pub CommissionIndexes is store.Indexes<Text, Private<Commission>> {
@@ -47,5 +49,8 @@ pub CommissionIndexes is store.Indexes<Text, Private<Commission>> {
     @buyer.add(stored.owner)
     if stored.read_for_index(@open).stage is :open { @open.add(stored.owner) }
     if stored.read_for_index(@weaver).agreement is some(agreed) { @weaver.add(agreed.weaver_id) }
+
+    saved = stored.read_for_index(@untaken)
+    if saved.agreement is none { @untaken.add((stored.owner, today(saved.posted_at))) }
   }
 }

@@ -5,7 +5,7 @@ import server/private_rows { Private }
 import server/saved_state
 import server/store
 import ../share/catalog { FeatureDetails, Rates }
-import ../share/offer { Offer }
+import ../share/offer { Offer, today }
 import ../share/quote { Costing, Line, Quote }
 import ./commission { Commission, CommissionIndexes }
 import ./commission_rules
@@ -70,6 +70,14 @@ pub fn State.open_offer_count(self, buyer_id: Str) -> Int {
   @commissions.count_by(it => it.open, buyer_id)
 }
 
+// Anyone can join, and no commission is erased, so this keeps one buyer from filling the store. An
+// offer that a weaver has taken doesn't count, so a shop can order as much as will be woven.
+pub const max_daily_offers = 30
+
+pub fn State.daily_offer_count(self, buyer_id: Str, now: Moment) -> Int {
+  @commissions.count_by(it => it.untaken, (buyer_id, today(now)))
+}
+
 pub const database = saved_state.Database<State>.new()
 
 // Users sign in with an email address that they've shown is theirs. Their session is in a cookie.
@@ -132,6 +140,16 @@ pub State is saved_state.Stored {
     )
     kept_limit = tx.keeps_rule("a buyer has at most ten open offers", within_limit)
     proved require kept_limit
+
+    kept_daily_limit = tx.keeps_rule(
+      "a buyer posts at most thirty offers a day that no weaver takes",
+      commissions.all_new_values(
+        before.commissions,
+        stored => stored.owner,
+        buyer_id => after.daily_offer_count(buyer_id, tx.now) <= max_daily_offers,
+      ),
+    )
+    proved require kept_daily_limit
 
     kept_buyers = tx.keeps_rule(
       "only its buyer posts, changes or withdraws an offer",

@@ -44,9 +44,12 @@ fn sample_state() -> State {
 
 const allowed = "allowed"
 
-// Returns `allowed`, or else the name of the first rule that the edit breaks.
 fn verdict(user_id: Str, role: Role, make_edit: fn(edit State)) -> Text {
-  before = sample_state()
+  verdict_from(sample_state(), user_id, role, make_edit)
+}
+
+// Returns `allowed`, or else the name of the first rule that the edit breaks.
+fn verdict_from(before: State, user_id: Str, role: Role, make_edit: fn(edit State)) -> Text {
   var after = copy before, tx = saved_state.fake_tx(user_id, now, role.rank)
   make_edit(edit after)
   saved_state.run_rules(before, after, edit tx)
@@ -107,6 +110,23 @@ test "a buyer has at most ten open offers" {
   expect expected == verdict("bina", :buyer, current => {
     for i in 0..more { current.commissions.put("{i}", Private("bina", new)) }
   })
+}
+
+test "a buyer posts at most thirty offers a day that no weaver takes" {
+  rule = "a buyer posts at most thirty offers a day that no weaver takes"
+  dropped = Commission { ..withdrawn, posted_at: now }
+  (buyer_id, row, count, expected) = each(
+    ("bina", dropped, 29, allowed),
+    ("bina", dropped, 30, rule),
+    ("charu", dropped, 30, allowed),
+    ("bina", withdrawn, 30, allowed),
+    ("bina", Commission { ..weaving, posted_at: now }, 30, allowed),
+  )
+
+  var before = sample_state()
+  for i in 0..count { before.commissions.insert("{i}", Private(buyer_id, row)) }
+  expect verdict_from(before, "bina", :buyer, it => it.commissions.put("new", Private("bina", new)))
+    == expected
 }
 
 test "nobody takes a commission that pays less than the daily minimum" {
