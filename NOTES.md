@@ -37,6 +37,7 @@ The brief leaves these open. Each says what the app does until the owner decides
 - Nobody can post an offer until a coordinator has set the rates.
 - A feature is retired, and never deleted. It can't be added to an offer after that, but an offer that already has it keeps it, and can still be taken.
 - A buyer can have up to 10 open offers. Disabling an account cancels its open offers, and leaves alone any that were taken.
+- In one day in India, a buyer can post up to 30 offers that no weaver has taken. Withdrawing one doesn't make room, and changing one doesn't count.
 - A coordinator has to give a reason for canceling, and can't cancel a finished sari.
 - A weaver may record more days than were agreed. That shows the estimate was low, and doesn't change the price.
 - An offer may say when the sari is needed, which can't be in the past. Once that day has ended in India, the offer leaves the board until its buyer changes the date. A weaver is warned if the weaving would run past it, but may still take it.

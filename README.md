@@ -27,7 +27,8 @@ For every change that the server can make (`State.rules` in src/state.stet):
 - A commission begins as an open offer and is never erased, and a closed one's saved record never changes.
 - Its dates are when it was posted, taken and closed. Canceling gives a reason, and nothing else sets or changes one.
 - No offer is posted, changed or taken for a day that has ended in India.
-- An offer gains only features that are listed and not retired, and a buyer has at most ten open offers. A feature is never deleted.
+- An offer gains only features that are listed and not retired, and a feature is never deleted.
+- A buyer has at most ten open offers, and posts at most thirty a day that no weaver takes.
 
 For taking a commission (src/weaving.stet):
 - A weaver is bound only to the very offer and figures that they sent back, and no other code can make an agreement.

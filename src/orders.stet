@@ -6,7 +6,7 @@ import ../share/offer { Offer }
 import ./access
 import ./commission { Commission }
 import ./listing { Listing, Terms }
-import ./state { State, max_open_offers }
+import ./state { State, max_daily_offers, max_open_offers }
 
 // The newest come first.
 export query mine(user: User, db: State, now: Now) -> List<Listing> {
@@ -36,6 +36,12 @@ export mutation post(edit db: State, edit tx: Tx, offer: Offer) -> Text {
   if db.open_offer_count(tx.user_id) >= max_open_offers {
     fail calls.invalid(
       "You have {max_open_offers} open offers. Withdraw one before you post another."
+    )
+  }
+
+  if db.daily_offer_count(tx.user_id, tx.now) >= max_daily_offers {
+    fail calls.invalid(
+      "You've posted {max_daily_offers} offers today that no weaver has taken. You can post more tomorrow."
     )
   }
 

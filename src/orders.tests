@@ -7,6 +7,7 @@ import ./account { joined }
 import ./main { play }
 import ./people { invited }
 import ./price_list { feature_named, set_minimum, stocked }
+import ./weaving { take_as_shown, weaver }
 
 with scenarios
 
@@ -107,6 +108,14 @@ test "a buyer who keeps posting and withdrawing is stopped at thirty, until midn
     _ = posted(joined("charu"), 21_000)
     wait(10m)
     _ = posted(bina, 21_000)
+  })
+}
+
+test "a shop can post any number of offers in a day, so long as weavers take them" {
+  play(() => {
+    (_, bina, wasim) = (stocked(), joined("bina"), weaver("wasim"))
+    for _ in 0..40 { take_as_shown(wasim, posted(bina, 21_000)) }
+    expect bina.send(Server.orders.mine()).size == 40
   })
 }
 
