@@ -53,6 +53,35 @@ test "when a rise leaves an offer short, its buyer can mend it with one press" {
   })
 }
 
+test "a buyer doesn't offer a price that went up just before they pressed" {
+  play(() => {
+    (admin, bina) = (stocked(), joined("bina"))
+    id = posted(bina, 20_000)
+    tab = bina.open_tab("/commissions/{id}")
+    expect tab.is_visible("Offer ₹20,850")
+    set_minimum(admin, 7_000)
+    wait(3s)
+    tab.click(css(".lowest button"))
+    expect terms_of(bina, id).offer.price == 20_000 and tab.has_text(css("body"), "changed")
+
+    tab.click("Offer ₹1,15,350")
+    expect terms_of(bina, id).offer.price == 115_350
+  })
+}
+
+test "a buyer doesn't lose a feature once leaving it out is no longer enough" {
+  play(() => {
+    (admin, bina) = (stocked(), joined("bina"))
+    id = posted(bina, 20_000)
+    tab = bina.open_tab("/commissions/{id}")
+    tab.set_network(:late_request(5s))
+    tab.click("Leave out Temple border")
+    set_minimum(admin, 1_000)
+    wait(15s)
+    expect terms_of(bina, id).offer.feature_ids.size == 3 and tab.has_text(css("body"), "changed")
+  })
+}
+
 test "a weaver sees what a short offer would pay, and has no way to take it" {
   play(() => {
     (_, bina) = (stocked(), joined("bina"))
