@@ -173,6 +173,59 @@ test "a price that's cut while the weaver is confirming isn't taken" {
   })
 }
 
+// Where each of someone's buttons is on an open offer's screen, and the label that confirms it.
+fn buttons_of(person: Str) -> List<(Str, Str?)> {
+  match person {
+    "buyer" => [(".lowest", none), (".removal", none), (".decisions", "Withdraw it")]
+    "weaver" => [(".decisions", "Take it")]
+    else => [(".decisions", "Cancel it")]
+  }
+}
+
+fn press(tab: BrowserTab, part: Str, confirm: Str?) {
+  tab.click(css("{part} button"))
+  if tab.is_visible("Why?") { tab.type("Why?", "It's spam.") }
+  if confirm is some(label) { tab.click(label) }
+}
+
+test "no button on an offer's screen acts on terms that changed as it was pressed" {
+  set_time_limit(3m)
+  person = each("buyer", "weaver", "coordinator")
+  (part, confirm) = buttons_of(person)[each(0..buttons_of(person).size)]
+  (change, is_drawn) = (each("a rise", "a fall", "a slower feature"), each(true, false))
+  play(() => {
+    (admin, bina, wasim) = (stocked(), joined("bina"), weaver("wasim"))
+
+    // At ₹15,000, only leaving out the end panel is enough.
+    id = posted(bina, if person == "buyer" { 15_000 } else { 30_000 })
+    user = match person {
+      "buyer" => bina
+      "weaver" => wasim
+      else => admin
+    }
+
+    (before, tab) = (terms_of(bina, id), user.open_tab("/commissions/{id}"))
+    expect tab.count(css("main button")) == buttons_of(person).size
+
+    if not is_drawn {
+      tab.set_network(:late_request(5s))
+      press(tab, part, confirm)
+    }
+
+    match change {
+      "a rise" => set_minimum(admin, 750)
+      "a fall" => set_minimum(admin, 650)
+      else => set_tassel_days(admin, 2)
+    }
+
+    wait(15s)
+    if is_drawn { press(tab, part, confirm) }
+    after = terms_of(bina, id)
+    expect after.offer == before.offer and after.status == before.status
+    expect tab.has_text(css("body"), "changed")
+  })
+}
+
 test "a buyer withdraws an offer" {
   play(() => {
     (_, bina) = (stocked(), joined("bina"))
