@@ -36,6 +36,7 @@ The brief leaves these open. Each says what the app does until the owner decides
 - A sari has up to 20 features, each at most once. Colors cost nothing.
 - Nobody can post an offer until a coordinator has set the rates.
 - A feature is retired, and never deleted. It can't be added to an offer after that, but an offer that already has it keeps it, and can still be taken.
+- If an offer or its figures change just before someone presses a button that takes, mends, withdraws or cancels it, nothing is saved. They're told, and can press again.
 - A buyer can have up to 10 open offers. Disabling an account cancels its open offers, and leaves alone any that were taken.
 - In one day in India, a buyer can post up to 30 offers that no weaver has taken. Withdrawing one doesn't make room, and changing one doesn't count.
 - A coordinator has to give a reason for canceling, and can't cancel a finished sari.

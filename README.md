@@ -35,6 +35,9 @@ For taking a commission (src/weaving.stet):
 - A weaver who sends back the current terms of someone else's fair, open offer isn't refused, unless its day has passed.
 - The page only takes a commission after a yes in a dialog (site/src/app.stet).
 
+For a short offer's "Offer it" and "Leave out" buttons (src/orders.stet):
+- The change is only saved if the offer and figures that the page sent back are still the current ones.
+
 For every price and design (share/quote.stet, src/same_price.stet):
 - Daily pay is the price less materials, over the agreed days, rounded down. The ledger's average is worked out in the same way, and is never more than the best-paid commission in it earns.
 - The lowest price is enough, no lower one is, and it's never more than a buyer can offer.
@@ -61,7 +64,7 @@ On every change, and not proved: that each commission which it touches can still
 
 ## What's only tested
 - All that the page shows, including which figures and features it passes to the sums, and how it writes an amount.
-- That the terms which the page sends back are those that the weaver was shown and asked about.
+- That the terms which the page sends back are those that the person was shown, and that a weaver was asked about.
 - That the other things which are allowed do go through, and save what was asked for. src/model.tests compares the server with a plain model of the rules.
 - That a list has nothing which belongs on another screen, that the ledger leaves nothing out, and the order of each.
 - That no count, order, id or other reply gives away a hidden commission or an email address (src/access.tests).

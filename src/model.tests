@@ -25,7 +25,7 @@ table Bid | price: Int {
   ample   | 14_000
 }
 
-type Act = revise(Bid) | withdraw | take_on | record_day | finish | cancel
+type Act = revise(Bid) | mend(Bid) | withdraw | take_on | record_day | finish | cancel
 
 type Step =
   | post(Person, Bid)
@@ -70,7 +70,7 @@ fn Model.is_open(self, order: Order) -> Bool { @status(order) is :fair | :short 
 
 fn Model.allows(self, person: Person, order: Order, act: Act) -> Bool {
   match act {
-    :revise(_) | :withdraw => person == order.buyer and @is_open(order)
+    :revise(_) | :mend(_) | :withdraw => person == order.buyer and @is_open(order)
     :take_on => @is_weaver(person) and person != order.buyer and @status(order) is :fair
     :record_day | :finish => order.weaver == person and @status(order) is :weaving
     :cancel => person is :clerk and order.closed_as is none
@@ -79,7 +79,7 @@ fn Model.allows(self, person: Person, order: Order, act: Act) -> Bool {
 
 fn Model.after(self, person: Person, order: Order, act: Act) -> Order {
   match act {
-    :revise(bid) => Order { ..order, price: bid.price }
+    :revise(bid) | :mend(bid) => Order { ..order, price: bid.price }
     :withdraw => Order { ..order, closed_as: :withdrawn }
     :take_on => Order { ..order, weaver: person, agreed: @costs }
     :record_day => Order { ..order, days_woven: order.days_woven + 1 }
@@ -144,6 +144,7 @@ fn goes_through(client: TestClient, current: Listing, act: Act) -> Bool {
       change = Edit.of(offer, Offer { ..offer, price: bid.price })
       client.post_call(Server.orders.revise(id, change))
     }
+    :mend(bid) => client.post_call(Server.orders.mend(seen, Offer { ..offer, price: bid.price }))
     :withdraw => client.post_call(Server.orders.withdraw(seen))
     :take_on => client.post_call(Server.weaving.take_on(seen))
     :record_day => {
@@ -232,7 +233,8 @@ test "everyone in turn tries every act, on a commission at every stage" {
     [:act(:valli, 1, :take_on), :act(:valli, 1, :finish)],
     [:act(:valli, 1, :take_on), :act(:clerk, 1, :cancel)],
   )
-  act: Act = each(:revise(:ample), :withdraw, :take_on, :record_day, :finish, :cancel)
+  act: Act =
+    each(:revise(:ample), :mend(:ample), :withdraw, :take_on, :record_day, :finish, :cancel)
   people: List<Person> = if each(true, false) { Person.all } else { Person.all.reversed() }
   agrees_with_model(lead_in + people.map(person => Step.act(person, 1, act)))
 }

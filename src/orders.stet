@@ -3,7 +3,7 @@ import calls { Edit, Seen }
 import server/backend { Now, Tx, User }
 import server/private_rows { Private }
 import ../share/offer { Offer }
-import ./access
+import ./access { Found }
 import ./commission { Commission }
 import ./listing { Listing, Terms }
 import ./state { State, max_daily_offers, max_open_offers }
@@ -53,9 +53,33 @@ export mutation post(edit db: State, edit tx: Tx, offer: Offer) -> Text {
 export mutation revise(edit db: State, edit tx: Tx, id: Text, change: Edit<Offer>) -> Offer {
   found = access.actor(tx).find_to(:revise, db, id)
   offer = change.over(found.commission.offer)
-  check_offer(db, offer, tx.now, found.commission.offer.feature_ids)
-  db.commissions.put(id, Private(found.buyer_id, Commission { ..found.commission, offer }))
+  replace_offer(edit db, found, offer, tx.now)
   offer
+}
+
+// Follows the advice on a short offer. That came from the rates, which `revise` doesn't compare.
+// allow(mass-assignment): what was seen is only compared.
+export mutation mend(edit db: State, edit tx: Tx, seen: Seen<Terms>, mended: Offer) {
+  spec shown = seen.value
+
+  // The advice was worked out from the saved offer and today's price list.
+  claim if succeeds {
+    (old db).commission(shown.id) is some(was)
+      and was.offer == shown.offer
+      and db.is_todays_quote(shown.quote, shown.offer)
+      and identical(db.commission(shown.id), some(Commission { ..was, offer: mended }))
+  }
+
+  claim db.commissions.differs_only_at(old db.commissions, shown.id)
+
+  found = access.actor(tx).find_to(:revise, db, seen.value.id)
+  seen.check_unchanged(listing.terms(db, found, tx.now))
+  replace_offer(edit db, found, mended, tx.now)
+}
+
+fn replace_offer(edit db: State, found: Found, offer: Offer, now: Moment) {
+  check_offer(db, offer, now, found.commission.offer.feature_ids)
+  db.commissions.put(found.id, Private(found.buyer_id, Commission { ..found.commission, offer }))
 }
 
 // allow(mass-assignment): what was seen is only compared.

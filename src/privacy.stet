@@ -51,6 +51,7 @@ pub fn opening_tells_nothing(
 // Every mutation that someone who isn't a coordinator can aim at a commission. Add any new one.
 pub type Attempt =
   | revise(id: Text, change: Edit<Offer>)
+  | mend(seen: Seen<Terms>, mended: Offer)
   | withdraw(Seen<Terms>)
   | take_on(Seen<Terms>)
   | record_days(id: Text, change: Edit<DaysWoven>)
@@ -59,13 +60,14 @@ pub type Attempt =
 fn Attempt.target(self) -> Text {
   match self {
     :revise(id, _) | :record_days(id, _) => id
-    :withdraw(seen) | :take_on(seen) | :finish(seen) => seen.value.id
+    :mend(seen, _) | :withdraw(seen) | :take_on(seen) | :finish(seen) => seen.value.id
   }
 }
 
 fn Attempt.make(self, edit db: State, edit tx: Tx) {
   match self {
     :revise(id, change) => _ = orders.revise(edit db, edit tx, id, change)
+    :mend(seen, mended) => orders.mend(edit db, edit tx, seen, mended)
     :withdraw(seen) => orders.withdraw(edit db, edit tx, seen)
     :take_on(seen) => weaving.take_on(edit db, edit tx, seen)
     :record_days(id, change) => _ = weaving.record_days(edit db, edit tx, id, change)

@@ -1,5 +1,5 @@
 // One commission, with whatever the person who is looking at it can do next.
-import calls { Edit }
+import calls
 import locale
 import ../../share/amounts { rupees }
 import ../../share/offer { Offer }
@@ -98,14 +98,11 @@ view NextStep(listing: Listing) {
 
 view Mending(listing: Listing) {
   live offer = listing.terms.offer
-
-  fn revise(mended: Offer) {
-    _ = await Server.orders.revise(listing.terms.id, Edit.of(@offer, mended))
-  }
+  live decision = calls.deciding_on(listing.terms)
 
   <Advice
     quote={listing.terms.quote}
-    on.raise={await revise(Offer { ..@offer, price: value })}
-    on.remove={await revise(@offer.without(value))}
+    on.raise={await Server.orders.mend(@decision.seen, Offer { ..@offer, price: value })}
+    on.remove={await Server.orders.mend(@decision.seen, @offer.without(value))}
   />
 }
