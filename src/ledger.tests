@@ -6,6 +6,7 @@ import ./loom { finish, record_days }
 import ./main { play }
 import ./office { cancel_as_shown }
 import ./orders { posted }
+import ./people { invited }
 import ./price_list { set_minimum, stocked }
 import ./weaving { take_as_shown, weaver }
 
@@ -43,5 +44,18 @@ test "the ledger adds up what was agreed, without open or canceled work" with te
     expect tab.texts(css(".stats dd")) == ["₹12,000", "₹5,500", "₹6,500", "₹1,083"]
     expect tab.texts(css("tbody td"))[1..]
       == ["valli", "On the loom", "Mar 1, 2027", "₹12,000", "₹6,500", "2 of 6", "₹1,083"]
+  })
+}
+
+test "filtering by a weaver leaves out another who has the same name" with test_tabs {
+  play(() => {
+    (admin, bina) = (stocked(), joined("bina"))
+    take_as_shown(invited("elder", :weaver, shown_as: "Lakshmi").0, posted(bina, 21_000))
+    take_as_shown(invited("younger", :weaver, shown_as: "Lakshmi").0, posted(bina, 30_000))
+
+    tab = admin.open_tab("/ledger")
+    tab.click("Filter by Weaver")
+    tab.click("Lakshmi (elder@example.com)")
+    expect tab.texts(css(".stats dd")) == ["₹21,000", "₹10,350", "₹10,650", "₹710"]
   })
 }
