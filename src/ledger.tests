@@ -59,3 +59,38 @@ test "filtering by a weaver leaves out another who has the same name" with test_
     expect tab.texts(css(".stats dd")) == ["₹21,000", "₹10,350", "₹10,650", "₹710"]
   })
 }
+
+// The last of these copies what the ledger might show for someone else.
+const confusing_names: List<Text> = [
+  "Meena Devi",
+  "meena devi",
+  " Meena  Devi",
+  "Meena\u{a0}Devi",
+  "Meena Devi (w0@example.com)",
+]
+
+test "two people never read the same in the ledger, and one person always does" with test_tabs {
+  second = confusing_names[each(0..confusing_names.size)]
+  third = each("Valli", "Meena Devi")
+  play(() => {
+    admin = stocked()
+    for i, name in ["Meena Devi", second, third] {
+      buyer = invited("b{i}", shown_as: name).0
+      taker = invited("w{i}", :weaver, shown_as: name).0
+      for _ in 0..2 { take_as_shown(taker, posted(buyer, 21_000, "Order of {i}")) }
+    }
+
+    tab = admin.open_tab("/ledger")
+    titles = tab.texts(css("tbody .row-link"))
+    for shown in [tab.texts(css("tbody small")), tab.texts(css("tbody td:nth-child(2)"))] {
+      expect shown.size == 6
+      for a in 0..6 {
+        for b in 0..6 {
+          expect (as_read(shown[a]) == as_read(shown[b])) == (titles[a] == titles[b])
+        }
+      }
+    }
+  })
+}
+
+fn as_read(name: Str) -> Text { name.lower_ascii().replace("\u{a0}", "").replace(" ", "") }
