@@ -43,4 +43,5 @@ The brief leaves these open. Each says what the app does until the owner decides
 - A weaver may record more days than were agreed. That shows the estimate was low, and doesn't change the price.
 - An offer may say when the sari is needed, which can't be in the past. Once that day has ended in India, the offer leaves the board until its buyer changes the date. A weaver is warned if the weaving would run past it, but may still take it.
 - A buyer is emailed when their order is taken, finished or canceled, and a weaver when their commission is canceled. A disabled account gets no such mail. A change of rates sends none.
+- In the ledger, a name that two accounts share is followed by the email address.
 - Someone who stops being a weaver still sees the commissions that they took, and can finish them.

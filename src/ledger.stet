@@ -4,7 +4,7 @@ import time
 import server/backend { Now, User }
 import ../share/offer { today }
 import ../share/quote { Quote }
-import ./access
+import ./access { Found }
 import ./listing { Listing, Status }
 import ./roles
 import ./state { State }
@@ -12,7 +12,9 @@ import ./state { State }
 pub data Entry {
   id: Text,
   title: Text,
+  buyer_id: Text,
   buyer: Text,
+  weaver_id: Text,
   weaver: Text,
   taken_on: time.Date,
   status: Status,
@@ -35,13 +37,13 @@ export query entries(user: User, db: State, now: Now) -> List<Entry> {
   }
 
   viewer = access.viewer(user)
-  taken = viewer.all_taken(db).map(found => listing.describe(db, viewer, found, now))
-  prove every it in taken { listing.is_fit_to_send(it, db, user, now) }
-  taken.filter_map(it => entry_for(it))
+  taken = viewer.all_taken(db)
+  taken.filter_map(found => entry_for(found, listing.describe(db, viewer, found, now)))
 }
 
-fn entry_for(taken: Listing) -> Entry? {
-  claim (result is none) == (taken.weaver is none or taken.taken_at is none)
+fn entry_for(found: Found, taken: Listing) -> Entry? {
+  claim (result is none)
+    == (found.commission.agreement is none or taken.weaver is none or taken.taken_at is none)
   claim if result is some(entry) {
     entry.id == taken.terms.id and has_figures_of(entry, taken.terms.quote)
   }
@@ -50,7 +52,9 @@ fn entry_for(taken: Listing) -> Entry? {
   Entry {
     id: taken.terms.id,
     title: taken.terms.offer.title,
+    buyer_id: found.buyer_id,
     buyer: taken.buyer,
+    weaver_id: try found.commission.agreement?.weaver_id,
     weaver: try taken.weaver,
     taken_on: today(try taken.taken_at),
     status: taken.terms.status,

@@ -11,6 +11,7 @@ import server/password_reset
 import ./account
 import ./account { UserName }
 import ./account_mail
+import ./names
 import ./office
 import ./roles
 import ./roles { Role }
@@ -53,6 +54,16 @@ export query list(staff: Staff) -> List<Person> {
     may_change: member.role < staff.role
       or (member.role == staff.role and staff.role >= Role.admin.rank and member.id != staff.id),
   })
+}
+
+// By id, the name and email address of each person whose name alone could be taken for another's.
+// That includes one with an @, which could pass for a name and an address.
+export query namesakes(staff: Staff) -> Map<Text, Text> {
+  everyone = list(staff)
+  var counts = Map<Text, Int>()
+  for person in everyone { counts.get_or_insert(names.key(person.name), 0) += 1 }
+  unclear = everyone.filter(it => counts[names.key(it.name)] > 1 or it.name.has('@'))
+  Map.of(unclear, person => (person.id, "{person.name} ({person.email})"))
 }
 
 // Adds a member, and mails them a link. Until they've used it, inviting them again sends a new one.

@@ -5,14 +5,24 @@ import ../../share/amounts { rupees }
 import ../../share/quote { Work, average_daily_pay }
 import ../../src/ledger { Entry }
 import ../../src/listing { Status }
+import ../../src/people
 import ./layout { Shell }
 import ./status { StatusBadge }
 
 view LedgerScreen() at "/ledger" in Shell {
-  live entries = await Server.ledger.entries()
+  live taken = await Server.ledger.entries()
+  live namesakes = await Server.people.namesakes()
+
+  // The filter and the search go by what people are called, so no two can be called the same.
+  live entries = @taken.map(entry => Entry {
+    ..entry,
+    buyer: @namesakes.get(entry.buyer_id) else entry.buyer,
+    weaver: @namesakes.get(entry.weaver_id) else entry.weaver,
+  })
+
   live columns = [
     data_table.column("title", "Sari", cell_class: "wrap", also_shows: ["buyer"]),
-    data_table.column("weaver", "Weaver", filter: true),
+    data_table.column("weaver", "Weaver", filter: true, cell_class: "wrap"),
     data_table.column("status", "Status", options: status_options()),
     data_table.column("taken_on", "Taken"),
     data_table.column("price", "Price"),
