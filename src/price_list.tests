@@ -98,6 +98,14 @@ test "two features can't share a name, however it's typed" {
   })
 }
 
+test "a feature can't take another's name by spacing it differently" {
+  play(() => {
+    name = each("Kattam  checks", "Kattam\u{a0}checks", "Kattam\tchecks")
+    expect stocked().send(Server.price_list.add_feature(FeatureDetails { ..stripes, name })) fails e
+      and e.message == "Another feature already has that name."
+  })
+}
+
 // ## Through the page
 
 test "a coordinator sets the first rates, and a weaver sees them arrive" with test_tabs {
