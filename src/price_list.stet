@@ -1,9 +1,9 @@
 // The cooperative's rates and features. Everyone who is signed in may read them, and coordinators
 // change them.
 import calls { Edit }
-import unicode
 import server/backend { Staff, Tx, User }
 import ../share/catalog { Feature, FeatureDetails, PriceList, Rates }
+import ./names
 import ./starter_list
 import ./state { SavedFeature, State }
 
@@ -96,9 +96,9 @@ fn find_feature(db: State, id: Str) -> SavedFeature {
 
 // A buyer who is told to leave out a feature has to know which one is meant.
 fn check_name_is_free(db: State, id: Str, name: Str) {
-  wanted = unicode.name_key(name)
+  wanted = names.key(name)
   for row in db.features.all() {
-    if row.key() != id and unicode.name_key(row.value().details.name) == wanted {
+    if row.key() != id and names.key(row.value().details.name) == wanted {
       fail calls.invalid("Another feature already has that name.", field: "name")
     }
   }
