@@ -126,3 +126,18 @@ test "someone who stops being a weaver can finish their work, but take no more" 
     finish(wasim, id)
   })
 }
+
+test "a former weaver's empty loom doesn't send them to a board that they can't open"
+    with test_tabs {
+  play(() => {
+    (admin, bina, (wasim, wasim_id)) = (stocked(), joined("bina"), invited("wasim", :weaver))
+    id = posted(bina, 21_000)
+    take_as_shown(wasim, id)
+    finish(wasim, id)
+    expect wasim.open_tab("/loom").is_visible("Find work on the board")
+
+    admin.send(Server.people.set_role(wasim_id, :buyer))
+    tab = wasim.open_tab("/loom")
+    expect tab.is_visible("Your loom is free.") and not tab.is_visible("Find work on the board")
+  })
+}
