@@ -1,5 +1,6 @@
 // A weaver's own work, and what it earns them.
 import ../../share/amounts { days, rupees }
+import ../../src/account
 import ../../src/listing { Listing }
 import ../../src/weaving
 import ./cards { Cards }
@@ -7,6 +8,7 @@ import ./layout { Shell }
 
 view LoomScreen() at "/loom" in Shell {
   live mine = await Server.weaving.mine()
+  live me = await Server.account.me()
   live current = @mine.filter(it => it.terms.status is :weaving)
   live finished = @mine.filter(it => it.terms.status is :finished)
 
@@ -22,7 +24,9 @@ view LoomScreen() at "/loom" in Shell {
     if @current.is_empty() {
       <div class="empty">
         <p>"Your loom is free."</p>
-        <a class="button primary" href="/board">"Find work on the board"</a>
+        if @me.abilities.has(:weave) {
+          <a class="button primary" href="/board">"Find work on the board"</a>
+        }
       </div>
     } else {
       <Cards label="On the loom" listings={@current} audience={:weavers}/>
