@@ -78,3 +78,15 @@ test "a coordinator has to give a reason, which the weaver then sees" with test_
     expect loom.is_visible("4 of 15 days woven")
   })
 }
+
+test "a reason with a long link in it fits on a phone" with test_tabs {
+  play(() => {
+    (admin, bina) = (stocked(), joined("bina"))
+    id = posted(bina, 21_000)
+    reason = "See https://example.com/notices/1AbCdEfGhIjKlMnOpQrStUvWxYz0123456789AbCdEfGhIjKl"
+    admin.send(Server.office.cancel(Seen.of(terms_of(admin, id)), reason))
+    tab = bina.open_tab("/commissions/{id}")
+    tab.resize(390, 800)
+    expect not tab.overflows_horizontally(css("html"))
+  })
+}
