@@ -1,10 +1,14 @@
 // What has to be true of every screen.
+import calls { Seen }
 import test_tabs { BrowserTab, css }
-import server/scenarios
+import server/scenarios { TestClient }
+import ../share/catalog { FeatureDetails }
+import ../share/offer { Offer }
 import ./account { joined }
 import ./loom { finish }
 import ./main { play }
-import ./orders { posted }
+import ./office
+import ./orders { posted, terms_of }
 import ./people { invited }
 import ./price_list { stocked }
 import ./roles { Role }
@@ -39,4 +43,56 @@ test "no link leads to a refusal, whatever a weaver's role has become" {
 
 fn links_on(tab: BrowserTab) -> List<Text> {
   tab.texts(css("a[href]")).filter_map(text => tab.attribute(css("a[href]", text: text), "href"))
+}
+
+test "the longest text that anyone can enter fits on a phone, even with no spaces" {
+  set_time_limit(2m)
+  play(() => {
+    (admin, name) = (stocked(), "W".repeat(100))
+    bina = invited("bina", shown_as: name).0
+    wasim = invited("wasim", :weaver, shown_as: name).0
+    feature_id = admin.send(Server.price_list.add_feature(FeatureDetails {
+      name: "W".repeat(60),
+      description: "W".repeat(160),
+      motif: :stripes,
+      materials: 1_000_000,
+      days: 365,
+    }))
+
+    offer = Offer {
+      title: "W".repeat(80),
+      feature_ids: [feature_id],
+      price: 1_000_000_000,
+      note: "W".repeat(500),
+    }
+
+    short = bina.send(Server.orders.post(Offer { ..offer, price: 20_000 }))
+    (taken, canceled) = (bina.send(Server.orders.post(offer)), bina.send(Server.orders.post(offer)))
+    for id in [copy taken, copy canceled] { take_as_shown(wasim, id) }
+    admin.send(Server.office.cancel(Seen.of(terms_of(admin, canceled)), "W".repeat(300)))
+
+    var too_wide = List<Text>()
+    visits: List<(TestClient, Text, List<Text>)> = [
+      (copy bina, "/design", []),
+      (copy bina, "/orders", []),
+      (copy bina, "/commissions/{short}", []),
+      (copy bina, "/commissions/{canceled}", []),
+      (copy wasim, "/board", []),
+      (copy wasim, "/loom", []),
+      (copy admin, "/prices", []),
+      (copy admin, "/ledger", ["Filter by Weaver"]),
+      (copy admin, "/people", ["Change bina@example.com", "Disable"]),
+      (copy admin, "/commissions/{taken}", ["Cancel this commission"]),
+    ]
+
+    for (user, address, presses) in visits {
+      tab = user.open_tab(address)
+      tab.resize(390, 800)
+      for label in presses { tab.click(label) }
+      if tab.overflows_horizontally(css("html, dialog")) { too_wide.push(address) }
+      tab.close()
+    }
+
+    expect too_wide == []
+  })
 }
