@@ -9,6 +9,10 @@ The brief leaves these open. Each says what the app does until the owner decides
 - **What if a weaver can't finish?** They can't hand the commission back, since only one weaver may ever take it. A coordinator cancels it, and the buyer can order the design again. What's owed for the days already woven is settled outside the app, as all payments are.
 - **Is daily pay over the days that were agreed, or the days that it took?** The agreed days, on every screen and in the ledger's average. So a weaver who runs over earns less a day than is shown, perhaps less than the minimum. The days over are shown too.
 - **Should an offer that was closed before anyone took it keep the figures that it had?** It doesn't. Its price and choice of features stay, but its materials, days and daily pay follow today's price list, since nothing was agreed.
+- **Should a buyer have to agree again when the price list changes under their open offer?** They don't, and aren't mailed. If a coordinator edits "Temple border" into "Stripes", the offer becomes one for stripes, and a weaver can take it for good. A fall in the rates likewise lets a weaver take an old offer that had been short.
+- **How many commissions may one weaver hold?** Any number. So one weaver can empty the board, and only a coordinator can undo that, by canceling each.
+- **Should "Order this design again" say what it left out?** It doesn't. It copies the name, the colors and the features that are still offered, and drops retired features and the note.
+- **Should strangers be able to post at once?** Anyone with an email address can join, under any name, and weavers see only that name. The limits below are for each account, so someone with many could still crowd the board. Thirty offers a day is a guess at more than any real buyer needs.
 
 ## Rules that must always hold
 1. No weaver can take a commission that pays less than the daily minimum after materials, at the rates in force when they take it.

@@ -57,6 +57,7 @@ And the function that clears a disabled buyer's offers cancels all of their open
 ### Where the proofs stop
 - They're about calls that return, and take the word of Stet's store and libraries. They say nothing of a panic, a full disk or how long a reply takes.
 - The rules are about this build's changes. Rows from a backup or another release aren't tested against them at a start.
+- The limits of ten and thirty offers are proved of the counts that the store's indexes give. That those count the right offers is only tested.
 - The proof about hidden commissions covers `orders.one` and the mutations that src/privacy.stet lists. A new query needs a claim of its own.
 
 ## What's checked at run time
@@ -69,6 +70,8 @@ On every change, and not proved: that each commission which it touches can still
 - That a list has nothing which belongs on another screen, that the ledger leaves nothing out, and the order of each.
 - That no count, order, id or other reply gives away a hidden commission or an email address (src/access.tests).
 - The names, dates and days woven that are sent with a commission, and the totals on the loom and the ledger.
+- That the ledger tells namesakes apart, and that no two features have the same name.
+- That no link leads to a refusal, and that the longest text fits on a phone (src/screens.tests).
 - Mail, the warning that a sari would be late, accounts and roles, and that disabling a buyer does clear their offers.
 - Races (src/races.tests), lost replies and crashes, which the tests simulate.
 - That each of the rules in `State.rules` refuses a change that breaks it (src/state.tests).
