@@ -3,16 +3,11 @@
 ## Open questions
 The brief leaves these open. Each says what the app does until the owner decides otherwise.
 
-- **What does a sari with no features cost?** The cooperative sets materials and days for a plain sari, and every commission starts from that. Without it, a sari with no features would take no days, and have no daily pay.
-- **May a buyer post an offer that falls short?** Yes. Weavers see what it would pay, but can't take it.
-- **Which rates apply to an offer that's still open?** Today's. A rise can leave an offer short, and its buyer is then shown how to mend it.
-- **What if a weaver can't finish?** They can't hand the commission back, since only one weaver may ever take it. A coordinator cancels it, and the buyer can order the design again. What's owed for the days already woven is settled outside the app, as all payments are.
 - **Is daily pay over the days that were agreed, or the days that it took?** The agreed days, on every screen and in the ledger's average. So a weaver who runs over earns less a day than is shown, perhaps less than the minimum. The days over are shown too.
 - **Should an offer that was closed before anyone took it keep the figures that it had?** It doesn't. Its price and choice of features stay, but its materials, days and daily pay follow today's price list, since nothing was agreed.
 - **Should a buyer have to agree again when the price list changes under their open offer?** They don't, and aren't mailed. If a coordinator edits "Temple border" into "Stripes", the offer becomes one for stripes, and a weaver can take it for good. A fall in the rates likewise lets a weaver take an old offer that had been short.
 - **How many commissions may one weaver hold?** Any number. So one weaver can empty the board, and only a coordinator can undo that, by canceling each.
 - **Should "Order this design again" say what it left out?** It doesn't. It copies the name, the colors and the features that are still offered, and drops retired features and the note.
-- **Should strangers be able to post at once?** Anyone with an email address can join, under any name, and weavers see only that name. The limits below are for each account, so someone with many could still crowd the board. Thirty offers a day is a guess at more than any real buyer needs.
 
 ## Rules that must always hold
 1. No weaver can take a commission that pays less than the daily minimum after materials, at the rates in force when they take it.
@@ -37,12 +32,15 @@ The brief leaves these open. Each says what the app does until the owner decides
 
 ## Other rules
 - Amounts are whole rupees, and weaving time is whole days. Daily pay is rounded down. Exactly the minimum is enough.
-- A sari has up to 20 features, each at most once. Colors cost nothing.
+- Every sari starts from the plain one, whose materials and days the cooperative sets. It has up to 20 features, each at most once. Colors cost nothing.
+- A short offer may be posted. Weavers see what it would pay, but can't take it.
+- An open offer follows today's costs and minimum. Its buyer needn't agree again, so a rise can leave it short, and a fall can let a weaver take one that had been.
+- A weaver can't hand a commission back. A coordinator cancels it, and the buyer can order the design again. What's owed for the days already woven is settled outside the app.
 - Nobody can post an offer until a coordinator has set the rates.
 - A feature is retired, and never deleted. It can't be added to an offer after that, but an offer that already has it keeps it, and can still be taken.
 - If an offer or its figures change just before someone presses a button that takes, mends, withdraws or cancels it, nothing is saved. They're told, and can press again.
 - A buyer can have up to 10 open offers. Disabling an account cancels its open offers, and leaves alone any that were taken.
-- In one day in India, a buyer can post up to 30 offers that no weaver has taken. Withdrawing one doesn't make room, and changing one doesn't count.
+- Anyone with an email address may join and post at once. In one day in India, a buyer can post up to 30 offers that no weaver has taken. Withdrawing one doesn't make room, and changing one doesn't count.
 - A coordinator has to give a reason for canceling, and can't cancel a finished sari.
 - A weaver may record more days than were agreed. That shows the estimate was low, and doesn't change the price.
 - An offer may say when the sari is needed, which can't be in the past. Once that day has ended in India, the offer leaves the board until its buyer changes the date. A weaver is warned if the weaving would run past it, but may still take it.
