@@ -1,0 +1,100 @@
+// What a commission pays a day, once days have been recorded. The figures were worked out by hand.
+// At ₹20,850, the wedding sari earns ₹10,500 for 15 days.
+import test_tabs { BrowserTab, css }
+import server/scenarios { TestClient }
+import ../share/amounts { DaysWoven, Price }
+import ../share/offer { Offer }
+import ./account { joined }
+import ./cards { in_cards }
+import ./listing { daily_pay }
+import ./loom { finish, record_days }
+import ./main { play }
+import ./orders { posted }
+import ./price_list { set_minimum, stocked }
+import ./weaving { take_as_shown, weaver }
+
+with scenarios, test_tabs
+
+const mark = "Under the minimum"
+
+// The daily pay on a commission's screen, whether it's marked, and what's given as agreed.
+fn pay_on(tab: BrowserTab) -> (List<Text>, Bool, List<Text>) {
+  (daily_pay(tab), tab.is_visible(mark), tab.texts(css(".agreed dd")))
+}
+
+fn weave(taker: TestClient, id: Str, days_woven: DaysWoven) {
+  take_as_shown(taker, id)
+  record_days(taker, id, days_woven)
+}
+
+test "a day more than was agreed lowers the pay, and taking it off brings the pay back" {
+  play(() => {
+    (_, bina, wasim) = (stocked(), joined("bina"), weaver("wasim"))
+    id = posted(bina, 20_850)
+    weave(wasim, id, 15)
+    tab = wasim.open_tab("/commissions/{id}")
+    expect pay_on(tab) == (["₹700"], false, [])
+    tab.click("Add a day to Wedding sari")
+    expect pay_on(tab) == (["₹656"], true, ["₹700"]) and tab.is_visible("Agreed daily pay")
+    tab.click("Take a day off Wedding sari")
+    expect pay_on(tab) == (["₹700"], false, [])
+  })
+}
+
+test "a sari that took 20 days of 15 shows what it paid, on its screen, its cards and the ledger" {
+  play(() => {
+    (admin, bina, wasim) = (stocked(), joined("bina"), weaver("wasim"))
+    id = posted(bina, 20_850)
+    weave(wasim, id, 20)
+    finish(wasim, id)
+
+    tab = bina.open_tab("/commissions/{id}")
+    expect pay_on(tab) == (["₹525"], true, ["₹700"])
+    expect tab.texts(css(".woven p")) == ["20 of 15 days woven 5 over"]
+    expect tab.texts(css(".sums dd"))[0] == "₹20,850"
+    expect bina.open_tab("/orders").is_visible("Taken by wasim, at ₹525 a day")
+    expect in_cards(wasim.open_tab("/loom"), "Finished", ".headline p")
+      == ["₹525 a day", "₹10,500 for 20 days"]
+    expect admin.open_tab("/ledger").texts(css("tbody td"))[4..]
+      == ["₹20,850", "₹10,500", "20 of 15", "₹525 Under the minimum"]
+  })
+}
+
+test "finishing early doesn't raise a sari's pay, or the ledger's average" {
+  play(() => {
+    (admin, bina, wasim) = (stocked(), joined("bina"), weaver("wasim"))
+    slow = posted(bina, 20_850)
+    quick = bina.send(Server.orders.post(Offer { title: "Plain", price: 9_700 }))
+    weave(wasim, slow, 20)
+    weave(wasim, quick, 4)
+    for id in [copy slow, copy quick] { finish(wasim, id) }
+
+    tab = bina.open_tab("/commissions/{quick}")
+    expect pay_on(tab) == (["₹700"], false, []) and tab.is_visible("4 of 6 days woven")
+
+    // That's ₹14,700 over 26 days.
+    expect admin.open_tab("/ledger").texts(css(".stats dd"))[2..] == ["₹14,700", "₹565"]
+  })
+}
+
+test "pay is marked by the minimum that applied when it was taken" {
+  play(() => {
+    (admin, bina, wasim) = (stocked(), joined("bina"), weaver("wasim"))
+    id = posted(bina, 25_000)
+    weave(wasim, id, 20)
+    set_minimum(admin, 800)
+    tab = wasim.open_tab("/commissions/{id}")
+    expect pay_on(tab) == (["₹732"], false, ["₹976"])
+    expect not admin.open_tab("/ledger").is_visible(mark)
+    tab.click("Add a day to Wedding sari")
+    expect pay_on(tab) == (["₹697"], true, ["₹976"])
+    expect admin.open_tab("/ledger").is_visible(mark)
+  })
+}
+
+test "a short offer isn't marked as if someone had been paid under the minimum" {
+  play(() => {
+    (_, bina) = (stocked(), joined("bina"))
+    expect pay_on(bina.open_tab("/commissions/{posted(bina, 15_000)}")) == (["₹310"], false, [])
+  })
+}
