@@ -36,6 +36,13 @@ export query entries(user: User, db: State, now: Now) -> List<Entry> {
     }
   }
 
+  // Paying the daily figure for each day at the loom never comes to more than was earned.
+  claim if succeeds {
+    every entry in result {
+      db.commission(entry.id) is some(saved) and entry.daily_pay * saved.days_woven <= entry.earnings
+    }
+  }
+
   viewer = access.viewer(user)
   taken = viewer.all_taken(db)
   taken.filter_map(found => entry_for(found, listing.describe(db, viewer, found, now)))

@@ -25,7 +25,8 @@ table Bid | price: Int {
   ample   | 14_000
 }
 
-type Act = revise(Bid) | mend(Bid) | withdraw | take_on | record_day | finish | cancel
+// Days are recorded four at a time, so that a second lot runs over the seven that were agreed.
+type Act = revise(Bid) | mend(Bid) | withdraw | take_on | record_days | finish | cancel
 
 type Step =
   | post(Person, Bid)
@@ -58,7 +59,9 @@ fn Model.is_weaver(self, person: Person) -> Bool {
   person is :valli or (person is :wasim and @is_wasim_a_weaver)
 }
 
-fn Model.pay(self, order: Order) -> Int { (order.price - 5_750) / (order.agreed else @costs).days }
+fn Model.pay(self, order: Order) -> Int {
+  (order.price - 5_750) / max((order.agreed else @costs).days, order.days_woven)
+}
 
 fn Model.status(self, order: Order) -> Status {
   if order.closed_as is some(status) { return status }
@@ -72,7 +75,7 @@ fn Model.allows(self, person: Person, order: Order, act: Act) -> Bool {
   match act {
     :revise(_) | :mend(_) | :withdraw => person == order.buyer and @is_open(order)
     :take_on => @is_weaver(person) and person != order.buyer and @status(order) is :fair
-    :record_day | :finish => order.weaver == person and @status(order) is :weaving
+    :record_days | :finish => order.weaver == person and @status(order) is :weaving
     :cancel => person is :clerk and order.closed_as is none
   }
 }
@@ -82,7 +85,7 @@ fn Model.after(self, person: Person, order: Order, act: Act) -> Order {
     :revise(bid) | :mend(bid) => Order { ..order, price: bid.price }
     :withdraw => Order { ..order, closed_as: :withdrawn }
     :take_on => Order { ..order, weaver: person, agreed: @costs }
-    :record_day => Order { ..order, days_woven: order.days_woven + 1 }
+    :record_days => Order { ..order, days_woven: order.days_woven + 4 }
     :finish => Order { ..order, closed_as: :finished }
     :cancel => Order { ..order, closed_as: :canceled }
   }
@@ -147,8 +150,8 @@ fn goes_through(client: TestClient, current: Listing, act: Act) -> Bool {
     :mend(bid) => client.post_call(Server.orders.mend(seen, Offer { ..offer, price: bid.price }))
     :withdraw => client.post_call(Server.orders.withdraw(seen))
     :take_on => client.post_call(Server.weaving.take_on(seen))
-    :record_day => {
-      change = Edit<DaysWoven>.of(current.days_woven, current.days_woven + 1)
+    :record_days => {
+      change = Edit<DaysWoven>.of(current.days_woven, current.days_woven + 4)
       client.post_call(Server.weaving.record_days(id, change))
     }
     :finish => client.post_call(Server.weaving.finish(seen))
@@ -160,7 +163,10 @@ fn goes_through(client: TestClient, current: Listing, act: Act) -> Bool {
 }
 
 // So that a few steps can reach any stage, there's first one commission on the loom and one open.
-const opening: List<Step> = [:post(:bina, :ample), :act(:wasim, 0, :take_on), :post(:bina, :least)]
+const opening: List<Step> = [
+  :post(:bina, :ample), :act(:wasim, 0, :take_on), :act(:wasim, 0, :record_days),
+  :post(:bina, :least),
+]
 
 fn agrees_with_model(steps: [Step]) {
   play(() => {
@@ -227,6 +233,7 @@ test "everyone in turn tries every act, on a commission at every stage" {
   lead_in: List<Step> = each(
     [],
     [:set_minimum(true)],
+    [:act(:valli, 1, :take_on), :act(:valli, 1, :record_days)],
     [:act(:valli, 1, :take_on)],
     [:act(:bina, 1, :withdraw)],
     [:act(:clerk, 1, :cancel)],
@@ -234,7 +241,7 @@ test "everyone in turn tries every act, on a commission at every stage" {
     [:act(:valli, 1, :take_on), :act(:clerk, 1, :cancel)],
   )
   act: Act =
-    each(:revise(:ample), :mend(:ample), :withdraw, :take_on, :record_day, :finish, :cancel)
+    each(:revise(:ample), :mend(:ample), :withdraw, :take_on, :record_days, :finish, :cancel)
   people: List<Person> = if each(true, false) { Person.all } else { Person.all.reversed() }
   agrees_with_model(lead_in + people.map(person => Step.act(person, 1, act)))
 }

@@ -2,13 +2,14 @@
 // At ₹20,850, the wedding sari earns ₹10,500 for 15 days.
 import test_tabs { BrowserTab, css }
 import server/scenarios { TestClient }
-import ../share/amounts { DaysWoven, Price }
+import ../share/amounts { DaysWoven, rupees }
 import ../share/offer { Offer }
 import ./account { joined }
 import ./cards { in_cards }
 import ./listing { daily_pay }
 import ./loom { finish, record_days }
 import ./main { play }
+import ./office { cancel_as_shown }
 import ./orders { posted }
 import ./price_list { set_minimum, stocked }
 import ./weaving { take_as_shown, weaver }
@@ -97,4 +98,57 @@ test "a short offer isn't marked as if someone had been paid under the minimum" 
     (_, bina) = (stocked(), joined("bina"))
     expect pay_on(bina.open_tab("/commissions/{posted(bina, 15_000)}")) == (["₹310"], false, [])
   })
+}
+
+type Ending = still_weaving | finished | canceled
+type SomeDays = Int where 0 <= it <= 45
+type FairPrice = Int where 20_850 <= it <= 40_000
+
+test "every screen shows the most that the earnings could pay for each day" (
+  price: FairPrice,
+  days_woven: SomeDays,
+  ending: Ending,
+) {
+  set_time_limit(3m)
+
+  // This finds the pay by trying each rupee in turn.
+  earnings = price - 10_350
+  var pay = 0
+  while (pay + 1) * 15 <= earnings and (pay + 1) * days_woven <= earnings { pay += 1 }
+
+  play(() => {
+    (admin, bina, wasim) = (stocked(), joined("bina"), weaver("wasim"))
+    id = posted(bina, price)
+    weave(wasim, id, days_woven)
+    if ending is :finished { finish(wasim, id) }
+    if ending is :canceled { cancel_as_shown(admin, id) }
+
+    for (user, address) in [(copy bina, "/orders"), (copy wasim, "/loom")] {
+      expect amounts_a_day(user.open_tab(address)) == [rupees(pay)]
+    }
+
+    for user in [copy admin, bina, wasim] {
+      tab = user.open_tab("/commissions/{id}")
+      expect amounts_a_day(tab) == [rupees(pay)] and tab.is_visible(mark) == (pay < 700)
+    }
+
+    ledger = admin.open_tab("/ledger")
+    expect ledger.texts(css("tbody td:last-child"))
+      == [if pay < 700 { "{rupees(pay)} {mark}" } else { rupees(pay) }]
+    expect ledger.texts(css(".stats dd"))[3] == if ending is :canceled { "–" } else { rupees(pay) }
+  })
+}
+
+// Each amount on the screen that's followed by "a day".
+fn amounts_a_day(tab: BrowserTab) -> List<Text> {
+  screen = tab.screen()
+  words = screen.words().list()
+  var amounts = List<Text>()
+  for at in 2..words.size {
+    if words[at - 2].starts_with("₹") and words[at - 1] == "a" and words[at].starts_with("day") {
+      amounts.push(Text(words[at - 2]))
+    }
+  }
+
+  amounts
 }
