@@ -3,7 +3,6 @@
 ## Open questions
 The brief leaves these open. Each says what the app does until the owner decides otherwise.
 
-- **Is daily pay over the days that were agreed, or the days that it took?** The agreed days, on every screen and in the ledger's average. So a weaver who runs over earns less a day than is shown, perhaps less than the minimum. The days over are shown too.
 - **Should an offer that was closed before anyone took it keep the figures that it had?** It doesn't. Its price and choice of features stay, but its materials, days and daily pay follow today's price list, since nothing was agreed.
 - **Should a buyer have to agree again when the price list changes under their open offer?** They don't, and aren't mailed. If a coordinator edits "Temple border" into "Stripes", the offer becomes one for stripes, and a weaver can take it for good. A fall in the rates likewise lets a weaver take an old offer that had been short.
 - **How many commissions may one weaver hold?** Any number. So one weaver can empty the board, and only a coordinator can undo that, by canceling each.
@@ -14,7 +13,7 @@ The brief leaves these open. Each says what the app does until the owner decides
 2. Only one weaver ever takes a commission.
 3. Once it's taken, a commission's price, features, materials and days never change, whatever happens to the rates.
 4. A buyer whose offer falls short sees the lowest price that would do, and every single feature whose removal would be enough.
-5. Daily pay is never shown as more than it is.
+5. Daily pay is never shown as more than it is. So a commission's is never more than its earnings over the days recorded, apart from the figure labeled as agreed.
 6. A weaver is never bound to terms that they didn't see.
 7. Only a weaver takes a commission, in their own name, and never one that they ordered.
 8. Only its buyer posts, changes or withdraws an offer. Only its weaver records the work. Only a coordinator cancels a commission or changes the price list.
@@ -42,7 +41,8 @@ The brief leaves these open. Each says what the app does until the owner decides
 - A buyer can have up to 10 open offers. Disabling an account cancels its open offers, and leaves alone any that were taken.
 - Anyone with an email address may join and post at once. In one day in India, a buyer can post up to 30 offers that no weaver has taken. Withdrawing one doesn't make room, and changing one doesn't count.
 - A coordinator has to give a reason for canceling, and can't cancel a finished sari.
-- A weaver may record more days than were agreed. That shows the estimate was low, and doesn't change the price.
+- A weaver may record more days than were agreed, which doesn't change the terms. Daily pay is then the earnings over the recorded days, on every screen and in the ledger's average, and the commission's screen also gives the agreed daily pay. Fewer days never raise it, and taking is judged on the listed days.
+- Pay under the minimum that applied when a commission was taken is marked "Under the minimum", on its screen and in the ledger, even if it was canceled.
 - An offer may say when the sari is needed, which can't be in the past. Once that day has ended in India, the offer leaves the board until its buyer changes the date. A weaver is warned if the weaving would run past it, but may still take it.
 - A buyer is emailed when their order is taken, finished or canceled, and a weaver when their commission is canceled. A disabled account gets no such mail. A change of rates sends none.
 - In the ledger, a name that two accounts share is followed by the email address.

@@ -39,7 +39,7 @@ For a short offer's "Offer it" and "Leave out" buttons (src/orders.stet):
 - The change is only saved if the offer and figures that the page sent back are still the current ones.
 
 For every price and design (share/quote.stet, src/same_price.stet):
-- Daily pay is the price less materials, over the agreed days, rounded down. The ledger's average is worked out in the same way, and is never more than the best-paid commission in it earns.
+- Daily pay is the price less materials, over the agreed days or the recorded ones, whichever are more, rounded down. The ledger's average is worked out in the same way, and is never more than the best-paid commission in it earns.
 - The lowest price is enough, no lower one is, and it's never more than a buyer can offer.
 - The features suggested for a short offer are exactly those whose removal alone is enough. Following one gives a fair offer at the pay that was promised, if the price list hasn't changed.
 - From the price list that it's sent, the designer works out the same materials, days, pay, lowest price and suggestions as the server does, for any design whose features are on that list.
@@ -47,8 +47,9 @@ For every price and design (share/quote.stet, src/same_price.stet):
 
 For what the server sends (src/access.stet, src/listing.stet, src/privacy.stet, and the claims on each query):
 - A commission's screen, a buyer's orders, the board and a weaver's loom have only commissions that NOTES.md lets that person see. Each comes with its true offer and status, and with the agreed figures, or today's if it was never taken.
+- Each comes with that daily pay, and is marked just if it was taken and pays less than the minimum of that time.
 - Those three lists leave out none of the buyer's orders, the open offers that haven't lapsed, or the weaver's commissions.
-- Only coordinators and admins get the ledger, and its figures are the agreed ones.
+- Only coordinators and admins get the ledger, and its figures are the agreed ones, with the same daily pay and mark.
 - Opening, changing, withdrawing, taking or working on a hidden commission gets just the answer that a missing one would.
 - The function that lists what a person may do to a commission gives exactly what NOTES.md allows them at its stage. Drawing the buttons from it is only tested.
 

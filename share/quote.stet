@@ -1,6 +1,6 @@
 // Turns a price into a weaver's daily pay. The page and the server both use this, so a buyer sees
 // the very sums that decide whether a weaver may take the work.
-import ./amounts { ExtraDays, Materials, Price, max_price }
+import ./amounts { DaysWoven, ExtraDays, Materials, Price, max_price }
 import ./catalog { FeatureDetails, FeatureName, Motif, PriceList, Rates }
 
 pub const max_features = 20
@@ -88,11 +88,30 @@ pub fn Quote.earnings(self) -> Int {
   @price - @costing.materials()
 }
 
+// What's offered or agreed. Once the work has begun, show `daily_pay_after`.
 pub fn Quote.daily_pay(self) -> Int {
   // A weaver is never promised more than the work pays, nor a whole rupee a day less.
   claim result * total_days(@costing) <= left_over(self) < (result + 1) * total_days(@costing)
 
   @earnings().floor_div(@costing.days())
+}
+
+// The days that the earnings have to pay for.
+pub fn Quote.paid_days(self, days_woven: DaysWoven) -> Int { max(@costing.days(), days_woven) }
+
+pub fn Quote.daily_pay_after(self, days_woven: DaysWoven) -> Int {
+  claim if days_woven <= total_days(@costing) {
+    result == @daily_pay()
+  } else {
+    result * days_woven <= left_over(self) < (result + 1) * days_woven
+  }
+
+  // However long the work took, it's shown as paying no more than it did, or than was agreed.
+  claim if left_over(self) >= 0 {
+    result * days_woven <= left_over(self) and result <= @daily_pay()
+  }
+
+  @earnings().floor_div(@paid_days(days_woven))
 }
 
 pub fn Quote.is_fair(self) -> Bool {
@@ -141,7 +160,7 @@ pub fn Quote.removals(self) -> List<Line> {
   @costing.lines.filter(line => @without(line.id).is_fair())
 }
 
-// What one commission earns its weaver, and the days that were agreed for it.
+// What one commission earns its weaver, and the days that it has to pay for.
 pub data Work { earnings: Int, days: Int } where days >= 1
 
 // Every day counts the same, so a long commission weighs more than a short one.

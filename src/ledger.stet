@@ -23,7 +23,9 @@ pub data Entry {
   earnings: Int,
   days: Int,
   days_woven: Int,
+  paid_days: Int,
   daily_pay: Int,
+  is_under_minimum: Bool,
 }
 
 pub Entry is fields.Fields
@@ -32,14 +34,17 @@ export query entries(user: User, db: State, now: Now) -> List<Entry> {
   claim succeeds == (roles.with_rank(user.role) is :coordinator | :admin)
   claim if succeeds {
     every entry in result {
-      db.commission(entry.id)?.agreement is some(agreed) and has_figures_of(entry, agreed.quote)
+      db.commission(entry.id) is some(saved)
+        and saved.agreement is some(agreed)
+        and has_figures_of(entry, agreed.quote, saved.days_woven)
     }
   }
 
   // Paying the daily figure for each day at the loom never comes to more than was earned.
   claim if succeeds {
     every entry in result {
-      db.commission(entry.id) is some(saved) and entry.daily_pay * saved.days_woven <= entry.earnings
+      db.commission(entry.id) is some(saved)
+        and entry.daily_pay * saved.days_woven <= entry.earnings
     }
   }
 
@@ -51,8 +56,10 @@ export query entries(user: User, db: State, now: Now) -> List<Entry> {
 fn entry_for(found: Found, taken: Listing) -> Entry? {
   claim (result is none)
     == (found.commission.agreement is none or taken.weaver is none or taken.taken_at is none)
-  claim if result is some(entry) {
-    entry.id == taken.terms.id and has_figures_of(entry, taken.terms.quote)
+  claim if result is some(entry)
+      and listing.has_pay_of(taken, found.commission)
+      and found.commission.agreement?.quote == taken.terms.quote {
+    entry.id == taken.terms.id and has_figures_of(entry, taken.terms.quote, taken.days_woven)
   }
 
   quote = taken.terms.quote
@@ -70,15 +77,22 @@ fn entry_for(found: Found, taken: Listing) -> Entry? {
     earnings: quote.earnings(),
     days: quote.costing.days(),
     days_woven: taken.days_woven,
-    daily_pay: quote.daily_pay(),
+    paid_days: quote.paid_days(taken.days_woven),
+    daily_pay: taken.daily_pay,
+    is_under_minimum: taken.is_under_minimum,
   }
 }
 
 // The figures are the quote's, and add up as a coordinator would check them by hand.
-spec fn has_figures_of(entry: Entry, quote: Quote) -> Bool {
+spec fn has_figures_of(entry: Entry, quote: Quote, days_woven: Int) -> Bool {
   entry.price == quote.price
     and entry.materials == quote.costing.materials()
     and entry.days == quote.costing.days()
     and entry.earnings == entry.price - entry.materials
-    and entry.daily_pay * entry.days <= entry.earnings < (entry.daily_pay + 1) * entry.days
+    and entry.days_woven == days_woven
+    and entry.paid_days == max(entry.days, days_woven)
+    and entry.daily_pay * entry.paid_days
+      <= entry.earnings
+      < (entry.daily_pay + 1) * entry.paid_days
+    and entry.is_under_minimum == (entry.daily_pay < quote.costing.rates.daily_minimum)
 }

@@ -25,6 +25,8 @@ pub data Listing {
   closed_at: Moment?,
   cancel_reason: Text?,
   days_woven: DaysWoven,
+  daily_pay: Int,
+  is_under_minimum: Bool,
   would_be_late: Bool,
   is_own_order: Bool,
   actions: List<Action>,
@@ -75,21 +77,33 @@ spec fn is_status_of(shown: Terms, stage: Stage, now: Moment) -> Bool {
   }
 }
 
-// The listing has the true terms of a saved commission, and it's one that the user may see.
+// The pay goes by the days that were recorded, and is marked by the minimum that was agreed.
+pub spec fn has_pay_of(listing: Listing, commission: Commission) -> Bool {
+  listing.days_woven == commission.days_woven
+    and listing.daily_pay == listing.terms.quote.daily_pay_after(commission.days_woven)
+    and listing.is_under_minimum
+      == (commission.agreement is some(agreed)
+        and listing.daily_pay < agreed.quote.costing.rates.daily_minimum)
+}
+
+// The listing has the true terms and pay of a saved commission, and it's one that the user may see.
 pub spec fn is_fit_to_send(listing: Listing, db: State, user: User, now: Moment) -> Bool {
   id = listing.terms.id
   db.commissions.row(id) is some(row)
     and db.commission(id) is some(commission)
     and are_terms_of(listing.terms, db, Found { id, buyer_id: row.owner, commission }, now)
+    and has_pay_of(listing, commission)
     and access.may_see(user.id, roles.with_rank(user.role), row.owner, commission)
 }
 
 pub fn describe(db: State, viewer: Viewer, found: Found, now: Moment) -> Listing {
   claim are_terms_of(result.terms, db, found, now)
+  claim has_pay_of(result, found.commission)
   claim result.taken_at == found.commission.agreement?.taken_at
 
   Commission { agreement, posted_at, closed_at, days_woven, .. } = found.commission
   shown = terms(db, found, now)
+  daily_pay = shown.quote.daily_pay_after(days_woven)
   Listing {
     terms: shown,
     buyer: account.name_of(db, found.buyer_id),
@@ -99,6 +113,8 @@ pub fn describe(db: State, viewer: Viewer, found: Found, now: Moment) -> Listing
     closed_at,
     cancel_reason: found.commission.cancel_reason,
     days_woven,
+    daily_pay,
+    is_under_minimum: agreement is not none and daily_pay < shown.quote.costing.rates.daily_minimum,
     would_be_late: shown.status is :fair
       and shown.offer.would_be_late(shown.quote.costing.days(), now),
     is_own_order: found.buyer_id == viewer.id,

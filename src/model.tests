@@ -107,8 +107,8 @@ fn shown_by(read_list: fn() -> List<Listing> fails CallError) -> List<Shown> {
   }
 
   listings.sorted_by(it => it.terms.id[..]).map(it => {
-    Listing { terms, weaver, days_woven, .. } = it
-    (price, daily_pay) = (terms.quote.price, terms.quote.daily_pay())
+    Listing { terms, daily_pay, weaver, days_woven, .. } = it
+    price = terms.quote.price
     Shown { id: terms.id, status: terms.status, price, daily_pay, weaver, days_woven }
   })
 }

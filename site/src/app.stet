@@ -4,6 +4,7 @@ import calls { CallError }
 import router
 import site
 import widgets/dialog
+import ../../share/quote
 import ../../src/account
 import ../../src/price_list
 import ../../src/weaving
@@ -12,9 +13,11 @@ import ./account_screen
 import ./board_screen
 import ./commission_screen
 import ./design_screens
+import ./designer
 import ./ledger_screen
 import ./loom_screen
 import ./orders_screen
+import ./pay
 import ./people_screen
 import ./price_list_screen
 import ./reset_screens
@@ -22,6 +25,10 @@ import ./welcome { Welcome }
 
 // Taking a commission can't be undone, so no screen does it without asking.
 claim before Server.weaving.take_on(_) { dialog.confirm returned true }
+
+// A quote's own daily pay ignores the days woven. Only these may show it, for a design that hasn't
+// been taken or labeled as agreed.
+claim never uses quote.Quote.daily_pay except [designer.Outcome, pay.Advice, pay.Sums]
 
 // The page's settings, which an ordinary app leaves as they are.
 const config = site.Config {}

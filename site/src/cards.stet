@@ -46,8 +46,10 @@ view ForWeavers(listing: Listing) {
   live quote = listing.terms.quote
 
   <div class="headline">
-    <p><strong class="pay">{rupees(@quote.daily_pay())}</strong> " a day"</p>
-    <p class="work">"{rupees(@quote.earnings())} for {days(@quote.costing.days())}"</p>
+    <p><strong class="pay">{rupees(listing.daily_pay)}</strong> " a day"</p>
+    <p class="work">
+      "{rupees(@quote.earnings())} for {days(@quote.paid_days(listing.days_woven))}"
+    </p>
   </div>
   <small>
     "For {listing.buyer}"
@@ -66,7 +68,7 @@ view ForBuyer(listing: Listing) {
     if listing.terms.status is :short {
       "Needs {rupees(@quote.costing.lowest_price())}, or a simpler design"
     } else if listing.weaver is some(weaver) {
-      "Taken by {weaver}, at {rupees(@quote.daily_pay())} a day"
+      "Taken by {weaver}, at {rupees(listing.daily_pay)} a day"
     } else {
       "Posted on {locale.moment_date(listing.posted_at)}"
     }

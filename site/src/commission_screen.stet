@@ -7,7 +7,7 @@ import ../../src/listing { Listing }
 import ../../src/orders
 import ./decisions { Decisions }
 import ./layout { Shell }
-import ./pay { Advice, Bill, DailyPay, Sums }
+import ./pay { Advice, Bill, DailyPay, Sums, UnderMinimumBadge }
 import ./progress { Progress, percent_woven }
 import ./sari { Sari }
 import ./status { StatusBadge }
@@ -35,9 +35,12 @@ view CommissionScreen(id: Text) at "/commissions/{id}" in Shell {
       <Sari colors={@offer.colors} motifs={@quote.costing.motifs()} percent_woven={@percent_drawn}/>
     </div>
     <aside class="card stack">
-      <div><StatusBadge status={@listing.terms.status}/></div>
-      <DailyPay quote={@quote}/>
-      <Sums quote={@quote}/>
+      <div class="row">
+        <StatusBadge status={@listing.terms.status}/>
+        if @listing.is_under_minimum { <UnderMinimumBadge/> }
+      </div>
+      <DailyPay pay={@listing.daily_pay} minimum={@quote.costing.rates.daily_minimum}/>
+      <Sums quote={@quote} days_woven={@listing.days_woven}/>
       <NextStep listing={@listing}/>
       <Decisions listing={@listing}/>
     </aside>
@@ -87,7 +90,8 @@ view NextStep(listing: Listing) {
       <p class="alert warning">"The cooperative canceled this: {listing.cancel_reason else ""}"</p>
       if listing.weaver is not none { <Progress listing={listing}/> }
     }
-    :fair | :finished | :withdrawn => {}
+    :finished => <Progress listing={listing}/>
+    :fair | :withdrawn => {}
   }
   if listing.would_be_late {
     <p class="alert warning">

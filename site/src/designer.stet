@@ -109,7 +109,7 @@ view FeatureText(feature: Feature) {
 view Outcome(edit offer: Draft<Offer>, costing: Costing) {
   if @offer.price.value() is some(price) {
     quote = Quote { price, costing }
-    <DailyPay quote={quote}/>
+    <DailyPay pay={quote.daily_pay()} minimum={costing.rates.daily_minimum}/>
     <Sums quote={quote}/>
     if not quote.is_fair() {
       <Advice

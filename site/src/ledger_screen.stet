@@ -7,6 +7,7 @@ import ../../src/ledger { Entry }
 import ../../src/listing { Status }
 import ../../src/people
 import ./layout { Shell }
+import ./pay { UnderMinimumBadge }
 import ./status { StatusBadge }
 
 view LedgerScreen() at "/ledger" in Shell {
@@ -36,7 +37,7 @@ view LedgerScreen() at "/ledger" in Shell {
   <header>
     <hgroup>
       <h1>"Ledger"</h1>
-      <p>"The agreed terms of every commission. The totals leave out canceled work."</p>
+      <p>"What each commission earns, and pays a day. The totals leave out canceled work."</p>
     </hgroup>
   </header>
   <Totals entries={@table.matching_rows().filter(entry => entry.status is not :canceled)}/>
@@ -52,8 +53,10 @@ fn status_options() -> List<FilterOption> {
 }
 
 view Totals(entries: List<Entry>) {
-  live average =
-    average_daily_pay(entries.map(entry => Work { earnings: entry.earnings, days: entry.days }))
+  live average = average_daily_pay(entries.map(entry => Work {
+    earnings: entry.earnings,
+    days: entry.paid_days,
+  }))
 
   <dl class="stats">
     <div><dt>"Buyers pay"</dt><dd>{rupees(entries.sum(entry => entry.price))}</dd></div>
@@ -82,6 +85,9 @@ view Cell(entry: Entry, field: Str) {
     "days_woven" => <span class.warning={entry.days_woven > entry.days}>
       "{entry.days_woven} of {entry.days}"
     </span>
-    else => "{rupees(entry.daily_pay)}"
+    else => <div class="ledger-pay">
+      "{rupees(entry.daily_pay)} "
+      if entry.is_under_minimum { <UnderMinimumBadge/> }
+    </div>
   }
 }

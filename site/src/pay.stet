@@ -1,31 +1,35 @@
 // Shows what a price means for the weaver, and how to mend one that falls short.
-import ../../share/amounts { Price, days, rupees }
+import ../../share/amounts { DaysWoven, Price, Wage, days, rupees }
 import ../../share/quote { Costing, Quote }
 
 // The daily pay, over a bar on which the minimum always has the same place.
-pub view DailyPay(quote: Quote) {
-  live minimum = quote.costing.rates.daily_minimum
-  live filled = (quote.daily_pay() * minimum_at / @minimum).clamp(0, 100)
+pub view DailyPay(pay: Int, minimum: Wage) {
+  live filled = (pay * minimum_at / minimum).clamp(0, 100)
 
-  <div class="daily-pay" class.short={not quote.is_fair()}>
-    <p><strong>{rupees(quote.daily_pay())}</strong> " a day for the weaver"</p>
+  <div class="daily-pay" class.short={pay < minimum}>
+    <p><strong>{rupees(pay)}</strong> " a day for the weaver"</p>
     <div class="gauge" aria-hidden="true">
       <div class="filled" style.width="{@filled}%"></div>
       <div class="mark" style.width="{minimum_at}%"></div>
     </div>
-    <small style.width="{minimum_at}%">"Minimum {rupees(@minimum)}"</small>
+    <small style.width="{minimum_at}%">"Minimum {rupees(minimum)}"</small>
   </div>
 }
 
 // This is a percentage of the bar's width.
 const minimum_at = 60
 
-pub view Sums(quote: Quote) {
+pub view UnderMinimumBadge() { <span class="badge danger">"Under the minimum"</span> }
+
+pub view Sums(quote: Quote, days_woven: DaysWoven = 0) {
   <dl class="facts sums">
     <div><dt>"Price"</dt><dd>{rupees(quote.price)}</dd></div>
     <div><dt>"Less materials"</dt><dd>{rupees(quote.costing.materials())}</dd></div>
     <div class="total"><dt>"The weaver earns"</dt><dd>{rupees(quote.earnings())}</dd></div>
     <div><dt>"For weaving"</dt><dd>{days(quote.costing.days())}</dd></div>
+    if days_woven > quote.costing.days() {
+      <div class="agreed"><dt>"Agreed daily pay"</dt><dd>{rupees(quote.daily_pay())}</dd></div>
+    }
   </dl>
 }
 
