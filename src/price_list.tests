@@ -1,10 +1,13 @@
+import calls { Seen }
 import test_tabs { css }
-import server/scenarios { TestClient, anonymous, becomes_true }
+import server/scenarios { TestClient, anonymous, becomes_true, wait }
 import ./account { joined, signed_in }
 import ./main { play }
-import ./orders { posted }
+import ./orders { march, posted, terms_of, wedding_sari }
 import ./people { invited }
+import ./weaving { take_as_shown, weaver }
 import ../share/amounts
+import ../share/offer { Offer }
 
 with scenarios
 
@@ -24,6 +27,15 @@ pub fn set_minimum(coordinator: TestClient, daily_minimum: amounts.Wage) {
   rates = coordinator.send(Server.price_list.get()).rates else panic("no rates are set")
   change = Edit<Rates?>.of(rates, Rates { ..rates, daily_minimum })
   _ = coordinator.send(Server.price_list.set_rates(change))
+}
+
+pub fn edit_feature(coordinator: TestClient, name: Str, make_edit: fn(edit FeatureDetails)) {
+  feature = feature_named(coordinator, name)
+  var details = copy feature.details
+  make_edit(edit details)
+  _ = coordinator.send(
+    Server.price_list.update_feature(feature.id, Edit.of(feature.details, details))
+  )
 }
 
 const stripes = FeatureDetails { name: "Stripes", motif: :stripes, materials: 300, days: 1 }
@@ -106,7 +118,60 @@ test "a feature can't take another's name by spacing it differently" {
   })
 }
 
+test "a feature keeps its name and drawing while an open offer has it, even a short or late one" {
+  play(() => {
+    (admin, bina) = (stocked(), joined("bina"))
+    late = Offer { ..wedding_sari(bina, 20_850), needed_by: march(1) }
+    ids = [posted(bina, 15_000), bina.send(Server.orders.post(late))]
+    take_as_shown(weaver("wasim"), posted(bina, 20_850))
+    _ = bina.send(Server.orders.post(Offer { title: "Plain", price: 9_700 }))
+    wait(24h)
+    expect ids.map(id => terms_of(bina, id).status) == [:short, :lapsed]
+
+    border = feature_named(admin, "Temple border")
+    expect edit_feature(admin, "Temple border", it => {
+      it.name = "Stripes"
+      it.materials = 500
+    }) fails e and e.message.starts_with("2 open offers have this feature")
+
+    expect edit_feature(admin, "Temple border", it => { it.motif = :stripes }) fails e
+      and e.message.starts_with("2 open offers have this feature")
+    expect feature_named(admin, "Temple border") == border and border.details.materials == 400
+
+    edit_feature(admin, "Temple border", it => { it.materials = 500 })
+    edit_feature(admin, "Temple border", it => { it.days = 3 })
+    edit_feature(admin, "Temple border", it => { it.description = "Spires." })
+    admin.send(Server.price_list.set_retired(border.id, true))
+    edited = FeatureDetails { ..border.details, materials: 500, days: 3, description: "Spires." }
+    expect feature_named(admin, "Temple border")
+      == Feature { ..border, details: edited, is_retired: true }
+
+    for id in ids {
+      expect edit_feature(admin, "Temple border", it => { it.name = "Stripes" }) fails _
+      bina.send(Server.orders.withdraw(Seen.of(terms_of(bina, id))))
+    }
+
+    edit_feature(admin, "Temple border", it => { it.name = "Stripes" })
+    expect feature_named(admin, "Stripes").id == border.id
+  })
+}
+
 // ## Through the page
+
+test "a coordinator is told why a feature can't be renamed, and what to do" with test_tabs {
+  play(() => {
+    (admin, bina) = (stocked(), joined("bina"))
+    _ = posted(bina, 20_850)
+    office = admin.open_tab("/prices")
+    office.click("Change Temple border")
+    office.click("Edit")
+    office.type("Name", "Stripes")
+    office.click("Save")
+    expect office.is_visible(
+      "1 open offer has this feature, so its name and drawing can't change. You can retire it, and add a new one under another name."
+    )
+  })
+}
 
 test "a coordinator sets the first rates, and a weaver sees them arrive" with test_tabs {
   play(() => {
