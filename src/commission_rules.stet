@@ -136,3 +136,23 @@ pub fn adds_only_current_features(before: State, after: State) -> Bool {
     })
   })
 }
+
+// An open offer has only its features' ids, so a new name or drawing would change its design.
+pub fn open_designs_stay(before: State, after: State) -> Bool {
+  after.features.all_changes(before.features, (id, old_row, new_row) => {
+    (some(was), some(now)) = (old_row?.details, new_row?.details) else return true
+    (now.name == was.name and now.motif == was.motif) or not is_in_open_offer(after, id)
+  })
+}
+
+fn is_in_open_offer(db: State, feature_id: Text) -> Bool {
+  claim result == any id: Text {
+    db.commission(id) is some(saved) and saved.stage is :open and saved.offer.feature_ids.has(feature_id)
+  }
+
+  ids = db.commissions.all_by(it => it.open).keys()
+  prove every id: Text { ids.has(id) == (db.commission(id)?.stage == :open) }
+  ids.any(id => {
+    db.commissions.get(id) is some(row) and contents(row).offer.feature_ids.has(feature_id)
+  })
+}

@@ -133,6 +133,12 @@ pub State is saved_state.Stored {
     )
     proved require kept_current
 
+    kept_designs = tx.keeps_rule(
+      "a feature keeps its name and drawing while an open offer has it",
+      commission_rules.open_designs_stay(before, after),
+    )
+    proved require kept_designs
+
     within_limit = commissions.all_new_values(
       before.commissions,
       stored => stored.owner,

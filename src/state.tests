@@ -84,6 +84,25 @@ test "a feature is never deleted, and the rates are never cleared" {
   expect verdict("ann", :admin, current => { current.rates = none }) == rule
 }
 
+test "a feature keeps its name and drawing while an open offer has it" {
+  rule = "a feature keeps its name and drawing while an open offer has it"
+  (details, if_open) = each(
+    (FeatureDetails { ..checks.details, name: "checks" }, rule),
+    (FeatureDetails { ..checks.details, motif: :stripes }, rule),
+    (FeatureDetails { ..checks.details, description: "Fine.", materials: 1, days: 9 }, allowed),
+  )
+
+  plain = Commission { ..open, offer: Offer { ..sari, feature_ids: [] } }
+  for row in [open, lapsed, plain, weaving, finished, withdrawn, canceled] {
+    var before = sample_state()
+    before.commissions.remove("lapsed")
+    before.commissions.put("open", Private("bina", row))
+    expect verdict_from(before, "ann", :admin, it => it.features.put("checks", SavedFeature {
+      details,
+    })) == if row == open or row == lapsed { if_open } else { allowed }
+  }
+}
+
 test "only its buyer posts, changes or withdraws an offer" {
   rule = "only its buyer posts, changes or withdraws an offer"
   dearer = Commission { ..open, offer: Offer { ..sari, price: 12_000 } }
