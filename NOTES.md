@@ -4,7 +4,6 @@
 The brief leaves these open. Each says what the app does until the owner decides otherwise.
 
 - **Should an offer that was closed before anyone took it keep the figures that it had?** It doesn't. Its price and choice of features stay, but its materials, days and daily pay follow today's price list, since nothing was agreed.
-- **Should a buyer have to agree again when the price list changes under their open offer?** They don't, and aren't mailed. If a coordinator edits "Temple border" into "Stripes", the offer becomes one for stripes, and a weaver can take it for good. A fall in the rates likewise lets a weaver take an old offer that had been short.
 - **How many commissions may one weaver hold?** Any number. So one weaver can empty the board, and only a coordinator can undo that, by canceling each.
 - **Should "Order this design again" say what it left out?** It doesn't. It copies the name, the colors and the features that are still offered, and drops retired features and the note.
 
@@ -20,6 +19,7 @@ The brief leaves these open. Each says what the app does until the owner decides
 9. A commission that has been finished, withdrawn or canceled stays as it is, and none is ever erased.
 10. Nobody sees a commission that the table below doesn't give them.
 11. A commission's dates are when it was posted, taken and closed. It has a reason for canceling just if it was canceled.
+12. A commission is only taken with the feature names and drawings that its offer had when its buyer last saved it.
 
 | Who | Sees | May |
 |-|-|-|
@@ -36,6 +36,7 @@ The brief leaves these open. Each says what the app does until the owner decides
 - An open offer follows today's costs and minimum. Its buyer needn't agree again, so a rise can leave it short, and a fall can let a weaver take one that had been.
 - A weaver can't hand a commission back. A coordinator cancels it, and the buyer can order the design again. What's owed for the days already woven is settled outside the app.
 - Nobody can post an offer until a coordinator has set the rates.
+- While any open offer has a feature, even a short offer or one past its date, an edit to its name or drawing is refused whole. Its materials, days and description can still change. It can be retired, and its replacement needs another name.
 - A feature is retired, and never deleted. It can't be added to an offer after that, but an offer that already has it keeps it, and can still be taken.
 - If an offer or its figures change just before someone presses a button that takes, mends, withdraws or cancels it, nothing is saved. They're told, and can press again.
 - A buyer can have up to 10 open offers. Disabling an account cancels its open offers, and leaves alone any that were taken.

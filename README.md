@@ -28,6 +28,7 @@ For every change that the server can make (`State.rules` in src/state.stet):
 - Its dates are when it was posted, taken and closed. Canceling gives a reason, and nothing else sets or changes one.
 - No offer is posted, changed or taken for a day that has ended in India.
 - An offer gains only features that are listed and not retired, and a feature is never deleted.
+- A feature's name and drawing don't change while any open offer has it. So a commission is taken with those that its offer had when its buyer last saved it.
 - A buyer has at most ten open offers, and posts at most thirty a day that no weaver takes.
 
 For taking a commission (src/weaving.stet):

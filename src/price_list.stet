@@ -3,6 +3,7 @@
 import calls { Edit }
 import server/backend { Staff, Tx, User }
 import ../share/catalog { Feature, FeatureDetails, PriceList, Rates }
+import ./access
 import ./names
 import ./starter_list
 import ./state { SavedFeature, State }
@@ -69,12 +70,17 @@ export mutation add_feature(
 export mutation update_feature(
   _: Staff,
   edit db: State,
+  edit tx: Tx,
   id: Text,
   change: Edit<FeatureDetails>,
 ) -> FeatureDetails {
   saved = find_feature(db, id)
   details = change.over(saved.details)
-  check_name_is_free(db, id, details.name)
+  if details.name != saved.details.name or details.motif != saved.details.motif {
+    check_is_in_no_open_offer(db, tx, id)
+    check_name_is_free(db, id, details.name)
+  }
+
   db.features.put(id, SavedFeature { ..saved, details })
   details
 }
@@ -92,6 +98,17 @@ export mutation load_starter_list(_: Staff, edit db: State, edit tx: Tx) {
 
 fn find_feature(db: State, id: Str) -> SavedFeature {
   db.features.get(id) else fail calls.not_found("That feature isn't on the price list.")
+}
+
+// A buyer chose the feature by its name and drawing.
+fn check_is_in_no_open_offer(db: State, tx: Tx, id: Text) {
+  count = access.actor(tx).open_offers(db).count(it => it.commission.offer.feature_ids.has(id))
+  if count > 0 {
+    offers = count.with_noun("open offer has", "open offers have")
+    fail calls.invalid(
+      "{offers} this feature, so its name and drawing can't change. You can retire it, and add a new one under another name."
+    )
+  }
 }
 
 // A buyer who is told to leave out a feature has to know which one is meant.

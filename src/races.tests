@@ -3,14 +3,14 @@
 import calls { Edit, Seen }
 import tasks
 import server/scenarios { Call, Reply, wait }
-import ../share/catalog { Rates }
+import ../share/catalog { FeatureDetails, Rates }
 import ../share/offer { Offer }
 import ./account { joined }
 import ./main { play }
 import ./office
 import ./orders { posted, terms_of, wedding_sari }
 import ./people { invited }
-import ./price_list { stocked }
+import ./price_list { feature_named, stocked }
 import ./starter_list
 import ./weaving { taking, weaver }
 
@@ -109,5 +109,20 @@ test "of two offers that race for a buyer's tenth place, one gets it" {
     replies = race([admin.new_call(plain), admin.new_call(plain)])
     expect replies.count(reply => reply.contains("You have 10 open offers.")) == 1
     expect admin.send(Server.orders.mine()).size == 10
+  })
+}
+
+test "if a feature is renamed as an offer is posted, the offer keeps the name that it began with" {
+  play(() => {
+    (admin, bina) = (stocked(), joined("bina"))
+    border = feature_named(admin, "Temple border")
+    rename = Edit.of(border.details, FeatureDetails { ..border.details, name: "Stripes" })
+    replies = race([
+      bina.new_call(Server.orders.post(wedding_sari(bina, 21_000))),
+      admin.new_call(Server.price_list.update_feature(border.id, rename)),
+    ])
+
+    name = bina.send(Server.orders.mine())[0].terms.quote.costing.lines[0].name
+    expect (statuses(replies), name[..]) is ([200, 400], "Temple border") | ([200, 200], "Stripes")
   })
 }

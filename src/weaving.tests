@@ -1,11 +1,10 @@
-import calls { Edit, ExportCall }
+import calls { ExportCall }
 import server/scenarios { TestClient, anonymous, kill, start, wait }
-import ../share/catalog { FeatureDetails }
 import ./account { joined }
 import ./main { play }
 import ./orders { march, posted, set_price, terms_of, wedding_sari }
 import ./people { invited }
-import ./price_list { set_minimum, stocked }
+import ./price_list { edit_feature, set_minimum, stocked }
 
 with scenarios
 
@@ -49,10 +48,7 @@ test "a weaver isn't bound to a price or rates that changed after they looked" {
 }
 
 pub fn set_tassel_days(coordinator: TestClient, days: amounts.ExtraDays) {
-  features = coordinator.send(Server.price_list.get()).features
-  tassels = features.first_where(it => it.details.motif is :tassels) else panic("it isn't listed")
-  change = Edit.of(tassels.details, FeatureDetails { ..tassels.details, name: "Kuchu", days })
-  _ = coordinator.send(Server.price_list.update_feature(tassels.id, change))
+  edit_feature(coordinator, "Hand-tied tassels", it => { it.days = days })
 }
 
 test "a commission keeps its terms through new rates, its buyer's edits and a restart" {
@@ -64,6 +60,7 @@ test "a commission keeps its terms through new rates, its buyer's edits and a re
 
     set_minimum(admin, 2_000)
     set_tassel_days(admin, 9)
+    edit_feature(admin, "Hand-tied tassels", it => { it.name = "Kuchu" })
     expect set_price(bina, id, 100) fails e and e.message.starts_with("A weaver has already taken")
     expect bina.send(Server.orders.withdraw(Seen.of(agreed))) fails e and e.kind is :forbidden
     kill()
