@@ -24,9 +24,14 @@ pub fn feature_named(user: TestClient, name: Str) -> Feature {
 }
 
 pub fn set_minimum(coordinator: TestClient, daily_minimum: amounts.Wage) {
+  edit_rates(coordinator, it => { it.daily_minimum = daily_minimum })
+}
+
+pub fn edit_rates(coordinator: TestClient, make_edit: fn(edit Rates)) {
   rates = coordinator.send(Server.price_list.get()).rates else panic("no rates are set")
-  change = Edit<Rates?>.of(rates, Rates { ..rates, daily_minimum })
-  _ = coordinator.send(Server.price_list.set_rates(change))
+  var edited = copy rates
+  make_edit(edit edited)
+  _ = coordinator.send(Server.price_list.set_rates(Edit<Rates?>.of(rates, edited)))
 }
 
 pub fn edit_feature(coordinator: TestClient, name: Str, make_edit: fn(edit FeatureDetails)) {
@@ -153,6 +158,9 @@ test "a feature keeps its name and drawing while an open offer has it, even a sh
 
     edit_feature(admin, "Temple border", it => { it.name = "Stripes" })
     expect feature_named(admin, "Stripes").id == border.id
+    for id in ids {
+      expect terms_of(bina, id).quote.costing.lines[0].name == "Temple border"
+    }
   })
 }
 
