@@ -13,6 +13,7 @@ import server/http
 import server/private_rows
 import server/saved_state
 import ./access
+import ./closed  // so that its proof is checked
 import ./commission
 import ./commission_rules
 import ./people

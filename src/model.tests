@@ -47,7 +47,7 @@ data Order {
   price: Int,
   closed_as: Status? = none,
   weaver: Person? = none,
-  agreed: Costs? = none,
+  kept: Costs? = none,  // once it's taken or closed
   days_woven: Int = 0,
 }
 
@@ -60,7 +60,7 @@ fn Model.is_weaver(self, person: Person) -> Bool {
 }
 
 fn Model.pay(self, order: Order) -> Int {
-  (order.price - 5_750) / max((order.agreed else @costs).days, order.days_woven)
+  (order.price - 5_750) / max((order.kept else @costs).days, order.days_woven)
 }
 
 fn Model.status(self, order: Order) -> Status {
@@ -83,11 +83,11 @@ fn Model.allows(self, person: Person, order: Order, act: Act) -> Bool {
 fn Model.after(self, person: Person, order: Order, act: Act) -> Order {
   match act {
     :revise(bid) | :mend(bid) => Order { ..order, price: bid.price }
-    :withdraw => Order { ..order, closed_as: :withdrawn }
-    :take_on => Order { ..order, weaver: person, agreed: @costs }
+    :withdraw => Order { ..order, closed_as: :withdrawn, kept: @costs }
+    :take_on => Order { ..order, weaver: person, kept: @costs }
     :record_days => Order { ..order, days_woven: order.days_woven + 4 }
     :finish => Order { ..order, closed_as: :finished }
-    :cancel => Order { ..order, closed_as: :canceled }
+    :cancel => Order { ..order, closed_as: :canceled, kept: order.kept else @costs }
   }
 }
 
@@ -244,4 +244,17 @@ test "everyone in turn tries every act, on a commission at every stage" {
     each(:revise(:ample), :mend(:ample), :withdraw, :take_on, :record_days, :finish, :cancel)
   people: List<Person> = if each(true, false) { Person.all } else { Person.all.reversed() }
   agrees_with_model(lead_in + people.map(person => Step.act(person, 1, act)))
+}
+
+test "the price list changes before and after each act" {
+  set_time_limit(3m)
+  person = Person.all[each(0..Person.all.size)]
+  act: Act = each(:withdraw, :take_on, :cancel)
+  agrees_with_model([
+    :act(:bina, 1, :revise(:ample)),
+    :set_tassels(true),
+    :act(person, 1, act),
+    :set_tassels(false),
+    :restart,
+  ])
 }
