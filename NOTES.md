@@ -3,7 +3,6 @@
 ## Open questions
 The brief leaves these open. Each says what the app does until the owner decides otherwise.
 
-- **Should an offer that was closed before anyone took it keep the figures that it had?** It doesn't. Its price and choice of features stay, but its materials, days and daily pay follow today's price list, since nothing was agreed.
 - **How many commissions may one weaver hold?** Any number. So one weaver can empty the board, and only a coordinator can undo that, by canceling each.
 - **Should "Order this design again" say what it left out?** It doesn't. It copies the name, the colors and the features that are still offered, and drops retired features and the note.
 
@@ -20,6 +19,7 @@ The brief leaves these open. Each says what the app does until the owner decides
 10. Nobody sees a commission that the table below doesn't give them.
 11. A commission's dates are when it was posted, taken and closed. It has a reason for canceling just if it was canceled.
 12. A commission is only taken with the feature names and drawings that its offer had when its buyer last saved it.
+13. Nothing that's shown of a closed commission's design or figures changes with the price list.
 
 | Who | Sees | May |
 |-|-|-|
@@ -41,6 +41,7 @@ The brief leaves these open. Each says what the app does until the owner decides
 - If an offer or its figures change just before someone presses a button that takes, mends, withdraws or cancels it, nothing is saved. They're told, and can press again.
 - A buyer can have up to 10 open offers. Disabling an account cancels its open offers, and leaves alone any that were taken.
 - Anyone with an email address may join and post at once. In one day in India, a buyer can post up to 30 offers that no weaver has taken. Withdrawing one doesn't make room, and changing one doesn't count.
+- An offer that's withdrawn or canceled before anyone takes it keeps the features, materials, days and minimum that it had when it closed. README.md has the rule for those that an earlier release closed.
 - A coordinator has to give a reason for canceling, and can't cancel a finished sari.
 - A weaver may record more days than were agreed, which doesn't change the terms. Daily pay is then the earnings over the recorded days, on every screen and in the ledger's average, and the commission's screen also gives the agreed daily pay. Fewer days never raise it, and taking is judged on the listed days.
 - Pay under the minimum that applied when a commission was taken is marked "Under the minimum", on its screen and in the ledger, even if it was canceled.

@@ -18,6 +18,11 @@ Open http://127.0.0.1:8081 and sign in. Set the rates, or press "Start from an e
     stet test --scripts     # runs the tests, which need Node 22.15 or later and Chromium
     stet accept             # records the stored types, after they change
 
+### Offers that an earlier release closed
+Earlier releases saved no figures with an offer that was withdrawn or canceled before anyone took it. **Such an offer keeps the features and figures that it shows when this release first starts,** from the price list as it stands then.
+
+Take a backup before that start, since an earlier release won't open the data afterward unless it's told to drop those figures (`stet doc STORE-MIGRATIONS.back`).
+
 ## What's proved
 For every change that the server can make (`State.rules` in src/state.stet):
 - A commission is only taken if it pays at least the daily minimum after materials, at the buyer's price and the rates then in force. What's agreed has each feature's name, motif, materials and days as they were then listed.
@@ -25,6 +30,7 @@ For every change that the server can make (`State.rules` in src/state.stet):
 - Only a weaver takes it, in their own name, and never their own order. Only that weaver records the work.
 - Only its buyer posts, changes or withdraws an offer. Only a coordinator or an admin cancels one, or changes the price list.
 - A commission begins as an open offer and is never erased, and a closed one's saved record never changes.
+- An offer that closes untaken is saved with the features, materials, days and minimum that it then had.
 - Its dates are when it was posted, taken and closed. Canceling gives a reason, and nothing else sets or changes one.
 - No offer is posted, changed or taken for a day that has ended in India.
 - An offer gains only features that are listed and not retired, and a feature is never deleted.
@@ -47,7 +53,8 @@ For every price and design (share/quote.stet, src/same_price.stet):
 - Trying new rates on an offer changes only its rates.
 
 For what the server sends (src/access.stet, src/listing.stet, src/privacy.stet, and the claims on each query):
-- A commission's screen, a buyer's orders, the board and a weaver's loom have only commissions that NOTES.md lets that person see. Each comes with its true offer and status, and with the agreed figures, or today's if it was never taken.
+- A commission's screen, a buyer's orders, the board and a weaver's loom have only commissions that NOTES.md lets that person see. Each comes with its true offer and status, and with the agreed figures, those that it closed with, or today's if it's still open.
+- No change of rates, and no edit of a feature, alters anything that's sent about a taken or closed commission (src/closed.stet).
 - Each comes with that daily pay, and is marked just if it was taken and pays less than the minimum of that time.
 - Those three lists leave out none of the buyer's orders, the open offers that haven't lapsed, or the weaver's commissions.
 - Only coordinators and admins get the ledger, and its figures are the agreed ones, with the same daily pay and mark.
@@ -74,13 +81,14 @@ On every change, and not proved: that each commission which it touches can still
 - The names, dates and days woven that are sent with a commission, and the totals on the loom and the ledger.
 - That the ledger tells namesakes apart, and that no two features have the same name.
 - That no link leads to a refusal, and that the longest text fits on a phone (src/screens.tests).
+- That a start copies the price list for offers which an earlier release closed (src/old_prices.tests). That the copy never changes afterward is proved.
 - Mail, the warning that a sari would be late, accounts and roles, and that disabling a buyer does clear their offers.
 - Races (src/races.tests), lost replies and crashes, which the tests simulate.
 - That each of the rules in `State.rules` refuses a change that breaks it (src/state.tests).
 
 ## Finding your way
 - share/ has the sums and the types that the page and the server both use. Start with quote.stet.
-- src/ is the server, with its tests. state.stet has the data, commission_rules.stet how it may change, and access.stet who may see and do what. privacy.stet and same_price.stet hold only proofs.
+- src/ is the server, with its tests. state.stet has the data, commission_rules.stet how it may change, and access.stet who may see and do what. closed.stet, privacy.stet and same_price.stet hold only proofs.
 - site/src/ is the page, which starts in app.stet.
 
 The page uses Stet's look, data tables, dialogs, menus, toasts and icons. A commission's bill is a plain table and not extra/data_table, since it's a few fixed lines over a total, with nothing to sort or filter. The board is cards and not a data table, since each offer leads with its drawing.

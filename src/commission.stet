@@ -35,6 +35,9 @@ pub data Commission {
   days_woven: DaysWoven = 0,
   closed_at: Moment? = none,
   cancel_reason: Reason? = none,
+
+  // The figures that an offer had when it closed untaken. An older one has none (old_prices.stet).
+  closing_quote: Quote? = none,
 } where stage is :canceled or (agreement is not none) == (stage is :weaving | :finished)
 
 pub data CommissionIndexes {

@@ -111,6 +111,17 @@ pub fn only_canceling_gives_a_reason(before: State, after: State) -> Bool {
   })
 }
 
+pub fn closing_saves_the_quote(before: State, after: State) -> Bool {
+  every_change(before, after, change => {
+    closes = change.moves_to(:withdrawn) or change.moves_to(:canceled)
+    if closes and change.after.agreement is none {
+      return change.after.closing_quote == before.quote_for(change.after.offer)
+    }
+
+    change.after.closing_quote == change.before?.closing_quote
+  })
+}
+
 pub fn lapsed_offers_wait(before: State, after: State, now: Moment) -> Bool {
   every_change(before, after, change => {
     is_offered = change.before?.offer != change.after.offer

@@ -36,7 +36,7 @@ pub fn terms(db: State, found: Found, now: Moment) -> Terms {
   claim are_terms_of(result, db, found, now)
 
   offer = found.commission.offer
-  quote = found.commission.agreement?.quote else db.quote_for(offer)
+  quote = quote_of(db, found.commission)
   status: Status = match found.commission.stage {
     :open if offer.has_lapsed(now) => :lapsed
     :open => if quote.is_fair() { :fair } else { :short }
@@ -49,12 +49,18 @@ pub fn terms(db: State, found: Found, now: Moment) -> Terms {
   Terms { id: found.id, offer, quote, status }
 }
 
-// People are shown what was agreed, whatever the price list says now. Until then, it's today's
-// rates.
+fn quote_of(db: State, commission: Commission) -> Quote {
+  if commission.stage is :open { return db.quote_for(commission.offer) }
+  commission.agreement?.quote else commission.closing_quote else db.old_prices.quote_for(commission.offer)
+}
+
+// Only an open offer follows today's rates. Any other keeps what was agreed, or what it closed with.
 pub spec fn are_terms_of(shown: Terms, db: State, found: Found, now: Moment) -> Bool {
-  has_right_quote = match found.commission.agreement {
-    some(agreement) => shown.quote == agreement.quote
-    none => db.is_todays_quote(shown.quote, found.commission.offer)
+  has_right_quote = match (found.commission.agreement, found.commission.closing_quote) {
+    (some(agreement), _) => shown.quote == agreement.quote
+    _ if found.commission.stage is :open => db.is_todays_quote(shown.quote, found.commission.offer)
+    (_, some(kept)) => shown.quote == kept
+    (_, none) => db.old_prices.gives(shown.quote, found.commission.offer)
   }
 
   shown.id == found.id

@@ -16,6 +16,7 @@ import ./access
 import ./closed  // so that its proof is checked
 import ./commission
 import ./commission_rules
+import ./old_prices
 import ./people
 import ./privacy  // so that its proofs are checked
 import ./routes
@@ -41,6 +42,7 @@ fn main() {
     // After a deploy, a returning visitor then downloads only what has changed in the scripts.
     earlier_pages.remember(edit page, database.upload_folder().path)
     people.add_first_admin()
+    old_prices.copy_at_start()
 
     // Up to four cores serve requests. They share what's provided above, and each has its own
     // copy of anything that's created inside this call (stet doc SERVICE.cores).

@@ -52,13 +52,14 @@ spec fn only_cancels(before: State, after: State, buyer_id: Str, now: Moment) ->
   every id: Text {
     match (before.commissions.row(id), after.commissions.row(id)) {
       (some(old_row), some(row)) => identical(old_row, row)
-        or (old_row.owner == buyer_id and is_cancellation(old_row, row, now))
+        or (old_row.owner == buyer_id and is_cancellation(before, old_row, row, now))
       (old_row, row) => old_row is none and row is none
     }
   }
 }
 
 spec fn is_cancellation(
+  before: State,
   old_row: Private<Commission>,
   row: Private<Commission>,
   now: Moment,
@@ -68,21 +69,25 @@ spec fn is_cancellation(
     and row.read(reader) is some(canceled)
     and was.stage is :open
     and canceled.cancel_reason is not none
+    and canceled.closing_quote is some(quote)
+    and before.is_todays_quote(quote, was.offer)
     and identical(canceled, Commission {
       ..was,
       stage: :canceled,
       closed_at: now,
       cancel_reason: canceled.cancel_reason,
+      closing_quote: canceled.closing_quote,
     })
 }
 
 fn save_canceled(edit db: State, found: Found, reason: Reason, now: Moment) {
-  canceled = Commission {
+  var canceled = Commission {
     ..found.commission,
     stage: :canceled,
     closed_at: now,
     cancel_reason: reason,
   }
 
+  if canceled.agreement is none { canceled.closing_quote = db.quote_for(canceled.offer) }
   db.commissions.put(found.id, Private(found.buyer_id, canceled))
 }

@@ -9,6 +9,7 @@ import ../share/offer { Offer, today }
 import ../share/quote { Costing, Line, Quote }
 import ./commission { Commission, CommissionIndexes }
 import ./commission_rules
+import ./old_prices { OldPrices }
 import ./roles { Role }
 
 // A form shows the message that follows each `where`.
@@ -24,6 +25,7 @@ pub type State {
   pub features: store.Table<Text, SavedFeature> = store.Table(),  // by id
   pub commissions: store.Table<Text, Private<Commission>, store.InMemory, CommissionIndexes> =
     store.Table(),
+  pub old_prices: OldPrices = OldPrices {},
 }
 
 pub State is store.Tables
@@ -99,7 +101,7 @@ pub State is saved_state.Stored {
   // This runs after every change, whichever mutation, job or sign-up made it. If a rule is broken,
   // nothing is saved.
   fn rules(before: State, after: State, edit tx: saved_state.Tx) {
-    State { names, rates, features, commissions } = after
+    State { names, rates, features, commissions, old_prices } = after
 
     only_own_name = names.all_changes(before.names, (member_id, _, _) => member_id == tx.user_id)
     tx.guard_rule(
@@ -216,6 +218,20 @@ pub State is saved_state.Stored {
       commission_rules.dates_are_true(before, after, tx.now),
     )
     proved require kept_dates
+
+    kept_closing_quotes = tx.keeps_rule(
+      "an offer that closes untaken keeps the figures that it had",
+      commission_rules.closing_saves_the_quote(before, after),
+    )
+    proved require kept_closing_quotes
+
+    same_old_prices = old_prices.rates == before.old_prices.rates
+      and old_prices.features.all_changes(before.old_prices.features, (_, _, _) => false)
+    kept_old_prices = tx.keeps_rule(
+      "the old prices never change once they're copied",
+      same_old_prices or before.old_prices.rates is none,
+    )
+    proved require kept_old_prices
 
     kept_lapses = tx.keeps_rule(
       "nobody offers or takes a sari for a day that has passed",

@@ -22,7 +22,14 @@ const new = Commission { ..open, posted_at: now }
 const lapsed = Commission { ..open, offer: Offer { ..sari, needed_by: time.date(earlier + 24h) } }
 const weaving = taken_by("wasim", fair_quote)
 const finished = Commission { ..weaving, stage: :finished, closed_at: now }
-const withdrawn = Commission { ..open, stage: :withdrawn, closed_at: now }
+
+const withdrawn = Commission {
+  ..open,
+  stage: :withdrawn,
+  closed_at: now,
+  closing_quote: fair_quote,
+}
+
 const canceled = Commission { ..weaving, stage: :canceled, closed_at: now, cancel_reason: "Flood" }
 
 fn taken_by(weaver_id: Str, quote: Quote, at: Moment = now) -> Commission {
@@ -226,6 +233,32 @@ test "a commission's dates are when it was posted, taken and closed" {
 
   expect saving(user_id, role, id, row)
     == "a commission's dates are when it was posted, taken and closed"
+}
+
+test "an offer that closes untaken keeps the figures that it had" {
+  rule = "an offer that closes untaken keeps the figures that it had"
+  dropped = Commission { ..withdrawn, stage: :canceled, cancel_reason: "Spam" }
+  doctored = Quote { ..fair_quote, costing: Costing { rates, lines: [] } }
+  for row in [withdrawn, dropped] {
+    expect saving("bina", :admin, "open", row) == allowed
+    for closing_quote in [none, some(doctored)] {
+      expect saving("bina", :admin, "open", Commission { ..row, closing_quote }) == rule
+    }
+  }
+
+  for (id, row) in [("new", new), ("open", open), ("weaving", canceled)] {
+    expect saving("bina", :admin, id, Commission { ..row, closing_quote: fair_quote }) == rule
+  }
+}
+
+test "the old prices never change once they're copied" {
+  rule = "the old prices never change once they're copied"
+  expect verdict("", :buyer, it => { it.old_prices.rates = rates }) == allowed
+
+  var before = sample_state()
+  before.old_prices.rates = rates
+  expect verdict_from(before, "ann", :admin, it => { it.old_prices.rates = none }) == rule
+  expect verdict_from(before, "ann", :admin, it => it.old_prices.features.put("a", checks)) == rule
 }
 
 test "nobody offers or takes a sari for a day that has passed" {
