@@ -1,6 +1,6 @@
 // Ordering an earlier design again, after the price list has changed.
 import test_tabs { BrowserTab, css }
-import server/scenarios { TestClient }
+import server/scenarios { TestClient, wait }
 import ../share/offer { Offer }
 import ./account { joined }
 import ./loom { finish }
@@ -65,6 +65,60 @@ test "with nothing retired or renamed there's no message, and only its buyer get
       tab = user.open_tab("/design/from/{id}")
       expect tab.count(css(".design-changes")) == 0 and ticked(tab).size == 3
       expect tab.value(note_field) == note
+    }
+  })
+}
+
+table Fate | is_retired: Bool | is_renamed: Bool {
+  kept     | false            | false
+  renamed  | false            | true
+  retired  | true             | false
+  both     | true             | true
+}
+
+test "each feature is either in the form as it was, or named above it" {
+  set_time_limit(3m)
+  names = ["Temple border", "Brocade end panel", "Hand-tied tassels"]
+  fates = [Fate.all[each(0..4)], Fate.all[each(0..4)], each(Fate.kept, Fate.retired)]
+  play(() => {
+    (admin, bina) = (stocked(), joined("bina"))
+    id = finished_sari(bina, weaver("wasim"))
+    for i, fate in fates {
+      if fate.is_retired { set_retired(admin, names[i], true) }
+      if fate.is_renamed {
+        edit_feature(admin, names[i], it => { it.name = "New {i}" })
+      }
+    }
+
+    tab = bina.open_tab("/design/from/{id}")
+    (told, chosen) = (changes(tab), ticked(tab))
+    expect chosen.size == fates.count(it => not it.is_retired)
+    for i, fate in fates {
+      said = told.filter(it => it.contains(names[i])).join(" ")
+      expect said.is_empty() == chosen.has(names[i])
+      expect said.contains("left out") == fate.is_retired
+      expect said.contains("New {i}") == fate.is_renamed
+      expect chosen.has("New {i}") == (fate is :renamed)
+    }
+  })
+}
+
+test "a feature that's retired while the form is open is either still ticked, or named above it" {
+  play(() => {
+    (admin, bina) = (stocked(), joined("bina"))
+    tab = bina.open_tab("/design/from/{finished_sari(bina, weaver("wasim"))}")
+    has_begun = each(false, true)
+    if has_begun { tab.click("Zari buttas") }
+
+    set_retired(admin, "Hand-tied tassels", true)
+    edit_feature(admin, "Temple border", it => { it.name = "Stripes" })
+    wait(15s)
+    renamed = "“Temple border” is now “Stripes”."
+    if has_begun {
+      expect tab.is_checked("Hand-tied tassels") and changes(tab) == [renamed]
+    } else {
+      expect ticked(tab) == ["Stripes", "Brocade end panel"]
+      expect changes(tab) == [renamed, "“Hand-tied tassels” was left out, because it's retired."]
     }
   })
 }
