@@ -4,7 +4,6 @@
 The brief leaves these open. Each says what the app does until the owner decides otherwise.
 
 - **How many commissions may one weaver hold?** Any number. So one weaver can empty the board, and only a coordinator can undo that, by canceling each.
-- **Should "Order this design again" say what it left out?** It doesn't. It copies the name, the colors and the features that are still offered, and drops retired features and the note.
 
 ## Rules that must always hold
 1. No weaver can take a commission that pays less than the daily minimum after materials, at the rates in force when they take it.
@@ -42,6 +41,7 @@ The brief leaves these open. Each says what the app does until the owner decides
 - A buyer can have up to 10 open offers. Disabling an account cancels its open offers, and leaves alone any that were taken.
 - Anyone with an email address may join and post at once. In one day in India, a buyer can post up to 30 offers that no weaver has taken. Withdrawing one doesn't make room, and changing one doesn't count.
 - An offer that's withdrawn or canceled before anyone takes it keeps the features, materials, days and minimum that it had when it closed. README.md has the rule for those that an earlier release closed.
+- "Order this design again" copies the name, the colors and the features that are still offered, and the note if it's the person's own order. The price and date stay blank. Above the form it names each feature that was left out because it's retired, and each that has been renamed, with both names.
 - A coordinator has to give a reason for canceling, and can't cancel a finished sari.
 - A weaver may record more days than were agreed, which doesn't change the terms. Daily pay is then the earnings over the recorded days, on every screen and in the ledger's average, and the commission's screen also gives the agreed daily pay. Fewer days never raise it, and taking is judged on the listed days.
 - Pay under the minimum that applied when a commission was taken is marked "Under the minimum", on its screen and in the ledger, even if it was canceled.

@@ -80,6 +80,7 @@ On every change, and not proved: that each commission which it touches can still
 - That no count, order, id or other reply gives away a hidden commission or an email address (src/access.tests).
 - The names, dates and days woven that are sent with a commission, and the totals on the loom and the ledger.
 - That the ledger tells namesakes apart, and that no two features have the same name.
+- What "Order this design again" copies, and that it names each feature that's left out or renamed.
 - That no link leads to a refusal, and that the longest text fits on a phone (src/screens.tests).
 - That a start copies the price list for offers which an earlier release closed (src/old_prices.tests). That the copy never changes afterward is proved.
 - Mail, the warning that a sari would be late, accounts and roles, and that disabling a buyer does clear their offers.

@@ -148,7 +148,8 @@ test "ordering again copies the design, without what has been retired" {
 
     tab = bina.open_tab("/commissions/{id}")
     tab.click("Order this design again")
-    expect tab.value("Name your sari") == "Wedding sari" and not tab.is_visible("Temple border")
+    expect tab.value("Name your sari") == "Wedding sari"
+    expect not tab.has_text(css("form"), "Temple border")
     expect tab.texts(css(".starting-price strong")) == ["₹19,050"]
   })
 }

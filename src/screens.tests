@@ -5,7 +5,7 @@ import server/scenarios { TestClient }
 import ../share/catalog { FeatureDetails }
 import ../share/offer { Offer }
 import ./account { joined }
-import ./loom { finish }
+import ./loom { finish, record_days }
 import ./main { play }
 import ./office
 import ./orders { posted, terms_of }
@@ -71,9 +71,13 @@ test "the longest text that anyone can enter fits on a phone, even with no space
     for id in [copy taken, copy canceled] { take_as_shown(wasim, id) }
     admin.send(Server.office.cancel(Seen.of(terms_of(admin, canceled)), "W".repeat(300)))
 
+    admin.send(Server.price_list.set_retired(feature_id, true))
+    record_days(wasim, taken, 99_999)
+
     var too_wide = List<Text>()
     visits: List<(TestClient, Text, List<Text>)> = [
       (copy bina, "/design", []),
+      (copy bina, "/design/from/{canceled}", []),
       (copy bina, "/orders", []),
       (copy bina, "/commissions/{short}", []),
       (copy bina, "/commissions/{canceled}", []),

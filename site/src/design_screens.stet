@@ -4,6 +4,8 @@ import router
 import widgets/toasts
 import ../../share/catalog { PriceList }
 import ../../share/offer { Offer }
+import ../../share/quote { Line }
+import ../../src/listing { Listing }
 import ../../src/orders
 import ../../src/price_list
 import ./designer { Designer }
@@ -19,16 +21,22 @@ view OrderAgainScreen(id: Text) at "/design/from/{id}" in Shell {
   live list = await Server.price_list.get()
   live earlier = await Server.orders.one(id)
 
-  <NewOffer list={@list} earlier={@earlier.terms.offer}/>
+  <NewOffer list={@list} earlier={@earlier}/>
 }
 
-// The form starts from the `earlier` offer's design, if there is one.
-view NewOffer(list: PriceList, earlier: Offer?) {
+// The form starts from the `earlier` commission's design, if there is one.
+view NewOffer(list: PriceList, earlier: Listing?) {
   var draft = Draft<Offer>.blank().preset((edit new) => {
-    design = earlier else return
+    listing = earlier else return
+    design = listing.terms.offer
     new.title.set(design.title)
     new.colors.set(design.colors)
     new.feature_ids.set(design.feature_ids.filter(id => list.offers(id)))
+    if listing.is_own_order { new.note.set(design.note) }
+  })
+
+  live changes = (earlier?.terms.quote.costing.lines else []).filter_map(line => {
+    change_to(line, list, is_ticked: @draft.feature_ids.any(id => id.value() == line.id))
   })
 
   <title>"Design a sari"</title>
@@ -41,6 +49,14 @@ view NewOffer(list: PriceList, earlier: Offer?) {
   if list.rates is none {
     <p class="empty">"The cooperative hasn't set its rates yet. Please come back soon."</p>
   } else {
+    if not @changes.is_empty() {
+      <div class="alert warning design-changes" role="status">
+        <strong>"The price list has changed since this was ordered."</strong>
+        <ul>
+          for i, change in @changes key i { <li>{change}</li> }
+        </ul>
+      </div>
+    }
     <form
       edits={edit @draft}
       key="new"
@@ -55,6 +71,19 @@ view NewOffer(list: PriceList, earlier: Offer?) {
         <button class="primary">"Post this offer"</button>
       </Designer>
     </form>
+  }
+}
+
+// Says what has become of one of the earlier design's features, unless the form has it as it was.
+// One that's retired after the buyer has begun stays ticked, so it hasn't been left out.
+fn change_to(line: Line, list: PriceList, is_ticked: Bool) -> Text? {
+  feature = try list.features.first_where(it => it.id == line.id)
+  name = feature.details.name
+  match (feature.is_retired and not is_ticked, name != line.name) {
+    (true, true) => "“{line.name}”, which is now “{name}”, was left out, because it's retired."
+    (true, false) => "“{line.name}” was left out, because it's retired."
+    (false, true) => "“{line.name}” is now “{name}”."
+    (false, false) => none
   }
 }
 

@@ -1,0 +1,2 @@
+.design-changes { display: grid; gap: 0.25rem; overflow-wrap: anywhere }
+.design-changes ul { margin: 0 }
