@@ -8,6 +8,7 @@ import ./roles { Role }
 import ./account { joined }
 import ./cards { in_cards }
 import ./main { play }
+import ./office { cancel_as_shown }
 import ./orders { march, posted, terms_of, wedding_sari }
 import ./people { invited }
 import ./price_list { set_minimum, stocked }
@@ -96,6 +97,41 @@ test "a buyer watches their sari grow, a day at a time" with test_tabs {
     loom.click("It's finished")
     expect becomes_true(15s, () => home.texts(css(".badge")) == ["Finished"])
     expect home.count(css(".unwoven")) == 0
+  })
+}
+
+const loom_is_full =
+  "A weaver can have up to 3 commissions on the loom. You can take another once you have fewer."
+
+test "a weaver with three on the loom can't take a fourth, until one is finished or canceled" {
+  play(() => {
+    (admin, bina, wasim) = (stocked(), joined("bina"), weaver("wasim"))
+    ids = List.filled_by(6, _ => posted(bina, 21_000))
+    for id in ids[..3] { take_as_shown(wasim, id) }
+    expect take_as_shown(wasim, ids[3]) fails e and e.message == loom_is_full
+    take_as_shown(weaver("valli"), ids[3])
+
+    if each(true, false) { finish(wasim, ids[0]) } else { cancel_as_shown(admin, ids[0]) }
+    take_as_shown(wasim, ids[4])
+    expect take_as_shown(wasim, ids[5]) fails e and e.message == loom_is_full
+  })
+}
+
+test "a weaver with a full loom sees the board, and why they can't take an offer" with test_tabs {
+  play(() => {
+    (_, bina, wasim) = (stocked(), joined("bina"), weaver("wasim"))
+    ids = List.filled_by(3, _ => posted(bina, 21_000))
+    for id in ids { take_as_shown(wasim, id) }
+    fourth = posted(bina, 21_000, "Fourth")
+    expect not wasim.open_tab("/commissions/{ids[2]}").is_visible(loom_is_full)
+    expect weaver("valli").open_tab("/commissions/{fourth}").is_visible("Take this commission")
+
+    tab = wasim.open_tab("/board")
+    tab.click("Fourth")
+    expect tab.is_visible(loom_is_full) and tab.count(css("main button")) == 0
+    finish(wasim, ids[0])
+    expect becomes_true(15s, () => tab.is_visible("Take this commission"))
+    expect not tab.is_visible(loom_is_full)
   })
 }
 

@@ -12,7 +12,7 @@ import ./orders { posted, terms_of, wedding_sari }
 import ./people { invited }
 import ./price_list { feature_named, stocked }
 import ./starter_list
-import ./weaving { taking, weaver }
+import ./weaving { take_as_shown, taking, weaver }
 
 with scenarios
 
@@ -124,5 +124,18 @@ test "if a feature is renamed as an offer is posted, the offer keeps the name th
 
     name = bina.send(Server.orders.mine())[0].terms.quote.costing.lines[0].name
     expect (statuses(replies), name[..]) is ([200, 400], "Temple border") | ([200, 200], "Stripes")
+  })
+}
+
+test "a weaver with two on the loom who takes two offers at once gets exactly one" {
+  play(() => {
+    (_, bina, wasim) = (stocked(), joined("bina"), weaver("wasim"))
+    for _ in 0..2 { take_as_shown(wasim, posted(bina, 21_000)) }
+    offers = List.filled_by(2, _ => terms_of(bina, posted(bina, 21_000)))
+    replies = race(offers.map(seen => wasim.new_call(taking(seen))))
+    expect statuses(replies).sorted() == [200, 400]
+    expect replies.count(reply => reply.contains("up to 3 commissions")) == 1
+    expect wasim.send(Server.weaving.mine()).size == 3
+    expect wasim.send(Server.weaving.board()).size == 1
   })
 }
