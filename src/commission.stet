@@ -44,6 +44,7 @@ pub data CommissionIndexes {
   buyer: store.Index<Text>,
   open: store.Index<Text>,  // by buyer
   weaver: store.Index<Text>,
+  on_loom: store.Index<Text>,               // by weaver
   untaken: store.Index<(Text, time.Date)>,  // by buyer, and the day that it was posted
 }
 
@@ -52,6 +53,9 @@ pub CommissionIndexes is store.Indexes<Text, Private<Commission>> {
     @buyer.add(stored.owner)
     if stored.read_for_index(@open).stage is :open { @open.add(stored.owner) }
     if stored.read_for_index(@weaver).agreement is some(agreed) { @weaver.add(agreed.weaver_id) }
+
+    work = stored.read_for_index(@on_loom)
+    if work.stage is :weaving and work.agreement is some(agreed) { @on_loom.add(agreed.weaver_id) }
 
     saved = stored.read_for_index(@untaken)
     if saved.agreement is none { @untaken.add((stored.owner, today(saved.posted_at))) }

@@ -2,7 +2,7 @@
 import server/private_rows { Private }
 import ./commission { Agreement, Commission, Stage }
 import ./roles { Role }
-import ./state { State }
+import ./state { State, max_on_loom }
 
 // One commission that a change has added or edited. `before` is none for a new one.
 data Change { buyer_id: Text, before: Commission?, after: Commission }
@@ -70,6 +70,14 @@ pub fn only_weavers_take(before: State, after: State, user_id: Str, role: Role) 
   every_change(before, after, change => {
     agreement = change.new_agreement() else return true
     role is :weaver and agreement.weaver_id == user_id and change.buyer_id != user_id
+  })
+}
+
+// This tests only taking, so a weaver who had more before there was a limit can finish them.
+pub fn looms_have_room(before: State, after: State) -> Bool {
+  every_change(before, after, change => {
+    agreement = change.new_agreement() else return true
+    after.loom_count(agreement.weaver_id) <= max_on_loom
   })
 }
 
@@ -158,7 +166,9 @@ pub fn open_designs_stay(before: State, after: State) -> Bool {
 
 fn is_in_open_offer(db: State, feature_id: Text) -> Bool {
   claim result == any id: Text {
-    db.commission(id) is some(saved) and saved.stage is :open and saved.offer.feature_ids.has(feature_id)
+    db.commission(id) is some(saved)
+      and saved.stage is :open
+      and saved.offer.feature_ids.has(feature_id)
   }
 
   ids = db.commissions.all_by(it => it.open).keys()

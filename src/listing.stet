@@ -51,10 +51,13 @@ pub fn terms(db: State, found: Found, now: Moment) -> Terms {
 
 fn quote_of(db: State, commission: Commission) -> Quote {
   if commission.stage is :open { return db.quote_for(commission.offer) }
-  commission.agreement?.quote else commission.closing_quote else db.old_prices.quote_for(commission.offer)
+  commission.agreement?.quote
+    else commission.closing_quote
+    else db.old_prices.quote_for(commission.offer)
 }
 
-// Only an open offer follows today's rates. Any other keeps what was agreed, or what it closed with.
+// Only an open offer follows today's rates. Any other keeps what was agreed, or what it closed
+// with.
 pub spec fn are_terms_of(shown: Terms, db: State, found: Found, now: Moment) -> Bool {
   has_right_quote = match (found.commission.agreement, found.commission.closing_quote) {
     (some(agreement), _) => shown.quote == agreement.quote

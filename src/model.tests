@@ -74,7 +74,10 @@ fn Model.is_open(self, order: Order) -> Bool { @status(order) is :fair | :short 
 fn Model.allows(self, person: Person, order: Order, act: Act) -> Bool {
   match act {
     :revise(_) | :mend(_) | :withdraw => person == order.buyer and @is_open(order)
-    :take_on => @is_weaver(person) and person != order.buyer and @status(order) is :fair
+    :take_on => @is_weaver(person)
+      and person != order.buyer
+      and @status(order) is :fair
+      and @orders.count(it => it.weaver == person and it.closed_as is none) < 3
     :record_days | :finish => order.weaver == person and @status(order) is :weaving
     :cancel => person is :clerk and order.closed_as is none
   }
@@ -257,4 +260,17 @@ test "the price list changes before and after each act" {
     :set_tassels(false),
     :restart,
   ])
+}
+
+test "a weaver goes for every offer, and tries again after each act on their first" {
+  set_time_limit(3m)
+  posts = List.filled(3, Step.post(:bina, :ample))
+  takes: List<Step> = List.filled_by(4, i => Step.act(:wasim, u8(i + 1), :take_on))
+  between: Step = each(
+    :act(:wasim, 0, :finish),
+    :act(:clerk, 0, :cancel),
+    :act(:wasim, 0, :record_days),
+    :restart,
+  )
+  agrees_with_model(posts + takes + [between] + takes)
 }

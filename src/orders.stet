@@ -86,7 +86,13 @@ fn replace_offer(edit db: State, found: Found, offer: Offer, now: Moment) {
 export mutation withdraw(edit db: State, edit tx: Tx, seen: Seen<Terms>) {
   found = access.actor(tx).find_to(:withdraw, db, seen.value.id)
   seen.check_unchanged(listing.terms(db, found, tx.now))
-  withdrawn = Commission { ..found.commission, stage: :withdrawn, closed_at: tx.now, closing_quote: db.quote_for(found.commission.offer) }
+  withdrawn = Commission {
+    ..found.commission,
+    stage: :withdrawn,
+    closed_at: tx.now,
+    closing_quote: db.quote_for(found.commission.offer),
+  }
+
   db.commissions.put(found.id, Private(found.buyer_id, withdrawn))
 }
 

@@ -80,6 +80,14 @@ pub fn State.daily_offer_count(self, buyer_id: Str, now: Moment) -> Int {
   @commissions.count_by(it => it.untaken, (buyer_id, today(now)))
 }
 
+// This keeps one weaver from emptying the board.
+pub const max_on_loom = 3
+
+// The commissions that a weaver has taken, and that are neither finished nor canceled.
+pub fn State.loom_count(self, weaver_id: Str) -> Int {
+  @commissions.count_by(it => it.on_loom, weaver_id)
+}
+
 pub const database = saved_state.Database<State>.new()
 
 // Users sign in with an email address that they've shown is theirs. Their session is in a cookie.
@@ -188,6 +196,12 @@ pub State is saved_state.Stored {
       commission_rules.only_weavers_take(before, after, tx.user_id, roles.with_rank(tx.role)),
     )
     proved require kept_weavers
+
+    kept_looms = tx.keeps_rule(
+      "a weaver only takes a commission if that leaves at most three on their loom",
+      commission_rules.looms_have_room(before, after),
+    )
+    proved require kept_looms
 
     kept_work = tx.keeps_rule(
       "only its weaver records the work on a commission",

@@ -190,6 +190,38 @@ test "only a weaver takes a commission, in their own name, and not their own ord
   expect saving("bina", :weaver, "open", taken_by("bina", fair_quote)) == rule
 }
 
+test "a weaver only takes a commission if that leaves at most three on their loom" {
+  rule = "a weaver only takes a commission if that leaves at most three on their loom"
+  (row, count, expected) = each(
+    (weaving, 1, allowed),
+    (weaving, 2, rule),
+    (weaving, 11, rule),
+    (finished, 11, allowed),
+    (canceled, 11, allowed),
+    (taken_by("valli", fair_quote), 11, allowed),
+  )
+
+  // Wasim starts with one.
+  var before = sample_state()
+  for i in 0..count { before.commissions.insert("{i}", Private("bina", row)) }
+  expect verdict_from(
+    before,
+    "wasim",
+    :weaver,
+    it => it.commissions.put("open", Private("bina", weaving)),
+  ) == expected
+
+  // However many he has, he can go on with them.
+  for next in [Commission { ..weaving, days_woven: 1 }, finished] {
+    expect verdict_from(
+      before,
+      "wasim",
+      :weaver,
+      it => it.commissions.put("weaving", Private("bina", next)),
+    ) == allowed
+  }
+}
+
 test "only its weaver records the work on a commission" {
   for row in [Commission { ..weaving, days_woven: 1 }, finished] {
     expect saving("wasim", :weaver, "weaving", row) == allowed
