@@ -1,10 +1,5 @@
 # Notes
 
-## Open questions
-The brief leaves these open. Each says what the app does until the owner decides otherwise.
-
-- **How many commissions may one weaver hold?** Any number. So one weaver can empty the board, and only a coordinator can undo that, by canceling each.
-
 ## Rules that must always hold
 1. No weaver can take a commission that pays less than the daily minimum after materials, at the rates in force when they take it.
 2. Only one weaver ever takes a commission.
@@ -33,6 +28,7 @@ The brief leaves these open. Each says what the app does until the owner decides
 - Every sari starts from the plain one, whose materials and days the cooperative sets. It has up to 20 features, each at most once. Colors cost nothing.
 - A short offer may be posted. Weavers see what it would pay, but can't take it.
 - An open offer follows today's costs and minimum. Its buyer needn't agree again, so a rise can leave it short, and a fall can let a weaver take one that had been.
+- A weaver may have up to 3 commissions that are neither finished nor canceled. At three they still see the board, and an offer's screen says why they can't take it. Anyone who already has more keeps them, and can finish them.
 - A weaver can't hand a commission back. A coordinator cancels it, and the buyer can order the design again. What's owed for the days already woven is settled outside the app.
 - Nobody can post an offer until a coordinator has set the rates.
 - While any open offer has a feature, even a short offer or one past its date, an edit to its name or drawing is refused whole. Its materials, days and description can still change. It can be retired, and its replacement needs another name.

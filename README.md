@@ -6,7 +6,7 @@ A silk cooperative's commission board. It turns a buyer's offer into a weaver's 
 - **Weavers** see what each offer pays a day after materials, take one, and record their days at the loom.
 - **Coordinators** set the daily minimum and the features, appoint weavers, and keep the ledger.
 
-[NOTES.md](NOTES.md) has the rules, and the questions that the brief left open. The app takes no payments.
+[NOTES.md](NOTES.md) has the rules. The app takes no payments.
 
 ## Starting it
 
@@ -28,6 +28,7 @@ For every change that the server can make (`State.rules` in src/state.stet):
 - A commission is only taken if it pays at least the daily minimum after materials, at the buyer's price and the rates then in force. What's agreed has each feature's name, motif, materials and days as they were then listed.
 - Once it's taken, its weaver, price, features, materials and days never change. So only one weaver ever takes it.
 - Only a weaver takes it, in their own name, and never their own order. Only that weaver records the work.
+- A weaver only takes one if that leaves at most three on their loom.
 - Only its buyer posts, changes or withdraws an offer. Only a coordinator or an admin cancels one, or changes the price list.
 - A commission begins as an open offer and is never erased, and a closed one's saved record never changes.
 - An offer that closes untaken is saved with the features, materials, days and minimum that it then had.
@@ -39,7 +40,7 @@ For every change that the server can make (`State.rules` in src/state.stet):
 
 For taking a commission (src/weaving.stet):
 - A weaver is bound only to the very offer and figures that they sent back, and no other code can make an agreement.
-- A weaver who sends back the current terms of someone else's fair, open offer isn't refused, unless its day has passed.
+- A weaver who sends back the current terms of someone else's fair, open offer isn't refused, unless its day has passed or they have three on the loom.
 - The page only takes a commission after a yes in a dialog (site/src/app.stet).
 
 For a short offer's "Offer it" and "Leave out" buttons (src/orders.stet):
@@ -66,7 +67,7 @@ And the function that clears a disabled buyer's offers cancels all of their open
 ### Where the proofs stop
 - They're about calls that return, and take the word of Stet's store and libraries. They say nothing of a panic, a full disk or how long a reply takes.
 - The rules are about this build's changes. Rows from a backup or another release aren't tested against them at a start.
-- The limits of ten and thirty offers are proved of the counts that the store's indexes give. That those count the right offers is only tested.
+- The limits of ten offers, thirty a day and three on the loom are proved of the counts that the store's indexes give. That those count the right commissions is only tested.
 - The proof about hidden commissions covers `orders.one` and the mutations that src/privacy.stet lists. A new query needs a claim of its own.
 
 ## What's checked at run time

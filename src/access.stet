@@ -5,7 +5,7 @@ import server/backend { Tx, User }
 import server/private_rows { Private }
 import ./commission { Commission, Stage }
 import ./roles { Role }
-import ./state { State }
+import ./state { State, max_on_loom }
 
 // Who is asking. Only this module can make one, so a query can't ask as someone else.
 pub check Viewer { pub readonly id: Text, role: Role }
@@ -146,7 +146,8 @@ pub fn Viewer.find_to(self, action: Action, db: State, id: Str) -> Found {
   found
 }
 
-// The page draws its buttons from these. To be taken, an offer also has to be fair.
+// The page draws its buttons from these. To be taken, an offer also has to be fair, and the
+// weaver's loom has to have room.
 pub fn Viewer.actions(self, found: Found) -> List<Action> {
   spec is_buyer = found.buyer_id == @id
   spec stage = found.commission.stage
@@ -157,6 +158,12 @@ pub fn Viewer.actions(self, found: Found) -> List<Action> {
   claim result.has(:cancel) == (@role is :coordinator | :admin and stage is :open | :weaving)
 
   Action.all.filter(action => @refusal(action, found) is none)
+}
+
+// Says why they can't take any commission just now, if it's for lack of room.
+pub fn Viewer.loom_refusal(self, db: State) -> Text? {
+  if db.loom_count(@id) < max_on_loom { return none }
+  "A weaver can have up to {max_on_loom} commissions on the loom. You can take another once you have fewer."
 }
 
 fn Viewer.refusal(self, action: Action, found: Found) -> Str? {

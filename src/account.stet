@@ -10,11 +10,16 @@ pub type UserName = state.UserName
 
 pub fn name_of(db: State, user_id: Str) -> Text { db.names.get(user_id) else "" }
 
-pub data Me { name: Text, abilities: List<Ability>, has_loom: Bool }
+pub data Me { name: Text, abilities: List<Ability>, has_loom: Bool, loom_refusal: Text? }
 
 export query me(user: User, db: State) -> Me {
   viewer = access.viewer(user)
-  Me { name: name_of(db, user.id), abilities: viewer.abilities(), has_loom: viewer.has_loom(db) }
+  Me {
+    name: name_of(db, user.id),
+    abilities: viewer.abilities(),
+    has_loom: viewer.has_loom(db),
+    loom_refusal: viewer.loom_refusal(db),
+  }
 }
 
 // The page calls this twice: the first call mails a code, and the second brings it. Without that, a

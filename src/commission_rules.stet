@@ -75,10 +75,11 @@ pub fn only_weavers_take(before: State, after: State, user_id: Str, role: Role) 
 
 // This tests only taking, so a weaver who had more before there was a limit can finish them.
 pub fn looms_have_room(before: State, after: State) -> Bool {
-  every_change(before, after, change => {
-    agreement = change.new_agreement() else return true
-    after.loom_count(agreement.weaver_id) <= max_on_loom
-  })
+  after.commissions.all_new_values(
+    before.commissions,
+    stored => contents(stored).agreement?.weaver_id,
+    weaver_id => if weaver_id is some(id) { after.loom_count(id) <= max_on_loom } else { true },
+  )
 }
 
 pub fn only_its_weaver_works(before: State, after: State, user_id: Str) -> Bool {

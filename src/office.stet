@@ -13,6 +13,21 @@ pub type Reason = commission.Reason
 // A commission that had been taken keeps its agreement, and doesn't go back on the board.
 // allow(mass-assignment): what was seen is only compared.
 export mutation cancel(_: Staff, edit db: State, edit tx: Tx, seen: Seen<Terms>, reason: Reason) {
+  spec id = seen.value.id
+  claim if succeeds {
+    (old db).commission(id) is some(was)
+      and db.commission(id) is some(canceled)
+      and identical(canceled, Commission {
+        ..was,
+        stage: :canceled,
+        closed_at: tx.now,
+        cancel_reason: reason,
+        closing_quote: canceled.closing_quote,
+      })
+  }
+
+  claim db.commissions.differs_only_at(old db.commissions, id)
+
   found = access.actor(tx).find_to(:cancel, db, seen.value.id)
   seen.check_unchanged(listing.terms(db, found, tx.now))
   save_canceled(edit db, found, reason, tx.now)

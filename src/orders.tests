@@ -4,6 +4,7 @@ import server/scenarios { TestClient, wait }
 import ../share/amounts { Price }
 import ../share/offer { Title }
 import ./account { joined }
+import ./loom { finish }
 import ./main { play }
 import ./people { invited }
 import ./price_list { feature_named, set_minimum, stocked }
@@ -114,7 +115,12 @@ test "a buyer who keeps posting and withdrawing is stopped at thirty, until midn
 test "a shop can post any number of offers in a day, so long as weavers take them" {
   play(() => {
     (_, bina, wasim) = (stocked(), joined("bina"), weaver("wasim"))
-    for _ in 0..40 { take_as_shown(wasim, posted(bina, 21_000)) }
+    for _ in 0..40 {
+      id = posted(bina, 21_000)
+      take_as_shown(wasim, id)
+      finish(wasim, id)
+    }
+
     expect bina.send(Server.orders.mine()).size == 40
   })
 }

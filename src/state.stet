@@ -197,12 +197,6 @@ pub State is saved_state.Stored {
     )
     proved require kept_weavers
 
-    kept_looms = tx.keeps_rule(
-      "a weaver only takes a commission if that leaves at most three on their loom",
-      commission_rules.looms_have_room(before, after),
-    )
-    proved require kept_looms
-
     kept_work = tx.keeps_rule(
       "only its weaver records the work on a commission",
       commission_rules.only_its_weaver_works(before, after, tx.user_id),
@@ -252,5 +246,11 @@ pub State is saved_state.Stored {
       commission_rules.lapsed_offers_wait(before, after, tx.now),
     )
     proved require kept_lapses
+
+    kept_looms = tx.keeps_rule(
+      "a weaver only takes a commission if that leaves at most three on their loom",
+      commission_rules.looms_have_room(before, after),
+    )
+    proved require kept_looms
   }
 }

@@ -48,12 +48,22 @@ export mutation take_on(edit db: State, edit tx: Tx, seen: Seen<Terms>) {
       and taken.stage is :weaving
   }
 
+  // Nothing changes but its stage and its agreement.
+  claim if succeeds {
+    (old db).commission(shown.id) is some(was)
+      and db.commission(shown.id) is some(taken)
+      and taken.agreement?.taken_at == tx.now
+      and identical(taken, Commission { ..was, stage: :weaving, agreement: taken.agreement })
+  }
+
   claim db.commissions.differs_only_at(old db.commissions, shown.id)
 
   // The rules would all hold if nobody could take anything.
   claim if old may_take(db, tx, shown) { succeeds }
 
-  found = access.actor(tx).find_to(:take_on, db, seen.value.id)
+  weaver = access.actor(tx)
+  found = weaver.find_to(:take_on, db, seen.value.id)
+  if weaver.loom_refusal(db) is some(reason) { fail calls.invalid(reason) }
   quote = db.quote_for(found.commission.offer)
   check_can_be_taken(found.commission.offer, quote, tx.now)
   seen.check_unchanged(
@@ -67,9 +77,11 @@ export mutation take_on(edit db: State, edit tx: Tx, seen: Seen<Terms>) {
   notices.tell(edit tx, found.buyer_id, :taken, found)
 }
 
-// A weaver has sent back the current terms of someone else's offer, which is open and fair.
+// A weaver with room has sent back the current terms of someone else's offer, which is open and
+// fair.
 spec fn may_take(db: State, tx: Tx, shown: Terms) -> Bool {
   roles.with_rank(tx.role) is :weaver
+    and db.loom_count(tx.user_id) < 3
     and db.commissions.row(shown.id)?.owner != tx.user_id
     and db.commission(shown.id) is some(open)
     and open.stage is :open

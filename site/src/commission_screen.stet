@@ -3,6 +3,7 @@ import calls
 import locale
 import ../../share/amounts { rupees }
 import ../../share/offer { Offer }
+import ../../src/account
 import ../../src/listing { Listing }
 import ../../src/orders
 import ./decisions { Decisions }
@@ -14,6 +15,7 @@ import ./status { StatusBadge }
 
 view CommissionScreen(id: Text) at "/commissions/{id}" in Shell {
   live listing = await Server.orders.one(id)
+  live me = await Server.account.me()
   live offer = @listing.terms.offer
   live quote = @listing.terms.quote
 
@@ -42,7 +44,7 @@ view CommissionScreen(id: Text) at "/commissions/{id}" in Shell {
       <DailyPay pay={@listing.daily_pay} minimum={@quote.costing.rates.daily_minimum}/>
       <Sums quote={@quote} days_woven={@listing.days_woven}/>
       <NextStep listing={@listing}/>
-      <Decisions listing={@listing}/>
+      <Decisions listing={@listing} loom_refusal={@me.loom_refusal}/>
     </aside>
     <div class="stack details">
       if not @offer.note.is_blank() { <blockquote class="note">{@offer.note}</blockquote> }

@@ -10,7 +10,7 @@ import ../../src/orders
 import ../../src/weaving
 import ./cancel_dialog { CancelDialog }
 
-pub view Decisions(listing: Listing) {
+pub view Decisions(listing: Listing, loom_refusal: Text?) {
   live decision = calls.deciding_on(listing.terms)
   var is_canceling = false
 
@@ -37,8 +37,11 @@ pub view Decisions(listing: Listing) {
     }
   }
 
+  if listing.actions.has(:take_on) and loom_refusal is some(reason) {
+    <p class="alert warning">{reason}</p>
+  }
   <div class="decisions">
-    if listing.actions.has(:take_on) and listing.terms.status is :fair {
+    if listing.actions.has(:take_on) and listing.terms.status is :fair and loom_refusal is none {
       <button class="primary" on.click={await take_on()}>"Take this commission"</button>
     }
     if listing.actions.has(:work) {
