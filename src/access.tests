@@ -3,13 +3,14 @@ import server/access_test { Customer }
 import server/scenarios { Reply, TestClient, anonymous }
 import server/two_worlds
 import ../share/amounts { Price }
+import ../share/catalog { Motif }
 import ../share/colors { Color, Colors }
 import ../share/offer { Offer }
 import ./account { joined, signed_in }
 import ./main { play }
 import ./orders { posted, terms_of, wedding_sari }
 import ./people { invited }
-import ./price_list { stocked }
+import ./price_list { edit_feature, stocked }
 import ./weaving { take_as_shown, weaver }
 
 // This fails if a user can see or change what's another's, or use what's only for staff. It finds
@@ -127,6 +128,12 @@ fn set_up_users(name: Str) -> Customer {
 
   _ = posted(user, 21_000, "{name}'s sari")
   take_as_shown(own_weaver, posted(user, 22_000, "{name}'s second sari"))
+
+  // The test's own offers would keep it from giving a feature every drawing.
+  for motif in Motif.all {
+    edit_feature(admin, "Zari buttas", it => { it.motif = motif })
+  }
+
   Customer {
     people: [user],
     staff: [copy admin, clerk, copy own_weaver],  // They may see what buyers have posted.
