@@ -32,10 +32,11 @@
 - A weaver can't hand a commission back. A coordinator cancels it, and the buyer can order the design again. What's owed for the days already woven is settled outside the app.
 - Nobody can post an offer until a coordinator has set the rates.
 - While any open offer has a feature, even a short offer or one past its date, an edit to its name or drawing is refused whole. Its materials, days and description can still change. It can be retired, and its replacement needs another name.
+- A design that hasn't been saved yet doesn't hold its features. If one is renamed meanwhile, the form follows, and the offer is saved with the new name.
 - A feature is retired, and never deleted. It can't be added to an offer after that, but an offer that already has it keeps it, and can still be taken.
 - If an offer or its figures change just before someone presses a button that takes, mends, withdraws or cancels it, nothing is saved. They're told, and can press again.
 - A buyer can have up to 10 open offers. Disabling an account cancels its open offers, and leaves alone any that were taken.
-- Anyone with an email address may join and post at once. In one day in India, a buyer can post up to 30 offers that no weaver has taken. Withdrawing one doesn't make room, and changing one doesn't count.
+- Anyone with an email address may join and post at once. In one day in India, a buyer can post up to 30 offers that no weaver has taken. Withdrawing one doesn't make room, and changing one doesn't count. The limits are for each account.
 - An offer that's withdrawn or canceled before anyone takes it keeps the features, materials, days and minimum that it had when it closed. README.md has the rule for those that an earlier release closed.
 - "Order this design again" copies the name, the colors and the features that are still offered, and the note if it's the person's own order. The price and date stay blank. Above the form it names each feature that was left out because it's retired, and each that has been renamed, with both names.
 - A coordinator has to give a reason for canceling, and can't cancel a finished sari.

@@ -55,10 +55,10 @@ For every price and design (share/quote.stet, src/same_price.stet):
 
 For what the server sends (src/access.stet, src/listing.stet, src/privacy.stet, and the claims on each query):
 - A commission's screen, a buyer's orders, the board and a weaver's loom have only commissions that NOTES.md lets that person see. Each comes with its true offer and status, and with the agreed figures, those that it closed with, or today's if it's still open.
-- No change of rates, and no edit of a feature, alters anything that's sent about a taken or closed commission (src/closed.stet).
-- Each comes with that daily pay, and is marked just if it was taken and pays less than the minimum of that time.
+- Each also comes with its daily pay for the days recorded, and is marked as under the minimum just if it was taken and that pay is less than the minimum it was taken at.
 - Those three lists leave out none of the buyer's orders, the open offers that haven't lapsed, or the weaver's commissions.
 - Only coordinators and admins get the ledger, and its figures are the agreed ones, with the same daily pay and mark.
+- No change of rates, and no edit of a feature, alters the design or figures that are sent for a taken or closed commission (src/closed.stet).
 - Opening, changing, withdrawing, taking or working on a hidden commission gets just the answer that a missing one would.
 - The function that lists what a person may do to a commission gives exactly what NOTES.md allows them at its stage. Drawing the buttons from it is only tested.
 
@@ -66,7 +66,7 @@ And the function that clears a disabled buyer's offers cancels all of their open
 
 ### Where the proofs stop
 - They're about calls that return, and take the word of Stet's store and libraries. They say nothing of a panic, a full disk or how long a reply takes.
-- The rules are about this build's changes. Rows from a backup or another release aren't tested against them at a start.
+- The rules are about this build's changes. Rows from a backup or another release aren't tested against them at a start. So an offer whose feature was renamed under an earlier release has the new name, since the old one wasn't saved.
 - The limits of ten offers, thirty a day and three on the loom are proved of the counts that the store's indexes give. That those count the right commissions is only tested.
 - The proof about hidden commissions covers `orders.one` and the mutations that src/privacy.stet lists. A new query needs a claim of its own.
 
