@@ -1,5 +1,9 @@
 # Notes
 
+## Open questions
+- **Should a coordinator who ordered or took a commission see the other side of its cash book?** For now they do, as they do for any other, since the ledger's totals would otherwise be wrong for them. They can't record or void anything on it.
+- **Should a coordinator who took a commission, while they were a weaver, be able to cancel it and choose who bears it?** For now they can. The weaver is due the same either way.
+
 ## Rules that must always hold
 1. No weaver can take a commission that pays less than the daily minimum after materials, at the rates in force when they take it.
 2. Only one weaver ever takes a commission.
@@ -9,18 +13,22 @@
 6. A weaver is never bound to terms that they didn't see.
 7. Only a weaver takes a commission, in their own name, and never one that they ordered.
 8. Only its buyer posts, changes or withdraws an offer. Only its weaver records the work. Only a coordinator cancels a commission or changes the price list.
-9. A commission that has been finished, withdrawn or canceled stays as it is, and none is ever erased.
-10. Nobody sees a commission that the table below doesn't give them.
+9. A commission that has been finished, withdrawn or canceled stays as it is, apart from its cash book, and none is ever erased.
+10. Nobody sees a commission, or a side of its cash book, that the table below doesn't give them.
 11. A commission's dates are when it was posted, taken and closed. It has a reason for canceling just if it was canceled.
 12. A commission is only taken with the feature names and drawings that its offer had when its buyer last saved it.
 13. Nothing that's shown of a closed commission's design or figures changes with the price list.
+14. Every balance is exactly what's due, less the money recorded and not voided. No entry is ever edited or erased.
+15. No payment takes a weaver past what's due, and more than the agreed price is never due from a buyer.
+16. Only a coordinator records or voids an entry, and never on a commission that they ordered or took.
+17. No entry or voiding takes a buyer's or a weaver's total below zero.
 
 | Who | Sees | May |
 |-|-|-|
 | A visitor | The sign-in page | Join, as a buyer |
-| Anyone signed in | The price list, and their own orders | Post an offer, and change or withdraw it until it's taken |
-| A weaver | Also every open offer, and the commissions that they took | Also take an offer, record days at the loom, and finish |
-| A coordinator | Every commission, and everyone's email address | Also set the rates and features, cancel a commission, and invite, appoint or disable buyers and weavers |
+| Anyone signed in | The price list, and their own orders, with the buyer's side of each cash book | Post an offer, and change or withdraw it until it's taken |
+| A weaver | Also every open offer, and the commissions that they took, with the weaver's side | Also take an offer, record days at the loom, and finish |
+| A coordinator | Every commission, with both sides, and everyone's email address | Also set the rates and features, cancel a commission, record and void entries, and invite, appoint or disable buyers and weavers |
 | An admin | What a coordinator sees | Also appoint or disable coordinators and admins |
 
 ## Other rules
@@ -29,7 +37,7 @@
 - A short offer may be posted. Weavers see what it would pay, but can't take it.
 - An open offer follows today's costs and minimum. Its buyer needn't agree again, so a rise can leave it short, and a fall can let a weaver take one that had been.
 - A weaver may have up to 3 commissions that are neither finished nor canceled. At three they still see the board, and an offer's screen says why they can't take it. Anyone who already has more keeps them, and can finish them.
-- A weaver can't hand a commission back. A coordinator cancels it, and the buyer can order the design again. What's owed for the days already woven is settled outside the app.
+- A weaver can't hand a commission back. A coordinator cancels it, and the buyer can order the design again.
 - Nobody can post an offer until a coordinator has set the rates.
 - While any open offer has a feature, even a short offer or one past its date, an edit to its name or drawing is refused whole. Its materials, days and description can still change. It can be retired, and its replacement needs another name.
 - A design that hasn't been saved yet doesn't hold its features. If one is renamed meanwhile, the form follows, and the offer is saved with the new name.
@@ -46,3 +54,33 @@
 - A buyer is emailed when their order is taken, finished or canceled, and a weaver when their commission is canceled. A disabled account gets no such mail. A change of rates sends none.
 - In the ledger, a name that two accounts share is followed by the email address.
 - Someone who stops being a weaver still sees the commissions that they took, and can finish them.
+
+## The cash book
+Each taken commission has one. It records money and moves none. Buyers pay the cooperative, which pays weavers.
+
+| Stage | Due from the buyer | Due to the weaver |
+|-|-|-|
+| On the loom | Materials | Materials and wages |
+| Finished | The price | The price, and any top-ups |
+| Canceled, no days recorded | Nothing | Nothing |
+| Canceled, with days | Materials and wages if they bear it, else nothing | Materials and wages, and any top-ups |
+
+- The figures are the agreed ones. Wages are the earnings times the days recorded (at most those agreed), over the agreed days, rounded down. A finished sari's wages are its whole earnings.
+- Canceling with days recorded shows these amounts, and asks whether the buyer or the cooperative bears them. Someone who cancels their own order bears them.
+- A canceled sari's screen, its weaver's card and its ledger row give its wages as what the weaver earns, for the days recorded.
+- An entry has whole rupees from ₹1, an optional reference of up to 80 characters, and who recorded it and when. It can be recorded after the commission has closed.
+- A person's total is what was received from them less what was refunded, or what was paid to them less what they returned.
+- A receipt can't take the buyer's total past what's due. On the loom they may pay ahead, up to the price, and that isn't owed back. A payment to the weaver needn't wait for the buyer's.
+- A refund or a return may be for as much as the person's total, even if nothing is owed back.
+- A top-up is only for a closed sari that's marked "Under the minimum", and the cooperative bears it. Together, top-ups can't pass the days recorded times the minimum when it was taken, less the wages. They change neither the earnings, the daily pay nor its mark.
+- A refused amount's message gives the most allowed.
+- A wrong entry is voided once, with a reason of up to 300 characters. It stays listed, struck through, with who voided it, and stops counting.
+- Whoever has had too much owes it back, as after a canceling or a day taken off. Voiding a refund, a return or a top-up may leave someone so, and isn't refused for that.
+- If the entries, days or stage change just before someone records, voids or cancels, nothing is saved. They're told, and can press again.
+- Buyer and weaver are each emailed their own side's entries and voidings, unless their account is disabled. Top-ups are on the weaver's side.
+- A buyer's card says what's left. "My loom" totals what the weaver is owed, and what they have to return.
+- The ledger has both balances, and four totals: buyers owe, to refund, owed to weavers, and to be returned. They follow its filters, include canceled work, and never offset one commission against another. "Unsettled" keeps the commissions that add to any of them.
+- A taken commission that closed before there were cash books keeps its figures, says "Settled outside the app", and takes no entries. One that was on the loom starts with none. An offer that nobody took has no cash book, and says nothing of one.
+
+## On a phone
+- While features are chosen, the designer keeps the lowest price in view, or the daily pay once there's a price.
