@@ -114,6 +114,19 @@ pub fn Quote.daily_pay_after(self, days_woven: DaysWoven) -> Int {
   @earnings().floor_div(@paid_days(days_woven))
 }
 
+// The part of the earnings that the days recorded have earned, if the sari isn't finished.
+pub fn Quote.wages_after(self, days_woven: DaysWoven) -> Int {
+  spec agreed = total_days(@costing)
+  claim result * agreed <= left_over(self) * min(days_woven, agreed) < (result + 1) * agreed
+
+  // They're never more than the whole sari earns, and they cover the daily pay that's shown.
+  claim if left_over(self) >= 0 {
+    0 <= result <= left_over(self) and @daily_pay_after(days_woven) * days_woven <= result
+  }
+
+  (@earnings() * min(days_woven, @costing.days())).floor_div(@costing.days())
+}
+
 pub fn Quote.is_fair(self) -> Bool {
   claim result == (left_over(self) >= @costing.rates.daily_minimum * total_days(@costing))
 

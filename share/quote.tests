@@ -92,3 +92,9 @@ fn can_pay(quote: Quote, skipped: Str = "") -> Bool {
 
   purse >= 0
 }
+
+test "wages grow with the days, rounded down, and stop at the days agreed" {
+  counts: List<DaysWoven> = [0, 1, 7, 14, 15, 16, 99_999]
+  expect counts.map(count => sari_at(20_200).wages_after(count))
+    == [0, 666, 4_666, 9_333, 10_000, 10_000, 10_000]
+}

@@ -38,7 +38,14 @@ pub data Commission {
 
   // The figures that an offer had when it closed untaken. An older one has none (old_prices.stet).
   closing_quote: Quote? = none,
+
+  // Set as a taken commission closes. One that closed before there were cash books has it unset.
+  closed_with_book: Bool = false,
 } where stage is :canceled or (agreement is not none) == (stage is :weaving | :finished)
+
+pub fn Commission.has_book(self) -> Bool {
+  @agreement is not none and (@stage is :weaving or @closed_with_book)
+}
 
 pub data CommissionIndexes {
   buyer: store.Index<Text>,

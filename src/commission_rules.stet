@@ -131,6 +131,15 @@ pub fn closing_saves_the_quote(before: State, after: State) -> Bool {
   })
 }
 
+// Otherwise what's owed on it would pass for settled outside the app.
+pub fn closing_keeps_the_book(before: State, after: State) -> Bool {
+  every_change(before, after, change => {
+    closes = change.moves_to(:finished) or change.moves_to(:canceled)
+    if closes and change.after.agreement is not none { return change.after.closed_with_book }
+    change.after.closed_with_book == (change.before?.closed_with_book else false)
+  })
+}
+
 pub fn lapsed_offers_wait(before: State, after: State, now: Moment) -> Bool {
   every_change(before, after, change => {
     is_offered = change.before?.offer != change.after.offer

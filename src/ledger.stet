@@ -5,6 +5,7 @@ import server/backend { Now, User }
 import ../share/offer { today }
 import ../share/quote { Quote }
 import ./access { Found }
+import ./commission { Commission }
 import ./listing { Listing, Status }
 import ./roles
 import ./state { State }
@@ -36,7 +37,7 @@ export query entries(user: User, db: State, now: Now) -> List<Entry> {
     every entry in result {
       db.commission(entry.id) is some(saved)
         and saved.agreement is some(agreed)
-        and has_figures_of(entry, agreed.quote, saved.days_woven)
+        and has_figures_of(entry, agreed.quote, saved)
     }
   }
 
@@ -59,7 +60,7 @@ fn entry_for(found: Found, taken: Listing) -> Entry? {
   claim if result is some(entry)
       and listing.has_pay_of(taken, found.commission)
       and found.commission.agreement?.quote == taken.terms.quote {
-    entry.id == taken.terms.id and has_figures_of(entry, taken.terms.quote, taken.days_woven)
+    entry.id == taken.terms.id and has_figures_of(entry, taken.terms.quote, found.commission)
   }
 
   quote = taken.terms.quote
@@ -74,25 +75,23 @@ fn entry_for(found: Found, taken: Listing) -> Entry? {
     status: taken.terms.status,
     price: quote.price,
     materials: quote.costing.materials(),
-    earnings: quote.earnings(),
+    earnings: taken.earnings,
     days: quote.costing.days(),
     days_woven: taken.days_woven,
-    paid_days: quote.paid_days(taken.days_woven),
+    paid_days: taken.paid_days,
     daily_pay: taken.daily_pay,
     is_under_minimum: taken.is_under_minimum,
   }
 }
 
 // The figures are the quote's, and add up as a coordinator would check them by hand.
-spec fn has_figures_of(entry: Entry, quote: Quote, days_woven: Int) -> Bool {
+spec fn has_figures_of(entry: Entry, quote: Quote, saved: Commission) -> Bool {
+  longest = max(entry.days, saved.days_woven)
   entry.price == quote.price
     and entry.materials == quote.costing.materials()
     and entry.days == quote.costing.days()
-    and entry.earnings == entry.price - entry.materials
-    and entry.days_woven == days_woven
-    and entry.paid_days == max(entry.days, days_woven)
-    and entry.daily_pay * entry.paid_days
-      <= entry.earnings
-      < (entry.daily_pay + 1) * entry.paid_days
+    and (entry.earnings, entry.paid_days) == listing.earned_by(saved, quote)
+    and entry.days_woven == saved.days_woven
+    and entry.daily_pay * longest <= entry.price - entry.materials < (entry.daily_pay + 1) * longest
     and entry.is_under_minimum == (entry.daily_pay < quote.costing.rates.daily_minimum)
 }

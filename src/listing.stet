@@ -25,6 +25,8 @@ pub data Listing {
   closed_at: Moment?,
   cancel_reason: Text?,
   days_woven: DaysWoven,
+  earnings: Int,
+  paid_days: Int,  // the days that the earnings are for
   daily_pay: Int,
   is_under_minimum: Bool,
   would_be_late: Bool,
@@ -89,10 +91,22 @@ spec fn is_status_of(shown: Terms, stage: Stage, now: Moment) -> Bool {
 // The pay goes by the days that were recorded, and is marked by the minimum that was agreed.
 pub spec fn has_pay_of(listing: Listing, commission: Commission) -> Bool {
   listing.days_woven == commission.days_woven
+    and (listing.earnings, listing.paid_days) == earned_by(commission, listing.terms.quote)
     and listing.daily_pay == listing.terms.quote.daily_pay_after(commission.days_woven)
     and listing.is_under_minimum
       == (commission.agreement is some(agreed)
         and listing.daily_pay < agreed.quote.costing.rates.daily_minimum)
+}
+
+// A canceled sari earns its wages, unless it closed before there were cash books.
+pub spec fn earned_by(commission: Commission, quote: Quote) -> (Int, Int) {
+  if commission.stage is :canceled
+      and commission.agreement is not none
+      and commission.closed_with_book {
+    (quote.wages_after(commission.days_woven), commission.days_woven)
+  } else {
+    (quote.price - quote.costing.materials(), max(quote.costing.days(), commission.days_woven))
+  }
 }
 
 // The listing has the true terms and pay of a saved commission, and it's one that the user may see.
@@ -113,6 +127,7 @@ pub fn describe(db: State, viewer: Viewer, found: Found, now: Moment) -> Listing
   Commission { agreement, posted_at, closed_at, days_woven, .. } = found.commission
   shown = terms(db, found, now)
   daily_pay = shown.quote.daily_pay_after(days_woven)
+  is_cut_short = shown.status is :canceled and found.commission.has_book()
   Listing {
     terms: shown,
     buyer: account.name_of(db, found.buyer_id),
@@ -122,6 +137,12 @@ pub fn describe(db: State, viewer: Viewer, found: Found, now: Moment) -> Listing
     closed_at,
     cancel_reason: found.commission.cancel_reason,
     days_woven,
+    earnings: if is_cut_short {
+      shown.quote.wages_after(days_woven)
+    } else {
+      shown.quote.earnings()
+    },
+    paid_days: if is_cut_short { days_woven } else { shown.quote.paid_days(days_woven) },
     daily_pay,
     is_under_minimum: agreement is not none and daily_pay < shown.quote.costing.rates.daily_minimum,
     would_be_late: shown.status is :fair

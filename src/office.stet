@@ -23,6 +23,7 @@ export mutation cancel(_: Staff, edit db: State, edit tx: Tx, seen: Seen<Terms>,
         closed_at: tx.now,
         cancel_reason: reason,
         closing_quote: canceled.closing_quote,
+        closed_with_book: canceled.closed_with_book,
       })
   }
 
@@ -103,6 +104,11 @@ fn save_canceled(edit db: State, found: Found, reason: Reason, now: Moment) {
     cancel_reason: reason,
   }
 
-  if canceled.agreement is none { canceled.closing_quote = db.quote_for(canceled.offer) }
+  if canceled.agreement is none {
+    canceled.closing_quote = db.quote_for(canceled.offer)
+  } else {
+    canceled.closed_with_book = true
+  }
+
   db.commissions.put(found.id, Private(found.buyer_id, canceled))
 }

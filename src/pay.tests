@@ -100,6 +100,28 @@ test "a short offer isn't marked as if someone had been paid under the minimum" 
   })
 }
 
+test "a canceled sari earns its wages, on its screen, its weaver's card and the ledger" {
+  (days_woven, sums, pay, work) = each(
+    (7, "₹7,814, ₹6,836, 7 days", "₹976", "₹6,836 for 7 days"),
+    (0, "₹14,650, ₹0, 0 days", "₹976", "₹0 for 0 days"),
+    (18, "₹14,650, 15 days, ₹976", "₹813", "₹14,650 for 18 days"),
+  )
+
+  play(() => {
+    (admin, bina, wasim) = (stocked(), joined("bina"), weaver("wasim"))
+    id = posted(bina, 25_000)
+    weave(wasim, id, days_woven)
+    cancel_as_shown(admin, id)
+
+    tab = bina.open_tab("/commissions/{id}")
+    expect tab.texts(css(".sums dd")).join(", ") == "₹25,000, ₹10,350, {sums}"
+    expect daily_pay(tab) == [pay]
+    expect in_cards(wasim.open_tab("/loom"), "Canceled", ".headline p") == ["{pay} a day", work]
+    row = admin.open_tab("/ledger").texts(css("tbody td"))
+    expect [row[5]] == tab.texts(css(".sums .total dd")) and row[7] == pay
+  })
+}
+
 type Ending = still_weaving | finished | canceled
 type SomeDays = Int where 0 <= it <= 45
 type FairPrice = Int where 20_850 <= it <= 40_000

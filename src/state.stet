@@ -252,5 +252,11 @@ pub State is saved_state.Stored {
       commission_rules.looms_have_room(before, after),
     )
     proved require kept_looms
+
+    kept_books = tx.keeps_rule(
+      "a taken commission keeps its cash book when it closes",
+      commission_rules.closing_keeps_the_book(before, after),
+    )
+    proved require kept_books
   }
 }

@@ -21,7 +21,7 @@ const open = Commission { offer: sari, posted_at: earlier }
 const new = Commission { ..open, posted_at: now }
 const lapsed = Commission { ..open, offer: Offer { ..sari, needed_by: time.date(earlier + 24h) } }
 const weaving = taken_by("wasim", fair_quote)
-const finished = Commission { ..weaving, stage: :finished, closed_at: now }
+const finished = Commission { ..weaving, stage: :finished, closed_at: now, closed_with_book: true }
 
 const withdrawn = Commission {
   ..open,
@@ -30,7 +30,7 @@ const withdrawn = Commission {
   closing_quote: fair_quote,
 }
 
-const canceled = Commission { ..weaving, stage: :canceled, closed_at: now, cancel_reason: "Flood" }
+const canceled = Commission { ..finished, stage: :canceled, cancel_reason: "Flood" }
 
 fn taken_by(weaver_id: Str, quote: Quote, at: Moment = now) -> Commission {
   Commission { ..open, stage: :weaving, agreement: commission.Agreement(weaver_id, at, quote) }
@@ -312,4 +312,15 @@ test "an offer has only features from the price list, and gains none that's reti
   retired = Commission { ..row, offer: Offer { ..sari, feature_ids: ["checks", "retired"] } }
   expect saving("bina", :buyer, id, retired)
     == "an offer needs rates, and gains only features that are listed and not retired"
+}
+
+test "a taken commission keeps its cash book when it closes" {
+  rule = "a taken commission keeps its cash book when it closes"
+  for row in [finished, canceled] {
+    expect saving("wasim", :admin, "weaving", Commission { ..row, closed_with_book: false }) == rule
+  }
+
+  for (id, row) in [("new", new), ("open", withdrawn), ("weaving", weaving)] {
+    expect saving("bina", :admin, id, Commission { ..row, closed_with_book: true }) == rule
+  }
 }

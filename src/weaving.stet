@@ -140,7 +140,13 @@ export mutation record_days(
 export mutation finish(edit db: State, edit tx: Tx, seen: Seen<Terms>) {
   found = access.actor(tx).find_to(:work, db, seen.value.id)
   seen.check_unchanged(listing.terms(db, found, tx.now))
-  finished = Commission { ..found.commission, stage: :finished, closed_at: tx.now }
+  finished = Commission {
+    ..found.commission,
+    stage: :finished,
+    closed_at: tx.now,
+    closed_with_book: true,
+  }
+
   db.commissions.put(found.id, Private(found.buyer_id, finished))
   notices.tell(edit tx, found.buyer_id, :finished, found)
 }

@@ -43,13 +43,9 @@ view Card(listing: Listing, audience: Audience) {
 }
 
 view ForWeavers(listing: Listing) {
-  live quote = listing.terms.quote
-
   <div class="headline">
     <p><strong class="pay">{rupees(listing.daily_pay)}</strong> " a day"</p>
-    <p class="work">
-      "{rupees(@quote.earnings())} for {days(@quote.paid_days(listing.days_woven))}"
-    </p>
+    <p class="work">"{rupees(listing.earnings)} for {days(listing.paid_days)}"</p>
   </div>
   <small>
     "For {listing.buyer}"

@@ -42,7 +42,7 @@ view CommissionScreen(id: Text) at "/commissions/{id}" in Shell {
         if @listing.is_under_minimum { <UnderMinimumBadge/> }
       </div>
       <DailyPay pay={@listing.daily_pay} minimum={@quote.costing.rates.daily_minimum}/>
-      <Sums quote={@quote} days_woven={@listing.days_woven}/>
+      <Sums quote={@quote} earnings={@listing.earnings} days_woven={@listing.days_woven}/>
       <NextStep listing={@listing}/>
       <Decisions listing={@listing} loom_refusal={@me.loom_refusal}/>
     </aside>

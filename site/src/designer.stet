@@ -110,7 +110,7 @@ view Outcome(edit offer: Draft<Offer>, costing: Costing) {
   if @offer.price.value() is some(price) {
     quote = Quote { price, costing }
     <DailyPay pay={quote.daily_pay()} minimum={costing.rates.daily_minimum}/>
-    <Sums quote={quote}/>
+    <Sums quote={quote} earnings={quote.earnings()}/>
     if not quote.is_fair() {
       <Advice
         quote={quote}

@@ -21,12 +21,23 @@ const minimum_at = 60
 
 pub view UnderMinimumBadge() { <span class="badge danger">"Under the minimum"</span> }
 
-pub view Sums(quote: Quote, days_woven: DaysWoven = 0) {
+// `earnings` is less than the quote's if the sari was canceled partway.
+pub view Sums(quote: Quote, earnings: Int, days_woven: DaysWoven = 0) {
+  live unearned = quote.earnings() - earnings
+
   <dl class="facts sums">
     <div><dt>"Price"</dt><dd>{rupees(quote.price)}</dd></div>
     <div><dt>"Less materials"</dt><dd>{rupees(quote.costing.materials())}</dd></div>
-    <div class="total"><dt>"The weaver earns"</dt><dd>{rupees(quote.earnings())}</dd></div>
-    <div><dt>"For weaving"</dt><dd>{days(quote.costing.days())}</dd></div>
+    if @unearned > 0 {
+      <div><dt>"Less the days not woven"</dt><dd>{rupees(@unearned)}</dd></div>
+    }
+    <div class="total"><dt>"The weaver earns"</dt><dd>{rupees(earnings)}</dd></div>
+    <div>
+      <dt>"For weaving"</dt>
+      <dd>
+        {days(if @unearned > 0 { days_woven } else { quote.costing.days() })}
+      </dd>
+    </div>
     if days_woven > quote.costing.days() {
       <div class="agreed"><dt>"Agreed daily pay"</dt><dd>{rupees(quote.daily_pay())}</dd></div>
     }
