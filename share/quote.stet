@@ -127,6 +127,13 @@ pub fn Quote.wages_after(self, days_woven: DaysWoven) -> Int {
   (@earnings() * min(days_woven, @costing.days())).floor_div(@costing.days())
 }
 
+// The materials, and the wages so far.
+pub fn Quote.cost_after(self, days_woven: DaysWoven) -> Int {
+  claim result == total_materials(@costing) + @wages_after(days_woven)
+
+  @costing.materials() + @wages_after(days_woven)
+}
+
 pub fn Quote.is_fair(self) -> Bool {
   claim result == (left_over(self) >= @costing.rates.daily_minimum * total_days(@costing))
 

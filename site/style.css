@@ -42,6 +42,8 @@ main.flow > section { border-top-color: var(--zari) }
   overflow-wrap: anywhere;
 }
 .facts dd { flex: none; margin: 0; font-variant-numeric: tabular-nums }
+.facts .total { padding-top: 0.375rem; border-top: 1px solid var(--border); font-weight: 600 }
+.facts .total dt { color: inherit }
 
 /* A sari and its details, with the pay beside them. On a phone the three are stacked. */
 .workbench {

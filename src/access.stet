@@ -3,6 +3,7 @@
 import calls
 import server/backend { Tx, User }
 import server/private_rows { Private }
+import ../share/cash { Bearer }
 import ./commission { Commission, Stage }
 import ./roles { Role }
 import ./state { State, max_on_loom }
@@ -158,6 +159,20 @@ pub fn Viewer.actions(self, found: Found) -> List<Action> {
   claim result.has(:cancel) == (@role is :coordinator | :admin and stage is :open | :weaving)
 
   Action.all.filter(action => @refusal(action, found) is none)
+}
+
+// Who bears the work on a commission that the viewer is canceling, given their choice.
+pub fn Viewer.bearer(self, found: Found, chosen: Bearer?) -> Bearer? {
+  if found.commission.days_woven == 0 { return none }
+  if found.buyer_id != @id {
+    return chosen else fail calls.invalid("Choose who bears these amounts.", field: "bearer")
+  }
+
+  if chosen == :cooperative {
+    fail calls.forbidden("If you cancel your own order, you bear its materials and wages.")
+  }
+
+  Bearer.buyer
 }
 
 // Says why they can't take any commission just now, if it's for lack of room.

@@ -3,6 +3,7 @@ import time
 import server/private_rows { Private }
 import server/store
 import ../share/amounts { DaysWoven }
+import ../share/cash { Bearer }
 import ../share/offer { Offer, today }
 import ../share/quote { Quote }
 
@@ -41,6 +42,7 @@ pub data Commission {
 
   // Set as a taken commission closes. One that closed before there were cash books has it unset.
   closed_with_book: Bool = false,
+  borne_by: Bearer? = none,  // if it was canceled with days recorded
 } where stage is :canceled or (agreement is not none) == (stage is :weaving | :finished)
 
 pub fn Commission.has_book(self) -> Bool {

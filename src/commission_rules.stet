@@ -140,6 +140,18 @@ pub fn closing_keeps_the_book(before: State, after: State) -> Bool {
   })
 }
 
+pub fn canceled_work_is_borne(before: State, after: State, user_id: Str) -> Bool {
+  every_change(before, after, change => {
+    Commission { agreement, days_woven, borne_by, .. } = change.after
+    if not (change.moves_to(:canceled) and agreement is not none) {
+      return borne_by == change.before?.borne_by
+    }
+
+    if days_woven == 0 { return borne_by is none }
+    borne_by == :buyer or (borne_by == :cooperative and change.buyer_id != user_id)
+  })
+}
+
 pub fn lapsed_offers_wait(before: State, after: State, now: Moment) -> Bool {
   every_change(before, after, change => {
     is_offered = change.before?.offer != change.after.offer

@@ -16,6 +16,9 @@ pub type Status = fair | short | lapsed | weaving | finished | withdrawn | cance
 // decision, which is refused if any of it has changed since.
 pub data Terms { key id: Text, offer: Offer, quote: Quote, status: Status }
 
+// The same, for a decision about money.
+pub data Standing { terms: Terms, days_woven: DaysWoven }
+
 pub data Listing {
   terms: Terms,
   buyer: Text,
@@ -49,6 +52,10 @@ pub fn terms(db: State, found: Found, now: Moment) -> Terms {
   }
 
   Terms { id: found.id, offer, quote, status }
+}
+
+pub fn standing(db: State, found: Found, now: Moment) -> Standing {
+  Standing { terms: terms(db, found, now), days_woven: found.commission.days_woven }
 }
 
 fn quote_of(db: State, commission: Commission) -> Quote {

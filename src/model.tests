@@ -5,7 +5,7 @@ import server/scenarios { TestClient, kill, start }
 import ../share/amounts { DaysWoven }
 import ../share/offer { Offer }
 import ./ledger
-import ./listing { Listing, Status }
+import ./listing { Listing, Standing, Status }
 import ./main { play }
 import ./office
 import ./orders { terms_of }
@@ -145,6 +145,7 @@ fn check_screens(model: Model, person: Person, client: TestClient) {
 // Whoever acts has the commission's true terms, even if they may not see it.
 fn goes_through(client: TestClient, current: Listing, act: Act) -> Bool {
   (id, offer, seen) = (current.terms.id, current.terms.offer, Seen.of(current.terms))
+  standing = Seen.of(Standing { terms: current.terms, days_woven: current.days_woven })
   reply = match act {
     :revise(bid) => {
       change = Edit.of(offer, Offer { ..offer, price: bid.price })
@@ -158,7 +159,7 @@ fn goes_through(client: TestClient, current: Listing, act: Act) -> Bool {
       client.post_call(Server.weaving.record_days(id, change))
     }
     :finish => client.post_call(Server.weaving.finish(seen))
-    :cancel => client.post_call(Server.office.cancel(seen, "The loom broke."))
+    :cancel => client.post_call(Server.office.cancel(standing, "The loom broke.", :buyer))
   }
 
   expect reply.status() is 200 | 400 | 403 | 404

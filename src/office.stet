@@ -2,9 +2,10 @@
 import calls { Seen }
 import server/backend { Staff, Tx }
 import server/private_rows { Private }
+import ../share/cash { Bearer }
 import ./access { Found }
 import ./commission { Commission }
-import ./listing { Terms }
+import ./listing { Standing }
 import ./notices
 import ./state { State }
 
@@ -12,8 +13,15 @@ pub type Reason = commission.Reason
 
 // A commission that had been taken keeps its agreement, and doesn't go back on the board.
 // allow(mass-assignment): what was seen is only compared.
-export mutation cancel(_: Staff, edit db: State, edit tx: Tx, seen: Seen<Terms>, reason: Reason) {
-  spec id = seen.value.id
+export mutation cancel(
+  _: Staff,
+  edit db: State,
+  edit tx: Tx,
+  seen: Seen<Standing>,
+  reason: Reason,
+  bearer: Bearer?,
+) {
+  spec id = seen.value.terms.id
   claim if succeeds {
     (old db).commission(id) is some(was)
       and db.commission(id) is some(canceled)
@@ -24,14 +32,16 @@ export mutation cancel(_: Staff, edit db: State, edit tx: Tx, seen: Seen<Terms>,
         cancel_reason: reason,
         closing_quote: canceled.closing_quote,
         closed_with_book: canceled.closed_with_book,
+        borne_by: canceled.borne_by,
       })
   }
 
   claim db.commissions.differs_only_at(old db.commissions, id)
 
-  found = access.actor(tx).find_to(:cancel, db, seen.value.id)
-  seen.check_unchanged(listing.terms(db, found, tx.now))
-  save_canceled(edit db, found, reason, tx.now)
+  coordinator = access.actor(tx)
+  found = coordinator.find_to(:cancel, db, seen.value.terms.id)
+  seen.check_unchanged(listing.standing(db, found, tx.now))
+  save_canceled(edit db, found, reason, coordinator.bearer(found, bearer), tx.now)
   notices.tell(edit tx, found.buyer_id, :canceled, found)
   if found.commission.agreement is some(agreement) {
     notices.tell(edit tx, agreement.weaver_id, :canceled, found)
@@ -55,7 +65,7 @@ pub fn cancel_open_offers(edit db: State, tx: Tx, buyer_id: Str) {
     invariant only_cancels(old db, db, buyer_id, tx.now)
 
     found = coordinator.find_to(:cancel, db, id)
-    save_canceled(edit db, found, "The buyer's account was disabled.", tx.now)
+    save_canceled(edit db, found, "The buyer's account was disabled.", none, tx.now)
   }
 }
 
@@ -96,7 +106,7 @@ spec fn is_cancellation(
     })
 }
 
-fn save_canceled(edit db: State, found: Found, reason: Reason, now: Moment) {
+fn save_canceled(edit db: State, found: Found, reason: Reason, bearer: Bearer?, now: Moment) {
   var canceled = Commission {
     ..found.commission,
     stage: :canceled,
@@ -108,6 +118,7 @@ fn save_canceled(edit db: State, found: Found, reason: Reason, now: Moment) {
     canceled.closing_quote = db.quote_for(canceled.offer)
   } else {
     canceled.closed_with_book = true
+    canceled.borne_by = bearer
   }
 
   db.commissions.put(found.id, Private(found.buyer_id, canceled))

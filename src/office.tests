@@ -1,7 +1,8 @@
 import test_tabs { css }
-import server/scenarios { TestClient }
+import server/scenarios { TestClient, wait }
 import ./account { joined }
 import ./cards { in_cards }
+import ./listing { Listing, Terms }
 import ./loom { finish, record_days }
 import ./main { play }
 import ./orders { posted, terms_of }
@@ -11,8 +12,16 @@ import ./weaving { take_as_shown, weaver }
 
 with scenarios
 
-pub fn cancel_as_shown(user: TestClient, id: Str) {
-  user.send(Server.office.cancel(Seen.of(terms_of(user, id)), "The loom broke."))
+pub const cooperative_bears = "The cooperative, with nothing due from the buyer"
+
+// What the page would send back with a decision about money.
+pub fn as_shown(user: TestClient, id: Str) -> Seen<Standing> {
+  Listing { terms, days_woven, .. } = user.send(Server.orders.one(id))
+  Seen.of(Standing { terms, days_woven })
+}
+
+pub fn cancel_as_shown(user: TestClient, id: Str, bearer: Bearer? = :buyer) {
+  user.send(Server.office.cancel(as_shown(user, id), "The loom broke.", bearer))
 }
 
 test "only a coordinator cancels, and the terms stay with no second weaver" {
@@ -35,12 +44,13 @@ test "only a coordinator cancels, and the terms stay with no second weaver" {
 test "a cancellation is refused if the offer was taken meanwhile, or the sari is finished" {
   play(() => {
     (admin, bina, wasim) = (stocked(), joined("bina"), weaver("wasim"))
-    seen = terms_of(admin, posted(bina, 21_000))
-    take_as_shown(wasim, seen.id)
-    expect admin.send(Server.office.cancel(Seen.of(seen), "It's spam.")) fails e
+    id = posted(bina, 21_000)
+    seen = as_shown(admin, id)
+    take_as_shown(wasim, id)
+    expect admin.send(Server.office.cancel(seen, "It's spam.", none)) fails e
       and e.code == "changed_elsewhere"
-    finish(wasim, seen.id)
-    expect cancel_as_shown(admin, seen.id) fails e and e.message == "This sari has been finished."
+    finish(wasim, id)
+    expect cancel_as_shown(admin, id) fails e and e.message == "This sari has been finished."
   })
 }
 
@@ -68,6 +78,9 @@ test "a coordinator has to give a reason, which the weaver then sees" with test_
     expect office.is_visible("Give a reason, in up to 300 characters.")
     office.type("Why?", "The loom broke.")
     office.click("Cancel it")
+    expect office.is_visible("Choose who bears these amounts.")
+    office.click(cooperative_bears)
+    office.click("Cancel it")
     expect office.count(css("dialog")) == 0 and office.texts(css(".badge")) == ["Canceled"]
 
     loom = wasim.open_tab("/loom")
@@ -84,9 +97,74 @@ test "a reason with a long link in it fits on a phone" with test_tabs {
     (admin, bina) = (stocked(), joined("bina"))
     id = posted(bina, 21_000)
     reason = "See https://example.com/notices/1AbCdEfGhIjKlMnOpQrStUvWxYz0123456789AbCdEfGhIjKl"
-    admin.send(Server.office.cancel(Seen.of(terms_of(admin, id)), reason))
+    admin.send(Server.office.cancel(as_shown(admin, id), reason, none))
     tab = bina.open_tab("/commissions/{id}")
     tab.resize(390, 800)
     expect not tab.overflows_horizontally(css("html"))
+  })
+}
+
+test "nobody is asked who bears a sari with no days recorded" with test_tabs {
+  play(() => {
+    (admin, bina) = (stocked(), joined("bina"))
+    id = posted(bina, 20_850)
+    take_as_shown(weaver("wasim"), id)
+    tab = admin.open_tab("/commissions/{id}")
+    tab.click("Cancel this commission")
+    expect tab.count(css("dialog input")) == 1
+      and tab.has_text(css("dialog"), "nothing will be due")
+    tab.type("Why?", "The loom broke.")
+    tab.click("Cancel it")
+    expect terms_of(bina, id).status is :canceled
+  })
+}
+
+test "a coordinator who cancels their own order bears it" with test_tabs {
+  play(() => {
+    (admin, wasim) = (stocked(), weaver("wasim"))
+    id = posted(admin, 25_000)
+    take_as_shown(wasim, id)
+    record_days(wasim, id, 7)
+    expect cancel_as_shown(admin, id, :cooperative) fails e and e.kind is :forbidden
+
+    tab = admin.open_tab("/commissions/{id}")
+    tab.click("Cancel this commission")
+    expect tab.is_visible("It's your own order, so you bear this. ₹17,186 will be due from you.")
+    expect tab.count(css("dialog input")) == 1
+    tab.type("Why?", "I no longer need it.")
+    tab.click("Cancel it")
+    expect terms_of(admin, id).status is :canceled
+  })
+}
+
+test "an eighth day stops a canceling at seven, until the new amounts have been shown"
+    with test_tabs {
+  is_drawn = each(true, false)
+  play(() => {
+    (admin, bina, wasim) = (stocked(), joined("bina"), weaver("wasim"))
+    id = posted(bina, 20_850)
+    take_as_shown(wasim, id)
+    record_days(wasim, id, 7)
+    tab = admin.open_tab("/commissions/{id}")
+    tab.click("Cancel this commission")
+    expect tab.texts(css(".so-far dd")) == ["₹10,350", "₹4,900", "₹15,250"]
+    tab.click("The buyer, with ₹15,250 due from them")
+    tab.type("Why?", "The loom broke.")
+
+    if not is_drawn {
+      tab.set_network(:late_request(5s))
+      tab.click("Cancel it")
+    }
+
+    record_days(wasim, id, 8)
+    wait(15s)
+    tab.set_network(:ok)
+    if is_drawn { tab.click("Cancel it") }
+    expect terms_of(bina, id).status is :weaving and tab.has_text(css("dialog"), "changed")
+    expect tab.texts(css(".so-far dd")) == ["₹10,350", "₹5,600", "₹15,950"]
+    expect tab.is_checked("The buyer, with ₹15,950 due from them")
+
+    tab.click("Cancel it")
+    expect terms_of(bina, id).status is :canceled
   })
 }

@@ -7,7 +7,7 @@ import ../share/catalog { FeatureDetails, Rates }
 import ../share/offer { Offer }
 import ./account { joined }
 import ./main { play }
-import ./office
+import ./office { as_shown }
 import ./orders { posted, terms_of, wedding_sari }
 import ./people { invited }
 import ./price_list { feature_named, stocked }
@@ -80,7 +80,7 @@ test "if an offer is taken, withdrawn and canceled at once, just one of those ha
     replies = race([
       wasim.new_call(taking(seen)),
       bina.new_call(Server.orders.withdraw(Seen.of(seen))),
-      admin.new_call(Server.office.cancel(Seen.of(seen), "It's spam.")),
+      admin.new_call(Server.office.cancel(as_shown(admin, seen.id), "It's spam.", none)),
     ])
 
     expect (terms_of(bina, seen.id).status, statuses(replies)) is (:weaving, [200, 403, 400])

@@ -7,7 +7,7 @@ import ../share/offer { Offer }
 import ./account { joined }
 import ./loom { finish, record_days }
 import ./main { play }
-import ./office
+import ./office { as_shown }
 import ./orders { posted, terms_of }
 import ./people { invited }
 import ./price_list { stocked }
@@ -69,7 +69,7 @@ test "the longest text that anyone can enter fits on a phone, even with no space
     short = bina.send(Server.orders.post(Offer { ..offer, price: 20_000 }))
     (taken, canceled) = (bina.send(Server.orders.post(offer)), bina.send(Server.orders.post(offer)))
     for id in [copy taken, copy canceled] { take_as_shown(wasim, id) }
-    admin.send(Server.office.cancel(Seen.of(terms_of(admin, canceled)), "W".repeat(300)))
+    admin.send(Server.office.cancel(as_shown(admin, canceled), "W".repeat(300), none))
 
     admin.send(Server.price_list.set_retired(feature_id, true))
     record_days(wasim, taken, 99_999)

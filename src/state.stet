@@ -258,5 +258,11 @@ pub State is saved_state.Stored {
       commission_rules.closing_keeps_the_book(before, after),
     )
     proved require kept_books
+
+    kept_bearers = tx.keeps_rule(
+      "canceling says who bears the days recorded, and nobody passes on those of their own order",
+      commission_rules.canceled_work_is_borne(before, after, tx.user_id),
+    )
+    proved require kept_bearers
   }
 }

@@ -2,6 +2,8 @@
 // would notice if a rule were weakened or removed. Each names the rule that has to refuse the
 // change, so that another can't stand in for it.
 import time
+import ../share/amounts
+import ../share/cash
 
 // Every change is made at `now`, which is the morning of 3 January 1970 in India.
 const earlier = Moment.epoch()
@@ -323,4 +325,22 @@ test "a taken commission keeps its cash book when it closes" {
   for (id, row) in [("new", new), ("open", withdrawn), ("weaving", weaving)] {
     expect saving("bina", :admin, id, Commission { ..row, closed_with_book: true }) == rule
   }
+}
+
+test "canceling says who bears the days recorded, and nobody passes on those of their own order" {
+  rule = "canceling says who bears the days recorded, and nobody passes on those of their own order"
+  (user_id, days_woven, borne_by, expected): (Str, amounts.DaysWoven, cash.Bearer?, Str) = each(
+    ("ann", 7, :buyer, allowed),
+    ("ann", 7, :cooperative, allowed),
+    ("bina", 7, :buyer, allowed),
+    ("bina", 7, :cooperative, rule),
+    ("ann", 7, none, rule),
+    ("ann", 0, :buyer, rule),
+  )
+
+  var before = sample_state()
+  before.commissions.put("weaving", Private("bina", Commission { ..weaving, days_woven }))
+  row = Private("bina", Commission { ..canceled, days_woven, borne_by })
+  expect verdict_from(before, user_id, :admin, it => it.commissions.put("weaving", row)) == expected
+  expect saving("wasim", :weaver, "weaving", Commission { ..finished, borne_by: :buyer }) == rule
 }

@@ -1,11 +1,16 @@
-// Where a coordinator cancels a commission, and says why.
+// Where a coordinator cancels a commission, and says why, and who bears the work so far.
 import widgets/dialog
+import ../../share/amounts { days, rupees }
+import ../../share/cash { Bearer }
+import ../../src/listing { Listing }
 import ../../src/office { Reason }
 import ./layout { Field }
 
-pub view CancelDialog(weaver: Text?, on.confirm: Reason, on.close) {
-  fn confirm(reason: Reason) {
-    await on.confirm(reason)
+pub data Canceling { reason: Reason, bearer: Bearer? }
+
+pub view CancelDialog(listing: Listing, on.confirm: Canceling, on.close) {
+  fn confirm(canceling: Canceling) {
+    await on.confirm(canceling)
     await on.close()
   }
 
@@ -14,11 +19,14 @@ pub view CancelDialog(weaver: Text?, on.confirm: Reason, on.close) {
       <h2>"Cancel this commission?"</h2>
       <p>
         "This can't be undone. "
-        if weaver is some(name) {
+        if listing.weaver is not none {
           "Its terms stay on record, and no other weaver can take it. "
-          "Please settle with {name} for the days already woven."
+          if listing.days_woven == 0 {
+            "No days are recorded, so nothing will be due on either side."
+          }
         }
       </p>
+      if listing.days_woven > 0 { <WorkSoFar listing={listing}/> }
       <Field label="Why?" hint="Its buyer and its weaver will see this." name="reason" required/>
       <footer>
         <button type="button" on.click={on.close()}>"Keep it"</button>
@@ -26,4 +34,35 @@ pub view CancelDialog(weaver: Text?, on.confirm: Reason, on.close) {
       </footer>
     </form>
   </dialog.Dialog>
+}
+
+view WorkSoFar(listing: Listing) {
+  live quote = listing.terms.quote
+  live cost = rupees(@quote.cost_after(listing.days_woven))
+
+  <dl class="facts so-far">
+    <div><dt>"Materials"</dt><dd>{rupees(@quote.costing.materials())}</dd></div>
+    <div>
+      <dt>"Wages for {days(listing.days_woven)}"</dt>
+      <dd>{rupees(@quote.wages_after(listing.days_woven))}</dd>
+    </div>
+    <div class="total"><dt>"Due to the weaver"</dt><dd>{@cost}</dd></div>
+  </dl>
+  if listing.is_own_order {
+    <p class="alert warning">
+      "It's your own order, so you bear this. {@cost} will be due from you."
+    </p>
+  } else {
+    <fieldset name="bearer">
+      <legend>"Who bears this?"</legend>
+      <label>
+        <input type="radio" name="bearer" value="buyer"/>
+        "The buyer, with {@cost} due from them"
+      </label>
+      <label>
+        <input type="radio" name="bearer" value="cooperative"/>
+        "The cooperative, with nothing due from the buyer"
+      </label>
+    </fieldset>
+  }
 }

@@ -4,14 +4,19 @@ import calls
 import widgets/dialog
 import widgets/toasts
 import ../../share/amounts { days, rupees }
-import ../../src/listing { Listing }
+import ../../src/listing { Listing, Standing }
 import ../../src/office
 import ../../src/orders
 import ../../src/weaving
 import ./cancel_dialog { CancelDialog }
 
+pub fn standing_of(listing: Listing) -> Standing {
+  Standing { terms: listing.terms, days_woven: listing.days_woven }
+}
+
 pub view Decisions(listing: Listing, loom_refusal: Text?) {
   live decision = calls.deciding_on(listing.terms)
+  live canceling = calls.deciding_on(standing_of(listing))
   var is_canceling = false
 
   fn take_on() {
@@ -59,8 +64,8 @@ pub view Decisions(listing: Listing, loom_refusal: Text?) {
   </div>
   if @is_canceling {
     <CancelDialog
-      weaver={listing.weaver}
-      on.confirm={await Server.office.cancel(@decision.seen, value)}
+      listing={listing}
+      on.confirm={await Server.office.cancel(@canceling.seen, value.reason, value.bearer)}
       on.close={@is_canceling = false}
     />
   }

@@ -8,9 +8,6 @@
 .filled { height: 100%; border-radius: inherit; background: var(--tone); transition: width 200ms }
 .mark { position: absolute; inset-block: -3px; border-inline-end: 2px solid var(--foreground) }
 
-.sums .total { padding-top: 0.375rem; border-top: 1px solid var(--border); font-weight: 600 }
-.sums .total dt { color: inherit }
-
 .advice {
   display: grid;
   gap: 0.625rem;
