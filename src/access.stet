@@ -3,7 +3,8 @@
 import calls
 import server/backend { Tx, User }
 import server/private_rows { Private }
-import ../share/cash { Bearer }
+import ../share/cash { Bearer, Side }
+import ./book { Entry }
 import ./commission { Commission, Stage }
 import ./roles { Role }
 import ./state { State, max_on_loom }
@@ -134,6 +135,34 @@ fn Viewer.read_all(self, db: State, ids: [Text]) -> List<Found> {
   }
 
   ids.filter_map(id => @read(id, try db.commissions.get(id)))
+}
+
+// ## Seeing cash books
+
+// The table in NOTES.md again.
+pub spec fn may_see_side(user_id: Str, role: Role, found: Found, side: Side) -> Bool {
+  role is :coordinator | :admin
+    or (side is :buyer and found.buyer_id == user_id)
+    or (side is :weaver and found.commission.agreement?.weaver_id == user_id)
+}
+
+pub fn Viewer.sees(self, found: Found, side: Side) -> Bool {
+  claim result == may_see_side(@id, @role, found, side)
+
+  can(@role, :manage) or found.person_on(side) == @id
+}
+
+pub fn Found.person_on(self, side: Side) -> Text? {
+  if side is :buyer { @buyer_id } else { @commission.agreement?.weaver_id }
+}
+
+// The entries on each side that the viewer may see.
+pub fn Viewer.entries(self, db: State, found: Found) -> List<Entry> {
+  claim result == db.entries(found.id).filter(it => may_see_side(@id, @role, found, it.kind.side))
+
+  stored = db.books.get(found.id) else return []
+  entries = stored.read(private_rows.read_as(stored.owner)) else never
+  entries.filter(entry => @sees(found, entry.kind.side))
 }
 
 // ## Changing commissions

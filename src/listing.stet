@@ -8,6 +8,7 @@ import ./account
 import ./commission { Commission, Stage }
 import ./roles
 import ./state { State }
+import ./statement { Statement }
 
 // An open offer is `fair`, `short` or `lapsed`, which depends on today's rates and date.
 pub type Status = fair | short | lapsed | weaving | finished | withdrawn | canceled
@@ -35,6 +36,9 @@ pub data Listing {
   would_be_late: Bool,
   is_own_order: Bool,
   actions: List<Action>,
+  is_settled_outside: Bool,
+  buyer_side: Statement?,
+  weaver_side: Statement?,
 }
 
 pub fn terms(db: State, found: Found, now: Moment) -> Terms {
@@ -156,5 +160,8 @@ pub fn describe(db: State, viewer: Viewer, found: Found, now: Moment) -> Listing
       and shown.offer.would_be_late(shown.quote.costing.days(), now),
     is_own_order: found.buyer_id == viewer.id,
     actions: viewer.actions(found),
+    is_settled_outside: agreement is not none and not found.commission.has_book(),
+    buyer_side: statement.of(db, viewer, found, :buyer),
+    weaver_side: statement.of(db, viewer, found, :weaver),
   }
 }

@@ -24,9 +24,13 @@ import ./same_price  // so that its proofs are checked
 import ./state { database }
 import ./weaving
 
-// Only these can look inside a saved commission. The second is private to rules that answer yes or
-// no.
-claim never uses private_rows.read_as except [access.Viewer.read, commission_rules.contents]
+// Only these can look inside a saved commission or its cash book. The last is private to rules that
+// answer yes or no.
+claim never uses private_rows.read_as except [
+  access.Viewer.read,
+  access.Viewer.entries,
+  commission_rules.contents,
+]
 
 // `State.rules` can't see what a weaver was shown. So only the mutation that's proved to compare
 // that may bind them to anything.

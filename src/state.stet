@@ -7,6 +7,7 @@ import server/store
 import ../share/catalog { FeatureDetails, Rates }
 import ../share/offer { Offer, today }
 import ../share/quote { Costing, Line, Quote }
+import ./book
 import ./commission { Commission, CommissionIndexes }
 import ./commission_rules
 import ./old_prices { OldPrices }
@@ -26,6 +27,9 @@ pub type State {
   pub commissions: store.Table<Text, Private<Commission>, store.InMemory, CommissionIndexes> =
     store.Table(),
   pub old_prices: OldPrices = OldPrices {},
+
+  // By commission id, with the oldest entry first. A book has no row until its first entry.
+  pub books: store.Table<Text, Private<List<book.Entry>>> = store.Table(),
 }
 
 pub State is store.Tables
@@ -63,6 +67,12 @@ pub spec fn State.lists(self, line: Line) -> Bool {
 pub spec fn State.commission(self, id: Text) -> Commission? {
   row = try @commissions.row(id)
   row.read(private_rows.read_as(row.owner))
+}
+
+// All of a commission's entries, likewise.
+pub spec fn State.entries(self, id: Text) -> List<book.Entry> {
+  row = @books.row(id) else return []
+  row.read(private_rows.read_as(row.owner)) else []
 }
 
 // This keeps one buyer from filling the board.
@@ -109,7 +119,7 @@ pub State is saved_state.Stored {
   // This runs after every change, whichever mutation, job or sign-up made it. If a rule is broken,
   // nothing is saved.
   fn rules(before: State, after: State, edit tx: saved_state.Tx) {
-    State { names, rates, features, commissions, old_prices } = after
+    State { names, rates, features, commissions, old_prices, books: _ } = after
 
     only_own_name = names.all_changes(before.names, (member_id, _, _) => member_id == tx.user_id)
     tx.guard_rule(

@@ -6,6 +6,7 @@ import ../../share/offer { Offer }
 import ../../src/account
 import ../../src/listing { Listing }
 import ../../src/orders
+import ./cash_book { CashBook }
 import ./decisions { Decisions }
 import ./layout { Shell }
 import ./pay { Advice, Bill, DailyPay, Sums, UnderMinimumBadge }
@@ -48,6 +49,7 @@ view CommissionScreen(id: Text) at "/commissions/{id}" in Shell {
     </aside>
     <div class="stack details">
       if not @offer.note.is_blank() { <blockquote class="note">{@offer.note}</blockquote> }
+      <CashBook listing={@listing}/>
       <Bill costing={@quote.costing}/>
       <History listing={@listing}/>
     </div>

@@ -1,0 +1,1 @@
+h2, h3, p, .card { margin: 0 }

@@ -1,0 +1,60 @@
+// A commission's cash book: its entries as they're saved, what's due on it, and what's left.
+import ../share/cash { Amount, Balance, Kind, Reference, Side }
+import ./commission { Commission }
+
+pub data Entry {
+  id: Text,
+  kind: Kind,
+  amount: Amount,
+  reference: Reference = "",
+  recorder_id: Text,
+  recorded_at: Moment,
+}
+
+fn sum_of(entries: [Entry], kind: Kind) -> Int {
+  entries.sum(entry => if entry.kind == kind { entry.amount } else { 0 })
+}
+
+// What the buyer has paid, or the weaver has been paid, less what has gone back.
+pub fn total(entries: [Entry], side: Side) -> Int {
+  match side {
+    :buyer => sum_of(entries, :received) - sum_of(entries, :refunded)
+    :weaver => sum_of(entries, :paid) - sum_of(entries, :returned)
+  }
+}
+
+pub fn top_ups(entries: [Entry]) -> Int { sum_of(entries, :top_up) }
+
+// `buyer_limit` is the most that the buyer may have paid, and `to_weaver` is before any top-ups.
+pub data Dues { from_buyer: Int, buyer_limit: Int, to_weaver: Int }
+
+// Returns none if the commission has no cash book.
+pub fn Dues.of(commission: Commission) -> Dues? {
+  if not commission.has_book() { return none }
+  quote = try commission.agreement?.quote
+  if commission.stage is :finished {
+    return Dues { from_buyer: quote.price, buyer_limit: quote.price, to_weaver: quote.price }
+  }
+
+  cost = quote.cost_after(commission.days_woven)
+  if commission.stage is :weaving {
+    return Dues { from_buyer: quote.costing.materials(), buyer_limit: quote.price, to_weaver: cost }
+  }
+
+  to_weaver = if commission.days_woven > 0 { cost } else { 0 }
+  from_buyer = if commission.borne_by == :buyer { to_weaver } else { 0 }
+  Dues { from_buyer, buyer_limit: from_buyer, to_weaver }
+}
+
+pub fn Dues.balance(self, entries: [Entry], side: Side) -> Balance {
+  due = if side is :buyer { @from_buyer } else { @to_weaver + top_ups(entries) }
+  limit = if side is :buyer { @buyer_limit } else { due }
+  paid = total(entries, side)
+  Balance {
+    due,
+    total: paid,
+    owed: max(0, due - paid),
+    owed_back: max(0, paid - limit),
+    ahead: max(0, min(paid, limit) - due),
+  }
+}
