@@ -134,6 +134,25 @@ pub fn Quote.cost_after(self, days_woven: DaysWoven) -> Int {
   @costing.materials() + @wages_after(days_woven)
 }
 
+// How far the whole earnings fall below the minimum for the days recorded.
+pub fn Quote.shortfall(self, days_woven: DaysWoven) -> Int {
+  spec minimum = @costing.rates.daily_minimum
+
+  // There's one just if the pay is marked as under the minimum, and then the wages are the whole
+  // earnings, even if the sari was canceled.
+  claim if @is_fair() {
+    if @daily_pay_after(days_woven) < minimum {
+      result > 0
+        and result == days_woven * minimum - left_over(self)
+        and @wages_after(days_woven) == left_over(self)
+    } else {
+      result == 0
+    }
+  }
+
+  max(0, days_woven * @costing.rates.daily_minimum - @earnings())
+}
+
 pub fn Quote.is_fair(self) -> Bool {
   claim result == (left_over(self) >= @costing.rates.daily_minimum * total_days(@costing))
 

@@ -167,7 +167,7 @@ pub fn Viewer.entries(self, db: State, found: Found) -> List<Entry> {
 
 // ## Changing commissions
 
-pub type Action = revise | withdraw | take_on | work | cancel
+pub type Action = revise | withdraw | take_on | work | cancel | keep_book
 
 // Returns the commission if the viewer may do `action` to it. Otherwise the page shows why not.
 pub fn Viewer.find_to(self, action: Action, db: State, id: Str) -> Found {
@@ -186,6 +186,12 @@ pub fn Viewer.actions(self, found: Found) -> List<Action> {
   claim result.has(:take_on) == (@role is :weaver and not is_buyer and stage is :open)
   claim result.has(:work) == (found.commission.agreement?.weaver_id == @id and stage is :weaving)
   claim result.has(:cancel) == (@role is :coordinator | :admin and stage is :open | :weaving)
+  claim result.has(:keep_book)
+    == (@role is :coordinator | :admin
+      and not is_buyer
+      and found.commission.agreement is some(agreed)
+      and agreed.weaver_id != @id
+      and (stage is :weaving or found.commission.closed_with_book))
 
   Action.all.filter(action => @refusal(action, found) is none)
 }
@@ -211,7 +217,14 @@ pub fn Viewer.loom_refusal(self, db: State) -> Text? {
 }
 
 fn Viewer.refusal(self, action: Action, found: Found) -> Str? {
-  @person_refusal(action, found) else stage_refusal(action, found.commission.stage)
+  if @person_refusal(action, found) is some(reason) { return reason }
+  if action is not :keep_book { return stage_refusal(action, found.commission.stage) }
+  if found.commission.agreement is none {
+    return "Only a commission that was taken has a cash book."
+  }
+
+  if not found.commission.has_book() { return "This was settled outside the app." }
+  none
 }
 
 fn Viewer.person_refusal(self, action: Action, found: Found) -> Str? {
@@ -223,6 +236,9 @@ fn Viewer.person_refusal(self, action: Action, found: Found) -> Str? {
     :take_on if is_buyer => "You can't take your own order."
     :work if not is_its_weaver => "Only its weaver can record the work."
     :cancel if not can(@role, :manage) => "Only a coordinator can cancel a commission."
+    :keep_book if not can(@role, :manage) => "Only a coordinator can keep the cash book."
+    :keep_book if is_buyer or is_its_weaver =>
+      "You ordered or took this, so another coordinator has to keep its cash book."
     else => none
   }
 }

@@ -7,6 +7,7 @@ import ../share/catalog { Motif }
 import ../share/colors { Color, Colors }
 import ../share/offer { Offer }
 import ./account { joined, signed_in }
+import ./cashier { enter }
 import ./main { play }
 import ./orders { posted, terms_of, wedding_sari }
 import ./people { invited }
@@ -102,7 +103,7 @@ fn play_stocked(scene: fn()) {
 }
 
 const only_for_coordinators = """
-  /_calls/ledger/* /_calls/office/* /_calls/people/* /_calls/price_list/*
+  /_calls/cashier/* /_calls/ledger/* /_calls/office/* /_calls/people/* /_calls/price_list/*
   except /_calls/price_list/get
   """
 
@@ -127,7 +128,9 @@ fn set_up_users(name: Str) -> Customer {
   }
 
   _ = posted(user, 21_000, "{name}'s sari")
-  take_as_shown(own_weaver, posted(user, 22_000, "{name}'s second sari"))
+  taken = posted(user, 22_000, "{name}'s second sari")
+  take_as_shown(own_weaver, taken)
+  enter(clerk, taken, :received, 5_000, "{name}'s receipt")
 
   // The test's own offers would keep it from giving a feature every drawing.
   for motif in Motif.all {

@@ -26,24 +26,26 @@ pub fn total(entries: [Entry], side: Side) -> Int {
 pub fn top_ups(entries: [Entry]) -> Int { sum_of(entries, :top_up) }
 
 // `buyer_limit` is the most that the buyer may have paid, and `to_weaver` is before any top-ups.
-pub data Dues { from_buyer: Int, buyer_limit: Int, to_weaver: Int }
+pub data Dues { from_buyer: Int, buyer_limit: Int, to_weaver: Int, top_up_limit: Int = 0 }
 
 // Returns none if the commission has no cash book.
 pub fn Dues.of(commission: Commission) -> Dues? {
   if not commission.has_book() { return none }
   quote = try commission.agreement?.quote
+  (price, days_woven) = (quote.price, commission.days_woven)
   if commission.stage is :finished {
-    return Dues { from_buyer: quote.price, buyer_limit: quote.price, to_weaver: quote.price }
+    top_up_limit = quote.shortfall(days_woven)
+    return Dues { from_buyer: price, buyer_limit: price, to_weaver: price, top_up_limit }
   }
 
-  cost = quote.cost_after(commission.days_woven)
+  cost = quote.cost_after(days_woven)
   if commission.stage is :weaving {
-    return Dues { from_buyer: quote.costing.materials(), buyer_limit: quote.price, to_weaver: cost }
+    return Dues { from_buyer: quote.costing.materials(), buyer_limit: price, to_weaver: cost }
   }
 
-  to_weaver = if commission.days_woven > 0 { cost } else { 0 }
+  to_weaver = if days_woven > 0 { cost } else { 0 }
   from_buyer = if commission.borne_by == :buyer { to_weaver } else { 0 }
-  Dues { from_buyer, buyer_limit: from_buyer, to_weaver }
+  Dues { from_buyer, buyer_limit: from_buyer, to_weaver, top_up_limit: quote.shortfall(days_woven) }
 }
 
 pub fn Dues.balance(self, entries: [Entry], side: Side) -> Balance {
@@ -58,3 +60,18 @@ pub fn Dues.balance(self, entries: [Entry], side: Side) -> Balance {
     ahead: max(0, min(paid, limit) - due),
   }
 }
+
+// The largest entry of this kind that can be added.
+pub fn Dues.most_allowed(self, entries: [Entry], kind: Kind) -> Int {
+  room = match kind {
+    :received => @buyer_limit - total(entries, :buyer)
+    :paid => @to_weaver + top_ups(entries) - total(entries, :weaver)
+    :refunded | :returned => total(entries, kind.side)
+    :top_up => @top_up_limit - top_ups(entries)
+  }
+
+  max(0, room)
+}
+
+// Every change to a book raises this, so it tells whether a screen is behind.
+pub fn change_count(entries: [Entry]) -> Int { entries.size }

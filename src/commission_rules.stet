@@ -1,5 +1,7 @@
-// How a commission may change. `State.rules` holds every mutation to each of these.
+// How a commission and its cash book may change. `State.rules` holds every mutation to each of
+// these.
 import server/private_rows { Private }
+import ./book { Dues, Entry }
 import ./commission { Agreement, Commission, Stage }
 import ./roles { Role }
 import ./state { State, max_on_loom }
@@ -29,7 +31,7 @@ fn every_change(before: State, after: State, is_allowed: fn(Change) -> Bool) -> 
   })
 }
 
-fn contents(stored: Private<Commission>) -> Commission {
+fn contents<T: Copy>(stored: Private<T>) -> T {
   stored.read(private_rows.read_as(stored.owner)) else never
 }
 
@@ -197,5 +199,62 @@ fn is_in_open_offer(db: State, feature_id: Text) -> Bool {
   prove every id: Text { ids.has(id) == (db.commission(id)?.stage == :open) }
   ids.any(id => {
     db.commissions.get(id) is some(row) and contents(row).offer.feature_ids.has(feature_id)
+  })
+}
+
+// ## Cash books
+
+// One cash book that a change has added to or edited.
+data BookChange { buyer_id: Text, commission: Commission, before: List<Entry>, after: List<Entry> }
+
+fn BookChange.new_entry(self) -> Entry? { @after.get(@before.size) }
+
+// This is false if a book was erased or has no commission, which no rule allows.
+fn every_book_change(before: State, after: State, is_allowed: fn(BookChange) -> Bool) -> Bool {
+  after.books.all_changes(before.books, (id, old_row, new_row) => {
+    (some(row), some(order)) = (new_row, after.commissions.get(id)) else return false
+    is_allowed(BookChange {
+      buyer_id: order.owner,
+      commission: contents(order),
+      before: old_row.map(it => contents(it)) else [],
+      after: contents(row),
+    })
+  })
+}
+
+pub fn entries_stay(before: State, after: State, user_id: Str, now: Moment) -> Bool {
+  every_book_change(before, after, change => {
+    entry = change.new_entry() else return change.after == change.before
+    change.after == change.before + [copy entry]
+      and entry.recorder_id == user_id
+      and entry.recorded_at == now
+  })
+}
+
+pub fn only_others_keep_books(before: State, after: State, user_id: Str, role: Role) -> Bool {
+  every_book_change(before, after, change => {
+    role is :coordinator | :admin
+      and change.commission.has_book()
+      and change.buyer_id != user_id
+      and change.commission.agreement?.weaver_id != user_id
+  })
+}
+
+pub fn entries_keep_to_dues(before: State, after: State) -> Bool {
+  every_book_change(before, after, change => {
+    (some(entry), some(dues)) = (change.new_entry(), Dues.of(change.commission)) else return true
+    match entry.kind {
+      :received => book.total(change.after, :buyer) <= dues.buyer_limit
+      :paid => book.total(change.after, :weaver) <= dues.to_weaver + book.top_ups(change.after)
+      :top_up => book.top_ups(change.after) <= dues.top_up_limit
+      :refunded | :returned => true
+    }
+  })
+}
+
+pub fn totals_stay_above_zero(before: State, after: State) -> Bool {
+  every_book_change(before, after, change => {
+    book.total(change.after, :buyer) >= min(0, book.total(change.before, :buyer))
+      and book.total(change.after, :weaver) >= min(0, book.total(change.before, :weaver))
   })
 }

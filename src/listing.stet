@@ -5,6 +5,7 @@ import ../share/offer { Offer }
 import ../share/quote { Quote }
 import ./access { Action, Found, Viewer }
 import ./account
+import ./book
 import ./commission { Commission, Stage }
 import ./roles
 import ./state { State }
@@ -18,7 +19,7 @@ pub type Status = fair | short | lapsed | weaving | finished | withdrawn | cance
 pub data Terms { key id: Text, offer: Offer, quote: Quote, status: Status }
 
 // The same, for a decision about money.
-pub data Standing { terms: Terms, days_woven: DaysWoven }
+pub data Standing { terms: Terms, days_woven: DaysWoven, book_changes: Int }
 
 pub data Listing {
   terms: Terms,
@@ -39,6 +40,7 @@ pub data Listing {
   is_settled_outside: Bool,
   buyer_side: Statement?,
   weaver_side: Statement?,
+  book_changes: Int,  // to the sides that are sent
 }
 
 pub fn terms(db: State, found: Found, now: Moment) -> Terms {
@@ -58,8 +60,12 @@ pub fn terms(db: State, found: Found, now: Moment) -> Terms {
   Terms { id: found.id, offer, quote, status }
 }
 
-pub fn standing(db: State, found: Found, now: Moment) -> Standing {
-  Standing { terms: terms(db, found, now), days_woven: found.commission.days_woven }
+pub fn standing(db: State, viewer: Viewer, found: Found, now: Moment) -> Standing {
+  Standing {
+    terms: terms(db, found, now),
+    days_woven: found.commission.days_woven,
+    book_changes: book.change_count(viewer.entries(db, found)),
+  }
 }
 
 fn quote_of(db: State, commission: Commission) -> Quote {
@@ -163,5 +169,6 @@ pub fn describe(db: State, viewer: Viewer, found: Found, now: Moment) -> Listing
     is_settled_outside: agreement is not none and not found.commission.has_book(),
     buyer_side: statement.of(db, viewer, found, :buyer),
     weaver_side: statement.of(db, viewer, found, :weaver),
+    book_changes: book.change_count(viewer.entries(db, found)),
   }
 }

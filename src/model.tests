@@ -145,7 +145,12 @@ fn check_screens(model: Model, person: Person, client: TestClient) {
 // Whoever acts has the commission's true terms, even if they may not see it.
 fn goes_through(client: TestClient, current: Listing, act: Act) -> Bool {
   (id, offer, seen) = (current.terms.id, current.terms.offer, Seen.of(current.terms))
-  standing = Seen.of(Standing { terms: current.terms, days_woven: current.days_woven })
+  standing = Seen.of(Standing {
+    terms: current.terms,
+    days_woven: current.days_woven,
+    book_changes: current.book_changes,
+  })
+
   reply = match act {
     :revise(bid) => {
       change = Edit.of(offer, Offer { ..offer, price: bid.price })

@@ -40,7 +40,7 @@ export mutation cancel(
 
   coordinator = access.actor(tx)
   found = coordinator.find_to(:cancel, db, seen.value.terms.id)
-  seen.check_unchanged(listing.standing(db, found, tx.now))
+  seen.check_unchanged(listing.standing(db, coordinator, found, tx.now))
   save_canceled(edit db, found, reason, coordinator.bearer(found, bearer), tx.now)
   notices.tell(edit tx, found.buyer_id, :canceled, found)
   if found.commission.agreement is some(agreement) {

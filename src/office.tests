@@ -16,8 +16,8 @@ pub const cooperative_bears = "The cooperative, with nothing due from the buyer"
 
 // What the page would send back with a decision about money.
 pub fn as_shown(user: TestClient, id: Str) -> Seen<Standing> {
-  Listing { terms, days_woven, .. } = user.send(Server.orders.one(id))
-  Seen.of(Standing { terms, days_woven })
+  Listing { terms, days_woven, book_changes, .. } = user.send(Server.orders.one(id))
+  Seen.of(Standing { terms, days_woven, book_changes })
 }
 
 pub fn cancel_as_shown(user: TestClient, id: Str, bearer: Bearer? = :buyer) {

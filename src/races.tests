@@ -6,6 +6,7 @@ import server/scenarios { Call, Reply, wait }
 import ../share/catalog { FeatureDetails, Rates }
 import ../share/offer { Offer }
 import ./account { joined }
+import ./cashier { balances, temple_sari }
 import ./main { play }
 import ./office { as_shown }
 import ./orders { posted, terms_of, wedding_sari }
@@ -137,5 +138,32 @@ test "a weaver with two on the loom who takes two offers at once gets exactly on
     expect replies.count(reply => reply.contains("up to 3 commissions")) == 1
     expect wasim.send(Server.weaving.mine()).size == 3
     expect wasim.send(Server.weaving.board()).size == 1
+  })
+}
+
+test "of two coordinators who record the same receipt at once, one is saved and the other is told" {
+  play(() => {
+    (admin, clerk) = (stocked(), invited("clerk", :coordinator).0)
+    id = temple_sari(joined("bina"), weaver("wasim"))
+    receipt = Server.cashier.record(as_shown(admin, id), :received, 5_000, "")
+    replies = race([admin.new_call(receipt), clerk.new_call(receipt)])
+    expect statuses(replies).sorted() == [200, 400]
+    expect replies.count(reply => reply.contains("changed_elsewhere")) == 1
+    expect balances(admin, id) == [5_350, 0, 10_350, 0]
+  })
+}
+
+test "a weaver who is paid as their sari is canceled gets one or the other" {
+  play(() => {
+    (admin, clerk) = (stocked(), invited("clerk", :coordinator).0)
+    id = temple_sari(joined("bina"), weaver("wasim"))
+    seen = as_shown(admin, id)
+    replies = race([
+      admin.new_call(Server.cashier.record(seen, :paid, 10_350, "")),
+      clerk.new_call(Server.office.cancel(seen, "The loom broke.", none)),
+    ])
+
+    expect (statuses(replies), balances(admin, id)) is ([200, 400], [10_350, 0, 0, 0])
+      | ([400, 200], [0, 0, 0, 0])
   })
 }

@@ -3,6 +3,7 @@ import server/backend
 import server/http
 import ./account
 import ./account_mail
+import ./cashier
 import ./ledger
 import ./notices
 import ./office
@@ -23,6 +24,7 @@ pub fn config() -> http.Config {
 // A file's add_routes serves its queries and mutations.
 pub fn add(edit router: backend.Router) {
   account.add_routes(edit router)
+  cashier.add_routes(edit router)
   ledger.add_routes(edit router)
   office.add_routes(edit router)
   orders.add_routes(edit router)

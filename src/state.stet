@@ -274,5 +274,29 @@ pub State is saved_state.Stored {
       commission_rules.canceled_work_is_borne(before, after, tx.user_id),
     )
     proved require kept_bearers
+
+    kept_entries = tx.keeps_rule(
+      "an entry says who recorded it and when, and is never edited or erased",
+      commission_rules.entries_stay(before, after, tx.user_id, tx.now),
+    )
+    proved require kept_entries
+
+    kept_bookkeepers = tx.keeps_rule(
+      "only a coordinator who neither ordered nor took a commission changes its cash book",
+      commission_rules.only_others_keep_books(before, after, tx.user_id, roles.with_rank(tx.role)),
+    )
+    proved require kept_bookkeepers
+
+    kept_dues = tx.keeps_rule(
+      "no receipt, payment or top-up passes its limit",
+      commission_rules.entries_keep_to_dues(before, after),
+    )
+    proved require kept_dues
+
+    kept_totals = tx.keeps_rule(
+      "nothing takes a buyer's or a weaver's total below zero",
+      commission_rules.totals_stay_above_zero(before, after),
+    )
+    proved require kept_totals
   }
 }

@@ -344,3 +344,74 @@ test "canceling says who bears the days recorded, and nobody passes on those of 
   expect verdict_from(before, user_id, :admin, it => it.commissions.put("weaving", row)) == expected
   expect saving("wasim", :weaver, "weaving", Commission { ..finished, borne_by: :buyer }) == rule
 }
+
+fn entry(kind: cash.Kind, amount: cash.Amount, by: Str = "ann") -> book.Entry {
+  book.Entry { id: "{kind.name}-{amount}", kind, amount, recorder_id: by, recorded_at: now }
+}
+
+// Each of the sample's books starts with these.
+const first_entries: List<book.Entry> = [entry(:received, 5_000), entry(:paid, 600)]
+
+// The verdict on someone's saving `entries` as the book of a commission that's `row`.
+fn keeping(user_id: Str, role: Role, row: Commission, entries: List<book.Entry>) -> Text {
+  var before = sample_state()
+  before.commissions.put("it", Private("bina", row))
+  before.books.put("it", Private("bina", first_entries))
+  verdict_from(before, user_id, role, it => it.books.put("it", Private("bina", entries)))
+}
+
+fn adding(row: Commission, kind: cash.Kind, amount: cash.Amount) -> Text {
+  keeping("ann", :coordinator, row, first_entries + [entry(kind, amount)])
+}
+
+test "an entry says who recorded it and when, and is never edited or erased" {
+  rule = "an entry says who recorded it and when, and is never edited or erased"
+  (receipt, payment, more) = (first_entries[0], first_entries[1], entry(:received, 1))
+  entries: List<book.Entry> = each(
+    [receipt],
+    [payment, receipt],
+    [book.Entry { ..receipt, amount: 4_000 }, payment],
+    [book.Entry { ..receipt, reference: "UPI" }, payment, more],
+    [receipt, payment, entry(:received, 1, by: "bo")],
+    [receipt, payment, book.Entry { ..more, recorded_at: earlier }],
+  )
+  expect keeping("ann", :admin, weaving, entries) == rule
+
+  var before = sample_state()
+  before.books.put("weaving", Private("bina", first_entries))
+  expect verdict_from(before, "ann", :admin, it => it.books.remove("weaving")) == rule
+}
+
+test "only a coordinator who neither ordered nor took a commission changes its cash book" {
+  rule = "only a coordinator who neither ordered nor took a commission changes its cash book"
+  (user_id, role, row, expected) = each(
+    ("ann", Role.coordinator, weaving, allowed),
+    ("ann", Role.admin, finished, allowed),
+    ("ann", Role.weaver, weaving, rule),
+    ("bina", Role.admin, weaving, rule),
+    ("wasim", Role.admin, weaving, rule),
+    ("ann", Role.admin, open, rule),
+    ("ann", Role.admin, Commission { ..finished, closed_with_book: false }, rule),
+  )
+  expect keeping(user_id, role, row, first_entries + [entry(:received, 1, by: user_id)]) == expected
+}
+
+test "no receipt, payment or top-up passes its limit" {
+  // The sari takes ₹5,600 of materials, and earns ₹4,800 for 8 days.
+  (row, kind, most) = each(
+    (weaving, cash.Kind.received, 5_400),
+    (weaving, cash.Kind.paid, 5_000),
+    (finished, cash.Kind.paid, 9_800),
+    (canceled, cash.Kind.received, 0),
+    (Commission { ..weaving, days_woven: 10 }, cash.Kind.top_up, 0),
+    (Commission { ..finished, days_woven: 10 }, cash.Kind.top_up, 1_200),
+  )
+  if most > 0 { expect adding(row, kind, most) == allowed }
+  expect adding(row, kind, most + 1) == "no receipt, payment or top-up passes its limit"
+}
+
+test "nothing takes a buyer's or a weaver's total below zero" {
+  rule = "nothing takes a buyer's or a weaver's total below zero"
+  (kind, most) = each((cash.Kind.refunded, 5_000), (cash.Kind.returned, 600))
+  expect adding(weaving, kind, most) == allowed and adding(weaving, kind, most + 1) == rule
+}

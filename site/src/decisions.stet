@@ -11,7 +11,11 @@ import ../../src/weaving
 import ./cancel_dialog { CancelDialog }
 
 pub fn standing_of(listing: Listing) -> Standing {
-  Standing { terms: listing.terms, days_woven: listing.days_woven }
+  Standing {
+    terms: listing.terms,
+    days_woven: listing.days_woven,
+    book_changes: listing.book_changes,
+  }
 }
 
 pub view Decisions(listing: Listing, loom_refusal: Text?) {

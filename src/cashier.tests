@@ -1,0 +1,159 @@
+// The figures were worked out by hand. The temple sari takes ₹10,350 of materials and 15 days.
+import calls { CallError }
+import server/scenarios { TestClient }
+import ../share/amounts { Price }
+import ../share/cash { Bearer }
+import ./account { joined }
+import ./loom { finish, record_days }
+import ./main { play }
+import ./office { as_shown, cancel_as_shown }
+import ./orders { posted }
+import ./people { invited }
+import ./price_list { edit_rates, set_minimum, stocked }
+import ./weaving { take_as_shown, weaver }
+
+with scenarios
+
+pub fn temple_sari(buyer: TestClient, taker: TestClient, price: Price = 20_850) -> Text {
+  id = posted(buyer, price, "Temple sari")
+  take_as_shown(taker, id)
+  id
+}
+
+pub fn enter(user: TestClient, id: Str, kind: Kind, amount: Amount, reference: Reference = "") {
+  user.send(Server.cashier.record(as_shown(user, id), kind, amount, reference))
+}
+
+fn refusal(user: TestClient, id: Str, kind: Kind, amount: Amount) -> Text {
+  enter(user, id, kind, amount) catch e { return e.message }
+  "It went through."
+}
+
+// What the buyer owes and is owed back, and what the weaver is owed and has to return.
+pub fn balances(coordinator: TestClient, id: Str) -> List<Int> {
+  shown = coordinator.send(Server.orders.one(id))
+  (some(buyer), some(taker)) =
+    (shown.buyer_side?.balance, shown.weaver_side?.balance) else return []
+  [buyer.owed, buyer.owed_back, taker.owed, taker.owed_back]
+}
+
+test "a buyer may pay ahead up to the price, and a weaver is paid no more than is due" {
+  play(() => {
+    (admin, bina, wasim) = (stocked(), joined("bina"), weaver("wasim"))
+    id = temple_sari(bina, wasim)
+    expect balances(admin, id) == [10_350, 0, 10_350, 0]
+    enter(admin, id, :received, 15_000)
+    expect balances(admin, id) == [0, 0, 10_350, 0]
+    expect refusal(admin, id, :received, 5_851) == "The most allowed is ₹5,850."
+
+    enter(admin, id, :paid, 10_350)
+    record_days(wasim, id, 4)
+    expect refusal(admin, id, :paid, 2_801) == "The most allowed is ₹2,800."
+    edit_rates(admin, it => { it.plain_materials = 7_000 })
+    expect balances(admin, id) == [0, 0, 2_800, 0]
+
+    record_days(wasim, id, 12)
+    finish(wasim, id)
+    expect balances(admin, id) == [5_850, 0, 10_500, 0]
+    enter(admin, id, :paid, 10_500)
+    enter(admin, id, :received, 5_850)
+    expect balances(admin, id) == [0, 0, 0, 0]
+    expect refusal(admin, id, :received, Int.max_value()) == "The most allowed is ₹0."
+  })
+}
+
+test "a buyer who paid for a sari that's canceled is owed back what they don't bear" {
+  (bearer, owed_back) = each((Bearer.buyer, 7_814), (Bearer.cooperative, 25_000))
+  play(() => {
+    (admin, bina, wasim) = (stocked(), joined("bina"), weaver("wasim"))
+    id = temple_sari(bina, wasim, 25_000)
+    enter(admin, id, :received, 25_000)
+    enter(admin, id, :paid, 10_350)
+    record_days(wasim, id, 7)
+    cancel_as_shown(admin, id, bearer)
+    expect balances(admin, id) == [0, owed_back, 6_836, 0]
+  })
+}
+
+test "all the money goes back for a sari that's canceled with no days, and no more" {
+  play(() => {
+    admin = stocked()
+    id = temple_sari(joined("bina"), weaver("wasim"))
+    for kind in [Kind.received, Kind.paid] { enter(admin, id, kind, 10_350) }
+    cancel_as_shown(admin, id, none)
+    expect balances(admin, id) == [0, 10_350, 0, 10_350]
+    for kind in [Kind.refunded, Kind.returned] {
+      expect refusal(admin, id, kind, 10_351) == "The most allowed is ₹10,350."
+      enter(admin, id, kind, 10_350)
+    }
+
+    expect balances(admin, id) == [0, 0, 0, 0]
+  })
+}
+
+const no_top_up = "Only a closed sari that's marked “Under the minimum” can be topped up, so the most allowed is ₹0."
+
+test "top-ups bring a closed sari up to the minimum that it was taken at, and no further" {
+  play(() => {
+    (admin, bina, wasim) = (stocked(), joined("bina"), weaver("wasim"))
+    [slow, canceled, on_time] = List.filled_by(3, _ => temple_sari(bina, wasim)) else never
+    for (id, count) in [(slow, 20), (canceled, 18), (on_time, 15)] { record_days(wasim, id, count) }
+    expect refusal(admin, slow, :top_up, 1) == no_top_up
+
+    for id in [slow, on_time] { finish(wasim, id) }
+    cancel_as_shown(admin, canceled)
+    set_minimum(admin, 800)
+    enter(admin, slow, :top_up, 2_000)
+    expect refusal(admin, slow, :top_up, 1_501) == "The most allowed is ₹1,500."
+    enter(admin, slow, :top_up, 1_500)
+    expect balances(admin, slow) == [20_850, 0, 24_350, 0]
+    shown = wasim.send(Server.orders.one(slow))
+    expect shown.daily_pay == 525 and shown.is_under_minimum
+    enter(admin, slow, :paid, 24_350)
+
+    expect refusal(admin, canceled, :top_up, 2_101) == "The most allowed is ₹2,100."
+    expect refusal(admin, on_time, :top_up, 1) == no_top_up
+  })
+}
+
+test "only a coordinator who neither ordered nor took it records an entry, once it's taken" {
+  play(() => {
+    (admin, bina, (wasim, wasim_id)) = (stocked(), joined("bina"), invited("wasim", :weaver))
+    clerk = invited("clerk", :coordinator).0
+    expect refusal(admin, posted(bina, 20_850), :received, 1)
+      == "Only a commission that was taken has a cash book."
+
+    (hers, own) = (temple_sari(bina, wasim), temple_sari(clerk, wasim))
+    for user in [copy bina, copy wasim] {
+      expect enter(user, hers, :received, 1) fails e and e.kind is :forbidden
+    }
+
+    admin.send(Server.people.set_role(wasim_id, :coordinator))
+    for user in [clerk, wasim] {
+      expect refusal(user, own, :received, 1)
+        == "You ordered or took this, so another coordinator has to keep its cash book."
+    }
+
+    enter(admin, own, :received, 1)
+  })
+}
+
+test "nothing is recorded or canceled from a screen whose entries, days or stage are behind" {
+  change = each("entries", "days", "stage")
+  play(() => {
+    (admin, wasim) = (stocked(), weaver("wasim"))
+    id = temple_sari(joined("bina"), wasim)
+    seen = as_shown(admin, id)
+    match change {
+      "entries" => enter(admin, id, :paid, 1)
+      "days" => record_days(wasim, id, 1)
+      else => finish(wasim, id)
+    }
+
+    before = admin.send(Server.orders.one(id))
+    expect admin.send(Server.cashier.record(seen, :received, 1, "")) fails e
+      and e.code == "changed_elsewhere"
+    expect admin.send(Server.office.cancel(seen, "The loom broke.", :buyer)) fails _
+    expect admin.send(Server.orders.one(id)) == before
+  })
+}
