@@ -1,12 +1,14 @@
 // What a commission's screen shows of its cash book. The figures were worked out by hand.
 import test_tabs { BrowserTab, css }
-import server/scenarios
-import ../share/cash { Bearer }
+import server/scenarios { wait }
+import ../share/cash { Bearer, Kind }
 import ./account { joined }
+import ./cashier { balances, enter, temple_sari }
 import ./loom { finish, record_days }
 import ./main { play }
 import ./office { cancel_as_shown }
 import ./orders { posted }
+import ./people { invited }
 import ./price_list { edit_rates, stocked }
 import ./weaving { take_as_shown, weaver }
 
@@ -45,5 +47,134 @@ test "a canceled sari is due from the buyer only if they bear it" {
     cancel_as_shown(admin, id, bearer)
     expect whats_left(admin.open_tab("/commissions/{id}"))
       == ["The buyer owes {owed}", "The weaver is owed ₹17,186"]
+  })
+}
+
+fn fill_in(tab: BrowserTab, kind: Kind, amount: Str) {
+  tab.type("Kind", kind.label)
+  tab.type("Amount (₹)", amount)
+}
+
+fn record_on(tab: BrowserTab, kind: Kind, amount: Str) {
+  fill_in(tab, kind, amount)
+  tab.click("Record")
+}
+
+test "a coordinator records entries one after another, and can then cancel" {
+  play(() => {
+    (admin, bina, wasim) = (stocked(), joined("bina"), weaver("wasim"))
+    id = temple_sari(bina, wasim)
+    tab = admin.open_tab("/commissions/{id}")
+    tab.type("Reference (optional)", "UPI 4471")
+    record_on(tab, :received, "15000")
+    expect tab.texts(css("[data-side=buyer] .balance div"))
+      == ["Due ₹10,350", "Paid so far ₹15,000", "Of that, paid ahead ₹4,650", "The buyer owes ₹0"]
+    expect tab.texts(css(".entries li"))
+      == ["Received from the buyer ₹15,000 UPI 4471 Recorded by Admin, Mar 1, 2027, 9:00 AM"]
+    expect tab.value("Amount (₹)") == "" and tab.value("Reference (optional)") == ""
+
+    record_on(tab, :received, "5851")
+    expect tab.is_visible("The most allowed is ₹5,850.")
+    record_on(tab, :paid, "10350")
+    expect whats_left(tab) == ["The buyer owes ₹0", "The weaver is owed ₹0"]
+
+    tab.click("Cancel this commission")
+    tab.type("Why?", "The loom broke.")
+    tab.click("Cancel it")
+    expect whats_left(tab) == ["The buyer is owed back ₹15,000", "The weaver has to return ₹10,350"]
+    record_on(tab, :returned, "350")
+    expect balances(admin, id) == [0, 15_000, 0, 10_000]
+  })
+}
+
+test "an entry is whole rupees from ₹1, with a reference of up to 80 characters" {
+  play(() => {
+    admin = stocked()
+    id = temple_sari(joined("bina"), weaver("wasim"))
+    tab = admin.open_tab("/commissions/{id}")
+    for amount in ["0", "-5", "−5", "10.50"] {
+      record_on(tab, :received, amount)
+      expect tab.count(css(".field-error")) == 1 and tab.count(css(".entries")) == 0
+    }
+
+    tab.type("Reference (optional)", "த".repeat(81))
+    record_on(tab, :received, "1")
+    expect tab.is_visible("Keep the reference to 80 characters.")
+    tab.type("Reference (optional)", "த".repeat(80))
+    tab.click("Record")
+    expect balances(admin, id) == [10_349, 0, 10_350, 0]
+  })
+}
+
+test "an entry is saved once, whatever the network does" {
+  play(() => {
+    admin = stocked()
+    id = temple_sari(joined("bina"), weaver("wasim"))
+    tab = admin.open_tab("/commissions/{id}")
+    fill_in(tab, :received, "5000")
+    tab.set_network(each(:lost_request(1), :lost_reply(1), :repeat(5s)))
+    tab.click("Record")
+    wait(45s)
+    expect tab.texts(css(".money")) == ["Received from the buyer ₹5,000"]
+    expect not tab.has_text(css("body"), "changed")
+  })
+}
+
+test "a coordinator is told if another has just recorded something, and can press again" {
+  is_drawn = each(true, false)
+  play(() => {
+    (admin, clerk) = (stocked(), invited("clerk", :coordinator).0)
+    id = temple_sari(joined("bina"), weaver("wasim"))
+    tab = admin.open_tab("/commissions/{id}")
+    fill_in(tab, :received, "5000")
+    if not is_drawn {
+      tab.set_network(:late_request(5s))
+      tab.click("Record")
+    }
+
+    enter(clerk, id, :received, 5_000)
+    wait(15s)
+    tab.set_network(:ok)
+    if is_drawn { tab.click("Record") }
+    expect tab.count(css(".money")) == 1 and tab.has_text(css("form"), "changed")
+    tab.click("Record")
+    expect balances(admin, id) == [350, 0, 10_350, 0]
+  })
+}
+
+test "a top-up is offered once the sari has closed, and only its weaver's side shows it" {
+  play(() => {
+    (admin, bina, wasim) = (stocked(), joined("bina"), weaver("wasim"))
+    id = temple_sari(bina, wasim)
+    record_days(wasim, id, 20)
+    tab = admin.open_tab("/commissions/{id}")
+    expect tab.count(css("option[value=paid]")) == 1 and tab.count(css("option[value=top_up]")) == 0
+    finish(wasim, id)
+    tab.reload()
+    record_on(tab, :top_up, "3500")
+    record_on(tab, :received, "850")
+
+    (hers, his) = (bina.open_tab("/commissions/{id}"), wasim.open_tab("/commissions/{id}"))
+    expect hers.texts(css(".balance dd, .money"))
+      == ["₹20,850", "₹850", "₹20,000", "Received from the buyer ₹850"]
+    expect his.texts(css(".balance dd, .money"))
+      == ["₹24,350", "₹0", "₹24,350", "Top-up for the weaver ₹3,500"]
+    expect his.texts(css(".daily-pay strong")) == ["₹525"] and his.is_visible("Under the minimum")
+    expect hers.count(css("main form")) == 0 and his.count(css("main form")) == 0
+  })
+}
+
+test "what's sent to a buyer or a weaver is the same whatever is on the other's side" {
+  play(() => {
+    (admin, bina, wasim) = (stocked(), joined("bina"), weaver("wasim"))
+    id = temple_sari(bina, wasim)
+    record_days(wasim, id, 20)
+    finish(wasim, id)
+    for kind in Kind.all {
+      other = if kind.side is :buyer { wasim } else { bina }
+      before = other.send(Server.orders.one(id))
+      enter(admin, id, kind, 100)
+      expect other.send(Server.orders.one(id)) == before
+    }
   })
 }
