@@ -7,7 +7,7 @@ import ../share/catalog { Motif }
 import ../share/colors { Color, Colors }
 import ../share/offer { Offer }
 import ./account { joined, signed_in }
-import ./cashier { enter }
+import ./cashier { enter, void_entry }
 import ./main { play }
 import ./orders { posted, terms_of, wedding_sari }
 import ./people { invited }
@@ -131,6 +131,8 @@ fn set_up_users(name: Str) -> Customer {
   taken = posted(user, 22_000, "{name}'s second sari")
   take_as_shown(own_weaver, taken)
   enter(clerk, taken, :received, 5_000, "{name}'s receipt")
+  enter(clerk, taken, :paid, 5_000, "{name}'s payment")
+  void_entry(clerk, taken, :weaver, 0)
 
   // The test's own offers would keep it from giving a feature every drawing.
   for motif in Motif.all {

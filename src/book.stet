@@ -1,6 +1,6 @@
 // A commission's cash book: its entries as they're saved, what's due on it, and what's left.
 import ../share/cash { Amount, Balance, Kind, Reference, Side }
-import ./commission { Commission }
+import ./commission { Commission, Reason }
 
 pub data Entry {
   id: Text,
@@ -9,10 +9,13 @@ pub data Entry {
   reference: Reference = "",
   recorder_id: Text,
   recorded_at: Moment,
+  voiding: Voiding? = none,
 }
 
+pub data Voiding { voider_id: Text, voided_at: Moment, reason: Reason }
+
 fn sum_of(entries: [Entry], kind: Kind) -> Int {
-  entries.sum(entry => if entry.kind == kind { entry.amount } else { 0 })
+  entries.sum(entry => if entry.kind == kind and entry.voiding is none { entry.amount } else { 0 })
 }
 
 // What the buyer has paid, or the weaver has been paid, less what has gone back.
@@ -74,4 +77,6 @@ pub fn Dues.most_allowed(self, entries: [Entry], kind: Kind) -> Int {
 }
 
 // Every change to a book raises this, so it tells whether a screen is behind.
-pub fn change_count(entries: [Entry]) -> Int { entries.size }
+pub fn change_count(entries: [Entry]) -> Int {
+  entries.size + entries.count(it => it.voiding is not none)
+}

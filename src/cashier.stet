@@ -5,7 +5,8 @@ import server/private_rows { Private }
 import ../share/amounts { rupees }
 import ../share/cash { Amount, Kind, Reference }
 import ./access { Found }
-import ./book { Dues, Entry }
+import ./book { Dues, Entry, Voiding }
+import ./commission { Reason }
 import ./listing { Standing }
 import ./state { State }
 
@@ -43,6 +44,35 @@ export mutation record(
   }
 
   db.books.put(found.id, Private(found.buyer_id, entries + [entry]))
+}
+
+// This may leave someone with more than is due, which they then owe back.
+// allow(mass-assignment): what was seen is only compared.
+export mutation void(
+  _: Staff,
+  edit db: State,
+  edit tx: Tx,
+  seen: Seen<Standing>,
+  entry_id: Text,
+  reason: Reason,
+) {
+  (found, entries) = open_book(db, tx, seen)
+  at = entries.find_where(it => it.id == entry_id)
+    else fail calls.not_found("There's no such entry.")
+  if entries[at].voiding is not none { fail calls.invalid("That entry has already been voided.") }
+
+  var corrected = copy entries
+  corrected[at].voiding = Voiding { voider_id: tx.user_id, voided_at: tx.now, reason }
+  side = entries[at].kind.side
+  if book.total(corrected, side) < 0 {
+    (left, undo) =
+      (rupees(book.total(entries, side)), if side is :buyer { "refund" } else { "return" })
+    fail calls.invalid(
+      "That would take the {side.name}'s total below zero. The most that can be voided is {left}, unless a {undo} is voided first."
+    )
+  }
+
+  db.books.put(found.id, Private(found.buyer_id, corrected))
 }
 
 // Returns the commission and all of its entries, if the user may change them and has seen them.

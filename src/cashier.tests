@@ -24,6 +24,12 @@ pub fn enter(user: TestClient, id: Str, kind: Kind, amount: Amount, reference: R
   user.send(Server.cashier.record(as_shown(user, id), kind, amount, reference))
 }
 
+pub fn void_entry(user: TestClient, id: Str, side: cash.Side, at: Int) {
+  shown = user.send(Server.orders.one(id))
+  entries = (if side is :buyer { shown.buyer_side } else { shown.weaver_side })?.entries else []
+  user.send(Server.cashier.void(as_shown(user, id), entries[at].id, "A slip."))
+}
+
 fn refusal(user: TestClient, id: Str, kind: Kind, amount: Amount) -> Text {
   enter(user, id, kind, amount) catch e { return e.message }
   "It went through."
@@ -135,17 +141,25 @@ test "only a coordinator who neither ordered nor took it records an entry, once 
     }
 
     enter(admin, own, :received, 1)
+    for user in [clerk, wasim] {
+      expect void_entry(user, own, :buyer, 0) fails e and e.kind is :forbidden
+    }
+
+    enter(admin, hers, :received, 1)
+    expect void_entry(bina, hers, :buyer, 0) fails e and e.kind is :forbidden
   })
 }
 
-test "nothing is recorded or canceled from a screen whose entries, days or stage are behind" {
-  change = each("entries", "days", "stage")
+test "nothing is recorded, voided or canceled from a screen whose entries, days or stage are behind" {
+  change = each("entries", "a voiding", "days", "stage")
   play(() => {
     (admin, wasim) = (stocked(), weaver("wasim"))
     id = temple_sari(joined("bina"), wasim)
+    for kind in [Kind.received, Kind.paid] { enter(admin, id, kind, 1) }
     seen = as_shown(admin, id)
     match change {
       "entries" => enter(admin, id, :paid, 1)
+      "a voiding" => void_entry(admin, id, :weaver, 0)
       "days" => record_days(wasim, id, 1)
       else => finish(wasim, id)
     }
@@ -153,7 +167,58 @@ test "nothing is recorded or canceled from a screen whose entries, days or stage
     before = admin.send(Server.orders.one(id))
     expect admin.send(Server.cashier.record(seen, :received, 1, "")) fails e
       and e.code == "changed_elsewhere"
+    receipt = before.buyer_side?.entries.first() else never
+    expect admin.send(Server.cashier.void(seen, receipt.id, "A slip.")) fails e
+      and e.code == "changed_elsewhere"
     expect admin.send(Server.office.cancel(seen, "The loom broke.", :buyer)) fails _
     expect admin.send(Server.orders.one(id)) == before
+  })
+}
+
+test "an entry is voided once, and not if that takes a total below zero" {
+  (given, back) = each((Kind.received, Kind.refunded), (Kind.paid, Kind.returned))
+  play(() => {
+    (admin, side) = (stocked(), given.side)
+    id = temple_sari(joined("bina"), weaver("wasim"))
+    enter(admin, id, given, 10_350)
+    enter(admin, id, back, 350)
+    expect void_entry(admin, id, side, 0) fails e
+      and e.message.contains("below zero. The most that can be voided is ₹10,000,")
+    for at in [1, 0] {
+      void_entry(admin, id, side, at)
+      expect void_entry(admin, id, side, at) fails e
+        and e.message == "That entry has already been voided."
+    }
+
+    expect balances(admin, id) == [10_350, 0, 10_350, 0]
+    expect admin.send(Server.cashier.void(as_shown(admin, id), "other", "A slip.")) fails e
+      and e.kind is :not_found
+  })
+}
+
+test "whoever has had too much after a voiding, or a day taken off, owes it back" {
+  play(() => {
+    (admin, wasim) = (stocked(), weaver("wasim"))
+    id = temple_sari(joined("bina"), wasim)
+    record_days(wasim, id, 4)
+    enter(admin, id, :paid, 13_150)
+    record_days(wasim, id, 3)
+    expect balances(admin, id) == [10_350, 0, 0, 700]
+    record_days(wasim, id, 4)
+    expect balances(admin, id) == [10_350, 0, 0, 0]
+
+    // Even on the loom, what's over the price isn't paid ahead.
+    enter(admin, id, :received, 20_850)
+    enter(admin, id, :refunded, 500)
+    enter(admin, id, :received, 500)
+    void_entry(admin, id, :buyer, 1)
+    expect balances(admin, id) == [0, 500, 0, 0]
+
+    record_days(wasim, id, 16)
+    finish(wasim, id)
+    enter(admin, id, :top_up, 700)
+    enter(admin, id, :paid, 8_400)
+    void_entry(admin, id, :weaver, 1)
+    expect balances(admin, id) == [0, 500, 0, 700]
   })
 }

@@ -222,13 +222,30 @@ fn every_book_change(before: State, after: State, is_allowed: fn(BookChange) -> 
   })
 }
 
+// A change either adds one entry at the end, or voids some.
 pub fn entries_stay(before: State, after: State, user_id: Str, now: Moment) -> Bool {
   every_book_change(before, after, change => {
-    entry = change.new_entry() else return change.after == change.before
-    change.after == change.before + [copy entry]
-      and entry.recorder_id == user_id
-      and entry.recorded_at == now
+    if change.new_entry() is some(entry) {
+      return change.after == change.before + [copy entry]
+        and entry.recorder_id == user_id
+        and entry.recorded_at == now
+        and entry.voiding is none
+    }
+
+    change.after.size == change.before.size and are_kept(change.before, change.after, user_id, now)
   })
+}
+
+// Each entry is as it was, or else this user has just voided it.
+fn are_kept(before: [Entry], after: [Entry], user_id: Str, now: Moment) -> Bool {
+  for i, was in before {
+    if after[i] == was { continue }
+    voiding = after[i].voiding else return false
+    is_theirs = voiding.voider_id == user_id and voiding.voided_at == now
+    if not (is_theirs and Entry { ..after[i], voiding: none } == was) { return false }
+  }
+
+  true
 }
 
 pub fn only_others_keep_books(before: State, after: State, user_id: Str, role: Role) -> Bool {

@@ -276,7 +276,7 @@ pub State is saved_state.Stored {
     proved require kept_bearers
 
     kept_entries = tx.keeps_rule(
-      "an entry says who recorded it and when, and is never edited or erased",
+      "an entry says who recorded or voided it and when, and is never edited or erased",
       commission_rules.entries_stay(before, after, tx.user_id, tx.now),
     )
     proved require kept_entries

@@ -349,14 +349,24 @@ fn entry(kind: cash.Kind, amount: cash.Amount, by: Str = "ann") -> book.Entry {
   book.Entry { id: "{kind.name}-{amount}", kind, amount, recorder_id: by, recorded_at: now }
 }
 
-// Each of the sample's books starts with these.
+fn voided(wrong: book.Entry, by: Str = "ann", at: Moment = now) -> book.Entry {
+  book.Entry { ..wrong, voiding: book.Voiding { voider_id: by, voided_at: at, reason: "A slip" } }
+}
+
+// The book starts with these, unless a test gives others.
 const first_entries: List<book.Entry> = [entry(:received, 5_000), entry(:paid, 600)]
 
 // The verdict on someone's saving `entries` as the book of a commission that's `row`.
-fn keeping(user_id: Str, role: Role, row: Commission, entries: List<book.Entry>) -> Text {
+fn keeping(
+  user_id: Str,
+  role: Role,
+  row: Commission,
+  entries: List<book.Entry>,
+  from: List<book.Entry> = first_entries,
+) -> Text {
   var before = sample_state()
   before.commissions.put("it", Private("bina", row))
-  before.books.put("it", Private("bina", first_entries))
+  before.books.put("it", Private("bina", from))
   verdict_from(before, user_id, role, it => it.books.put("it", Private("bina", entries)))
 }
 
@@ -364,8 +374,8 @@ fn adding(row: Commission, kind: cash.Kind, amount: cash.Amount) -> Text {
   keeping("ann", :coordinator, row, first_entries + [entry(kind, amount)])
 }
 
-test "an entry says who recorded it and when, and is never edited or erased" {
-  rule = "an entry says who recorded it and when, and is never edited or erased"
+test "an entry says who recorded or voided it and when, and is never edited or erased" {
+  rule = "an entry says who recorded or voided it and when, and is never edited or erased"
   (receipt, payment, more) = (first_entries[0], first_entries[1], entry(:received, 1))
   entries: List<book.Entry> = each(
     [receipt],
@@ -374,8 +384,16 @@ test "an entry says who recorded it and when, and is never edited or erased" {
     [book.Entry { ..receipt, reference: "UPI" }, payment, more],
     [receipt, payment, entry(:received, 1, by: "bo")],
     [receipt, payment, book.Entry { ..more, recorded_at: earlier }],
+    [receipt, payment, voided(more)],
+    [voided(receipt, by: "bo"), payment],
+    [voided(receipt, at: earlier), payment],
+    [book.Entry { ..voided(receipt), amount: 4_000 }, payment],
   )
   expect keeping("ann", :admin, weaving, entries) == rule
+  expect keeping("ann", :admin, weaving, [voided(receipt), payment]) == allowed
+  for undone in [receipt, voided(receipt)] {
+    expect keeping("ann", :admin, weaving, [undone], from: [voided(receipt, by: "bo")]) == rule
+  }
 
   var before = sample_state()
   before.books.put("weaving", Private("bina", first_entries))
@@ -414,4 +432,7 @@ test "nothing takes a buyer's or a weaver's total below zero" {
   rule = "nothing takes a buyer's or a weaver's total below zero"
   (kind, most) = each((cash.Kind.refunded, 5_000), (cash.Kind.returned, 600))
   expect adding(weaving, kind, most) == allowed and adding(weaving, kind, most + 1) == rule
+
+  (given, back) = (first_entries[Int(kind.side)], entry(kind, 1))
+  expect keeping("ann", :admin, weaving, [voided(given), back], from: [given, back]) == rule
 }

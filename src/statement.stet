@@ -14,7 +14,10 @@ pub data ShownEntry {
   reference: Text,
   recorder: Text,
   recorded_at: Moment,
+  voiding: ShownVoiding?,
 }
+
+pub data ShownVoiding { voider: Text, voided_at: Moment, reason: Text }
 
 // Returns none if there's no cash book, or the viewer may not see that side.
 pub fn of(db: State, viewer: Viewer, found: Found, side: Side) -> Statement? {
@@ -25,7 +28,7 @@ pub fn of(db: State, viewer: Viewer, found: Found, side: Side) -> Statement? {
 }
 
 fn show(db: State, entry: Entry) -> ShownEntry {
-  Entry { id, kind, amount, reference, recorder_id, recorded_at } = entry
+  Entry { id, kind, amount, reference, recorder_id, recorded_at, voiding } = entry
   ShownEntry {
     id,
     kind,
@@ -33,5 +36,10 @@ fn show(db: State, entry: Entry) -> ShownEntry {
     reference,
     recorder: account.name_of(db, recorder_id),
     recorded_at,
+    voiding: voiding.map(it => ShownVoiding {
+      voider: account.name_of(db, it.voider_id),
+      voided_at: it.voided_at,
+      reason: it.reason,
+    }),
   }
 }

@@ -1,9 +1,9 @@
 // What a commission's screen shows of its cash book. The figures were worked out by hand.
 import test_tabs { BrowserTab, css }
-import server/scenarios { wait }
+import server/scenarios { kill, start, wait }
 import ../share/cash { Bearer, Kind }
 import ./account { joined }
-import ./cashier { balances, enter, temple_sari }
+import ./cashier { balances, enter, temple_sari, void_entry }
 import ./loom { finish, record_days }
 import ./main { play }
 import ./office { cancel_as_shown }
@@ -69,7 +69,7 @@ test "a coordinator records entries one after another, and can then cancel" {
     record_on(tab, :received, "15000")
     expect tab.texts(css("[data-side=buyer] .balance div"))
       == ["Due ₹10,350", "Paid so far ₹15,000", "Of that, paid ahead ₹4,650", "The buyer owes ₹0"]
-    expect tab.texts(css(".entries li"))
+    expect tab.texts(css(".entries li > div"))
       == ["Received from the buyer ₹15,000 UPI 4471 Recorded by Admin, Mar 1, 2027, 9:00 AM"]
     expect tab.value("Amount (₹)") == "" and tab.value("Reference (optional)") == ""
 
@@ -160,7 +160,7 @@ test "a top-up is offered once the sari has closed, and only its weaver's side s
     expect his.texts(css(".balance dd, .money"))
       == ["₹24,350", "₹0", "₹24,350", "Top-up for the weaver ₹3,500"]
     expect his.texts(css(".daily-pay strong")) == ["₹525"] and his.is_visible("Under the minimum")
-    expect hers.count(css("main form")) == 0 and his.count(css("main form")) == 0
+    expect hers.count(css("main button")) == 0 and his.count(css("main button")) == 0
   })
 }
 
@@ -175,6 +175,64 @@ test "what's sent to a buyer or a weaver is the same whatever is on the other's 
       before = other.send(Server.orders.one(id))
       enter(admin, id, kind, 100)
       expect other.send(Server.orders.one(id)) == before
+      if kind is :refunded | :returned { void_entry(admin, id, kind.side, 1) }
+      expect other.send(Server.orders.one(id)) == before
     }
+  })
+}
+
+fn void_on(tab: BrowserTab, entry: Str, reason: Str) {
+  tab.click("Void “{entry}”")
+  tab.type("Why?", reason)
+  tab.click("Void it")
+}
+
+test "voided entries stay listed and struck through, with who voided them and why" {
+  play(() => {
+    (admin, bina, clerk) = (stocked(), joined("bina"), invited("clerk", :coordinator).0)
+    id = temple_sari(bina, weaver("wasim"))
+    enter(admin, id, :received, 10_350)
+    enter(admin, id, :refunded, 350)
+    wait(24h)
+
+    (receipt, refund) = ("Received from the buyer ₹10,350", "Refunded to the buyer ₹350")
+    tab = clerk.open_tab("/commissions/{id}")
+    void_on(tab, receipt, "It bounced.")
+    expect tab.has_text(css("dialog"), "That would take the buyer's total below zero.")
+    tab.click("Keep it")
+    void_on(tab, refund, " ")
+    expect tab.is_visible("Give a reason, in up to 300 characters.")
+    tab.type("Why?", "It was never sent.")
+    tab.click("Void it")
+    expect tab.texts(css(".money del")) == [refund]
+    void_on(tab, receipt, "It bounced.")
+    expect tab.count(css(".entries button, dialog")) == 0
+
+    kill()
+    start([])
+    hers = bina.open_tab("/commissions/{id}")
+    expect hers.texts(css(".money del")) == [receipt, refund]
+    expect hers.texts(css(".voiding")) == [
+      "Voided by clerk, Mar 2, 2027, 9:00 AM: It bounced.",
+      "Voided by clerk, Mar 2, 2027, 9:00 AM: It was never sent.",
+    ]
+    expect whats_left(hers) == ["The buyer owes ₹10,350"]
+  })
+}
+
+test "a voiding stops if the days change under its question" {
+  play(() => {
+    (admin, wasim) = (stocked(), weaver("wasim"))
+    id = temple_sari(joined("bina"), wasim)
+    enter(admin, id, :paid, 500)
+    tab = admin.open_tab("/commissions/{id}")
+    tab.click("Void “Paid to the weaver ₹500”")
+    tab.type("Why?", "A slip.")
+    record_days(wasim, id, 1)
+    wait(15s)
+    tab.click("Void it")
+    expect tab.count(css("del")) == 0 and tab.has_text(css("dialog"), "changed")
+    tab.click("Void it")
+    expect tab.count(css("del")) == 1
   })
 }

@@ -1,10 +1,12 @@
 // The cash book on a commission's screen, with whichever sides the server has sent.
 import calls
 import locale
+import widgets/dialog
 import ../../share/amounts { rupees }
 import ../../share/cash { Balance, Kind, Side }
 import ../../src/cashier
 import ../../src/listing { Listing }
+import ../../src/office { Reason }
 import ../../src/statement { ShownEntry, Statement }
 import ./decisions { standing_of }
 import ./layout { Field }
@@ -13,14 +15,19 @@ pub const settled_outside = "Settled outside the app"
 
 pub view CashBook(listing: Listing) {
   live decision = calls.deciding_on(standing_of(listing))
+  live may_change = listing.actions.has(:keep_book)
+  var to_void: ShownEntry? = none
 
   if listing.weaver is none { return }
   <section class="stack cash-book" aria-label="Cash book">
     <h2>"Cash book"</h2>
     if listing.is_settled_outside { <p class="muted">{settled_outside}</p> }
-    if listing.buyer_side is some(it) { <OneSide side={:buyer} statement={it}/> }
-    if listing.weaver_side is some(it) { <OneSide side={:weaver} statement={it}/> }
-    if listing.actions.has(:keep_book) {
+    for side in Side.all {
+      statement =
+        (if side is :buyer { listing.buyer_side } else { listing.weaver_side }) else continue
+      <OneSide side={side} statement={statement} may_void={@may_change} on.void={@to_void = value}/>
+    }
+    if @may_change {
       <form
         on.submit={
           await Server.cashier.record(@decision.seen, form)
@@ -31,9 +38,16 @@ pub view CashBook(listing: Listing) {
       </form>
     }
   </section>
+  if @to_void is some(entry) {
+    <VoidDialog
+      entry={entry}
+      on.confirm={await Server.cashier.void(@decision.seen, entry.id, value)}
+      on.close={@to_void = none}
+    />
+  }
 }
 
-view OneSide(side: Side, statement: Statement) {
+view OneSide(side: Side, statement: Statement, may_void: Bool, on.void: ShownEntry) {
   <div class="card stack" data-side={side.name}>
     <h3>
       {if side is :buyer { "From the buyer" } else { "To the weaver" }}
@@ -41,18 +55,55 @@ view OneSide(side: Side, statement: Statement) {
     <Figures side={side} balance={statement.balance}/>
     if not statement.entries.is_empty() {
       <ul class="entries">
-        for entry in statement.entries { <EntryRow entry={entry}/> }
+        for entry in statement.entries {
+          <EntryRow entry={entry} may_void={may_void} on.void={on.void(entry)}/>
+        }
       </ul>
     }
   </div>
 }
 
-view EntryRow(entry: ShownEntry) {
+view EntryRow(entry: ShownEntry, may_void: Bool, on.void) {
   <li>
-    <p class="money"><span>{entry.kind.label}</span> " " <span>{rupees(entry.amount)}</span></p>
-    if not entry.reference.is_blank() { <small>{entry.reference}</small> }
-    <small>"Recorded by {entry.recorder}, {locale.date_time(entry.recorded_at)}"</small>
+    <div>
+      <p class="money">
+        if entry.voiding is none { {summary(entry)} } else { <del>{summary(entry)}</del> }
+      </p>
+      if not entry.reference.is_blank() { <small>{entry.reference}</small> }
+      <small>"Recorded by {entry.recorder}, {locale.date_time(entry.recorded_at)}"</small>
+      if entry.voiding is some(it) {
+        <small class="voiding">
+          "Voided by {it.voider}, {locale.date_time(it.voided_at)}: {it.reason}"
+        </small>
+      }
+    </div>
+    if may_void and entry.voiding is none {
+      <button class="small" aria-label="Void “{summary(entry)}”" on.click={on.void()}>
+        "Void"
+      </button>
+    }
   </li>
+}
+
+fn summary(entry: ShownEntry) -> Text { "{entry.kind.label} {rupees(entry.amount)}" }
+
+view VoidDialog(entry: ShownEntry, on.confirm: Reason, on.close) {
+  fn confirm(reason: Reason) {
+    await on.confirm(reason)
+    await on.close()
+  }
+
+  <dialog.Dialog aria-label="Void this entry?" on.close={on.close()}>
+    <form on.submit={await confirm(form)}>
+      <h2>"Void this entry?"</h2>
+      <p>"“{summary(entry)}” will stay listed, and stop counting. This can't be undone."</p>
+      <Field label="Why?" hint="The {entry.kind.side.name} will see this." name="reason" required/>
+      <footer>
+        <button type="button" on.click={on.close()}>"Keep it"</button>
+        <button class="danger">"Void it"</button>
+      </footer>
+    </form>
+  </dialog.Dialog>
 }
 
 // No kind is chosen at first, since a wrong entry can't be erased.
