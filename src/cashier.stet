@@ -8,6 +8,7 @@ import ./access { Found }
 import ./book { Dues, Entry, Voiding }
 import ./commission { Reason }
 import ./listing { Standing }
+import ./notices
 import ./state { State }
 
 // allow(mass-assignment): what was seen is only compared.
@@ -44,6 +45,7 @@ export mutation record(
   }
 
   db.books.put(found.id, Private(found.buyer_id, entries + [entry]))
+  notices.tell_of_entry(edit tx, found, entry)
 }
 
 // This may leave someone with more than is due, which they then owe back.
@@ -73,6 +75,7 @@ export mutation void(
   }
 
   db.books.put(found.id, Private(found.buyer_id, corrected))
+  notices.tell_of_entry(edit tx, found, corrected[at])
 }
 
 // Returns the commission and all of its entries, if the user may change them and has seen them.

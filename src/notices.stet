@@ -6,7 +6,9 @@ import smtp
 import server/backend { Tx }
 import server/jobs
 import server/mail
+import ../share/amounts { rupees }
 import ./access { Found }
+import ./book { Entry }
 import ./mail_settings { Mailer }
 import ./state { database }
 
@@ -14,9 +16,11 @@ pub table Event | subject: Str                     | news: Str {
   taken         | "A weaver has taken your order"  | "has been taken by a weaver. Its price and features are now fixed."
   finished      | "Your sari is finished"          | "is off the loom."
   canceled      | "A commission has been canceled" | "has been canceled by the cooperative."
+  recorded      | "An entry has been recorded"     | "has a new entry in its cash book."
+  voided        | "An entry has been voided"       | "has had an entry voided, which no longer counts."
 }
 
-data Notice { member_id: Text, commission_id: Text, title: Text, event: Event }
+data Notice { member_id: Text, commission_id: Text, title: Text, event: Event, details: Text = "" }
 
 Notice is Json { is_saved = true }
 
@@ -28,9 +32,25 @@ Notices is jobs.Queue {
 }
 
 // The mail is queued in the same change, so it's sent only if that is saved.
-pub fn tell(edit tx: Tx, member_id: Str, event: Event, found: Found) {
+pub fn tell(edit tx: Tx, member_id: Str, event: Event, found: Found, details: Str = "") {
   title = found.commission.offer.title
-  Notices {}.add(edit tx, member_id, Notice { member_id, commission_id: found.id, title, event })
+  notice = Notice { member_id, commission_id: found.id, title, event, details }
+  Notices {}.add(edit tx, member_id, notice)
+}
+
+// Tells just the person whose side the entry is on that it has been recorded, or voided.
+pub fn tell_of_entry(edit tx: Tx, found: Found, entry: Entry) {
+  member_id = found.person_on(entry.kind.side) else panic("only a taken commission has entries")
+  var details: Text = "{entry.kind.label}: {rupees(entry.amount)}\n"
+  if not entry.reference.is_blank() { details.add("Reference: {entry.reference}\n") }
+  if entry.voiding is some(voiding) { details.add("Why it was voided: {voiding.reason}\n") }
+  tell(
+    edit tx,
+    member_id,
+    if entry.voiding is none { :recorded } else { :voided },
+    found,
+    details: "{details}\n",
+  )
 }
 
 // Sends the queued mail until the server stops. account_mail logs what's wrong with the settings.
@@ -51,7 +71,7 @@ fn send(mailer: Mailer, site_url: Href, job: jobs.Job<Notice>) {
     sender: smtp.Mailbox { name: "Days at the Loom", address: mailer.sender },
     to: [smtp.Mailbox { name: "", address }],
     subject: notice.event.subject,
-    text: "“{notice.title}” {notice.event.news}\n\n{link}\n",
+    text: "“{notice.title}” {notice.event.news}\n\n{notice.details}{link}\n",
   }
 
   with mail.Transport = mailer.relay {

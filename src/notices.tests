@@ -1,6 +1,8 @@
 import server/scenarios { Checkpoint, checkpoint, last_as_reply, wait }
+import ../share/cash { Kind }
 import ./account { joined }
-import ./loom { finish }
+import ./cashier { enter, temple_sari, void_entry }
+import ./loom { finish, record_days }
 import ./main { play }
 import ./office { cancel_as_shown }
 import ./orders { posted }
@@ -88,4 +90,47 @@ test "a disabled buyer isn't mailed, though their weaver still is" {
     cancel_as_shown(admin, id)
     expect mail_to("wasim", since) is not none and mail_to("bina", since) is none
   })
+}
+
+test "each entry and voiding is mailed to the person whose side it's on, and not to the other" {
+  play(() => {
+    (admin, bina, wasim) = (stocked(), joined("bina"), weaver("wasim"))
+    id = temple_sari(bina, wasim)
+    record_days(wasim, id, 20)
+    finish(wasim, id)
+    wait(20s)
+    link = "https://app.example/commissions/{id}"
+    for (kind, person, other, words) in [
+      (Kind.received, "bina", "wasim", "Received from the buyer"),
+      (Kind.refunded, "bina", "wasim", "Refunded to the buyer"),
+      (Kind.paid, "wasim", "bina", "Paid to the weaver"),
+      (Kind.returned, "wasim", "bina", "Returned by the weaver"),
+      (Kind.top_up, "wasim", "bina", "Top-up for the weaver"),
+    ] {
+      since = checkpoint()
+      enter(admin, id, kind, 2_000)
+      expect mail_to(person, since)?.join("|")
+        == "“Temple sari” has a new entry in its cash book.||{words}: ₹2,000||{link}"
+      expect mail_to(other, since) is none
+    }
+
+    enter(admin, id, :received, 500, "UPI 4471")
+    for (side, person, other, details) in [
+      (cash.Side.buyer, "bina", "wasim", "Received from the buyer: ₹500|Reference: UPI 4471"),
+      (cash.Side.weaver, "wasim", "bina", "Top-up for the weaver: ₹2,000"),
+    ] {
+      wait(20s)
+      since = checkpoint()
+      void_entry(admin, id, side, 2)
+      news = "“Temple sari” has had an entry voided, which no longer counts."
+      expect mail_to(person, since)?.join("|")
+        == "{news}||{details}|Why it was voided: A slip.||{link}"
+      expect mail_to(other, since) is none
+    }
+  })
+}
+
+test "a notice that an earlier release queued can still be read" {
+  queued = `{"member_id":"m1","commission_id":"c1","title":"Sari","event":"taken"}`
+  expect json.decode<Notice>(queued).details == ""
 }
