@@ -4,7 +4,9 @@ import test_tabs { BrowserTab, css }
 import server/scenarios { becomes_true, wait }
 import ../share/offer { Offer }
 import ./account { joined }
+import ./cashier { enter, temple_sari }
 import ./main { play }
+import ./office { cancel_as_shown }
 import ./orders { march, posted, terms_of, wedding_sari }
 import ./price_list { set_minimum, stocked }
 import ./weaving { take_as_shown, weaver }
@@ -81,5 +83,24 @@ test "an offer whose day has passed leaves the board, until its buyer gives it a
     home.type("Needed by (optional)", "2027-04-10")
     home.click("Save changes")
     expect becomes_true(15s, () => board.is_visible("For bina, by Apr 10, 2027"))
+  })
+}
+
+test "a buyer's card says what's left, once the order has been taken" {
+  play(() => {
+    (admin, bina) = (stocked(), joined("bina"))
+    (id, _) = (temple_sari(bina, weaver("wasim")), posted(bina, 21_000))
+    tab = bina.open_tab("/orders")
+    for (amount, left) in [
+      (350, "You owe ₹10,000"),
+      (10_000, "You owe nothing"),
+      (4_650, "You owe nothing now, and have paid ₹4,650 ahead"),
+    ] {
+      enter(admin, id, :received, amount)
+      expect becomes_true(15s, () => tab.texts(css(".left")) == [left])
+    }
+
+    cancel_as_shown(admin, id)
+    expect becomes_true(15s, () => tab.texts(css(".left")) == ["You're owed ₹15,000 back"])
   })
 }

@@ -7,6 +7,7 @@ import ../share/offer { Offer }
 import ./roles { Role }
 import ./account { joined }
 import ./cards { in_cards }
+import ./cashier { enter, temple_sari }
 import ./main { play }
 import ./office { cancel_as_shown }
 import ./orders { march, posted, terms_of, wedding_sari }
@@ -61,7 +62,7 @@ test "the loom adds up a weaver's own work, at the terms that were agreed" with 
   play(() => {
     (admin, bina, wasim) = (stocked(), joined("bina"), weaver("wasim"))
     tab = wasim.open_tab("/loom")
-    expect tab.texts(css(".stats dd")) == ["0 days", "₹0", "₹0"]
+    expect tab.texts(css(".stats dd")) == ["0 days", "₹0", "₹0", "₹0", "₹0"]
       and tab.is_visible("Your loom is free.")
 
     ids = [posted(bina, 21_000, "Done"), posted(bina, 24_000, "Slow"), posted(bina, 30_000, "New")]
@@ -73,7 +74,9 @@ test "the loom adds up a weaver's own work, at the terms that were agreed" with 
     set_minimum(admin, 5_000)
 
     tab.reload()
-    expect tab.texts(css(".stats dd")) == ["11 days", "₹33,300", "₹10,650"]
+
+    // He's owed two whole prices, and ₹10,350 of materials and ₹5,240 of wages for the third.
+    expect tab.texts(css(".stats dd")) == ["11 days", "₹33,300", "₹10,650", "₹60,590", "₹0"]
     expect in_cards(tab, "On the loom", ".woven p")
       == ["4 of 15 days woven", "17 of 15 days woven 2 over"]
     expect in_cards(tab, "Finished", "h3") == ["Done"]
@@ -175,5 +178,17 @@ test "a former weaver's empty loom doesn't send them to a board that they can't 
     admin.send(Server.people.set_role(wasim_id, :buyer))
     tab = wasim.open_tab("/loom")
     expect tab.is_visible("Your loom is free.") and not tab.is_visible("Find work on the board")
+  })
+}
+
+test "what a weaver has to return isn't set against what they're owed" with test_tabs {
+  play(() => {
+    (admin, bina, wasim) = (stocked(), joined("bina"), weaver("wasim"))
+    first = temple_sari(bina, wasim)
+    enter(admin, first, :paid, 10_350)
+    cancel_as_shown(admin, first)
+    _ = temple_sari(bina, wasim)
+    expect wasim.open_tab("/loom").texts(css(".stats div"))[3..]
+      == ["You're owed ₹10,350", "You have to return ₹10,350"]
   })
 }

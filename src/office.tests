@@ -84,7 +84,7 @@ test "a coordinator has to give a reason, which the weaver then sees" with test_
     expect office.count(css("dialog")) == 0 and office.texts(css(".badge")) == ["Canceled"]
 
     loom = wasim.open_tab("/loom")
-    expect loom.texts(css(".stats dd")) == ["0 days", "₹0", "₹0"]
+    expect loom.texts(css(".stats dd")) == ["0 days", "₹0", "₹0", "₹13,190", "₹0"]
     expect in_cards(loom, "Canceled", "h3") == ["Wedding sari"]
     loom.click("Wedding sari")
     expect loom.is_visible("The cooperative canceled this: The loom broke.")

@@ -23,6 +23,7 @@ h3 a::after { content: ""; position: absolute; inset: 0 }
 
 p { margin: 0 }
 small { color: var(--muted-foreground); overflow-wrap: anywhere }
+.left { font-size: 0.875rem; font-weight: 600 }
 .features { font-size: 0.875rem; overflow-wrap: anywhere }
 
 footer {

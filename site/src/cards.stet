@@ -1,7 +1,9 @@
 // Commissions as a grid of cards, each of which opens its own screen.
 import locale
 import ../../share/amounts { days, rupees }
+import ../../share/cash { Balance }
 import ../../src/listing { Listing }
+import ./cash_book { settled_outside }
 import ./progress { Progress, percent_woven }
 import ./sari { Sari }
 import ./status { StatusBadge }
@@ -51,6 +53,7 @@ view ForWeavers(listing: Listing) {
     "For {listing.buyer}"
     if listing.terms.offer.needed_by is some(day) { ", by {locale.date(day)}" }
   </small>
+  if listing.is_settled_outside { <p class="left">{settled_outside}</p> }
 }
 
 view ForBuyer(listing: Listing) {
@@ -69,4 +72,12 @@ view ForBuyer(listing: Listing) {
       "Posted on {locale.moment_date(listing.posted_at)}"
     }
   </small>
+  if listing.is_settled_outside { <p class="left">{settled_outside}</p> }
+  if listing.buyer_side is some(side) { <p class="left">{left_to_pay(side.balance)}</p> }
+}
+
+fn left_to_pay(balance: Balance) -> Text {
+  if balance.owed > 0 { return "You owe {rupees(balance.owed)}" }
+  if balance.owed_back > 0 { return "You're owed {rupees(balance.owed_back)} back" }
+  if balance.ahead > 0 { "You owe nothing now, and have paid {rupees(balance.ahead)} ahead" } else { "You owe nothing" }
 }

@@ -11,6 +11,7 @@ view LoomScreen() at "/loom" in Shell {
   live me = await Server.account.me()
   live current = @mine.filter(it => it.terms.status is :weaving)
   live finished = @mine.filter(it => it.terms.status is :finished)
+  live balances = @mine.filter_map(it => it.weaver_side?.balance)
 
   <title>"My loom"</title>
   <h1>"My loom"</h1>
@@ -18,6 +19,8 @@ view LoomScreen() at "/loom" in Shell {
     <div><dt>"Still to weave"</dt><dd>{days(@current.sum(days_left))}</dd></div>
     <div><dt>"Work in hand will earn"</dt><dd>{rupees(@current.sum(earnings))}</dd></div>
     <div><dt>"Finished work has earned"</dt><dd>{rupees(@finished.sum(earnings))}</dd></div>
+    <div><dt>"You're owed"</dt><dd>{rupees(@balances.sum(it => it.owed))}</dd></div>
+    <div><dt>"You have to return"</dt><dd>{rupees(@balances.sum(it => it.owed_back))}</dd></div>
   </dl>
   <section>
     <h2>"On the loom"</h2>
