@@ -27,6 +27,11 @@ pub data Entry {
   paid_days: Int,
   daily_pay: Int,
   is_under_minimum: Bool,
+
+  // What's still to be paid, or if it's negative, to go back. It's none if settled outside the app.
+  buyer_left: Int?,
+  weaver_left: Int?,
+  paid_ahead: Int,
 }
 
 pub Entry is fields.Fields
@@ -81,6 +86,9 @@ fn entry_for(found: Found, taken: Listing) -> Entry? {
     paid_days: taken.paid_days,
     daily_pay: taken.daily_pay,
     is_under_minimum: taken.is_under_minimum,
+    buyer_left: taken.buyer_side.map(it => it.balance.owed - it.balance.owed_back),
+    weaver_left: taken.weaver_side.map(it => it.balance.owed - it.balance.owed_back),
+    paid_ahead: taken.buyer_side?.balance.ahead else 0,
   }
 }
 

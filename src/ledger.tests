@@ -2,6 +2,7 @@ import test_tabs { css }
 import server/scenarios
 import ../share/offer { Offer }
 import ./account { joined }
+import ./cashier { enter, temple_sari }
 import ./loom { finish, record_days }
 import ./main { play }
 import ./office { cancel_as_shown }
@@ -9,6 +10,7 @@ import ./orders { posted }
 import ./people { invited }
 import ./price_list { set_minimum, stocked }
 import ./weaving { take_as_shown, weaver }
+import ../share/cash
 
 with scenarios
 
@@ -24,7 +26,7 @@ test "the ledger adds up what was agreed, without open or canceled work" with te
   play(() => {
     (admin, bina, wasim, valli) = (stocked(), joined("bina"), weaver("wasim"), weaver("valli"))
     tab = admin.open_tab("/ledger")
-    expect tab.texts(css(".stats dd")) == ["₹0", "₹0", "₹0", "–"]
+    expect tab.texts(css(".agreed dd")) == ["₹0", "₹0", "₹0", "–"]
 
     (done, dropped, _) = (posted(bina, 21_000), posted(bina, 40_000), posted(bina, 99_000))
     plain = bina.send(Server.orders.post(Offer { title: "Plain", price: 12_000 }))
@@ -37,13 +39,15 @@ test "the ledger adds up what was agreed, without open or canceled work" with te
 
     tab.reload()
     expect tab.count(css("tbody .row-link")) == 3
-    expect tab.texts(css(".stats dd")) == ["₹33,000", "₹15,850", "₹17,150", "₹816"]
+    expect tab.texts(css(".agreed dd")) == ["₹33,000", "₹15,850", "₹17,150", "₹816"]
 
     tab.type(css("input[type=search]"), "valli")
     scenarios.wait(1s)
-    expect tab.texts(css(".stats dd")) == ["₹12,000", "₹5,500", "₹6,500", "₹1,083"]
-    expect tab.texts(css("tbody td"))[1..]
-      == ["valli", "On the loom", "Mar 1, 2027", "₹12,000", "₹6,500", "2 of 6", "₹1,083"]
+    expect tab.texts(css(".agreed dd")) == ["₹12,000", "₹5,500", "₹6,500", "₹1,083"]
+    expect tab.texts(css("tbody td"))[1..] == [
+      "valli", "On the loom", "Mar 1, 2027", "₹12,000", "₹6,500", "2 of 6", "₹1,083",
+      "₹5,500 to collect", "₹7,666 to pay",
+    ]
   })
 }
 
@@ -56,7 +60,7 @@ test "filtering by a weaver leaves out another who has the same name" with test_
     tab = admin.open_tab("/ledger")
     tab.click("Filter by Weaver")
     tab.click("Lakshmi (elder@example.com)")
-    expect tab.texts(css(".stats dd")) == ["₹21,000", "₹10,350", "₹10,650", "₹710"]
+    expect tab.texts(css(".agreed dd")) == ["₹21,000", "₹10,350", "₹10,650", "₹710"]
   })
 }
 
@@ -82,7 +86,7 @@ test "two people never read the same in the ledger, and one person always does" 
 
     tab = admin.open_tab("/ledger")
     titles = tab.texts(css("tbody .row-link"))
-    for shown in [tab.texts(css("tbody small")), tab.texts(css("tbody td:nth-child(2)"))] {
+    for shown in [tab.texts(css(".ledger-title small")), tab.texts(css("tbody td:nth-child(2)"))] {
       expect shown.size == 6
       for a in 0..6 {
         for b in 0..6 {
@@ -94,3 +98,63 @@ test "two people never read the same in the ledger, and one person always does" 
 }
 
 fn as_read(name: Str) -> Text { name.lower_ascii().replace("\u{a0}", "").replace(" ", "") }
+
+test "the totals of what's owed include canceled work, offset nothing, and follow the filters"
+    with test_tabs {
+  play(() => {
+    (admin, bina, wasim) = (stocked(), joined("bina"), weaver("wasim"))
+    first = temple_sari(bina, wasim)
+    for kind in [cash.Kind.received, cash.Kind.paid] { enter(admin, first, kind, 10_350) }
+    cancel_as_shown(admin, first)
+    second = temple_sari(bina, wasim)
+    tab = admin.open_tab("/ledger")
+    expect tab.texts(css(".owing dd")) == ["₹10,350", "₹10,350", "₹10,350", "₹10,350"]
+
+    enter(admin, first, :refunded, 1)
+    enter(admin, first, :returned, 2)
+    enter(admin, second, :received, 3)
+    enter(admin, second, :paid, 4)
+    tab.reload()
+    expect tab.texts(css(".owing div")) == [
+      "Buyers owe ₹10,347",
+      "To refund ₹10,349",
+      "Owed to weavers ₹10,346",
+      "To be returned ₹10,348",
+    ]
+
+    tab.click("Filter by Status")
+    tab.click("Canceled")
+    expect tab.texts(css(".owing dd")) == ["₹0", "₹10,349", "₹0", "₹10,348"]
+    expect tab.texts(css(".ledger-left")) == ["₹10,349 to refund", "₹10,348 to be returned"]
+  })
+}
+
+test "a commission is unsettled until nothing is owed on either side" with test_tabs {
+  play(() => {
+    (admin, bina, wasim) = (stocked(), joined("bina"), weaver("wasim"))
+    id = temple_sari(bina, wasim)
+    enter(admin, id, :received, 15_000)
+    enter(admin, id, :paid, 10_350)
+    tab = admin.open_tab("/ledger")
+    expect tab.texts(css(".ledger-left")) == ["₹0 ₹4,650 paid ahead", "₹0"]
+    tab.click("Unsettled")
+    expect tab.count(css(".row-link")) == 0 and tab.texts(css(".agreed dd"))[0] == "₹0"
+    expect not tab.is_visible("No commission has been taken yet.")
+
+    record_days(wasim, id, 12)
+    finish(wasim, id)
+    expect scenarios.becomes_true(
+      15s,
+      () => tab.texts(css(".ledger-left")) == ["₹5,850 to collect", "₹10,500 to pay"],
+    )
+    entries = [(cash.Kind.received, 5_850), (cash.Kind.paid, 10_500)]
+    for at, (kind, amount) in if each(true, false) { entries[..] } else { entries.reversed()[..] } {
+      enter(admin, id, kind, amount)
+      scenarios.wait(15s)
+      expect tab.count(css(".row-link")) == 1 - at
+    }
+
+    tab.click("Unsettled")
+    expect tab.texts(css(".ledger-left")) == ["₹0", "₹0"]
+  })
+}

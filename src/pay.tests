@@ -56,7 +56,7 @@ test "a sari that took 20 days of 15 shows what it paid, on its screen, its card
     expect bina.open_tab("/orders").is_visible("Taken by wasim, at ₹525 a day")
     expect in_cards(wasim.open_tab("/loom"), "Finished", ".headline p")
       == ["₹525 a day", "₹10,500 for 20 days"]
-    expect admin.open_tab("/ledger").texts(css("tbody td"))[4..]
+    expect admin.open_tab("/ledger").texts(css("tbody td"))[4..8]
       == ["₹20,850", "₹10,500", "20 of 15", "₹525 Under the minimum"]
   })
 }
@@ -74,7 +74,7 @@ test "finishing early doesn't raise a sari's pay, or the ledger's average" {
     expect pay_on(tab) == (["₹700"], false, []) and tab.is_visible("4 of 6 days woven")
 
     // That's ₹14,700 over 26 days.
-    expect admin.open_tab("/ledger").texts(css(".stats dd"))[2..] == ["₹14,700", "₹565"]
+    expect admin.open_tab("/ledger").texts(css(".agreed dd"))[2..] == ["₹14,700", "₹565"]
   })
 }
 
@@ -155,9 +155,9 @@ test "every screen shows the most that the earnings could pay for each day" (
     }
 
     ledger = admin.open_tab("/ledger")
-    expect ledger.texts(css("tbody td:last-child"))
+    expect ledger.texts(css(".ledger-pay"))
       == [if pay < 700 { "{rupees(pay)} {mark}" } else { rupees(pay) }]
-    expect ledger.texts(css(".stats dd"))[3] == if ending is :canceled { "–" } else { rupees(pay) }
+    expect ledger.texts(css(".agreed dd"))[3] == if ending is :canceled { "–" } else { rupees(pay) }
   })
 }
 

@@ -15,6 +15,7 @@ pub view CancelDialog(listing: Listing, on.confirm: Canceling, on.close) {
   }
 
   <dialog.Dialog aria-label="Cancel this commission?" on.close={on.close()}>
+    // allow(unchecked-edit): every field starts blank, and the amounts are only shown.
     <form on.submit={await confirm(form)}>
       <h2>"Cancel this commission?"</h2>
       <p>

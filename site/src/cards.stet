@@ -79,5 +79,9 @@ view ForBuyer(listing: Listing) {
 fn left_to_pay(balance: Balance) -> Text {
   if balance.owed > 0 { return "You owe {rupees(balance.owed)}" }
   if balance.owed_back > 0 { return "You're owed {rupees(balance.owed_back)} back" }
-  if balance.ahead > 0 { "You owe nothing now, and have paid {rupees(balance.ahead)} ahead" } else { "You owe nothing" }
+  if balance.ahead > 0 {
+    "You owe nothing now, and have paid {rupees(balance.ahead)} ahead"
+  } else {
+    "You owe nothing"
+  }
 }

@@ -1,2 +1,2 @@
 .ledger-title { display: grid; overflow-wrap: anywhere }
-.ledger-pay { display: grid; justify-items: end }
+.ledger-pay, .ledger-left { display: grid; justify-items: end }
