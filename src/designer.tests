@@ -178,3 +178,31 @@ test "each feature shows what it adds, and the drawing takes the chosen colors" 
     expect tab.attribute(css(".sari rect[width='150']"), "fill") == "#cf5f14"
   })
 }
+
+// The figure, if it's in the window and nothing covers it.
+fn figure_in_view(tab: BrowserTab, height: Int) -> List<Text> {
+  figure = css(".running-figure strong")
+  box = tab.bounding_box(figure)
+  expect 0.0 <= box.y and box.y + box.height <= F64(height)
+  expect not box.overlaps(tab.bounding_box(css(".shell > header")))
+  tab.point_at(figure, 2.0, 2.0)
+  tab.texts(figure)
+}
+
+test "on a phone, the lowest price or the daily pay stays in view while features are ticked" {
+  (width, height) = each((390, 844), (390, 560), (844, 390))
+  play(() => {
+    _ = stocked()
+    tab = joined("bina").open_tab("/design")
+    tab.resize(width, height)
+    for name in ["Temple border", "Brocade end panel", "Hand-tied tassels"] { tab.click(name) }
+    middle = F64(height) / 2.0
+    tab.scroll_by(css(".running-figure"), 0.0, tab.bounding_box("Hand-tied tassels").y - middle)
+    expect figure_in_view(tab, height) == ["₹20,850"]
+    expect (tab.bounding_box("Hand-tied tassels").y - middle).abs() < 5.0
+
+    tab.type("Your price (₹)", "20850")
+    tab.click("Zari buttas")
+    expect figure_in_view(tab, height) == ["₹483"]
+  })
+}

@@ -28,7 +28,12 @@ claim before Server.weaving.take_on(_) { dialog.confirm returned true }
 
 // A quote's own daily pay ignores the days woven. Only these may show it, for a design that hasn't
 // been taken or labeled as agreed.
-claim never uses quote.Quote.daily_pay except [designer.Outcome, pay.Advice, pay.Sums]
+claim never uses quote.Quote.daily_pay except [
+  designer.Outcome,
+  designer.RunningFigure,
+  pay.Advice,
+  pay.Sums,
+]
 
 // The page's settings, which an ordinary app leaves as they are.
 const config = site.Config {}

@@ -37,12 +37,29 @@ fieldset { min-width: 0; margin: 0; padding: 0; border: 0 }
   background: var(--muted);
 }
 
-/* On a phone, the sari stays in view while its features are ticked. */
-@media (max-width: 40rem) and (min-height: 40rem) {
+/* Until there's room for the outcome beside the features, its main figure stays in view. */
+.running-figure { display: none }
+@media (width < 56rem) {
   .designer { display: flex; flex-direction: column; align-items: stretch }
-  .picture {
+  .running-figure {
+    display: block;
     position: sticky;
     top: 3.25rem;
+    z-index: 2;
+    max-width: none;
+    margin: 0 0 -1.5rem;
+    background: var(--background);
+    line-height: 2.5rem;
+    text-align: center;
+  }
+  .running-figure strong { font: 700 1.25rem / 1 var(--font-heading) }
+}
+
+/* On a phone that's tall enough, so does the sari. */
+@media (max-width: 40rem) and (min-height: 40rem) {
+  .picture {
+    position: sticky;
+    top: 5.75rem;
     z-index: 1;
     padding: 0.5rem 12%;
     background: var(--background);

@@ -1,6 +1,6 @@
 // An offer's fields, with the sari and its weaver's pay following every change.
 import editing { Draft }
-import ../../share/amounts { days, rupees }
+import ../../share/amounts { Price, days, rupees }
 import ../../share/catalog { Feature, PriceList }
 import ../../share/colors { Color, Colors }
 import ../../share/offer { Offer }
@@ -27,6 +27,7 @@ pub view Designer(
   })
 
   <div class="workbench designer">
+    <RunningFigure price={@offer.price.value()} costing={@costing}/>
     <div class="picture"><Sari colors={@colors} motifs={@costing?.motifs() else []}/></div>
     <div class="stack details">
       <div class="dyes">
@@ -74,6 +75,25 @@ pub view Designer(
       <div class="decisions">children()</div>
     </aside>
   </div>
+}
+
+// On a phone the outcome is far below the features, so its main figure is repeated above them.
+view RunningFigure(price: Price?, costing: Costing?) {
+  <p class="running-figure">
+    match (price, costing) {
+      (_, none) => "A sari can have up to {max_features} features."
+      (none, some(it)) => {
+        "Lowest price " <strong>{rupees(it.lowest_price())}</strong>
+      }
+      (some(offered), some(it)) => {
+        quote = Quote { price: offered, costing: it }
+        <strong class={if quote.is_fair() { "success" } else { "danger" }}>
+          {rupees(quote.daily_pay())}
+        </strong>
+        {if quote.is_fair() { " a day for the weaver" } else { " a day, below the minimum" }}
+      }
+    }
+  </p>
 }
 
 view ColorPicker(label: Str, edit color: Draft<Color>) {
