@@ -16,12 +16,18 @@ h1, h2, p { overflow-wrap: anywhere }
 h2 { font: 700 1.3125rem / 1.3 var(--font-heading) }
 main.flow > section { border-top-color: var(--zari) }
 .stats { margin-bottom: 2rem }
+.stats dd { overflow-wrap: anywhere }
 .own-name { max-width: 10rem; overflow: hidden; text-overflow: ellipsis; white-space: nowrap }
 
 /* A tablet's top bar has room for the links, but not for their icons or the user's name. */
 @media (min-width: 48rem) and (max-width: 64rem) {
   .shell > header > nav svg, .own-name { display: none }
 }
+
+/* The ledger's ten columns only fit on a laptop if their headings wrap. */
+.ledger th, .ledger th * { white-space: normal }
+.ledger th button { height: auto; padding-block: 0.25rem; text-align: inherit }
+.ledger td.wrap { min-width: 7rem }
 
 .short-form { max-width: 26rem }
 .field-pair { display: grid; grid-template-columns: 1fr 1fr; gap: 1rem; align-items: start }

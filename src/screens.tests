@@ -5,6 +5,7 @@ import server/scenarios { TestClient }
 import ../share/catalog { FeatureDetails }
 import ../share/offer { Offer }
 import ./account { joined }
+import ./cashier { enter, temple_sari }
 import ./loom { finish, record_days }
 import ./main { play }
 import ./office { as_shown }
@@ -69,7 +70,11 @@ test "the longest text that anyone can enter fits on a phone, even with no space
     short = bina.send(Server.orders.post(Offer { ..offer, price: 20_000 }))
     (taken, canceled) = (bina.send(Server.orders.post(offer)), bina.send(Server.orders.post(offer)))
     for id in [copy taken, copy canceled] { take_as_shown(wasim, id) }
+    enter(admin, canceled, :received, 1_000_000_000, "W".repeat(80))
     admin.send(Server.office.cancel(as_shown(admin, canceled), "W".repeat(300), none))
+    enter(admin, canceled, :refunded, 1, "W".repeat(80))
+    refund = admin.send(Server.orders.one(canceled)).buyer_side?.entries.last() else never
+    admin.send(Server.cashier.void(as_shown(admin, canceled), refund.id, "W".repeat(300)))
 
     admin.send(Server.price_list.set_retired(feature_id, true))
     record_days(wasim, taken, 99_999)
@@ -87,6 +92,7 @@ test "the longest text that anyone can enter fits on a phone, even with no space
       (copy admin, "/ledger", ["Filter by Weaver"]),
       (copy admin, "/people", ["Change bina@example.com", "Disable"]),
       (copy admin, "/commissions/{taken}", ["Cancel this commission"]),
+      (copy admin, "/commissions/{canceled}", [css(".entries button")]),
     ]
 
     for (user, address, presses) in visits {
@@ -98,5 +104,17 @@ test "the longest text that anyone can enter fits on a phone, even with no space
     }
 
     expect too_wide == []
+  })
+}
+
+test "on a laptop, the ledger's last column can be read without scrolling sideways" {
+  play(() => {
+    (admin, wasim) = (stocked(), invited("wasim", :weaver).0)
+    id = temple_sari(joined("bina"), wasim)
+    record_days(wasim, id, 20)
+    enter(admin, id, :received, 15_000)
+    tab = admin.open_tab("/ledger")
+    (last, totals) = (tab.bounding_boxes(css(".ledger-left"))[1], tab.bounding_box(css(".owing")))
+    expect last.x + last.width <= totals.x + totals.width
   })
 }

@@ -59,7 +59,12 @@ view LedgerScreen() at "/ledger" in Shell {
   </header>
   <Totals entries={@table.matching_rows().filter(entry => entry.status is not :canceled)}/>
   <Owing entries={@table.matching_rows()}/>
-  <DataTable table={@table} label="Commissions" empty="No commission has been taken yet.">
+  <DataTable
+    table={@table}
+    class="ledger"
+    label="Commissions"
+    empty="No commission has been taken yet."
+  >
     view cell(entry, field) { <Cell entry={entry} field={field}/> }
     view filters() {
       <label>
