@@ -1,0 +1,2 @@
+
+3179780292 25123 35 2 5623
