@@ -3,7 +3,9 @@
 import calls { CallError, Edit, Seen }
 import server/scenarios { TestClient, kill, start }
 import ../share/amounts { DaysWoven }
+import ../share/cash { Amount, Bearer, Kind }
 import ../share/offer { Offer }
+import ./cashier
 import ./ledger
 import ./listing { Listing, Standing, Status }
 import ./main { play }
@@ -26,7 +28,20 @@ table Bid | price: Int {
 }
 
 // Days are recorded four at a time, so that a second lot runs over the seven that were agreed.
-type Act = revise(Bid) | mend(Bid) | withdraw | take_on | record_days | finish | cancel
+type Act =
+  | revise(Bid)
+  | mend(Bid)
+  | withdraw
+  | take_on
+  | record_days
+  | take_days_off
+  | finish
+  | cancel(Bearer)
+  | enter(Kind, Portion)
+  | void(pick: u8)
+
+// An entry's amount, beside the most that the model would allow.
+type Portion = half | all | too_much
 
 type Step =
   | post(Person, Bid)
@@ -49,11 +64,93 @@ data Order {
   weaver: Person? = none,
   kept: Costs? = none,  // once it's taken or closed
   days_woven: Int = 0,
+  buyer_bears: Bool = false,
+  entries: List<Money> = [],
+}
+
+data Money { kind: Kind, amount: Int, is_voided: Bool = false }
+
+fn Order.sum(self, kind: Kind) -> Int {
+  @entries.filter(it => it.kind == kind and not it.is_voided).sum(it => it.amount)
+}
+
+fn Order.from_buyer(self) -> Int { @sum(:received) - @sum(:refunded) }
+fn Order.to_weaver(self) -> Int { @sum(:paid) - @sum(:returned) }
+
+fn Order.wages(self) -> Int {
+  agreed = @kept?.days else return 0
+  if @closed_as == :finished { return @price - 5_750 }
+  (@price - 5_750) * min(@days_woven, agreed) / agreed
+}
+
+// What's due from the buyer, and to the weaver.
+fn Order.dues(self) -> (Int, Int) {
+  cost = 5_750 + @wages()
+  match @closed_as {
+    none => (5_750, cost)
+    some(:finished) => (@price, @price + @sum(:top_up))
+    _ if @days_woven == 0 => (0, 0)
+    _ => (if @buyer_bears { cost } else { 0 }, cost + @sum(:top_up))
+  }
+}
+
+fn Order.room_for(self, kind: Kind) -> Int {
+  match kind {
+    :received => (if @closed_as is none { @price } else { @dues().0 }) - @from_buyer()
+    :refunded => @from_buyer()
+    :paid => @dues().1 - @to_weaver()
+    :returned => @to_weaver()
+    :top_up if @closed_as is none => 0
+    :top_up => @days_woven * (@kept?.minimum else 0) - @wages() - @sum(:top_up)
+  }
+}
+
+fn Order.amount_of(self, kind: Kind, portion: Portion) -> Amount {
+  room = @room_for(kind)
+  max(1, match portion {
+    :half => room / 2
+    :all => room
+    :too_much => room + 1
+  })
+}
+
+// What's due, what's owed and what's owed back on each side that they see, and its entries.
+data SideShown { figures: (Int, Int, Int), entries: List<Money> }
+
+fn Order.sides(self, person: Person) -> List<SideShown> {
+  if @weaver is none { return [] }
+  (from_buyer, to_weaver) = @dues()
+  var sides = List<SideShown>()
+  if person is :clerk or person == @buyer {
+    figures = (from_buyer, max(0, from_buyer - @from_buyer()), max(0, -@room_for(:received)))
+    sides.push(SideShown {
+      figures,
+      entries: @entries.filter(it => it.kind is :received | :refunded),
+    })
+  }
+
+  if person is :clerk or @weaver == person {
+    figures = (to_weaver, max(0, to_weaver - @to_weaver()), max(0, @to_weaver() - to_weaver))
+    sides.push(SideShown {
+      figures,
+      entries: @entries.filter(it => it.kind is :paid | :returned | :top_up),
+    })
+  }
+
+  sides
 }
 
 data Model { costs: Costs = Costs {}, is_wasim_a_weaver: Bool = true, orders: List<Order> = [] }
 
-data Shown { id: Text, status: Status, price: Int, daily_pay: Int, weaver: Text?, days_woven: Int }
+data Shown {
+  id: Text,
+  status: Status,
+  price: Int,
+  earnings: Int,
+  daily_pay: Int,
+  weaver: Text?,
+  days_woven: Int,
+}
 
 fn Model.is_weaver(self, person: Person) -> Bool {
   person is :valli or (person is :wasim and @is_wasim_a_weaver)
@@ -72,14 +169,23 @@ fn Model.status(self, order: Order) -> Status {
 fn Model.is_open(self, order: Order) -> Bool { @status(order) is :fair | :short }
 
 fn Model.allows(self, person: Person, order: Order, act: Act) -> Bool {
+  keeps_book = person is :clerk and order.buyer is not :clerk and order.weaver is not none
   match act {
     :revise(_) | :mend(_) | :withdraw => person == order.buyer and @is_open(order)
     :take_on => @is_weaver(person)
       and person != order.buyer
       and @status(order) is :fair
       and @orders.count(it => it.weaver == person and it.closed_as is none) < 3
-    :record_days | :finish => order.weaver == person and @status(order) is :weaving
-    :cancel => person is :clerk and order.closed_as is none
+    :record_days | :take_days_off | :finish => order.weaver == person and @status(order) is :weaving
+    :cancel(bearer) => person is :clerk
+      and order.closed_as is none
+      and not (order.buyer is :clerk and order.days_woven > 0 and bearer is :cooperative)
+    :enter(kind, portion) => keeps_book and order.amount_of(kind, portion) <= order.room_for(kind)
+    :void(pick) => {
+      if not keeps_book or (order.entries.get(pick % 4)?.is_voided else true) { return false }
+      corrected = @after(person, order, act)
+      corrected.from_buyer() >= 0 and corrected.to_weaver() >= 0
+    }
   }
 }
 
@@ -89,8 +195,23 @@ fn Model.after(self, person: Person, order: Order, act: Act) -> Order {
     :withdraw => Order { ..order, closed_as: :withdrawn, kept: @costs }
     :take_on => Order { ..order, weaver: person, kept: @costs }
     :record_days => Order { ..order, days_woven: order.days_woven + 4 }
+    :take_days_off => Order { ..order, days_woven: max(0, order.days_woven - 4) }
     :finish => Order { ..order, closed_as: :finished }
-    :cancel => Order { ..order, closed_as: :canceled, kept: order.kept else @costs }
+    :cancel(bearer) => Order {
+      ..order,
+      closed_as: :canceled,
+      kept: order.kept else @costs,
+      buyer_bears: bearer is :buyer,
+    }
+    :enter(kind, portion) => Order {
+      ..order,
+      entries: order.entries + [Money { kind, amount: order.amount_of(kind, portion) }],
+    }
+    :void(pick) => {
+      var corrected = copy order
+      corrected.entries[pick % 4].is_voided = true
+      corrected
+    }
   }
 }
 
@@ -98,7 +219,17 @@ fn Model.shown(self, is_wanted: fn(Order) -> Bool) -> List<Shown> {
   @orders.filter(it => is_wanted(it)).map(order => {
     Order { id, price, days_woven, .. } = order
     weaver = order.weaver.map(person => Text(person.name))
-    Shown { id, status: @status(order), price, daily_pay: @pay(order), weaver, days_woven }
+    is_cut_short = weaver is not none and order.closed_as == :canceled
+    earnings = if is_cut_short { order.wages() } else { price - 5_750 }
+    Shown {
+      id,
+      status: @status(order),
+      price,
+      earnings,
+      daily_pay: @pay(order),
+      weaver,
+      days_woven,
+    }
   })
 }
 
@@ -110,9 +241,20 @@ fn shown_by(read_list: fn() -> List<Listing> fails CallError) -> List<Shown> {
   }
 
   listings.sorted_by(it => it.terms.id[..]).map(it => {
-    Listing { terms, daily_pay, weaver, days_woven, .. } = it
+    Listing { terms, earnings, daily_pay, weaver, days_woven, .. } = it
     price = terms.quote.price
-    Shown { id: terms.id, status: terms.status, price, daily_pay, weaver, days_woven }
+    Shown { id: terms.id, status: terms.status, price, earnings, daily_pay, weaver, days_woven }
+  })
+}
+
+fn sides_of(shown: Listing) -> List<SideShown> {
+  [shown.buyer_side, shown.weaver_side].filter_map(side => side).map(side => SideShown {
+    figures: (side.balance.due, side.balance.owed, side.balance.owed_back),
+    entries: side.entries.map(it => Money {
+      kind: it.kind,
+      amount: it.amount,
+      is_voided: it.voiding is not none,
+    }),
   })
 }
 
@@ -129,21 +271,28 @@ fn check_screens(model: Model, person: Person, client: TestClient) {
     may_see = is_theirs or (has_board and model.is_open(order))
     expect shown_by(() => [client.send(Server.orders.one(order.id))])
       == model.shown(it => may_see and it.id == order.id)
+    if may_see {
+      expect sides_of(client.send(Server.orders.one(order.id))) == order.sides(person)
+    }
   }
 
   if person is :clerk {
     entries = client.send(Server.ledger.entries()).sorted_by(it => it.id[..])
     in_ledger = entries.map(entry => {
-      ledger.Entry { id, status, price, daily_pay, weaver, days_woven, .. } = entry
-      Shown { id, status, price, daily_pay, weaver, days_woven }
+      ledger.Entry { id, status, price, earnings, daily_pay, weaver, days_woven, .. } = entry
+      Shown { id, status, price, earnings, daily_pay, weaver, days_woven }
     })
 
     expect in_ledger == model.shown(it => it.weaver is not none)
+    expect entries.map(it => [it.buyer_left, it.weaver_left].filter_map(left => left))
+      == model.orders.filter(it => it.weaver is not none).map(order => {
+        order.sides(:clerk).map(side => side.figures.1 - side.figures.2)
+      })
   }
 }
 
 // Whoever acts has the commission's true terms, even if they may not see it.
-fn goes_through(client: TestClient, current: Listing, act: Act) -> Bool {
+fn goes_through(client: TestClient, current: Listing, order: Order, act: Act) -> Bool {
   (id, offer, seen) = (current.terms.id, current.terms.offer, Seen.of(current.terms))
   standing = Seen.of(Standing {
     terms: current.terms,
@@ -159,12 +308,28 @@ fn goes_through(client: TestClient, current: Listing, act: Act) -> Bool {
     :mend(bid) => client.post_call(Server.orders.mend(seen, Offer { ..offer, price: bid.price }))
     :withdraw => client.post_call(Server.orders.withdraw(seen))
     :take_on => client.post_call(Server.weaving.take_on(seen))
-    :record_days => {
-      change = Edit<DaysWoven>.of(current.days_woven, current.days_woven + 4)
+    :record_days | :take_days_off => {
+      total = if act is :record_days {
+        current.days_woven + 4
+      } else {
+        max(0, current.days_woven - 4)
+      }
+
+      change = Edit<DaysWoven>.of(current.days_woven, total)
       client.post_call(Server.weaving.record_days(id, change))
     }
     :finish => client.post_call(Server.weaving.finish(seen))
-    :cancel => client.post_call(Server.office.cancel(standing, "The loom broke.", :buyer))
+    :cancel(bearer) => client.post_call(Server.office.cancel(standing, "The loom broke.", bearer))
+    :enter(kind, portion) =>
+      client.post_call(Server.cashier.record(standing, kind, order.amount_of(kind, portion), ""))
+    :void(pick) => {
+      // Ids sort in the order that they were made.
+      ids = [current.buyer_side, current.weaver_side]
+        .flat_map(side => side?.entries else [])
+        .map(it => it.id)
+        .sorted()
+      client.post_call(Server.cashier.void(standing, ids.get(pick % 4) else "", "A slip."))
+    }
   }
 
   expect reply.status() is 200 | 400 | 403 | 404
@@ -203,8 +368,8 @@ fn agrees_with_model(steps: [Step]) {
           at = pick % model.orders.size
           order = copy model.orders[at]
           is_allowed = model.allows(person, order, act)
-          expect goes_through(accounts[Int(person)].0, admin.send(Server.orders.one(order.id)), act)
-            == is_allowed
+          current = admin.send(Server.orders.one(order.id))
+          expect goes_through(accounts[Int(person)].0, current, order, act) == is_allowed
           if is_allowed { model.orders[at] = model.after(person, order, act) }
         }
         :set_minimum(is_high) => {
@@ -245,12 +410,20 @@ test "everyone in turn tries every act, on a commission at every stage" {
     [:act(:valli, 1, :take_on), :act(:valli, 1, :record_days)],
     [:act(:valli, 1, :take_on)],
     [:act(:bina, 1, :withdraw)],
-    [:act(:clerk, 1, :cancel)],
+    [:act(:clerk, 1, :cancel(:buyer))],
     [:act(:valli, 1, :take_on), :act(:valli, 1, :finish)],
-    [:act(:valli, 1, :take_on), :act(:clerk, 1, :cancel)],
+    [:act(:valli, 1, :take_on), :act(:clerk, 1, :cancel(:buyer))],
   )
-  act: Act =
-    each(:revise(:ample), :mend(:ample), :withdraw, :take_on, :record_days, :finish, :cancel)
+  act: Act = each(
+    :revise(:ample),
+    :mend(:ample),
+    :withdraw,
+    :take_on,
+    :record_days,
+    :finish,
+    :cancel(:buyer),
+    :enter(:received, :half),
+  )
   people: List<Person> = if each(true, false) { Person.all } else { Person.all.reversed() }
   agrees_with_model(lead_in + people.map(person => Step.act(person, 1, act)))
 }
@@ -258,7 +431,7 @@ test "everyone in turn tries every act, on a commission at every stage" {
 test "the price list changes before and after each act" {
   set_time_limit(3m)
   person = Person.all[each(0..Person.all.size)]
-  act: Act = each(:withdraw, :take_on, :cancel)
+  act: Act = each(:withdraw, :take_on, :cancel(:buyer))
   agrees_with_model([
     :act(:bina, 1, :revise(:ample)),
     :set_tassels(true),
@@ -274,9 +447,46 @@ test "a weaver goes for every offer, and tries again after each act on their fir
   takes: List<Step> = List.filled_by(4, i => Step.act(:wasim, u8(i + 1), :take_on))
   between: Step = each(
     :act(:wasim, 0, :finish),
-    :act(:clerk, 0, :cancel),
+    :act(:clerk, 0, :cancel(:buyer)),
     :act(:wasim, 0, :record_days),
     :restart,
   )
   agrees_with_model(posts + takes + [between] + takes)
+}
+
+// These are all aimed at the commission that's on the loom, by someone who may do them.
+type CashStep = enter(Kind, Portion) | void(pick: u8) | days(are_added: Bool) | close(Bearer?)
+type CashSteps = List<CashStep> where it.size <= 12
+
+test "a cash book agrees with the model" (steps: CashSteps) {
+  set_time_limit(3m)
+  agrees_with_model(steps.map(step => match step {
+    :enter(kind, portion) => Step.act(:clerk, 0, :enter(kind, portion))
+    :void(pick) => Step.act(:clerk, 0, :void(pick))
+    :days(are_added) => Step.act(:wasim, 0, if are_added { :record_days } else { :take_days_off })
+    :close(some(bearer)) => Step.act(:clerk, 0, :cancel(bearer))
+    :close(none) => Step.act(:wasim, 0, :finish)
+  }))
+}
+
+test "every kind of entry is tried at its limit and voided, however the sari stands" {
+  set_time_limit(3m)
+  work = List.filled(2, Step.act(:wasim, 0, :record_days))
+  lead_in: List<Step> = each(
+    [],
+    work + [Step.act(:wasim, 0, :finish)],
+    work + [Step.act(:clerk, 0, :cancel(:cooperative))],
+    [:act(:clerk, 0, :cancel(:buyer))],
+    [:act(:wasim, 0, :take_days_off), :act(:clerk, 0, :cancel(:buyer))],
+  )
+  early: List<Step> = [
+    :act(:clerk, 0, :enter(:received, :half)),
+    :act(:clerk, 0, :enter(:paid, :half)),
+  ]
+  entries = Kind.all.flat_map(kind => {
+    [Step.act(:clerk, 0, :enter(kind, :too_much)), Step.act(:clerk, 0, :enter(kind, :all))]
+  })
+
+  voids = List.filled_by(4, i => Step.act(:clerk, 0, :void(u8(3 - i))))
+  agrees_with_model(early + lead_in + entries + voids)
 }
