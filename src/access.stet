@@ -158,7 +158,9 @@ pub fn Found.person_on(self, side: Side) -> Text? {
 
 // The entries on each side that the viewer may see.
 pub fn Viewer.entries(self, db: State, found: Found) -> List<Entry> {
-  claim result == db.entries(found.id).filter(it => may_see_side(@id, @role, found, it.kind.side))
+  spec saved = db.entries(found.id)
+  claim identical(result, saved.filter(it => may_see_side(@id, @role, found, it.kind.side)))
+  claim if @role is :coordinator | :admin { identical(result, saved) }
 
   stored = db.books.get(found.id) else return []
   entries = stored.read(private_rows.read_as(stored.owner)) else never
@@ -198,6 +200,14 @@ pub fn Viewer.actions(self, found: Found) -> List<Action> {
 
 // Who bears the work on a commission that the viewer is canceling, given their choice.
 pub fn Viewer.bearer(self, found: Found, chosen: Bearer?) -> Bearer? {
+  claim if succeeds {
+    if found.commission.days_woven == 0 {
+      result is none
+    } else {
+      result == (chosen else :buyer) and (result == :buyer or found.buyer_id != @id)
+    }
+  }
+
   if found.commission.days_woven == 0 { return none }
   if found.buyer_id != @id {
     return chosen else fail calls.invalid("Choose who bears these amounts.", field: "bearer")

@@ -21,6 +21,16 @@ export mutation record(
   amount: Amount,
   reference: Reference,
 ) {
+  spec id = seen.value.terms.id
+  claim if succeeds { listing.is_current(seen.value, old db) }
+  claim if succeeds {
+    db.entries(id).size == (old db).entries(id).size + 1
+      and db.entries(id).last() is some(added)
+      and (added.kind, added.amount, added.reference) == (kind, amount, reference)
+  }
+
+  claim db.books.differs_only_at(old db.books, id)
+
   (found, entries) = open_book(db, tx, seen)
   dues = Dues.of(found.commission) else never
   if kind is :top_up and dues.top_up_limit == 0 {
@@ -44,7 +54,7 @@ export mutation record(
     recorded_at: tx.now,
   }
 
-  db.books.put(found.id, Private(found.buyer_id, entries + [entry]))
+  db.books.put(found.id, Private(found.buyer_id, dues.with_entry(entries, entry)))
   notices.tell_of_entry(edit tx, found, entry)
 }
 
@@ -58,13 +68,21 @@ export mutation void(
   entry_id: Text,
   reason: Reason,
 ) {
+  spec id = seen.value.terms.id
+  claim if succeeds { listing.is_current(seen.value, old db) }
+  claim if succeeds {
+    any entry in db.entries(id) { entry.id == entry_id and entry.voiding?.reason == reason }
+  }
+
+  claim db.books.differs_only_at(old db.books, id)
+
   (found, entries) = open_book(db, tx, seen)
   at = entries.find_where(it => it.id == entry_id)
     else fail calls.not_found("There's no such entry.")
   if entries[at].voiding is not none { fail calls.invalid("That entry has already been voided.") }
 
-  var corrected = copy entries
-  corrected[at].voiding = Voiding { voider_id: tx.user_id, voided_at: tx.now, reason }
+  corrected =
+    book.with_voided(entries, at, Voiding { voider_id: tx.user_id, voided_at: tx.now, reason })
   side = entries[at].kind.side
   if book.total(corrected, side) < 0 {
     (left, undo) =
@@ -74,12 +92,19 @@ export mutation void(
     )
   }
 
+  prove db.books.row(found.id) is some(row)
+    and identical(row.read(private_rows.read_as(row.owner)), some(entries))
+  prove book.money_on(corrected, :buyer) >= min(0, book.money_on(entries, :buyer))
+  prove book.money_on(corrected, :weaver) >= min(0, book.money_on(entries, :weaver))
   db.books.put(found.id, Private(found.buyer_id, corrected))
+  prove identical(db.entries(found.id), corrected)
   notices.tell_of_entry(edit tx, found, corrected[at])
 }
 
 // Returns the commission and all of its entries, if the user may change them and has seen them.
 fn open_book(db: State, tx: Tx, seen: Seen<Standing>) -> (Found, List<Entry>) {
+  claim if succeeds { identical(result.1, db.entries(result.0.id)) }
+
   coordinator = access.actor(tx)
   found = coordinator.find_to(:keep_book, db, seen.value.terms.id)
   seen.check_unchanged(listing.standing(db, coordinator, found, tx.now))

@@ -236,16 +236,25 @@ pub fn entries_stay(before: State, after: State, user_id: Str, now: Moment) -> B
   })
 }
 
-// Each entry is as it was, or else this user has just voided it.
 fn are_kept(before: [Entry], after: [Entry], user_id: Str, now: Moment) -> Bool {
+  require after.size == before.size
+  claim result
+    == every i in 0..before.size { stays_or_is_voided(before[i], after[i], user_id, now) }
+
   for i, was in before {
-    if after[i] == was { continue }
-    voiding = after[i].voiding else return false
-    is_theirs = voiding.voider_id == user_id and voiding.voided_at == now
-    if not (is_theirs and Entry { ..after[i], voiding: none } == was) { return false }
+    if not stays_or_is_voided(was, after[i], user_id, now) { return false }
   }
 
   true
+}
+
+// The entry is as it was, or else this user has just voided it.
+fn stays_or_is_voided(was: Entry, entry: Entry, user_id: Str, now: Moment) -> Bool {
+  if entry == was { return true }
+  voiding = entry.voiding else return false
+  voiding.voider_id == user_id
+    and voiding.voided_at == now
+    and Entry { ..entry, voiding: none } == was
 }
 
 pub fn only_others_keep_books(before: State, after: State, user_id: Str, role: Role) -> Bool {

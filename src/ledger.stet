@@ -5,6 +5,7 @@ import server/backend { Now, User }
 import ../share/offer { today }
 import ../share/quote { Quote }
 import ./access { Found }
+import ./book
 import ./commission { Commission }
 import ./listing { Listing, Status }
 import ./roles
@@ -51,6 +52,13 @@ export query entries(user: User, db: State, now: Now) -> List<Entry> {
     every entry in result {
       db.commission(entry.id) is some(saved)
         and entry.daily_pay * saved.days_woven <= entry.earnings
+    }
+  }
+
+  // Both balances are the true ones, and a sari has them just if it has a cash book.
+  claim if succeeds {
+    every entry in result {
+      db.commission(entry.id) is some(saved) and has_balances_of(entry, saved, db.entries(entry.id))
     }
   }
 
@@ -102,4 +110,15 @@ spec fn has_figures_of(entry: Entry, quote: Quote, saved: Commission) -> Bool {
     and entry.days_woven == saved.days_woven
     and entry.daily_pay * longest <= entry.price - entry.materials < (entry.daily_pay + 1) * longest
     and entry.is_under_minimum == (entry.daily_pay < quote.costing.rates.daily_minimum)
+}
+
+spec fn has_balances_of(entry: Entry, saved: Commission, entries: [book.Entry]) -> Bool {
+  if not book.is_booked(saved) {
+    return entry.buyer_left is none and entry.weaver_left is none
+  }
+
+  entry.buyer_left is some(buyers)
+    and entry.weaver_left is some(weavers)
+    and buyers - entry.paid_ahead == book.left_on(saved, entries, :buyer)
+    and weavers == book.left_on(saved, entries, :weaver)
 }

@@ -68,6 +68,23 @@ pub fn standing(db: State, viewer: Viewer, found: Found, now: Moment) -> Standin
   }
 }
 
+// The stage, the days and the number of entries and voidings are those that are saved.
+pub spec fn is_current(shown: Standing, db: State) -> Bool {
+  saved = db.commission(shown.terms.id) else return false
+  entries = db.entries(shown.terms.id)
+  is_same_stage = match shown.terms.status {
+    :fair | :short | :lapsed => saved.stage is :open
+    :weaving => saved.stage is :weaving
+    :finished => saved.stage is :finished
+    :withdrawn => saved.stage is :withdrawn
+    :canceled => saved.stage is :canceled
+  }
+
+  is_same_stage
+    and shown.days_woven == saved.days_woven
+    and shown.book_changes == entries.size + entries.count(it => it.voiding is not none)
+}
+
 fn quote_of(db: State, commission: Commission) -> Quote {
   if commission.stage is :open { return db.quote_for(commission.offer) }
   commission.agreement?.quote
@@ -126,13 +143,23 @@ pub spec fn earned_by(commission: Commission, quote: Quote) -> (Int, Int) {
   }
 }
 
-// The listing has the true terms and pay of a saved commission, and it's one that the user may see.
+spec fn has_sides_for(listing: Listing, db: State, found: Found, user: User) -> Bool {
+  role = roles.with_rank(user.role)
+  sees_buyers = access.may_see_side(user.id, role, found, :buyer)
+  sees_weavers = access.may_see_side(user.id, role, found, :weaver)
+  statement.is_statement_of(listing.buyer_side, db, found, :buyer, sees_buyers)
+    and statement.is_statement_of(listing.weaver_side, db, found, :weaver, sees_weavers)
+}
+
+// The listing has the true terms, pay and cash book of a saved commission, and it's one that the
+// user may see.
 pub spec fn is_fit_to_send(listing: Listing, db: State, user: User, now: Moment) -> Bool {
   id = listing.terms.id
   db.commissions.row(id) is some(row)
     and db.commission(id) is some(commission)
     and are_terms_of(listing.terms, db, Found { id, buyer_id: row.owner, commission }, now)
     and has_pay_of(listing, commission)
+    and has_sides_for(listing, db, Found { id, buyer_id: row.owner, commission }, user)
     and access.may_see(user.id, roles.with_rank(user.role), row.owner, commission)
 }
 
@@ -140,6 +167,14 @@ pub fn describe(db: State, viewer: Viewer, found: Found, now: Moment) -> Listing
   claim are_terms_of(result.terms, db, found, now)
   claim has_pay_of(result, found.commission)
   claim result.taken_at == found.commission.agreement?.taken_at
+  claim statement.is_statement_of(result.buyer_side, db, found, :buyer, viewer.sees(found, :buyer))
+  claim statement.is_statement_of(
+    result.weaver_side,
+    db,
+    found,
+    :weaver,
+    viewer.sees(found, :weaver),
+  )
 
   Commission { agreement, posted_at, closed_at, days_woven, .. } = found.commission
   shown = terms(db, found, now)

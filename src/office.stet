@@ -38,9 +38,17 @@ export mutation cancel(
 
   claim db.commissions.differs_only_at(old db.commissions, id)
 
+  // Nobody is made to bear amounts that the coordinator wasn't looking at, or against their choice.
+  claim if succeeds { listing.is_current(seen.value, old db) }
+  claim if succeeds and seen.value.days_woven > 0 and bearer is not none {
+    db.commission(id) is some(canceled)
+      and (canceled.agreement is none or canceled.borne_by == bearer)
+  }
+
   coordinator = access.actor(tx)
   found = coordinator.find_to(:cancel, db, seen.value.terms.id)
   seen.check_unchanged(listing.standing(db, coordinator, found, tx.now))
+  prove found.commission.stage is :open | :weaving
   save_canceled(edit db, found, reason, coordinator.bearer(found, bearer), tx.now)
   notices.tell(edit tx, found.buyer_id, :canceled, found)
   if found.commission.agreement is some(agreement) {

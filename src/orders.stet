@@ -19,7 +19,8 @@ export query mine(user: User, db: State, now: Now) -> List<Listing> {
   }
 
   viewer = access.viewer(user)
-  viewer.orders(db).reversed().map(found => listing.describe(db, viewer, found, now))
+  listings = viewer.orders(db).map(found => listing.describe(db, viewer, found, now))
+  listings.reversed()
 }
 
 export query one(user: User, db: State, now: Now, id: Text) -> Listing {

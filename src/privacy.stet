@@ -4,7 +4,8 @@ import server/backend { Now, Tx, User }
 import server/private_rows { Private }
 import ../share/amounts { DaysWoven }
 import ../share/offer { Offer }
-import ./access { may_see }
+import ./access { Found, Viewer, may_see }
+import ./book { Entry }
 import ./commission { Commission }
 import ./listing { Terms }
 import ./orders
@@ -46,6 +47,34 @@ pub fn opening_tells_nothing(
   swap(edit db, id, other)
   after = outcome(() => orders.one(user, db, now, asked_id))
   proof_only(not (was_hidden and is_hidden(db, id, user.id, user.role)) or identical(before, after))
+}
+
+// Whatever is recorded or voided on a side that someone may not see, they're sent just the same.
+pub fn other_side_tells_nothing(
+  edit db: State,
+  viewer: Viewer,
+  found: Found,
+  now: Moment,
+  entries: List<Entry>,
+) -> ProofOnly<Bool> {
+  proved require identical(
+    entries.filter(it => viewer.sees(found, it.kind.side)),
+    db.entries(found.id).filter(it => viewer.sees(found, it.kind.side)),
+  )
+  claim result
+
+  seen_before = viewer.entries(db, found)
+  before = listing.describe(db, viewer, found, now)
+  db.books.put(found.id, Private(found.buyer_id, entries))
+  prove identical(db.entries(found.id), entries)
+  seen_after = viewer.entries(db, found)
+  prove identical(seen_after, seen_before)
+  after = listing.describe(db, viewer, found, now)
+  prove after.book_changes == before.book_changes
+  prove after.buyer_side?.balance == before.buyer_side?.balance
+  prove after.buyer_side == before.buyer_side
+  prove after.weaver_side == before.weaver_side
+  proof_only(after == before)
 }
 
 // Every mutation that someone who isn't a coordinator can aim at a commission. Add any new one.
