@@ -222,3 +222,17 @@ test "whoever has had too much after a voiding, or a day taken off, owes it back
     expect balances(admin, id) == [0, 500, 0, 700]
   })
 }
+
+test "the server refuses an amount that isn't whole rupees from ₹1, whatever the page lets through" {
+  play(() => {
+    admin = stocked()
+    id = temple_sari(joined("bina"), weaver("wasim"))
+    for (amount, status) in [("0", 400), ("-5", 400), ("10.50", 400), ("10", 200)] {
+      var call = admin.new_call(Server.cashier.record(as_shown(admin, id), :received, 777, ""))
+      call.body = call.body.replace(`"amount":777`, "\"amount\":{amount}")
+      expect call.send().status() == status
+    }
+
+    expect balances(admin, id) == [10_340, 0, 10_350, 0]
+  })
+}

@@ -236,3 +236,15 @@ test "a voiding stops if the days change under its question" {
     expect tab.count(css("del")) == 1
   })
 }
+
+test "a coordinator sees both sides of their own order, and why they can't change either" {
+  play(() => {
+    (admin, clerk) = (stocked(), invited("clerk", :coordinator).0)
+    id = temple_sari(clerk, weaver("wasim"))
+    enter(admin, id, :received, 350)
+    tab = clerk.open_tab("/commissions/{id}")
+    expect whats_left(tab) == ["The buyer owes ₹10,000", "The weaver is owed ₹10,350"]
+    expect tab.is_visible("You ordered or took this, so another coordinator records its entries.")
+    expect tab.count(css(".cash-book button")) == 0
+  })
+}

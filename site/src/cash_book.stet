@@ -36,6 +36,8 @@ pub view CashBook(listing: Listing) {
       >
         <EntryFields can_top_up={listing.is_under_minimum and listing.closed_at is not none}/>
       </form>
+    } else if listing.buyer_side is not none and listing.weaver_side is not none {
+      <p class="muted">"You ordered or took this, so another coordinator records its entries."</p>
     }
   </section>
   if @to_void is some(entry) {
