@@ -92,6 +92,7 @@ export mutation void(
     )
   }
 
+  // `State.rules` compares the saved row with the new one, and needs to know what each holds.
   prove db.books.row(found.id) is some(row)
     and identical(row.read(private_rows.read_as(row.owner)), some(entries))
   prove book.money_on(corrected, :buyer) >= min(0, book.money_on(entries, :buyer))

@@ -164,17 +164,8 @@ pub spec fn is_fit_to_send(listing: Listing, db: State, user: User, now: Moment)
 }
 
 pub fn describe(db: State, viewer: Viewer, found: Found, now: Moment) -> Listing {
-  claim are_terms_of(result.terms, db, found, now)
-  claim has_pay_of(result, found.commission)
+  claim describes(result, db, viewer, found, now)
   claim result.taken_at == found.commission.agreement?.taken_at
-  claim statement.is_statement_of(result.buyer_side, db, found, :buyer, viewer.sees(found, :buyer))
-  claim statement.is_statement_of(
-    result.weaver_side,
-    db,
-    found,
-    :weaver,
-    viewer.sees(found, :weaver),
-  )
 
   Commission { agreement, posted_at, closed_at, days_woven, .. } = found.commission
   shown = terms(db, found, now)
@@ -206,4 +197,40 @@ pub fn describe(db: State, viewer: Viewer, found: Found, now: Moment) -> Listing
     weaver_side: statement.of(db, viewer, found, :weaver),
     book_changes: book.change_count(viewer.entries(db, found)),
   }
+}
+
+// This is a loop because the prover can't be relied on to follow `map` to something as large as a
+// Listing.
+pub fn describe_all(db: State, viewer: Viewer, all: [Found], now: Moment) -> List<Listing> {
+  claim result.size == all.size
+  claim every i, listing in result { describes(listing, db, viewer, all[i], now) }
+
+  var listings = List<Listing>()
+  for done, found in all {
+    invariant listings.size == done
+    invariant every i, listing in listings { describes(listing, db, viewer, all[i], now) }
+
+    listings.push(describe(db, viewer, found, now))
+  }
+
+  listings
+}
+
+pub spec fn describes(
+  listing: Listing,
+  db: State,
+  viewer: Viewer,
+  found: Found,
+  now: Moment,
+) -> Bool {
+  are_terms_of(listing.terms, db, found, now)
+    and has_pay_of(listing, found.commission)
+    and statement.is_statement_of(listing.buyer_side, db, found, :buyer, viewer.sees(found, :buyer))
+    and statement.is_statement_of(
+      listing.weaver_side,
+      db,
+      found,
+      :weaver,
+      viewer.sees(found, :weaver),
+    )
 }

@@ -19,8 +19,7 @@ export query mine(user: User, db: State, now: Now) -> List<Listing> {
   }
 
   viewer = access.viewer(user)
-  listings = viewer.orders(db).map(found => listing.describe(db, viewer, found, now))
-  listings.reversed()
+  listing.describe_all(db, viewer, viewer.orders(db).reversed(), now)
 }
 
 export query one(user: User, db: State, now: Now, id: Text) -> Listing {

@@ -70,10 +70,6 @@ pub fn other_side_tells_nothing(
   seen_after = viewer.entries(db, found)
   prove identical(seen_after, seen_before)
   after = listing.describe(db, viewer, found, now)
-  prove after.book_changes == before.book_changes
-  prove after.buyer_side?.balance == before.buyer_side?.balance
-  prove after.buyer_side == before.buyer_side
-  prove after.weaver_side == before.weaver_side
   proof_only(after == before)
 }
 

@@ -31,7 +31,7 @@ export query board(user: User, db: State, now: Now) -> List<Listing> {
 
   viewer = access.viewer(user)
   offers = viewer.open_offers(db).filter(found => not found.commission.offer.has_lapsed(now))
-  listings = offers.map(found => listing.describe(db, viewer, found, now))
+  listings = listing.describe_all(db, viewer, offers, now)
   listings.sorted_by(it => (-it.terms.quote.daily_pay(), it.posted_at))
 }
 
@@ -119,7 +119,7 @@ export query mine(user: User, db: State, now: Now) -> List<Listing> {
   }
 
   viewer = access.viewer(user)
-  listings = viewer.work(db).map(found => listing.describe(db, viewer, found, now))
+  listings = listing.describe_all(db, viewer, viewer.work(db), now)
   listings.sorted_by(it => it.taken_at else it.posted_at).reversed()
 }
 
