@@ -78,7 +78,7 @@ Each taken commission has one. It records money and moves none. Buyers pay the c
 - Whoever has had too much owes it back, as after a canceling or a day taken off. Voiding a refund, a return or a top-up may leave someone so, and isn't refused for that.
 - If the entries, days or stage change just before someone records, voids or cancels, nothing is saved. They're told, and can press again.
 - Buyer and weaver are each emailed their own side's entries and voidings, unless their account is disabled. Top-ups are on the weaver's side.
-- A buyer's card says what's left. "My loom" totals what the weaver is owed, and what they have to return.
+- A buyer's card says what's left, or what they've paid ahead. "My loom" totals what the weaver is owed, and what they have to return.
 - The ledger has both balances, and four totals: buyers owe, to refund, owed to weavers, and to be returned. They follow its filters, include canceled work, and never offset one commission against another. "Unsettled" keeps the commissions that add to any of them.
 - A taken commission that closed before there were cash books keeps its figures, says "Settled outside the app", and takes no entries. One that was on the loom starts with none. An offer that nobody took has no cash book, and says nothing of one.
 

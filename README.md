@@ -4,9 +4,9 @@ A silk cooperative's commission board. It turns a buyer's offer into a weaver's 
 
 - **Buyers** design a sari and name a price. If it's too low, they see the lowest price that would do, and each feature that they could leave out instead. Then they watch it being woven.
 - **Weavers** see what each offer pays a day after materials, take one, and record their days at the loom.
-- **Coordinators** set the daily minimum and the features, appoint weavers, and keep the ledger.
+- **Coordinators** set the daily minimum and the features, appoint weavers, and keep the ledger and each commission's cash book.
 
-[NOTES.md](NOTES.md) has the rules. The app takes no payments.
+[NOTES.md](NOTES.md) has the rules. The app records what's paid and owed, but moves no money.
 
 ## Starting it
 
@@ -23,6 +23,11 @@ Earlier releases saved no figures with an offer that was withdrawn or canceled b
 
 Take a backup before that start, since an earlier release won't open the data afterward unless it's told to drop those figures (`stet doc STORE-MIGRATIONS.back`).
 
+### Commissions from before the cash book
+A taken commission that an earlier release closed says "Settled outside the app". **One that's on the loom starts with no entries,** so record what has already been paid on it, or its balances will say that all of it is owed.
+
+Take a backup before this upgrade too. An earlier release won't open the data once an entry has been recorded, or a taken commission has closed.
+
 ## What's proved
 For every change that the server can make (`State.rules` in src/state.stet):
 - A commission is only taken if it pays at least the daily minimum after materials, at the buyer's price and the rates then in force. What's agreed has each feature's name, motif, materials and days as they were then listed.
@@ -37,6 +42,16 @@ For every change that the server can make (`State.rules` in src/state.stet):
 - An offer gains only features that are listed and not retired, and a feature is never deleted.
 - A feature's name and drawing don't change while any open offer has it. So a commission is taken with those that its offer had when its buyer last saved it.
 - A buyer has at most ten open offers, and posts at most thirty a day that no weaver takes.
+- An entry in a cash book is never edited or erased, and is voided at most once. It says who recorded or voided it, and when.
+- Only a coordinator or an admin who neither ordered nor took a commission records or voids its entries, and only if it has a cash book. One that's on the loom has one, and keeps it when it closes.
+- No payment takes a weaver past what's due. No receipt takes a buyer past what's due, or past the price on the loom. Top-ups are only for a closed sari that's under the minimum, and bring it no higher than that.
+- No entry or voiding takes a buyer's or a weaver's total below zero.
+- Canceling with days recorded says who bears them, and that's the buyer if they're the one who cancels.
+
+For the cash book (src/book.stet, src/cashier.stet, src/office.stet):
+- What's due on each side is what the table in NOTES.md gives, from the agreed figures. More than the agreed price is never due from a buyer, and a weaver who has recorded a day is always due more than the materials.
+- An entry, a voiding or a canceling is only saved if the stage, the days and the number of entries and voidings that the page sent back are still the current ones.
+- What's saved is the kind, amount and reference that were sent, the voiding of the entry that was named, or the bearer who was chosen.
 
 For taking a commission (src/weaving.stet):
 - A weaver is bound only to the very offer and figures that they sent back, and no other code can make an agreement.
@@ -48,6 +63,7 @@ For a short offer's "Offer it" and "Leave out" buttons (src/orders.stet):
 
 For every price and design (share/quote.stet, src/same_price.stet):
 - Daily pay is the price less materials, over the agreed days or the recorded ones, whichever are more, rounded down. The ledger's average is worked out in the same way, and is never more than the best-paid commission in it earns.
+- Wages are the earnings times the days recorded, up to those agreed, over the agreed days, rounded down. If the price covers the materials, they're never more than the earnings, or less than the daily pay for each day recorded.
 - The lowest price is enough, no lower one is, and it's never more than a buyer can offer.
 - The features suggested for a short offer are exactly those whose removal alone is enough. Following one gives a fair offer at the pay that was promised, if the price list hasn't changed.
 - From the price list that it's sent, the designer works out the same materials, days, pay, lowest price and suggestions as the server does, for any design whose features are on that list.
@@ -56,8 +72,11 @@ For every price and design (share/quote.stet, src/same_price.stet):
 For what the server sends (src/access.stet, src/listing.stet, src/privacy.stet, and the claims on each query):
 - A commission's screen, a buyer's orders, the board and a weaver's loom have only commissions that NOTES.md lets that person see. Each comes with its true offer and status, and with the agreed figures, those that it closed with, or today's if it's still open.
 - Each also comes with its daily pay for the days recorded, and is marked as under the minimum just if it was taken and that pay is less than the minimum it was taken at.
+- Each comes with what its weaver earns, which for a canceled sari with a cash book is its wages.
+- Each comes with just the sides of its cash book that NOTES.md lets that person see, and the kind and amount of each entry on them. Each balance is exactly what's due, less the money recorded and not voided.
+- What's sent of a commission is the same whatever is recorded on a side that the person may not see.
 - Those three lists leave out none of the buyer's orders, the open offers that haven't lapsed, or the weaver's commissions.
-- Only coordinators and admins get the ledger, and its figures are the agreed ones, with the same daily pay and mark.
+- Only coordinators and admins get the ledger, and its figures are the agreed ones, with the same earnings, daily pay and mark. Its balances, counting what's paid ahead, are what's due less the money recorded.
 - No change of rates, and no edit of a feature, alters the design or figures that are sent for a taken or closed commission (src/closed.stet).
 - Opening, changing, withdrawing, taking or working on a hidden commission gets just the answer that a missing one would.
 - The function that lists what a person may do to a commission gives exactly what NOTES.md allows them at its stage. Drawing the buttons from it is only tested.
@@ -75,25 +94,28 @@ On every change, and not proved: that each commission which it touches can still
 
 ## What's only tested
 - All that the page shows, including which figures and features it passes to the sums, and how it writes an amount.
-- That the terms which the page sends back are those that the person was shown, and that a weaver was asked about.
+- That the terms, days and entries which the page sends back are those that the person was shown, and that a weaver was asked about.
 - That the other things which are allowed do go through, and save what was asked for. src/model.tests compares the server with a plain model of the rules.
 - That a list has nothing which belongs on another screen, that the ledger leaves nothing out, and the order of each.
 - That no count, order, id or other reply gives away a hidden commission or an email address (src/access.tests).
-- The names, dates and days woven that are sent with a commission, and the totals on the loom and the ledger.
+- The names, dates, references and reasons that are sent with a commission and its entries, the totals on the loom and the ledger, and the "Unsettled" filter.
+- That a refused amount's message gives the most allowed, and that so much does go through.
+- That the data of the last release without cash books opens, and what it then shows (src/upgrade.tests).
+- That the lowest price or the daily pay stays in view on a phone (src/designer.tests).
 - That the ledger tells namesakes apart, and that no two features have the same name.
 - What "Order this design again" copies, and that it names each feature that's left out or renamed.
 - That no link leads to a refusal, and that the longest text fits on a phone (src/screens.tests).
 - That a start copies the price list for offers which an earlier release closed (src/old_prices.tests). That the copy never changes afterward is proved.
-- Mail, the warning that a sari would be late, accounts and roles, and that disabling a buyer does clear their offers.
+- Mail, including that an entry is only mailed to its own side, the warning that a sari would be late, accounts and roles, and that disabling a buyer does clear their offers.
 - Races (src/races.tests), lost replies and crashes, which the tests simulate.
 - That each of the rules in `State.rules` refuses a change that breaks it (src/state.tests).
 
 ## Finding your way
 - share/ has the sums and the types that the page and the server both use. Start with quote.stet.
-- src/ is the server, with its tests. state.stet has the data, commission_rules.stet how it may change, and access.stet who may see and do what. closed.stet, privacy.stet and same_price.stet hold only proofs.
+- src/ is the server, with its tests. state.stet has the data, commission_rules.stet how it may change, and access.stet who may see and do what. book.stet works out what's due and what's left, and cashier.stet records and voids entries. closed.stet, privacy.stet and same_price.stet hold only proofs.
 - site/src/ is the page, which starts in app.stet.
 
-The page uses Stet's look, data tables, dialogs, menus, toasts and icons. A commission's bill is a plain table and not extra/data_table, since it's a few fixed lines over a total, with nothing to sort or filter. The board is cards and not a data table, since each offer leads with its drawing.
+The page uses Stet's look, data tables, dialogs, menus, toasts and icons. A commission's bill is a plain table and not extra/data_table, since it's a few fixed lines over a total, with nothing to sort or filter. A cash book's entries are a plain list for the same reason: there are a few on each side, in the order that they were recorded. The board is cards and not a data table, since each offer leads with its drawing.
 
 ## Putting it online
 Stet's pages are experimental.
