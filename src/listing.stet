@@ -164,7 +164,9 @@ pub spec fn is_fit_to_send(listing: Listing, db: State, user: User, now: Moment)
 }
 
 pub fn describe(db: State, viewer: Viewer, found: Found, now: Moment) -> Listing {
-  claim describes(result, db, viewer, found, now)
+  claim are_terms_of(result.terms, db, found, now)
+  claim has_pay_of(result, found.commission)
+  claim has_sides_of(result, db, viewer, found)
   claim result.taken_at == found.commission.agreement?.taken_at
 
   Commission { agreement, posted_at, closed_at, days_woven, .. } = found.commission
@@ -225,12 +227,11 @@ pub spec fn describes(
 ) -> Bool {
   are_terms_of(listing.terms, db, found, now)
     and has_pay_of(listing, found.commission)
-    and statement.is_statement_of(listing.buyer_side, db, found, :buyer, viewer.sees(found, :buyer))
-    and statement.is_statement_of(
-      listing.weaver_side,
-      db,
-      found,
-      :weaver,
-      viewer.sees(found, :weaver),
-    )
+    and has_sides_of(listing, db, viewer, found)
+}
+
+spec fn has_sides_of(listing: Listing, db: State, viewer: Viewer, found: Found) -> Bool {
+  (sees_buyers, sees_weavers) = (viewer.sees(found, :buyer), viewer.sees(found, :weaver))
+  statement.is_statement_of(listing.buyer_side, db, found, :buyer, sees_buyers)
+    and statement.is_statement_of(listing.weaver_side, db, found, :weaver, sees_weavers)
 }
