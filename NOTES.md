@@ -1,8 +1,7 @@
 # Notes
 
 ## Open questions
-- **Should a coordinator who ordered or took a commission see the other side of its cash book?** For now they do, as they do for any other, since the ledger's totals would otherwise be wrong for them. They can't record or void anything on it.
-- **Should a coordinator who took a commission, while they were a weaver, be able to cancel it and choose who bears it?** For now they can. The weaver is due the same either way.
+- **What should "Pay this weaver" do if the coordinator ordered or took one of the saris that are owed on?** The ticket has the amount go to all of them in order, but rule 16 forbids that entry. For now it passes over those saris and pays the rest in order. The dialog says how much that leaves for another coordinator to pay.
 
 ## Rules that must always hold
 1. No weaver can take a commission that pays less than the daily minimum after materials, at the rates in force when they take it.
@@ -22,6 +21,8 @@
 15. No payment takes a weaver past what's due, and more than the agreed price is never due from a buyer.
 16. Only a coordinator records or voids an entry, and never on a commission that they ordered or took.
 17. No entry or voiding takes a buyer's or a weaver's total below zero.
+18. The entries of a payment in one go add up to exactly the amount entered, and either all of them are saved or none is.
+19. Each of those entries is the share that the dialog showed.
 
 | Who | Sees | May |
 |-|-|-|
@@ -66,7 +67,7 @@ Each taken commission has one. It records money and moves none. Buyers pay the c
 | Canceled, with days | Materials and wages if they bear it, else nothing | Materials and wages, and any top-ups |
 
 - The figures are the agreed ones. Wages are the earnings times the days recorded (at most those agreed), over the agreed days, rounded down. A finished sari's wages are its whole earnings.
-- Canceling with days recorded shows these amounts, and asks whether the buyer or the cooperative bears them. Someone who cancels their own order bears them.
+- Canceling with days recorded shows these amounts, and asks whether the buyer or the cooperative bears them. Someone who cancels their own order bears them. A coordinator who took it, while they were a weaver, may cancel it and choose.
 - A canceled sari's screen, its weaver's card and its ledger row give its wages as what the weaver earns, for the days recorded.
 - An entry has whole rupees from ₹1, an optional reference of up to 80 characters, and who recorded it and when. It can be recorded after the commission has closed.
 - A person's total is what was received from them less what was refunded, or what was paid to them less what they returned.
@@ -74,13 +75,24 @@ Each taken commission has one. It records money and moves none. Buyers pay the c
 - A refund or a return may be for as much as the person's total, even if nothing is owed back.
 - A top-up is only for a closed sari that's marked "Under the minimum", and the cooperative bears it. Together, top-ups can't pass the days recorded times the minimum when it was taken, less the wages. They change neither the earnings, the daily pay nor its mark.
 - A refused amount's message gives the most allowed.
+- A coordinator who ordered or took a commission sees both sides of its cash book.
 - A wrong entry is voided once, with a reason of up to 300 characters. It stays listed, struck through, with who voided it, and stops counting.
 - Whoever has had too much owes it back, as after a canceling or a day taken off. Voiding a refund, a return or a top-up may leave someone so, and isn't refused for that.
-- If the entries, days or stage change just before someone records, voids or cancels, nothing is saved. They're told, and can press again.
-- Buyer and weaver are each emailed their own side's entries and voidings, unless their account is disabled. Top-ups are on the weaver's side.
+- If the entries, days or stage change just before someone records a single entry, voids or cancels, nothing is saved. They're told, and can press again.
+- Buyer and weaver are each emailed their own side's entries and voidings, unless their account is disabled. Top-ups are on the weaver's side. A payment in one go sends just one email.
 - A buyer's card says what's left, or what they've paid ahead. "My loom" totals what the weaver is owed, and what they have to return.
 - The ledger has both balances, and four totals: buyers owe, to refund, owed to weavers, and to be returned. They follow its filters, include canceled work, and never offset one commission against another. "Unsettled" keeps the commissions that add to any of them.
 - A taken commission that closed before there were cash books keeps its figures, says "Settled outside the app", and takes no entries. One that was on the loom starts with none. An offer that nobody took has no cash book, and says nothing of one.
+
+## Paying a weaver in one go
+- The ledger offers "Pay this weaver" when its Weaver filter has exactly one ticked, and they're owed something. Other filters and the search make no difference.
+- The amount is whole rupees from ₹1, and starts at the most that this coordinator can pay. A larger one is refused, and the message gives the most allowed. The reference is optional, and up to 80 characters.
+- It goes to the commissions on which the weaver is owed, in the order that they were taken, by the time and not just the day. A tie goes to the one posted first. Each is paid in full before the next gets anything.
+- The dialog lists the commissions that the amount reaches, with what's owed on each and its share. It lists none for an amount that would be refused.
+- Each share becomes an ordinary "Paid to the weaver" entry with the reference, and can be voided on its own.
+- What the weaver has to return on other commissions isn't taken off. The dialog gives its total, if there is any.
+- If what the weaver is owed on any commission changes just before the press, nothing is saved. The coordinator is told, their amount stays, and they can press again. That includes a payment which another day's wages have since made up for. A change on the buyer's side, or only in what's to be returned, doesn't stop it.
+- The weaver gets one email, with the amount, the reference and each sari's share, unless their account is disabled.
 
 ## On a phone
 - While features are chosen, the designer keeps the lowest price in view, or the daily pay once there's a price.
