@@ -125,6 +125,11 @@ pub fn Viewer.all_taken(self, db: State) -> List<Found> {
   @read_all(db, db.commissions.all_by(it => it.weaver).keys())
 }
 
+pub fn Viewer.taken_by(self, db: State, weaver_id: Str) -> List<Found> {
+  if not can(@role, :manage) { fail calls.forbidden("Only a coordinator can pay a weaver.") }
+  @read_all(db, db.commissions.all_with_key(it => it.weaver, weaver_id).keys())
+}
+
 fn Viewer.read_all(self, db: State, ids: [Text]) -> List<Found> {
   claim every id in ids {
     if db.commissions.row(id) is some(row)

@@ -103,8 +103,8 @@ fn play_stocked(scene: fn()) {
 }
 
 const only_for_coordinators = """
-  /_calls/cashier/* /_calls/ledger/* /_calls/office/* /_calls/people/* /_calls/price_list/*
-  except /_calls/price_list/get
+  /_calls/cashier/* /_calls/ledger/* /_calls/office/* /_calls/payday/* /_calls/people/*
+  /_calls/price_list/* except /_calls/price_list/get
   """
 
 // This is called for each of two users, on one server. If the test can't make an export work, it

@@ -8,6 +8,7 @@ import ./ledger
 import ./notices
 import ./office
 import ./orders
+import ./payday
 import ./people
 import ./price_list
 import ./reset
@@ -28,6 +29,7 @@ pub fn add(edit router: backend.Router) {
   ledger.add_routes(edit router)
   office.add_routes(edit router)
   orders.add_routes(edit router)
+  payday.add_routes(edit router)
   people.add_routes(edit router)
   price_list.add_routes(edit router)
   reset.add_routes(edit router)
