@@ -10,6 +10,7 @@ import ./account { joined, signed_in }
 import ./cashier { enter, void_entry }
 import ./main { play }
 import ./orders { posted, terms_of, wedding_sari }
+import ./payday { Arrears }
 import ./people { invited }
 import ./price_list { edit_feature, stocked }
 import ./weaving { take_as_shown, weaver }
@@ -38,9 +39,11 @@ test "only staff can tell what a member's email address is" with scenarios {
       () => admin.post_call(Server.people.invite("Ann", "amy@example.com", :buyer)),
     )
 
-    // This takes no arguments, so the test can't tell by itself that it has been tried.
+    // The test can't tell by itself that the first has been tried, or find arguments for the other.
+    nothing_owed = Seen.of(Arrears { weaver_id: "", payable: [], for_others: [] })
     for outsider in [bo, anonymous()] {
       expect outsider.post_call(Server.price_list.load_starter_list()).status() is 401 | 403
+      expect outsider.post_call(Server.payday.pay(nothing_owed, 1, "")).status() is 401 | 403
     }
   })
 }

@@ -1,8 +1,12 @@
 // Paying a weaver for several saris in one go.
-import server/backend { User }
+import calls { Seen }
+import server/backend { Staff, Tx, User }
+import server/private_rows { Private }
+import ../share/amounts { rupees }
+import ../share/cash { Amount, Reference }
 import ../share/payout { Debt }
 import ./access { Found, Viewer }
-import ./book { Dues }
+import ./book { Dues, Entry }
 import ./commission { Commission }
 import ./state { State }
 
@@ -14,6 +18,44 @@ pub data Position { arrears: Arrears, to_return: Int }
 
 export query position(user: User, db: State, weaver_id: Text) -> Position {
   position_of(db, access.viewer(user), weaver_id)
+}
+
+// allow(mass-assignment): what was seen is only compared.
+export mutation pay(
+  _: Staff,
+  edit db: State,
+  edit tx: Tx,
+  seen: Seen<Arrears>,
+  amount: Amount,
+  reference: Reference,
+) {
+  arrears = position_of(db, access.actor(tx), seen.value.weaver_id).arrears
+  seen.check_unchanged(arrears)
+  most = payout.total(arrears.payable)
+  if amount > most {
+    fail calls.invalid("The most allowed is {rupees(most)}.", field: "amount")
+  }
+
+  shares = payout.split(arrears.payable, amount)
+  for at, share in shares {
+    pay_share(edit db, edit tx, arrears.payable[at].id, share, reference)
+  }
+}
+
+fn pay_share(edit db: State, edit tx: Tx, id: Text, amount: Amount, reference: Reference) {
+  coordinator = access.actor(tx)
+  found = coordinator.find_to(:keep_book, db, id)
+  (dues, entries) = (Dues.of(found.commission) else never, coordinator.entries(db, found))
+  entry = Entry {
+    id: tx.new_id(),
+    kind: :paid,
+    amount,
+    reference,
+    recorder_id: tx.user_id,
+    recorded_at: tx.now,
+  }
+
+  db.books.put(id, Private(found.buyer_id, dues.with_entry(entries, entry)))
 }
 
 fn position_of(db: State, coordinator: Viewer, weaver_id: Str) -> Position {

@@ -10,6 +10,7 @@ import ./cashier { balances, temple_sari }
 import ./main { play }
 import ./office { as_shown }
 import ./orders { posted, terms_of, wedding_sari }
+import ./payday { arrears_as_shown, three_saris }
 import ./people { invited }
 import ./price_list { feature_named, stocked }
 import ./starter_list
@@ -165,5 +166,16 @@ test "a weaver who is paid as their sari is canceled gets one or the other" {
 
     expect (statuses(replies), balances(admin, id)) is ([200, 400], [10_350, 0, 0, 0])
       | ([400, 200], [0, 0, 0, 0])
+  })
+}
+
+test "of two coordinators who pay a weaver at once, one is saved and the other is told" {
+  play(() => {
+    (saris, clerk) = (three_saris(), invited("clerk", :coordinator).0)
+    payment = Server.payday.pay(arrears_as_shown(clerk, saris.wasim_id), 5_000, "")
+    replies = race([saris.admin.new_call(payment), clerk.new_call(payment)])
+    expect statuses(replies).sorted() == [200, 400]
+    expect replies.count(reply => reply.contains("changed_elsewhere")) == 1
+    expect saris.new_entries() == [["paid 5000"], [], []]
   })
 }

@@ -7,8 +7,10 @@ import ../share/cash { Kind }
 import ./account { signed_in }
 import ./cards { in_cards }
 import ./cashier { balances, enter }
+import ./ledger
 import ./loom { finish }
 import ./main { play_on }
+import ./payday { pay_as_shown }
 import ./statement { whats_left }
 import ./orders
 import ./weaving
@@ -67,5 +69,17 @@ test "a sari that was on the loom starts with no entries, and keeps its book onc
     start([])
     expect balances(admin, id) == [20_850, 0, 20_850, 0]
     enter(admin, id, :paid, 20_850)
+  })
+}
+
+test "a payment in one go leaves out the saris that were settled outside the app" {
+  upgraded(() => {
+    admin = signed_in("admin")
+    on_loom =
+      admin.send(Server.ledger.entries()).first_where(it => it.status is :weaving) else never
+    expect pay_as_shown(admin, on_loom.weaver_id, 13_151) fails e
+      and e.message == "The most allowed is ₹13,150."
+    pay_as_shown(admin, on_loom.weaver_id, 13_150)
+    expect balances(admin, on_loom.id) == [10_350, 0, 0, 0]
   })
 }
