@@ -7,6 +7,8 @@ import server/backend { Tx }
 import server/jobs
 import server/mail
 import ../share/amounts { rupees }
+import ../share/cash { Amount }
+import ../share/payout { Debt }
 import ./access { Found }
 import ./book { Entry }
 import ./mail_settings { Mailer }
@@ -53,28 +55,77 @@ pub fn tell_of_entry(edit tx: Tx, found: Found, entry: Entry) {
   )
 }
 
+// A payment in one go is about several commissions, so it isn't a Notice.
+data Payment { weaver_id: Text, reference: Text, shares: List<Share> }
+data Share { commission_id: Text, title: Text, amount: Int }
+
+Payment is Json { is_saved = true }
+Share is Json { is_saved = true }
+
+data Payments {}
+
+Payments is jobs.Queue {
+  name = "payments"
+  Value = Payment
+}
+
+pub fn tell_of_payment(
+  edit tx: Tx,
+  weaver_id: Str,
+  reference: Str,
+  debts: [Debt],
+  amounts: [Amount],
+) {
+  shares = List.filled_by(amounts.size, at => {
+    Share { commission_id: debts[at].id, title: debts[at].title, amount: amounts[at] }
+  })
+
+  Payments {}.add(edit tx, weaver_id, Payment { weaver_id, reference, shares })
+}
+
 // Sends the queued mail until the server stops. account_mail logs what's wrong with the settings.
 pub fn send_all() {
   (mailer, site_url) = (mail_settings.mailer(), mail_settings.site_url()) catch _ { return }
-  Notices {}.run_calls(database, :one_peer, job => send(mailer, site_url, job))
+  Notices {}.run_calls(database, :one_peer, job => {
+    notice = job.value
+    link: Href = "{site_url}/commissions/{notice.commission_id}"
+    text = "“{notice.title}” {notice.event.news}\n\n{notice.details}{link}\n"
+    send(mailer, job.idempotency_key, notice.member_id, notice.event.subject, text)
+  })
 }
 
-fn send(mailer: Mailer, site_url: Href, job: jobs.Job<Notice>) {
-  notice = job.value
-  member = database.members().get(notice.member_id) else return
+pub fn send_payments() {
+  (mailer, site_url) = (mail_settings.mailer(), mail_settings.site_url()) catch _ { return }
+  Payments {}.run_calls(database, :one_peer, job => {
+    text = job.value.text(site_url)
+    send(mailer, job.idempotency_key, job.value.weaver_id, "A payment has been recorded", text)
+  })
+}
+
+// Each sari has its link, since two may have the same name.
+fn Payment.text(self, site_url: Href) -> Text {
+  var text: Text = "A payment of {rupees(@shares.sum(it => it.amount))} to you has been recorded.\n"
+  if not @reference.is_blank() { text.add("Reference: {@reference}\n") }
+  for share in @shares {
+    link: Href = "{site_url}/commissions/{share.commission_id}"
+    text.add("\n“{share.title}”: {rupees(share.amount)}\n{link}\n")
+  }
+
+  text
+}
+
+fn send(mailer: Mailer, key: Str, member_id: Str, subject: Str, text: Str) {
+  member = database.members().get(member_id) else return
   if member.disabled { return }
   address = smtp.Address.parse_international(member.name)
     else fail jobs.give_up(error.other("a member's address can't be mailed"))
 
-  link: Href = "{site_url}/commissions/{notice.commission_id}"
   message = smtp.Mail {
     sender: smtp.Mailbox { name: "Days at the Loom", address: mailer.sender },
     to: [smtp.Mailbox { name: "", address }],
-    subject: notice.event.subject,
-    text: "“{notice.title}” {notice.event.news}\n\n{notice.details}{link}\n",
+    subject,
+    text,
   }
 
-  with mail.Transport = mailer.relay {
-    jobs.require_sent(mail.try_send(job.idempotency_key, message))
-  }
+  with mail.Transport = mailer.relay { jobs.require_sent(mail.try_send(key, message)) }
 }

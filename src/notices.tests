@@ -6,6 +6,7 @@ import ./loom { finish, record_days }
 import ./main { play }
 import ./office { cancel_as_shown }
 import ./orders { posted }
+import ./payday { arrears_as_shown, pay_as_shown, three_saris }
 import ./people { invited }
 import ./price_list { set_minimum, stocked }
 import ./weaving { take_as_shown, weaver }
@@ -127,6 +128,44 @@ test "each entry and voiding is mailed to the person whose side it's on, and not
         == "{news}||{details}|Why it was voided: A slip.||{link}"
       expect mail_to(other, since) is none
     }
+  })
+}
+
+test "a payment in one go sends just one mail, to the weaver, and a refused one sends none" {
+  play(() => {
+    saris = three_saris()
+    (admin, id, link) = (saris.admin, saris.wasim_id, "https://app.example/commissions")
+    wait(20s)
+    var since = checkpoint()
+    expect pay_as_shown(admin, id, 29_687) fails _
+    expect saris.wasim.send(Server.payday.pay(arrears_as_shown(admin, id), 1, "")) fails _
+    expect mail_to("wasim", since) is none
+
+    pay_as_shown(admin, id, 29_000, "NEFT 88")
+    expect mail_to("wasim", since) == some([
+      "A payment of ₹29,000 to you has been recorded.",
+      "Reference: NEFT 88",
+      "",
+      "“A”: ₹9,700",
+      "{link}/{saris.a}",
+      "",
+      "“B”: ₹2,800",
+      "{link}/{saris.b}",
+      "",
+      "“C”: ₹16,500",
+      "{link}/{saris.c}",
+    ])
+    expect since.outgoing_calls("MAIL").size == 1
+
+    since = checkpoint()
+    pay_as_shown(admin, id, 86)
+    expect mail_to("wasim", since)?.join("|")
+      == "A payment of ₹86 to you has been recorded.||“C”: ₹86|{link}/{saris.c}"
+
+    since = checkpoint()
+    admin.send(Server.people.set_disabled(id, true))
+    pay_as_shown(admin, id, 600)
+    expect mail_to("wasim", since) is none and saris.owed() == [0, 0, 0]
   })
 }
 

@@ -8,6 +8,7 @@ import ../share/payout { Debt }
 import ./access { Found, Viewer }
 import ./book { Dues, Entry }
 import ./commission { Commission }
+import ./notices
 import ./state { State }
 
 // All that a weaver is owed, in the order that it's paid. The page sends it back with a payment.
@@ -40,6 +41,8 @@ export mutation pay(
   for at, share in shares {
     pay_share(edit db, edit tx, arrears.payable[at].id, share, reference)
   }
+
+  notices.tell_of_payment(edit tx, arrears.weaver_id, reference, arrears.payable, shares)
 }
 
 fn pay_share(edit db: State, edit tx: Tx, id: Text, amount: Amount, reference: Reference) {
