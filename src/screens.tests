@@ -90,6 +90,11 @@ test "the longest text that anyone can enter fits on a phone, even with no space
       (copy wasim, "/loom", []),
       (copy admin, "/prices", []),
       (copy admin, "/ledger", ["Filter by Weaver"]),
+      (
+        copy admin,
+        "/ledger",
+        ["Filter by Weaver", "{name} (wasim@example.com)", "Pay this weaver"],
+      ),
       (copy admin, "/people", ["Change bina@example.com", "Disable"]),
       (copy admin, "/commissions/{taken}", ["Cancel this commission"]),
       (copy admin, "/commissions/{canceled}", [css(".entries button")]),

@@ -9,6 +9,7 @@ import ../../src/people
 import ./cash_book { settled_outside }
 import ./layout { Shell }
 import ./pay { UnderMinimumBadge }
+import ./payday { PayWeaver }
 import ./status { StatusBadge }
 
 view LedgerScreen() at "/ledger" in Shell {
@@ -18,13 +19,13 @@ view LedgerScreen() at "/ledger" in Shell {
   live only_unsettled = @query.filter_value("unsettled") != ""
 
   // The filter and the search go by what people are called, so no two can be called the same.
-  live entries = @taken
-    .filter(entry => not @only_unsettled or is_unsettled(entry))
-    .map(entry => Entry {
-      ..entry,
-      buyer: @namesakes.get(entry.buyer_id) else entry.buyer,
-      weaver: @namesakes.get(entry.weaver_id) else entry.weaver,
-    })
+  live named = @taken.map(entry => Entry {
+    ..entry,
+    buyer: @namesakes.get(entry.buyer_id) else entry.buyer,
+    weaver: @namesakes.get(entry.weaver_id) else entry.weaver,
+  })
+
+  live entries = @named.filter(entry => not @only_unsettled or is_unsettled(entry))
 
   live columns = [
     data_table.column("title", "Sari", cell_class: "wrap", also_shows: ["buyer"]),
@@ -77,6 +78,12 @@ view LedgerScreen() at "/ledger" in Shell {
         />
         "Unsettled"
       </label>
+    }
+    view buttons() {
+      if @query.filter_values("weaver") is [name]
+          and @named.first_where(entry => entry.weaver == name) is some(entry) {
+        <PayWeaver key={entry.weaver_id} weaver_id={entry.weaver_id} name={name}/>
+      }
     }
   </DataTable>
 }
