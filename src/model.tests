@@ -11,6 +11,7 @@ import ./listing { Listing, Standing, Status }
 import ./main { play }
 import ./office
 import ./orders { terms_of }
+import ./payday { arrears_as_shown }
 import ./people { invited }
 import ./price_list { feature_named, set_minimum, stocked }
 import ./weaving { set_tassel_days }
@@ -46,6 +47,7 @@ type Portion = half | all | too_much
 type Step =
   | post(Person, Bid)
   | act(Person, pick: u8, Act)
+  | pay(payer: Person, payee: Person, Portion)
   | set_minimum(is_high: Bool)
   | set_tassels(are_slow: Bool)
   | appoint_wasim(is_weaver: Bool)
@@ -105,9 +107,10 @@ fn Order.room_for(self, kind: Kind) -> Int {
   }
 }
 
-fn Order.amount_of(self, kind: Kind, portion: Portion) -> Amount {
-  room = @room_for(kind)
-  max(1, match portion {
+fn Order.amount_of(self, kind: Kind, portion: Portion) -> Amount { portion.of(@room_for(kind)) }
+
+fn Portion.of(self, room: Int) -> Amount {
+  max(1, match self {
     :half => room / 2
     :all => room
     :too_much => room + 1
@@ -140,7 +143,12 @@ fn Order.sides(self, person: Person) -> List<SideShown> {
   sides
 }
 
-data Model { costs: Costs = Costs {}, is_wasim_a_weaver: Bool = true, orders: List<Order> = [] }
+data Model {
+  costs: Costs = Costs {},
+  is_wasim_a_weaver: Bool = true,
+  orders: List<Order> = [],
+  taken: List<Int> = [],  // places in `orders`, in the order that they were taken
+}
 
 data Shown {
   id: Text,
@@ -212,6 +220,23 @@ fn Model.after(self, person: Person, order: Order, act: Act) -> Order {
       corrected.entries[pick % 4].is_voided = true
       corrected
     }
+  }
+}
+
+// What the clerk could pay this weaver on one commission.
+fn Order.payable_to(self, payee: Person) -> Int {
+  if @weaver == payee and @buyer is not :clerk { max(0, @room_for(:paid)) } else { 0 }
+}
+
+fn Model.pay_in_one_go(edit self, payee: Person, amount: Int) {
+  var left = amount
+  for at in copy @taken {
+    share = min(left, @orders[at].payable_to(payee))
+    if share > 0 {
+      @orders[at].entries.push(Money { kind: :paid, amount: share })
+    }
+
+    left -= share
   }
 }
 
@@ -371,6 +396,17 @@ fn agrees_with_model(steps: [Step]) {
           current = admin.send(Server.orders.one(order.id))
           expect goes_through(accounts[Int(person)].0, current, order, act) == is_allowed
           if is_allowed { model.orders[at] = model.after(person, order, act) }
+          if is_allowed and act is :take_on { model.taken.push(at) }
+        }
+        :pay(payer, payee, portion) => {
+          most = model.orders.sum(it => it.payable_to(payee))
+          amount = portion.of(most)
+          is_allowed = payer is :clerk and amount <= most
+          seen = arrears_as_shown(accounts[Int(Person.clerk)].0, accounts[Int(payee)].1)
+          reply = accounts[Int(payer)].0.post_call(Server.payday.pay(seen, amount, ""))
+          expect reply.status()
+            == if is_allowed { 200 } else if payer is :clerk { 400 } else { 403 }
+          if is_allowed { model.pay_in_one_go(payee, amount) }
         }
         :set_minimum(is_high) => {
           model.costs.minimum = if is_high { 1_100 } else { 700 }
@@ -454,19 +490,23 @@ test "a weaver goes for every offer, and tries again after each act on their fir
   agrees_with_model(posts + takes + [between] + takes)
 }
 
-// These are all aimed at the commission that's on the loom, by someone who may do them.
+// These are all aimed at a commission that's on Wasim's loom, by someone who may do them.
 type CashStep = enter(Kind, Portion) | void(pick: u8) | days(are_added: Bool) | close(Bearer?)
 type CashSteps = List<CashStep> where it.size <= 12
 
+fn CashStep.aimed_at(self, at: u8) -> Step {
+  match self {
+    :enter(kind, portion) => :act(:clerk, at, :enter(kind, portion))
+    :void(pick) => :act(:clerk, at, :void(pick))
+    :days(are_added) => :act(:wasim, at, if are_added { :record_days } else { :take_days_off })
+    :close(some(bearer)) => :act(:clerk, at, :cancel(bearer))
+    :close(none) => :act(:wasim, at, :finish)
+  }
+}
+
 test "a cash book agrees with the model" (steps: CashSteps) {
   set_time_limit(3m)
-  agrees_with_model(steps.map(step => match step {
-    :enter(kind, portion) => Step.act(:clerk, 0, :enter(kind, portion))
-    :void(pick) => Step.act(:clerk, 0, :void(pick))
-    :days(are_added) => Step.act(:wasim, 0, if are_added { :record_days } else { :take_days_off })
-    :close(some(bearer)) => Step.act(:clerk, 0, :cancel(bearer))
-    :close(none) => Step.act(:wasim, 0, :finish)
-  }))
+  agrees_with_model(steps.map(step => step.aimed_at(0)))
 }
 
 test "every kind of entry is tried at its limit and voided, however the sari stands" {
@@ -489,4 +529,23 @@ test "every kind of entry is tried at its limit and voided, however the sari sta
 
   voids = List.filled_by(4, i => Step.act(:clerk, 0, :void(u8(3 - i))))
   agrees_with_model(early + lead_in + entries + voids)
+}
+
+// Wasim takes three more commissions, out of the order that they were posted. One is the clerk's
+// own.
+type PayStep = pay(Portion) | on(pick: u8, CashStep)
+type PaySteps = List<PayStep> where it.size <= 8
+
+test "payments in one go agree with the model" (steps: PaySteps) {
+  set_time_limit(3m)
+  lead_in: List<Step> = [
+    :post(:clerk, :ample), :post(:bina, :ample), :act(:wasim, 0, :finish),
+    :act(:wasim, 3, :take_on), :act(:wasim, 2, :take_on), :act(:wasim, 1, :take_on),
+  ]
+  generated = steps.map(step => match step {
+    :pay(portion) => Step.pay(:clerk, :wasim, portion)
+    :on(pick, change) => change.aimed_at(pick)
+  })
+
+  agrees_with_model(lead_in + generated + [Step.pay(:clerk, :wasim, :half)])
 }
