@@ -30,6 +30,8 @@ table can(role: Role, ability: Ability) -> Bool {
 
 pub fn Viewer.abilities(self) -> List<Ability> { Ability.all.filter(it => can(@role, it)) }
 
+pub spec fn Viewer.is_coordinator(self) -> Bool { @role is :coordinator | :admin }
+
 // ## Seeing commissions
 
 // A commission that someone has been allowed to see.
@@ -126,8 +128,31 @@ pub fn Viewer.all_taken(self, db: State) -> List<Found> {
 }
 
 pub fn Viewer.taken_by(self, db: State, weaver_id: Str) -> List<Found> {
+  claim succeeds == @is_coordinator()
+  claim if succeeds { is_work_of(result, db, weaver_id) }
+
   if not can(@role, :manage) { fail calls.forbidden("Only a coordinator can pay a weaver.") }
-  @read_all(db, db.commissions.all_with_key(it => it.weaver, weaver_id).keys())
+  ids = db.commissions.all_with_key(it => it.weaver, weaver_id).keys()
+  prove every id: Text {
+    ids.has(id) == (db.commission(id)?.agreement?.weaver_id == weaver_id)
+  }
+
+  @read_all(db, ids)
+}
+
+// It has each commission that the weaver took, once and as it's saved, and no other.
+pub spec fn is_work_of(taken: [Found], db: State, weaver_id: Str) -> Bool {
+  taken.all_distinct(it => it.id)
+    and every found in taken {
+      found.is_saved_in(db) and found.commission.agreement?.weaver_id == weaver_id
+    }
+    and every id: Text {
+      if db.commission(id)?.agreement?.weaver_id == weaver_id { taken.any(it => it.id == id) }
+    }
+}
+
+pub spec fn Found.is_saved_in(self, db: State) -> Bool {
+  db.commissions.row(@id)?.owner == @buyer_id and identical(db.commission(@id), some(@commission))
 }
 
 fn Viewer.read_all(self, db: State, ids: [Text]) -> List<Found> {
