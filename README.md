@@ -4,7 +4,7 @@ A silk cooperative's commission board. It turns a buyer's offer into a weaver's 
 
 - **Buyers** design a sari and name a price. If it's too low, they see the lowest price that would do, and each feature that they could leave out instead. Then they watch it being woven.
 - **Weavers** see what each offer pays a day after materials, take one, and record their days at the loom.
-- **Coordinators** set the daily minimum and the features, appoint weavers, and keep the ledger and each commission's cash book.
+- **Coordinators** set the daily minimum and the features, appoint weavers, and keep the ledger and each commission's cash book. With the ledger filtered to one weaver, "Pay this weaver" records one transfer across their saris.
 
 [NOTES.md](NOTES.md) has the rules. The app records what's paid and owed, but moves no money.
 
@@ -53,6 +53,12 @@ For the cash book (src/book.stet, src/cashier.stet, src/office.stet):
 - An entry, a voiding or a canceling is only saved if the stage, the days and the number of entries and voidings that the page sent back are still the current ones.
 - What's saved is the kind, amount and reference that were sent, the voiding of the entry that was named, or the bearer who was chosen.
 
+For paying a weaver in one go (share/payout.stet, src/payday.stet):
+- Only coordinators and admins are sent what a weaver is owed. It lists each commission on which they're owed just once, with the true amount, in the order taken and then posted. Those that the coordinator ordered or took are listed apart, and aren't paid.
+- The shares add up to the amount. Each is at least ₹1 and at most what's owed, and a commission is paid in full before the next gets anything.
+- A payment is only saved if the list that the page sent back still has just the commissions on which the weaver is owed, and what's owed on each.
+- It adds one "Paid to the weaver" entry for each share of that list, with the reference, and changes no other book. Over all the books, what has been paid rises by exactly the amount. A refused payment changes nothing.
+
 For taking a commission (src/weaving.stet):
 - A weaver is bound only to the very offer and figures that they sent back, and no other code can make an agreement.
 - A weaver who sends back the current terms of someone else's fair, open offer isn't refused, unless its day has passed or they have three on the loom.
@@ -99,6 +105,8 @@ On every change, and not proved: that each commission which it touches can still
 - That a list has nothing which belongs on another screen, that the ledger leaves nothing out, and the order of each.
 - That no count, order, id or other reply gives away a hidden commission or an email address (src/access.tests).
 - The names, dates, references and reasons that are sent with a commission and its entries, the totals on the loom and the ledger, and the "Unsettled" filter.
+- That "Pay this weaver" is for the weaver who was ticked, and that its dialog shows the shares of the very list and amount that it sends. It calls the server's own proved function for them. The total to be returned is only tested too (src/pay_dialog.tests).
+- That a crash saves all of a payment or none, and that a payment which new wages have made up for still stops a screen that's behind (src/payday.tests).
 - That a refused amount's message gives the most allowed, and that so much does go through.
 - That the data of the last release without cash books opens, and what it then shows (src/upgrade.tests).
 - That the lowest price or the daily pay stays in view on a phone (src/designer.tests).
@@ -106,16 +114,16 @@ On every change, and not proved: that each commission which it touches can still
 - What "Order this design again" copies, and that it names each feature that's left out or renamed.
 - That no link leads to a refusal, and that the longest text fits on a phone (src/screens.tests).
 - That a start copies the price list for offers which an earlier release closed (src/old_prices.tests). That the copy never changes afterward is proved.
-- Mail, including that an entry is only mailed to its own side, the warning that a sari would be late, accounts and roles, and that disabling a buyer does clear their offers.
+- Mail, including that an entry is only mailed to its own side and that a payment in one go sends just one, the warning that a sari would be late, accounts and roles, and that disabling a buyer does clear their offers.
 - Races (src/races.tests), lost replies and crashes, which the tests simulate.
 - That each of the rules in `State.rules` refuses a change that breaks it (src/state.tests).
 
 ## Finding your way
 - share/ has the sums and the types that the page and the server both use. Start with quote.stet.
-- src/ is the server, with its tests. state.stet has the data, commission_rules.stet how it may change, and access.stet who may see and do what. book.stet works out what's due and what's left, and cashier.stet records and voids entries. closed.stet, privacy.stet and same_price.stet hold only proofs.
+- src/ is the server, with its tests. state.stet has the data, commission_rules.stet how it may change, and access.stet who may see and do what. book.stet works out what's due and what's left, cashier.stet records and voids entries, and payday.stet pays a weaver in one go. closed.stet, privacy.stet and same_price.stet hold only proofs.
 - site/src/ is the page, which starts in app.stet.
 
-The page uses Stet's look, data tables, dialogs, menus, toasts and icons. A commission's bill is a plain table and not extra/data_table, since it's a few fixed lines over a total, with nothing to sort or filter. A cash book's entries are a plain list for the same reason: there are a few on each side, in the order that they were recorded. The board is cards and not a data table, since each offer leads with its drawing.
+The page uses Stet's look, data tables, dialogs, menus, toasts and icons. A commission's bill is a plain table and not extra/data_table, since it's a few fixed lines over a total, with nothing to sort or filter. A cash book's entries are a plain list for the same reason: there are a few on each side, in the order that they were recorded. A payment's shares are a plain table too, since their order is the rule and mustn't be sorted or filtered. The board is cards and not a data table, since each offer leads with its drawing.
 
 ## Putting it online
 Stet's pages are experimental.
