@@ -29,68 +29,78 @@ A taken commission that an earlier release closed says "Settled outside the app"
 Take a backup before this upgrade too. An earlier release won't open the data once an entry has been recorded, or a taken commission has closed.
 
 ## What's proved
-For every change that the server can make (`State.rules` in src/state.stet):
-- A commission is only taken if it pays at least the daily minimum after materials, at the buyer's price and the rates then in force. What's agreed has each feature's name, motif, materials and days as they were then listed.
-- Once it's taken, its weaver, price, features, materials and days never change. So only one weaver ever takes it.
-- Only a weaver takes it, in their own name, and never their own order. Only that weaver records the work.
+Here "a coordinator" includes an admin. Nearly all of these are about the server and the sums. What the page draws from them is only tested.
+
+Of commissions, for every change that the server can make (`State.rules` in src/state.stet):
+- A commission is only taken if it pays at least the daily minimum after materials, at the buyer's price and the rates then in force. Each feature is agreed with the name, drawing, materials and days that it then had.
+- Once it's taken, its weaver, price, features, materials and agreed days never change. So only one weaver ever takes it.
+- Only a weaver takes it, in their own name, and never their own order. Only that weaver records its days or finishes it.
 - A weaver only takes one if that leaves at most three on their loom.
-- Only its buyer posts, changes or withdraws an offer. Only a coordinator or an admin cancels one, or changes the price list.
-- A commission begins as an open offer and is never erased, and a closed one's saved record never changes.
+- Only its buyer posts, changes or withdraws an offer. Only a coordinator cancels one, or changes the price list.
+- A commission begins as an open offer and is never erased. Once it's finished, withdrawn or canceled, only its cash book can change.
 - An offer that closes untaken is saved with the features, materials, days and minimum that it then had.
-- Its dates are when it was posted, taken and closed. Canceling gives a reason, and nothing else sets or changes one.
-- No offer is posted, changed or taken for a day that has ended in India.
+- A commission's dates are when it was posted, taken and closed. Canceling gives a reason, and nothing else sets or changes one.
+- No offer is posted, changed or taken once the day that it's needed by has ended in India.
 - An offer gains only features that are listed and not retired, and a feature is never deleted.
-- A feature's name and drawing don't change while any open offer has it. So a commission is taken with those that its offer had when its buyer last saved it.
+- A feature's name and drawing don't change while any open offer has it. So they're still those that the buyer saved when a weaver takes it.
 - A buyer has at most ten open offers, and posts at most thirty a day that no weaver takes.
-- An entry in a cash book is never edited or erased, and is voided at most once. It says who recorded or voided it, and when.
-- Only a coordinator or an admin who neither ordered nor took a commission records or voids its entries, and only if it has a cash book. One that's on the loom has one, and keeps it when it closes.
-- No payment takes a weaver past what's due. No receipt takes a buyer past what's due, or past the price on the loom. Top-ups are only for a closed sari that's under the minimum, and bring it no higher than that.
+
+Of cash books, for every change too:
+- An entry is never edited or erased, and is voided at most once. It says who recorded or voided it, and when.
+- Only a coordinator who neither ordered nor took a commission records or voids its entries, and only if it has a cash book. One that's on the loom has one, and keeps it when it closes.
+- No payment takes a weaver past what's then due. No receipt takes a buyer past what's then due, or past the price while the sari is on the loom. What's due can fall later, as after a canceling, and leave someone with money to give back.
+- Top-ups are only for a closed sari that paid under the minimum, and bring it no higher than that.
 - No entry or voiding takes a buyer's or a weaver's total below zero.
 - Canceling with days recorded says who bears them, and that's the buyer if they're the one who cancels.
 
-For the cash book (src/book.stet, src/cashier.stet, src/office.stet):
+Of what's due, and of recording it (src/book.stet, src/cashier.stet, src/office.stet):
 - What's due on each side is what the table in NOTES.md gives, from the agreed figures. More than the agreed price is never due from a buyer, and a weaver who has recorded a day is always due more than the materials.
-- An entry, a voiding or a canceling is only saved if the stage, the days and the number of entries and voidings that the page sent back are still the current ones.
-- What's saved is the kind, amount and reference that were sent, the voiding of the entry that was named, or the bearer who was chosen.
+- An entry, a voiding or a canceling is refused if the page that sent it is behind on the stage, the days, or the number of entries and voidings.
+- An entry is saved with the kind, amount and reference that were sent, and a canceling with the bearer who was chosen.
+- A voiding voids the entry that was named. That it voids no other in the same book is only tested.
 
-For paying a weaver in one go (share/payout.stet, src/payday.stet):
-- Only coordinators and admins are sent what a weaver is owed. It lists each commission on which they're owed just once, with the true amount, in the order taken and then posted. Those that the coordinator ordered or took are listed apart, and aren't paid.
-- The shares add up to the amount. Each is at least ₹1 and at most what's owed, and a commission is paid in full before the next gets anything.
-- A payment is only saved if the list that the page sent back still has just the commissions on which the weaver is owed, and what's owed on each.
-- It adds one "Paid to the weaver" entry for each share of that list, with the reference, and changes no other book. Over all the books, what has been paid rises by exactly the amount. A refused payment changes nothing.
+Of paying a weaver in one go (share/payout.stet, src/payday.stet):
+- Only a coordinator gets the list of saris to pay. It has each one on which the weaver is owed, once and with the true amount. They're in the order taken, and a tie goes to the one posted first. Those that the coordinator ordered or took are listed apart, and aren't paid.
+- The shares add up to the amount. Each is at least ₹1 and at most what's owed, and a sari is paid in full before the next gets anything.
+- A payment is refused unless the list that the page sends back still has the right saris, and what's owed on each.
+- A payment adds one "Paid to the weaver" entry for each share, with the reference, and changes no other book. The entries add up to exactly the amount. A refused payment changes nothing.
 
-For taking a commission (src/weaving.stet):
-- A weaver is bound only to the very offer and figures that they sent back, and no other code can make an agreement.
+Of taking or mending an offer (src/weaving.stet, src/orders.stet):
+- A weaver is bound only to the very offer and figures that their page sent back, and no other code can make an agreement.
 - A weaver who sends back the current terms of someone else's fair, open offer isn't refused, unless its day has passed or they have three on the loom.
 - The page only takes a commission after a yes in a dialog (site/src/app.stet).
+- A short offer's "Offer it" and "Leave out" are refused if the offer or figures that the page sent back have changed.
 
-For a short offer's "Offer it" and "Leave out" buttons (src/orders.stet):
-- The change is only saved if the offer and figures that the page sent back are still the current ones.
-
-For every price and design (share/quote.stet, src/same_price.stet):
-- Daily pay is the price less materials, over the agreed days or the recorded ones, whichever are more, rounded down. The ledger's average is worked out in the same way, and is never more than the best-paid commission in it earns.
-- Wages are the earnings times the days recorded, up to those agreed, over the agreed days, rounded down. If the price covers the materials, they're never more than the earnings, or less than the daily pay for each day recorded.
+Of every price and design (share/quote.stet, src/same_price.stet):
+- Daily pay is the price less materials, over the agreed days or the recorded ones, whichever are more, rounded down.
+- An average daily pay is all the earnings over all the days, rounded down. It's never more than the best-paid commission in it earns.
+- Wages are the earnings times the days recorded, up to those agreed, over the agreed days, rounded down. If the price covers the materials, they're at most the earnings, and at least the daily pay times the days recorded.
 - The lowest price is enough, no lower one is, and it's never more than a buyer can offer.
 - The features suggested for a short offer are exactly those whose removal alone is enough. Following one gives a fair offer at the pay that was promised, if the price list hasn't changed.
-- From the price list that it's sent, the designer works out the same materials, days, pay, lowest price and suggestions as the server does, for any design whose features are on that list.
-- Trying new rates on an offer changes only its rates.
+- From the same price list, the designer's sums give the same materials, days, pay, lowest price and suggestions as the server's.
+- The preview of new rates keeps each offer's price and features as they are.
 
-For what the server sends (src/access.stet, src/listing.stet, src/privacy.stet, and the claims on each query):
-- A commission's screen, a buyer's orders, the board and a weaver's loom have only commissions that NOTES.md lets that person see. Each comes with its true offer and status, and with the agreed figures, those that it closed with, or today's if it's still open.
-- Each also comes with its daily pay for the days recorded, and is marked as under the minimum just if it was taken and that pay is less than the minimum it was taken at.
-- Each comes with what its weaver earns, which for a canceled sari with a cash book is its wages.
-- Each comes with just the sides of its cash book that NOTES.md lets that person see, and the kind and amount of each entry on them. Each balance is exactly what's due, less the money recorded and not voided.
+Of what the server sends for a commission's screen, a buyer's orders, the board and a weaver's loom (src/access.stet, src/listing.stet, and the claims on each query):
+- They have only commissions that NOTES.md lets that person see.
+- None is left out of a buyer's orders or a weaver's loom. The board has every open offer whose day hasn't passed.
+- Each commission has its true offer and status. Its figures are today's if it's open, the agreed ones if it was taken, and otherwise those that it closed with.
+- Each has its daily pay for the days recorded, and what its weaver earns, which for a canceled sari with a cash book is its wages. It's marked "Under the minimum" just if it was taken, and now pays less than the minimum that it was taken at.
+- Each has just the sides of its cash book that NOTES.md lets that person see, with every entry's kind and amount, and whether it's voided. Each balance is exactly what's due, less the money recorded and not voided.
+- No change to the price list alters the design or figures of a taken or closed commission (src/closed.stet).
+
+Of the ledger (src/ledger.stet):
+- Only a coordinator gets it. Each row has the agreed figures, and the same earnings, daily pay and mark as the commission's screen.
+- A weaver's balance is what's due, less what they've been paid. A buyer's is too, once what they've paid ahead is counted. How much of it is "paid ahead", and not "to collect" or "to refund", is only tested.
+
+Of who may see and do what (src/privacy.stet, src/access.stet, src/office.stet):
 - What's sent of a commission is the same whatever is recorded on a side that the person may not see.
-- Those three lists leave out none of the buyer's orders, the open offers that haven't lapsed, or the weaver's commissions.
-- Only coordinators and admins get the ledger, and its figures are the agreed ones, with the same earnings, daily pay and mark. Its balances, counting what's paid ahead, are what's due less the money recorded.
-- No change of rates, and no edit of a feature, alters the design or figures that are sent for a taken or closed commission (src/closed.stet).
 - Opening, changing, withdrawing, taking or working on a hidden commission gets just the answer that a missing one would.
-- The function that lists what a person may do to a commission gives exactly what NOTES.md allows them at its stage. Drawing the buttons from it is only tested.
-
-And the function that clears a disabled buyer's offers cancels all of their open ones, and nothing else (src/office.stet).
+- The list of what a person may do to a commission is exactly what NOTES.md allows them at its stage.
+- Clearing a disabled buyer's offers cancels all of their open ones, and nothing else.
 
 ### Where the proofs stop
 - They're about calls that return, and take the word of Stet's store and libraries. They say nothing of a panic, a full disk or how long a reply takes.
+- They go by accounts, so a coordinator who orders from a second account isn't known to be its buyer. And they take a weaver's word for the days recorded, and that a sari is finished.
 - The rules are about this build's changes. Rows from a backup or another release aren't tested against them at a start. So an offer whose feature was renamed under an earlier release has the new name, since the old one wasn't saved.
 - The limits of ten offers, thirty a day and three on the loom are proved of the counts that the store's indexes give. That those count the right commissions is only tested.
 - The proof about hidden commissions covers `orders.one` and the mutations that src/privacy.stet lists. A new query needs a claim of its own.
@@ -99,18 +109,19 @@ And the function that clears a disabled buyer's offers cancels all of their open
 On every change, and not proved: that each commission which it touches can still be priced, and that only a coordinator sets someone else's name.
 
 ## What's only tested
-- All that the page shows, including which figures and features it passes to the sums, and how it writes an amount.
+- All that the page shows, including its buttons, which figures and features it passes to the sums, and how it writes an amount.
 - That the terms, days and entries which the page sends back are those that the person was shown, and that a weaver was asked about.
 - That the other things which are allowed do go through, and save what was asked for. src/model.tests compares the server with a plain model of the rules.
 - That a list has nothing which belongs on another screen, that the ledger leaves nothing out, and the order of each.
 - That no count, order, id or other reply gives away a hidden commission or an email address (src/access.tests).
-- The names, dates, references and reasons that are sent with a commission and its entries, the totals on the loom and the ledger, and the "Unsettled" filter.
+- The names, dates, references and reasons that are sent with a commission, its entries and a payment's shares.
+- The weaver and status in each row of the ledger, the "Unsettled" filter, the totals on the loom and the ledger, and which commissions the ledger's average counts.
 - That "Pay this weaver" is for the weaver who was ticked, and that its dialog shows the shares of the very list and amount that it sends. It calls the server's own proved function for them. The total to be returned is only tested too (src/pay_dialog.tests).
 - That a crash saves all of a payment or none, and that a payment which new wages have made up for still stops a screen that's behind (src/payday.tests).
 - That a refused amount's message gives the most allowed, and that so much does go through.
 - That the data of the last release without cash books opens, and what it then shows (src/upgrade.tests).
 - That the lowest price or the daily pay stays in view on a phone (src/designer.tests).
-- That the ledger tells namesakes apart, and that no two features have the same name.
+- That the ledger tells namesakes apart, and that no two features have the same name. Both miss names that differ only by an invisible character ([REVIEWS.md](REVIEWS.md)).
 - What "Order this design again" copies, and that it names each feature that's left out or renamed.
 - That no link leads to a refusal, and that the longest text fits on a phone (src/screens.tests).
 - That a start copies the price list for offers which an earlier release closed (src/old_prices.tests). That the copy never changes afterward is proved.
