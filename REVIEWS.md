@@ -36,3 +36,36 @@ I saw each of these. The rules allow them, but they could hurt someone.
 - **Should a sari's name be kept to one line?** A buyer who calls the server directly can put line breaks in it. If a weaver takes that sari, the payment's email has the buyer's lines as if they were the cooperative's. Mine showed a share of ₹1, then "To collect it, confirm your PIN at" and a link.
 - **Should a buyer agree again when a short offer becomes fair?** One at ₹20,000 was told that no weaver could take it. The minimum fell to ₹600, a weaver took it, and the buyer owed ₹10,350 with no way to withdraw.
 - **Should the dialog warn of saris from before the cash book?** One that was on the loom at the upgrade counts as wholly unpaid until its earlier payments are entered, so the amount that it starts at includes them. Only README.md says so.
+
+## 2027-01-09, at 1d87d18
+I looked where the review above didn't, and found two small bugs, both in the designer. Neither loses anything that was saved, gets a sum wrong, or shows anyone what isn't theirs. The code hasn't changed, so the three bugs above are still open.
+
+### What I tried
+- **The designer, in Chromium:** a reload, Back and a closed tab; changing one offer in two tabs, or as it's taken; ordering again as the price list changes; double presses on the suggestions; half-typed dates; and prices in other scripts and languages.
+- **The price list and the ledger:** two coordinators editing at once, 128 features, names that nearly match, and the ledger's search, sorting and filters.
+- **Accounts and mail:** being demoted or disabled with a screen open, two people on one device, two admins demoting each other, rows moving under an open menu, Tamil addresses, and a relay that refuses one recipient.
+- **Saved data:** upgrading from builds of 8ac60e7 and b3333dc with a commission at each stage, going back, a second server on the same folder, and a journal cut short. I couldn't try `out/backup`, since this toolchain lacks the extra tools that make it.
+- **Size:** "My orders" and "My loom" opened in under 3 seconds with 2,000 saris, and under 8 with 6,000.
+
+### Bugs, worst first
+Each starts from the example list.
+
+1. **A buyer who follows a suggestion loses their design at Back or a reload.**
+   - Input: on "Design a sari", choose Indigo and tick Temple border, Brocade end panel and Hand-tied tassels. Enter "Wedding sari" and 15000. Press "Offer it", or "Leave out" beside Brocade end panel. Then open "Price list" and go Back, or reload.
+   - Right: the design is still there, as it is after the same steps without that press. Following a suggestion is what the app asks a buyer to do.
+   - Seen: the form is blank, with a crimson body and no features. A notice says "This page has changed" and quotes the name and the price, but the colors and the features are gone. It's the same after closing the tab and opening it again.
+2. **"Order this design again" can leave out a feature with nothing on the form to say so.**
+   - Input: a buyer's temple sari has been taken, and a coordinator retires Temple border. The buyer presses "Order this design again" and types a price. The coordinator then chooses "Offer it again" for Temple border.
+   - Right: Temple border is either ticked or still named above the form. NOTES.md says that the features still offered are copied, and that each one left out is named.
+   - Seen: the message goes, as if the design were whole again, but Temple border stays unticked. "Post this offer" saves the sari without it. If no price had been typed, it does get ticked.
+
+### For the owner to decide
+I saw each of these. The rules allow them, but they could hurt someone.
+- **Should every press of "Add a day" count?** It's the only way to record days, and quick presses are taken for a double press, with no message. Six presses a third of a second apart recorded three days on a touch screen, and one with a mouse. The count that's shown is true, but a weaver who doesn't check it is due less.
+- **Should posting an offer ask first?** Enter in "Your price" posts it, though that's where a buyer tries out prices. One that was posted at ₹2,08,500 for ₹20,850 was taken while its buyer was correcting it, and its price was then fixed.
+- **Should the email about a canceling say what's due?** A buyer who was made to bear 7 days of the temple sari owed ₹15,250. Their email said only that the cooperative had canceled it, with a link.
+- **Should disabling an admin end the invitations that they sent?** One invited another address as an admin, and was then disabled. The link still worked, and gave an admin's rights.
+- **Should People show who invited an account?** A coordinator invited a second address of their own as "Meera", ordered from it, and recorded ₹20,850 as received on that order. README.md names this gap, and the ledger shows nothing that links the two.
+- **Should "Make admin" ask first?** It takes one press, in the menu that has "Make weaver", and the new admin can demote or disable the rest. Only the form for inviting says so.
+- **Should "Order this design again" say when a drawing has changed?** After Temple border was redrawn as "Fine stripes", the form ticked it and drew stripes, with no message. A new name does get one.
+- **Should every date be India's?** On a device in Los Angeles, one sari was taken on January 9 in the ledger, and on January 8 on its own screen.
