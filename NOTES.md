@@ -1,7 +1,7 @@
 # Notes
 
 ## Open questions
-- **What should "Pay this weaver" do if the coordinator ordered or took one of the saris that are owed on?** The ticket has the amount go to all of them in order, but rule 16 forbids that entry. For now it passes over those saris and pays the rest in order. The dialog says how much that leaves for another coordinator to pay.
+None.
 
 ## Rules that must always hold
 1. No weaver can take a commission that pays less than the daily minimum after materials, at the rates in force when they take it.
@@ -88,6 +88,7 @@ Each taken commission has one. It records money and moves none. Buyers pay the c
 - The ledger offers "Pay this weaver" when its Weaver filter has exactly one ticked, and they're owed something. Other filters and the search make no difference.
 - The amount is whole rupees from ₹1, and starts at the most that this coordinator can pay. A larger one is refused, and the message gives the most allowed. The reference is optional, and up to 80 characters.
 - It goes to the commissions on which the weaver is owed, in the order that they were taken, by the time and not just the day. A tie goes to the one posted first. Each is paid in full before the next gets anything.
+- It passes over any that the coordinator ordered or took, and the dialog says how much that leaves for another coordinator to pay.
 - The dialog lists the commissions that the amount reaches, with what's owed on each and its share. It lists none for an amount that would be refused.
 - Each share becomes an ordinary "Paid to the weaver" entry with the reference, and can be voided on its own.
 - What the weaver has to return on other commissions isn't taken off. The dialog gives its total, if there is any.
