@@ -1,0 +1,96 @@
+// A weaver presses "Add a day" and its opposite. Each day of the temple sari earns ₹700.
+import test_tabs { BrowserTab, css }
+import server/scenarios { TestClient, wait }
+import ../share/amounts { DaysWoven }
+import ./account { joined }
+import ./cashier { temple_sari }
+import ./loom { record_days }
+import ./main { play }
+import ./orders
+import ./price_list { stocked }
+import ./weaving { weaver }
+
+with scenarios, test_tabs
+
+const add = "Add a day to Temple sari"
+const take_off = "Take a day off Temple sari"
+
+// The two screens that have the buttons.
+type Screen = sari | loom
+
+data Work { wasim: TestClient, id: Text }
+
+fn work_at(days_woven: DaysWoven) -> Work {
+  (_, wasim) = (stocked(), weaver("wasim"))
+  id = temple_sari(joined("bina"), wasim)
+  record_days(wasim, id, days_woven)
+  Work { wasim, id }
+}
+
+fn Work.open(self, screen: Screen) -> BrowserTab {
+  @wasim.open_tab(if screen is :loom { "/loom" } else { "/commissions/{@id}" })
+}
+
+fn Work.days(self) -> Int { @wasim.send(Server.orders.one(@id)).days_woven }
+
+fn messages(tab: BrowserTab) -> List<Text> { tab.texts(css("#notices > *, .toast")) }
+
+type Trouble = quick_replies | slow_replies | one_lost_reply
+
+fn press_quickly(tab: BrowserTab, button: Str, times: Int, trouble: Trouble, is_touch: Bool) {
+  if trouble is :one_lost_reply { tab.set_network(:lost_reply(1)) }
+  for _ in 0..times {
+    if trouble is :slow_replies { tab.set_network(:late_reply(2s), optional: true) }
+    if is_touch { tab.tap(button) } else { tab.click(button) }
+    wait(333ms)
+  }
+
+  // The presses that are still waiting their turn get slow replies too.
+  for _ in 0..30 {
+    if trouble is :slow_replies { tab.set_network(:late_reply(2s), optional: true) }
+    wait(500ms)
+  }
+}
+
+test "six quick presses add six days, and two more take two off" {
+  set_time_limit(3m)
+  (screen, is_touch) = (each(Screen.sari, Screen.loom), each(true, false))
+  trouble = Trouble.all[each(0..Trouble.all.size)]
+  play(() => {
+    work = work_at(0)
+    tab = work.open(screen)
+    press_quickly(tab, add, 6, trouble, is_touch)
+    expect tab.is_visible("6 of 15 days woven")
+    expect work.wasim.send(Server.orders.one(work.id)).weaver_side?.balance.due == 14_550
+    press_quickly(tab, take_off, 2, trouble, is_touch)
+    expect tab.is_visible("4 of 15 days woven") and messages(tab) == []
+  })
+}
+
+test "both halves of a double click count" {
+  play(() => {
+    tab = work_at(0).open(each(Screen.sari, Screen.loom))
+    for _ in 0..2 { tab.double_click(add) }
+    tab.double_click(take_off)
+    expect tab.is_visible("2 of 15 days woven")
+  })
+}
+
+test "at one day, three quick presses to take one off leave none" {
+  (screen, is_slow) = (each(Screen.sari, Screen.loom), each(true, false))
+  play(() => {
+    work = work_at(1)
+    tab = work.open(screen)
+    address = tab.address()
+    if is_slow { tab.set_network(:late_reply(2s)) }
+    tab.hover(take_off)
+    for _ in 0..3 {
+      tab.pointer_down()
+      tab.pointer_up()
+      wait(333ms)
+    }
+
+    wait(15s)
+    expect work.days() == 0 and tab.is_visible("0 of 15 days woven") and tab.address() == address
+  })
+}
