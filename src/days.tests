@@ -1,4 +1,5 @@
 // A weaver presses "Add a day" and its opposite. Each day of the temple sari earns ₹700.
+import test_server { NetworkMode }
 import test_tabs { BrowserTab, css }
 import server/scenarios { TestClient, wait }
 import ../share/amounts { DaysWoven }
@@ -92,5 +93,94 @@ test "at one day, three quick presses to take one off leave none" {
 
     wait(15s)
     expect work.days() == 0 and tab.is_visible("0 of 15 days woven") and tab.address() == address
+  })
+}
+
+type Fault = lost_request | lost_reply | late_request | late_reply | repeat
+
+table mode_of(fault: Fault) -> NetworkMode {
+  :lost_request => :lost_request(1)
+  :lost_reply   => :lost_reply(1)
+  :late_request => :late_request(5s)
+  :late_reply   => :late_reply(5s)
+  :repeat       => :repeat(5s)
+}
+
+type Step =
+  | press(is_added: Bool, is_double: Bool)
+  | fault(Fault)
+  | go_offline
+  | go_online
+  | long_pause
+
+type Steps = List<Step> where it.size <= 10
+
+// The count starts high enough that every day which is taken off is there to take.
+fn counts_or_tells(screen: Screen, steps: [Step]) {
+  play(() => {
+    work = work_at(20)
+    tab = work.open(screen)
+    var pressed = 20
+    for step in steps {
+      match step {
+        :press(is_added, is_double) => {
+          button = if is_added { add } else { take_off }
+          if is_double { tab.double_click(button) } else { tab.click(button) }
+          pressed += (if is_added { 1 } else { -1 }) * (if is_double { 2 } else { 1 })
+        }
+        :fault(fault) => tab.set_network(mode_of(fault), optional: true)
+        :go_offline => tab.set_network(:offline, optional: true)
+        :go_online => tab.set_network(:ok)
+        :long_pause => wait(35s)
+      }
+
+      wait(333ms)
+    }
+
+    tab.set_network(:ok)
+    wait(2m)
+    expect tab.has_text(css(".woven p"), "{work.days()} of 15 days")
+    if steps.has(:go_offline) and steps.has(:long_pause) {
+      expect work.days() == pressed or not messages(tab).is_empty()
+    } else {
+      expect work.days() == pressed
+    }
+  })
+}
+
+test "every press counts once, unless there's an outage and the weaver is told" (
+  screen: Screen,
+  steps: Steps,
+) {
+  set_time_limit(3m)
+  counts_or_tells(screen, steps)
+}
+
+test "a later press that's saved doesn't hide one that wasn't" {
+  once = Step.press(is_added: true, is_double: false)
+  counts_or_tells(each(Screen.sari, Screen.loom), [
+    :go_offline,
+    once,
+    :long_pause,
+    :go_online,
+    once,
+  ])
+}
+
+// Someone who taps quickly doesn't aim again, so a button that moves loses their next taps.
+test "the buttons stay under a weaver's finger, whatever the count becomes" {
+  set_time_limit(3m)
+  (screen, width) = (each(Screen.sari, Screen.loom), each(360, 1280))
+  play(() => {
+    tab = work_at(0).open(screen)
+    tab.resize(width, 1000)
+    first = tab.bounding_boxes(css(".woven button"))
+    for _ in 0..17 {
+      tab.click(add)
+      wait(1s)
+      for i, box in tab.bounding_boxes(css(".woven button")) {
+        expect box.x == first[i].x and (box.y - first[i].y).abs() < box.height / 4.0
+      }
+    }
   })
 }
