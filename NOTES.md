@@ -23,6 +23,7 @@ None.
 17. No entry or voiding takes a buyer's or a weaver's total below zero.
 18. The entries of a payment in one go add up to exactly the amount entered, and either all of them are saved or none is.
 19. Each of those entries is the share that the dialog showed.
+20. Each press that adds a day or takes one off counts exactly once, or the weaver is told that it didn't.
 
 | Who | Sees | May |
 |-|-|-|
@@ -50,6 +51,8 @@ None.
 - "Order this design again" copies the name, the colors and the features that are still offered, and the note if it's the person's own order. The price and date stay blank. Above the form it names each feature that was left out because it's retired, and each that has been renamed, with both names.
 - A coordinator has to give a reason for canceling, and can't cancel a finished sari.
 - A weaver may record more days than were agreed, which doesn't change the terms. Daily pay is then the earnings over the recorded days, on every screen and in the ledger's average, and the commission's screen also gives the agreed daily pay. Fewer days never raise it, and taking is judged on the listed days.
+- A press adds a day to the count that's saved, or takes one off, even if its screen is behind. Both halves of a double click count. A press that would take the count below 0 is refused.
+- A message says how many presses on a sari didn't count, or may not have, and stays until it's dismissed.
 - Pay under the minimum that applied when a commission was taken is marked "Under the minimum", on its screen and in the ledger, even if it was canceled.
 - An offer may say when the sari is needed, which can't be in the past. Once that day has ended in India, the offer leaves the board until its buyer changes the date. A weaver is warned if the weaving would run past it, but may still take it.
 - A buyer is emailed when their order is taken, finished or canceled, and a weaver when their commission is canceled. A disabled account gets no such mail. A change of rates sends none.

@@ -7,6 +7,7 @@ pub type ExtraDays = Int where 0 <= it <= 365, "Enter whole days, from 0 to 365.
 // A sari takes at least a day, so there's always a daily pay.
 pub type BaseDays = Int where 1 <= it <= 365, "Enter whole days, from 1 to 365."
 pub type DaysWoven = Int where 0 <= it <= 99_999, "Enter whole days, from 0 to 99,999."
+pub type DayChange = Int where -99_999 <= it <= 99_999
 pub type Wage = Int where 1 <= it <= 100_000, "Enter whole rupees, from 1 to 1,00,000."
 
 // The limit is high enough that the lowest fair price of any sari can be offered.

@@ -3,10 +3,11 @@ import test_server { NetworkMode }
 import test_tabs { BrowserTab, css }
 import server/scenarios { TestClient, wait }
 import ../share/amounts { DaysWoven }
-import ./account { joined }
+import ./account { joined, signed_in }
 import ./cashier { temple_sari }
 import ./loom { record_days }
 import ./main { play }
+import ./office { cancel_as_shown }
 import ./orders
 import ./price_list { stocked }
 import ./weaving { weaver }
@@ -47,9 +48,9 @@ fn press_quickly(tab: BrowserTab, button: Str, times: Int, trouble: Trouble, is_
   }
 
   // The presses that are still waiting their turn get slow replies too.
-  for _ in 0..30 {
+  for _ in 0..2 * times {
     if trouble is :slow_replies { tab.set_network(:late_reply(2s), optional: true) }
-    wait(500ms)
+    wait(1s)
   }
 }
 
@@ -177,10 +178,102 @@ test "the buttons stay under a weaver's finger, whatever the count becomes" {
     first = tab.bounding_boxes(css(".woven button"))
     for _ in 0..17 {
       tab.click(add)
-      wait(1s)
       for i, box in tab.bounding_boxes(css(".woven button")) {
         expect box.x == first[i].x and (box.y - first[i].y).abs() < box.height / 4.0
       }
     }
+  })
+}
+
+test "a device that still shows no days adds one to the five that another has recorded" {
+  play(() => {
+    work = work_at(0)
+    tab = work.open(:sari)
+    record_days(work.wasim, work.id, 5)
+    expect tab.is_visible("0 of 15 days woven")
+    tab.click(add)
+    expect work.days() == 6 and tab.is_visible("6 of 15 days woven")
+  })
+}
+
+test "a press that takes a day off counts while the only day is still being saved" {
+  play(() => {
+    work = work_at(0)
+    tab = work.open(:sari)
+    tab.set_network(:late_reply(1500ms))
+    tab.click(add)
+    expect tab.is_visible("0 of 15 days woven") and tab.is_enabled(take_off)
+    tab.click(take_off)
+    wait(15s)
+    expect work.days() == 0 and messages(tab) == []
+  })
+}
+
+test "a weaver is told how many presses an outage lost, on any screen, until they dismiss that" {
+  play(() => {
+    work = work_at(0)
+    tab = work.open(each(Screen.sari, Screen.loom))
+    for (times, presses) in [(3, "3 presses"), (1, "1 press")] {
+      tab.set_network(:offline)
+      press_quickly(tab, add, times, :quick_replies, false)
+      wait(30s)
+      tab.set_network(:ok)
+      tab.click(add)
+      tab.click("Price list")
+      wait(5m)
+      expect messages(tab) == [
+        "{presses} on “Temple sari” didn't count. The server can't be reached. Please try again. OK ×",
+      ]
+      tab.click("OK")
+      tab.back()
+    }
+
+    expect work.days() == 2 and messages(tab) == []
+  })
+}
+
+test "a weaver isn't told that a press didn't count, if it may have" {
+  play(() => {
+    work = work_at(0)
+    tab = work.open(:sari)
+    tab.set_network(:lost_reply(test_server.every_time))
+    tab.click(add)
+    wait(1m)
+    tab.set_network(:ok)
+    wait(15s)
+    expect work.days() == 1
+      and tab.has_text(css(".toast"), "1 press on “Temple sari” may not have counted.")
+
+    // The page takes the next press for another try, and says so.
+    tab.click(add)
+    wait(15s)
+    expect work.days() == 1 and tab.has_text(css("#notices"), "it's been saved only once")
+  })
+}
+
+test "presses that are on their way count, even if the weaver finishes or leaves straight after" {
+  presses = each("Mark as finished, It's finished", "Price list", "Your account, Sign out")
+  play(() => {
+    work = work_at(0)
+    tab = work.open(:sari)
+    tab.set_network(:late_reply(1500ms))
+    for _ in 0..6 { tab.click(add) }
+    for label in presses.split_text(", ") { tab.click(label) }
+    wait(15s)
+    expect signed_in("wasim").send(Server.orders.one(work.id)).days_woven == 6
+  })
+}
+
+test "a weaver is told of presses that come just after their sari is canceled" {
+  play(() => {
+    work = work_at(0)
+    tab = work.open(each(Screen.sari, Screen.loom))
+    cancel_as_shown(signed_in("admin"), work.id)
+    tab.click(add)
+    wait(1m)
+    expect tab.has_text(
+      css(".toast"),
+      "1 press on “Temple sari” didn't count. This commission has been canceled.",
+    )
   })
 }

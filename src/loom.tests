@@ -1,5 +1,5 @@
 // A weaver's work, from taking it to finishing it.
-import calls { Edit, Seen }
+import calls { Seen }
 import test_tabs { css }
 import server/scenarios { TestClient, becomes_true }
 import ../share/amounts { DaysWoven }
@@ -19,7 +19,7 @@ with scenarios
 
 pub fn record_days(user: TestClient, id: Str, total: DaysWoven) {
   so_far = user.send(Server.orders.one(id)).days_woven
-  _ = user.send(Server.weaving.record_days(id, Edit.of(so_far, total)))
+  user.send(Server.weaving.add_days(id, total - so_far))
 }
 
 pub fn finish(user: TestClient, id: Str) {
@@ -37,8 +37,7 @@ test "only its weaver records the work, and only until it's finished" {
       expect finish(other, id) fails e and e.kind is :forbidden
     }
 
-    expect valli.send(Server.weaving.record_days(id, Edit<DaysWoven>.of(0, 3))) fails e
-      and e.kind is :not_found
+    expect valli.send(Server.weaving.add_days(id, 3)) fails e and e.kind is :not_found
     expect valli.send(Server.weaving.mine()).is_empty()
     expect bina.send(Server.weaving.mine()) fails e and e.kind is :forbidden
 
@@ -47,14 +46,15 @@ test "only its weaver records the work, and only until it's finished" {
   })
 }
 
-test "a count of days from a screen that's behind doesn't undo a newer one" {
+test "the days can't be taken below none, or above the most that can be saved" {
+  (days_woven, count, message) =
+    each((0, -1, "The days can't go below 0."), (99_999, 1, "The days can't go above 99,999."))
+
   play(() => {
-    (_, bina, wasim) = (stocked(), joined("bina"), weaver("wasim"))
-    id = posted(bina, 21_000)
-    take_as_shown(wasim, id)
-    record_days(wasim, id, 5)
-    expect wasim.send(Server.weaving.record_days(id, Edit<DaysWoven>.of(0, 1))) fails e
-      and e.code == "changed_elsewhere"
+    (_, wasim) = (stocked(), weaver("wasim"))
+    id = temple_sari(joined("bina"), wasim)
+    record_days(wasim, id, days_woven)
+    expect wasim.send(Server.weaving.add_days(id, count)) fails e and e.message == message
   })
 }
 

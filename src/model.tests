@@ -2,7 +2,6 @@
 // agree on whether it was allowed, and on what everyone is shown. The model does its own sums.
 import calls { CallError, Edit, Seen }
 import server/scenarios { TestClient, kill, start }
-import ../share/amounts { DaysWoven }
 import ../share/cash { Amount, Bearer, Kind }
 import ../share/offer { Offer }
 import ./cashier
@@ -333,16 +332,8 @@ fn goes_through(client: TestClient, current: Listing, order: Order, act: Act) ->
     :mend(bid) => client.post_call(Server.orders.mend(seen, Offer { ..offer, price: bid.price }))
     :withdraw => client.post_call(Server.orders.withdraw(seen))
     :take_on => client.post_call(Server.weaving.take_on(seen))
-    :record_days | :take_days_off => {
-      total = if act is :record_days {
-        current.days_woven + 4
-      } else {
-        max(0, current.days_woven - 4)
-      }
-
-      change = Edit<DaysWoven>.of(current.days_woven, total)
-      client.post_call(Server.weaving.record_days(id, change))
-    }
+    :record_days => client.post_call(Server.weaving.add_days(id, 4))
+    :take_days_off => client.post_call(Server.weaving.add_days(id, -min(4, current.days_woven)))
     :finish => client.post_call(Server.weaving.finish(seen))
     :cancel(bearer) => client.post_call(Server.office.cancel(standing, "The loom broke.", bearer))
     :enter(kind, portion) =>

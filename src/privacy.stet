@@ -2,7 +2,7 @@
 import calls { Edit, Seen }
 import server/backend { Now, Tx, User }
 import server/private_rows { Private }
-import ../share/amounts { DaysWoven }
+import ../share/amounts { DayChange }
 import ../share/offer { Offer }
 import ./access { Found, Viewer, may_see }
 import ./book { Entry }
@@ -79,12 +79,12 @@ pub type Attempt =
   | mend(seen: Seen<Terms>, mended: Offer)
   | withdraw(Seen<Terms>)
   | take_on(Seen<Terms>)
-  | record_days(id: Text, change: Edit<DaysWoven>)
+  | add_days(id: Text, count: DayChange)
   | finish(Seen<Terms>)
 
 fn Attempt.target(self) -> Text {
   match self {
-    :revise(id, _) | :record_days(id, _) => id
+    :revise(id, _) | :add_days(id, _) => id
     :mend(seen, _) | :withdraw(seen) | :take_on(seen) | :finish(seen) => seen.value.id
   }
 }
@@ -95,7 +95,7 @@ fn Attempt.make(self, edit db: State, edit tx: Tx) {
     :mend(seen, mended) => orders.mend(edit db, edit tx, seen, mended)
     :withdraw(seen) => orders.withdraw(edit db, edit tx, seen)
     :take_on(seen) => weaving.take_on(edit db, edit tx, seen)
-    :record_days(id, change) => _ = weaving.record_days(edit db, edit tx, id, change)
+    :add_days(id, count) => weaving.add_days(edit db, edit tx, id, count)
     :finish(seen) => weaving.finish(edit db, edit tx, seen)
   }
 }

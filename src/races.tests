@@ -142,6 +142,17 @@ test "a weaver with two on the loom who takes two offers at once gets exactly on
   })
 }
 
+test "presses from three of a weaver's devices at once all count" {
+  play(() => {
+    (_, wasim) = (stocked(), weaver("wasim"))
+    id = temple_sari(joined("bina"), wasim)
+    wasim.send(Server.weaving.add_days(id, 5))
+    replies = race([1, 1, -1].map(count => wasim.new_call(Server.weaving.add_days(id, count))))
+    expect statuses(replies) == [200, 200, 200]
+    expect wasim.send(Server.orders.one(id)).days_woven == 6
+  })
+}
+
 test "of two coordinators who record the same receipt at once, one is saved and the other is told" {
   play(() => {
     (admin, clerk) = (stocked(), invited("clerk", :coordinator).0)

@@ -1,8 +1,8 @@
 // What a weaver does: takes a commission from the board, records the days, and finishes it.
-import calls { Edit, Seen }
+import calls { Seen }
 import server/backend { Now, Tx, User }
 import server/private_rows { Private }
-import ../share/amounts { DaysWoven, rupees }
+import ../share/amounts { DayChange, DaysWoven, rupees }
 import ../share/offer { Offer }
 import ../share/quote { Quote }
 import ./access
@@ -123,17 +123,34 @@ export query mine(user: User, db: State, now: Now) -> List<Listing> {
   listings.sorted_by(it => it.taken_at else it.posted_at).reversed()
 }
 
-// This may go past the agreed days, which tells the cooperative that its estimate was too low.
-export mutation record_days(
-  edit db: State,
-  edit tx: Tx,
-  id: Text,
-  change: Edit<DaysWoven>,
-) -> DaysWoven {
+// A negative count takes days off. This doesn't take the new total, so that a press counts even if
+// its screen is behind. The total may go past the agreed days, which tells the cooperative that its
+// estimate was too low.
+export mutation add_days(edit db: State, edit tx: Tx, id: Text, count: DayChange) {
+  claim if succeeds {
+    (old db).commission(id) is some(was)
+      and db.commission(id) is some(saved)
+      and saved.days_woven == was.days_woven + count
+      and identical(saved, Commission { ..was, days_woven: saved.days_woven })
+  }
+
+  claim if fails { identical(db, old db) }
+  claim db.commissions.differs_only_at(old db.commissions, id)
+
+  // Its weaver is only refused once it has left the loom, or if the total would be out of range.
+  claim if (old db).commission(id) is some(was)
+      and was.agreement?.weaver_id == tx.user_id
+      and was.stage is :weaving
+      and 0 <= was.days_woven + count <= 99_999 {
+    succeeds
+  }
+
   found = access.actor(tx).find_to(:work, db, id)
-  days_woven = change.over(found.commission.days_woven)
+  days_woven = DaysWoven.of(found.commission.days_woven + count)
+    else fail calls.invalid(
+      if count < 0 { "The days can't go below 0." } else { "The days can't go above 99,999." }
+    )
   db.commissions.put(id, Private(found.buyer_id, Commission { ..found.commission, days_woven }))
-  days_woven
 }
 
 // allow(mass-assignment): what was seen is only compared.

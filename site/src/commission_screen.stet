@@ -42,6 +42,8 @@ view CommissionScreen(id: Text) at "/commissions/{id}" in Shell {
         <StatusBadge status={@listing.terms.status}/>
         if @listing.is_under_minimum { <UnderMinimumBadge/> }
       </div>
+      // This is above the figures that change with the days, so that they can't move its buttons.
+      if @listing.weaver is not none { <Progress listing={@listing}/> }
       <DailyPay pay={@listing.daily_pay} minimum={@quote.costing.rates.daily_minimum}/>
       <Sums quote={@quote} earnings={@listing.earnings} days_woven={@listing.days_woven}/>
       <NextStep listing={@listing}/>
@@ -88,14 +90,11 @@ view NextStep(listing: Listing) {
     :lapsed => <p class="alert warning">"This has left the board, until its date is changed."</p>
     :weaving => {
       <p class="muted">"These terms are fixed, even if the cooperative's rates change."</p>
-      <Progress listing={listing}/>
     }
     :canceled => {
       <p class="alert warning">"The cooperative canceled this: {listing.cancel_reason else ""}"</p>
-      if listing.weaver is not none { <Progress listing={listing}/> }
     }
-    :finished => <Progress listing={listing}/>
-    :fair | :withdrawn => {}
+    :fair | :finished | :withdrawn => {}
   }
   if listing.would_be_late {
     <p class="alert warning">

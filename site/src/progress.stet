@@ -1,7 +1,7 @@
 // How far the weaving has come, and the buttons with which its weaver records a day.
-import calls { Edit }
 import icons { Icon }
-import ../../share/amounts { DaysWoven, days }
+import widgets/toasts
+import ../../share/amounts { DayChange, days }
 import ../../src/listing { Listing }
 import ../../src/weaving
 
@@ -14,14 +14,10 @@ pub fn percent_woven(listing: Listing) -> Int {
 pub view Progress(listing: Listing) {
   live woven = listing.days_woven
   live agreed = listing.terms.quote.costing.days()
-
-  fn record(total: Int) {
-    corrected = DaysWoven.of(total) else return
-    _ = await Server.weaving.record_days(listing.terms.id, Edit.of(@woven, corrected))
-  }
+  live is_saving = Server.weaving.add_days.pending_for(listing.terms.id) is not none
 
   <div class="woven">
-    <p>
+    <p class.muted={@is_saving}>
       "{@woven} of {days(@agreed)} woven"
       if @woven > @agreed {
         " " <span class="badge warning">"{@woven - @agreed} over"</span>
@@ -32,15 +28,47 @@ pub view Progress(listing: Listing) {
       <button
         class="icon"
         aria-label="Take a day off {title}"
-        disabled={@woven == 0}
-        on.click={await record(@woven - 1)}
+        disabled={@woven == 0 and not @is_saving}
+        data-allow-double-press=""
+        on.click={record(listing.terms.id, title, -1)}
       >
         <Icon name={icons.minus}/>
       </button>
-      <button aria-label="Add a day to {title}" on.click={await record(@woven + 1)}>
+      <button
+        aria-label="Add a day to {title}"
+        data-allow-double-press=""
+        on.click={record(listing.terms.id, title, 1)}
+      >
         <Icon name={icons.plus}/>
         "Add a day"
       </button>
     }
   </div>
+}
+
+// A tab sends its mutations in order. If presses waited in a queue of this action's instead, "Mark
+// as finished" could overtake them.
+action record(id: Text, title: Text, count: DayChange) {
+  overlap if running
+
+  await Server.weaving.add_days(id, count) catch e {
+    if e.kind is :uncertain {
+      tell("on “{title}” may not have counted. Please check its days.")
+    } else {
+      tell("on “{title}” didn't count. {e.message}")
+    }
+  }
+}
+
+// How many presses have had each problem, since the weaver last dismissed its message.
+var failed_presses = Map<Text, Int>()
+
+// The page's own error would go at the next press, so someone who kept tapping would never read it.
+action tell(problem: Text) {
+  restart if running for problem
+
+  @failed_presses.get_or_insert(problem, 0) += 1
+  presses = @failed_presses[problem].with_noun("press", "presses")
+  _ = await toasts.show_with_button("{presses} {problem}", "OK", kind: :error, duration: 0s)
+  _ = @failed_presses.swap_remove(problem)
 }
