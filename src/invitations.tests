@@ -61,3 +61,119 @@ test "demoting a coordinator ends the invitations that they were the last to sen
     expect link_works(q_code)
   })
 }
+
+// ## A plain model
+
+type Person = deva | chitra | p | q
+
+// A sender of none is the first admin, who also takes the other steps.
+type Step =
+  | invite(sender: Person?, invitee: Person, Role)
+  | accept(Person)
+  | set_role(Person, Role)
+  | set_disabled(Person, Bool)
+  | withdraw(Person)
+  | restart
+
+type Steps = List<Step> where it.size <= 10
+
+data Account { role: Role, has_accepted: Bool = false, is_disabled: Bool = false, sender: Person? }
+
+fn may_invite(sender: Account?, role: Role, invitee: Account?) -> Bool {
+  Account { role: own_role, has_accepted, is_disabled, .. } = sender else return false
+  is_allowed = own_role is :admin
+    or (own_role is :coordinator
+      and role is :buyer | :weaver
+      and (invitee?.role else :buyer) is :buyer | :weaver)
+  has_accepted and not is_disabled and is_allowed
+}
+
+// Each of the two has an invitation out when the generated steps begin.
+const opening: List<Step> = [
+  :invite(none, :deva, :admin),
+  :accept(:deva),
+  :invite(some(:deva), :chitra, :coordinator),
+  :accept(:chitra),
+  :invite(some(:deva), :p, :admin),
+  :invite(some(:chitra), :q, :weaver),
+]
+
+fn agrees_with_model(steps: [Step]) {
+  play(() => {
+    admin = signed_in("admin")
+    var accounts = Map<Person, Account>(), links = Map<Person, Text>()
+    for step in opening + steps {
+      listed = admin.send(Server.people.list())
+      ids = Map.of(listed, it => (it.name, it.id))
+      match step {
+        :invite(sender, invitee, role) => {
+          earlier = accounts.get(invitee)
+          if earlier is some(it) and (it.has_accepted or it.is_disabled) { continue }
+          if sender is some(it) and not may_invite(accounts.get(it), role, earlier) { continue }
+          links[invitee] = invite(signed_in(sender?.name else "admin"), invitee.name, role)
+          accounts[invitee] = Account { role, sender }
+        }
+        :accept(person) => {
+          code = links.swap_remove(person) else continue
+          expect link_works(code) == accounts.has(person)
+          if edit accounts.get(person) is some(it) { it.has_accepted = true }
+        }
+        :set_role(person, role) => {
+          was = accounts.get(person)?.role else continue
+          admin.send(Server.people.set_role(ids[person.name], role))
+          accounts[person].role = role
+          if Int(role) < Int(was) {
+            accounts.retain((_, it) => it.has_accepted or it.sender != person)
+          }
+        }
+        :set_disabled(person, is_disabled) => {
+          if not accounts.has(person) { continue }
+          admin.send(Server.people.set_disabled(ids[person.name], is_disabled))
+          accounts[person].is_disabled = is_disabled
+          if is_disabled {
+            _ = links.swap_remove(person)  // Disabling an invitee has always ended their own link.
+            accounts.retain((_, it) => it.has_accepted or it.sender != person)
+          }
+        }
+        :withdraw(person) => {
+          if accounts.get(person)?.has_accepted != false { continue }
+          admin.send(Server.people.withdraw(ids[person.name]))
+          _ = accounts.swap_remove(person)
+        }
+        :restart => {
+          kill()
+          start([])
+        }
+      }
+
+      expected = accounts.map((person, it) => "{person.name} {it.role.name}")
+      expect everyone(admin) == ["Admin admin"] + expected.sorted()
+    }
+
+    for person, code in links { expect link_works(code) == accounts.has(person) }
+  })
+}
+
+test "the accounts and the links that work agree with a plain model" (steps: Steps) {
+  set_time_limit(3m)
+  agrees_with_model(steps)
+}
+
+test "every change to a sender is tried, after every change to their invitee" {
+  set_time_limit(3m)
+  (sender, invitee) = each((Person.deva, Person.p), (Person.chitra, Person.q))
+  lead_in: List<Step> = each(
+    [],
+    [:accept(invitee)],
+    [:set_role(invitee, :admin)],
+    [:set_disabled(invitee, true)],
+    [:withdraw(invitee)],
+    [:invite(none, invitee, :buyer)],
+    [:invite(none, invitee, :buyer), :invite(some(sender), invitee, :buyer)],
+    [:set_role(sender, :admin)],
+  )
+  changes = Role.all.map(role => Step.set_role(sender, role))
+    + [Step.set_disabled(sender, true), Step.set_disabled(sender, false)]
+  undoing: List<Step> = [:set_disabled(sender, false), :set_role(sender, :admin)]
+  agrees_with_model(lead_in + [changes[each(0..changes.size)]] + undoing)
+}
