@@ -24,6 +24,7 @@ None.
 18. The entries of a payment in one go add up to exactly the amount entered, and either all of them are saved or none is.
 19. Each of those entries is the share that the dialog showed.
 20. Each press that adds a day or takes one off counts exactly once, or the weaver is told that it didn't.
+21. An invitation ends if whoever last sent it is then disabled or demoted. README.md has the exception for those that an earlier release sent.
 
 | Who | Sees | May |
 |-|-|-|
@@ -57,6 +58,7 @@ None.
 - An offer may say when the sari is needed, which can't be in the past. Once that day has ended in India, the offer leaves the board until its buyer changes the date. A weaver is warned if the weaving would run past it, but may still take it.
 - A buyer is emailed when their order is taken, finished or canceled, and a weaver when their commission is canceled. A disabled account gets no such mail. A change of rates sends none.
 - In the ledger, a name that two accounts share is followed by the email address.
+- Disabling someone, or lowering their role at all, withdraws every unaccepted invitation that they were the last to send. Its link is refused, the invitee leaves People, and the address is free again. Restoring the sender doesn't bring it back. Anyone who has accepted stays, and raising a role withdraws nothing.
 - Someone who stops being a weaver still sees the commissions that they took, and can finish them.
 
 ## The cash book

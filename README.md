@@ -28,6 +28,11 @@ A taken commission that an earlier release closed says "Settled outside the app"
 
 Take a backup before this upgrade too. An earlier release won't open the data once an entry has been recorded, or a taken commission has closed.
 
+### Invitations from an earlier release
+Earlier releases didn't save who sent an invitation. **One that they sent stays, even if its sender is disabled or demoted,** so look for "Invited" under People, and withdraw any that you don't want. If it's sent again, it belongs to whoever did that.
+
+Take a backup before this upgrade too. An earlier release won't open the data once an invitation has been sent.
+
 ## What's proved
 Here "a coordinator" includes an admin. Nearly all of these are about the server and the sums. What the page draws from them is only tested.
 

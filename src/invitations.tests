@@ -1,9 +1,9 @@
 // What becomes of an invitation when whoever sent it is disabled or demoted.
 import test_tabs { css }
-import server/scenarios { TestClient, anonymous, checkpoint, kill, start }
-import ./account { mailed_code, signed_in }
-import ./main { play }
-import ./people { invited }
+import server/scenarios { TestClient, anonymous, checkpoint, kill, start, wait }
+import ./account { joined, mailed_code, signed_in }
+import ./main { play, play_on }
+import ./people { id_of, invited }
 import ./reset
 import ./roles { Role }
 
@@ -17,9 +17,12 @@ fn invite(sender: TestClient, name: Str, role: Role) -> Text {
 }
 
 fn link_works(code: Str) -> Bool {
-  status = anonymous().post_call(Server.reset.set_password(code, "a-password")).status()
-  expect status is 200 | 403
-  status == 200
+  anonymous().send(Server.reset.set_password(code, "a-password")) catch e {
+    expect e.message == "This link has been used or has expired."
+    return false
+  }
+
+  true
 }
 
 fn everyone(admin: TestClient) -> List<Text> {
@@ -59,6 +62,46 @@ test "demoting a coordinator ends the invitations that they were the last to sen
     admin.send(Server.people.set_role(chitra_id, role))
     expect link_works(p_code) == (role is :coordinator | :admin)
     expect link_works(q_code)
+  })
+}
+
+test "a withdrawn invitee can't get a new link, and may join as a buyer like anyone else" {
+  play(() => {
+    (deva, deva_id) = invited("deva", :admin)
+    _ = invite(deva, "x", :admin)
+    signed_in("admin").send(Server.people.set_role(deva_id, :coordinator))
+    wait(1h)
+
+    since = checkpoint()
+    anonymous().send(Server.reset.send_link("x@example.com"))
+    wait(1m)
+    expect since.outgoing_calls("MAIL").is_empty()
+    expect joined("x").send(Server.account.me()).abilities == []
+  })
+}
+
+test "a crash doesn't disable someone and leave their invitation, or the reverse" {
+  play(() => {
+    (deva, deva_id) = invited("deva", :admin)
+    (code, admin) = (invite(deva, "x", :admin), signed_in("admin"))
+    _ = simulate(() => admin.post_call(Server.people.set_disabled(deva_id, true)))
+    expect link_works(code) != admin.send(Server.people.list()).any(it => it.is_disabled)
+  })
+}
+
+// This is the data folder that the last release which saved no senders wrote, in a scene. Deva is
+// an admin, and has invited X as another.
+const before_senders = embed "before_senders/"
+const old_code = "75c01ed0281f488b07fa14cb1a61abdn"
+
+test "an invitation whose sender isn't known stays, unless it has been sent again" {
+  is_sent_again = each(false, true)
+  play_on(before_senders, () => {
+    wait(48h)  // Every scene numbers its requests alike, so the store has to forget the old ones.
+    code = if is_sent_again { invite(signed_in("deva"), "x", :admin) } else { old_code }
+    admin = signed_in("admin")
+    admin.send(Server.people.set_disabled(id_of(admin, "deva"), true))
+    expect link_works(code) != is_sent_again
   })
 }
 
@@ -103,8 +146,6 @@ fn agrees_with_model(steps: [Step]) {
     admin = signed_in("admin")
     var accounts = Map<Person, Account>(), links = Map<Person, Text>()
     for step in opening + steps {
-      listed = admin.send(Server.people.list())
-      ids = Map.of(listed, it => (it.name, it.id))
       match step {
         :invite(sender, invitee, role) => {
           earlier = accounts.get(invitee)
@@ -120,7 +161,7 @@ fn agrees_with_model(steps: [Step]) {
         }
         :set_role(person, role) => {
           was = accounts.get(person)?.role else continue
-          admin.send(Server.people.set_role(ids[person.name], role))
+          admin.send(Server.people.set_role(id_of(admin, person.name), role))
           accounts[person].role = role
           if Int(role) < Int(was) {
             accounts.retain((_, it) => it.has_accepted or it.sender != person)
@@ -128,7 +169,7 @@ fn agrees_with_model(steps: [Step]) {
         }
         :set_disabled(person, is_disabled) => {
           if not accounts.has(person) { continue }
-          admin.send(Server.people.set_disabled(ids[person.name], is_disabled))
+          admin.send(Server.people.set_disabled(id_of(admin, person.name), is_disabled))
           accounts[person].is_disabled = is_disabled
           if is_disabled {
             _ = links.swap_remove(person)  // Disabling an invitee has always ended their own link.
@@ -137,7 +178,7 @@ fn agrees_with_model(steps: [Step]) {
         }
         :withdraw(person) => {
           if accounts.get(person)?.has_accepted != false { continue }
-          admin.send(Server.people.withdraw(ids[person.name]))
+          admin.send(Server.people.withdraw(id_of(admin, person.name)))
           _ = accounts.swap_remove(person)
         }
         :restart => {

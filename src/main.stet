@@ -10,6 +10,8 @@ import server/compression
 import server/config
 import server/earlier_pages
 import server/http
+import server/members
+import server/password_reset
 import server/private_rows
 import server/saved_state
 import ./access
@@ -35,6 +37,12 @@ claim never uses private_rows.read_as except [
 // `State.rules` can't see what a weaver was shown. So only the mutation that's proved to compare
 // that may bind them to anything.
 claim never uses commission.Agreement.new except [weaving.take_on]
+
+// `State.rules` can't see who was disabled or demoted. So only the code that saves an invitation's
+// sender may send one, and only the code that withdraws a sender's may take away their rights.
+claim never uses password_reset.invite except [people.Invitation.save]
+claim never uses members.disable except [people.set_disabled]
+claim never uses members.set_role except [people.set_role, people.Invitation.save]
 
 fn main() {
   system.private_file_modes()  // so that this machine's other users can't read what it saves

@@ -2,10 +2,10 @@
 // dozen orders, so each race is also run with every choice of who sets off first, and by how much.
 import calls { Edit, Seen }
 import tasks
-import server/scenarios { Call, Reply, wait }
+import server/scenarios { Call, Reply, anonymous, checkpoint, wait }
 import ../share/catalog { FeatureDetails, Rates }
 import ../share/offer { Offer }
-import ./account { joined }
+import ./account { joined, mailed_code, signed_in }
 import ./cashier { balances, temple_sari }
 import ./main { play }
 import ./office { as_shown }
@@ -13,6 +13,7 @@ import ./orders { posted, terms_of, wedding_sari }
 import ./payday { arrears_as_shown, three_saris }
 import ./people { invited }
 import ./price_list { feature_named, stocked }
+import ./reset
 import ./starter_list
 import ./weaving { take_as_shown, taking, weaver }
 
@@ -101,6 +102,36 @@ test "an offer that's posted as its buyer is disabled doesn't stay on the board"
 
     expect statuses(replies) is [200 | 401, 200]
     expect admin.send(Server.weaving.board()).is_empty()
+  })
+}
+
+test "an invitation that's sent as its sender is disabled or demoted doesn't stay" {
+  play(() => {
+    (admin, (deva, deva_id)) = (signed_in("admin"), invited("deva", :admin))
+    ending =
+      each(Server.people.set_disabled(deva_id, true), Server.people.set_role(deva_id, :buyer))
+    replies = race([
+      deva.new_call(Server.people.invite("X", "x@example.com", :admin)),
+      admin.new_call(ending),
+    ])
+
+    expect statuses(replies) is [200 | 401 | 403, 200]
+    expect admin.send(Server.people.list()).size == 2
+  })
+}
+
+test "someone who accepts as their sender is disabled either stays, or is refused and removed" {
+  play(() => {
+    (admin, (deva, deva_id)) = (signed_in("admin"), invited("deva", :admin))
+    since = checkpoint()
+    deva.send(Server.people.invite("X", "x@example.com", :admin))
+    replies = race([
+      anonymous().new_call(Server.reset.set_password(mailed_code("x", since), "a-password")),
+      admin.new_call(Server.people.set_disabled(deva_id, true)),
+    ])
+
+    expect (statuses(replies), admin.send(Server.people.list()).size) is ([200, 200], 3)
+      | ([400, 200], 2)
   })
 }
 

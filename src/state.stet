@@ -30,6 +30,10 @@ pub type State {
 
   // By commission id, with the oldest entry first. A book has no row until its first entry.
   pub books: store.Table<Text, Private<List<book.Entry>>> = store.Table(),
+
+  // By an invitee's user id, the id of whoever last sent their invitation. The row stays once
+  // they've accepted. An invitation from before senders were saved has none.
+  pub senders: store.Table<Text, Text> = store.Table(),
 }
 
 pub State is store.Tables
@@ -119,7 +123,7 @@ pub State is saved_state.Stored {
   // This runs after every change, whichever mutation, job or sign-up made it. If a rule is broken,
   // nothing is saved.
   fn rules(before: State, after: State, edit tx: saved_state.Tx) {
-    State { names, rates, features, commissions, old_prices, books: _ } = after
+    State { names, rates, features, commissions, old_prices, books: _, senders: _ } = after
 
     only_own_name = names.all_changes(before.names, (member_id, _, _) => member_id == tx.user_id)
     tx.guard_rule(

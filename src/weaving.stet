@@ -146,10 +146,9 @@ export mutation add_days(edit db: State, edit tx: Tx, id: Text, count: DayChange
   }
 
   found = access.actor(tx).find_to(:work, db, id)
-  days_woven = DaysWoven.of(found.commission.days_woven + count)
-    else fail calls.invalid(
-      if count < 0 { "The days can't go below 0." } else { "The days can't go above 99,999." }
-    )
+  days_woven = DaysWoven.of(found.commission.days_woven + count) else fail calls.invalid(
+    if count < 0 { "The days can't go below 0." } else { "The days can't go above 99,999." }
+  )
   db.commissions.put(id, Private(found.buyer_id, Commission { ..found.commission, days_woven }))
 }
 

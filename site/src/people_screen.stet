@@ -50,7 +50,11 @@ view RoleCell(person: Person) {
 
 view PersonMenu(person: Person, givable: List<Role>) {
   fn disable() {
-    detail = "They won't be able to sign in, and their open offers will be canceled."
+    var detail = "They won't be able to sign in, and their open offers will be canceled."
+    if person.role is :coordinator | :admin {
+      detail += " Any invitations of theirs that haven't been accepted will be withdrawn."
+    }
+
     if await dialog.confirm(
       "Disable {person.name}?",
       detail: detail,

@@ -1,0 +1,2 @@
+
+733789014 10979 15 2 6113
