@@ -11,7 +11,7 @@ import ./weaving { take_as_shown, weaver }
 with scenarios, test_tabs
 
 // This takes ₹10,350 of materials and 15 days, so its lowest price is ₹20,850.
-fn design_wedding_sari(tab: BrowserTab, price: Str) {
+pub fn design_wedding_sari(tab: BrowserTab, price: Str) {
   for name in ["Temple border", "Brocade end panel", "Hand-tied tassels"] { tab.click(name) }
   tab.type("Name your sari", "Wedding sari")
   tab.type("Your price (₹)", price)

@@ -25,7 +25,7 @@ fn set_retired(coordinator: TestClient, name: Str, is_retired: Bool) {
 
 fn changes(tab: BrowserTab) -> List<Text> { tab.texts(css(".design-changes li")) }
 
-fn ticked(tab: BrowserTab) -> List<Text> {
+pub fn ticked(tab: BrowserTab) -> List<Text> {
   tab.texts(css(".choice strong")).filter(name => tab.is_checked(name))
 }
 
