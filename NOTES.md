@@ -44,6 +44,7 @@ None.
 - Nobody can post an offer until a coordinator has set the rates.
 - While any open offer has a feature, even a short offer or one past its date, an edit to its name or drawing is refused whole. Its materials, days and description can still change. It can be retired, and its replacement needs another name.
 - A design that hasn't been saved yet doesn't hold its features. If one is renamed meanwhile, the form follows, and the offer is saved with the new name.
+- An unsaved design comes back as it stood, even after following a suggestion: at Back, a link, a reload or in a new tab, with a line that says so and offers "Discard". It stays on the device until it's saved, discarded or canceled, or its buyer signs out, or for six months unopened. If a feature of a design that's being ordered again has been retired or brought back meanwhile, it waits for "Continue here".
 - A feature is retired, and never deleted. It can't be added to an offer after that, but an offer that already has it keeps it, and can still be taken.
 - If an offer or its figures change just before someone presses a button that takes, mends, withdraws or cancels it, nothing is saved. They're told, and can press again.
 - A buyer can have up to 10 open offers. Disabling an account cancels its open offers, and leaves alone any that were taken.

@@ -72,6 +72,16 @@ form:has(> .workbench) { max-width: none }
   white-space: pre-line;
   overflow-wrap: anywhere;
 }
+
+/* What the page says of a design that hasn't been saved. */
+.draft { overflow-wrap: anywhere }
+.draft:has(button) {
+  padding: 0.875rem;
+  border: 1px solid var(--border);
+  border-radius: var(--radius);
+}
+.draft button + button { margin-inline-start: 0.5rem }
+
 .decisions { display: flex; flex-wrap: wrap; gap: 0.5rem }
 .decisions > * { flex: auto }
 .decisions:empty { display: none }

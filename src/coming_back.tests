@@ -2,23 +2,25 @@
 import test_tabs { BrowserTab, css }
 import server/scenarios { TestClient, wait }
 import ../share/colors { Color }
-import ./account { joined }
+import ./account { joined, sign_in_by_form }
 import ./designer { design_wedding_sari }
 import ./listing { daily_pay }
 import ./main { play }
 import ./order_again { ticked }
-import ./orders { posted }
-import ./price_list { stocked }
+import ./orders { posted, terms_of }
+import ./price_list { feature_named, stocked }
+import ./weaving { take_as_shown, weaver }
 
 with scenarios, test_tabs
 
 type Way = back | reload | new_tab
 
-fn come_back(buyer: TestClient, tab: BrowserTab, way: Way) -> BrowserTab {
+// The price list is slow to test, since its table needs Chromium.
+fn come_back(buyer: TestClient, tab: BrowserTab, way: Way, link: Str = "My orders") -> BrowserTab {
   wait(3s)
   match way {
     :back => {
-      tab.click("Price list")
+      tab.click(link)
       tab.back()
     }
     :reload => tab.reload()
@@ -45,7 +47,7 @@ test "a design comes back as a suggestion left it, until it's posted" {
     design_wedding_sari(tab, "15000")
     tab.click(button)
     for way in Way.all {
-      tab = come_back(bina, tab, way)
+      tab = come_back(bina, tab, way, link: "Price list")
       expect tab.is_checked("Body: Indigo") and ticked(tab).join(", ") == features
       expect tab.value("Name your sari") == "Wedding sari" and tab.value("Your price (₹)") == price
       expect daily_pay(tab) == [pay]
@@ -118,5 +120,80 @@ test "whatever a buyer has done in the designer, it comes back as it stood" (
 test "each suggestion comes back on each screen, by each way back" {
   set_time_limit(3m)
   (screen, way) = (Screen.all[each(0..Screen.all.size)], Way.all[each(0..Way.all.size)])
-  always_comes_back(screen, [:dye(:indigo), :press(each(0, 1)), :leave(way)])
+  always_comes_back(screen, [:press(each(0, 1)), :leave(way)])
+}
+
+test "a design comes back after a second color was tried" {
+  always_comes_back(:change, [:dye(:leaf), :dye(:rose), :leave(:back), :leave(:reload)])
+}
+
+test "a change that came back can be saved, and one that's canceled or saved doesn't come back" {
+  (button, price) = each(("Save changes", 20_850), ("Cancel", 15_000))
+  play(() => {
+    (_, bina) = (stocked(), joined("bina"))
+    id = posted(bina, 15_000)
+    tab = bina.open_tab("/commissions/{id}/change")
+    tab.click("Offer ₹20,850")
+    _ = come_back(bina, tab, :reload)
+    tab.click(button)
+    expect terms_of(bina, id).offer.price == price
+
+    tab.click("Change")
+    expect tab.value("Your price (₹)") == "{price}" and not tab.is_visible("Discard")
+  })
+}
+
+test "a design doesn't stay on the device once its buyer has signed out" {
+  next_user = each("bina", "charu")
+  play(() => {
+    (_, _, tab) = (stocked(), joined("charu"), joined("bina").open_tab("/design"))
+    design_wedding_sari(tab, "15000")
+    wait(3s)
+    tab.click("Your account")
+    tab.click("Sign out")
+    sign_in_by_form(tab, next_user, "a-password")
+    expect tab.address() == "/design" and ticked(tab) == [] and tab.value("Name your sari") == ""
+  })
+}
+
+test "a design that was posted isn't posted again, if the reply is lost and the page is reloaded" {
+  play(() => {
+    (_, bina) = (stocked(), joined("bina"))
+    tab = bina.open_tab("/design")
+    design_wedding_sari(tab, "21000")
+    tab.set_network(:lost_reply(1))
+    tab.click("Post this offer")
+    tab.reload()
+    wait(1m)
+    expect bina.send(Server.orders.mine()).size == 1 and tab.value("Name your sari") == ""
+  })
+}
+
+test "a design that's being ordered again can be continued, if a feature was retired meanwhile" {
+  play(() => {
+    (admin, bina) = (stocked(), joined("bina"))
+    tab = bina.open_tab("/design/from/{posted(bina, 21_000)}")
+    tab.type("Your price (₹)", "15000")
+    tab.click("Leave out Brocade end panel")
+    before = form_of(tab)
+    admin.send(Server.price_list.set_retired(feature_named(admin, "Temple border").id, true))
+    _ = come_back(bina, tab, :reload)
+    tab.click("Continue here")
+    expect form_of(tab) == before and tab.has_text(css(".choice", showing: "Temple"), "Retired")
+  })
+}
+
+test "a buyer can still read a change that they hadn't saved when the offer was taken" {
+  play(() => {
+    (_, bina) = (stocked(), joined("bina"))
+    id = posted(bina, 21_000)
+    tab = bina.open_tab("/commissions/{id}/change")
+    note = "W".repeat(500)
+    tab.type("A note for the weaver (optional)", note)
+    take_as_shown(weaver("wasim"), id)
+    wait(15s)
+    expect tab.is_visible("See where it stands") and tab.has_text(css("main"), note)
+    tab.resize(390, 800)
+    expect not tab.overflows_horizontally(css("html"))
+  })
 }

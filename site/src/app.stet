@@ -35,8 +35,8 @@ claim never uses quote.Quote.daily_pay except [
   pay.Sums,
 ]
 
-// The page's settings, which an ordinary app leaves as they are.
-const config = site.Config {}
+// A device may be shared, so an unposted design doesn't stay on it after its buyer signs out.
+const config = site.Config { erase_unsent_at_sign_out: true }
 
 // Sends each person to the screen that they most likely came for.
 view Home() at "/" in Shell {

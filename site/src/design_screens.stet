@@ -1,4 +1,6 @@
-// The screens on which a buyer posts an offer, or changes one.
+// The screens on which a buyer posts an offer, or changes one. Each form autosaves its draft, since
+// what a page keeps by itself is lost once code has changed it, as a suggestion does.
+import drafts
 import editing { Draft }
 import router
 import widgets/toasts
@@ -67,6 +69,7 @@ view NewOffer(list: PriceList, earlier: Listing?) {
         router.push("/commissions/{id}")
       }
     >
+      <drafts.Autosave name="offer"/>
       <Designer offer={edit @draft} list={list} earlier_ids={[]}>
         <button class="primary">"Post this offer"</button>
       </Designer>
@@ -103,9 +106,10 @@ view ReviseScreen(id: Text) at "/commissions/{id}/change" in Shell {
         router.push("/commissions/{id}")
       }
     >
+      <drafts.Autosave name="offer"/>
       <Designer offer={edit @draft} list={@list} earlier_ids={@listing.terms.offer.feature_ids}>
         <button class="primary">"Save changes"</button>
-        <button type="button" on.click={router.push("/commissions/{id}")}>"Cancel"</button>
+        <button type="button" on.click={form.reset(); router.push("/commissions/{id}")}>"Cancel"</button>
       </Designer>
     </form>
   } else {

@@ -1,5 +1,6 @@
 // What goes around the screens.
 import avatar { Avatar }
+import drafts
 import icons { Icon }
 import router
 import widgets/dialog
@@ -38,7 +39,10 @@ pub view Shell(children: view()) in Layout {
       <Navigation me={@me}/>
       <AccountMenu me={@me}/>
     </header>
-    <main class="flow">children()</main>
+    <main class="flow">
+      <drafts.UnsavedDrafts/>
+      children()
+    </main>
   </div>
 }
 
