@@ -1,6 +1,6 @@
 // "Pay this weaver", as a coordinator uses it. The figures were worked out by hand.
 import test_tabs { BrowserTab, css }
-import server/scenarios { TestClient, wait }
+import server/scenarios { TestClient, checkpoint, wait }
 import ./account { joined }
 import ./cashier { enter, temple_sari }
 import ./loom { record_days }
@@ -79,6 +79,57 @@ test "a smaller amount pays the earliest saris, and the next starts at what's le
     tab.click(record)
     expect saris.new_entries() == [["paid 9700 First"], ["paid 1300 First", "paid 1500"], []]
     expect on_loom(saris.wasim) == ["₹17,186", "₹0"]
+  })
+}
+
+test "pressing Enter twice, or holding it, opens the dialog and records nothing" {
+  is_held = each(false, true)
+  play(() => {
+    saris = three_saris()
+    tab = saris.admin.open_tab("/ledger")
+    tick(tab, "Weaver", "wasim")
+    wait(1m)
+
+    since = checkpoint()
+    tab.focus(offer)
+    tab.key_down("enter")
+    if not is_held { tab.key_up("enter") }
+    expect not tab.is_focused(record)
+    for _ in 0..4 {
+      wait(200ms)
+      if is_held { tab.key_repeat("enter") } else { tab.press("enter") }
+    }
+
+    wait(1m)
+    expect saris.new_entries() == [[], [], []] and since.outgoing_calls("MAIL").is_empty()
+    expect shares(tab) == in_full
+  })
+}
+
+test "Enter in a field records nothing, and the button records it once however it's pressed" {
+  way = each("enter", "space", "double click", "tap")
+  play(() => {
+    saris = three_saris()
+    tab = paying(saris.admin)
+    tab.type(amount, "5000")
+    for field in [amount, reference] {
+      for key in ["enter", "shift+enter", "ctrl+enter"] { tab.press_in(field, key) }
+    }
+
+    wait(1s)
+    expect saris.new_entries() == [[], [], []] and shares(tab) == ["A ₹9,700 ₹5,000"]
+
+    for _ in 0..2 { tab.press("tab") }
+    expect tab.is_focused(record)
+    tab.set_network(:late_reply(1s))
+    match way {
+      "double click" => tab.double_click(record)
+      "tap" => tab.tap(record)
+      else => for _ in 0..2 { tab.press(way) }
+    }
+
+    wait(15s)
+    expect saris.new_entries() == [["paid 5000"], [], []] and tab.count(css("dialog")) == 0
   })
 }
 
