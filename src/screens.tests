@@ -1,10 +1,10 @@
 // What has to be true of every screen.
 import calls { Seen }
 import test_tabs { BrowserTab, css }
-import server/scenarios { TestClient }
+import server/scenarios { TestClient, stored_rows, wait }
 import ../share/catalog { FeatureDetails }
 import ../share/offer { Offer }
-import ./account { joined }
+import ./account { joined, signed_in }
 import ./cashier { enter, temple_sari }
 import ./loom { finish, record_days }
 import ./main { play }
@@ -44,6 +44,64 @@ test "no link leads to a refusal, whatever a weaver's role has become" {
 
 fn links_on(tab: BrowserTab) -> List<Text> {
   tab.texts(css("a[href]")).filter_map(text => tab.attribute(css("a[href]", text: text), "href"))
+}
+
+// This finds the buttons by itself, so it covers a dialog that's added to one of these screens.
+test "a second Enter on a button that opens a dialog saves nothing" {
+  set_time_limit(3m)
+  (person, screen) = each(
+    ("bina", "open"),
+    ("wasim", "open"),
+    ("wasim", "taken"),
+    ("admin", "open"),
+    ("admin", "taken"),
+    ("admin", "/ledger"),
+    ("admin", "/prices"),
+    ("admin", "/people"),
+  )
+
+  play(() => {
+    (admin, bina, wasim) = (stocked(), joined("bina"), invited("wasim", :weaver).0)
+    (open, taken) = (posted(bina, 21_000), temple_sari(bina, wasim))
+    enter(admin, taken, :received, 5_000)
+    address = match screen {
+      "open" => Text("/commissions/{open}")
+      "taken" => "/commissions/{taken}"
+      else => screen
+    }
+
+    tab = signed_in(person).open_tab(address)
+    show_every_button(tab, address)
+    var dialogs = 0
+    for label in tab.texts(css("main button")) {
+      button = css("main button", text: label)
+      if tab.count(button) != 1 or tab.is_disabled(button) { continue }
+      tab.press_in(button, "enter")
+      if tab.count(css("dialog")) > 0 {
+        dialogs += 1
+        before = saved_rows()
+        wait(200ms)
+        tab.press("enter")
+        expect saved_rows() == before
+      }
+
+      show_every_button(tab, address)
+    }
+
+    expect dialogs > 0
+  })
+}
+
+fn show_every_button(tab: BrowserTab, address: Str) {
+  tab.visit(address)
+  if address == "/ledger" {
+    for label in ["Filter by Weaver", "wasim"] { tab.click(label) }
+    tab.press("escape")
+  }
+}
+
+fn saved_rows() -> List<Text> {
+  ["commissions", "books", "features", "names"].flat_map(it => stored_rows(it)).map(it => it.value)
 }
 
 test "the longest text that anyone can enter fits on a phone, even with no spaces" {
