@@ -96,6 +96,7 @@ Each taken commission has one. It records money and moves none. Buyers pay the c
 - It goes to the commissions on which the weaver is owed, in the order that they were taken, by the time and not just the day. A tie goes to the one posted first. Each is paid in full before the next gets anything.
 - It passes over any that the coordinator ordered or took, and the dialog says how much that leaves for another coordinator to pay.
 - The dialog lists the commissions that the amount reaches, with what's owed on each and its share. It lists none for an amount that would be refused.
+- Only "Record payment" records it, by mouse, touch or keyboard. Enter in a field does nothing, and that button doesn't have the focus when the dialog opens.
 - Each share becomes an ordinary "Paid to the weaver" entry with the reference, and can be voided on its own.
 - What the weaver has to return on other commissions isn't taken off. The dialog gives its total, if there is any.
 - If what the weaver is owed on any commission changes just before the press, nothing is saved. The coordinator is told, their amount stays, and they can press again. That includes a payment which another day's wages have since made up for. A change on the buyer's side, or only in what's to be returned, doesn't stop it.

@@ -41,7 +41,11 @@ view PayDialog(name: Text, position: Position, on.close) {
   }
 
   <dialog.Dialog class="payday" aria-label="Pay {name}" on.close={on.close()}>
-    <form on.submit={await pay(form)}>
+    // The amount starts out valid, so a stray Enter would pay it all.
+    <form
+      on.submit={await pay(form)}
+      on.keydown={if event.key == "Enter" and event.in_text_field { event.prevent_default() }}
+    >
       <h2>"Pay {name}"</h2>
       if @for_others > 0 {
         <p class="alert warning">
