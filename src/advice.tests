@@ -1,11 +1,14 @@
 // What a buyer is told of an open offer that no weaver can take.
 import test_tabs { BrowserTab, css }
 import server/scenarios { wait }
+import ../share/amounts { rupees }
+import ../share/catalog { Motif }
 import ../share/offer { Offer }
 import ./account { joined }
 import ./main { play }
-import ./orders { march, wedding_sari }
-import ./price_list { stocked }
+import ./orders { march, terms_of, wedding_sari }
+import ./price_list { feature_named, set_minimum, stocked }
+import ./starter_list
 import ./weaving { weaver }
 
 with scenarios, test_tabs
@@ -41,5 +44,58 @@ test "an offer that's short and past its date gets the advice, with no button to
     tab.visit(fair)
     expect tab.texts(css(".alert")) == [only_the_date] and tab.count(css(".advice")) == 0
     expect weaver("wasim").send(Server.weaving.board()).is_empty()
+  })
+}
+
+type Date = unset | to_come | passed
+type Minimum = Int where 500 <= it <= 900
+type Shortfall = Int where -500 <= it <= 9_000
+
+// The design has each feature of the starter list whose drawing is chosen. This does its own sums.
+test "a buyer whose offer is short sees the lowest price and each removal, whatever its date" (
+  chosen: List<Motif>,
+  minimum: Minimum,
+  shortfall: Shortfall,
+  date: Date,
+) {
+  set_time_limit(3m)
+  features = starter_list.features.filter(it => chosen.has(it.motif))
+  lowest = 5_500 + 6 * minimum + features.sum(it => it.materials + it.days * minimum)
+  price = max(1, lowest - shortfall)
+  is_short = price < lowest
+  enough = features.filter(it => is_short and price + it.materials + it.days * minimum >= lowest)
+
+  play(() => {
+    (admin, bina) = (stocked(), joined("bina"))
+    id = bina.send(Server.orders.post(Offer {
+      title: "Sari",
+      price,
+      feature_ids: features.map(it => feature_named(bina, it.name).id),
+      needed_by: match date {
+        :unset => none
+        :to_come => march(31)
+        :passed => march(1)
+      },
+    }))
+
+    set_minimum(admin, minimum)
+    wait(24h)
+    tab = bina.open_tab("/orders")
+    expect tab.has_text(css(".card small"), rupees(lowest)) == is_short
+
+    for address in [Text("/commissions/{id}/change"), "/commissions/{id}"] {
+      tab.visit(address)
+      expect tab.count(css(".lowest"), showing: "{rupees(lowest)} (")
+        == if is_short { 1 } else { 0 }
+      expect removals(tab).map(it => Text(it.cut_text(" Without it").0))
+        == enough.map(it => Text(it.name))
+    }
+
+    // A button is there just if it would work.
+    expect (tab.count(css(".advice button")) > 0) == (is_short and date is not :passed)
+    if tab.count(css(".lowest button")) > 0 {
+      tab.click(css(".lowest button"))
+      expect terms_of(bina, id).status is :fair
+    }
   })
 }
