@@ -7,7 +7,7 @@ None.
 1. No weaver can take a commission that pays less than the daily minimum after materials, at the rates in force when they take it.
 2. Only one weaver ever takes a commission.
 3. Once it's taken, a commission's price, features, materials and days never change, whatever happens to the rates.
-4. A buyer whose offer falls short sees the lowest price that would do, and every single feature whose removal would be enough.
+4. A buyer whose open offer falls short sees the lowest price that would do, and every single feature whose removal would be enough, whatever its date.
 5. Daily pay is never shown as more than it is. So a commission's is never more than its earnings over the days recorded, apart from the figure labeled as agreed.
 6. A weaver is never bound to terms that they didn't see.
 7. Only a weaver takes a commission, in their own name, and never one that they ordered.
@@ -57,6 +57,7 @@ None.
 - A message says how many presses on a sari didn't count, or may not have, and stays until it's dismissed.
 - Pay under the minimum that applied when a commission was taken is marked "Under the minimum", on its screen and in the ledger, even if it was canceled.
 - An offer may say when the sari is needed, which can't be in the past. Once that day has ended in India, the offer leaves the board until its buyer changes the date. A weaver is warned if the weaving would run past it, but may still take it.
+- An offer that's both short and past its date says that both are in the way, on its screen and its buyer's card. Its screen has no "Offer it" or "Leave out", since it can't be saved without a new date. "Change" has them.
 - A buyer is emailed when their order is taken, finished or canceled, and a weaver when their commission is canceled. A disabled account gets no such mail. A change of rates sends none.
 - In the ledger, a name that two accounts share is followed by the email address.
 - Disabling someone, or lowering their role at all, withdraws every unaccepted invitation that they were the last to send. Its link is refused, the invitee leaves People, and the address is free again. Restoring the sender doesn't bring it back. Anyone who has accepted stays, and raising a role withdraws nothing.

@@ -47,6 +47,24 @@ test "an offer that's short and past its date gets the advice, with no button to
   })
 }
 
+test "a coordinator is told of both too, and the buyer mends both by changing the offer" {
+  play(() => {
+    (admin, bina) = (stocked(), joined("bina"))
+    id = bina.send(Server.orders.post(Offer { ..wedding_sari(bina, 15_000), needed_by: march(1) }))
+    wait(24h)
+    expect admin.open_tab("/commissions/{id}").texts(css(".alert"))
+      == [date_and_price, "No weaver can take this. It would need a price of ₹20,850."]
+
+    tab = bina.open_tab("/orders")
+    expect tab.is_visible("Needs a new date, and ₹20,850 or a simpler design")
+    for label in ["Wedding sari", "Change", "Offer ₹20,850", "Save changes"] { tab.click(label) }
+    expect tab.is_visible("That date has passed.")
+    tab.type("Needed by (optional)", "2027-04-10")
+    tab.click("Save changes")
+    expect terms_of(bina, id).status is :fair
+  })
+}
+
 type Date = unset | to_come | passed
 type Minimum = Int where 500 <= it <= 900
 type Shortfall = Int where -500 <= it <= 9_000

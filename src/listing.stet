@@ -11,7 +11,8 @@ import ./roles
 import ./state { State }
 import ./statement { Statement }
 
-// An open offer is `fair`, `short` or `lapsed`, which depends on today's rates and date.
+// An open offer is `fair`, `short` or `lapsed`, which depends on today's rates and date. One that
+// has lapsed may fall short too, so ask its quote.
 pub type Status = fair | short | lapsed | weaving | finished | withdrawn | canceled
 
 // All that someone's decision about a commission depends on. The page sends it back with the

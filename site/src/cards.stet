@@ -66,6 +66,8 @@ view ForBuyer(listing: Listing) {
   <small>
     if listing.terms.status is :short {
       "Needs {rupees(@quote.costing.lowest_price())}, or a simpler design"
+    } else if listing.terms.status is :lapsed and not @quote.is_fair() {
+      "Needs a new date, and {rupees(@quote.costing.lowest_price())} or a simpler design"
     } else if listing.weaver is some(weaver) {
       "Taken by {weaver}, at {rupees(listing.daily_pay)} a day"
     } else {

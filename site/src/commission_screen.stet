@@ -77,15 +77,17 @@ view NextStep(listing: Listing) {
   live terms = listing.terms
 
   match @terms.status {
-    :short if listing.actions.has(:revise) => <Mending listing={listing}/>
-    :short => {
-      lowest = rupees(@terms.quote.costing.lowest_price())
-      <p class="alert danger">"No weaver can take this. It would need a price of {lowest}."</p>
-    }
+    :short => <Shortfall listing={listing}/>
     :fair if listing.actions.has(:revise) => {
       <p class="muted">
         "This is on the weavers' board. You can change it until one of them takes it."
       </p>
+    }
+    :lapsed if not @terms.quote.is_fair() => {
+      <p class="alert warning">
+        "This has left the board, because its date has passed. Its price is too low as well, so a new date alone won't be enough."
+      </p>
+      <Shortfall listing={listing}/>
     }
     :lapsed => <p class="alert warning">"This has left the board, until its date is changed."</p>
     :weaving => {
@@ -103,12 +105,24 @@ view NextStep(listing: Listing) {
   }
 }
 
+// Tells its buyer how to mend a short offer, and anyone else what it needs.
+view Shortfall(listing: Listing) {
+  if listing.actions.has(:revise) {
+    <Mending listing={listing}/>
+  } else {
+    lowest = rupees(listing.terms.quote.costing.lowest_price())
+    <p class="alert danger">"No weaver can take this. It would need a price of {lowest}."</p>
+  }
+}
+
 view Mending(listing: Listing) {
   live offer = listing.terms.offer
   live decision = calls.deciding_on(listing.terms)
 
+  // An offer that's past its date can't be saved without a new one, which these buttons don't give.
   <Advice
     quote={listing.terms.quote}
+    has_buttons={listing.terms.status is not :lapsed}
     on.raise={await Server.orders.mend(@decision.seen, Offer { ..@offer, price: value })}
     on.remove={await Server.orders.mend(@decision.seen, @offer.without(value))}
   />

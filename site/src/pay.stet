@@ -45,7 +45,7 @@ pub view Sums(quote: Quote, earnings: Int, days_woven: DaysWoven = 0) {
 }
 
 // `on.remove` sends a feature's id.
-pub view Advice(quote: Quote, on.raise: Price, on.remove: Text) {
+pub view Advice(quote: Quote, has_buttons: Bool = true, on.raise: Price, on.remove: Text) {
   live lowest = quote.costing.lowest_price()
   live removals = quote.removals()
 
@@ -56,9 +56,11 @@ pub view Advice(quote: Quote, on.raise: Price, on.remove: Text) {
         <small>"The lowest acceptable price is"</small>
         "{rupees(@lowest)} ({rupees(@lowest - quote.price)} more)"
       </div>
-      <button type="button" aria-label="Offer {rupees(@lowest)}" on.click={on.raise(@lowest)}>
-        "Offer it"
-      </button>
+      if has_buttons {
+        <button type="button" aria-label="Offer {rupees(@lowest)}" on.click={on.raise(@lowest)}>
+          "Offer it"
+        </button>
+      }
     </div>
     if not @removals.is_empty() {
       <p>"Or leave out any one of these."</p>
@@ -71,9 +73,11 @@ pub view Advice(quote: Quote, on.raise: Price, on.remove: Text) {
           {line.name}
           <small>"Without it: {rupees(quote.without(line.id).daily_pay())} a day"</small>
         </div>
-        <button type="button" aria-label="Leave out {line.name}" on.click={on.remove(line.id)}>
-          "Leave out"
-        </button>
+        if has_buttons {
+          <button type="button" aria-label="Leave out {line.name}" on.click={on.remove(line.id)}>
+            "Leave out"
+          </button>
+        }
       </div>
     }
   </div>
