@@ -12,7 +12,7 @@
 /* The top bar is edged like a sari. */
 .shell > header { border-top: 4px solid var(--primary); box-shadow: inset 0 2px var(--zari) }
 .brand { white-space: nowrap; font-family: var(--font-heading) }
-h1, h2, p { overflow-wrap: anywhere }
+h1, h2, p, .toast { overflow-wrap: anywhere }
 h2 { font: 700 1.3125rem / 1.3 var(--font-heading) }
 main.flow > section { border-top-color: var(--zari) }
 .stats { margin-bottom: 2rem }

@@ -8,9 +8,9 @@ import ./cashier { temple_sari }
 import ./loom { record_days }
 import ./main { play }
 import ./office { cancel_as_shown }
-import ./orders
+import ./orders { posted }
 import ./price_list { stocked }
-import ./weaving { weaver }
+import ./weaving { take_as_shown, weaver }
 
 with scenarios, test_tabs
 
@@ -264,6 +264,26 @@ test "presses that are on their way count, even if the weaver finishes or leaves
   })
 }
 
+test "a weaver who reloads before their presses have been sent is told" {
+  play(() => {
+    work = work_at(0)
+    tab = work.open(:sari)
+    tab.set_network(:late_reply(1500ms))
+    for _ in 0..3 { tab.click(add) }
+    tab.reload()
+    wait(15s)
+    expect work.days() == 1 and tab.has_text(css("#notices"), "saved before you left")
+  })
+}
+
+test "forty quick presses all count, though their slow replies take over a minute" {
+  play(() => {
+    tab = work_at(0).open(:sari)
+    press_quickly(tab, add, 40, :slow_replies, false)
+    expect tab.is_visible("40 of 15 days woven 25 over") and messages(tab) == []
+  })
+}
+
 test "a weaver is told of presses that come just after their sari is canceled" {
   play(() => {
     work = work_at(0)
@@ -275,5 +295,18 @@ test "a weaver is told of presses that come just after their sari is canceled" {
       css(".toast"),
       "1 press on “Temple sari” didn't count. This commission has been canceled.",
     )
+  })
+}
+
+test "the message about a lost press fits on a phone, whatever the sari is called" {
+  play(() => {
+    (_, wasim, title) = (stocked(), weaver("wasim"), "W".repeat(80))
+    take_as_shown(wasim, posted(joined("bina"), 21_000, title))
+    tab = wasim.open_tab("/loom")
+    tab.resize(390, 800)
+    tab.set_network(:offline)
+    tab.click("Add a day to {title}")
+    wait(35s)
+    expect tab.is_visible("OK") and not tab.overflows_horizontally(css("html, .toast"))
   })
 }
