@@ -76,6 +76,10 @@ Of taking or mending an offer (src/weaving.stet, src/orders.stet):
 - The page only takes a commission after a yes in a dialog (site/src/app.stet).
 - A short offer's "Offer it" and "Leave out" are refused if the offer or figures that the page sent back have changed.
 
+Of recording days (src/weaving.stet):
+- A call adds or takes off exactly the days that it names, and changes nothing else in any commission. One that's refused changes nothing. That each press makes one such call is only tested.
+- A sari's weaver isn't refused while it's on the loom, unless the count would go below 0 or above 99,999.
+
 Of every price and design (share/quote.stet, src/same_price.stet):
 - Daily pay is the price less materials, over the agreed days or the recorded ones, whichever are more, rounded down.
 - An average daily pay is all the earnings over all the days, rounded down. It's never more than the best-paid commission in it earns.
@@ -116,6 +120,11 @@ On every change, and not proved: that each commission which it touches can still
 ## What's only tested
 - All that the page shows, including its buttons, which figures and features it passes to the sums, and how it writes an amount.
 - That the terms, days and entries which the page sends back are those that the person was shown, and that a weaver was asked about.
+- That every press which adds a day or takes one off counts once, or the weaver is told, through double clicks, slow or lost replies and outages (src/days.tests).
+- That disabling or demoting someone withdraws just the unaccepted invitations that they last sent, which is compared with a plain model, and that an earlier release's stay (src/invitations.tests). The compiler checks that nothing else in the server invites, disables or changes a role.
+- That an unsaved design comes back as it stood, and goes at Cancel or a sign-out (src/coming_back.tests).
+- That a short offer's buyer is shown the lowest price and each removal, whatever its date (src/advice.tests).
+- That Enter in the payment's fields records nothing, and that a second Enter saves nothing in a dialog which the first opened (src/pay_dialog.tests, src/screens.tests).
 - That the other things which are allowed do go through, and save what was asked for. src/model.tests compares the server with a plain model of the rules.
 - That a list has nothing which belongs on another screen, that the ledger leaves nothing out, and the order of each.
 - That no count, order, id or other reply gives away a hidden commission or an email address (src/access.tests).
@@ -139,7 +148,7 @@ On every change, and not proved: that each commission which it touches can still
 - src/ is the server, with its tests. state.stet has the data, commission_rules.stet how it may change, and access.stet who may see and do what. book.stet works out what's due and what's left, cashier.stet records and voids entries, and payday.stet pays a weaver in one go. closed.stet, privacy.stet and same_price.stet hold only proofs.
 - site/src/ is the page, which starts in app.stet.
 
-The page uses Stet's look, data tables, dialogs, menus, toasts and icons. A commission's bill is a plain table and not extra/data_table, since it's a few fixed lines over a total, with nothing to sort or filter. A cash book's entries are a plain list for the same reason: there are a few on each side, in the order that they were recorded. A payment's shares are a plain table too, since their order is the rule and mustn't be sorted or filtered. The board is cards and not a data table, since each offer leads with its drawing.
+The page uses Stet's look, data tables, dialogs, menus, toasts, drafts and icons. A commission's bill is a plain table and not extra/data_table, since it's a few fixed lines over a total, with nothing to sort or filter. A cash book's entries are a plain list for the same reason: there are a few on each side, in the order that they were recorded. A payment's shares are a plain table too, since their order is the rule and mustn't be sorted or filtered. The board is cards and not a data table, since each offer leads with its drawing.
 
 ## Putting it online
 Stet's pages are experimental.
