@@ -2,7 +2,7 @@
 import test_tabs { BrowserTab, css }
 import server/scenarios { TestClient, wait }
 import ../share/colors { Color }
-import ./account { joined, sign_in_by_form }
+import ./account { joined, sign_in_by_form, signed_in }
 import ./designer { design_wedding_sari }
 import ./listing { daily_pay }
 import ./main { play }
@@ -153,6 +153,20 @@ test "a design doesn't stay on the device once its buyer has signed out" {
     tab.click("Sign out")
     sign_in_by_form(tab, next_user, "a-password")
     expect tab.address() == "/design" and ticked(tab) == [] and tab.value("Name your sari") == ""
+  })
+}
+
+test "a design stays if its buyer's session ends, and they sign in again" {
+  play(() => {
+    (_, bina) = (stocked(), joined("bina"))
+    tab = bina.open_tab("/design")
+    design_wedding_sari(tab, "15000")
+    tab.click("Offer ₹20,850")
+    before = form_of(tab)
+    signed_in("bina").send(Server.account.change_password("a-password", "another-password"))
+    wait(1m)
+    sign_in_by_form(tab, "bina", "another-password")
+    expect form_of(tab) == before
   })
 }
 

@@ -109,7 +109,9 @@ view ReviseScreen(id: Text) at "/commissions/{id}/change" in Shell {
       <drafts.Autosave name="offer"/>
       <Designer offer={edit @draft} list={@list} earlier_ids={@listing.terms.offer.feature_ids}>
         <button class="primary">"Save changes"</button>
-        <button type="button" on.click={form.reset(); router.push("/commissions/{id}")}>"Cancel"</button>
+        <button type="button" on.click={form.reset(); router.push("/commissions/{id}")}>
+          "Cancel"
+        </button>
       </Designer>
     </form>
   } else {
