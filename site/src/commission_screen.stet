@@ -90,7 +90,9 @@ view NextStep(listing: Listing) {
       <Shortfall listing={listing}/>
     }
     :lapsed => <p class="alert warning">"This has left the board, until its date is changed."</p>
-    :weaving => <p class="muted">"These terms are fixed, even if the cooperative's rates change."</p>
+    :weaving => <p class="muted">
+      "These terms are fixed, even if the cooperative's rates change."
+    </p>
     :canceled => {
       <p class="alert warning">"The cooperative canceled this: {listing.cancel_reason else ""}"</p>
     }

@@ -109,7 +109,13 @@ view ReviseScreen(id: Text) at "/commissions/{id}/change" in Shell {
       <drafts.Autosave name="offer"/>
       <Designer offer={edit @draft} list={@list} earlier_ids={@listing.terms.offer.feature_ids}>
         <button class="primary">"Save changes"</button>
-        <button type="button" on.click={form.reset(); router.push("/commissions/{id}")}>
+        <button
+          type="button"
+          on.click={
+            form.reset()
+            router.push("/commissions/{id}")
+          }
+        >
           "Cancel"
         </button>
       </Designer>
