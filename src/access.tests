@@ -6,14 +6,16 @@ import ../share/amounts { Price }
 import ../share/catalog { Motif }
 import ../share/colors { Color, Colors }
 import ../share/offer { Offer }
-import ./account { joined, signed_in }
-import ./cashier { enter, void_entry }
+import ./helpers {
+  edit_feature, enter, invited, joined, posted, signed_in, stocked, take_as_shown, terms_of,
+  void_entry, weaver, wedding_sari,
+}
 import ./main { play }
-import ./orders { posted, terms_of, wedding_sari }
 import ./payday { Arrears }
-import ./people { invited }
-import ./price_list { edit_feature, stocked }
-import ./weaving { take_as_shown, weaver }
+import ./people
+import ./price_list
+import ./orders
+import ./weaving
 
 // This fails if a user can see or change what's another's, or use what's only for staff. It finds
 // each export by itself. What the app is meant to share is listed here.

@@ -4,12 +4,13 @@ import server/scenarios { wait }
 import ../share/amounts { rupees }
 import ../share/catalog { Motif }
 import ../share/offer { Offer }
-import ./account { joined }
+import ./helpers {
+  feature_named, joined, march, set_minimum, stocked, terms_of, weaver, wedding_sari,
+}
 import ./main { play }
-import ./orders { march, terms_of, wedding_sari }
-import ./price_list { feature_named, set_minimum, stocked }
 import ./starter_list
-import ./weaving { weaver }
+import ./orders
+import ./weaving
 
 with scenarios, test_tabs
 

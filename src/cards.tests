@@ -1,22 +1,16 @@
 // The board and a buyer's orders. The figures were worked out by hand, from the starter list.
 import calls { Seen }
-import test_tabs { BrowserTab, css }
+import test_tabs { css }
 import server/scenarios { becomes_true, wait }
 import ../share/offer { Offer }
-import ./account { joined }
-import ./cashier { enter, temple_sari }
+import ./helpers {
+  cancel_as_shown, enter, in_cards, joined, march, posted, set_minimum, stocked, take_as_shown,
+  temple_sari, terms_of, weaver, wedding_sari,
+}
 import ./main { play }
-import ./office { cancel_as_shown }
-import ./orders { march, posted, terms_of, wedding_sari }
-import ./price_list { set_minimum, stocked }
-import ./weaving { take_as_shown, weaver }
+import ./orders
 
 with scenarios, test_tabs
-
-// Returns the text of one part of each card in a list.
-pub fn in_cards(tab: BrowserTab, list: Str, part: Str) -> List<Text> {
-  tab.texts(css("[aria-label='{list}'] {part}"))
-}
 
 test "a weaver starts at the board, which follows new offers and new rates" {
   play(() => {

@@ -1,46 +1,21 @@
 // The figures were worked out by hand. The temple sari takes ₹10,350 of materials and 15 days.
-import calls { CallError }
+import calls
 import server/scenarios { TestClient }
-import ../share/amounts { Price }
 import ../share/cash { Bearer }
-import ./account { joined }
-import ./loom { finish, record_days }
+import ./helpers {
+  as_shown, balances, cancel_as_shown, edit_rates, enter, finish, invited, joined, posted,
+  record_days, set_minimum, stocked, temple_sari, void_entry, weaver,
+}
 import ./main { play }
-import ./office { as_shown, cancel_as_shown }
-import ./orders { posted }
-import ./people { invited }
-import ./price_list { edit_rates, set_minimum, stocked }
-import ./weaving { take_as_shown, weaver }
+import ./orders
+import ./people
+import ./office
 
 with scenarios
-
-pub fn temple_sari(buyer: TestClient, taker: TestClient, price: Price = 20_850) -> Text {
-  id = posted(buyer, price, "Temple sari")
-  take_as_shown(taker, id)
-  id
-}
-
-pub fn enter(user: TestClient, id: Str, kind: Kind, amount: Amount, reference: Reference = "") {
-  user.send(Server.cashier.record(as_shown(user, id), kind, amount, reference))
-}
-
-pub fn void_entry(user: TestClient, id: Str, side: cash.Side, at: Int) {
-  shown = user.send(Server.orders.one(id))
-  entries = (if side is :buyer { shown.buyer_side } else { shown.weaver_side })?.entries else []
-  user.send(Server.cashier.void(as_shown(user, id), entries[at].id, "A slip."))
-}
 
 fn refusal(user: TestClient, id: Str, kind: Kind, amount: Amount) -> Text {
   enter(user, id, kind, amount) catch e { return e.message }
   "It went through."
-}
-
-// What the buyer owes and is owed back, and what the weaver is owed and has to return.
-pub fn balances(coordinator: TestClient, id: Str) -> List<Int> {
-  shown = coordinator.send(Server.orders.one(id))
-  (some(buyer), some(taker)) =
-    (shown.buyer_side?.balance, shown.weaver_side?.balance) else return []
-  [buyer.owed, buyer.owed_back, taker.owed, taker.owed_back]
 }
 
 test "a buyer may pay ahead up to the price, and a weaver is paid no more than is due" {

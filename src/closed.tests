@@ -2,14 +2,13 @@
 import calls { Seen }
 import test_tabs { BrowserTab, css }
 import server/scenarios { TestClient, kill, start }
-import ./account { joined }
-import ./cards { in_cards }
-import ./listing { daily_pay }
+import ./helpers {
+  cancel_as_shown, daily_pay, edit_feature, edit_rates, in_cards, invited, joined, posted, stocked,
+  terms_of,
+}
 import ./main { play }
-import ./office { cancel_as_shown }
-import ./orders { posted, terms_of }
-import ./people { invited }
-import ./price_list { edit_feature, edit_rates, stocked }
+import ./orders
+import ./people
 
 with scenarios, test_tabs
 

@@ -2,14 +2,14 @@
 import test_tabs { BrowserTab, css }
 import server/scenarios { TestClient, wait }
 import ../share/colors { Color }
-import ./account { joined, sign_in_by_form, signed_in }
-import ./designer { design_wedding_sari }
-import ./listing { daily_pay }
+import ./helpers {
+  daily_pay, design_wedding_sari, feature_named, joined, posted, sign_in_by_form, signed_in,
+  stocked, take_as_shown, terms_of, ticked, weaver,
+}
 import ./main { play }
-import ./order_again { ticked }
-import ./orders { posted, terms_of }
-import ./price_list { feature_named, stocked }
-import ./weaving { take_as_shown, weaver }
+import ./account
+import ./orders
+import ./price_list
 
 with scenarios, test_tabs
 

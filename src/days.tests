@@ -3,14 +3,12 @@ import test_server { NetworkMode }
 import test_tabs { BrowserTab, css }
 import server/scenarios { TestClient, wait }
 import ../share/amounts { DaysWoven }
-import ./account { joined, signed_in }
-import ./cashier { temple_sari }
-import ./loom { record_days }
+import ./helpers {
+  cancel_as_shown, joined, posted, record_days, signed_in, stocked, take_as_shown, temple_sari,
+  weaver,
+}
 import ./main { play }
-import ./office { cancel_as_shown }
-import ./orders { posted }
-import ./price_list { stocked }
-import ./weaving { take_as_shown, weaver }
+import ./orders
 
 with scenarios, test_tabs
 

@@ -1,21 +1,15 @@
 // A buyer designs a sari. The figures were worked out by hand, from the starter list.
 import test_tabs { BrowserTab, css, open_tab }
 import server/scenarios { becomes_true, wait }
-import ./account { join_by_form, joined }
-import ./listing { daily_pay }
+import ./helpers {
+  daily_pay, design_wedding_sari, feature_named, join_by_form, joined, posted, set_minimum, stocked,
+  take_as_shown, weaver,
+}
 import ./main { play }
-import ./orders { posted, terms_of }
-import ./price_list { feature_named, set_minimum, stocked }
-import ./weaving { take_as_shown, weaver }
+import ./orders
+import ./price_list
 
 with scenarios, test_tabs
-
-// This takes ₹10,350 of materials and 15 days, so its lowest price is ₹20,850.
-pub fn design_wedding_sari(tab: BrowserTab, price: Str) {
-  for name in ["Temple border", "Brocade end panel", "Hand-tied tassels"] { tab.click(name) }
-  tab.type("Name your sari", "Wedding sari")
-  tab.type("Your price (₹)", price)
-}
 
 fn suggested(tab: BrowserTab) -> List<Text> {
   names = ["Zari buttas", "Temple border", "Brocade end panel", "Hand-tied tassels"]

@@ -1,11 +1,12 @@
 // What becomes of an invitation when whoever sent it is disabled or demoted.
-import test_tabs { css }
+import test_tabs
 import server/scenarios { TestClient, anonymous, checkpoint, kill, start, wait }
-import ./account { joined, mailed_code, signed_in }
+import ./helpers { id_of, invited, joined, mailed_code, signed_in }
 import ./main { play, play_on }
-import ./people { id_of, invited }
 import ./reset
 import ./roles { Role }
+import ./people
+import ./account
 
 with scenarios
 

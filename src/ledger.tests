@@ -1,16 +1,13 @@
 import test_tabs { css }
 import server/scenarios
 import ../share/offer { Offer }
-import ./account { joined }
-import ./cashier { enter, temple_sari }
-import ./loom { finish, record_days }
+import ./helpers {
+  cancel_as_shown, enter, finish, invited, joined, posted, record_days, set_minimum, stocked,
+  take_as_shown, temple_sari, weaver,
+}
 import ./main { play }
-import ./office { cancel_as_shown }
-import ./orders { posted }
-import ./people { invited }
-import ./price_list { set_minimum, stocked }
-import ./weaving { take_as_shown, weaver }
 import ../share/cash
+import ./orders
 
 with scenarios
 

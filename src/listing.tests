@@ -1,16 +1,14 @@
 // What a commission's screen shows and offers. The figures were worked out by hand.
 import test_tabs { BrowserTab, css }
 import server/scenarios { becomes_true, wait }
-import ./account { joined }
-import ./loom { finish }
+import ./helpers {
+  daily_pay, finish, joined, march, posted, set_minimum, set_price, set_tassel_days, stocked,
+  take_as_shown, terms_of, weaver, wedding_sari,
+}
 import ./main { play }
-import ./orders { march, posted, set_price, terms_of, wedding_sari }
-import ./price_list { set_minimum, stocked }
-import ./weaving { set_tassel_days, take_as_shown, weaver }
+import ./orders
 
 with scenarios, test_tabs
-
-pub fn daily_pay(tab: BrowserTab) -> List<Text> { tab.texts(css(".daily-pay strong")) }
 
 test "a commission shows its sums, its bill and the motifs that were chosen" {
   play(() => {

@@ -1,30 +1,19 @@
 // A weaver's work, from taking it to finishing it.
 import calls { Seen }
 import test_tabs { css }
-import server/scenarios { TestClient, becomes_true }
-import ../share/amounts { DaysWoven }
+import server/scenarios { becomes_true }
 import ../share/offer { Offer }
+import ./helpers {
+  cancel_as_shown, enter, finish, in_cards, invited, joined, march, posted, record_days,
+  set_minimum, stocked, take_as_shown, temple_sari, terms_of, weaver, wedding_sari,
+}
 import ./roles { Role }
-import ./account { joined }
-import ./cards { in_cards }
-import ./cashier { enter, temple_sari }
 import ./main { play }
-import ./office { cancel_as_shown }
-import ./orders { march, posted, terms_of, wedding_sari }
-import ./people { invited }
-import ./price_list { set_minimum, stocked }
-import ./weaving { take_as_shown, weaver }
+import ./weaving
+import ./orders
+import ./people
 
 with scenarios
-
-pub fn record_days(user: TestClient, id: Str, total: DaysWoven) {
-  so_far = user.send(Server.orders.one(id)).days_woven
-  user.send(Server.weaving.add_days(id, total - so_far))
-}
-
-pub fn finish(user: TestClient, id: Str) {
-  user.send(Server.weaving.finish(Seen.of(terms_of(user, id))))
-}
 
 test "only its weaver records the work, and only until it's finished" {
   play(() => {

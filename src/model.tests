@@ -5,15 +5,17 @@ import server/scenarios { TestClient, kill, start }
 import ../share/cash { Amount, Bearer, Kind }
 import ../share/offer { Offer }
 import ./cashier
+import ./helpers {
+  arrears_as_shown, enter, feature_named, invited, set_minimum, set_tassel_days, stocked,
+}
 import ./ledger
 import ./listing { Listing, Standing, Status }
 import ./main { play }
 import ./office
-import ./orders { terms_of }
-import ./payday { arrears_as_shown }
-import ./people { invited }
-import ./price_list { feature_named, set_minimum, stocked }
-import ./weaving { set_tassel_days }
+import ./orders
+import ./weaving
+import ./payday
+import ./people
 
 with scenarios
 

@@ -1,15 +1,12 @@
 import server/scenarios { Checkpoint, checkpoint, last_as_reply, wait }
 import ../share/cash { Kind }
-import ./account { joined }
-import ./cashier { enter, temple_sari, void_entry }
-import ./loom { finish, record_days }
+import ./helpers {
+  arrears_as_shown, cancel_as_shown, enter, finish, invited, joined, pay_as_shown, posted,
+  record_days, set_minimum, stocked, take_as_shown, temple_sari, three_saris, void_entry, weaver,
+}
 import ./main { play }
-import ./office { cancel_as_shown }
-import ./orders { posted }
-import ./payday { arrears_as_shown, pay_as_shown, three_saris }
-import ./people { invited }
-import ./price_list { set_minimum, stocked }
-import ./weaving { take_as_shown, weaver }
+import ./people
+import ./payday
 
 with scenarios
 

@@ -1,28 +1,17 @@
 import test_tabs { css }
-import server/scenarios { TestClient, wait }
-import ./account { joined }
-import ./cards { in_cards }
-import ./listing { Listing, Terms }
-import ./loom { finish, record_days }
+import server/scenarios { wait }
+import ./helpers {
+  as_shown, cancel_as_shown, finish, in_cards, invited, joined, posted, record_days, stocked,
+  take_as_shown, terms_of, weaver,
+}
+import ./listing { Terms }
 import ./main { play }
-import ./orders { posted, terms_of }
-import ./people { invited }
-import ./price_list { stocked }
-import ./weaving { take_as_shown, weaver }
+import ./weaving
+import ./people
 
 with scenarios
 
-pub const cooperative_bears = "The cooperative, with nothing due from the buyer"
-
-// What the page would send back with a decision about money.
-pub fn as_shown(user: TestClient, id: Str) -> Seen<Standing> {
-  Listing { terms, days_woven, book_changes, .. } = user.send(Server.orders.one(id))
-  Seen.of(Standing { terms, days_woven, book_changes })
-}
-
-pub fn cancel_as_shown(user: TestClient, id: Str, bearer: Bearer? = :buyer) {
-  user.send(Server.office.cancel(as_shown(user, id), "The loom broke.", bearer))
-}
+const cooperative_bears = "The cooperative, with nothing due from the buyer"
 
 test "only a coordinator cancels, and the terms stay with no second weaver" {
   play(() => {

@@ -2,9 +2,9 @@ import server/scenarios { kill, start, stored_rows }
 import ../share/catalog { FeatureDetails }
 import ./access { Found }
 import ./commission { Commission }
+import ./helpers { edit_feature, stocked }
 import ./listing
 import ./main { play }
-import ./price_list { edit_feature, stocked }
 
 test "an offer that closed with no figures gets those of the first start, and keeps them" {
   now = Moment.epoch()

@@ -2,12 +2,13 @@
 import test_tabs { BrowserTab, css }
 import server/scenarios { TestClient, wait }
 import ../share/offer { Offer }
-import ./account { joined }
-import ./loom { finish }
+import ./helpers {
+  edit_feature, feature_named, finish, joined, march, stocked, take_as_shown, ticked, weaver,
+  wedding_sari,
+}
 import ./main { play }
-import ./orders { march, wedding_sari }
-import ./price_list { edit_feature, feature_named, stocked }
-import ./weaving { take_as_shown, weaver }
+import ./orders
+import ./price_list
 
 with scenarios, test_tabs
 
@@ -24,10 +25,6 @@ fn set_retired(coordinator: TestClient, name: Str, is_retired: Bool) {
 }
 
 fn changes(tab: BrowserTab) -> List<Text> { tab.texts(css(".design-changes li")) }
-
-pub fn ticked(tab: BrowserTab) -> List<Text> {
-  tab.texts(css(".choice strong")).filter(name => tab.is_checked(name))
-}
 
 const note_field = "A note for the weaver (optional)"
 

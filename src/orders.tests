@@ -1,35 +1,14 @@
 // These use the starter list: a minimum of ₹700 a day, and ₹5,500 and 6 days for a plain sari.
-import time
-import server/scenarios { TestClient, wait }
-import ../share/amounts { Price }
-import ../share/offer { Title }
-import ./account { joined }
-import ./loom { finish }
+import server/scenarios { wait }
+import ../share/offer
+import ./helpers {
+  feature_named, finish, invited, joined, march, posted, set_minimum, set_price, stocked,
+  take_as_shown, terms_of, weaver, wedding_sari,
+}
 import ./main { play }
-import ./people { invited }
-import ./price_list { feature_named, set_minimum, stocked }
-import ./weaving { take_as_shown, weaver }
+import ./price_list
 
 with scenarios
-
-// This takes ₹10,350 of materials and 15 days, so its lowest price is ₹20,850.
-pub fn wedding_sari(buyer: TestClient, price: Price, title: Title = "Wedding sari") -> Offer {
-  names = ["Temple border", "Brocade end panel", "Hand-tied tassels"]
-  Offer { title, price, feature_ids: names.map(name => feature_named(buyer, name).id) }
-}
-
-pub fn posted(buyer: TestClient, price: Price, title: Title = "Wedding sari") -> Text {
-  buyer.send(Server.orders.post(wedding_sari(buyer, price, title)))
-}
-
-pub fn terms_of(user: TestClient, id: Str) -> Terms { user.send(Server.orders.one(id)).terms }
-
-pub fn set_price(buyer: TestClient, id: Str, price: Price) {
-  offer = terms_of(buyer, id).offer
-  _ = buyer.send(Server.orders.revise(id, Edit.of(offer, Offer { ..offer, price })))
-}
-
-pub fn march(day: Int) -> time.Date { time.Date.of(2027, 3, day) else panic("no such day") }
 
 test "nobody can post an offer before the rates are set" {
   play(() => {

@@ -4,15 +4,12 @@ import test_tabs { BrowserTab, css }
 import server/scenarios { TestClient }
 import ../share/amounts { DaysWoven, rupees }
 import ../share/offer { Offer }
-import ./account { joined }
-import ./cards { in_cards }
-import ./listing { daily_pay }
-import ./loom { finish, record_days }
+import ./helpers {
+  cancel_as_shown, daily_pay, finish, in_cards, joined, posted, record_days, set_minimum, stocked,
+  take_as_shown, weaver,
+}
 import ./main { play }
-import ./office { cancel_as_shown }
-import ./orders { posted }
-import ./price_list { set_minimum, stocked }
-import ./weaving { take_as_shown, weaver }
+import ./orders
 
 with scenarios, test_tabs
 

@@ -1,14 +1,11 @@
 // "Pay this weaver", as a coordinator uses it. The figures were worked out by hand.
 import test_tabs { BrowserTab, css }
 import server/scenarios { TestClient, checkpoint, wait }
-import ./account { joined }
-import ./cashier { enter, temple_sari }
-import ./loom { record_days }
+import ./helpers {
+  enter, entries_on, invited, joined, pay_as_shown, record_days, stocked, temple_sari, three_saris,
+  weaver,
+}
 import ./main { play }
-import ./payday { entries_on, pay_as_shown, three_saris }
-import ./people { invited }
-import ./price_list { stocked }
-import ./weaving { weaver }
 
 with scenarios, test_tabs
 

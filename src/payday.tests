@@ -1,79 +1,20 @@
 // The figures were worked out by hand. The temple sari takes ₹10,350 of materials and 15 days.
 import server/private_rows
 import server/saved_state
-import server/scenarios { TestClient, kill, start, wait }
+import server/scenarios { kill, start }
 import ../share/catalog
 import ../share/offer { Offer }
 import ../share/quote
-import ./account { joined }
-import ./cashier { balances, enter, temple_sari, void_entry }
-import ./loom { finish, record_days }
+import ./helpers {
+  Saris, arrears_as_shown, balances, cancel_as_shown, enter, entries_on, invited, joined,
+  pay_as_shown, posted, record_days, stocked, temple_sari, three_saris, void_entry, weaver,
+}
 import ./main { play }
-import ./office { cancel_as_shown }
-import ./orders { posted }
-import ./people { invited }
-import ./price_list { stocked }
 import ./roles
-import ./weaving { take_as_shown, weaver }
+import ./orders
+import ./people
 
 with scenarios
-
-pub data Saris {
-  admin: TestClient,
-  bina: TestClient,
-  wasim: TestClient,
-  wasim_id: Text,
-  a: Text,
-  b: Text,
-  c: Text,
-}
-
-// Wasim is owed ₹9,700 on A, ₹2,800 on B and ₹17,186 on C, which were posted in the other order.
-pub fn three_saris() -> Saris {
-  (admin, bina, (wasim, wasim_id)) = (stocked(), joined("bina"), invited("wasim", :weaver))
-  (c, b) = (posted(bina, 25_000, "C"), posted(bina, 20_850, "B"))
-  a = bina.send(Server.orders.post(Offer { title: "A", price: 9_700 }))
-  for id in [copy a, copy b, copy c] {
-    take_as_shown(wasim, id)
-    wait(24h)
-  }
-
-  finish(wasim, a)
-  record_days(wasim, b, 4)
-  enter(admin, b, :paid, 10_350)
-  record_days(wasim, c, 7)
-  cancel_as_shown(admin, c, :cooperative)
-  Saris { admin, bina, wasim, wasim_id, a, b, c }
-}
-
-// A fourth sari leaves Wasim with ₹10,350 to return.
-pub fn Saris.overpay(self) -> Text {
-  id = temple_sari(@bina, @wasim)
-  enter(@admin, id, :paid, 10_350)
-  cancel_as_shown(@admin, id, none)
-  id
-}
-
-pub fn arrears_as_shown(user: TestClient, weaver_id: Str) -> Seen<Arrears> {
-  Seen.of(user.send(Server.payday.position(weaver_id)).arrears)
-}
-
-pub fn pay_as_shown(user: TestClient, weaver_id: Str, amount: Amount, reference: Reference = "") {
-  user.send(Server.payday.pay(arrears_as_shown(user, weaver_id), amount, reference))
-}
-
-// The entries on the weaver's side of a commission.
-pub fn entries_on(user: TestClient, id: Str) -> List<Text> {
-  entries = user.send(Server.orders.one(id)).weaver_side?.entries else []
-  entries.map(it => Text("{it.kind.name} {it.amount} {it.reference}".trim()))
-}
-
-// The entries on A, B and C, apart from the one that B began with.
-pub fn Saris.new_entries(self) -> List<List<Text>> {
-  [entries_on(@admin, @a), entries_on(@admin, @b)[1..], entries_on(@admin, @c)]
-}
-
-pub fn Saris.owed(self) -> List<Int> { [@a, @b, @c].map(id => balances(@admin, id)[2]) }
 
 fn listed(debts: [Debt]) -> List<Text> { debts.map(debt => "{debt.title} {debt.owed}") }
 

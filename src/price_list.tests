@@ -1,47 +1,15 @@
 import calls { Seen }
 import test_tabs { css }
-import server/scenarios { TestClient, anonymous, becomes_true, wait }
-import ./account { joined, signed_in }
+import server/scenarios { anonymous, becomes_true, wait }
+import ./helpers {
+  edit_feature, feature_named, invited, joined, march, posted, set_minimum, signed_in, stocked,
+  take_as_shown, terms_of, weaver, wedding_sari,
+}
 import ./main { play }
-import ./orders { march, posted, terms_of, wedding_sari }
-import ./people { invited }
-import ./weaving { take_as_shown, weaver }
-import ../share/amounts
 import ../share/offer { Offer }
+import ./orders
 
 with scenarios
-
-// Loads the starter list, and returns the admin who did.
-pub fn stocked() -> TestClient {
-  admin = signed_in("admin")
-  admin.send(Server.price_list.load_starter_list())
-  admin
-}
-
-pub fn feature_named(user: TestClient, name: Str) -> Feature {
-  features = user.send(Server.price_list.get()).features
-  copy (features.first_where(it => it.details.name == name) else panic("it isn't listed"))
-}
-
-pub fn set_minimum(coordinator: TestClient, daily_minimum: amounts.Wage) {
-  edit_rates(coordinator, it => { it.daily_minimum = daily_minimum })
-}
-
-pub fn edit_rates(coordinator: TestClient, make_edit: fn(edit Rates)) {
-  rates = coordinator.send(Server.price_list.get()).rates else panic("no rates are set")
-  var edited = copy rates
-  make_edit(edit edited)
-  _ = coordinator.send(Server.price_list.set_rates(Edit<Rates?>.of(rates, edited)))
-}
-
-pub fn edit_feature(coordinator: TestClient, name: Str, make_edit: fn(edit FeatureDetails)) {
-  feature = feature_named(coordinator, name)
-  var details = copy feature.details
-  make_edit(edit details)
-  _ = coordinator.send(
-    Server.price_list.update_feature(feature.id, Edit.of(feature.details, details))
-  )
-}
 
 const stripes = FeatureDetails { name: "Stripes", motif: :stripes, materials: 300, days: 1 }
 

@@ -5,17 +5,21 @@ import tasks
 import server/scenarios { Call, Reply, anonymous, checkpoint, wait }
 import ../share/catalog { FeatureDetails, Rates }
 import ../share/offer { Offer }
-import ./account { joined, mailed_code, signed_in }
-import ./cashier { balances, temple_sari }
+import ./helpers {
+  arrears_as_shown, as_shown, balances, feature_named, invited, joined, mailed_code, posted,
+  signed_in, stocked, take_as_shown, taking, temple_sari, terms_of, three_saris, weaver,
+  wedding_sari,
+}
 import ./main { play }
-import ./office { as_shown }
-import ./orders { posted, terms_of, wedding_sari }
-import ./payday { arrears_as_shown, three_saris }
-import ./people { invited }
-import ./price_list { feature_named, stocked }
 import ./reset
 import ./starter_list
-import ./weaving { take_as_shown, taking, weaver }
+import ./orders
+import ./price_list
+import ./office
+import ./people
+import ./weaving
+import ./cashier
+import ./payday
 
 with scenarios
 

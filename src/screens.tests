@@ -1,19 +1,20 @@
 // What has to be true of every screen.
-import calls { Seen }
+import calls
 import test_tabs { BrowserTab, css }
 import server/scenarios { TestClient, stored_rows, wait }
 import ../share/catalog { FeatureDetails }
 import ../share/offer { Offer }
-import ./account { joined, signed_in }
-import ./cashier { enter, temple_sari }
-import ./loom { finish, record_days }
+import ./helpers {
+  as_shown, enter, finish, invited, joined, posted, record_days, signed_in, stocked, take_as_shown,
+  temple_sari,
+}
 import ./main { play }
-import ./office { as_shown }
-import ./orders { posted, terms_of }
-import ./people { invited }
-import ./price_list { stocked }
 import ./roles { Role }
-import ./weaving { take_as_shown }
+import ./people
+import ./price_list
+import ./orders
+import ./office
+import ./cashier
 
 with scenarios, test_tabs
 

@@ -2,20 +2,14 @@
 import test_tabs { BrowserTab, css }
 import server/scenarios { kill, start, wait }
 import ../share/cash { Bearer, Kind }
-import ./account { joined }
-import ./cashier { balances, enter, temple_sari, void_entry }
-import ./loom { finish, record_days }
+import ./helpers {
+  balances, cancel_as_shown, edit_rates, enter, finish, invited, joined, posted, record_days,
+  stocked, take_as_shown, temple_sari, void_entry, weaver, whats_left,
+}
 import ./main { play }
-import ./office { cancel_as_shown }
-import ./orders { posted }
-import ./people { invited }
-import ./price_list { edit_rates, stocked }
-import ./weaving { take_as_shown, weaver }
+import ./orders
 
 with scenarios, test_tabs
-
-// The last line of each side that's shown.
-pub fn whats_left(tab: BrowserTab) -> List<Text> { tab.texts(css(".balance .total")) }
 
 test "a cash book begins when the sari is taken, and each person sees their own side" {
   play(() => {

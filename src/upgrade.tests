@@ -4,14 +4,9 @@
 import test_tabs { css }
 import server/scenarios { kill, start, wait }
 import ../share/cash { Kind }
-import ./account { signed_in }
-import ./cards { in_cards }
-import ./cashier { balances, enter }
+import ./helpers { balances, enter, finish, in_cards, pay_as_shown, signed_in, whats_left }
 import ./ledger
-import ./loom { finish }
 import ./main { play_on }
-import ./payday { pay_as_shown }
-import ./statement { whats_left }
 import ./orders
 import ./weaving
 

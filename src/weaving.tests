@@ -1,18 +1,13 @@
-import calls { ExportCall }
-import server/scenarios { TestClient, anonymous, kill, start, wait }
-import ./account { joined }
+import calls
+import server/scenarios { anonymous, kill, start, wait }
+import ./helpers {
+  edit_feature, joined, march, posted, set_minimum, set_price, set_tassel_days, stocked,
+  take_as_shown, taking, terms_of, weaver, wedding_sari,
+}
 import ./main { play }
-import ./orders { march, posted, set_price, terms_of, wedding_sari }
-import ./people { invited }
-import ./price_list { edit_feature, set_minimum, stocked }
+import ./orders
 
 with scenarios
-
-pub fn weaver(name: Str) -> TestClient { invited(name, :weaver).0 }
-
-pub fn take_as_shown(user: TestClient, id: Str) { user.send(taking(terms_of(user, id))) }
-
-pub fn taking(seen: Terms) -> ExportCall<()> { Server.weaving.take_on(Seen.of(seen)) }
 
 test "a weaver can take exactly the minimum, but not a rupee less" {
   play(() => {
@@ -45,10 +40,6 @@ test "a weaver isn't bound to a price or rates that changed after they looked" {
     expect wasim.send(taking(seen)) fails e and e.message.contains("Read the new terms first.")
     take_as_shown(wasim, id)
   })
-}
-
-pub fn set_tassel_days(coordinator: TestClient, days: amounts.ExtraDays) {
-  edit_feature(coordinator, "Hand-tied tassels", it => { it.days = days })
 }
 
 test "a commission keeps its terms through new rates, its buyer's edits and a restart" {
