@@ -7,8 +7,8 @@ import ../share/catalog { Motif }
 import ../share/colors { Color, Colors }
 import ../share/offer { Offer }
 import ./helpers {
-  edit_feature, enter, invited, joined, posted, signed_in, stocked, take_as_shown, terms_of,
-  void_entry, weaver, wedding_sari,
+  edit_feature, enter, invited, joined, posted, signed_in, stocked, take_as_shown, temple_sari,
+  terms_of, void_entry, weaver,
 }
 import ./main { play }
 import ./payday { Arrears }
@@ -67,7 +67,7 @@ test "another buyer can't tell that an offer has been posted" with scenarios {
   set_time_limit(5m)
   two_worlds.run(play_stocked, worlds => {
     (bina, charu) = (joined("bina"), invited("charu").0)
-    offer = wedding_sari(bina, 21_000)
+    offer = temple_sari(bina, 21_000)
     _ = worlds.secretly(
       owner: bina,
       outsiders: [charu, anonymous()],

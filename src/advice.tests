@@ -5,7 +5,7 @@ import ../share/amounts { rupees }
 import ../share/catalog { Motif }
 import ../share/offer { Offer }
 import ./helpers {
-  feature_named, joined, march, set_minimum, stocked, terms_of, weaver, wedding_sari,
+  feature_named, joined, march, set_minimum, stocked, temple_sari, terms_of, weaver,
 }
 import ./main { play }
 import ./starter_list
@@ -23,7 +23,7 @@ test "an offer that's short and past its date gets the advice, with no button to
   play(() => {
     (_, bina) = (stocked(), joined("bina"))
     [low, near, fair] = [15_000, 19_900, 20_850].map(price => {
-      offer = Offer { ..wedding_sari(bina, price), needed_by: march(1) }
+      offer = Offer { ..temple_sari(bina, price), needed_by: march(1) }
       "/commissions/{bina.send(Server.orders.post(offer))}"
     }) else never
 
@@ -51,14 +51,14 @@ test "an offer that's short and past its date gets the advice, with no button to
 test "a coordinator is told of both too, and the buyer mends both by changing the offer" {
   play(() => {
     (admin, bina) = (stocked(), joined("bina"))
-    id = bina.send(Server.orders.post(Offer { ..wedding_sari(bina, 15_000), needed_by: march(1) }))
+    id = bina.send(Server.orders.post(Offer { ..temple_sari(bina, 15_000), needed_by: march(1) }))
     wait(24h)
     expect admin.open_tab("/commissions/{id}").texts(css(".alert"))
       == [date_and_price, "No weaver can take this. It would need a price of ₹20,850."]
 
     tab = bina.open_tab("/orders")
     expect tab.is_visible("Needs a new date, and ₹20,850 or a simpler design")
-    for label in ["Wedding sari", "Change", "Offer ₹20,850", "Save changes"] { tab.click(label) }
+    for label in ["Temple sari", "Change", "Offer ₹20,850", "Save changes"] { tab.click(label) }
     expect tab.is_visible("That date has passed.")
     tab.type("Needed by (optional)", "2027-04-10")
     tab.click("Save changes")

@@ -5,7 +5,7 @@ import server/scenarios { becomes_true, wait }
 import ../share/offer { Offer }
 import ./helpers {
   cancel_as_shown, enter, in_cards, joined, march, posted, set_minimum, stocked, take_as_shown,
-  temple_sari, terms_of, weaver, wedding_sari,
+  taken_sari, temple_sari, terms_of, weaver,
 }
 import ./main { play }
 import ./orders
@@ -66,13 +66,13 @@ test "a buyer's orders are grouped by what they're waiting for" {
 test "an offer whose day has passed leaves the board, until its buyer gives it another" {
   play(() => {
     (_, bina, wasim) = (stocked(), joined("bina"), weaver("wasim"))
-    _ = bina.send(Server.orders.post(Offer { ..wedding_sari(bina, 21_000), needed_by: march(2) }))
+    _ = bina.send(Server.orders.post(Offer { ..temple_sari(bina, 21_000), needed_by: march(2) }))
     wait(48h)
     (home, board) = (bina.open_tab("/orders"), wasim.open_tab("/board"))
     expect in_cards(home, "Waiting for you", ".badge") == ["Date has passed"]
     expect board.count(css(".cards")) == 0
 
-    home.click("Wedding sari")
+    home.click("Temple sari")
     home.click("Change")
     home.type("Needed by (optional)", "2027-04-10")
     home.click("Save changes")
@@ -83,7 +83,7 @@ test "an offer whose day has passed leaves the board, until its buyer gives it a
 test "a buyer's card says what's left, once the order has been taken" {
   play(() => {
     (admin, bina) = (stocked(), joined("bina"))
-    (id, _) = (temple_sari(bina, weaver("wasim")), posted(bina, 21_000))
+    (id, _) = (taken_sari(bina, weaver("wasim")), posted(bina, 21_000))
     tab = bina.open_tab("/orders")
     for (amount, left) in [
       (350, "You owe ₹10,000"),

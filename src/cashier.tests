@@ -4,7 +4,7 @@ import server/scenarios { TestClient }
 import ../share/cash { Bearer }
 import ./helpers {
   as_shown, balances, cancel_as_shown, edit_rates, enter, finish, invited, joined, posted,
-  record_days, set_minimum, stocked, temple_sari, void_entry, weaver,
+  record_days, set_minimum, stocked, taken_sari, temple_sari, void_entry, weaver,
 }
 import ./main { play }
 import ./orders
@@ -21,7 +21,7 @@ fn refusal(user: TestClient, id: Str, kind: Kind, amount: Amount) -> Text {
 test "a buyer may pay ahead up to the price, and a weaver is paid no more than is due" {
   play(() => {
     (admin, bina, wasim) = (stocked(), joined("bina"), weaver("wasim"))
-    id = temple_sari(bina, wasim)
+    id = taken_sari(bina, wasim)
     expect balances(admin, id) == [10_350, 0, 10_350, 0]
     enter(admin, id, :received, 15_000)
     expect balances(admin, id) == [0, 0, 10_350, 0]
@@ -47,7 +47,7 @@ test "a buyer who paid for a sari that's canceled is owed back what they don't b
   (bearer, owed_back) = each((Bearer.buyer, 7_814), (Bearer.cooperative, 25_000))
   play(() => {
     (admin, bina, wasim) = (stocked(), joined("bina"), weaver("wasim"))
-    id = temple_sari(bina, wasim, 25_000)
+    id = taken_sari(bina, wasim, temple_sari(bina, 25_000))
     enter(admin, id, :received, 25_000)
     enter(admin, id, :paid, 10_350)
     record_days(wasim, id, 7)
@@ -59,7 +59,7 @@ test "a buyer who paid for a sari that's canceled is owed back what they don't b
 test "all the money goes back for a sari that's canceled with no days, and no more" {
   play(() => {
     admin = stocked()
-    id = temple_sari(joined("bina"), weaver("wasim"))
+    id = taken_sari(joined("bina"), weaver("wasim"))
     for kind in [Kind.received, Kind.paid] { enter(admin, id, kind, 10_350) }
     cancel_as_shown(admin, id, none)
     expect balances(admin, id) == [0, 10_350, 0, 10_350]
@@ -77,7 +77,7 @@ const no_top_up = "Only a closed sari that's marked “Under the minimum” can 
 test "top-ups bring a closed sari up to the minimum that it was taken at, and no further" {
   play(() => {
     (admin, bina, wasim) = (stocked(), joined("bina"), weaver("wasim"))
-    [slow, canceled, on_time] = List.filled_by(3, _ => temple_sari(bina, wasim)) else never
+    [slow, canceled, on_time] = List.filled_by(3, _ => taken_sari(bina, wasim)) else never
     for (id, count) in [(slow, 20), (canceled, 18), (on_time, 15)] { record_days(wasim, id, count) }
     expect refusal(admin, slow, :top_up, 1) == no_top_up
 
@@ -104,7 +104,7 @@ test "only a coordinator who neither ordered nor took it records an entry, once 
     expect refusal(admin, posted(bina, 20_850), :received, 1)
       == "Only a commission that was taken has a cash book."
 
-    (hers, own) = (temple_sari(bina, wasim), temple_sari(clerk, wasim))
+    (hers, own) = (taken_sari(bina, wasim), taken_sari(clerk, wasim))
     for user in [copy bina, copy wasim] {
       expect enter(user, hers, :received, 1) fails e and e.kind is :forbidden
     }
@@ -129,7 +129,7 @@ test "nothing is recorded, voided or canceled from a screen whose entries, days 
   change = each("entries", "a voiding", "days", "stage")
   play(() => {
     (admin, wasim) = (stocked(), weaver("wasim"))
-    id = temple_sari(joined("bina"), wasim)
+    id = taken_sari(joined("bina"), wasim)
     for kind in [Kind.received, Kind.paid] { enter(admin, id, kind, 1) }
     seen = as_shown(admin, id)
     match change {
@@ -154,7 +154,7 @@ test "an entry is voided once, and not if that takes a total below zero" {
   (given, back) = each((Kind.received, Kind.refunded), (Kind.paid, Kind.returned))
   play(() => {
     (admin, side) = (stocked(), given.side)
-    id = temple_sari(joined("bina"), weaver("wasim"))
+    id = taken_sari(joined("bina"), weaver("wasim"))
     enter(admin, id, given, 10_350)
     enter(admin, id, back, 350)
     expect void_entry(admin, id, side, 0) fails e
@@ -174,8 +174,7 @@ test "an entry is voided once, and not if that takes a total below zero" {
 test "whoever has had too much after a voiding, or a day taken off, owes it back" {
   play(() => {
     (admin, wasim) = (stocked(), weaver("wasim"))
-    id = temple_sari(joined("bina"), wasim)
-    record_days(wasim, id, 4)
+    id = taken_sari(joined("bina"), wasim, days_woven: 4)
     enter(admin, id, :paid, 13_150)
     record_days(wasim, id, 3)
     expect balances(admin, id) == [10_350, 0, 0, 700]
@@ -201,7 +200,7 @@ test "whoever has had too much after a voiding, or a day taken off, owes it back
 test "the server refuses an amount that isn't whole rupees from ₹1, whatever the page lets through" {
   play(() => {
     admin = stocked()
-    id = temple_sari(joined("bina"), weaver("wasim"))
+    id = taken_sari(joined("bina"), weaver("wasim"))
     for (amount, status) in [("0", 400), ("-5", 400), ("10.50", 400), ("10", 200)] {
       var call = admin.new_call(Server.cashier.record(as_shown(admin, id), :received, 777, ""))
       call.body = call.body.replace(`"amount":777`, "\"amount\":{amount}")

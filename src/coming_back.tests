@@ -3,8 +3,8 @@ import test_tabs { BrowserTab, css }
 import server/scenarios { TestClient, wait }
 import ../share/colors { Color }
 import ./helpers {
-  daily_pay, design_wedding_sari, feature_named, joined, posted, sign_in_by_form, signed_in,
-  stocked, take_as_shown, terms_of, ticked, weaver,
+  daily_pay, design_temple_sari, feature_named, joined, posted, sign_in_by_form, signed_in, stocked,
+  take_as_shown, terms_of, ticked, weaver,
 }
 import ./main { play }
 import ./account
@@ -44,12 +44,12 @@ test "a design comes back as a suggestion left it, until it's posted" {
     (_, bina) = (stocked(), joined("bina"))
     var tab = bina.open_tab("/design")
     tab.click("Body: Indigo")
-    design_wedding_sari(tab, "15000")
+    design_temple_sari(tab, "15000")
     tab.click(button)
     for way in Way.all {
       tab = come_back(bina, tab, way, link: "Price list")
       expect tab.is_checked("Body: Indigo") and ticked(tab).join(", ") == features
-      expect tab.value("Name your sari") == "Wedding sari" and tab.value("Your price (₹)") == price
+      expect tab.value("Name your sari") == "Temple sari" and tab.value("Your price (₹)") == price
       expect daily_pay(tab) == [pay]
     }
 
@@ -84,7 +84,7 @@ fn always_comes_back(screen: Screen, steps: [Step]) {
       :order_again => "/design/from/{id}"
     })
 
-    if screen is :new { design_wedding_sari(tab, "19900") }
+    if screen is :new { design_temple_sari(tab, "19900") }
     if screen is :order_again { tab.type("Your price (₹)", "19900") }
     for step in steps {
       match step {
@@ -147,7 +147,7 @@ test "a design doesn't stay on the device once its buyer has signed out" {
   next_user = each("bina", "charu")
   play(() => {
     (_, _, tab) = (stocked(), joined("charu"), joined("bina").open_tab("/design"))
-    design_wedding_sari(tab, "15000")
+    design_temple_sari(tab, "15000")
     wait(3s)
     tab.click("Your account")
     tab.click("Sign out")
@@ -160,7 +160,7 @@ test "a design stays if its buyer's session ends, and they sign in again" {
   play(() => {
     (_, bina) = (stocked(), joined("bina"))
     tab = bina.open_tab("/design")
-    design_wedding_sari(tab, "15000")
+    design_temple_sari(tab, "15000")
     tab.click("Offer ₹20,850")
     before = form_of(tab)
     signed_in("bina").send(Server.account.change_password("a-password", "another-password"))
@@ -174,7 +174,7 @@ test "a design that was posted isn't posted again, if the reply is lost and the 
   play(() => {
     (_, bina) = (stocked(), joined("bina"))
     tab = bina.open_tab("/design")
-    design_wedding_sari(tab, "21000")
+    design_temple_sari(tab, "21000")
     tab.set_network(:lost_reply(1))
     tab.click("Post this offer")
     tab.reload()

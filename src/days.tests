@@ -4,7 +4,7 @@ import test_tabs { BrowserTab, css }
 import server/scenarios { TestClient, wait }
 import ../share/amounts { DaysWoven }
 import ./helpers {
-  cancel_as_shown, joined, posted, record_days, signed_in, stocked, take_as_shown, temple_sari,
+  cancel_as_shown, joined, posted, record_days, signed_in, stocked, take_as_shown, taken_sari,
   weaver,
 }
 import ./main { play }
@@ -18,13 +18,12 @@ const take_off = "Take a day off Temple sari"
 // The two screens that have the buttons.
 type Screen = sari | loom
 
+// A new server's only sari, and its weaver.
 data Work { wasim: TestClient, id: Text }
 
-fn work_at(days_woven: DaysWoven) -> Work {
+fn Work.new(days_woven: DaysWoven) -> Work {
   (_, wasim) = (stocked(), weaver("wasim"))
-  id = temple_sari(joined("bina"), wasim)
-  record_days(wasim, id, days_woven)
-  Work { wasim, id }
+  Work { id: taken_sari(joined("bina"), wasim, days_woven: days_woven), wasim }
 }
 
 fn Work.open(self, screen: Screen) -> BrowserTab {
@@ -57,7 +56,7 @@ test "six quick presses add six days, and two more take two off" {
   (screen, is_touch) = (each(Screen.sari, Screen.loom), each(true, false))
   trouble = Trouble.all[each(0..Trouble.all.size)]
   play(() => {
-    work = work_at(0)
+    work = Work(days_woven: 0)
     tab = work.open(screen)
     press_quickly(tab, add, 6, trouble, is_touch)
     expect tab.is_visible("6 of 15 days woven")
@@ -69,7 +68,7 @@ test "six quick presses add six days, and two more take two off" {
 
 test "both halves of a double click count" {
   play(() => {
-    tab = work_at(0).open(each(Screen.sari, Screen.loom))
+    tab = Work(days_woven: 0).open(each(Screen.sari, Screen.loom))
     for _ in 0..2 { tab.double_click(add) }
     tab.double_click(take_off)
     expect tab.is_visible("2 of 15 days woven")
@@ -79,7 +78,7 @@ test "both halves of a double click count" {
 test "at one day, three quick presses to take one off leave none" {
   (screen, is_slow) = (each(Screen.sari, Screen.loom), each(true, false))
   play(() => {
-    work = work_at(1)
+    work = Work(days_woven: 1)
     tab = work.open(screen)
     address = tab.address()
     if is_slow { tab.set_network(:late_reply(2s)) }
@@ -117,7 +116,7 @@ type Steps = List<Step> where it.size <= 10
 // The count starts high enough that every day which is taken off is there to take.
 fn counts_or_tells(screen: Screen, steps: [Step]) {
   play(() => {
-    work = work_at(20)
+    work = Work(days_woven: 20)
     tab = work.open(screen)
     var pressed = 20
     for step in steps {
@@ -171,7 +170,7 @@ test "the buttons stay under a weaver's finger, whatever the count becomes" {
   set_time_limit(3m)
   (screen, width) = (each(Screen.sari, Screen.loom), each(360, 1280))
   play(() => {
-    tab = work_at(0).open(screen)
+    tab = Work(days_woven: 0).open(screen)
     tab.resize(width, 1000)
     first = tab.bounding_boxes(css(".woven button"))
     for _ in 0..17 {
@@ -185,7 +184,7 @@ test "the buttons stay under a weaver's finger, whatever the count becomes" {
 
 test "a device that still shows no days adds one to the five that another has recorded" {
   play(() => {
-    work = work_at(0)
+    work = Work(days_woven: 0)
     tab = work.open(:sari)
     record_days(work.wasim, work.id, 5)
     expect tab.is_visible("0 of 15 days woven")
@@ -196,7 +195,7 @@ test "a device that still shows no days adds one to the five that another has re
 
 test "a press that takes a day off counts while the only day is still being saved" {
   play(() => {
-    work = work_at(0)
+    work = Work(days_woven: 0)
     tab = work.open(:sari)
     tab.set_network(:late_reply(1500ms))
     tab.click(add)
@@ -209,7 +208,7 @@ test "a press that takes a day off counts while the only day is still being save
 
 test "a weaver is told how many presses an outage lost, on any screen, until they dismiss that" {
   play(() => {
-    work = work_at(0)
+    work = Work(days_woven: 0)
     tab = work.open(each(Screen.sari, Screen.loom))
     for (times, presses) in [(3, "3 presses"), (1, "1 press")] {
       tab.set_network(:offline)
@@ -232,7 +231,7 @@ test "a weaver is told how many presses an outage lost, on any screen, until the
 
 test "a weaver isn't told that a press didn't count, if it may have" {
   play(() => {
-    work = work_at(0)
+    work = Work(days_woven: 0)
     tab = work.open(:sari)
     tab.set_network(:lost_reply(test_server.every_time))
     tab.click(add)
@@ -252,7 +251,7 @@ test "a weaver isn't told that a press didn't count, if it may have" {
 test "presses that are on their way count, even if the weaver finishes or leaves straight after" {
   presses = each("Mark as finished, It's finished", "Price list", "Your account, Sign out")
   play(() => {
-    work = work_at(0)
+    work = Work(days_woven: 0)
     tab = work.open(:sari)
     tab.set_network(:late_reply(1500ms))
     for _ in 0..6 { tab.click(add) }
@@ -264,7 +263,7 @@ test "presses that are on their way count, even if the weaver finishes or leaves
 
 test "a weaver who reloads before their presses have been sent is told" {
   play(() => {
-    work = work_at(0)
+    work = Work(days_woven: 0)
     tab = work.open(:sari)
     tab.set_network(:late_reply(1500ms))
     for _ in 0..3 { tab.click(add) }
@@ -276,7 +275,7 @@ test "a weaver who reloads before their presses have been sent is told" {
 
 test "forty quick presses all count, though their slow replies take over a minute" {
   play(() => {
-    tab = work_at(0).open(:sari)
+    tab = Work(days_woven: 0).open(:sari)
     press_quickly(tab, add, 40, :slow_replies, false)
     expect tab.is_visible("40 of 15 days woven 25 over") and messages(tab) == []
   })
@@ -284,7 +283,7 @@ test "forty quick presses all count, though their slow replies take over a minut
 
 test "a weaver is told of presses that come just after their sari is canceled" {
   play(() => {
-    work = work_at(0)
+    work = Work(days_woven: 0)
     tab = work.open(each(Screen.sari, Screen.loom))
     cancel_as_shown(signed_in("admin"), work.id)
     tab.click(add)

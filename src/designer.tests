@@ -2,7 +2,7 @@
 import test_tabs { BrowserTab, css, open_tab }
 import server/scenarios { becomes_true, wait }
 import ./helpers {
-  daily_pay, design_wedding_sari, feature_named, join_by_form, joined, posted, set_minimum, stocked,
+  daily_pay, design_temple_sari, feature_named, join_by_form, joined, posted, set_minimum, stocked,
   take_as_shown, weaver,
 }
 import ./main { play }
@@ -31,7 +31,7 @@ test "the lowest price and the suggestions follow what the buyer types" {
     tab = joined("bina").open_tab("/design")
     expect tab.texts(css(".starting-price strong")) == ["₹9,700"]
 
-    design_wedding_sari(tab, "20850")
+    design_temple_sari(tab, "20850")
     expect daily_pay(tab) == ["₹700"] and tab.count(css(".advice")) == 0
     tab.type("Your price (₹)", "19900")
     expect daily_pay(tab) == ["₹636"] and tab.is_visible("Offer ₹20,850")
@@ -48,7 +48,7 @@ test "a buyer follows a suggestion, and posts just what they were shown" {
   play(() => {
     (_, bina) = (stocked(), joined("bina"))
     tab = bina.open_tab("/design")
-    design_wedding_sari(tab, "15000")
+    design_temple_sari(tab, "15000")
     tab.click("Body: Indigo")
     tab.click("Leave out Brocade end panel")
     expect not tab.is_checked("Brocade end panel") and daily_pay(tab) == ["₹983"]
@@ -65,7 +65,7 @@ test "a buyer's mistakes are explained, and their design stays" {
   play(() => {
     (admin, bina) = (stocked(), joined("bina"))
     tab = bina.open_tab("/design")
-    design_wedding_sari(tab, "0")
+    design_temple_sari(tab, "0")
     tab.click("Post this offer")
     expect tab.is_visible("Enter a price in whole rupees, up to 100 crore.")
 
@@ -89,7 +89,7 @@ test "the designer follows a change of rates while it's open" {
   play(() => {
     admin = stocked()
     tab = joined("bina").open_tab("/design")
-    design_wedding_sari(tab, "21000")
+    design_temple_sari(tab, "21000")
     set_minimum(admin, 800)
     expect becomes_true(15s, () => tab.is_visible("Offer ₹22,350"))
     tab.click("Offer ₹22,350")
@@ -142,7 +142,7 @@ test "ordering again copies the design, without what has been retired" {
 
     tab = bina.open_tab("/commissions/{id}")
     tab.click("Order this design again")
-    expect tab.value("Name your sari") == "Wedding sari"
+    expect tab.value("Name your sari") == "Temple sari"
     expect not tab.has_text(css("form"), "Temple border")
     expect tab.texts(css(".starting-price strong")) == ["₹19,050"]
   })
@@ -152,7 +152,7 @@ test "a price can be typed with commas, as the page writes it" {
   play(() => {
     _ = stocked()
     tab = joined("bina").open_tab("/design")
-    design_wedding_sari(tab, "25,350")
+    design_temple_sari(tab, "25,350")
     expect daily_pay(tab) == ["₹1,000"]
     tab.type("Your price (₹)", "1,60,350")
     expect daily_pay(tab) == ["₹10,000"]

@@ -131,14 +131,16 @@ pub fn set_tassel_days(coordinator: TestClient, days: ExtraDays) {
 
 // ## Offers and commissions
 
-// This takes ₹10,350 of materials and 15 days, so its lowest price is ₹20,850.
-pub fn wedding_sari(buyer: TestClient, price: Price, title: Title = "Wedding sari") -> Offer {
+// The design that most tests order. From the starter list it takes ₹10,350 of materials and 15
+// days, so its lowest price is ₹20,850.
+pub fn temple_sari(buyer: TestClient, price: Price, title: Title = "Temple sari") -> Offer {
   names = ["Temple border", "Brocade end panel", "Hand-tied tassels"]
   Offer { title, price, feature_ids: names.map(name => feature_named(buyer, name).id) }
 }
 
-pub fn posted(buyer: TestClient, price: Price, title: Title = "Wedding sari") -> Text {
-  buyer.send(Server.orders.post(wedding_sari(buyer, price, title)))
+// Posts the temple sari, and returns its id.
+pub fn posted(buyer: TestClient, price: Price, title: Title = "Temple sari") -> Text {
+  buyer.send(Server.orders.post(temple_sari(buyer, price, title)))
 }
 
 pub fn terms_of(user: TestClient, id: Str) -> Terms { user.send(Server.orders.one(id)).terms }
@@ -154,9 +156,19 @@ pub fn take_as_shown(user: TestClient, id: Str) { user.send(taking(terms_of(user
 
 pub fn taking(seen: Terms) -> ExportCall<()> { Server.weaving.take_on(Seen.of(seen)) }
 
-pub fn temple_sari(buyer: TestClient, taker: TestClient, price: Price = 20_850) -> Text {
-  id = posted(buyer, price, "Temple sari")
+// Posts an offer, has the weaver take it and work on it, and returns its id. Unless another is
+// given, the offer is the temple sari at its lowest price.
+pub fn taken_sari(
+  buyer: TestClient,
+  taker: TestClient,
+  offer: Offer? = none,
+  days_woven: DaysWoven = 0,
+  is_finished: Bool = false,
+) -> Text {
+  id = buyer.send(Server.orders.post(offer else temple_sari(buyer, 20_850)))
   take_as_shown(taker, id)
+  if days_woven > 0 { record_days(taker, id, days_woven) }
+  if is_finished { finish(taker, id) }
   id
 }
 
@@ -245,7 +257,7 @@ pub fn three_saris() -> Saris {
 
 // A fourth sari leaves Wasim with ₹10,350 to return.
 pub fn Saris.overpay(self) -> Text {
-  id = temple_sari(@bina, @wasim)
+  id = taken_sari(@bina, @wasim)
   enter(@admin, id, :paid, 10_350)
   cancel_as_shown(@admin, id, none)
   id
@@ -260,10 +272,9 @@ pub fn Saris.owed(self) -> List<Int> { [@a, @b, @c].map(id => balances(@admin, i
 
 // ## The page
 
-// This takes ₹10,350 of materials and 15 days, so its lowest price is ₹20,850.
-pub fn design_wedding_sari(tab: BrowserTab, price: Str) {
+pub fn design_temple_sari(tab: BrowserTab, price: Str) {
   for name in ["Temple border", "Brocade end panel", "Hand-tied tassels"] { tab.click(name) }
-  tab.type("Name your sari", "Wedding sari")
+  tab.type("Name your sari", "Temple sari")
   tab.type("Your price (₹)", price)
 }
 

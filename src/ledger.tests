@@ -3,7 +3,7 @@ import server/scenarios
 import ../share/offer { Offer }
 import ./helpers {
   cancel_as_shown, enter, finish, invited, joined, posted, record_days, set_minimum, stocked,
-  take_as_shown, temple_sari, weaver,
+  take_as_shown, taken_sari, weaver,
 }
 import ./main { play }
 import ../share/cash
@@ -100,10 +100,10 @@ test "the totals of what's owed include canceled work, offset nothing, and follo
     with test_tabs {
   play(() => {
     (admin, bina, wasim) = (stocked(), joined("bina"), weaver("wasim"))
-    first = temple_sari(bina, wasim)
+    first = taken_sari(bina, wasim)
     for kind in [cash.Kind.received, cash.Kind.paid] { enter(admin, first, kind, 10_350) }
     cancel_as_shown(admin, first)
-    second = temple_sari(bina, wasim)
+    second = taken_sari(bina, wasim)
     tab = admin.open_tab("/ledger")
     expect tab.texts(css(".owing dd")) == ["₹10,350", "₹10,350", "₹10,350", "₹10,350"]
 
@@ -129,7 +129,7 @@ test "the totals of what's owed include canceled work, offset nothing, and follo
 test "a commission is unsettled until nothing is owed on either side" with test_tabs {
   play(() => {
     (admin, bina, wasim) = (stocked(), joined("bina"), weaver("wasim"))
-    id = temple_sari(bina, wasim)
+    id = taken_sari(bina, wasim)
     enter(admin, id, :received, 15_000)
     enter(admin, id, :paid, 10_350)
     tab = admin.open_tab("/ledger")

@@ -3,7 +3,7 @@ import test_tabs { BrowserTab, css }
 import server/scenarios { becomes_true, wait }
 import ./helpers {
   daily_pay, finish, joined, march, posted, set_minimum, set_price, set_tassel_days, stocked,
-  take_as_shown, terms_of, weaver, wedding_sari,
+  take_as_shown, temple_sari, terms_of, weaver,
 }
 import ./main { play }
 import ./orders
@@ -238,7 +238,7 @@ test "a buyer withdraws an offer" {
 test "a commission's screen says who did what, and on which day" {
   play(() => {
     (_, bina, wasim) = (stocked(), joined("bina"), weaver("wasim"))
-    offer = Offer { ..wedding_sari(bina, 21_000), needed_by: march(30), note: "Deep red, please." }
+    offer = Offer { ..temple_sari(bina, 21_000), needed_by: march(30), note: "Deep red, please." }
     id = bina.send(Server.orders.post(offer))
     wait(24h)
     take_as_shown(wasim, id)

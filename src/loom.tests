@@ -5,7 +5,7 @@ import server/scenarios { becomes_true }
 import ../share/offer { Offer }
 import ./helpers {
   cancel_as_shown, enter, finish, in_cards, invited, joined, march, posted, record_days,
-  set_minimum, stocked, take_as_shown, temple_sari, terms_of, weaver, wedding_sari,
+  set_minimum, stocked, take_as_shown, taken_sari, temple_sari, terms_of, weaver,
 }
 import ./roles { Role }
 import ./main { play }
@@ -41,8 +41,7 @@ test "the days can't be taken below none, or above the most that can be saved" {
 
   play(() => {
     (_, wasim) = (stocked(), weaver("wasim"))
-    id = temple_sari(joined("bina"), wasim)
-    record_days(wasim, id, days_woven)
+    id = taken_sari(joined("bina"), wasim, days_woven: days_woven)
     expect wasim.send(Server.weaving.add_days(id, count)) fails e and e.message == message
   })
 }
@@ -78,9 +77,9 @@ test "a buyer watches their sari grow, a day at a time" with test_tabs {
     id = posted(bina, 21_000)
     take_as_shown(wasim, id)
     (loom, home) = (wasim.open_tab("/commissions/{id}"), bina.open_tab("/commissions/{id}"))
-    expect loom.is_disabled("Take a day off Wedding sari")
-    for _ in 0..4 { loom.click("Add a day to Wedding sari") }
-    loom.click("Take a day off Wedding sari")
+    expect loom.is_disabled("Take a day off Temple sari")
+    for _ in 0..4 { loom.click("Add a day to Temple sari") }
+    loom.click("Take a day off Temple sari")
     expect becomes_true(15s, () => home.is_visible("3 of 15 days woven"))
     expect home.attribute(css(".unwoven"), "width") == "464"  // That's four fifths of 580.
     expect home.count(css("main button")) == 0 and loom.count(css(".unwoven")) == 0
@@ -131,7 +130,7 @@ test "a weaver is warned if starting today would be too late" with test_tabs {
   play(() => {
     (_, bina, wasim) = (stocked(), joined("bina"), weaver("wasim"))
     for (day, is_late) in [(14, true), (15, false)] {
-      offer = Offer { ..wedding_sari(bina, 21_000), needed_by: march(day) }
+      offer = Offer { ..temple_sari(bina, 21_000), needed_by: march(day) }
       tab = wasim.open_tab("/commissions/{bina.send(Server.orders.post(offer))}")
       expect tab.has_text(css("main"), "wouldn't be ready") == is_late
       expect tab.is_visible("Take this commission")
@@ -149,7 +148,7 @@ test "someone who stops being a weaver can finish their work, but take no more" 
 
     tab = wasim.open_tab("/")
     tab.click("My loom")
-    tab.click("Add a day to Wedding sari")
+    tab.click("Add a day to Temple sari")
     expect tab.is_visible("1 of 15 days woven")
     finish(wasim, id)
   })
@@ -173,10 +172,10 @@ test "a former weaver's empty loom doesn't send them to a board that they can't 
 test "what a weaver has to return isn't set against what they're owed" with test_tabs {
   play(() => {
     (admin, bina, wasim) = (stocked(), joined("bina"), weaver("wasim"))
-    first = temple_sari(bina, wasim)
+    first = taken_sari(bina, wasim)
     enter(admin, first, :paid, 10_350)
     cancel_as_shown(admin, first)
-    _ = temple_sari(bina, wasim)
+    _ = taken_sari(bina, wasim)
     expect wasim.open_tab("/loom").texts(css(".stats div"))[3..]
       == ["You're owed ₹10,350", "You have to return ₹10,350"]
   })

@@ -2,7 +2,7 @@ import server/scenarios { Checkpoint, checkpoint, last_as_reply, wait }
 import ../share/cash { Kind }
 import ./helpers {
   arrears_as_shown, cancel_as_shown, enter, finish, invited, joined, pay_as_shown, posted,
-  record_days, set_minimum, stocked, take_as_shown, temple_sari, three_saris, void_entry, weaver,
+  set_minimum, stocked, take_as_shown, taken_sari, three_saris, void_entry, weaver,
 }
 import ./main { play }
 import ./people
@@ -29,12 +29,12 @@ test "a buyer is mailed when their order is taken, and when it's finished" {
     id = posted(bina, 21_000)
     take_as_shown(wasim, id)
     expect mail_to("bina", since) is some([news, _, link])
-      and news.starts_with("“Wedding sari” has been taken by a weaver.")
+      and news.starts_with("“Temple sari” has been taken by a weaver.")
       and link == "https://app.example/commissions/{id}"
 
     since = checkpoint()
     finish(wasim, id)
-    expect mail_to("bina", since) is some(["“Wedding sari” is off the loom.", ..])
+    expect mail_to("bina", since) is some(["“Temple sari” is off the loom.", ..])
     expect mail_to("wasim", since) is none
   })
 }
@@ -49,7 +49,7 @@ test "a weaver is mailed if their commission is canceled, as its buyer is" {
     cancel_as_shown(admin, id)
     for name in ["bina", "wasim"] {
       expect mail_to(name, since)
-        is some(["“Wedding sari” has been canceled by the cooperative.", ..])
+        is some(["“Temple sari” has been canceled by the cooperative.", ..])
     }
   })
 }
@@ -93,9 +93,7 @@ test "a disabled buyer isn't mailed, though their weaver still is" {
 test "each entry and voiding is mailed to the person whose side it's on, and not to the other" {
   play(() => {
     (admin, bina, wasim) = (stocked(), joined("bina"), weaver("wasim"))
-    id = temple_sari(bina, wasim)
-    record_days(wasim, id, 20)
-    finish(wasim, id)
+    id = taken_sari(bina, wasim, days_woven: 20, is_finished: true)
     wait(20s)
     link = "https://app.example/commissions/{id}"
     for (kind, person, other, words) in [

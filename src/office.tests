@@ -74,8 +74,8 @@ test "a coordinator has to give a reason, which the weaver then sees" with test_
 
     loom = wasim.open_tab("/loom")
     expect loom.texts(css(".stats dd")) == ["0 days", "₹0", "₹0", "₹13,190", "₹0"]
-    expect in_cards(loom, "Canceled", "h3") == ["Wedding sari"]
-    loom.click("Wedding sari")
+    expect in_cards(loom, "Canceled", "h3") == ["Temple sari"]
+    loom.click("Temple sari")
     expect loom.is_visible("The cooperative canceled this: The loom broke.")
     expect loom.is_visible("4 of 15 days woven")
   })

@@ -3,21 +3,15 @@ import test_tabs { BrowserTab, css }
 import server/scenarios { TestClient, wait }
 import ../share/offer { Offer }
 import ./helpers {
-  edit_feature, feature_named, finish, joined, march, stocked, take_as_shown, ticked, weaver,
-  wedding_sari,
+  edit_feature, feature_named, joined, march, stocked, taken_sari, temple_sari, ticked, weaver,
 }
 import ./main { play }
-import ./orders
 import ./price_list
 
 with scenarios, test_tabs
 
-fn finished_sari(buyer: TestClient, taker: TestClient) -> Text {
-  offer = Offer { ..wedding_sari(buyer, 20_850), needed_by: march(30), note: "For Meera's wedding" }
-  id = buyer.send(Server.orders.post(offer))
-  take_as_shown(taker, id)
-  finish(taker, id)
-  id
+fn with_date_and_note(buyer: TestClient) -> Offer {
+  Offer { ..temple_sari(buyer, 20_850), needed_by: march(30), note: "For Meera's wedding" }
 }
 
 fn set_retired(coordinator: TestClient, name: Str, is_retired: Bool) {
@@ -31,7 +25,7 @@ const note_field = "A note for the weaver (optional)"
 test "ordering again says what was left out and what was renamed, and copies the note" {
   play(() => {
     (admin, bina) = (stocked(), joined("bina"))
-    id = finished_sari(bina, weaver("wasim"))
+    id = taken_sari(bina, weaver("wasim"), with_date_and_note(bina), is_finished: true)
     set_retired(admin, "Hand-tied tassels", true)
     edit_feature(admin, "Temple border", it => { it.name = "Stripes" })
 
@@ -55,7 +49,7 @@ test "ordering again says what was left out and what was renamed, and copies the
 test "with nothing retired or renamed there's no message, and only its buyer gets the note" {
   play(() => {
     (admin, bina, wasim) = (stocked(), joined("bina"), weaver("wasim"))
-    id = finished_sari(bina, wasim)
+    id = taken_sari(bina, wasim, with_date_and_note(bina), is_finished: true)
     edit_feature(admin, "Temple border", it => { it.materials = 900 })
     set_retired(admin, "Zari buttas", true)
     for (user, note) in [(bina, "For Meera's wedding"), (wasim, ""), (admin, "")] {
@@ -79,7 +73,7 @@ test "each feature is either in the form as it was, or named above it" {
   fates = [Fate.all[each(0..4)], Fate.all[each(0..4)], each(Fate.kept, Fate.retired)]
   play(() => {
     (admin, bina) = (stocked(), joined("bina"))
-    id = finished_sari(bina, weaver("wasim"))
+    id = taken_sari(bina, weaver("wasim"), with_date_and_note(bina), is_finished: true)
     for i, fate in fates {
       if fate.is_retired { set_retired(admin, names[i], true) }
       if fate.is_renamed {
@@ -103,7 +97,8 @@ test "each feature is either in the form as it was, or named above it" {
 test "a feature that's retired while the form is open is either still ticked, or named above it" {
   play(() => {
     (admin, bina) = (stocked(), joined("bina"))
-    tab = bina.open_tab("/design/from/{finished_sari(bina, weaver("wasim"))}")
+    id = taken_sari(bina, weaver("wasim"), with_date_and_note(bina), is_finished: true)
+    tab = bina.open_tab("/design/from/{id}")
     has_begun = each(false, true)
     if has_begun { tab.click("Zari buttas") }
 

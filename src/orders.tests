@@ -3,7 +3,7 @@ import server/scenarios { wait }
 import ../share/offer
 import ./helpers {
   feature_named, finish, invited, joined, march, posted, set_minimum, set_price, stocked,
-  take_as_shown, terms_of, weaver, wedding_sari,
+  take_as_shown, temple_sari, terms_of, weaver,
 }
 import ./main { play }
 import ./price_list
@@ -41,7 +41,7 @@ test "a retired feature can be kept but not added, and an unknown one is refused
     set_price(bina, id, 22_000)
     expect posted(bina, 21_000) fails e
       and e.message == "The cooperative no longer offers “Temple border”."
-    expect bina.send(Server.orders.revise(plain_id, Edit.of(plain, wedding_sari(bina, 1)))) fails _
+    expect bina.send(Server.orders.revise(plain_id, Edit.of(plain, temple_sari(bina, 1)))) fails _
     expect bina.send(Server.orders.post(Offer { ..plain, feature_ids: ["gold"] })) fails e
       and e.message == "That feature isn't on the price list."
   })
@@ -52,7 +52,7 @@ expect offer.FeatureIds.of(["tassels", "checks", "tassels"]) is none
 test "an offer lapses when its day ends in India, and can't be posted for a day that has" {
   play(() => {
     (_, bina) = (stocked(), joined("bina"))
-    offer = Offer { ..wedding_sari(bina, 21_000), needed_by: march(1) }
+    offer = Offer { ..temple_sari(bina, 21_000), needed_by: march(1) }
     id = bina.send(Server.orders.post(offer))
     wait(9h + 25m)  // It's now 23:55 in India.
     expect terms_of(bina, id).status is :fair

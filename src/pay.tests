@@ -1,15 +1,14 @@
 // What a commission pays a day, once days have been recorded. The figures were worked out by hand.
-// At ₹20,850, the wedding sari earns ₹10,500 for 15 days.
+// At ₹20,850, the temple sari earns ₹10,500 for 15 days.
 import test_tabs { BrowserTab, css }
-import server/scenarios { TestClient }
-import ../share/amounts { DaysWoven, rupees }
+import server/scenarios
+import ../share/amounts { rupees }
 import ../share/offer { Offer }
 import ./helpers {
-  cancel_as_shown, daily_pay, finish, in_cards, joined, posted, record_days, set_minimum, stocked,
-  take_as_shown, weaver,
+  cancel_as_shown, daily_pay, finish, in_cards, joined, posted, set_minimum, stocked, taken_sari,
+  temple_sari, weaver,
 }
 import ./main { play }
-import ./orders
 
 with scenarios, test_tabs
 
@@ -20,21 +19,15 @@ fn pay_on(tab: BrowserTab) -> (List<Text>, Bool, List<Text>) {
   (daily_pay(tab), tab.is_visible(mark), tab.texts(css(".agreed dd")))
 }
 
-fn weave(taker: TestClient, id: Str, days_woven: DaysWoven) {
-  take_as_shown(taker, id)
-  record_days(taker, id, days_woven)
-}
-
 test "a day more than was agreed lowers the pay, and taking it off brings the pay back" {
   play(() => {
     (_, bina, wasim) = (stocked(), joined("bina"), weaver("wasim"))
-    id = posted(bina, 20_850)
-    weave(wasim, id, 15)
+    id = taken_sari(bina, wasim, days_woven: 15)
     tab = wasim.open_tab("/commissions/{id}")
     expect pay_on(tab) == (["₹700"], false, [])
-    tab.click("Add a day to Wedding sari")
+    tab.click("Add a day to Temple sari")
     expect pay_on(tab) == (["₹656"], true, ["₹700"]) and tab.is_visible("Agreed daily pay")
-    tab.click("Take a day off Wedding sari")
+    tab.click("Take a day off Temple sari")
     expect pay_on(tab) == (["₹700"], false, [])
   })
 }
@@ -42,9 +35,7 @@ test "a day more than was agreed lowers the pay, and taking it off brings the pa
 test "a sari that took 20 days of 15 shows what it paid, on its screen, its cards and the ledger" {
   play(() => {
     (admin, bina, wasim) = (stocked(), joined("bina"), weaver("wasim"))
-    id = posted(bina, 20_850)
-    weave(wasim, id, 20)
-    finish(wasim, id)
+    id = taken_sari(bina, wasim, days_woven: 20, is_finished: true)
 
     tab = bina.open_tab("/commissions/{id}")
     expect pay_on(tab) == (["₹525"], true, ["₹700"])
@@ -61,11 +52,9 @@ test "a sari that took 20 days of 15 shows what it paid, on its screen, its card
 test "finishing early doesn't raise a sari's pay, or the ledger's average" {
   play(() => {
     (admin, bina, wasim) = (stocked(), joined("bina"), weaver("wasim"))
-    slow = posted(bina, 20_850)
-    quick = bina.send(Server.orders.post(Offer { title: "Plain", price: 9_700 }))
-    weave(wasim, slow, 20)
-    weave(wasim, quick, 4)
-    for id in [copy slow, copy quick] { finish(wasim, id) }
+    _ = taken_sari(bina, wasim, days_woven: 20, is_finished: true)
+    plain = Offer { title: "Plain", price: 9_700 }
+    quick = taken_sari(bina, wasim, plain, days_woven: 4, is_finished: true)
 
     tab = bina.open_tab("/commissions/{quick}")
     expect pay_on(tab) == (["₹700"], false, []) and tab.is_visible("4 of 6 days woven")
@@ -78,13 +67,12 @@ test "finishing early doesn't raise a sari's pay, or the ledger's average" {
 test "pay is marked by the minimum that applied when it was taken" {
   play(() => {
     (admin, bina, wasim) = (stocked(), joined("bina"), weaver("wasim"))
-    id = posted(bina, 25_000)
-    weave(wasim, id, 20)
+    id = taken_sari(bina, wasim, temple_sari(bina, 25_000), days_woven: 20)
     set_minimum(admin, 800)
     tab = wasim.open_tab("/commissions/{id}")
     expect pay_on(tab) == (["₹732"], false, ["₹976"])
     expect not admin.open_tab("/ledger").is_visible(mark)
-    tab.click("Add a day to Wedding sari")
+    tab.click("Add a day to Temple sari")
     expect pay_on(tab) == (["₹697"], true, ["₹976"])
     expect admin.open_tab("/ledger").is_visible(mark)
   })
@@ -106,8 +94,7 @@ test "a canceled sari earns its wages, on its screen, its weaver's card and the 
 
   play(() => {
     (admin, bina, wasim) = (stocked(), joined("bina"), weaver("wasim"))
-    id = posted(bina, 25_000)
-    weave(wasim, id, days_woven)
+    id = taken_sari(bina, wasim, temple_sari(bina, 25_000), days_woven: days_woven)
     cancel_as_shown(admin, id)
 
     tab = bina.open_tab("/commissions/{id}")
@@ -137,8 +124,7 @@ test "every screen shows the most that the earnings could pay for each day" (
 
   play(() => {
     (admin, bina, wasim) = (stocked(), joined("bina"), weaver("wasim"))
-    id = posted(bina, price)
-    weave(wasim, id, days_woven)
+    id = taken_sari(bina, wasim, temple_sari(bina, price), days_woven: days_woven)
     if ending is :finished { finish(wasim, id) }
     if ending is :canceled { cancel_as_shown(admin, id) }
 

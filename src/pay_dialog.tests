@@ -2,7 +2,7 @@
 import test_tabs { BrowserTab, css }
 import server/scenarios { TestClient, checkpoint, wait }
 import ./helpers {
-  enter, entries_on, invited, joined, pay_as_shown, record_days, stocked, temple_sari, three_saris,
+  enter, entries_on, invited, joined, pay_as_shown, record_days, stocked, taken_sari, three_saris,
   weaver,
 }
 import ./main { play }
@@ -174,7 +174,7 @@ test "what was typed and not paid doesn't come back, for this weaver or another"
   (is_reloaded, name) = (each(true, false), each("wasim", "valli"))
   play(() => {
     saris = three_saris()
-    _ = temple_sari(saris.bina, weaver("valli"))
+    _ = taken_sari(saris.bina, weaver("valli"))
     tab = paying(saris.admin)
     tab.type(amount, "500")
     tab.type(reference, "NEFT 88")
@@ -246,7 +246,7 @@ test "a coordinator is told if another has just paid, even if nothing is left" {
 test "the button needs exactly one weaver, and other filters and the search make no difference" {
   play(() => {
     saris = three_saris()
-    _ = temple_sari(saris.bina, weaver("valli"))
+    _ = taken_sari(saris.bina, weaver("valli"))
     tab = saris.admin.open_tab("/ledger")
     tab.type(css("input[type=search]"), "wasim")
     wait(1s)
@@ -290,8 +290,8 @@ test "the weaver who was ticked is the one who's paid, whatever they're called" 
   )
   play(() => {
     (admin, bina) = (stocked(), joined("bina"))
-    other = temple_sari(bina, invited("elder", :weaver, shown_as: "Lakshmi").0)
-    hers = temple_sari(bina, invited("younger", :weaver, shown_as: name).0)
+    other = taken_sari(bina, invited("elder", :weaver, shown_as: "Lakshmi").0)
+    hers = taken_sari(bina, invited("younger", :weaver, shown_as: name).0)
     paying(admin, label).click(record)
     expect entries_on(admin, hers) == ["paid 10350"] and entries_on(admin, other) == []
   })
@@ -300,7 +300,7 @@ test "the weaver who was ticked is the one who's paid, whatever they're called" 
 test "a coordinator is told what's owed on their own orders, and can pay only the rest" {
   play(() => {
     (admin, wasim, clerk) = (stocked(), weaver("wasim"), invited("clerk", :coordinator).0)
-    (own, hers) = (temple_sari(clerk, wasim), temple_sari(joined("bina"), wasim))
+    (own, hers) = (taken_sari(clerk, wasim), taken_sari(joined("bina"), wasim))
     enter(admin, own, :paid, 350)
     left =
       "Another coordinator has to pay the ₹10,000 that's owed on saris which you ordered or took."

@@ -7,7 +7,7 @@ import ../share/offer { Offer }
 import ../share/quote
 import ./helpers {
   Saris, arrears_as_shown, balances, cancel_as_shown, enter, entries_on, invited, joined,
-  pay_as_shown, posted, record_days, stocked, temple_sari, three_saris, void_entry, weaver,
+  pay_as_shown, posted, record_days, stocked, taken_sari, three_saris, void_entry, weaver,
 }
 import ./main { play }
 import ./roles
@@ -21,7 +21,7 @@ fn listed(debts: [Debt]) -> List<Text> { debts.map(debt => "{debt.title} {debt.o
 test "a weaver's debts are in the order taken, without another's or what's to be returned" {
   play(() => {
     saris = three_saris()
-    _ = (saris.overpay(), temple_sari(saris.bina, weaver("valli")), posted(saris.bina, 21_000))
+    _ = (saris.overpay(), taken_sari(saris.bina, weaver("valli")), posted(saris.bina, 21_000))
     shown = saris.admin.send(Server.payday.position(saris.wasim_id))
     expect listed(shown.arrears.payable) == ["A 9700", "B 2800", "C 17186"]
     expect shown.arrears.for_others.is_empty() and shown.to_return == 10_350
@@ -60,7 +60,7 @@ test "paying it all records an ordinary entry on each sari, which can be voided 
   play(() => {
     saris = three_saris()
     Saris { admin, bina, wasim_id, a, b, c, .. } = saris
-    another = temple_sari(bina, weaver("valli"))
+    another = taken_sari(bina, weaver("valli"))
     hers = bina.send(Server.orders.mine())
     pay_as_shown(admin, wasim_id, 29_686, "NEFT 88")
     expect saris.new_entries()
@@ -113,7 +113,7 @@ test "nothing is paid if what's owed on any sari has changed, even one that the 
     match change {
       "a day" => record_days(wasim, b, 5)
       "a payment" => enter(admin, c, :paid, 1)
-      "a new sari" => _ = temple_sari(bina, wasim)
+      "a new sari" => _ = taken_sari(bina, wasim)
       "a voiding" => void_entry(admin, b, :weaver, 0)
       else => {
         enter(admin, b, :paid, 700)
@@ -136,7 +136,7 @@ test "a change that leaves the weaver owed the same doesn't stop a payment" {
     enter(admin, a, :received, 9_700)
     enter(admin, overpaid, :returned, 350)
     cancel_as_shown(admin, b)
-    _ = temple_sari(bina, weaver("valli"))
+    _ = taken_sari(bina, weaver("valli"))
     admin.send(Server.payday.pay(seen, 29_686, ""))
     expect saris.owed() == [0, 0, 0]
   })
@@ -146,7 +146,7 @@ test "a payment passes over a sari that the coordinator ordered, and nobody pays
   play(() => {
     (admin, bina, (wasim, wasim_id)) = (stocked(), joined("bina"), invited("wasim", :weaver))
     clerk = invited("clerk", :coordinator).0
-    (own, hers) = (temple_sari(clerk, wasim), temple_sari(bina, wasim))
+    (own, hers) = (taken_sari(clerk, wasim), taken_sari(bina, wasim))
     expect pay_as_shown(clerk, wasim_id, 10_351) fails e
       and e.message == "The most allowed is ₹10,350."
     expect clerk.send(Server.payday.pay(arrears_as_shown(admin, wasim_id), 500, "")) fails e

@@ -3,7 +3,7 @@ import test_tabs { css }
 import server/scenarios { anonymous, becomes_true, wait }
 import ./helpers {
   edit_feature, feature_named, invited, joined, march, posted, set_minimum, signed_in, stocked,
-  take_as_shown, terms_of, weaver, wedding_sari,
+  take_as_shown, temple_sari, terms_of, weaver,
 }
 import ./main { play }
 import ../share/offer { Offer }
@@ -94,7 +94,7 @@ test "a feature can't take another's name by spacing it differently" {
 test "a feature keeps its name and drawing while an open offer has it, even a short or late one" {
   play(() => {
     (admin, bina) = (stocked(), joined("bina"))
-    late = Offer { ..wedding_sari(bina, 20_850), needed_by: march(1) }
+    late = Offer { ..temple_sari(bina, 20_850), needed_by: march(1) }
     ids = [posted(bina, 15_000), bina.send(Server.orders.post(late))]
     take_as_shown(weaver("wasim"), posted(bina, 20_850))
     _ = bina.send(Server.orders.post(Offer { title: "Plain", price: 9_700 }))

@@ -7,8 +7,7 @@ import ../share/catalog { FeatureDetails, Rates }
 import ../share/offer { Offer }
 import ./helpers {
   arrears_as_shown, as_shown, balances, feature_named, invited, joined, mailed_code, posted,
-  signed_in, stocked, take_as_shown, taking, temple_sari, terms_of, three_saris, weaver,
-  wedding_sari,
+  signed_in, stocked, take_as_shown, taken_sari, taking, temple_sari, terms_of, three_saris, weaver,
 }
 import ./main { play }
 import ./reset
@@ -100,7 +99,7 @@ test "an offer that's posted as its buyer is disabled doesn't stay on the board"
   play(() => {
     (admin, (bina, bina_id)) = (stocked(), invited("bina"))
     replies = race([
-      bina.new_call(Server.orders.post(wedding_sari(bina, 21_000))),
+      bina.new_call(Server.orders.post(temple_sari(bina, 21_000))),
       admin.new_call(Server.people.set_disabled(bina_id, true)),
     ])
 
@@ -155,7 +154,7 @@ test "if a feature is renamed as an offer is posted, the offer keeps the name th
     border = feature_named(admin, "Temple border")
     rename = Edit.of(border.details, FeatureDetails { ..border.details, name: "Stripes" })
     replies = race([
-      bina.new_call(Server.orders.post(wedding_sari(bina, 21_000))),
+      bina.new_call(Server.orders.post(temple_sari(bina, 21_000))),
       admin.new_call(Server.price_list.update_feature(border.id, rename)),
     ])
 
@@ -180,7 +179,7 @@ test "a weaver with two on the loom who takes two offers at once gets exactly on
 test "presses from three of a weaver's devices at once all count" {
   play(() => {
     (_, wasim) = (stocked(), weaver("wasim"))
-    id = temple_sari(joined("bina"), wasim)
+    id = taken_sari(joined("bina"), wasim)
     wasim.send(Server.weaving.add_days(id, 5))
     replies = race([1, 1, -1].map(count => wasim.new_call(Server.weaving.add_days(id, count))))
     expect statuses(replies) == [200, 200, 200]
@@ -191,7 +190,7 @@ test "presses from three of a weaver's devices at once all count" {
 test "of two coordinators who record the same receipt at once, one is saved and the other is told" {
   play(() => {
     (admin, clerk) = (stocked(), invited("clerk", :coordinator).0)
-    id = temple_sari(joined("bina"), weaver("wasim"))
+    id = taken_sari(joined("bina"), weaver("wasim"))
     receipt = Server.cashier.record(as_shown(admin, id), :received, 5_000, "")
     replies = race([admin.new_call(receipt), clerk.new_call(receipt)])
     expect statuses(replies).sorted() == [200, 400]
@@ -203,7 +202,7 @@ test "of two coordinators who record the same receipt at once, one is saved and 
 test "a weaver who is paid as their sari is canceled gets one or the other" {
   play(() => {
     (admin, clerk) = (stocked(), invited("clerk", :coordinator).0)
-    id = temple_sari(joined("bina"), weaver("wasim"))
+    id = taken_sari(joined("bina"), weaver("wasim"))
     seen = as_shown(admin, id)
     replies = race([
       admin.new_call(Server.cashier.record(seen, :paid, 10_350, "")),

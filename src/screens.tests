@@ -6,7 +6,7 @@ import ../share/catalog { FeatureDetails }
 import ../share/offer { Offer }
 import ./helpers {
   as_shown, enter, finish, invited, joined, posted, record_days, signed_in, stocked, take_as_shown,
-  temple_sari,
+  taken_sari,
 }
 import ./main { play }
 import ./roles { Role }
@@ -63,7 +63,7 @@ test "a second Enter on a button that opens a dialog saves nothing" {
 
   play(() => {
     (admin, bina, wasim) = (stocked(), joined("bina"), invited("wasim", :weaver).0)
-    (open, taken) = (posted(bina, 21_000), temple_sari(bina, wasim))
+    (open, taken) = (posted(bina, 21_000), taken_sari(bina, wasim))
     enter(admin, taken, :received, 5_000)
     address = match screen {
       "open" => Text("/commissions/{open}")
@@ -174,8 +174,7 @@ test "the longest text that anyone can enter fits on a phone, even with no space
 test "on a laptop, the ledger's last column can be read without scrolling sideways" {
   play(() => {
     (admin, wasim) = (stocked(), invited("wasim", :weaver).0)
-    id = temple_sari(joined("bina"), wasim)
-    record_days(wasim, id, 20)
+    id = taken_sari(joined("bina"), wasim, days_woven: 20)
     enter(admin, id, :received, 15_000)
     tab = admin.open_tab("/ledger")
     (last, totals) = (tab.bounding_boxes(css(".ledger-left"))[1], tab.bounding_box(css(".owing")))

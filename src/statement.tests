@@ -4,7 +4,7 @@ import server/scenarios { kill, start, wait }
 import ../share/cash { Bearer, Kind }
 import ./helpers {
   balances, cancel_as_shown, edit_rates, enter, finish, invited, joined, posted, record_days,
-  stocked, take_as_shown, temple_sari, void_entry, weaver, whats_left,
+  stocked, take_as_shown, taken_sari, void_entry, weaver, whats_left,
 }
 import ./main { play }
 import ./orders
@@ -57,7 +57,7 @@ fn record_on(tab: BrowserTab, kind: Kind, amount: Str) {
 test "a coordinator records entries one after another, and can then cancel" {
   play(() => {
     (admin, bina, wasim) = (stocked(), joined("bina"), weaver("wasim"))
-    id = temple_sari(bina, wasim)
+    id = taken_sari(bina, wasim)
     tab = admin.open_tab("/commissions/{id}")
     tab.type("Reference (optional)", "UPI 4471")
     record_on(tab, :received, "15000")
@@ -84,7 +84,7 @@ test "a coordinator records entries one after another, and can then cancel" {
 test "an entry is whole rupees from ₹1, with a reference of up to 80 characters" {
   play(() => {
     admin = stocked()
-    id = temple_sari(joined("bina"), weaver("wasim"))
+    id = taken_sari(joined("bina"), weaver("wasim"))
     tab = admin.open_tab("/commissions/{id}")
     for amount in ["0", "-5", "−5", "10.50"] {
       record_on(tab, :received, amount)
@@ -103,7 +103,7 @@ test "an entry is whole rupees from ₹1, with a reference of up to 80 character
 test "an entry is saved once, whatever the network does" {
   play(() => {
     admin = stocked()
-    id = temple_sari(joined("bina"), weaver("wasim"))
+    id = taken_sari(joined("bina"), weaver("wasim"))
     tab = admin.open_tab("/commissions/{id}")
     fill_in(tab, :received, "5000")
     tab.set_network(each(:lost_request(1), :lost_reply(1), :repeat(5s)))
@@ -118,7 +118,7 @@ test "a coordinator is told if another has just recorded something, and can pres
   is_drawn = each(true, false)
   play(() => {
     (admin, clerk) = (stocked(), invited("clerk", :coordinator).0)
-    id = temple_sari(joined("bina"), weaver("wasim"))
+    id = taken_sari(joined("bina"), weaver("wasim"))
     tab = admin.open_tab("/commissions/{id}")
     fill_in(tab, :received, "5000")
     if not is_drawn {
@@ -139,8 +139,7 @@ test "a coordinator is told if another has just recorded something, and can pres
 test "a top-up is offered once the sari has closed, and only its weaver's side shows it" {
   play(() => {
     (admin, bina, wasim) = (stocked(), joined("bina"), weaver("wasim"))
-    id = temple_sari(bina, wasim)
-    record_days(wasim, id, 20)
+    id = taken_sari(bina, wasim, days_woven: 20)
     tab = admin.open_tab("/commissions/{id}")
     expect tab.count(css("option[value=paid]")) == 1 and tab.count(css("option[value=top_up]")) == 0
     finish(wasim, id)
@@ -161,9 +160,7 @@ test "a top-up is offered once the sari has closed, and only its weaver's side s
 test "what's sent to a buyer or a weaver is the same whatever is on the other's side" {
   play(() => {
     (admin, bina, wasim) = (stocked(), joined("bina"), weaver("wasim"))
-    id = temple_sari(bina, wasim)
-    record_days(wasim, id, 20)
-    finish(wasim, id)
+    id = taken_sari(bina, wasim, days_woven: 20, is_finished: true)
     for kind in Kind.all {
       other = if kind.side is :buyer { wasim } else { bina }
       before = other.send(Server.orders.one(id))
@@ -184,7 +181,7 @@ fn void_on(tab: BrowserTab, entry: Str, reason: Str) {
 test "voided entries stay listed and struck through, with who voided them and why" {
   play(() => {
     (admin, bina, clerk) = (stocked(), joined("bina"), invited("clerk", :coordinator).0)
-    id = temple_sari(bina, weaver("wasim"))
+    id = taken_sari(bina, weaver("wasim"))
     enter(admin, id, :received, 10_350)
     enter(admin, id, :refunded, 350)
     wait(24h)
@@ -217,7 +214,7 @@ test "voided entries stay listed and struck through, with who voided them and wh
 test "a voiding stops if the days change under its question" {
   play(() => {
     (admin, wasim) = (stocked(), weaver("wasim"))
-    id = temple_sari(joined("bina"), wasim)
+    id = taken_sari(joined("bina"), wasim)
     enter(admin, id, :paid, 500)
     tab = admin.open_tab("/commissions/{id}")
     tab.click("Void “Paid to the weaver ₹500”")
@@ -234,7 +231,7 @@ test "a voiding stops if the days change under its question" {
 test "a coordinator sees both sides of their own order, and why they can't change either" {
   play(() => {
     (admin, clerk) = (stocked(), invited("clerk", :coordinator).0)
-    id = temple_sari(clerk, weaver("wasim"))
+    id = taken_sari(clerk, weaver("wasim"))
     enter(admin, id, :received, 350)
     tab = clerk.open_tab("/commissions/{id}")
     expect whats_left(tab) == ["The buyer owes ₹10,000", "The weaver is owed ₹10,350"]

@@ -2,7 +2,7 @@ import calls
 import server/scenarios { anonymous, kill, start, wait }
 import ./helpers {
   edit_feature, joined, march, posted, set_minimum, set_price, set_tassel_days, stocked,
-  take_as_shown, taking, terms_of, weaver, wedding_sari,
+  take_as_shown, taking, temple_sari, terms_of, weaver,
 }
 import ./main { play }
 import ./orders
@@ -92,7 +92,7 @@ test "the board has the open offers, best paid first, and isn't for buyers" {
     take_as_shown(wasim, posted(bina, 40_000, "Taken"))
     bina.send(Server.orders.withdraw(Seen.of(terms_of(bina, posted(bina, 40_000)))))
     lapsed =
-      bina.send(Server.orders.post(Offer { ..wedding_sari(bina, 40_000), needed_by: march(1) }))
+      bina.send(Server.orders.post(Offer { ..temple_sari(bina, 40_000), needed_by: march(1) }))
     wait(24h)
 
     titles = wasim.send(Server.weaving.board()).map(it => Text(it.terms.offer.title))
