@@ -8,13 +8,13 @@ import ../share/colors { Color, Colors }
 import ../share/offer { Offer }
 import ./helpers {
   edit_feature, enter, invited, joined, posted, signed_in, stocked, take_as_shown, temple_sari,
-  terms_of, void_entry, weaver,
+  terms_of, void_entry, weaver, withdraw_as_shown,
 }
 import ./main { play }
+import ./orders
 import ./payday { Arrears }
 import ./people
 import ./price_list
-import ./orders
 import ./weaving
 
 // This fails if a user can see or change what's another's, or use what's only for staff. It finds
@@ -129,7 +129,7 @@ fn set_up_users(name: Str) -> Customer {
       colors: Colors { body: color, accent: color },
     }
 
-    user.send(Server.orders.withdraw(Seen.of(terms_of(user, user.send(Server.orders.post(offer))))))
+    withdraw_as_shown(user, user.send(Server.orders.post(offer)))
   }
 
   _ = posted(user, 21_000, "{name}'s sari")

@@ -8,8 +8,8 @@ import ./helpers {
   feature_named, joined, march, set_minimum, stocked, temple_sari, terms_of, weaver,
 }
 import ./main { play }
-import ./starter_list
 import ./orders
+import ./starter_list
 import ./weaving
 
 with scenarios, test_tabs

@@ -1,11 +1,10 @@
 // The board and a buyer's orders. The figures were worked out by hand, from the starter list.
-import calls { Seen }
 import test_tabs { css }
 import server/scenarios { becomes_true, wait }
 import ../share/offer { Offer }
 import ./helpers {
   cancel_as_shown, enter, in_cards, joined, march, posted, set_minimum, stocked, take_as_shown,
-  taken_sari, temple_sari, terms_of, weaver,
+  taken_sari, temple_sari, weaver, withdraw_as_shown,
 }
 import ./main { play }
 import ./orders
@@ -51,7 +50,7 @@ test "a buyer's orders are grouped by what they're waiting for" {
   play(() => {
     (_, bina) = (stocked(), joined("bina"))
     take_as_shown(weaver("wasim"), posted(bina, 30_000, "Taken"))
-    bina.send(Server.orders.withdraw(Seen.of(terms_of(bina, posted(bina, 22_000, "Dropped")))))
+    withdraw_as_shown(bina, posted(bina, 22_000, "Dropped"))
     _ = (posted(bina, 15_000, "Mean"), posted(bina, 21_000, "Modest"), posted(joined("charu"), 9))
 
     tab = bina.open_tab("/orders")

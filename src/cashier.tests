@@ -1,5 +1,4 @@
 // The figures were worked out by hand. The temple sari takes ₹10,350 of materials and 15 days.
-import calls
 import server/scenarios { TestClient }
 import ../share/cash { Bearer }
 import ./helpers {
@@ -7,9 +6,9 @@ import ./helpers {
   record_days, set_minimum, stocked, taken_sari, temple_sari, void_entry, weaver,
 }
 import ./main { play }
+import ./office
 import ./orders
 import ./people
-import ./office
 
 with scenarios
 

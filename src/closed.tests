@@ -1,20 +1,14 @@
 // Offers that closed before anyone took them. The figures were worked out by hand.
-import calls { Seen }
 import test_tabs { BrowserTab, css }
-import server/scenarios { TestClient, kill, start }
+import server/scenarios { kill, start }
 import ./helpers {
   cancel_as_shown, daily_pay, edit_feature, edit_rates, in_cards, invited, joined, posted, stocked,
-  terms_of,
+  withdraw_as_shown,
 }
 import ./main { play }
-import ./orders
 import ./people
 
 with scenarios, test_tabs
-
-fn withdraw(buyer: TestClient, id: Str) {
-  buyer.send(Server.orders.withdraw(Seen.of(terms_of(buyer, id))))
-}
 
 // The materials, days, daily pay and minimum on a commission's screen.
 fn figures_on(tab: BrowserTab) -> List<Text> {
@@ -27,7 +21,7 @@ test "an offer keeps the figures that it closed with, however it closed" {
     (admin, bina, (charu, charu_id)) = (stocked(), joined("bina"), invited("charu"))
     closed = [posted(bina, 20_850), posted(joined("devi"), 20_850), posted(charu, 20_850)]
     open = posted(bina, 20_850)
-    withdraw(bina, closed[0])
+    withdraw_as_shown(bina, closed[0])
     cancel_as_shown(admin, closed[1])
     admin.send(Server.people.set_disabled(charu_id, true))
 
@@ -53,7 +47,7 @@ test "a withdrawn offer keeps its features as they were when it closed, not when
     (admin, bina) = (stocked(), joined("bina"))
     id = posted(bina, 20_850)
     edit_feature(admin, "Temple border", it => { it.materials = 500 })
-    withdraw(bina, id)
+    withdraw_as_shown(bina, id)
     edit_feature(admin, "Temple border", it => {
       it.name = "Stripes"
       it.motif = :stripes

@@ -2,14 +2,13 @@
 import test_tabs { BrowserTab, css }
 import server/scenarios { TestClient, wait }
 import ../share/colors { Color }
+import ./account
 import ./helpers {
-  daily_pay, design_temple_sari, feature_named, joined, posted, sign_in_by_form, signed_in, stocked,
+  daily_pay, design_temple_sari, joined, posted, retire, sign_in_by_form, signed_in, stocked,
   take_as_shown, terms_of, ticked, weaver,
 }
 import ./main { play }
-import ./account
 import ./orders
-import ./price_list
 
 with scenarios, test_tabs
 
@@ -190,7 +189,7 @@ test "a design that's being ordered again can be continued, if a feature was ret
     tab.type("Your price (₹)", "15000")
     tab.click("Leave out Brocade end panel")
     before = form_of(tab)
-    admin.send(Server.price_list.set_retired(feature_named(admin, "Temple border").id, true))
+    retire(admin, "Temple border")
     _ = come_back(bina, tab, :reload)
     tab.click("Continue here")
     expect form_of(tab) == before and tab.has_text(css(".choice", showing: "Temple"), "Retired")

@@ -2,12 +2,11 @@
 import test_tabs { BrowserTab, css, open_tab }
 import server/scenarios { becomes_true, wait }
 import ./helpers {
-  daily_pay, design_temple_sari, feature_named, join_by_form, joined, posted, set_minimum, stocked,
+  daily_pay, design_temple_sari, join_by_form, joined, posted, retire, set_minimum, stocked,
   take_as_shown, weaver,
 }
 import ./main { play }
 import ./orders
-import ./price_list
 
 with scenarios, test_tabs
 
@@ -75,7 +74,7 @@ test "a buyer's mistakes are explained, and their design stays" {
     expect tab.is_visible("That date has passed.")
 
     tab.type("Needed by (optional)", "")
-    admin.send(Server.price_list.set_retired(feature_named(admin, "Temple border").id, true))
+    retire(admin, "Temple border")
     wait(15s)
     tab.click("Post this offer")
     expect tab.is_visible("The cooperative no longer offers “Temple border”.")
@@ -117,7 +116,7 @@ test "the designer prices a kept feature that's been retired, as the server does
   play(() => {
     (admin, bina) = (stocked(), joined("bina"))
     id = posted(bina, 19_900)
-    admin.send(Server.price_list.set_retired(feature_named(admin, "Temple border").id, true))
+    retire(admin, "Temple border")
 
     // The buttas come first on the price list, and last in the offer.
     tab = bina.open_tab("/commissions/{id}/change")
@@ -138,7 +137,7 @@ test "ordering again copies the design, without what has been retired" {
     (admin, bina) = (stocked(), joined("bina"))
     id = posted(bina, 21_000)
     take_as_shown(weaver("wasim"), id)
-    admin.send(Server.price_list.set_retired(feature_named(admin, "Temple border").id, true))
+    retire(admin, "Temple border")
 
     tab = bina.open_tab("/commissions/{id}")
     tab.click("Order this design again")

@@ -54,11 +54,18 @@ pub fn signed_in(name: Str) -> TestClient {
   as_user(name).with_login(anonymous().post_call(signing_in))
 }
 
-// Returns someone whom the admin has invited, and their account's id.
+// Returns the code in the link that's mailed to them.
+pub fn send_invitation(sender: TestClient, name: Str, role: Role, shown_as: Str? = none) -> Text {
+  since = checkpoint()
+  sender.send(Server.people.invite(shown_as else name, "{name}@example.com", role))
+  mailed_code(name, since)
+}
+
+// Returns someone who has accepted the admin's invitation, and their account's id.
 pub fn invited(name: Str, role: Role = :buyer, shown_as: Str? = none) -> (TestClient, Text) {
-  (admin, since) = (signed_in("admin"), checkpoint())
-  admin.send(Server.people.invite(shown_as else name, "{name}@example.com", role))
-  anonymous().send(Server.reset.set_password(mailed_code(name, since), "a-password"))
+  admin = signed_in("admin")
+  code = send_invitation(admin, name, role, shown_as)
+  anonymous().send(Server.reset.set_password(code, "a-password"))
   (signed_in(name), id_of(admin, name))
 }
 
@@ -129,6 +136,10 @@ pub fn set_tassel_days(coordinator: TestClient, days: ExtraDays) {
   edit_feature(coordinator, "Hand-tied tassels", it => { it.days = days })
 }
 
+pub fn retire(coordinator: TestClient, name: Str) {
+  coordinator.send(Server.price_list.set_retired(feature_named(coordinator, name).id, true))
+}
+
 // ## Offers and commissions
 
 // The design that most tests order. From the starter list it takes ₹10,350 of materials and 15
@@ -150,6 +161,11 @@ pub fn set_price(buyer: TestClient, id: Str, price: Price) {
   _ = buyer.send(Server.orders.revise(id, Edit.of(offer, Offer { ..offer, price })))
 }
 
+pub fn withdraw_as_shown(buyer: TestClient, id: Str) {
+  buyer.send(Server.orders.withdraw(Seen.of(terms_of(buyer, id))))
+}
+
+// A scene starts on 1 March 2027.
 pub fn march(day: Int) -> time.Date { time.Date.of(2027, 3, day) else panic("no such day") }
 
 pub fn take_as_shown(user: TestClient, id: Str) { user.send(taking(terms_of(user, id))) }
@@ -278,6 +294,7 @@ pub fn design_temple_sari(tab: BrowserTab, price: Str) {
   tab.type("Your price (₹)", price)
 }
 
+// The features that are ticked in the designer.
 pub fn ticked(tab: BrowserTab) -> List<Text> {
   tab.texts(css(".choice strong")).filter(name => tab.is_checked(name))
 }
@@ -291,3 +308,10 @@ pub fn in_cards(tab: BrowserTab, list: Str, part: Str) -> List<Text> {
 
 // The last line of each side that's shown.
 pub fn whats_left(tab: BrowserTab) -> List<Text> { tab.texts(css(".balance .total")) }
+
+// Ticks one option in a filter of the ledger's.
+pub fn filter_by(tab: BrowserTab, column: Str, option: Str) {
+  tab.click("Filter by {column}")
+  tab.click(option)
+  tab.press("escape")
+}

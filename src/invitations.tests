@@ -1,21 +1,14 @@
 // What becomes of an invitation when whoever sent it is disabled or demoted.
 import test_tabs
 import server/scenarios { TestClient, anonymous, checkpoint, kill, start, wait }
-import ./helpers { id_of, invited, joined, mailed_code, signed_in }
+import ./account
+import ./helpers { id_of, invited, joined, send_invitation, signed_in }
 import ./main { play, play_on }
+import ./people
 import ./reset
 import ./roles { Role }
-import ./people
-import ./account
 
 with scenarios
-
-// Returns the code in the link that's mailed to them.
-fn invite(sender: TestClient, name: Str, role: Role) -> Text {
-  since = checkpoint()
-  sender.send(Server.people.invite(name, "{name}@example.com", role))
-  mailed_code(name, since)
-}
 
 fn link_works(code: Str) -> Bool {
   anonymous().send(Server.reset.set_password(code, "a-password")) catch e {
@@ -33,8 +26,8 @@ fn everyone(admin: TestClient) -> List<Text> {
 test "disabling an admin ends the invitations that nobody has accepted, for good" with test_tabs {
   play(() => {
     (deva, deva_id) = invited("deva", :admin)
-    x_code = invite(deva, "x", :admin)
-    expect link_works(invite(deva, "y", :weaver))
+    x_code = send_invitation(deva, "x", :admin)
+    expect link_works(send_invitation(deva, "y", :weaver))
     kill()
     start([])
 
@@ -50,7 +43,7 @@ test "disabling an admin ends the invitations that nobody has accepted, for good
     admin.send(Server.people.set_disabled(deva_id, false))
     expect not link_works(x_code)
     expect everyone(admin) == ["Admin admin", "deva admin", "y weaver"]
-    expect link_works(invite(admin, "x", :buyer))
+    expect link_works(send_invitation(admin, "x", :buyer))
   })
 }
 
@@ -58,8 +51,8 @@ test "demoting a coordinator ends the invitations that they were the last to sen
   role = Role.all[each(0..Role.all.size)]
   play(() => {
     (admin, (chitra, chitra_id)) = (signed_in("admin"), invited("chitra", :coordinator))
-    (p_code, _) = (invite(chitra, "p", :weaver), invite(chitra, "q", :weaver))
-    q_code = invite(admin, "q", :weaver)
+    (p_code, _) = (send_invitation(chitra, "p", :weaver), send_invitation(chitra, "q", :weaver))
+    q_code = send_invitation(admin, "q", :weaver)
     admin.send(Server.people.set_role(chitra_id, role))
     expect link_works(p_code) == (role is :coordinator | :admin)
     expect link_works(q_code)
@@ -69,7 +62,7 @@ test "demoting a coordinator ends the invitations that they were the last to sen
 test "a withdrawn invitee can't get a new link, and may join as a buyer like anyone else" {
   play(() => {
     (deva, deva_id) = invited("deva", :admin)
-    _ = invite(deva, "x", :admin)
+    _ = send_invitation(deva, "x", :admin)
     signed_in("admin").send(Server.people.set_role(deva_id, :coordinator))
     wait(1h)
 
@@ -84,7 +77,7 @@ test "a withdrawn invitee can't get a new link, and may join as a buyer like any
 test "a crash doesn't disable someone and leave their invitation, or the reverse" {
   play(() => {
     (deva, deva_id) = invited("deva", :admin)
-    (code, admin) = (invite(deva, "x", :admin), signed_in("admin"))
+    (code, admin) = (send_invitation(deva, "x", :admin), signed_in("admin"))
     _ = simulate(() => admin.post_call(Server.people.set_disabled(deva_id, true)))
     expect link_works(code) != admin.send(Server.people.list()).any(it => it.is_disabled)
   })
@@ -99,7 +92,7 @@ test "an invitation whose sender isn't known stays, unless it has been sent agai
   is_sent_again = each(false, true)
   play_on(before_senders, () => {
     wait(48h)  // Every scene numbers its requests alike, so the store has to forget the old ones.
-    code = if is_sent_again { invite(signed_in("deva"), "x", :admin) } else { old_code }
+    code = if is_sent_again { send_invitation(signed_in("deva"), "x", :admin) } else { old_code }
     admin = signed_in("admin")
     admin.send(Server.people.set_disabled(id_of(admin, "deva"), true))
     expect link_works(code) != is_sent_again
@@ -152,7 +145,7 @@ fn agrees_with_model(steps: [Step]) {
           earlier = accounts.get(invitee)
           if earlier is some(it) and (it.has_accepted or it.is_disabled) { continue }
           if sender is some(it) and not may_invite(accounts.get(it), role, earlier) { continue }
-          links[invitee] = invite(signed_in(sender?.name else "admin"), invitee.name, role)
+          links[invitee] = send_invitation(signed_in(sender?.name else "admin"), invitee.name, role)
           accounts[invitee] = Account { role, sender }
         }
         :accept(person) => {

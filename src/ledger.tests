@@ -1,12 +1,12 @@
 import test_tabs { css }
 import server/scenarios
+import ../share/cash
 import ../share/offer { Offer }
 import ./helpers {
-  cancel_as_shown, enter, finish, invited, joined, posted, record_days, set_minimum, stocked,
-  take_as_shown, taken_sari, weaver,
+  cancel_as_shown, enter, filter_by, finish, invited, joined, posted, record_days, set_minimum,
+  stocked, take_as_shown, taken_sari, weaver,
 }
 import ./main { play }
-import ../share/cash
 import ./orders
 
 with scenarios
@@ -55,8 +55,7 @@ test "filtering by a weaver leaves out another who has the same name" with test_
     take_as_shown(invited("younger", :weaver, shown_as: "Lakshmi").0, posted(bina, 30_000))
 
     tab = admin.open_tab("/ledger")
-    tab.click("Filter by Weaver")
-    tab.click("Lakshmi (elder@example.com)")
+    filter_by(tab, "Weaver", "Lakshmi (elder@example.com)")
     expect tab.texts(css(".agreed dd")) == ["₹21,000", "₹10,350", "₹10,650", "₹710"]
   })
 }
@@ -119,8 +118,7 @@ test "the totals of what's owed include canceled work, offset nothing, and follo
       "To be returned ₹10,348",
     ]
 
-    tab.click("Filter by Status")
-    tab.click("Canceled")
+    filter_by(tab, "Status", "Canceled")
     expect tab.texts(css(".owing dd")) == ["₹0", "₹10,349", "₹0", "₹10,348"]
     expect tab.texts(css(".ledger-left")) == ["₹10,349 to refund", "₹10,348 to be returned"]
   })

@@ -7,11 +7,11 @@ import ./helpers {
   cancel_as_shown, enter, finish, in_cards, invited, joined, march, posted, record_days,
   set_minimum, stocked, take_as_shown, taken_sari, temple_sari, terms_of, weaver,
 }
-import ./roles { Role }
 import ./main { play }
-import ./weaving
 import ./orders
 import ./people
+import ./roles { Role }
+import ./weaving
 
 with scenarios
 

@@ -13,9 +13,9 @@ import ./listing { Listing, Standing, Status }
 import ./main { play }
 import ./office
 import ./orders
-import ./weaving
 import ./payday
 import ./people
+import ./weaving
 
 with scenarios
 

@@ -5,8 +5,8 @@ import ./helpers {
   set_minimum, stocked, take_as_shown, taken_sari, three_saris, void_entry, weaver,
 }
 import ./main { play }
-import ./people
 import ./payday
+import ./people
 
 with scenarios
 

@@ -6,8 +6,8 @@ import ./helpers {
 }
 import ./listing { Terms }
 import ./main { play }
-import ./weaving
 import ./people
+import ./weaving
 
 with scenarios
 

@@ -3,19 +3,14 @@ import test_tabs { BrowserTab, css }
 import server/scenarios { TestClient, wait }
 import ../share/offer { Offer }
 import ./helpers {
-  edit_feature, feature_named, joined, march, stocked, taken_sari, temple_sari, ticked, weaver,
+  edit_feature, joined, march, retire, stocked, taken_sari, temple_sari, ticked, weaver,
 }
 import ./main { play }
-import ./price_list
 
 with scenarios, test_tabs
 
 fn with_date_and_note(buyer: TestClient) -> Offer {
   Offer { ..temple_sari(buyer, 20_850), needed_by: march(30), note: "For Meera's wedding" }
-}
-
-fn set_retired(coordinator: TestClient, name: Str, is_retired: Bool) {
-  coordinator.send(Server.price_list.set_retired(feature_named(coordinator, name).id, is_retired))
 }
 
 fn changes(tab: BrowserTab) -> List<Text> { tab.texts(css(".design-changes li")) }
@@ -26,7 +21,7 @@ test "ordering again says what was left out and what was renamed, and copies the
   play(() => {
     (admin, bina) = (stocked(), joined("bina"))
     id = taken_sari(bina, weaver("wasim"), with_date_and_note(bina), is_finished: true)
-    set_retired(admin, "Hand-tied tassels", true)
+    retire(admin, "Hand-tied tassels")
     edit_feature(admin, "Temple border", it => { it.name = "Stripes" })
 
     tab = bina.open_tab("/commissions/{id}")
@@ -51,7 +46,7 @@ test "with nothing retired or renamed there's no message, and only its buyer get
     (admin, bina, wasim) = (stocked(), joined("bina"), weaver("wasim"))
     id = taken_sari(bina, wasim, with_date_and_note(bina), is_finished: true)
     edit_feature(admin, "Temple border", it => { it.materials = 900 })
-    set_retired(admin, "Zari buttas", true)
+    retire(admin, "Zari buttas")
     for (user, note) in [(bina, "For Meera's wedding"), (wasim, ""), (admin, "")] {
       tab = user.open_tab("/design/from/{id}")
       expect tab.count(css(".design-changes")) == 0 and ticked(tab).size == 3
@@ -75,7 +70,7 @@ test "each feature is either in the form as it was, or named above it" {
     (admin, bina) = (stocked(), joined("bina"))
     id = taken_sari(bina, weaver("wasim"), with_date_and_note(bina), is_finished: true)
     for i, fate in fates {
-      if fate.is_retired { set_retired(admin, names[i], true) }
+      if fate.is_retired { retire(admin, names[i]) }
       if fate.is_renamed {
         edit_feature(admin, names[i], it => { it.name = "New {i}" })
       }
@@ -102,7 +97,7 @@ test "a feature that's retired while the form is open is either still ticked, or
     has_begun = each(false, true)
     if has_begun { tab.click("Zari buttas") }
 
-    set_retired(admin, "Hand-tied tassels", true)
+    retire(admin, "Hand-tied tassels")
     edit_feature(admin, "Temple border", it => { it.name = "Stripes" })
     wait(15s)
     renamed = "“Temple border” is now “Stripes”."

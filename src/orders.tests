@@ -2,11 +2,10 @@
 import server/scenarios { wait }
 import ../share/offer
 import ./helpers {
-  feature_named, finish, invited, joined, march, posted, set_minimum, set_price, stocked,
-  take_as_shown, temple_sari, terms_of, weaver,
+  finish, invited, joined, march, posted, retire, set_minimum, set_price, stocked, take_as_shown,
+  temple_sari, terms_of, weaver, withdraw_as_shown,
 }
 import ./main { play }
-import ./price_list
 
 with scenarios
 
@@ -36,7 +35,7 @@ test "a retired feature can be kept but not added, and an unknown one is refused
     (admin, bina) = (stocked(), joined("bina"))
     (id, plain) = (posted(bina, 21_000), Offer { title: "Plain", price: 9_000 })
     plain_id = bina.send(Server.orders.post(plain))
-    admin.send(Server.price_list.set_retired(feature_named(admin, "Temple border").id, true))
+    retire(admin, "Temple border")
 
     set_price(bina, id, 22_000)
     expect posted(bina, 21_000) fails e
@@ -69,7 +68,7 @@ test "a buyer may have ten open offers, and withdrawing one makes room" {
     expect posted(bina, 21_000) fails e and e.message.starts_with("You have 10 open offers.")
     _ = posted(joined("charu"), 21_000)
 
-    bina.send(Server.orders.withdraw(Seen.of(terms_of(bina, ids[0]))))
+    withdraw_as_shown(bina, ids[0])
     newest = posted(bina, 21_000)
     expect bina.send(Server.orders.mine()).map(it => it.terms.id) == [newest] + ids.reversed()
     expect set_price(bina, ids[0], 22_000) fails e and e.message == "This offer has been withdrawn."
@@ -79,9 +78,7 @@ test "a buyer may have ten open offers, and withdrawing one makes room" {
 test "a buyer who keeps posting and withdrawing is stopped at thirty, until midnight in India" {
   play(() => {
     (_, bina) = (stocked(), joined("bina"))
-    for _ in 0..30 {
-      bina.send(Server.orders.withdraw(Seen.of(terms_of(bina, posted(bina, 21_000)))))
-    }
+    for _ in 0..30 { withdraw_as_shown(bina, posted(bina, 21_000)) }
 
     wait(9h + 25m)  // It's now 23:55 in India.
     expect posted(bina, 21_000) fails e and e.message.starts_with("You've posted 30 offers today")

@@ -2,8 +2,8 @@
 import test_tabs { BrowserTab, css }
 import server/scenarios { TestClient, checkpoint, wait }
 import ./helpers {
-  enter, entries_on, invited, joined, pay_as_shown, record_days, stocked, taken_sari, three_saris,
-  weaver,
+  enter, entries_on, filter_by, invited, joined, pay_as_shown, record_days, stocked, taken_sari,
+  three_saris, weaver,
 }
 import ./main { play }
 
@@ -14,15 +14,9 @@ const record = "Record payment"
 const amount = "Amount (₹)"
 const reference = "Reference (optional)"
 
-fn tick(tab: BrowserTab, column: Str, option: Str) {
-  tab.click("Filter by {column}")
-  tab.click(option)
-  tab.press("escape")
-}
-
 fn paying(coordinator: TestClient, name: Str = "wasim") -> BrowserTab {
   tab = coordinator.open_tab("/ledger")
-  tick(tab, "Weaver", name)
+  filter_by(tab, "Weaver", name)
   tab.click(offer)
   tab
 }
@@ -84,7 +78,7 @@ test "pressing Enter twice, or holding it, opens the dialog and records nothing"
   play(() => {
     saris = three_saris()
     tab = saris.admin.open_tab("/ledger")
-    tick(tab, "Weaver", "wasim")
+    filter_by(tab, "Weaver", "wasim")
     wait(1m)
 
     since = checkpoint()
@@ -186,7 +180,7 @@ test "what was typed and not paid doesn't come back, for this weaver or another"
       tab.click("Reset")
     }
 
-    tick(tab, "Weaver", name)
+    filter_by(tab, "Weaver", name)
     tab.click(offer)
     expect tab.value(amount) == if name == "wasim" { "29686" } else { "10350" }
     expect tab.value(reference) == ""
@@ -258,7 +252,7 @@ test "the button needs exactly one weaver, and other filters and the search make
     tab.click("valli")
     tab.press("escape")
 
-    tick(tab, "Status", "Finished")
+    filter_by(tab, "Status", "Finished")
     tab.click("Unsettled")
     for (search, rows) in [("", 1), ("no such sari", 0)] {
       tab.type(css("input[type=search]"), search)
@@ -275,7 +269,7 @@ test "the dialog fits a phone" {
   play(() => {
     tab = three_saris().admin.open_tab("/ledger")
     tab.resize(390, 800)
-    tick(tab, "Weaver", "wasim")
+    filter_by(tab, "Weaver", "wasim")
     tab.click(offer)
     expect shares(tab) == in_full and not tab.overflows_horizontally(css("html, dialog"))
   })

@@ -10,9 +10,9 @@ import ./helpers {
   pay_as_shown, posted, record_days, stocked, taken_sari, three_saris, void_entry, weaver,
 }
 import ./main { play }
-import ./roles
 import ./orders
 import ./people
+import ./roles
 
 with scenarios
 

@@ -1,12 +1,11 @@
-import calls { Seen }
 import test_tabs { css }
 import server/scenarios { anonymous, becomes_true, wait }
+import ../share/offer { Offer }
 import ./helpers {
-  edit_feature, feature_named, invited, joined, march, posted, set_minimum, signed_in, stocked,
-  take_as_shown, temple_sari, terms_of, weaver,
+  edit_feature, feature_named, invited, joined, march, posted, retire, set_minimum, signed_in,
+  stocked, take_as_shown, temple_sari, terms_of, weaver, withdraw_as_shown,
 }
 import ./main { play }
-import ../share/offer { Offer }
 import ./orders
 
 with scenarios
@@ -114,14 +113,14 @@ test "a feature keeps its name and drawing while an open offer has it, even a sh
     edit_feature(admin, "Temple border", it => { it.materials = 500 })
     edit_feature(admin, "Temple border", it => { it.days = 3 })
     edit_feature(admin, "Temple border", it => { it.description = "Spires." })
-    admin.send(Server.price_list.set_retired(border.id, true))
+    retire(admin, "Temple border")
     edited = FeatureDetails { ..border.details, materials: 500, days: 3, description: "Spires." }
     expect feature_named(admin, "Temple border")
       == Feature { ..border, details: edited, is_retired: true }
 
     for id in ids {
       expect edit_feature(admin, "Temple border", it => { it.name = "Stripes" }) fails _
-      bina.send(Server.orders.withdraw(Seen.of(terms_of(bina, id))))
+      withdraw_as_shown(bina, id)
     }
 
     edit_feature(admin, "Temple border", it => { it.name = "Stripes" })

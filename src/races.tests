@@ -2,23 +2,23 @@
 // dozen orders, so each race is also run with every choice of who sets off first, and by how much.
 import calls { Edit, Seen }
 import tasks
-import server/scenarios { Call, Reply, anonymous, checkpoint, wait }
+import server/scenarios { Call, Reply, anonymous, wait }
 import ../share/catalog { FeatureDetails, Rates }
 import ../share/offer { Offer }
+import ./cashier
 import ./helpers {
-  arrears_as_shown, as_shown, balances, feature_named, invited, joined, mailed_code, posted,
+  arrears_as_shown, as_shown, balances, feature_named, invited, joined, posted, send_invitation,
   signed_in, stocked, take_as_shown, taken_sari, taking, temple_sari, terms_of, three_saris, weaver,
 }
 import ./main { play }
+import ./office
+import ./orders
+import ./payday
+import ./people
+import ./price_list
 import ./reset
 import ./starter_list
-import ./orders
-import ./price_list
-import ./office
-import ./people
 import ./weaving
-import ./cashier
-import ./payday
 
 with scenarios
 
@@ -126,10 +126,9 @@ test "an invitation that's sent as its sender is disabled or demoted doesn't sta
 test "someone who accepts as their sender is disabled either stays, or is refused and removed" {
   play(() => {
     (admin, (deva, deva_id)) = (signed_in("admin"), invited("deva", :admin))
-    since = checkpoint()
-    deva.send(Server.people.invite("X", "x@example.com", :admin))
+    code = send_invitation(deva, "x", :admin)
     replies = race([
-      anonymous().new_call(Server.reset.set_password(mailed_code("x", since), "a-password")),
+      anonymous().new_call(Server.reset.set_password(code, "a-password")),
       admin.new_call(Server.people.set_disabled(deva_id, true)),
     ])
 

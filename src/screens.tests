@@ -1,20 +1,19 @@
 // What has to be true of every screen.
-import calls
 import test_tabs { BrowserTab, css }
 import server/scenarios { TestClient, stored_rows, wait }
 import ../share/catalog { FeatureDetails }
 import ../share/offer { Offer }
+import ./cashier
 import ./helpers {
-  as_shown, enter, finish, invited, joined, posted, record_days, signed_in, stocked, take_as_shown,
-  taken_sari,
+  as_shown, enter, filter_by, finish, invited, joined, posted, record_days, signed_in, stocked,
+  take_as_shown, taken_sari,
 }
 import ./main { play }
-import ./roles { Role }
+import ./office
+import ./orders
 import ./people
 import ./price_list
-import ./orders
-import ./office
-import ./cashier
+import ./roles { Role }
 
 with scenarios, test_tabs
 
@@ -95,10 +94,7 @@ test "a second Enter on a button that opens a dialog saves nothing" {
 
 fn show_every_button(tab: BrowserTab, address: Str) {
   tab.visit(address)
-  if address == "/ledger" {
-    for label in ["Filter by Weaver", "wasim"] { tab.click(label) }
-    tab.press("escape")
-  }
+  if address == "/ledger" { filter_by(tab, "Weaver", "wasim") }
 }
 
 fn saved_rows() -> List<Text> {

@@ -1,8 +1,7 @@
-import calls
 import server/scenarios { anonymous, kill, start, wait }
 import ./helpers {
   edit_feature, joined, march, posted, set_minimum, set_price, set_tassel_days, stocked,
-  take_as_shown, taking, temple_sari, terms_of, weaver,
+  take_as_shown, taking, temple_sari, terms_of, weaver, withdraw_as_shown,
 }
 import ./main { play }
 import ./orders
@@ -90,7 +89,7 @@ test "the board has the open offers, best paid first, and isn't for buyers" {
     _ = (posted(bina, 15_000, "Short"), posted(bina, 24_000, "Good"), posted(bina, 24_000, "Later"))
     _ = bina.send(Server.orders.post(Offer { title: "Plain", price: 12_000 }))
     take_as_shown(wasim, posted(bina, 40_000, "Taken"))
-    bina.send(Server.orders.withdraw(Seen.of(terms_of(bina, posted(bina, 40_000)))))
+    withdraw_as_shown(bina, posted(bina, 40_000))
     lapsed =
       bina.send(Server.orders.post(Offer { ..temple_sari(bina, 40_000), needed_by: march(1) }))
     wait(24h)
