@@ -5,7 +5,7 @@ import ../share/colors { Color }
 import ./account
 import ./helpers {
   daily_pay, design_temple_sari, joined, posted, retire, sign_in_by_form, signed_in, stocked,
-  take_as_shown, terms_of, ticked, weaver,
+  take_as_shown, taken_sari, terms_of, ticked, weaver,
 }
 import ./main { play }
 import ./orders
@@ -61,6 +61,36 @@ test "a design comes back as a suggestion left it, until it's posted" {
   })
 }
 
+test "ordering again leaves a new design alone, which stays until it's discarded" {
+  play(() => {
+    (_, bina) = (stocked(), joined("bina"))
+    _ = taken_sari(bina, weaver("wasim"))
+    tab = bina.open_tab("/design")
+    tab.click("Kattam checks")
+    tab.type("Name your sari", "Checked")
+    tab.type("Your price (₹)", "12000")
+    wait(3s)
+
+    for label in ["My orders", "Temple sari", "Order this design again"] { tab.click(label) }
+    expect ticked(tab) == ["Temple border", "Brocade end panel", "Hand-tied tassels"]
+    expect name_and_price(tab) == ["Temple sari", ""]
+    tab.type("Your price (₹)", "21000")
+    tab.click("Post this offer")
+    expect bina.send(Server.orders.mine()).map(it => it.terms.offer.price) == [21_000, 20_850]
+
+    for label in ["My orders", "Design a sari"] { tab.click(label) }
+    expect ticked(tab) == ["Kattam checks"] and name_and_price(tab) == ["Checked", "12000"]
+    tab.click("Discard")
+    expect ticked(tab) == [] and name_and_price(tab) == ["", ""]
+    _ = come_back(bina, tab, :reload)
+    expect ticked(tab) == [] and name_and_price(tab) == ["", ""]
+  })
+}
+
+fn name_and_price(tab: BrowserTab) -> List<Text> {
+  ["Name your sari", "Your price (₹)"].map(label => tab.value(label))
+}
+
 type Screen = new | change | order_again
 
 // `press` picks from whichever suggestions are showing.
@@ -69,8 +99,7 @@ type Steps = List<Step> where it.size <= 6
 type Thousands = Int where 9 <= it <= 22
 
 fn form_of(tab: BrowserTab) -> (List<Text>, List<Text>, List<Text>) {
-  fields = ["Name your sari", "Your price (₹)"].map(label => tab.value(label))
-  (ticked(tab), fields, tab.texts(css("legend, .sums dd")))
+  (ticked(tab), name_and_price(tab), tab.texts(css("legend, .sums dd")))
 }
 
 fn always_comes_back(screen: Screen, steps: [Step]) {

@@ -1,12 +1,14 @@
 // A buyer designs a sari. The figures were worked out by hand, from the starter list.
 import test_tabs { BrowserTab, css, open_tab }
 import server/scenarios { becomes_true, wait }
+import ../share/catalog { FeatureDetails }
 import ./helpers {
   daily_pay, design_temple_sari, join_by_form, joined, posted, retire, set_minimum, stocked,
   take_as_shown, weaver,
 }
 import ./main { play }
 import ./orders
+import ./price_list
 
 with scenarios, test_tabs
 
@@ -40,6 +42,31 @@ test "the lowest price and the suggestions follow what the buyer types" {
     tab.type("Your price (₹)", "9000")
     expect daily_pay(tab) == ["−₹90"] and suggested(tab).is_empty()
     expect tab.is_visible("Leaving out a single feature wouldn't be enough.")
+  })
+}
+
+test "a sari may have twenty features, each of them suggested, but not a twenty-first" {
+  play(() => {
+    (admin, bina) = (stocked(), joined("bina"))
+    names: List<Text> = List.filled_by(21, i => "Extra {i + 1}")
+    for name in names {
+      details = FeatureDetails { name, motif: :stripes, materials: 100, days: 1 }
+      _ = admin.send(Server.price_list.add_feature(details))
+    }
+
+    tab = bina.open_tab("/design")
+    for name in names[..20] { tab.click(name) }
+    expect tab.texts(css(".starting-price strong")) == ["₹25,700"]
+    tab.type("Name your sari", "Everything")
+    tab.type("Your price (₹)", "25000")
+    expect daily_pay(tab) == ["₹673"]
+    expect tab.texts(css(".removal > div")) == names[..20].map(it => "{it} Without it: ₹704 a day")
+
+    tab.click(names[20])
+    expect tab.texts(css("aside .alert")) == ["A sari can have up to 20 features."]
+    tab.click("Post this offer")
+    wait(15s)
+    expect bina.send(Server.orders.mine()).is_empty() and tab.address() == "/design"
   })
 }
 

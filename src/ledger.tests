@@ -153,3 +153,19 @@ test "a commission is unsettled until nothing is owed on either side" with test_
     expect tab.texts(css(".ledger-left")) == ["₹0", "₹0"]
   })
 }
+
+test "a sari that's finished with no days recorded is due in full, less what was paid ahead"
+    with test_tabs {
+  play(() => {
+    (admin, bina, wasim) = (stocked(), joined("bina"), weaver("wasim"))
+    id = taken_sari(bina, wasim)
+    enter(admin, id, :received, 15_000)
+    tab = admin.open_tab("/ledger")
+    expect tab.texts(css(".ledger-left"))[0] == "₹0 ₹4,650 paid ahead"
+
+    finish(wasim, id)
+    tab.reload()
+    expect tab.texts(css("tbody td"))[7..] == ["₹700", "₹5,850 to collect", "₹20,850 to pay"]
+    expect bina.open_tab("/orders").texts(css(".left")) == ["You owe ₹5,850"]
+  })
+}

@@ -1,10 +1,12 @@
+import test_tabs { css }
 import server/scenarios { Checkpoint, checkpoint, last_as_reply, wait }
 import ../share/cash { Kind }
 import ./helpers {
   arrears_as_shown, cancel_as_shown, enter, finish, invited, joined, pay_as_shown, posted,
-  set_minimum, stocked, take_as_shown, taken_sari, three_saris, void_entry, weaver,
+  set_minimum, signed_in, stocked, take_as_shown, taken_sari, three_saris, void_entry, weaver,
 }
-import ./main { play }
+import ./ledger
+import ./main { play, play_on }
 import ./payday
 import ./people
 
@@ -167,4 +169,37 @@ test "a payment in one go sends just one mail, to the weaver, and a refused one 
 test "a notice that an earlier release queued can still be read" {
   queued = `{"member_id":"m1","commission_id":"c1","title":"Sari","event":"taken"}`
   expect json.decode<Notice>(queued).details == ""
+}
+
+// This is the data folder that an earlier release wrote in a scene, with the relay down. On the
+// temple sari it had recorded ₹10,350 from Bina, and paid Wasim ₹5,000 in one go.
+const with_queued_mail = embed "with_queued_mail/"
+
+test "the mail that an earlier release queued goes out once, in the same words" with test_tabs {
+  play_on(with_queued_mail, () => {
+    since = checkpoint()
+    wait(48h)  // Every scene numbers its requests alike, so the store has to forget the old ones.
+    admin = signed_in("admin")
+    expect admin.open_tab("/ledger").texts(css("tbody td"))[4..]
+      == ["₹20,850", "₹10,500", "0 of 15", "₹700", "₹0", "₹5,350 to pay"]
+
+    link: Text = "https://app.example/commissions/{admin.send(Server.ledger.entries())[0].id}"
+    expect mail_to("bina", since) == some([
+      "“Temple sari” has a new entry in its cash book.",
+      "",
+      "Received from the buyer: ₹10,350",
+      "Reference: UPI 1",
+      "",
+      link,
+    ])
+    expect mail_to("wasim", since) == some([
+      "A payment of ₹5,000 to you has been recorded.",
+      "Reference: NEFT 2",
+      "",
+      "“Temple sari”: ₹5,000",
+      link,
+    ])
+    expect since.outgoing_calls("MAIL").map(it => it.header("subject")).sorted()
+      == ["A payment has been recorded", "An entry has been recorded"]
+  })
 }

@@ -2,10 +2,11 @@
 import test_tabs { BrowserTab, css }
 import server/scenarios { TestClient, checkpoint, wait }
 import ./helpers {
-  enter, entries_on, filter_by, invited, joined, pay_as_shown, record_days, stocked, taken_sari,
-  three_saris, weaver,
+  cancel_as_shown, enter, entries_on, filter_by, invited, joined, pay_as_shown, record_days,
+  stocked, taken_sari, three_saris, weaver,
 }
 import ./main { play }
+import ./people
 
 with scenarios, test_tabs
 
@@ -306,5 +307,23 @@ test "a coordinator is told what's owed on their own orders, and can pay only th
 
     tab.click(offer)
     expect tab.is_visible(left) and tab.is_disabled(record) and not tab.is_visible(amount)
+  })
+}
+
+test "a weaver who has been disabled can still be paid, and their sari canceled" {
+  play(() => {
+    (admin, (wasim, wasim_id)) = (stocked(), invited("wasim", :weaver))
+    id = taken_sari(joined("bina"), wasim, days_woven: 5)
+    admin.send(Server.people.set_disabled(wasim_id, true))
+    tab = paying(admin)
+    expect tab.texts(css(".ledger td"))[2] == "On the loom"
+    expect tab.texts(css(".ledger-left"))[1] == "₹13,850 to pay" and tab.value(amount) == "13850"
+    tab.click(record)
+    expect entries_on(admin, id) == ["paid 13850"]
+
+    cancel_as_shown(admin, id, :cooperative)
+    tab.reload()
+    expect tab.texts(css(".ledger td"))[5] == "₹3,500"
+    expect tab.texts(css(".ledger-left")) == ["₹0", "₹0"]
   })
 }

@@ -1,0 +1,2 @@
+
+1261942023 24649 33 2 6219
