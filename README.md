@@ -145,7 +145,7 @@ On every change, and not proved: that each commission which it touches can still
 
 ## Finding your way
 - share/ has the sums and the types that the page and the server both use. Start with quote.stet.
-- src/ is the server, with its tests. state.stet has the data, commission_rules.stet how it may change, and access.stet who may see and do what. book.stet works out what's due and what's left, cashier.stet records and voids entries, and payday.stet pays a weaver in one go. closed.stet, privacy.stet and same_price.stet hold only proofs.
+- src/ is the server, with its tests. state.stet has the data, rules/ how it may change, and access.stet who may see and do what. book.stet works out what's due and what's left, cashier.stet records and voids entries, and payday.stet pays a weaver in one go. closed.stet, privacy.stet and same_price.stet hold only proofs.
 - site/src/ is the page, which starts in app.stet.
 
 The page uses Stet's look, data tables, dialogs, menus, toasts, drafts and icons. A commission's bill is a plain table and not extra/data_table, since it's a few fixed lines over a total, with nothing to sort or filter. A cash book's entries are a plain list for the same reason: there are a few on each side, in the order that they were recorded. A payment's shares are a plain table too, since their order is the rule and mustn't be sorted or filtered. The board is cards and not a data table, since each offer leads with its drawing.

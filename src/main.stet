@@ -17,7 +17,6 @@ import server/saved_state
 import ./access
 import ./closed  // so that its proof is checked
 import ./commission
-import ./commission_rules
 import ./old_prices
 import ./people
 import ./privacy  // so that its proofs are checked
@@ -26,12 +25,11 @@ import ./same_price  // so that its proofs are checked
 import ./state { database }
 import ./weaving
 
-// Only these can look inside a saved commission or its cash book. The last is private to rules that
-// answer yes or no.
+// Only these can look inside a saved commission or its cash book. The rules just answer yes or no.
 claim never uses private_rows.read_as except [
   access.Viewer.read,
   access.Viewer.entries,
-  commission_rules.contents,
+  state.State.rules,
 ]
 
 // `State.rules` can't see what a weaver was shown. So only the mutation that's proved to compare
