@@ -70,12 +70,26 @@ fn saving(user_id: Str, role: Role, id: Str, row: Commission) -> Text {
   verdict(user_id, role, current => current.commissions.put(id, Private("bina", row)))
 }
 
+// ## state.stet
+
 test "only a coordinator can set someone else's name" {
   rule = "only a coordinator can set someone else's name"
   expect verdict("ann", :buyer, current => current.names.put("ann", "Ann")) == allowed
   expect verdict("bo", :weaver, current => current.names.put("ann", "Ann")) == rule
   expect verdict("bo", :coordinator, current => current.names.put("ann", "Ann")) == allowed
 }
+
+test "the old prices never change once they're copied" {
+  rule = "the old prices never change once they're copied"
+  expect verdict("", :buyer, it => { it.old_prices.rates = rates }) == allowed
+
+  var before = sample_state()
+  before.old_prices.rates = rates
+  expect verdict_from(before, "ann", :admin, it => { it.old_prices.rates = none }) == rule
+  expect verdict_from(before, "ann", :admin, it => it.old_prices.features.put("a", checks)) == rule
+}
+
+// ## rules/price_list.stet
 
 test "only a coordinator changes the price list" {
   rule = "only a coordinator changes the price list"
@@ -112,6 +126,50 @@ test "a feature keeps its name and drawing while an open offer has it" {
   }
 }
 
+// ## rules/history.stet
+
+test "a commission begins as an open offer" {
+  expect saving("bina", :buyer, "new", Commission { ..withdrawn, posted_at: now })
+    == "a commission begins as an open offer"
+}
+
+test "a commission is never erased, and one that's closed stays as it is" {
+  rule = "a commission is never erased, and one that's closed stays as it is"
+  expect verdict("bina", :buyer, current => current.commissions.remove("open")) != allowed
+  expect saving("bina", :buyer, "withdrawn", open) == rule
+  expect saving("wasim", :weaver, "finished", Commission { ..finished, days_woven: 9 }) == rule
+  expect saving("ann", :admin, "finished", canceled) == rule
+  expect saving("ann", :admin, "canceled", weaving) == rule
+}
+
+test "a commission's dates are when it was posted, taken and closed" {
+  (user_id, role, id, row) = each(
+    ("bina", Role.buyer, "new", open),
+    ("bina", Role.buyer, "open", Commission { ..open, posted_at: now }),
+    ("bina", Role.buyer, "open", Commission { ..open, closed_at: now }),
+    ("bina", Role.buyer, "open", Commission { ..withdrawn, closed_at: none }),
+    ("wasim", Role.weaver, "open", taken_by("wasim", fair_quote, at: earlier)),
+    ("wasim", Role.weaver, "weaving", Commission { ..weaving, posted_at: now }),
+    ("wasim", Role.weaver, "weaving", Commission { ..weaving, closed_at: now }),
+    ("wasim", Role.weaver, "weaving", Commission { ..finished, closed_at: earlier }),
+    ("ann", Role.admin, "weaving", Commission { ..canceled, closed_at: none }),
+  )
+
+  expect saving(user_id, role, id, row)
+    == "a commission's dates are when it was posted, taken and closed"
+}
+
+// ## rules/offers.stet
+
+test "an offer has only features from the price list, and gains none that's retired" {
+  (id, row) = each(("new", new), ("open", open))
+  unlisted = Commission { ..row, offer: Offer { ..sari, feature_ids: ["gold"] } }
+  expect saving("bina", :buyer, id, unlisted) == "an offer has only features from the price list"
+  retired = Commission { ..row, offer: Offer { ..sari, feature_ids: ["checks", "retired"] } }
+  expect saving("bina", :buyer, id, retired)
+    == "an offer needs rates, and gains only features that are listed and not retired"
+}
+
 test "only its buyer posts, changes or withdraws an offer" {
   rule = "only its buyer posts, changes or withdraws an offer"
   dearer = Commission { ..open, offer: Offer { ..sari, price: 12_000 } }
@@ -123,13 +181,16 @@ test "only its buyer posts, changes or withdraws an offer" {
   expect verdict("ann", :admin, it => it.commissions.put("open", Private("ann", open))) != allowed
 }
 
-test "a commission is never erased, and one that's closed stays as it is" {
-  rule = "a commission is never erased, and one that's closed stays as it is"
-  expect verdict("bina", :buyer, current => current.commissions.remove("open")) != allowed
-  expect saving("bina", :buyer, "withdrawn", open) == rule
-  expect saving("wasim", :weaver, "finished", Commission { ..finished, days_woven: 9 }) == rule
-  expect saving("ann", :admin, "finished", canceled) == rule
-  expect saving("ann", :admin, "canceled", weaving) == rule
+test "nobody offers or takes a sari for a day that has passed" {
+  rule = "nobody offers or takes a sari for a day that has passed"
+  expect saving("bina", :buyer, "new", Commission { ..lapsed, posted_at: now }) == rule
+  expect saving("bina", :buyer, "open", lapsed) == rule
+  expect saving("wasim", :weaver, "lapsed", Commission { ..weaving, offer: lapsed.offer }) == rule
+
+  for_today = Commission { ..open, offer: Offer { ..sari, needed_by: time.date(now) } }
+  for row in [for_today, Commission { ..withdrawn, offer: lapsed.offer }] {
+    expect saving("bina", :buyer, "lapsed", row) == allowed
+  }
 }
 
 test "a buyer has at most ten open offers" {
@@ -156,6 +217,8 @@ test "a buyer posts at most thirty offers a day that no weaver takes" {
   expect verdict_from(before, "bina", :buyer, it => it.commissions.put("new", Private("bina", new)))
     == expected
 }
+
+// ## rules/taking.stet
 
 test "nobody takes a commission that pays less than the daily minimum" {
   expect saving("wasim", :weaver, "open", weaving) == allowed
@@ -232,6 +295,8 @@ test "only its weaver records the work on a commission" {
   }
 }
 
+// ## rules/closing.stet
+
 test "only a coordinator cancels a commission" {
   rule = "only a coordinator cancels a commission"
   expect saving("ann", :coordinator, "weaving", canceled) == allowed
@@ -245,28 +310,6 @@ test "canceling gives a reason, and nothing else sets or changes one" {
   for (id, row) in [("new", new), ("open", open), ("open", withdrawn), ("weaving", weaving)] {
     expect saving("bina", :admin, id, Commission { ..row, cancel_reason: "Flood" }) == rule
   }
-}
-
-test "a commission begins as an open offer" {
-  expect saving("bina", :buyer, "new", Commission { ..withdrawn, posted_at: now })
-    == "a commission begins as an open offer"
-}
-
-test "a commission's dates are when it was posted, taken and closed" {
-  (user_id, role, id, row) = each(
-    ("bina", Role.buyer, "new", open),
-    ("bina", Role.buyer, "open", Commission { ..open, posted_at: now }),
-    ("bina", Role.buyer, "open", Commission { ..open, closed_at: now }),
-    ("bina", Role.buyer, "open", Commission { ..withdrawn, closed_at: none }),
-    ("wasim", Role.weaver, "open", taken_by("wasim", fair_quote, at: earlier)),
-    ("wasim", Role.weaver, "weaving", Commission { ..weaving, posted_at: now }),
-    ("wasim", Role.weaver, "weaving", Commission { ..weaving, closed_at: now }),
-    ("wasim", Role.weaver, "weaving", Commission { ..finished, closed_at: earlier }),
-    ("ann", Role.admin, "weaving", Commission { ..canceled, closed_at: none }),
-  )
-
-  expect saving(user_id, role, id, row)
-    == "a commission's dates are when it was posted, taken and closed"
 }
 
 test "an offer that closes untaken keeps the figures that it had" {
@@ -283,37 +326,6 @@ test "an offer that closes untaken keeps the figures that it had" {
   for (id, row) in [("new", new), ("open", open), ("weaving", canceled)] {
     expect saving("bina", :admin, id, Commission { ..row, closing_quote: fair_quote }) == rule
   }
-}
-
-test "the old prices never change once they're copied" {
-  rule = "the old prices never change once they're copied"
-  expect verdict("", :buyer, it => { it.old_prices.rates = rates }) == allowed
-
-  var before = sample_state()
-  before.old_prices.rates = rates
-  expect verdict_from(before, "ann", :admin, it => { it.old_prices.rates = none }) == rule
-  expect verdict_from(before, "ann", :admin, it => it.old_prices.features.put("a", checks)) == rule
-}
-
-test "nobody offers or takes a sari for a day that has passed" {
-  rule = "nobody offers or takes a sari for a day that has passed"
-  expect saving("bina", :buyer, "new", Commission { ..lapsed, posted_at: now }) == rule
-  expect saving("bina", :buyer, "open", lapsed) == rule
-  expect saving("wasim", :weaver, "lapsed", Commission { ..weaving, offer: lapsed.offer }) == rule
-
-  for_today = Commission { ..open, offer: Offer { ..sari, needed_by: time.date(now) } }
-  for row in [for_today, Commission { ..withdrawn, offer: lapsed.offer }] {
-    expect saving("bina", :buyer, "lapsed", row) == allowed
-  }
-}
-
-test "an offer has only features from the price list, and gains none that's retired" {
-  (id, row) = each(("new", new), ("open", open))
-  unlisted = Commission { ..row, offer: Offer { ..sari, feature_ids: ["gold"] } }
-  expect saving("bina", :buyer, id, unlisted) == "an offer has only features from the price list"
-  retired = Commission { ..row, offer: Offer { ..sari, feature_ids: ["checks", "retired"] } }
-  expect saving("bina", :buyer, id, retired)
-    == "an offer needs rates, and gains only features that are listed and not retired"
 }
 
 test "a taken commission keeps its cash book when it closes" {
@@ -344,6 +356,8 @@ test "canceling says who bears the days recorded, and nobody passes on those of 
   expect verdict_from(before, user_id, :admin, it => it.commissions.put("weaving", row)) == expected
   expect saving("wasim", :weaver, "weaving", Commission { ..finished, borne_by: :buyer }) == rule
 }
+
+// ## rules/cash_books.stet
 
 fn entry(kind: cash.Kind, amount: cash.Amount, by: Str = "ann") -> book.Entry {
   book.Entry { id: "{kind.name}-{amount}", kind, amount, recorder_id: by, recorded_at: now }
