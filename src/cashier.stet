@@ -32,6 +32,23 @@ export mutation record(
   claim db.books.differs_only_at(old db.books, id)
 
   (found, entries) = open_book(db, tx, seen)
+  entry = add_entry(edit db, edit tx, found, entries, kind, amount, reference)
+  notices.tell_of_entry(edit tx, found, entry)
+}
+
+// Every entry goes into its book here, whether it's recorded alone or is a share of a payment.
+// `entries` are those that the book has so far.
+pub fn add_entry(
+  edit db: State,
+  edit tx: Tx,
+  found: Found,
+  entries: [Entry],
+  kind: Kind,
+  amount: Amount,
+  reference: Reference,
+) -> Entry {
+  proved require identical(entries, db.entries(found.id)[..])
+
   dues = Dues.of(found.commission) else never
   if kind is :top_up and dues.top_up_limit == 0 {
     fail calls.invalid(
@@ -55,7 +72,7 @@ export mutation record(
   }
 
   db.books.put(found.id, Private(found.buyer_id, dues.with_entry(entries, entry)))
-  notices.tell_of_entry(edit tx, found, entry)
+  entry
 }
 
 // This may leave someone with more than is due, which they then owe back.

@@ -7,6 +7,7 @@ import ../share/cash { Amount, Balance, Reference }
 import ../share/payout { Debt }
 import ./access { Found, Viewer }
 import ./book { Dues, Entry }
+import ./cashier
 import ./commission { Commission }
 import ./notices
 import ./roles
@@ -107,16 +108,7 @@ fn pay_share(
   coordinator = access.actor(tx)
   found = coordinator.find_to(:keep_book, db, id)
   entries = coordinator.entries(db, found)
-  entry = Entry {
-    id: tx.new_id(),
-    kind: :paid,
-    amount,
-    reference,
-    recorder_id: tx.user_id,
-    recorded_at: tx.now,
-  }
-
-  db.books.put(id, Private(found.buyer_id, entries + [copy entry]))
+  entry = cashier.add_entry(edit db, edit tx, found, entries, :paid, amount, reference)
   prove identical(db.entries(id), (old db).entries(id) + [entry])
 }
 
