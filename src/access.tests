@@ -12,7 +12,8 @@ import ./helpers {
 }
 import ./main { play }
 import ./orders
-import ./payday { Arrears }
+import ./owing { Arrears }
+import ./payday
 import ./people
 import ./price_list
 import ./weaving

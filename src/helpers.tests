@@ -19,7 +19,8 @@ import ./cashier
 import ./listing { Listing, Standing, Terms }
 import ./office
 import ./orders
-import ./payday { Arrears }
+import ./owing { Arrears }
+import ./payday
 import ./people
 import ./price_list
 import ./reset

@@ -7,7 +7,8 @@ import ../../share/amounts { rupees }
 import ../../share/cash { Amount, Reference }
 import ../../share/offer { today }
 import ../../share/payout { Debt }
-import ../../src/payday { Position }
+import ../../src/owing { Position }
+import ../../src/payday
 import ./layout { Field }
 
 pub view PayWeaver(weaver_id: Text, name: Text) {
