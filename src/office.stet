@@ -3,7 +3,8 @@ import calls { Seen }
 import server/backend { Staff, Tx }
 import server/private_rows { Private }
 import ../share/cash { Bearer }
-import ./access { Found }
+import ./access
+import ./closing
 import ./commission { Commission }
 import ./listing { Standing }
 import ./notices
@@ -49,7 +50,7 @@ export mutation cancel(
   found = coordinator.find_to(:cancel, db, seen.value.terms.id)
   seen.check_unchanged(listing.standing(db, coordinator, found, tx.now))
   prove found.commission.stage is :open | :weaving
-  save_canceled(edit db, found, reason, coordinator.bearer(found, bearer), tx.now)
+  closing.close(edit db, found, :canceled(reason, coordinator.bearer(found, bearer)), tx.now)
   notices.tell(edit tx, found.buyer_id, :canceled, found)
   if found.commission.agreement is some(agreement) {
     notices.tell(edit tx, agreement.weaver_id, :canceled, found)
@@ -73,7 +74,7 @@ pub fn cancel_open_offers(edit db: State, tx: Tx, buyer_id: Str) {
     invariant only_cancels(old db, db, buyer_id, tx.now)
 
     found = coordinator.find_to(:cancel, db, id)
-    save_canceled(edit db, found, "The buyer's account was disabled.", none, tx.now)
+    closing.close(edit db, found, :canceled("The buyer's account was disabled.", none), tx.now)
   }
 }
 
@@ -112,22 +113,4 @@ spec fn is_cancellation(
       cancel_reason: canceled.cancel_reason,
       closing_quote: canceled.closing_quote,
     })
-}
-
-fn save_canceled(edit db: State, found: Found, reason: Reason, bearer: Bearer?, now: Moment) {
-  var canceled = Commission {
-    ..found.commission,
-    stage: :canceled,
-    closed_at: now,
-    cancel_reason: reason,
-  }
-
-  if canceled.agreement is none {
-    canceled.closing_quote = db.quote_for(canceled.offer)
-  } else {
-    canceled.closed_with_book = true
-    canceled.borne_by = bearer
-  }
-
-  db.commissions.put(found.id, Private(found.buyer_id, canceled))
 }

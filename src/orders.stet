@@ -4,6 +4,7 @@ import server/backend { Now, Tx, User }
 import server/private_rows { Private }
 import ../share/offer { Offer }
 import ./access { Found }
+import ./closing
 import ./commission { Commission }
 import ./listing { Listing, Terms }
 import ./state { State, max_daily_offers, max_open_offers }
@@ -86,14 +87,7 @@ fn replace_offer(edit db: State, found: Found, offer: Offer, now: Moment) {
 export mutation withdraw(edit db: State, edit tx: Tx, seen: Seen<Terms>) {
   found = access.actor(tx).find_to(:withdraw, db, seen.value.id)
   seen.check_unchanged(listing.terms(db, found, tx.now))
-  withdrawn = Commission {
-    ..found.commission,
-    stage: :withdrawn,
-    closed_at: tx.now,
-    closing_quote: db.quote_for(found.commission.offer),
-  }
-
-  db.commissions.put(found.id, Private(found.buyer_id, withdrawn))
+  closing.close(edit db, found, :withdrawn, tx.now)
 }
 
 // `earlier_ids` are the features that the offer already had, which it may keep once they're

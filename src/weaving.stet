@@ -6,6 +6,7 @@ import ../share/amounts { DayChange, DaysWoven, rupees }
 import ../share/offer { Offer }
 import ../share/quote { Quote }
 import ./access
+import ./closing
 import ./commission { Agreement, Commission }
 import ./listing { Listing, Terms }
 import ./notices
@@ -156,13 +157,6 @@ export mutation add_days(edit db: State, edit tx: Tx, id: Text, count: DayChange
 export mutation finish(edit db: State, edit tx: Tx, seen: Seen<Terms>) {
   found = access.actor(tx).find_to(:work, db, seen.value.id)
   seen.check_unchanged(listing.terms(db, found, tx.now))
-  finished = Commission {
-    ..found.commission,
-    stage: :finished,
-    closed_at: tx.now,
-    closed_with_book: true,
-  }
-
-  db.commissions.put(found.id, Private(found.buyer_id, finished))
+  closing.close(edit db, found, :finished, tx.now)
   notices.tell(edit tx, found.buyer_id, :finished, found)
 }
