@@ -27,12 +27,7 @@ fn copy_once(edit db: State) {
 }
 
 pub fn OldPrices.quote_for(self, offer: Offer) -> Quote {
-  rates = @rates else panic("the price list is copied at the start")
-  lines = offer.feature_ids.map(id => {
-    Line(id, @features.get(id)?.details else panic("the copy has every feature of an older offer"))
-  })
-
-  Quote { price: offer.price, costing: Costing { rates, lines } }
+  state.quote_from(@rates, @features, offer)
 }
 
 pub spec fn OldPrices.gives(self, quote: Quote, offer: Offer) -> Bool {

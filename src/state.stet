@@ -48,12 +48,17 @@ pub fn State.quote_for(self, offer: Offer) -> Quote {
   // The rules and the mutations both call this, so only this claim would notice a slip in it.
   claim @is_todays_quote(result, offer)
 
-  rates = @rates else panic("an offer is only posted once there are rates")
+  quote_from(@rates, @features, offer)
+}
+
+// Prices an offer from a price list, which is today's or the copy in `old_prices`.
+pub fn quote_from(rates: Rates?, features: store.Table<Text, SavedFeature>, offer: Offer) -> Quote {
+  listed_rates = rates else panic("a price list has rates before it prices an offer")
   lines = offer.feature_ids.map(id => {
-    Line(id, @features.get(id)?.details else panic("a feature is never deleted"))
+    Line(id, features.get(id)?.details else panic("a price list has every feature of its offers"))
   })
 
-  Quote { price: offer.price, costing: Costing { rates, lines } }
+  Quote { price: offer.price, costing: Costing { rates: listed_rates, lines } }
 }
 
 // The quote has the offer's price, today's rates, and each of its features just as it's listed.
