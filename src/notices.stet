@@ -1,5 +1,9 @@
 // Emails people when a commission of theirs moves on, since a sari takes weeks and they may not be
-// looking at the page.
+// looking at the page. A mail is queued in the change that causes it, so it's sent only if that is
+// saved.
+//
+// Each kind of mail has a queue, and a `letter` that puts it into words. Mail can wait through an
+// upgrade, so a queue has to keep its name, and go on reading what an earlier release saved.
 import error
 import json { Json }
 import smtp
@@ -7,12 +11,12 @@ import server/backend { Tx }
 import server/jobs
 import server/mail
 import ../share/amounts { rupees }
-import ../share/cash { Amount }
-import ../share/payout { Debt }
 import ./access { Found }
 import ./book { Entry }
 import ./mail_settings { Mailer }
 import ./state { database }
+
+// ## News of one commission
 
 pub table Event | subject: Str                     | news: Str {
   taken         | "A weaver has taken your order"  | "has been taken by a weaver. Its price and features are now fixed."
@@ -22,6 +26,7 @@ pub table Event | subject: Str                     | news: Str {
   voided        | "An entry has been voided"       | "has had an entry voided, which no longer counts."
 }
 
+// `details` goes straight before the link. So it's either empty, or ends with a blank line.
 data Notice { member_id: Text, commission_id: Text, title: Text, event: Event, details: Text = "" }
 
 Notice is Json { is_saved = true }
@@ -33,9 +38,10 @@ Notices is jobs.Queue {
   Value = Notice
 }
 
-// The mail is queued in the same change, so it's sent only if that is saved.
-pub fn tell(edit tx: Tx, member_id: Str, event: Event, found: Found, details: Str = "") {
+// Each of `lines` is a line of the mail, between the news and the link.
+pub fn tell(edit tx: Tx, member_id: Str, event: Event, found: Found, lines: [Text] = []) {
   title = found.commission.offer.title
+  details: Text = if lines.is_empty() { "" } else { "{lines.join("\n")}\n\n" }
   notice = Notice { member_id, commission_id: found.id, title, event, details }
   Notices {}.add(edit tx, member_id, notice)
 }
@@ -43,24 +49,25 @@ pub fn tell(edit tx: Tx, member_id: Str, event: Event, found: Found, details: St
 // Tells just the person whose side the entry is on that it has been recorded, or voided.
 pub fn tell_of_entry(edit tx: Tx, found: Found, entry: Entry) {
   member_id = found.person_on(entry.kind.side) else panic("only a taken commission has entries")
-  var details: Text = "{entry.kind.label}: {rupees(entry.amount)}\n"
-  if not entry.reference.is_blank() { details.add("Reference: {entry.reference}\n") }
-  if entry.voiding is some(voiding) { details.add("Why it was voided: {voiding.reason}\n") }
-  tell(
-    edit tx,
-    member_id,
-    if entry.voiding is none { :recorded } else { :voided },
-    found,
-    details: "{details}\n",
-  )
+  event: Event = if entry.voiding is none { :recorded } else { :voided }
+  var lines: List<Text> = ["{entry.kind.label}: {rupees(entry.amount)}"]
+  if not entry.reference.is_blank() { lines.push("Reference: {entry.reference}") }
+  if entry.voiding is some(voiding) { lines.push("Why it was voided: {voiding.reason}") }
+  tell(edit tx, member_id, event, found, lines)
 }
 
-// A payment in one go is about several commissions, so it isn't a Notice.
+fn Notice.letter(self, site_url: Href) -> Letter {
+  text: Text = "“{@title}” {@event.news}\n\n{@details}{link_to(site_url, @commission_id)}\n"
+  Letter { member_id: @member_id, subject: @event.subject, text }
+}
+
+// ## A payment in one go, which is about several commissions
+
 data Payment { weaver_id: Text, reference: Text, shares: List<Share> }
-data Share { commission_id: Text, title: Text, amount: Int }
+pub data Share { commission_id: Text, title: Text, amount: Int }
 
 Payment is Json { is_saved = true }
-Share is Json { is_saved = true }
+pub Share is Json { is_saved = true }
 
 data Payments {}
 
@@ -69,53 +76,44 @@ Payments is jobs.Queue {
   Value = Payment
 }
 
-pub fn tell_of_payment(
-  edit tx: Tx,
-  weaver_id: Str,
-  reference: Str,
-  debts: [Debt],
-  amounts: [Amount],
-) {
-  shares = List.filled_by(amounts.size, at => {
-    Share { commission_id: debts[at].id, title: debts[at].title, amount: amounts[at] }
-  })
-
+pub fn tell_of_payment(edit tx: Tx, weaver_id: Str, reference: Str, take shares: List<Share>) {
   Payments {}.add(edit tx, weaver_id, Payment { weaver_id, reference, shares })
 }
 
-// Sends the queued mail until the server stops. account_mail logs what's wrong with the settings.
-pub fn send_all() {
-  (mailer, site_url) = (mail_settings.mailer(), mail_settings.site_url()) catch _ { return }
-  Notices {}.run_calls(database, :one_peer, job => {
-    notice = job.value
-    link: Href = "{site_url}/commissions/{notice.commission_id}"
-    text = "“{notice.title}” {notice.event.news}\n\n{notice.details}{link}\n"
-    send(mailer, job.idempotency_key, notice.member_id, notice.event.subject, text)
-  })
-}
-
-pub fn send_payments() {
-  (mailer, site_url) = (mail_settings.mailer(), mail_settings.site_url()) catch _ { return }
-  Payments {}.run_calls(database, :one_peer, job => {
-    text = job.value.text(site_url)
-    send(mailer, job.idempotency_key, job.value.weaver_id, "A payment has been recorded", text)
-  })
-}
-
 // Each sari has its link, since two may have the same name.
-fn Payment.text(self, site_url: Href) -> Text {
+fn Payment.letter(self, site_url: Href) -> Letter {
   var text: Text = "A payment of {rupees(@shares.sum(it => it.amount))} to you has been recorded.\n"
   if not @reference.is_blank() { text.add("Reference: {@reference}\n") }
   for share in @shares {
-    link: Href = "{site_url}/commissions/{share.commission_id}"
+    link = link_to(site_url, share.commission_id)
     text.add("\n“{share.title}”: {rupees(share.amount)}\n{link}\n")
   }
 
-  text
+  Letter { member_id: @weaver_id, subject: "A payment has been recorded", text }
 }
 
-fn send(mailer: Mailer, key: Str, member_id: Str, subject: Str, text: Str) {
-  member = database.members().get(member_id) else return
+// ## Sending
+
+data Letter { member_id: Text, subject: Text, text: Text }
+
+fn link_to(site_url: Href, commission_id: Str) -> Href { "{site_url}/commissions/{commission_id}" }
+
+// Has the server send every queue's mail until it stops.
+pub fn add_senders(edit router: backend.Router) {
+  router.background(() => send_from(Notices {}, Notice.letter))
+  router.background(() => send_from(Payments {}, Payment.letter))
+}
+
+// account_mail logs what's wrong with the settings.
+fn send_from<Q: jobs.Queue>(queue: Q, letter_for: concurrent fn(Q.Value, Href) -> Letter) {
+  (mailer, site_url) = (mail_settings.mailer(), mail_settings.site_url()) catch _ { return }
+  queue.run_calls(database, :one_peer, job => {
+    send(mailer, job.idempotency_key, letter_for(job.value, site_url))
+  })
+}
+
+fn send(mailer: Mailer, key: Str, letter: Letter) {
+  member = database.members().get(letter.member_id) else return
   if member.disabled { return }
   address = smtp.Address.parse_international(member.name)
     else fail jobs.give_up(error.other("a member's address can't be mailed"))
@@ -123,8 +121,8 @@ fn send(mailer: Mailer, key: Str, member_id: Str, subject: Str, text: Str) {
   message = smtp.Mail {
     sender: smtp.Mailbox { name: "Days at the Loom", address: mailer.sender },
     to: [smtp.Mailbox { name: "", address }],
-    subject,
-    text,
+    subject: letter.subject,
+    text: letter.text,
   }
 
   with mail.Transport = mailer.relay { jobs.require_sent(mail.try_send(key, message)) }

@@ -57,10 +57,11 @@ export mutation pay(
   }
 
   shares = payout.split(arrears.payable, amount)
-  pay_shares(edit db, edit tx, arrears.weaver_id, arrears.payable, shares, reference)
-  notices.tell_of_payment(edit tx, arrears.weaver_id, reference, arrears.payable, shares)
+  paid = pay_shares(edit db, edit tx, arrears.weaver_id, arrears.payable, shares, reference)
+  notices.tell_of_payment(edit tx, arrears.weaver_id, reference, paid)
 }
 
+// Returns what was paid on each sari, for the weaver's mail.
 fn pay_shares(
   edit db: State,
   edit tx: Tx,
@@ -68,7 +69,7 @@ fn pay_shares(
   debts: [Debt],
   shares: [Amount],
   reference: Reference,
-) {
+) -> List<notices.Share> {
   proved require roles.with_rank(tx.role) is :coordinator | :admin
   proved require owing.are_debts(debts, db, weaver_id, tx.user_id, :this_coordinator)
   proved require shares.size <= debts.size and every i, share in shares { share <= debts[i].owed }
@@ -76,12 +77,16 @@ fn pay_shares(
   claim are_paid(old db, db, tx, debts, shares, reference)
   claim db.books.sum_change(old db.books, paid_in) == shares.sum()
 
+  var paid = List<notices.Share>()
   for at, share in shares {
     invariant are_paid(old db, db, tx, debts, shares[..at], reference)
     invariant db.books.sum_change(old db.books, paid_in) == shares[..at].sum()
 
     pay_share(edit db, edit tx, weaver_id, debts[at].id, share, reference)
+    paid.push(notices.Share { commission_id: debts[at].id, title: debts[at].title, amount: share })
   }
+
+  paid
 }
 
 fn pay_share(

@@ -37,8 +37,7 @@ pub fn add(edit router: backend.Router) {
   backend.add_sign_out(edit router, database)
   router.background(() => account_mail.send_codes(database))
   router.background(() => account_mail.send_links(database))
-  router.background(() => notices.send_all())
-  router.background(() => notices.send_payments())
+  notices.add_senders(edit router)
 }
 
 // Says who sent each request.
