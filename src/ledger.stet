@@ -11,7 +11,8 @@ import ./listing { Listing, Status }
 import ./roles
 import ./state { State }
 
-pub data Entry {
+// One line of the ledger.
+pub data Row {
   id: Text,
   title: Text,
   buyer_id: Text,
@@ -35,49 +36,48 @@ pub data Entry {
   paid_ahead: Int,
 }
 
-pub Entry is fields.Fields
+pub Row is fields.Fields
 
-export query entries(user: User, db: State, now: Now) -> List<Entry> {
+export query entries(user: User, db: State, now: Now) -> List<Row> {
   claim succeeds == (roles.with_rank(user.role) is :coordinator | :admin)
   claim if succeeds {
-    every entry in result {
-      db.commission(entry.id) is some(saved)
+    every row in result {
+      db.commission(row.id) is some(saved)
         and saved.agreement is some(agreed)
-        and has_figures_of(entry, agreed.quote, saved)
+        and has_figures_of(row, agreed.quote, saved)
     }
   }
 
   // Paying the daily figure for each day at the loom never comes to more than was earned.
   claim if succeeds {
-    every entry in result {
-      db.commission(entry.id) is some(saved)
-        and entry.daily_pay * saved.days_woven <= entry.earnings
+    every row in result {
+      db.commission(row.id) is some(saved) and row.daily_pay * saved.days_woven <= row.earnings
     }
   }
 
   // Both balances are the true ones, and a sari has them just if it has a cash book.
   claim if succeeds {
-    every entry in result {
-      db.commission(entry.id) is some(saved) and has_balances_of(entry, saved, db.entries(entry.id))
+    every row in result {
+      db.commission(row.id) is some(saved) and has_balances_of(row, saved, db.entries(row.id))
     }
   }
 
   viewer = access.viewer(user)
   taken = viewer.all_taken(db)
-  taken.filter_map(found => entry_for(found, listing.describe(db, viewer, found, now)))
+  taken.filter_map(found => row_for(found, listing.describe(db, viewer, found, now)))
 }
 
-fn entry_for(found: Found, taken: Listing) -> Entry? {
+fn row_for(found: Found, taken: Listing) -> Row? {
   claim (result is none)
     == (found.commission.agreement is none or taken.weaver is none or taken.taken_at is none)
-  claim if result is some(entry)
+  claim if result is some(row)
       and listing.has_pay_of(taken, found.commission)
       and found.commission.agreement?.quote == taken.terms.quote {
-    entry.id == taken.terms.id and has_figures_of(entry, taken.terms.quote, found.commission)
+    row.id == taken.terms.id and has_figures_of(row, taken.terms.quote, found.commission)
   }
 
   quote = taken.terms.quote
-  Entry {
+  Row {
     id: taken.terms.id,
     title: taken.terms.offer.title,
     buyer_id: found.buyer_id,
@@ -101,24 +101,22 @@ fn entry_for(found: Found, taken: Listing) -> Entry? {
 }
 
 // The figures are the quote's, and add up as a coordinator would check them by hand.
-spec fn has_figures_of(entry: Entry, quote: Quote, saved: Commission) -> Bool {
-  longest = max(entry.days, saved.days_woven)
-  entry.price == quote.price
-    and entry.materials == quote.costing.materials()
-    and entry.days == quote.costing.days()
-    and (entry.earnings, entry.paid_days) == listing.earned_by(saved, quote)
-    and entry.days_woven == saved.days_woven
-    and entry.daily_pay * longest <= entry.price - entry.materials < (entry.daily_pay + 1) * longest
-    and entry.is_under_minimum == (entry.daily_pay < quote.costing.rates.daily_minimum)
+spec fn has_figures_of(row: Row, quote: Quote, saved: Commission) -> Bool {
+  longest = max(row.days, saved.days_woven)
+  row.price == quote.price
+    and row.materials == quote.costing.materials()
+    and row.days == quote.costing.days()
+    and (row.earnings, row.paid_days) == listing.earned_by(saved, quote)
+    and row.days_woven == saved.days_woven
+    and row.daily_pay * longest <= row.price - row.materials < (row.daily_pay + 1) * longest
+    and row.is_under_minimum == (row.daily_pay < quote.costing.rates.daily_minimum)
 }
 
-spec fn has_balances_of(entry: Entry, saved: Commission, entries: [book.Entry]) -> Bool {
-  if not book.is_booked(saved) {
-    return entry.buyer_left is none and entry.weaver_left is none
-  }
+spec fn has_balances_of(row: Row, saved: Commission, entries: [book.Entry]) -> Bool {
+  if not book.is_booked(saved) { return row.buyer_left is none and row.weaver_left is none }
 
-  entry.buyer_left is some(buyers)
-    and entry.weaver_left is some(weavers)
-    and buyers - entry.paid_ahead == book.left_on(saved, entries, :buyer)
+  row.buyer_left is some(buyers)
+    and row.weaver_left is some(weavers)
+    and buyers - row.paid_ahead == book.left_on(saved, entries, :buyer)
     and weavers == book.left_on(saved, entries, :weaver)
 }

@@ -303,14 +303,14 @@ fn check_screens(model: Model, person: Person, client: TestClient) {
   }
 
   if person is :clerk {
-    entries = client.send(Server.ledger.entries()).sorted_by(it => it.id[..])
-    in_ledger = entries.map(entry => {
-      ledger.Entry { id, status, price, earnings, daily_pay, weaver, days_woven, .. } = entry
+    rows = client.send(Server.ledger.entries()).sorted_by(it => it.id[..])
+    in_ledger = rows.map(row => {
+      ledger.Row { id, status, price, earnings, daily_pay, weaver, days_woven, .. } = row
       Shown { id, status, price, earnings, daily_pay, weaver, days_woven }
     })
 
     expect in_ledger == model.shown(it => it.weaver is not none)
-    expect entries.map(it => [it.buyer_left, it.weaver_left].filter_map(left => left))
+    expect rows.map(it => [it.buyer_left, it.weaver_left].filter_map(left => left))
       == model.orders.filter(it => it.weaver is not none).map(order => {
         order.sides(:clerk).map(side => side.figures.1 - side.figures.2)
       })

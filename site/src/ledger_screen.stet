@@ -3,7 +3,7 @@ import locale
 import extra/data_table { DataTable, FilterOption, Query }
 import ../../share/amounts { rupees }
 import ../../share/quote { Work, average_daily_pay }
-import ../../src/ledger { Entry }
+import ../../src/ledger { Row }
 import ../../src/listing { Status }
 import ../../src/people
 import ./cash_book { settled_outside }
@@ -19,13 +19,13 @@ view LedgerScreen() at "/ledger" in Shell {
   live only_unsettled = @query.filter_value("unsettled") != ""
 
   // The filter and the search go by what people are called, so no two can be called the same.
-  live named = @taken.map(entry => Entry {
-    ..entry,
-    buyer: @namesakes.get(entry.buyer_id) else entry.buyer,
-    weaver: @namesakes.get(entry.weaver_id) else entry.weaver,
+  live named = @taken.map(row => Row {
+    ..row,
+    buyer: @namesakes.get(row.buyer_id) else row.buyer,
+    weaver: @namesakes.get(row.weaver_id) else row.weaver,
   })
 
-  live entries = @named.filter(entry => not @only_unsettled or is_unsettled(entry))
+  live rows = @named.filter(row => not @only_unsettled or is_unsettled(row))
 
   live columns = [
     data_table.column("title", "Sari", cell_class: "wrap", also_shows: ["buyer"]),
@@ -40,8 +40,8 @@ view LedgerScreen() at "/ledger" in Shell {
     data_table.column("weaver_left", "Weaver's balance", cell_class: "wrap", searchable: false),
   ]
   live table = data_table.table(
-    @entries,
-    entry => entry.id,
+    @rows,
+    row => row.id,
     @columns,
     @query,
     default_sort: "-taken_on",
@@ -58,15 +58,15 @@ view LedgerScreen() at "/ledger" in Shell {
       </p>
     </hgroup>
   </header>
-  <Totals entries={@table.matching_rows().filter(entry => entry.status is not :canceled)}/>
-  <Owing entries={@table.matching_rows()}/>
+  <Totals rows={@table.matching_rows().filter(row => row.status is not :canceled)}/>
+  <Owing rows={@table.matching_rows()}/>
   <DataTable
     table={@table}
     class="ledger"
     label="Commissions"
     empty="No commission has been taken yet."
   >
-    view cell(entry, field) { <Cell entry={entry} field={field}/> }
+    view cell(row, field) { <Cell row={row} field={field}/> }
     view filters() {
       <label>
         <input
@@ -81,15 +81,15 @@ view LedgerScreen() at "/ledger" in Shell {
     }
     view buttons() {
       if @query.filter_values("weaver") is [name]
-          and @named.first_where(entry => entry.weaver == name) is some(entry) {
-        <PayWeaver key={entry.weaver_id} weaver_id={entry.weaver_id} name={name}/>
+          and @named.first_where(row => row.weaver == name) is some(row) {
+        <PayWeaver key={row.weaver_id} weaver_id={row.weaver_id} name={name}/>
       }
     }
   </DataTable>
 }
 
-fn is_unsettled(entry: Entry) -> Bool {
-  (entry.buyer_left else 0) != 0 or (entry.weaver_left else 0) != 0
+fn is_unsettled(row: Row) -> Bool {
+  (row.buyer_left else 0) != 0 or (row.weaver_left else 0) != 0
 }
 
 fn status_options() -> List<FilterOption> {
@@ -98,16 +98,14 @@ fn status_options() -> List<FilterOption> {
   })
 }
 
-view Totals(entries: List<Entry>) {
-  live average = average_daily_pay(entries.map(entry => Work {
-    earnings: entry.earnings,
-    days: entry.paid_days,
-  }))
+view Totals(rows: List<Row>) {
+  live average =
+    average_daily_pay(rows.map(row => Work { earnings: row.earnings, days: row.paid_days }))
 
   <dl class="stats agreed">
-    <div><dt>"Buyers pay"</dt><dd>{rupees(entries.sum(entry => entry.price))}</dd></div>
-    <div><dt>"Materials"</dt><dd>{rupees(entries.sum(entry => entry.materials))}</dd></div>
-    <div><dt>"Weavers earn"</dt><dd>{rupees(entries.sum(entry => entry.earnings))}</dd></div>
+    <div><dt>"Buyers pay"</dt><dd>{rupees(rows.sum(row => row.price))}</dd></div>
+    <div><dt>"Materials"</dt><dd>{rupees(rows.sum(row => row.materials))}</dd></div>
+    <div><dt>"Weavers earn"</dt><dd>{rupees(rows.sum(row => row.earnings))}</dd></div>
     <div>
       <dt>"Average daily pay"</dt>
       <dd>
@@ -118,9 +116,9 @@ view Totals(entries: List<Entry>) {
 }
 
 // What's owed on one commission is never set against another.
-view Owing(entries: List<Entry>) {
-  live buyers = entries.filter_map(entry => entry.buyer_left)
-  live weavers = entries.filter_map(entry => entry.weaver_left)
+view Owing(rows: List<Row>) {
+  live buyers = rows.filter_map(row => row.buyer_left)
+  live weavers = rows.filter_map(row => row.weaver_left)
 
   <dl class="stats owing">
     <div><dt>"Buyers owe"</dt><dd>{rupees(@buyers.sum(left => max(0, left)))}</dd></div>
@@ -130,35 +128,30 @@ view Owing(entries: List<Entry>) {
   </dl>
 }
 
-view Cell(entry: Entry, field: Str) {
+view Cell(row: Row, field: Str) {
   match field {
     "title" => <div class="ledger-title">
-      <a class="row-link" href="/commissions/{entry.id}">{entry.title}</a>
-      <small class="muted">"for {entry.buyer}"</small>
+      <a class="row-link" href="/commissions/{row.id}">{row.title}</a>
+      <small class="muted">"for {row.buyer}"</small>
     </div>
-    "weaver" => "{entry.weaver}"
-    "status" => <StatusBadge status={entry.status}/>
-    "taken_on" => "{locale.date(entry.taken_on)}"
-    "price" => "{rupees(entry.price)}"
-    "earnings" => "{rupees(entry.earnings)}"
-    "days_woven" => <span class.warning={entry.days_woven > entry.days}>
-      "{entry.days_woven} of {entry.days}"
+    "weaver" => "{row.weaver}"
+    "status" => <StatusBadge status={row.status}/>
+    "taken_on" => "{locale.date(row.taken_on)}"
+    "price" => "{rupees(row.price)}"
+    "earnings" => "{rupees(row.earnings)}"
+    "days_woven" => <span class.warning={row.days_woven > row.days}>
+      "{row.days_woven} of {row.days}"
     </span>
     "buyer_left" => <Left
-      amount={entry.buyer_left}
-      ahead={entry.paid_ahead}
+      amount={row.buyer_left}
+      ahead={row.paid_ahead}
       owed="to collect"
       back="to refund"
     />
-    "weaver_left" => <Left
-      amount={entry.weaver_left}
-      ahead={0}
-      owed="to pay"
-      back="to be returned"
-    />
+    "weaver_left" => <Left amount={row.weaver_left} ahead={0} owed="to pay" back="to be returned"/>
     else => <div class="ledger-pay">
-      "{rupees(entry.daily_pay)} "
-      if entry.is_under_minimum { <UnderMinimumBadge/> }
+      "{rupees(row.daily_pay)} "
+      if row.is_under_minimum { <UnderMinimumBadge/> }
     </div>
   }
 }
