@@ -4,6 +4,7 @@ import calls
 import server/backend { Tx, User }
 import server/private_rows { Private }
 import ../share/cash { Bearer, Side }
+import ../share/shown { Action }
 import ./book { Entry }
 import ./commission { Commission, Stage }
 import ./roles { Role }
@@ -198,8 +199,6 @@ pub fn Viewer.entries(self, db: State, found: Found) -> List<Entry> {
 }
 
 // ## Changing commissions
-
-pub type Action = revise | withdraw | take_on | work | cancel | keep_book
 
 // Returns the commission if the viewer may do `action` to it. Otherwise the page shows why not.
 pub fn Viewer.find_to(self, action: Action, db: State, id: Str) -> Found {

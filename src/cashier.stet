@@ -4,10 +4,11 @@ import server/backend { Staff, Tx }
 import server/private_rows { Private }
 import ../share/amounts { rupees }
 import ../share/cash { Amount, Kind, Reference }
+import ../share/shown { Standing }
 import ./access { Found }
 import ./book { Dues, Entry, Voiding }
 import ./commission { Reason }
-import ./listing { Standing }
+import ./listing
 import ./notices
 import ./state { State }
 

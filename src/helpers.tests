@@ -14,9 +14,9 @@ import ../share/cash { Amount, Bearer, Kind, Reference, Side }
 import ../share/catalog { Feature, FeatureDetails, Rates }
 import ../share/joining { anyone_may_join }
 import ../share/offer { Offer, Title }
+import ../share/shown { Standing, Terms }
 import ./account
 import ./cashier
-import ./listing { Listing, Standing, Terms }
 import ./office
 import ./orders
 import ./owing { Arrears }
@@ -200,8 +200,7 @@ pub fn finish(user: TestClient, id: Str) {
 
 // What the page would send back with a decision about money.
 pub fn as_shown(user: TestClient, id: Str) -> Seen<Standing> {
-  Listing { terms, days_woven, book_changes, .. } = user.send(Server.orders.one(id))
-  Seen.of(Standing { terms, days_woven, book_changes })
+  Seen.of(user.send(Server.orders.one(id)).standing())
 }
 
 pub fn cancel_as_shown(user: TestClient, id: Str, bearer: Bearer? = :buyer) {

@@ -4,10 +4,11 @@ import time
 import server/backend { Now, User }
 import ../share/offer { today }
 import ../share/quote { Quote }
+import ../share/shown { Listing, Status }
 import ./access { Found }
 import ./book
 import ./commission { Commission }
-import ./listing { Listing, Status }
+import ./listing
 import ./roles
 import ./state { State }
 

@@ -1,48 +1,15 @@
-// A commission as the page is told about it.
+// Describes a commission for the page, in the types of share/shown.stet.
 import server/backend { User }
-import ../share/amounts { DaysWoven }
 import ../share/offer { Offer }
 import ../share/quote { Quote }
-import ./access { Action, Found, Viewer }
+import ../share/shown { Listing, Standing, Status, Terms }
+import ./access { Found, Viewer }
 import ./account
 import ./book
 import ./commission { Commission, Stage }
 import ./roles
 import ./state { State }
-import ./statement { Statement }
-
-// An open offer is `fair`, `short` or `lapsed`, which depends on today's rates and date. One that
-// has lapsed may fall short too, so ask its quote.
-pub type Status = fair | short | lapsed | weaving | finished | withdrawn | canceled
-
-// All that someone's decision about a commission depends on. The page sends it back with the
-// decision, which is refused if any of it has changed since.
-pub data Terms { key id: Text, offer: Offer, quote: Quote, status: Status }
-
-// The same, for a decision about money.
-pub data Standing { terms: Terms, days_woven: DaysWoven, book_changes: Int }
-
-pub data Listing {
-  terms: Terms,
-  buyer: Text,
-  weaver: Text?,
-  posted_at: Moment,
-  taken_at: Moment?,
-  closed_at: Moment?,
-  cancel_reason: Text?,
-  days_woven: DaysWoven,
-  earnings: Int,
-  paid_days: Int,  // the days that the earnings are for
-  daily_pay: Int,
-  is_under_minimum: Bool,
-  would_be_late: Bool,
-  is_own_order: Bool,
-  actions: List<Action>,
-  is_settled_outside: Bool,
-  buyer_side: Statement?,
-  weaver_side: Statement?,
-  book_changes: Int,  // to the sides that are sent
-}
+import ./statement
 
 pub fn terms(db: State, found: Found, now: Moment) -> Terms {
   claim are_terms_of(result, db, found, now)

@@ -4,12 +4,12 @@ import calls { CallError, Edit, Seen }
 import server/scenarios { TestClient, kill, start }
 import ../share/cash { Amount, Bearer, Kind }
 import ../share/offer { Offer }
+import ../share/shown { Listing, Status }
 import ./cashier
 import ./helpers {
   arrears_as_shown, enter, feature_named, invited, set_minimum, set_tassel_days, stocked,
 }
 import ./ledger
-import ./listing { Listing, Standing, Status }
 import ./main { play }
 import ./office
 import ./orders
@@ -320,11 +320,7 @@ fn check_screens(model: Model, person: Person, client: TestClient) {
 // Whoever acts has the commission's true terms, even if they may not see it.
 fn goes_through(client: TestClient, current: Listing, order: Order, act: Act) -> Bool {
   (id, offer, seen) = (current.terms.id, current.terms.offer, Seen.of(current.terms))
-  standing = Seen.of(Standing {
-    terms: current.terms,
-    days_woven: current.days_woven,
-    book_changes: current.book_changes,
-  })
+  standing = Seen.of(current.standing())
 
   reply = match act {
     :revise(bid) => {

@@ -3,10 +3,11 @@ import calls { Seen }
 import server/backend { Staff, Tx }
 import server/private_rows { Private }
 import ../share/cash { Bearer }
+import ../share/shown { Standing }
 import ./access
 import ./closing
 import ./commission { Commission }
-import ./listing { Standing }
+import ./listing
 import ./notices
 import ./state { State }
 

@@ -1,10 +1,10 @@
 import test_tabs { css }
 import server/scenarios { wait }
+import ../share/shown { Terms }
 import ./helpers {
   as_shown, cancel_as_shown, finish, in_cards, invited, joined, posted, record_days, stocked,
   take_as_shown, terms_of, weaver,
 }
-import ./listing { Terms }
 import ./main { play }
 import ./people
 import ./weaving

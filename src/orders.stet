@@ -3,10 +3,11 @@ import calls { Edit, Seen }
 import server/backend { Now, Tx, User }
 import server/private_rows { Private }
 import ../share/offer { Offer }
+import ../share/shown { Listing, Terms }
 import ./access { Found }
 import ./closing
 import ./commission { Commission }
-import ./listing { Listing, Terms }
+import ./listing
 import ./state { State, max_daily_offers, max_open_offers }
 
 // The newest come first.

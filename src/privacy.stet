@@ -4,10 +4,11 @@ import server/backend { Now, Tx, User }
 import server/private_rows { Private }
 import ../share/amounts { DayChange }
 import ../share/offer { Offer }
+import ../share/shown { Terms }
 import ./access { Found, Viewer, may_see }
 import ./book { Entry }
 import ./commission { Commission }
-import ./listing { Terms }
+import ./listing
 import ./orders
 import ./roles
 import ./state { State }

@@ -1,23 +1,10 @@
-// One side of a cash book, as the page is told about it.
-import ../share/cash { Balance, Kind, Side }
+// Describes one side of a cash book for the page.
+import ../share/cash { Side }
+import ../share/shown { ShownEntry, ShownVoiding, Statement }
 import ./access { Found, Viewer }
 import ./account
 import ./book { Dues, Entry }
 import ./state { State }
-
-pub data Statement { balance: Balance, entries: List<ShownEntry> }
-
-pub data ShownEntry {
-  key id: Text,
-  kind: Kind,
-  amount: Int,
-  reference: Text,
-  recorder: Text,
-  recorded_at: Moment,
-  voiding: ShownVoiding?,
-}
-
-pub data ShownVoiding { voider: Text, voided_at: Moment, reason: Text }
 
 // Returns none if there's no cash book, or the viewer may not see that side.
 pub fn of(db: State, viewer: Viewer, found: Found, side: Side) -> Statement? {

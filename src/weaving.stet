@@ -5,10 +5,11 @@ import server/private_rows { Private }
 import ../share/amounts { DayChange, DaysWoven, rupees }
 import ../share/offer { Offer }
 import ../share/quote { Quote }
+import ../share/shown { Listing, Terms }
 import ./access
 import ./closing
 import ./commission { Agreement, Commission }
-import ./listing { Listing, Terms }
+import ./listing
 import ./notices
 import ./roles
 import ./state { State }

@@ -2,7 +2,7 @@
 import widgets/dialog
 import ../../share/amounts { days, rupees }
 import ../../share/cash { Bearer }
-import ../../src/listing { Listing }
+import ../../share/shown { Listing }
 import ../../src/office { Reason }
 import ./layout { Field }
 

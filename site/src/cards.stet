@@ -2,7 +2,7 @@
 import locale
 import ../../share/amounts { days, rupees }
 import ../../share/cash { Balance }
-import ../../src/listing { Listing }
+import ../../share/shown { Listing }
 import ./cash_book { settled_outside }
 import ./progress { Progress, percent_woven }
 import ./sari { Sari }

@@ -4,17 +4,15 @@ import locale
 import widgets/dialog
 import ../../share/amounts { rupees }
 import ../../share/cash { Balance, Kind, Side }
+import ../../share/shown { Listing, ShownEntry, Statement }
 import ../../src/cashier
-import ../../src/listing { Listing }
 import ../../src/office { Reason }
-import ../../src/statement { ShownEntry, Statement }
-import ./decisions { standing_of }
 import ./layout { Field }
 
 pub const settled_outside = "Settled outside the app"
 
 pub view CashBook(listing: Listing) {
-  live decision = calls.deciding_on(standing_of(listing))
+  live decision = calls.deciding_on(listing.standing())
   live may_change = listing.actions.has(:keep_book)
   var to_void: ShownEntry? = none
 

@@ -3,8 +3,8 @@ import calls
 import locale
 import ../../share/amounts { rupees }
 import ../../share/offer { Offer }
+import ../../share/shown { Listing }
 import ../../src/account
-import ../../src/listing { Listing }
 import ../../src/orders
 import ./cash_book { CashBook }
 import ./decisions { Decisions }

@@ -4,23 +4,15 @@ import calls
 import widgets/dialog
 import widgets/toasts
 import ../../share/amounts { days, rupees }
-import ../../src/listing { Listing, Standing }
+import ../../share/shown { Listing }
 import ../../src/office
 import ../../src/orders
 import ../../src/weaving
 import ./cancel_dialog { CancelDialog }
 
-pub fn standing_of(listing: Listing) -> Standing {
-  Standing {
-    terms: listing.terms,
-    days_woven: listing.days_woven,
-    book_changes: listing.book_changes,
-  }
-}
-
 pub view Decisions(listing: Listing, loom_refusal: Text?) {
   live decision = calls.deciding_on(listing.terms)
-  live canceling = calls.deciding_on(standing_of(listing))
+  live canceling = calls.deciding_on(listing.standing())
   var is_canceling = false
 
   fn take_on() {

@@ -7,7 +7,7 @@ import widgets/toasts
 import ../../share/catalog { PriceList }
 import ../../share/offer { Offer }
 import ../../share/quote { Line }
-import ../../src/listing { Listing }
+import ../../share/shown { Listing }
 import ../../src/orders
 import ../../src/price_list
 import ./designer { Designer }

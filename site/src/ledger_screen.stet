@@ -3,8 +3,8 @@ import locale
 import extra/data_table { DataTable, FilterOption, Query }
 import ../../share/amounts { rupees }
 import ../../share/quote { Work, average_daily_pay }
+import ../../share/shown { Status }
 import ../../src/ledger { Row }
-import ../../src/listing { Status }
 import ../../src/people
 import ./cash_book { settled_outside }
 import ./layout { Shell }

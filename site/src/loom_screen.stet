@@ -1,7 +1,7 @@
 // A weaver's own work, and what it earns them.
 import ../../share/amounts { days, rupees }
+import ../../share/shown { Listing }
 import ../../src/account
-import ../../src/listing { Listing }
 import ../../src/weaving
 import ./cards { Cards }
 import ./layout { Shell }

@@ -1,5 +1,5 @@
 // Everything that this person has ordered.
-import ../../src/listing { Status }
+import ../../share/shown { Status }
 import ../../src/orders
 import ./cards { Cards }
 import ./layout { Shell }

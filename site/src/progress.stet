@@ -2,7 +2,7 @@
 import icons { Icon }
 import widgets/toasts
 import ../../share/amounts { DayChange, days }
-import ../../src/listing { Listing }
+import ../../share/shown { Listing }
 import ../../src/weaving
 
 // How much of the sari to draw. One that hasn't been taken is drawn whole, as a design.

@@ -1,7 +1,9 @@
 // The words and the color for each state that a commission can be in.
-import ../../src/listing { Status }
+import ../../share/shown { Status }
 
-pub view StatusBadge(status: Status) { <span class="badge {tone(status)}">{label(status)}</span> }
+pub view StatusBadge(status: Status) {
+  <span class="badge {tone(status)}">{label(status)}</span>
+}
 
 pub table label(status: Status) -> Str {
   :fair      => "Open"
