@@ -5,14 +5,25 @@ import ./offer { Offer }
 import ./quote { Quote }
 
 // An open offer is `fair`, `short` or `lapsed`, which depends on today's rates and date. One that
-// has lapsed may fall short too, so ask its quote.
+// has lapsed may fall short too, so ask `Terms.obstacle`.
 pub type Status = fair | short | lapsed | weaving | finished | withdrawn | canceled
 
 // All that someone's decision about a commission depends on. The page sends it back with the
 // decision, which is refused if any of it has changed since.
 pub data Terms { key id: Text, offer: Offer, quote: Quote, status: Status }
 
-// The same, for a decision about money.
+// What keeps every weaver from taking an open offer, until its buyer mends it.
+pub type Obstacle = price | date | price_and_date
+
+pub fn Terms.obstacle(self) -> Obstacle? {
+  match @status {
+    :short => :price
+    :lapsed => if @quote.is_fair() { :date } else { :price_and_date }
+    :fair | :weaving | :finished | :withdrawn | :canceled => none
+  }
+}
+
+// The terms again, with what else a decision about money depends on.
 pub data Standing { terms: Terms, days_woven: DaysWoven, book_changes: Int }
 
 // What a person may do to a commission.

@@ -58,20 +58,18 @@ view ForWeavers(listing: Listing) {
 
 view ForBuyer(listing: Listing) {
   live quote = listing.terms.quote
+  live lowest = rupees(@quote.costing.lowest_price())
 
   <div class="headline">
     <p><strong>{rupees(@quote.price)}</strong></p>
     <StatusBadge status={listing.terms.status}/>
   </div>
   <small>
-    if listing.terms.status is :short {
-      "Needs {rupees(@quote.costing.lowest_price())}, or a simpler design"
-    } else if listing.terms.status is :lapsed and not @quote.is_fair() {
-      "Needs a new date, and {rupees(@quote.costing.lowest_price())} or a simpler design"
-    } else if listing.weaver is some(weaver) {
-      "Taken by {weaver}, at {rupees(listing.daily_pay)} a day"
-    } else {
-      "Posted on {locale.moment_date(listing.posted_at)}"
+    match (listing.terms.obstacle(), listing.weaver) {
+      (some(:price), _) => "Needs {@lowest}, or a simpler design"
+      (some(:price_and_date), _) => "Needs a new date, and {@lowest} or a simpler design"
+      (_, some(weaver)) => "Taken by {weaver}, at {rupees(listing.daily_pay)} a day"
+      (_, none) => "Posted on {locale.moment_date(listing.posted_at)}"
     }
   </small>
   if listing.is_settled_outside { <p class="left">{settled_outside}</p> }

@@ -3,7 +3,7 @@ import calls
 import locale
 import ../../share/amounts { rupees }
 import ../../share/offer { Offer }
-import ../../share/shown { Listing }
+import ../../share/shown { Listing, Obstacle }
 import ../../src/account
 import ../../src/orders
 import ./cash_book { CashBook }
@@ -74,34 +74,40 @@ view History(listing: Listing) {
 
 // Says where the commission stands, and what it's waiting for.
 view NextStep(listing: Listing) {
-  live terms = listing.terms
-
-  match @terms.status {
-    :short => <Shortfall listing={listing}/>
+  if listing.terms.obstacle() is some(obstacle) {
+    <InTheWay listing={listing} obstacle={obstacle}/>
+  }
+  match listing.terms.status {
     :fair if listing.actions.has(:revise) => {
       <p class="muted">
         "This is on the weavers' board. You can change it until one of them takes it."
       </p>
     }
-    :lapsed if not @terms.quote.is_fair() => {
-      <p class="alert warning">
-        "This has left the board, because its date has passed. Its price is too low as well, so a new date alone won't be enough."
-      </p>
-      <Shortfall listing={listing}/>
-    }
-    :lapsed => <p class="alert warning">"This has left the board, until its date is changed."</p>
     :weaving => <p class="muted">
       "These terms are fixed, even if the cooperative's rates change."
     </p>
     :canceled => {
       <p class="alert warning">"The cooperative canceled this: {listing.cancel_reason else ""}"</p>
     }
-    :fair | :finished | :withdrawn => {}
+    :fair | :short | :lapsed | :finished | :withdrawn => {}
   }
   if listing.would_be_late {
     <p class="alert warning">
       "Even if it were begun today, this wouldn't be ready by the day it's needed."
     </p>
+  }
+}
+
+view InTheWay(listing: Listing, obstacle: Obstacle) {
+  match obstacle {
+    :price => <Shortfall listing={listing}/>
+    :date => <p class="alert warning">"This has left the board, until its date is changed."</p>
+    :price_and_date => {
+      <p class="alert warning">
+        "This has left the board, because its date has passed. Its price is too low as well, so a new date alone won't be enough."
+      </p>
+      <Shortfall listing={listing}/>
+    }
   }
 }
 
@@ -122,7 +128,7 @@ view Mending(listing: Listing) {
   // An offer that's past its date can't be saved without a new one, which these buttons don't give.
   <Advice
     quote={listing.terms.quote}
-    has_buttons={listing.terms.status is not :lapsed}
+    has_buttons={listing.terms.obstacle() == :price}
     on.raise={await Server.orders.mend(@decision.seen, Offer { ..@offer, price: value })}
     on.remove={await Server.orders.mend(@decision.seen, @offer.without(value))}
   />
