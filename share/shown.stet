@@ -55,6 +55,12 @@ pub fn Listing.standing(self) -> Standing {
   Standing { terms: @terms, days_woven: @days_woven, book_changes: @book_changes }
 }
 
+// It was canceled before its agreed days were woven, so it earns only part of what was agreed.
+pub fn Listing.was_canceled_partway(self) -> Bool {
+  has_book = @taken_at is not none and not @is_settled_outside
+  @terms.status is :canceled and has_book and @days_woven < @terms.quote.costing.days()
+}
+
 // One side of a cash book.
 pub data Statement { balance: Balance, entries: List<ShownEntry> }
 

@@ -89,6 +89,8 @@ test "a canceled sari earns its wages, on its screen, its weaver's card and the 
   (days_woven, sums, pay, work) = each(
     (7, "₹7,814, ₹6,836, 7 days", "₹976", "₹6,836 for 7 days"),
     (0, "₹14,650, ₹0, 0 days", "₹976", "₹0 for 0 days"),
+    (14, "₹977, ₹13,673, 14 days", "₹976", "₹13,673 for 14 days"),
+    (15, "₹14,650, 15 days", "₹976", "₹14,650 for 15 days"),
     (18, "₹14,650, 15 days, ₹976", "₹813", "₹14,650 for 18 days"),
   )
 

@@ -45,7 +45,12 @@ view CommissionScreen(id: Text) at "/commissions/{id}" in Shell {
       // This is above the figures that change with the days, so that they can't move its buttons.
       if @listing.weaver is not none { <Progress listing={@listing}/> }
       <DailyPay pay={@listing.daily_pay} minimum={@quote.costing.rates.daily_minimum}/>
-      <Sums quote={@quote} earnings={@listing.earnings} days_woven={@listing.days_woven}/>
+      <Sums
+        quote={@quote}
+        earnings={@listing.earnings}
+        days_woven={@listing.days_woven}
+        was_canceled_partway={@listing.was_canceled_partway()}
+      />
       <NextStep listing={@listing}/>
       <Decisions listing={@listing} loom_refusal={@me.loom_refusal}/>
     </aside>

@@ -17,8 +17,10 @@ view LoomScreen() at "/loom" in Shell {
   <h1>"My loom"</h1>
   <dl class="stats">
     <div><dt>"Still to weave"</dt><dd>{days(@current.sum(days_left))}</dd></div>
-    <div><dt>"Work in hand will earn"</dt><dd>{rupees(@current.sum(earnings))}</dd></div>
-    <div><dt>"Finished work has earned"</dt><dd>{rupees(@finished.sum(earnings))}</dd></div>
+    <div><dt>"Work in hand will earn"</dt><dd>{rupees(@current.sum(it => it.earnings))}</dd></div>
+    <div>
+      <dt>"Finished work has earned"</dt><dd>{rupees(@finished.sum(it => it.earnings))}</dd>
+    </div>
     <div><dt>"You're owed"</dt><dd>{rupees(@balances.sum(it => it.owed))}</dd></div>
     <div><dt>"You have to return"</dt><dd>{rupees(@balances.sum(it => it.owed_back))}</dd></div>
   </dl>
@@ -47,8 +49,6 @@ view PastWork(heading: Str, listings: List<Listing>) {
     </section>
   }
 }
-
-fn earnings(listing: Listing) -> Int { listing.terms.quote.earnings() }
 
 fn days_left(listing: Listing) -> Int {
   max(0, listing.terms.quote.costing.days() - listing.days_woven)

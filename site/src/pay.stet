@@ -21,21 +21,24 @@ const minimum_at = 60
 
 pub view UnderMinimumBadge() { <span class="badge danger">"Under the minimum"</span> }
 
-// `earnings` is less than the quote's if the sari was canceled partway.
-pub view Sums(quote: Quote, earnings: Int, days_woven: DaysWoven = 0) {
-  live unearned = quote.earnings() - earnings
-
+// How the price comes down to what the weaver earns.
+pub view Sums(
+  quote: Quote,
+  earnings: Int,
+  days_woven: DaysWoven = 0,
+  was_canceled_partway: Bool = false,
+) {
   <dl class="facts sums">
     <div><dt>"Price"</dt><dd>{rupees(quote.price)}</dd></div>
     <div><dt>"Less materials"</dt><dd>{rupees(quote.costing.materials())}</dd></div>
-    if @unearned > 0 {
-      <div><dt>"Less the days not woven"</dt><dd>{rupees(@unearned)}</dd></div>
+    if was_canceled_partway {
+      <div><dt>"Less the days not woven"</dt><dd>{rupees(quote.earnings() - earnings)}</dd></div>
     }
     <div class="total"><dt>"The weaver earns"</dt><dd>{rupees(earnings)}</dd></div>
     <div>
       <dt>"For weaving"</dt>
       <dd>
-        {days(if @unearned > 0 { days_woven } else { quote.costing.days() })}
+        {days(if was_canceled_partway { days_woven } else { quote.costing.days() })}
       </dd>
     </div>
     if days_woven > quote.costing.days() {
