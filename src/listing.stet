@@ -111,7 +111,9 @@ pub spec fn earned_by(commission: Commission, quote: Quote) -> (Int, Int) {
   }
 }
 
-spec fn has_sides_for(listing: Listing, db: State, found: Found, user: User) -> Bool {
+// It has just the sides of the cash book that the table in NOTES.md gives this user. A query's
+// claim uses this, so that it doesn't take the word of the Viewer that the query made.
+spec fn has_sides_allowed_to(listing: Listing, db: State, found: Found, user: User) -> Bool {
   role = roles.with_rank(user.role)
   sees_buyers = access.may_see_side(user.id, role, found, :buyer)
   sees_weavers = access.may_see_side(user.id, role, found, :weaver)
@@ -127,14 +129,14 @@ pub spec fn is_fit_to_send(listing: Listing, db: State, user: User, now: Moment)
     and db.commission(id) is some(commission)
     and are_terms_of(listing.terms, db, Found { id, buyer_id: row.owner, commission }, now)
     and has_pay_of(listing, commission)
-    and has_sides_for(listing, db, Found { id, buyer_id: row.owner, commission }, user)
+    and has_sides_allowed_to(listing, db, Found { id, buyer_id: row.owner, commission }, user)
     and access.may_see(user.id, roles.with_rank(user.role), row.owner, commission)
 }
 
 pub fn describe(db: State, viewer: Viewer, found: Found, now: Moment) -> Listing {
   claim are_terms_of(result.terms, db, found, now)
   claim has_pay_of(result, found.commission)
-  claim has_sides_of(result, db, viewer, found)
+  claim has_sides_seen_by(result, db, viewer, found)
   claim result.taken_at == found.commission.agreement?.taken_at
 
   Commission { agreement, posted_at, closed_at, days_woven, .. } = found.commission
@@ -195,10 +197,12 @@ pub spec fn describes(
 ) -> Bool {
   are_terms_of(listing.terms, db, found, now)
     and has_pay_of(listing, found.commission)
-    and has_sides_of(listing, db, viewer, found)
+    and has_sides_seen_by(listing, db, viewer, found)
 }
 
-spec fn has_sides_of(listing: Listing, db: State, viewer: Viewer, found: Found) -> Bool {
+// It has just the sides that `Viewer.sees` lets through. That's all that `describe` can claim,
+// since it's given a Viewer and not the user. It's a step toward `has_sides_allowed_to`.
+spec fn has_sides_seen_by(listing: Listing, db: State, viewer: Viewer, found: Found) -> Bool {
   (sees_buyers, sees_weavers) = (viewer.sees(found, :buyer), viewer.sees(found, :weaver))
   statement.is_statement_of(listing.buyer_side, db, found, :buyer, sees_buyers)
     and statement.is_statement_of(listing.weaver_side, db, found, :weaver, sees_weavers)
