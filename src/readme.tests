@@ -19,7 +19,7 @@ test "the example leads from a first start to a weaver taking a sari" with scena
     for label in ["Invite", "Your account", "Sign out"] { tab.click(label) }
 
     join_by_form(tab, "bina")
-    tab.click("Design")
+    expect tab.address() == "/design"
     design_temple_sari(tab, "15000")
     expect daily_pay(tab) == ["₹310"] and tab.has_text(css(".lowest"), "₹20,850 (₹5,850 more)")
     expect tab.texts(css(".removal > div")) == ["Brocade end panel Without it: ₹983 a day"]
